@@ -1,0 +1,45 @@
+# Notes
+
+## Open questions
+The brief leaves these open. Each has the answer that the app gives today.
+
+- **Is a job on the very last day in time?** Yes. Work on 15 January keeps a qualification through 15 July, and it has lapsed on the 16th. Where the sixth month is too short, it ends on that month's last day, so 31 August gives 28 February.
+- **What if a job is done in time, but logged or confirmed after the lapse date?** It counts, since a job is "counted from the day it was done". The qualification shows as lapsed until then. The inspector is shown when the job was logged, and is warned that confirming it makes a lapsed qualification current.
+- **What does "fits entirely" cover?** The same process, the same metal, and every thickness in the job inside the range, ends included. No metal or process stands in for another, though some welding codes allow that. A job has one process and one metal, so a TIG root with a stick fill is logged as two.
+- **Can a mistaken confirmation be taken back?** No, not even by an admin. An inspector who no longer trusts a qualification withdraws it.
+- **May an inspector enter their own qualification?** No. A test is their own work too.
+
+## Rules that must always hold
+Who may see and do what:
+- A welder sees their own logbook and nobody else's. They log their own jobs, and can correct or delete one until it's confirmed.
+- An inspector sees every logbook, enters and withdraws qualifications, confirms and rejects jobs, and invites or disables welders. An inspector may also weld, and has a logbook like anyone else.
+- An admin is an inspector who also gives out roles.
+- Someone who isn't signed in sees nothing.
+
+Jobs:
+- Nobody confirms or rejects their own work.
+- Only an inspector confirms or rejects a job, in their own name, and just as they saw it.
+- Nobody logs, changes or deletes a job for someone else.
+- A confirmed job is never edited, deleted or unconfirmed.
+- No job or test is dated later than the day it was entered.
+
+Qualifications:
+- Only an inspector enters or withdraws a qualification, and never their own.
+- A qualification is never edited or deleted. It can be withdrawn, once and for good.
+- A qualification lapses when six months pass after its test, or after the last job that kept it alive.
+- Only a confirmed job extends a qualification, and only one of its own welder's that it fits entirely.
+- A job counts from the day it was done, whenever it was logged or confirmed.
+- Work done after a lapse never revives a qualification.
+
+## Other rules that you'd notice
+- Anyone can join, and starts as a welder with an empty logbook.
+- "Today" is the date in the server's time zone, for everyone.
+- Thicknesses are in millimeters, to two decimals, up to 1,000. A qualification may have no upper limit.
+- A date before 1950 is refused as a slip of the keyboard.
+- A job that was done before a qualification's test, or after its withdrawal, doesn't count towards it.
+- A rejection or a withdrawal needs a reason, which the welder sees.
+- Saving a rejected job sends it back to the inspectors, with the reason it was rejected. A corrected job counts as logged on the day of the correction.
+- A qualification is "due soon" when it has 30 days or fewer left.
+- A retest is entered as a new qualification. A lapsed one shows as replaced, and stops asking for attention, once a later test covers all that it did.
+- The suggested weld is for the qualification that lapses first, narrowed to the thicknesses that also extend others, in the order that those lapse.
+- An invitation can't be deleted once that person has a qualification. They can be disabled, which takes them off the workshop's list and keeps their logbook.
