@@ -1,0 +1,8 @@
+// A welder's logbook, as it's shown to those who may read it.
+import time { Date }
+import ./welds { Work }
+
+pub data Job { key id: Text, work: Work, logged_on: Date }
+
+// The newest job comes first. `today` is the server's, so that everyone sees the same lapses.
+pub data Logbook { welder_id: Text, welder: Text, today: Date, jobs: List<Job> }

@@ -1,0 +1,69 @@
+// The words for a weld: its process, its metal and its thickness.
+import time { Date }
+
+pub table Process | short_name: Str | label: Str {
+  stick           | "Stick"         | "Stick (SMAW)"
+  mig             | "MIG/MAG"       | "MIG/MAG (GMAW)"
+  tig             | "TIG"           | "TIG (GTAW)"
+  flux_cored      | "Flux-cored"    | "Flux-cored (FCAW)"
+  submerged_arc   | "Submerged arc" | "Submerged arc (SAW)"
+  plasma          | "Plasma"        | "Plasma (PAW)"
+  oxy_fuel        | "Oxy-fuel"      | "Oxy-fuel (OFW)"
+}
+
+pub table Metal   | label: Str {
+  carbon_steel    | "Carbon steel"
+  low_alloy_steel | "Low-alloy steel"
+  stainless_steel | "Stainless steel"
+  aluminum        | "Aluminum"
+  nickel_alloy    | "Nickel alloy"
+  copper_alloy    | "Copper alloy"
+  titanium        | "Titanium"
+  cast_iron       | "Cast iron"
+}
+
+pub type Millimeters = Decimal(2)
+
+// A form shows the message that follows each `where`.
+pub type Thickness = Millimeters
+  where 0 < it <= 1_000, "Enter a thickness over 0 and up to 1,000 mm."
+
+pub type Day = Date where it.year >= 1950, "Check the year."
+
+pub type Description = Text
+  where not it.is_blank() and it.char_count() <= 200,
+    "Say what you welded, in up to 200 characters."
+
+// What a welder says about a job. If its parts differ in thickness, the two thicknesses are the
+// thinnest and the thickest, in either order.
+pub data Work {
+  description: Description,
+  done_on: Day,
+  process: Process,
+  metal: Metal,
+  thickness: Thickness,
+  other_thickness: Thickness? = none,
+}
+
+pub fn Work.thinnest(self) -> Thickness { min(@thickness, @other_thickness else @thickness) }
+pub fn Work.thickest(self) -> Thickness { max(@thickness, @other_thickness else @thickness) }
+
+pub fn Work.kind(self) -> Text { kind_text(@process, @metal) }
+pub fn Work.range(self) -> Text { range_text(@thinnest(), @thickest()) }
+
+fn kind_text(process: Process, metal: Metal) -> Text {
+  "{process.short_name} on {metal.label.lower_ascii()}"
+}
+
+fn range_text(thinnest: Millimeters, thickest: Millimeters) -> Text {
+  if thinnest == thickest { return "{number_text(thinnest)} mm" }
+  "{number_text(thinnest)}–{number_text(thickest)} mm"
+}
+
+// Leaves out the zeros that nobody would write, so 6.00 is "6" and 1.50 is "1.5".
+pub fn number_text(length: Millimeters) -> Text {
+  text = "{length}"
+  Text(text.strip_suffix(".00") else text.strip_suffix("0") else text)
+}
+
+expect number_text(10.00) == "10" and number_text(1.50) == "1.5" and number_text(19.05) == "19.05"

@@ -1,0 +1,44 @@
+// Every job in a logbook, to search, filter and sort.
+import fields
+import locale
+import time { Date }
+import extra/data_table { DataTable }
+import ../../share/logbook { Job, Logbook }
+
+data JobRow { id: Text, description: Text, done_on: Date, kind: Text, range: Text }
+
+JobRow is fields.Fields
+
+fn JobRow.new(job: Job) -> JobRow {
+  JobRow {
+    id: job.id,
+    description: job.work.description,
+    done_on: job.work.done_on,
+    kind: job.work.kind(),
+    range: job.work.range(),
+  }
+}
+
+pub view JobTable(book: Logbook) {
+  live rows = book.jobs.map(job => JobRow(job))
+  live columns = [
+    data_table.column("description", "Job"),
+    data_table.column("done_on", "Done on"),
+    data_table.column("kind", "Weld", filter: true),
+    data_table.column("range", "Thickness", sortable: false),
+  ]
+  live table = data_table.table(@rows, row => row.id, @columns)
+
+  if book.jobs.is_empty() {
+    <p class="empty">"No jobs have been logged yet."</p>
+  } else {
+    <DataTable table={@table} label="Jobs">
+      view cell(row, field) {
+        match field {
+          "done_on" => "{locale.date(row.done_on)}"
+          else => "{@table.cell_text(row, field)}"
+        }
+      }
+    </DataTable>
+  }
+}
