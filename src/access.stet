@@ -2,6 +2,9 @@
 // test the user themselves.
 import server/backend { User }
 import server/private_rows { Private }
+import ./roles { Role }
+
+pub fn is_inspector(user: User) -> Bool { user.role >= Role.inspector.rank() }
 
 // Returns none if the row is in someone else's logbook.
 pub fn open<T>(user: User, stored: Private<T>) -> read T? {

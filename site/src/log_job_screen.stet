@@ -4,10 +4,10 @@ import router
 import ../../share/welds { Day, Work }
 import ../../src/jobs
 import ../../src/logbooks
-import ./layout { Layout }
+import ./layout { Shell }
 import ./work_fields { WorkFields }
 
-view LogJob() at "/log" in Layout {
+view LogJob() at "/log" in Shell {
   live book = await Server.logbooks.mine()
   var draft = Draft<Work>.blank().preset((edit new) => {
     if Day.of(@book.today) is some(today) { new.done_on.set(today) }

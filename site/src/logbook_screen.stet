@@ -1,15 +1,15 @@
 // A welder's logbook.
 import ../../src/logbooks
 import ./job_table { JobTable }
-import ./layout { Layout }
+import ./layout { Shell }
 
-view MyLogbook() at "/" in Layout {
+view MyLogbook() at "/" in Shell {
   live book = await Server.logbooks.mine()
 
+  <title>"Your logbook"</title>
   <header>
-    <h1><a href="/account">{@book.welder}</a></h1>
+    <h1>"Your logbook"</h1>
     <a class="button primary" href="/log">"Log a job"</a>
-    <button on.click={Server.sign_out("/")}>"Sign out"</button>
   </header>
   <JobTable book={@book}/>
 }
