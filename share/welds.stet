@@ -34,6 +34,9 @@ pub type Description = Text
   where not it.is_blank() and it.char_count() <= 200,
     "Say what you welded, in up to 200 characters."
 
+pub type Reason = Text
+  where not it.is_blank() and it.char_count() <= 500, "Give a reason, in up to 500 characters."
+
 // What a welder says about a job. If its parts differ in thickness, the two thicknesses are the
 // thinnest and the thickest, in either order.
 pub data Work {

@@ -13,6 +13,14 @@
 .short-form { max-width: 32rem }
 .with-aside { display: grid; grid-template-columns: minmax(0, 1fr) 22rem; gap: 2rem; align-items: start }
 
+.card-head { display: flex; flex-wrap: wrap; align-items: center; gap: .5rem .75rem }
+.card-head hgroup { flex: 1 1 14rem; min-width: 0; overflow-wrap: anywhere }
+.card-head h2 a, .card-head h3 a { color: inherit; text-decoration: none }
+.card-head :is(h2, h3) a:hover { text-decoration: underline }
+.facts { display: grid; grid-template-columns: repeat(auto-fit, minmax(8.5rem, 1fr)); gap: .75rem 1.5rem; margin: 0 }
+.facts dt { color: var(--muted-foreground); font-size: .85em; font-weight: 400 }
+.facts dd { margin: 0; font-weight: 600; overflow-wrap: anywhere }
+
 .welcome { display: grid; grid-template-columns: 1fr 1fr; align-items: center; min-height: 100dvh; padding: 0 }
 .pitch { display: grid; align-content: center; align-self: stretch; gap: 1.5rem; padding: clamp(1.5rem, 6vw, 6rem); background: var(--steel); color: var(--foreground) }
 .pitch .brand { display: flex; align-items: center; gap: .5rem; font-size: 1.25rem; font-weight: 650 }

@@ -1,16 +1,76 @@
 // Who may see and do what. Queries and mutations get their rows from these functions, and don't
 // test the user themselves.
-import server/backend { User }
+import calls
+import server/backend { Tx, User }
 import server/private_rows { Private }
 import ./roles { Role }
+import ./state { Job, State }
 
-pub fn is_inspector(user: User) -> Bool { user.role >= Role.inspector.rank() }
+// Whoever is calling. Only this module can make one, so a query can't ask as someone else.
+pub check Caller { pub readonly id: Text, pub readonly is_inspector: Bool }
 
-// Returns none if the row is in someone else's logbook.
-pub fn open<T>(user: User, stored: Private<T>) -> read T? {
+pub fn reader(user: User) -> Caller {
+  claim result.id == user.id and result.is_inspector == (user.role >= Role.inspector.rank())
+
+  Caller { id: user.id, is_inspector: user.role >= Role.inspector.rank() }
+}
+
+// A mutation goes by its transaction, since that's who `State.rules` takes the caller to be.
+pub fn writer(tx: Tx) -> Caller {
+  Caller { id: tx.user_id, is_inspector: tx.role >= Role.inspector.rank() }
+}
+
+pub fn Caller.check_is_inspector(self) {
+  if not @is_inspector { fail calls.forbidden("Only an inspector can do that.") }
+}
+
+// ## Reading
+
+fn Caller.may_read(self, welder_id: Str) -> Bool { @is_inspector or @id == welder_id }
+
+// Returns none if the row is in a logbook that the caller may not read.
+pub fn open<T>(caller: Caller, stored: Private<T>) -> read T? {
   from stored
 
-  claim (result is not none) == (stored.owner == user.id)
+  claim (result is not none) == (caller.is_inspector or stored.owner == caller.id)
 
-  stored.read(private_rows.read_as(user.id))
+  if not caller.may_read(stored.owner) { return none }
+  stored.read(private_rows.read_as(stored.owner))
+}
+
+// A saved row, and whose logbook it's in.
+pub data Entry<T> { welder_id: Text, row: T }
+
+// Someone else's job looks just like one that doesn't exist.
+pub fn job(db: State, caller: Caller, id: Str) -> Entry<Job> {
+  if db.jobs.get(id) is some(stored) and open(caller, stored) is some(row) {
+    return Entry { welder_id: stored.owner, row }
+  }
+
+  fail calls.not_found("There's no such job. Its welder may have deleted it.")
+}
+
+// ## Signing
+
+// Whether the caller may decide on this welder's jobs, and enter or withdraw their qualifications.
+pub fn Caller.may_sign_for(self, welder_id: Str) -> Bool { @is_inspector and @id != welder_id }
+
+fn Caller.check_may_sign_for(self, welder_id: Str) {
+  claim succeeds == (@is_inspector and @id != welder_id)
+
+  @check_is_inspector()
+  if not @may_sign_for(welder_id) {
+    fail calls.forbidden("Nobody signs for their own work. Ask another inspector.")
+  }
+}
+
+pub fn job_to_decide(db: State, caller: Caller, id: Str) -> Entry<Job> {
+  caller.check_is_inspector()
+  entry = job(db, caller, id)
+  caller.check_may_sign_for(entry.welder_id)
+  match entry.row.status {
+    :waiting => entry
+    :confirmed(_) => fail calls.invalid("That job has already been confirmed.")
+    :rejected(_) => fail calls.invalid("That job has already been rejected.")
+  }
 }

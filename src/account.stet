@@ -18,7 +18,7 @@ export query me(user: User, db: State) -> Me {
     id: user.id,
     name: name_of(db, user.id),
     role: roles.with_rank(user.role),
-    is_inspector: access.is_inspector(user),
+    is_inspector: access.reader(user).is_inspector,
   }
 }
 

@@ -1,34 +1,55 @@
 // Reads a welder's saved rows into the logbook that's shown.
 import time { Date }
 import server/backend { Now, ServerZone, User }
-import ../share/logbook { Job, Logbook }
-import ./access
+import ../share/logbook { Job, Logbook, Remark, Signature }
+import ./access { Caller }
 import ./account
 import ./calendar
 import ./state { State }
 
 export query mine(user: User, db: State, now: Now, zone: ServerZone) -> Logbook {
-  logbook_of(db, user, user.id, calendar.date_at(now, zone))
+  logbook_of(db, access.reader(user), user.id, calendar.date_at(now, zone))
 }
 
-pub fn logbook_of(db: State, user: User, welder_id: Str, today: Date) -> Logbook {
+pub fn logbook_of(db: State, caller: Caller, welder_id: Str, today: Date) -> Logbook {
   Logbook {
     welder_id,
     welder: account.name_of(db, welder_id),
     today,
-    jobs: jobs_of(db, user, welder_id),
+    jobs: jobs_of(db, caller, welder_id),
   }
 }
 
-fn jobs_of(db: State, user: User, welder_id: Str) -> List<Job> {
+fn jobs_of(db: State, caller: Caller, welder_id: Str) -> List<Job> {
   var jobs = List<Job>()
   for row in db.jobs.all_with_key(it => it.welder, welder_id) {
     stored = row.value()
-    saved = access.open(user, stored) else continue
-    jobs.push(Job { id: row.key(), work: saved.work, logged_on: saved.logged_on })
+    saved = access.open(caller, stored) else continue
+    jobs.push(shown_job(db, row.key(), saved))
   }
 
   jobs.sort_by(job => job.work.done_on)
   jobs.reverse()
   jobs
+}
+
+pub fn shown_job(db: State, id: Str, saved: state.Job) -> Job {
+  Job {
+    id,
+    work: saved.work,
+    logged_on: saved.logged_on,
+    status: match saved.status {
+      :waiting => :waiting
+      :confirmed(signed) => :confirmed(shown_signature(db, signed))
+      :rejected(remark) => :rejected(shown_remark(db, remark))
+    },
+  }
+}
+
+fn shown_signature(db: State, signed: state.Signature) -> Signature {
+  Signature { inspector: account.name_of(db, signed.inspector_id), on: signed.on }
+}
+
+fn shown_remark(db: State, remark: state.Remark) -> Remark {
+  Remark { signed: shown_signature(db, remark.signed), reason: remark.reason }
 }

@@ -5,19 +5,28 @@ import server/members
 import server/private_rows { Private }
 import server/saved_state
 import server/store
-import ../share/welds { Work }
+import ../share/welds { Reason, Work }
 import ./roles { Role }
 
 // A form shows the message that follows each `where`.
 pub type UserName = Text
   where not it.is_blank() and it.char_count() <= 100, "Enter a name of up to 100 characters."
 
-pub data Job { work: Work, logged_on: Date } where work.done_on <= logged_on
+pub data Signature { inspector_id: Text, on: Date }
+pub data Remark { signed: Signature, reason: Reason }
+pub type Status = waiting | confirmed(Signature) | rejected(Remark)
 
-pub data JobIndexes { welder: store.Index<Text> }
+pub data Job { work: Work, logged_on: Date, status: Status = :waiting }
+  where work.done_on <= logged_on
+
+// Both are by the welder's id, and `waiting_for` has only the jobs that nobody has decided on.
+pub data JobIndexes { welder: store.Index<Text>, waiting_for: store.Index<Text> }
 
 pub JobIndexes is store.Indexes<Text, Private<Job>> {
-  fn add_keys(edit self, _id: Text, stored: Private<Job>) { @welder.add(stored.owner) }
+  fn add_keys(edit self, _id: Text, stored: Private<Job>) {
+    @welder.add(stored.owner)
+    if stored.read_for_index(@waiting_for).status is :waiting { @waiting_for.add(stored.owner) }
+  }
 }
 
 // The owner of a private row is its welder. Only access.stet and the rules can look inside one.
@@ -51,15 +60,54 @@ pub State is saved_state.Stored {
   // nothing is saved.
   fn rules(before: State, after: State, edit tx: saved_state.Tx) {
     State { names, jobs } = after
+    (user_id, is_inspector) = (tx.user_id, tx.role >= Role.inspector.rank())
 
-    only_own_name = names.all_changes(before.names, (member_id, _, _) => member_id == tx.user_id)
-    tx.guard_rule(
-      "only an inspector can set someone else's name",
-      only_own_name or tx.role >= Role.inspector.rank(),
-    )
+    only_own_name = names.all_changes(before.names, (id, _, _) => id == user_id)
+    tx.guard_rule("only an inspector can set someone else's name", only_own_name or is_inspector)
 
-    only_own_jobs = jobs.all_new_values(before.jobs, job => job.owner, id => id == tx.user_id)
-    kept_own_jobs = tx.keeps_rule("nobody logs a job for someone else", only_own_jobs)
+    only_own_jobs = jobs.all_changes(before.jobs, (_, was, now) => {
+      (is_own(was, user_id) and is_own(now, user_id)) or is_only_decided(was, now)
+    })
+
+    kept_own_jobs = tx.keeps_rule("only its welder logs, changes or deletes a job", only_own_jobs)
     proved require kept_own_jobs
+
+    decided_by_another = jobs.all_changes(before.jobs, (_, _, now) => {
+      stored = now else return true
+      signer = inside(stored).status.signer() else return true
+      is_inspector and signer == user_id and signer != stored.owner
+    })
+
+    kept_decisions =
+      tx.keeps_rule("only an inspector decides on a job, and never their own", decided_by_another)
+    proved require kept_decisions
+
+    stays_confirmed = jobs.all_old_rows(before.jobs, was => inside(was).status is not :confirmed(_))
+    kept_confirmed = tx.keeps_rule("a confirmed job never changes", stays_confirmed)
+    proved require kept_confirmed
   }
+}
+
+// This is for the rules alone, which have to judge every row and show none.
+fn inside<T>(stored: Private<T>) -> read T {
+  from stored
+
+  stored.read(private_rows.read_as(stored.owner)) else panic("its owner can read it")
+}
+
+fn Status.signer(self) -> Text? {
+  match self {
+    :waiting => none
+    :confirmed(signed) => signed.inspector_id
+    :rejected(remark) => remark.signed.inspector_id
+  }
+}
+
+// A job is none before it's added and after it's deleted, and is then nobody else's.
+fn is_own(job: Private<Job>?, user_id: Str) -> Bool { (job?.owner else user_id) == user_id }
+
+// Whether all that happened is that a waiting job was decided on.
+fn is_only_decided(was: Private<Job>?, now: Private<Job>?) -> Bool {
+  (some(earlier), some(later)) = (was, now) else return false
+  earlier.owner == later.owner and inside(earlier) == Job { ..inside(later), status: :waiting }
 }

@@ -7,6 +7,7 @@ import ./log_job_screen
 import ./logbook_screen
 import ./people_screen
 import ./reset_screens
+import ./review_screen
 import ./sign_in { Welcome }
 
 const config = site.Config {}

@@ -4,8 +4,17 @@ import locale
 import time { Date }
 import extra/data_table { DataTable }
 import ../../share/logbook { Job, Logbook }
+import ./job_parts
 
-data JobRow { id: Text, description: Text, done_on: Date, kind: Text, range: Text }
+data JobRow {
+  id: Text,
+  description: Text,
+  done_on: Date,
+  kind: Text,
+  range: Text,
+  status: Text,
+  job: Job,
+}
 
 JobRow is fields.Fields
 
@@ -16,6 +25,8 @@ fn JobRow.new(job: Job) -> JobRow {
     done_on: job.work.done_on,
     kind: job.work.kind(),
     range: job.work.range(),
+    status: job_parts.status_label(job.status),
+    job,
   }
 }
 
@@ -26,6 +37,7 @@ pub view JobTable(book: Logbook) {
     data_table.column("done_on", "Done on"),
     data_table.column("kind", "Weld", filter: true),
     data_table.column("range", "Thickness", sortable: false),
+    data_table.column("status", "Status", filter: true),
   ]
   live table = data_table.table(@rows, row => row.id, @columns)
 
@@ -36,6 +48,7 @@ pub view JobTable(book: Logbook) {
       view cell(row, field) {
         match field {
           "done_on" => "{locale.date(row.done_on)}"
+          "status" => <job_parts.StatusBadge status={row.job.status}/>
           else => "{@table.cell_text(row, field)}"
         }
       }

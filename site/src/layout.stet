@@ -6,6 +6,7 @@ import widgets/dialog
 import widgets/toasts
 import widgets/tooltips
 import ../../src/account
+import ../../src/review
 import ./sign_in { SignInAgain }
 
 // Goes around every screen.
@@ -29,6 +30,7 @@ pub view Plain(children: view()) in Layout { <main class="flow narrow">children(
 // Goes around the screens that need an account.
 pub view Shell(children: view()) in Layout {
   live me = await Server.account.me()
+  live to_review = await Server.review.count()
 
   // Shows what other people have done meanwhile.
   task live { await Server.follow_changes() }
@@ -39,6 +41,10 @@ pub view Shell(children: view()) in Layout {
       <nav>
         <a href="/" aria-current={page_if_at("")}><Icon name={icons.notebook_text}/>"Logbook"</a>
         if @me.is_inspector {
+          <a href="/review" aria-current={page_if_at("review")}>
+            <Icon name={icons.clipboard_check}/>"Review"
+            if @to_review > 0 { <span class="badge warning">{@to_review}</span> }
+          </a>
           <a href="/people" aria-current={page_if_at("people")}>
             <Icon name={icons.users}/>"People"
           </a>

@@ -1,0 +1,40 @@
+// The jobs that are waiting for an inspector.
+import avatar { Avatar }
+import ../../src/review { Waiting }
+import ./decision { Decision }
+import ./job_parts { JobFacts }
+import ./layout { Shell }
+
+view ReviewScreen() at "/review" in Shell {
+  live queue = await Server.review.queue()
+
+  <title>"Review"</title>
+  <header>
+    <hgroup>
+      <h1>"Review"</h1>
+      <p>"A job only counts once it's confirmed, and then it counts from the day it was done."</p>
+    </hgroup>
+  </header>
+  if @queue.is_empty() { <p class="empty">"No jobs are waiting."</p> }
+  <div class="stack">
+    for waiting in @queue key waiting.job.id { <WaitingCard waiting={waiting}/> }
+  </div>
+}
+
+view WaitingCard(waiting: Waiting) {
+  <article class="card stack waiting">
+    <header class="card-head">
+      <Avatar name={waiting.welder}/>
+      <hgroup>
+        <h2>{waiting.job.work.description}</h2>
+        <p>{waiting.welder}</p>
+      </hgroup>
+      if waiting.may_decide {
+        <Decision job={waiting.job} welder={waiting.welder}/>
+      } else {
+        <p class="muted">"This is your own work, so it needs another inspector."</p>
+      }
+    </header>
+    <JobFacts job={waiting.job}/>
+  </article>
+}

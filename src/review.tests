@@ -1,0 +1,80 @@
+import tasks
+import test_tabs { css }
+import server/scenarios { anonymous, becomes_true }
+import ../share/samples { day, work }
+import ./account { joined, signed_in }
+import ./main { play }
+import ./scenes { inspector, job_now, logged }
+
+with scenarios
+
+test "an inspector confirms one job and rejects another, and the welder sees both" with test_tabs {
+  play(() => {
+    (ann, ivy) = (joined("ann"), inspector("ivy"))
+    (nozzle, rail) = (logged(ann, work("2027-03-01", "Nozzle")), logged(ann, work("2027-02-10")))
+    (own_page, desk) = (ann.open_tab("/"), ivy.open_tab("/review"))
+    expect desk.texts(css(".waiting h2")) == ["Handrail", "Nozzle"]
+    expect desk.texts(css(".facts dd")) == [
+      "TIG on stainless steel", "6 mm", "Feb 10, 2027", "19 days later",
+      "TIG on stainless steel", "6 mm", "Mar 1, 2027", "The same day",
+    ]
+    expect desk.texts(css("nav .badge")) == ["2"]
+
+    desk.click("Confirm Handrail")
+    desk.click("Confirm for good")
+    desk.click("Reject Nozzle")
+    desk.type("Reason", "That was MIG.")
+    desk.click("Reject the job")
+    expect desk.is_visible("No jobs are waiting.") and desk.count(css("nav .badge")) == 0
+    expect becomes_true(15s, () => own_page.texts(css("td .badge")) == ["Rejected", "Confirmed"])
+    expect job_now(ann, rail.id).status
+      == :confirmed(logbook.Signature { inspector: "ivy", on: day("2027-03-01") })
+    expect job_now(ann, nozzle.id).status is :rejected(remark) and remark.reason == "That was MIG."
+  })
+}
+
+test "nobody decides on their own job, even an admin" with test_tabs {
+  play(() => {
+    ivy = if each(true, false) { inspector("ivy") } else { signed_in("admin") }
+    seen = Seen.of(logged(ivy, work("2027-02-10")))
+    desk = ivy.open_tab("/review")
+    expect desk.is_visible("This is your own work, so it needs another inspector.")
+    expect not desk.is_visible("Confirm Handrail") and desk.count(css("nav .badge")) == 0
+
+    for call in [Server.review.confirm(seen), Server.review.reject(seen, "No")] {
+      expect ivy.send(call) fails e
+        and e.message == "Nobody signs for their own work. Ask another inspector."
+    }
+
+    inspector("jon").send(Server.review.confirm(seen))
+  })
+}
+
+test "a welder or a visitor can't see the queue or decide on a job" {
+  play(() => {
+    (ann, bo) = (joined("ann"), joined("bo"))
+    seen = Seen.of(logged(ann, work("2027-02-10")))
+    expect anonymous().send(Server.review.confirm(seen)) fails e and e.kind is :signed_out
+    for welder in [ann, bo] {
+      expect welder.send(Server.review.queue()) fails e and e.kind is :forbidden
+      expect welder.send(Server.review.count()) == 0
+      for call in [Server.review.confirm(seen), Server.review.reject(seen, "No")] {
+        expect welder.send(call) fails e and e.message == "Only an inspector can do that."
+      }
+    }
+  })
+}
+
+test "when two inspectors decide at once, one decision stands and the other is refused" {
+  play(() => {
+    simulate(only: [], () => {
+      (ann, deciders) = (joined("ann"), [inspector("ivy"), inspector("jon")])
+      job = logged(ann, work("2027-02-10"))
+      decisions = [Server.review.confirm(Seen.of(job)), Server.review.reject(Seen.of(job), "No")]
+      replies = tasks.map_index(2, i => deciders[i].post_call(decisions[i]))
+      expect replies.count(reply => reply.status() == 200) == 1
+      expect replies.count(reply => reply.contains("That job has already been")) == 1
+      expect (job_now(ann, job.id).status is :confirmed(_)) == (replies[0].status() == 200)
+    })
+  })
+}
