@@ -6,7 +6,21 @@ pub data Signature { inspector: Text, on: Date }
 pub data Remark { signed: Signature, reason: Text }
 pub type Status = waiting | confirmed(Signature) | rejected(Remark)
 
-pub data Job { key id: Text, work: Work, logged_on: Date, status: Status = :waiting }
+// `answers` is the last rejection, if the job has been sent again since.
+pub data Job {
+  key id: Text,
+  work: Work,
+  logged_on: Date,
+  status: Status = :waiting,
+  answers: Remark? = none,
+}
 
 // The newest job comes first. `today` is the server's, so that everyone sees the same lapses.
-pub data Logbook { welder_id: Text, welder: Text, today: Date, jobs: List<Job> }
+pub data Logbook {
+  welder_id: Text,
+  welder: Text,
+  is_own: Bool,
+  may_sign: Bool,
+  today: Date,
+  jobs: List<Job>,
+}

@@ -50,6 +50,23 @@ pub fn job(db: State, caller: Caller, id: Str) -> Entry<Job> {
   fail calls.not_found("There's no such job. Its welder may have deleted it.")
 }
 
+// ## Changing one's own jobs
+
+pub fn Caller.owns(self, welder_id: Str) -> Bool { @id == welder_id }
+
+pub fn job_to_change(db: State, caller: Caller, id: Str) -> Job {
+  entry = job(db, caller, id)
+  if not caller.owns(entry.welder_id) {
+    fail calls.forbidden("Only the welder who logged a job can change it.")
+  }
+
+  if entry.row.status is :confirmed(_) {
+    fail calls.forbidden("That job has been confirmed, so it can't be changed.")
+  }
+
+  entry.row
+}
+
 // ## Signing
 
 // Whether the caller may decide on this welder's jobs, and enter or withdraw their qualifications.

@@ -1,8 +1,12 @@
 // What a welder does with their own jobs.
+import calls { Edit, Seen }
 import server/backend { ServerZone, Tx }
 import server/private_rows { Private }
+import ../share/logbook
 import ../share/welds { Work }
+import ./access
 import ./calendar
+import ./logbooks
 import ./state { Job, State }
 
 // Returns the new job's id.
@@ -12,4 +16,31 @@ export mutation log(edit db: State, edit tx: Tx, zone: ServerZone, work: Work) -
   id = tx.new_id()
   db.jobs.insert(id, Private(tx.user_id, Job { work, logged_on: today }))
   id
+}
+
+// The job counts as logged today, so that an old entry can't be used to hide that a job was logged
+// late. One that was rejected goes back to the inspectors, even if nothing in it has changed.
+export mutation correct(
+  edit db: State,
+  edit tx: Tx,
+  zone: ServerZone,
+  id: Text,
+  change: Edit<Work>,
+) -> Work {
+  saved = access.job_to_change(db, access.writer(tx), id)
+  work = change.over(saved.work)
+  if work == saved.work and saved.status is :waiting { return work }
+
+  today = calendar.date_at(tx.now, zone)
+  calendar.check_has_come(work.done_on, today, "done_on")
+  answers = if saved.status is :rejected(remark) { some(remark) } else { saved.answers }
+  db.jobs.put(id, Private(tx.user_id, Job { work, logged_on: today, answers }))
+  work
+}
+
+export mutation delete(edit db: State, edit tx: Tx, seen: Seen<logbook.Job>) {
+  id = seen.value.id
+  saved = access.job_to_change(db, access.writer(tx), id)
+  seen.check_unchanged(logbooks.shown_job(db, id, saved))
+  db.jobs.remove(id)
 }

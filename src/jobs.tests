@@ -1,10 +1,12 @@
 // A scene starts on 2027-03-01.
 import test_tabs { BrowserTab, css }
-import server/scenarios { kill, start }
-import ../share/samples { work }
+import server/scenarios { kill, start, wait }
+import ../share/samples { day, work }
 import ./account { joined }
 import ./logbooks
 import ./main { play }
+import ./review
+import ./scenes { confirmed, inspector, job_now, logged }
 
 with scenarios
 
@@ -61,5 +63,109 @@ test "a job is logged once, even if it's sent again after the server is killed" 
     start([])
     _ = same_call.send(Server.jobs.log(work("2027-02-10")))
     expect ann.send(Server.logbooks.mine()).jobs.size == 1
+  })
+}
+
+test "a rejected job is corrected and sent again, with the reason it was rejected" with test_tabs {
+  play(() => {
+    (ann, ivy) = (joined("ann"), inspector("ivy"))
+    job = logged(ann, work("2027-02-10"))
+    ivy.send(Server.review.reject(Seen.of(job), "That was MIG."))
+    wait(48h)
+
+    tab = ann.open_tab("/")
+    tab.click("Handrail")
+    expect tab.is_visible("Rejected by ivy on Mar 1, 2027: That was MIG.")
+    tab.click("Correct")
+    tab.type("Process", "mig")
+    tab.click("Send for confirmation")
+    expect tab.texts(css(".facts dd"))
+      == ["MIG/MAG on stainless steel", "6 mm", "Feb 10, 2027", "21 days later"]
+    expect ivy.open_tab("/review")
+      .is_visible("Sent again after it was rejected by ivy on Mar 1, 2027: That was MIG.")
+  })
+}
+
+test "a correction can't move a job into the future, and saving no change changes nothing" {
+  play(() => {
+    ann = joined("ann")
+    job = logged(ann, work("2027-02-10"))
+    wait(24h)
+    expect ann.send(Server.jobs.correct(job.id, Edit.of(job.work, work("2027-03-03")))) fails e
+      and e.message == "That day hasn't come yet."
+    _ = ann.send(Server.jobs.correct(job.id, Edit.of(job.work, job.work)))
+    expect job_now(ann, job.id).logged_on == day("2027-03-01")
+  })
+}
+
+test "a welder deletes a job that's waiting" with test_tabs {
+  play(() => {
+    ann = joined("ann")
+    tab = ann.open_tab("/jobs/{logged(ann, work("2027-02-10")).id}")
+    tab.click("Delete")
+    tab.click("Delete the job")
+    expect tab.is_visible("No jobs have been logged yet.")
+  })
+}
+
+test "a confirmed job can't be corrected, deleted or rejected" with test_tabs {
+  play(() => {
+    (ann, ivy) = (joined("ann"), inspector("ivy"))
+    job = confirmed(ann, ivy, work("2027-02-10"))
+    tab = ann.open_tab("/jobs/{job.id}")
+    expect tab.is_visible("Confirmed by ivy on Mar 1, 2027. It can't be changed.")
+    expect not tab.is_visible("Correct") and not tab.is_visible("Delete")
+
+    refusal = "That job has been confirmed, so it can't be changed."
+    change = Edit.of(job.work, work("2027-02-11"))
+    expect ann.send(Server.jobs.correct(job.id, change)) fails e and e.message == refusal
+    expect ann.send(Server.jobs.delete(Seen.of(job))) fails e and e.message == refusal
+    expect ivy.send(Server.review.reject(Seen.of(job), "No")) fails e
+      and e.message == "That job has already been confirmed."
+    expect job_now(ann, job.id) == job
+  })
+}
+
+test "nobody else can change a job, and another welder can't tell that it exists" {
+  play(() => {
+    job = logged(joined("ann"), work("2027-02-10"))
+    (bo, ivy) = (joined("bo"), inspector("ivy"))
+    correct = Server.jobs.correct(job.id, Edit.of(job.work, work("2027-02-11")))
+    delete = Server.jobs.delete(Seen.of(job))
+    expect bo.send(Server.logbooks.with_job(job.id)) fails e and e.kind is :not_found
+    expect bo.send(correct) fails e and e.kind is :not_found
+    expect bo.send(delete) fails e and e.kind is :not_found
+    expect ivy.send(correct) fails e and e.kind is :forbidden
+    expect ivy.send(delete) fails e and e.kind is :forbidden
+  })
+}
+
+test "a job that's corrected while its confirmation is on the way isn't confirmed" with test_tabs {
+  play(() => {
+    ann = joined("ann")
+    job = logged(ann, work("2027-02-10"))
+    desk = inspector("ivy").open_tab("/review")
+    desk.click("Confirm Handrail")
+    desk.set_network(:late_request(2s))
+    desk.click("Confirm for good")
+    _ = ann.send(Server.jobs.correct(job.id, Edit.of(job.work, work("2027-01-05"))))
+    wait(10s)
+    expect desk.has_text(css("body"), "changed since") and desk.is_visible("Jan 5, 2027")
+    expect job_now(ann, job.id).status is :waiting
+  })
+}
+
+test "a correction that arrives after the confirmation is refused" with test_tabs {
+  play(() => {
+    (ann, ivy) = (joined("ann"), inspector("ivy"))
+    job = logged(ann, work("2027-02-10"))
+    tab = ann.open_tab("/jobs/{job.id}/edit")
+    tab.type("Thickness (mm)", "20")
+    tab.set_network(:late_request(2s))
+    tab.click("Send for confirmation")
+    ivy.send(Server.review.confirm(Seen.of(job)))
+    wait(10s)
+    expect tab.has_text(css("body"), "That job has been confirmed, so it can't be changed.")
+    expect job_now(ann, job.id).work == job.work
   })
 }

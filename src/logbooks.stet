@@ -11,10 +11,23 @@ export query mine(user: User, db: State, now: Now, zone: ServerZone) -> Logbook 
   logbook_of(db, access.reader(user), user.id, calendar.date_at(now, zone))
 }
 
+pub data JobInBook { job: Job, book: Logbook }
+
+export query with_job(user: User, db: State, now: Now, zone: ServerZone, id: Text) -> JobInBook {
+  caller = access.reader(user)
+  entry = access.job(db, caller, id)
+  JobInBook {
+    job: shown_job(db, id, entry.row),
+    book: logbook_of(db, caller, entry.welder_id, calendar.date_at(now, zone)),
+  }
+}
+
 pub fn logbook_of(db: State, caller: Caller, welder_id: Str, today: Date) -> Logbook {
   Logbook {
     welder_id,
     welder: account.name_of(db, welder_id),
+    is_own: caller.owns(welder_id),
+    may_sign: caller.may_sign_for(welder_id),
     today,
     jobs: jobs_of(db, caller, welder_id),
   }
@@ -43,6 +56,7 @@ pub fn shown_job(db: State, id: Str, saved: state.Job) -> Job {
       :confirmed(signed) => :confirmed(shown_signature(db, signed))
       :rejected(remark) => :rejected(shown_remark(db, remark))
     },
+    answers: saved.answers.map(remark => shown_remark(db, remark)),
   }
 }
 

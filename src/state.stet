@@ -16,7 +16,8 @@ pub data Signature { inspector_id: Text, on: Date }
 pub data Remark { signed: Signature, reason: Reason }
 pub type Status = waiting | confirmed(Signature) | rejected(Remark)
 
-pub data Job { work: Work, logged_on: Date, status: Status = :waiting }
+// `answers` is the last rejection, if the job has been sent again since.
+pub data Job { work: Work, logged_on: Date, status: Status = :waiting, answers: Remark? = none }
   where work.done_on <= logged_on
 
 // Both are by the welder's id, and `waiting_for` has only the jobs that nobody has decided on.

@@ -3,7 +3,8 @@ import calls { CallError }
 import site
 import ./layout { Layout }
 import ./account_screen
-import ./log_job_screen
+import ./job_form_screens
+import ./job_screen
 import ./logbook_screen
 import ./people_screen
 import ./reset_screens

@@ -1,7 +1,7 @@
 // The pieces of a job that several screens show.
 import locale
 import time
-import ../../share/logbook { Job, Status }
+import ../../share/logbook { Job, Signature, Status }
 
 pub fn status_label(status: Status) -> Str {
   match status {
@@ -33,4 +33,23 @@ pub view JobFacts(job: Job) {
       </dd>
     </div>
   </dl>
+}
+
+pub fn signed_text(signed: Signature) -> Text { "{signed.inspector} on {locale.date(signed.on)}" }
+
+// What the inspectors have said about a job.
+pub view Outcome(job: Job) {
+  match job.status {
+    :confirmed(signed) => <p class="alert success">
+      "Confirmed by {signed_text(signed)}. It can't be changed."
+    </p>
+    :rejected(remark) => <p class="alert danger">
+      "Rejected by {signed_text(remark.signed)}: {remark.reason}"
+    </p>
+    :waiting => if job.answers is some(remark) {
+      <p class="alert">
+        "Sent again after it was rejected by {signed_text(remark.signed)}: {remark.reason}"
+      </p>
+    }
+  }
 }

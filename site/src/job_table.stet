@@ -47,6 +47,7 @@ pub view JobTable(book: Logbook) {
     <DataTable table={@table} label="Jobs">
       view cell(row, field) {
         match field {
+          "description" => <a class="row-link" href="/jobs/{row.id}">{row.description}</a>
           "done_on" => "{locale.date(row.done_on)}"
           "status" => <job_parts.StatusBadge status={row.job.status}/>
           else => "{@table.cell_text(row, field)}"

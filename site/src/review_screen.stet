@@ -2,7 +2,7 @@
 import avatar { Avatar }
 import ../../src/review { Waiting }
 import ./decision { Decision }
-import ./job_parts { JobFacts }
+import ./job_parts { JobFacts, Outcome }
 import ./layout { Shell }
 
 view ReviewScreen() at "/review" in Shell {
@@ -26,7 +26,7 @@ view WaitingCard(waiting: Waiting) {
     <header class="card-head">
       <Avatar name={waiting.welder}/>
       <hgroup>
-        <h2>{waiting.job.work.description}</h2>
+        <h2><a href="/jobs/{waiting.job.id}">{waiting.job.work.description}</a></h2>
         <p>{waiting.welder}</p>
       </hgroup>
       if waiting.may_decide {
@@ -36,5 +36,6 @@ view WaitingCard(waiting: Waiting) {
       }
     </header>
     <JobFacts job={waiting.job}/>
+    <Outcome job={waiting.job}/>
   </article>
 }

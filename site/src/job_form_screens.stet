@@ -1,0 +1,64 @@
+// The forms for logging a job and for correcting one.
+import editing { Draft }
+import router
+import ../../share/welds { Day, Work }
+import ../../src/jobs
+import ../../src/logbooks
+import ./job_parts { Outcome }
+import ./layout { Shell }
+import ./work_fields { WorkFields }
+
+view LogJob() at "/log" in Shell {
+  live book = await Server.logbooks.mine()
+  var draft = Draft<Work>.blank().preset((edit new) => {
+    if Day.of(@book.today) is some(today) { new.done_on.set(today) }
+  })
+
+  <title>"Log a job"</title>
+  <h1>"Log a job"</h1>
+  <form
+    class="card"
+    edits={edit @draft}
+    key={1}
+    on.submit={
+      _ = await Server.jobs.log(form)
+      form.reset()
+      router.push("/")
+    }
+  >
+    <WorkFields work={edit @draft}/>
+    <footer>
+      <button class="primary">"Send for confirmation"</button>
+      <button type="button" on.click={router.push("/")}>"Cancel"</button>
+    </footer>
+  </form>
+}
+
+view CorrectJob(id: Text) at "/jobs/{id}/edit" in Shell {
+  live found = await Server.logbooks.with_job(id)
+  live job = @found.job
+  var draft = Draft.of(@job.work)
+
+  <title>"Correct a job"</title>
+  <h1>"Correct a job"</h1>
+  <Outcome job={@job}/>
+  if not @found.book.is_own {
+    <p class="alert">"Only the welder who logged a job can change it."</p>
+  } else if @job.status is not :confirmed(_) {
+    <form
+      class="card"
+      edits={edit @draft}
+      key={id}
+      on.submit={
+        await Server.jobs.correct(id, form)
+        router.push("/jobs/{id}")
+      }
+    >
+      <WorkFields work={edit @draft}/>
+      <footer>
+        <button class="primary">"Send for confirmation"</button>
+        <button type="button" on.click={router.push("/jobs/{id}")}>"Cancel"</button>
+      </footer>
+    </form>
+  }
+}
