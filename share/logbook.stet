@@ -1,6 +1,6 @@
 // A welder's logbook, as it's shown to those who may read it.
 import time { Date }
-import ./welds { Work }
+import ./welds { Scope, Work }
 
 pub data Signature { inspector: Text, on: Date }
 pub data Remark { signed: Signature, reason: Text }
@@ -15,6 +15,15 @@ pub data Job {
   answers: Remark? = none,
 }
 
+pub data Qualification {
+  key id: Text,
+  scope: Scope,
+  tested_on: Date,
+  certificate: Text,
+  entered: Signature,
+  withdrawal: Remark? = none,
+}
+
 // The newest job comes first. `today` is the server's, so that everyone sees the same lapses.
 pub data Logbook {
   welder_id: Text,
@@ -22,5 +31,6 @@ pub data Logbook {
   is_own: Bool,
   may_sign: Bool,
   today: Date,
+  qualifications: List<Qualification>,
   jobs: List<Job>,
 }

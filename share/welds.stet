@@ -34,6 +34,8 @@ pub type Description = Text
   where not it.is_blank() and it.char_count() <= 200,
     "Say what you welded, in up to 200 characters."
 
+pub type Certificate = Text where it.char_count() <= 60, "Keep the number to 60 characters."
+
 pub type Reason = Text
   where not it.is_blank() and it.char_count() <= 500, "Give a reason, in up to 500 characters."
 
@@ -53,6 +55,20 @@ pub fn Work.thickest(self) -> Thickness { max(@thickness, @other_thickness else 
 
 pub fn Work.kind(self) -> Text { kind_text(@process, @metal) }
 pub fn Work.range(self) -> Text { range_text(@thinnest(), @thickest()) }
+
+// The welds that a qualification covers. `thickest` is none if there's no upper limit.
+pub data Scope { process: Process, metal: Metal, thinnest: Thickness, thickest: Thickness? }
+  where thinnest <= (thickest else thinnest),
+    "The range has to go from the thinnest to the thickest."
+
+pub fn Scope.kind(self) -> Text { kind_text(@process, @metal) }
+
+pub fn Scope.range(self) -> Text {
+  thickest = @thickest else return "{number_text(@thinnest)} mm and up"
+  range_text(@thinnest, thickest)
+}
+
+pub fn Scope.title(self) -> Text { "{@kind()}, {@range()}" }
 
 fn kind_text(process: Process, metal: Metal) -> Text {
   "{process.short_name} on {metal.label.lower_ascii()}"

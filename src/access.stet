@@ -38,6 +38,13 @@ pub fn open<T>(caller: Caller, stored: Private<T>) -> read T? {
   stored.read(private_rows.read_as(stored.owner))
 }
 
+// Someone else's logbook looks just like one that doesn't exist.
+pub fn check_may_read_logbook(db: State, caller: Caller, welder_id: Str) {
+  if not (caller.may_read(welder_id) and db.names.has(welder_id)) {
+    fail calls.not_found("There's no such logbook.")
+  }
+}
+
 // A saved row, and whose logbook it's in.
 pub data Entry<T> { welder_id: Text, row: T }
 
@@ -79,6 +86,11 @@ fn Caller.check_may_sign_for(self, welder_id: Str) {
   if not @may_sign_for(welder_id) {
     fail calls.forbidden("Nobody signs for their own work. Ask another inspector.")
   }
+}
+
+pub fn check_may_qualify(db: State, caller: Caller, welder_id: Str) {
+  caller.check_may_sign_for(welder_id)
+  check_may_read_logbook(db, caller, welder_id)
 }
 
 pub fn job_to_decide(db: State, caller: Caller, id: Str) -> Entry<Job> {

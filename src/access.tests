@@ -2,11 +2,12 @@ import calls { Seen }
 import server/access_test { Customer }
 import server/scenarios { anonymous }
 import server/two_worlds
-import ../share/samples { work }
+import ../share/samples { day, scope, work }
 import ./account { joined, signed_in }
 import ./main { play }
 import ./people { id_of, invited }
 import ./scenes { confirmed, logged }
+import ./qualifications
 import ./review
 
 // This fails if a user can see or change what's another's, or use what's only for inspectors. It
@@ -49,6 +50,9 @@ fn set_up_users(name: Str) -> Customer {
     (invited("inspector-{name}", :inspector), invited("left-{name}", :inspector))
   admin.send(Server.people.invite("typo-{name}", "typo-{name}@example.com", :welder))
   admin.send(Server.people.withdraw(id_of(admin, "typo-{name}")))
+  _ = inspector.send(
+    Server.qualifications.enter(scenes.id_of(user), scope(3, 12), day("2027-01-15"), "WQ-{name}")
+  )
   _ = confirmed(user, inspector, work("2027-02-01", "Rail of {name}"))
   rejected = logged(user, work("2027-02-02", "Tank of {name}"))
   inspector.send(Server.review.reject(Seen.of(rejected), "Porous, {name}"))
@@ -57,7 +61,8 @@ fn set_up_users(name: Str) -> Customer {
     people: [user],
     staff: [copy admin, copy inspector],  // They may see every user's data.
     staff_only: [
-      "/_calls/people/*", "/_calls/review/queue", "/_calls/review/confirm", "/_calls/review/reject",
+      "/_calls/people/*", "/_calls/qualifications/*", "/_calls/review/queue",
+      "/_calls/review/confirm", "/_calls/review/reject",
     ],
     refused: [(signed_out, "/_calls/account/me"), (inspector, only_for_admins)],
     leavers: [(leaver, admin.new_call(Server.people.set_disabled(leaver_id, true)))],

@@ -1,7 +1,7 @@
 // Reads a welder's saved rows into the logbook that's shown.
 import time { Date }
 import server/backend { Now, ServerZone, User }
-import ../share/logbook { Job, Logbook, Remark, Signature }
+import ../share/logbook { Job, Logbook, Qualification, Remark, Signature }
 import ./access { Caller }
 import ./account
 import ./calendar
@@ -9,6 +9,12 @@ import ./state { State }
 
 export query mine(user: User, db: State, now: Now, zone: ServerZone) -> Logbook {
   logbook_of(db, access.reader(user), user.id, calendar.date_at(now, zone))
+}
+
+export query of_welder(user: User, db: State, now: Now, zone: ServerZone, id: Text) -> Logbook {
+  caller = access.reader(user)
+  access.check_may_read_logbook(db, caller, id)
+  logbook_of(db, caller, id, calendar.date_at(now, zone))
 }
 
 pub data JobInBook { job: Job, book: Logbook }
@@ -29,8 +35,20 @@ pub fn logbook_of(db: State, caller: Caller, welder_id: Str, today: Date) -> Log
     is_own: caller.owns(welder_id),
     may_sign: caller.may_sign_for(welder_id),
     today,
+    qualifications: qualifications_of(db, caller, welder_id),
     jobs: jobs_of(db, caller, welder_id),
   }
+}
+
+pub fn qualifications_of(db: State, caller: Caller, welder_id: Str) -> List<Qualification> {
+  var qualifications = List<Qualification>()
+  for row in db.qualifications.all_with_key(it => it.welder, welder_id) {
+    stored = row.value()
+    saved = access.open(caller, stored) else continue
+    qualifications.push(shown_qualification(db, row.key(), saved))
+  }
+
+  qualifications
 }
 
 fn jobs_of(db: State, caller: Caller, welder_id: Str) -> List<Job> {
@@ -57,6 +75,17 @@ pub fn shown_job(db: State, id: Str, saved: state.Job) -> Job {
       :rejected(remark) => :rejected(shown_remark(db, remark))
     },
     answers: saved.answers.map(remark => shown_remark(db, remark)),
+  }
+}
+
+fn shown_qualification(db: State, id: Str, saved: state.Qualification) -> Qualification {
+  Qualification {
+    id,
+    scope: saved.scope,
+    tested_on: saved.tested_on,
+    certificate: saved.certificate,
+    entered: shown_signature(db, saved.entered),
+    withdrawal: saved.withdrawal.map(remark => shown_remark(db, remark)),
   }
 }
 

@@ -17,7 +17,7 @@ import ./people
 import ./routes
 import ./state { database }
 
-// Nothing else can look inside a saved job.
+// Nothing else can look inside a saved job or qualification.
 claim never uses private_rows.read_as except [access.open, state.State.rules]
 
 fn main() {

@@ -6,6 +6,7 @@ import ./account_mail
 import ./jobs
 import ./logbooks
 import ./people
+import ./qualifications
 import ./reset
 import ./review
 import ./state { database }
@@ -23,6 +24,7 @@ pub fn add(edit router: backend.Router) {
   jobs.add_routes(edit router)
   logbooks.add_routes(edit router)
   people.add_routes(edit router)
+  qualifications.add_routes(edit router)
   reset.add_routes(edit router)
   review.add_routes(edit router)
   backend.add_sign_out(edit router, database)

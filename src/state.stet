@@ -5,7 +5,7 @@ import server/members
 import server/private_rows { Private }
 import server/saved_state
 import server/store
-import ../share/welds { Reason, Work }
+import ../share/welds { Certificate, Day, Reason, Scope, Work }
 import ./roles { Role }
 
 // A form shows the message that follows each `where`.
@@ -30,11 +30,28 @@ pub JobIndexes is store.Indexes<Text, Private<Job>> {
   }
 }
 
+// No lapse date is saved. It's always worked out from the test and the confirmed jobs.
+pub data Qualification {
+  scope: Scope,
+  tested_on: Day,
+  certificate: Certificate,
+  entered: Signature,
+  withdrawal: Remark? = none,
+} where tested_on <= entered.on
+
+pub data QualificationIndexes { welder: store.Index<Text> }
+
+pub QualificationIndexes is store.Indexes<Text, Private<Qualification>> {
+  fn add_keys(edit self, _id: Text, stored: Private<Qualification>) { @welder.add(stored.owner) }
+}
+
 // The owner of a private row is its welder. Only access.stet and the rules can look inside one.
 pub type State {
   // By user id. Show these to others, and not email addresses.
   pub names: store.Table<Text, UserName> = store.Table(),
-  pub jobs: store.Table<Text, Private<Job>, store.InMemory, JobIndexes> = store.Table(),  // by id
+  pub jobs: store.Table<Text, Private<Job>, store.InMemory, JobIndexes> = store.Table(),
+  pub qualifications: store.Table<Text, Private<Qualification>, store.InMemory, QualificationIndexes> =
+    store.Table(),
 }
 
 pub State is store.Tables
@@ -60,7 +77,7 @@ pub State is saved_state.Stored {
   // This runs after every change, whichever mutation, job or sign-up made it. If a rule is broken,
   // nothing is saved.
   fn rules(before: State, after: State, edit tx: saved_state.Tx) {
-    State { names, jobs } = after
+    State { names, jobs, qualifications } = after
     (user_id, is_inspector) = (tx.user_id, tx.role >= Role.inspector.rank())
 
     only_own_name = names.all_changes(before.names, (id, _, _) => id == user_id)
@@ -86,6 +103,23 @@ pub State is saved_state.Stored {
     stays_confirmed = jobs.all_old_rows(before.jobs, was => inside(was).status is not :confirmed(_))
     kept_confirmed = tx.keeps_rule("a confirmed job never changes", stays_confirmed)
     proved require kept_confirmed
+
+    signed_by_another = qualifications.all_changes(before.qualifications, (_, _, now) => {
+      stored = now else return true
+      signer = inside(stored).entered.inspector_id
+      is_inspector and signer == user_id and signer != stored.owner
+    })
+
+    kept_signatures = tx.keeps_rule(
+      "only an inspector signs for a qualification, and never their own",
+      signed_by_another,
+    )
+    proved require kept_signatures
+
+    stays_as_entered = qualifications.all_old_rows(before.qualifications, _ => false)
+    kept_qualifications =
+      tx.keeps_rule("a qualification is never edited or deleted", stays_as_entered)
+    proved require kept_qualifications
   }
 }
 

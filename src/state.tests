@@ -1,13 +1,23 @@
 // These tests break each rule in `State.rules` on purpose. The mutations never do, so nothing else
 // would notice if a rule were weakened or removed.
-import ../share/samples { day, work }
+import ../share/samples { day, scope, work }
 
-// Ann has a job that's waiting and one that Ivy has confirmed.
+// Ann has a job that's waiting and one that Ivy has confirmed, and a qualification.
 fn sample_state() -> State {
   var sample = State {}
   sample.jobs.insert("waiting", job_of("ann"))
   sample.jobs.insert("confirmed", job_of("ann", :confirmed(signed_by("ivy"))))
+  sample.qualifications.insert("tig", Private("ann", entered_by("ivy")))
   sample
+}
+
+fn entered_by(signer: Str) -> Qualification {
+  Qualification {
+    scope: scope(3, 12),
+    tested_on: day("2027-01-05"),
+    certificate: "",
+    entered: signed_by(signer),
+  }
 }
 
 fn signed_by(inspector_id: Str) -> Signature { Signature { inspector_id, on: day("2027-02-01") } }
@@ -62,4 +72,18 @@ test "a confirmed job never changes" {
   user_id = each("ann", "ivy")
   expect not is_allowed(user_id, db => db.jobs.remove("confirmed"))
   expect not is_allowed(user_id, db => db.jobs.put("confirmed", job_of("ann")))
+}
+
+test "only an inspector enters a qualification, in their own name, and never for themselves" {
+  (user_id, signer, welder_id) = (each("bo", "ivy"), each("bo", "ivy", "jon"), each("ann", "ivy"))
+  expect is_allowed(
+    user_id,
+    db => db.qualifications.put("new", Private(welder_id, entered_by(signer))),
+  ) == (user_id == "ivy" and signer == "ivy" and welder_id == "ann")
+}
+
+test "a qualification is never edited or deleted" {
+  widened = Qualification { ..entered_by("ivy"), scope: scope(3, 20) }
+  expect not is_allowed("ivy", db => db.qualifications.put("tig", Private("ann", widened)))
+  expect not is_allowed(each("ann", "ivy"), db => db.qualifications.remove("tig"))
 }

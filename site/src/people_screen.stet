@@ -52,7 +52,7 @@ view PeopleTable(everyone: List<Person>, is_admin: Bool) {
         match field {
           "name" => {
             <span class="row">
-              {row.name}
+              <a href="/welders/{row.person.id}">{row.name}</a>
               if row.person.is_invited { <span class="badge">"Invited"</span> }
               if row.person.is_disabled { <span class="badge danger">"Disabled"</span> }
             </span>

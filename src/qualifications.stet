@@ -1,0 +1,47 @@
+// What an inspector does with other people's qualifications.
+import calls
+import server/backend { ServerZone, Tx }
+import server/private_rows { Private }
+import ../share/welds { Certificate, Day, Scope }
+import ./access
+import ./calendar
+import ./logbooks
+import ./state { Qualification, State }
+
+// Returns the new qualification's id.
+export mutation enter(
+  edit db: State,
+  edit tx: Tx,
+  zone: ServerZone,
+  welder_id: Text,
+  scope: Scope,
+  tested_on: Day,
+  certificate: Certificate,
+) -> Text {
+  caller = access.writer(tx)
+  access.check_may_qualify(db, caller, welder_id)
+  entered = calendar.signature(tx, zone)
+  calendar.check_has_come(tested_on, entered.on, "tested_on")
+
+  // Two inspectors may be typing in the same certificate.
+  is_repeat = logbooks.qualifications_of(db, caller, welder_id).any(earlier => {
+    earlier.withdrawal is none
+      and earlier.scope == scope
+      and earlier.tested_on == tested_on
+      and earlier.certificate == certificate
+  })
+
+  if is_repeat {
+    fail calls.invalid("That qualification has already been entered.")
+  }
+
+  id = tx.new_id()
+  db.qualifications.insert(id, Private(welder_id, Qualification {
+    scope,
+    tested_on,
+    certificate,
+    entered,
+  }))
+
+  id
+}
