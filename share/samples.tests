@@ -1,5 +1,6 @@
 // Values that the tests share.
 import time { Date }
+import ./logbook { Job, Qualification, Signature }
 import ./welds { Day, Scope, Thickness, Work }
 
 pub fn day(text: Str) -> Day {
@@ -14,4 +15,26 @@ pub fn work(done_on: Str, description: Str = "Handrail") -> Work {
 // A range of stainless steel, by TIG.
 pub fn scope(thinnest: Thickness, thickest: Thickness?) -> Scope {
   Scope { process: :tig, metal: :stainless_steel, thinnest, thickest }
+}
+
+pub fn signature(on: Str) -> Signature { Signature { inspector: "Ivy", on: day(on) } }
+
+// A job's id is its date.
+pub fn waiting(done_on: Str) -> Job {
+  Job { id: done_on, work: work(done_on), logged_on: day(done_on) }
+}
+
+pub fn confirmed(done_on: Str) -> Job {
+  Job { ..waiting(done_on), status: :confirmed(signature(done_on)) }
+}
+
+// A qualification's id is its test date.
+pub fn qualification(tested_on: Str, covers: Scope = scope(3, 12)) -> Qualification {
+  Qualification {
+    id: tested_on,
+    scope: covers,
+    tested_on: day(tested_on),
+    certificate: "",
+    entered: signature(tested_on),
+  }
 }

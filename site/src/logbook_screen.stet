@@ -1,6 +1,7 @@
 // A welder's logbook, as they or an inspector see it.
 import icons { Icon }
 import locale
+import ../../share/continuity
 import ../../share/logbook { Logbook }
 import ../../src/logbooks
 import ./job_table { JobTable }
@@ -40,6 +41,7 @@ view LogbookPage(book: Logbook) {
     }
     for qualification in book.qualifications {
       <h3>{qualification.scope.title()}</h3>
+      <p>"Current through {locale.date(continuity.last_day(qualification, book.jobs))}"</p>
     }
   </section>
   <section>

@@ -29,6 +29,7 @@ view QualifyForm(welder_id: Text, earlier: Qualification?) {
   live scope = earlier?.scope
   var has_no_limit = earlier is some(model) and model.scope.thickest is none
 
+  // allow(unchecked-edit): the earlier qualification only suggests values, and isn't replaced.
   <form
     class="card short-form"
     on.submit={

@@ -1,0 +1,133 @@
+// The six-month rule: which jobs count towards a qualification, and when it lapses.
+import time { Date }
+import ./logbook { Job, Qualification }
+import ./welds { Scope, Thickness, Work }
+
+const end_of_time = Date { year: 9999, month: 12, day: 31 }
+
+// The last day that a test or a job on `day` keeps a qualification current.
+pub fn six_months_after(day: Date) -> Date {
+  claim result >= day
+  claim if day.year < 9999 {
+    result.year * 12 + result.month == day.year * 12 + day.month + 6
+      and result.day == min(day.day, time.days_in_month(result.year, result.month))
+  }
+
+  day.plus_months(6) else end_of_time
+}
+
+spec fn is_in_range(thickness: Thickness, scope: Scope) -> Bool {
+  scope.thinnest <= thickness and if scope.thickest is some(limit) { thickness <= limit }
+}
+
+// Whether all of the work is inside the scope.
+pub fn fits(work: Work, scope: Scope) -> Bool {
+  claim result
+    == (work.process == scope.process
+      and work.metal == scope.metal
+      and is_in_range(work.thickness, scope)
+      and if work.other_thickness is some(other) { is_in_range(other, scope) })
+
+  work.process == scope.process
+    and work.metal == scope.metal
+    and work.thinnest() >= scope.thinnest
+    and work.thickest() <= (scope.thickest else work.thickest())
+}
+
+// Whether this work could be part of the qualification's chain, if it's confirmed and in time.
+pub fn is_eligible(work: Work, qualification: Qualification) -> Bool {
+  fits(work, qualification.scope)
+    and work.done_on >= qualification.tested_on
+    and work.done_on <= (qualification.withdrawal?.signed.on else end_of_time)
+}
+
+// The claims' own account of which jobs count, which is kept apart from the code's.
+spec fn counts(job: Job, qualification: Qualification) -> Bool {
+  job.status is :confirmed(_)
+    and fits(job.work, qualification.scope)
+    and qualification.tested_on <= job.work.done_on
+    and if qualification.withdrawal is some(remark) { job.work.done_on <= remark.signed.on }
+}
+
+// Whether neither the test nor any job that was done by `day` carries the qualification past it.
+spec fn runs_out_by(day: Date, qualification: Qualification, jobs: [Job]) -> Bool {
+  six_months_after(qualification.tested_on) <= day and every job in jobs {
+    if counts(job, qualification) and job.work.done_on <= day {
+      six_months_after(job.work.done_on) <= day
+    }
+  }
+}
+
+// The last day on which the qualification is current. It has lapsed on the next.
+pub fn last_day(qualification: Qualification, jobs: [Job]) -> Date {
+  // It's the first day that nothing carries the qualification past.
+  claim runs_out_by(result, qualification, jobs)
+  claim every day: Date {
+    if runs_out_by(day, qualification, jobs) { result <= day }
+  }
+
+  // Nobody is ever shown as qualified who had gone six months without a test or a job that counts.
+  claim every day: Date {
+    if six_months_after(qualification.tested_on) < day <= result {
+      any job in jobs {
+        counts(job, qualification) and job.work.done_on < day <= six_months_after(job.work.done_on)
+      }
+    }
+  }
+
+  carried_to(six_months_after(qualification.tested_on), days_worked(qualification, jobs))
+}
+
+pub fn days_worked(qualification: Qualification, jobs: [Job]) -> List<Date> {
+  jobs
+    .filter(job => job.status is :confirmed(_) and is_eligible(job.work, qualification))
+    .map(job => job.work.done_on)
+}
+
+// How far work on these days carries a qualification that's current through `start`.
+pub fn carried_to(start: Date, worked: [Date]) -> Date {
+  claim result >= start
+  claim every done in worked {
+    if done <= result { six_months_after(done) <= result }
+  }
+
+  claim every day: Date {
+    if start <= day < result {
+      any done in worked { done <= day < six_months_after(done) }
+    }
+  }
+
+  claim every day: Date {
+    if start < day <= result {
+      any done in worked { done < day <= six_months_after(done) }
+    }
+  }
+
+  in_order = worked.sorted()
+  var last = start
+  for at, done in in_order {
+    invariant every i in 0..at {
+      in_order[i] <= last and six_months_after(in_order[i]) <= last
+    }
+
+    if done > last { break }
+    last = max(last, six_months_after(done))
+  }
+
+  last
+}
+
+// Work that's done after a lapse never revives a qualification, however much of it there is.
+pub proof fn late_work_never_revives(qualification: Qualification, jobs: [Job], with_late: [Job]) {
+  require every job in with_late {
+    jobs.has(job) or job.work.done_on > last_day(qualification, jobs)
+  }
+
+  claim last_day(qualification, with_late) <= last_day(qualification, jobs)
+}
+
+// Adding jobs to a logbook never costs a welder a day.
+pub proof fn more_work_never_hurts(qualification: Qualification, jobs: [Job], with_more: [Job]) {
+  require every job in jobs { with_more.has(job) }
+  claim last_day(qualification, with_more) >= last_day(qualification, jobs)
+}
