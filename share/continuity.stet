@@ -78,7 +78,7 @@ pub fn last_day(qualification: Qualification, jobs: [Job]) -> Date {
   carried_to(six_months_after(qualification.tested_on), days_worked(qualification, jobs))
 }
 
-pub fn days_worked(qualification: Qualification, jobs: [Job]) -> List<Date> {
+fn days_worked(qualification: Qualification, jobs: [Job]) -> List<Date> {
   jobs
     .filter(job => job.status is :confirmed(_) and is_eligible(job.work, qualification))
     .map(job => job.work.done_on)

@@ -1,6 +1,6 @@
 // Values that the tests share.
 import time { Date }
-import ./logbook { Job, Qualification, Signature }
+import ./logbook { Job, Logbook, Qualification, Signature }
 import ./welds { Day, Scope, Thickness, Work }
 
 pub fn day(text: Str) -> Day {
@@ -36,5 +36,17 @@ pub fn qualification(tested_on: Str, covers: Scope = scope(3, 12)) -> Qualificat
     tested_on: day(tested_on),
     certificate: "",
     entered: signature(tested_on),
+  }
+}
+
+pub fn book(today: Str, qualifications: [Qualification], jobs: [Job]) -> Logbook {
+  Logbook {
+    welder_id: "ann",
+    welder: "Ann",
+    is_own: true,
+    may_sign: false,
+    today: day(today),
+    qualifications,
+    jobs,
   }
 }

@@ -61,6 +61,19 @@ pub data Scope { process: Process, metal: Metal, thinnest: Thickness, thickest: 
   where thinnest <= (thickest else thinnest),
     "The range has to go from the thinnest to the thickest."
 
+// The welds that both cover, if there are any.
+pub fn Scope.overlap(self, other: Scope) -> Scope? {
+  if @process != other.process or @metal != other.metal { return none }
+  thinnest = max(@thinnest, other.thinnest)
+  thickest = match (@thickest, other.thickest) {
+    (some(mine), some(theirs)) => some(min(mine, theirs))
+    (limit, none) | (none, limit) => limit
+  }
+
+  if thinnest > (thickest else thinnest) { return none }
+  Scope { process: @process, metal: @metal, thinnest, thickest }
+}
+
 pub fn Scope.kind(self) -> Text { kind_text(@process, @metal) }
 
 pub fn Scope.range(self) -> Text {

@@ -21,6 +21,12 @@
 .facts dt { color: var(--muted-foreground); font-size: .85em; font-weight: 400 }
 .facts dd { margin: 0; font-weight: 600; overflow-wrap: anywhere }
 
+.lapse { display: grid; gap: .25rem; justify-items: end }
+.lapse small { color: var(--muted-foreground) }
+.advice { display: grid; gap: .4rem; margin: 0; padding: 0; list-style: none }
+.advice li { display: flex; gap: .5rem; margin: 0 }
+.advice svg { flex: none; margin-top: .2em; color: var(--muted-foreground) }
+
 .welcome { display: grid; grid-template-columns: 1fr 1fr; align-items: center; min-height: 100dvh; padding: 0 }
 .pitch { display: grid; align-content: center; align-self: stretch; gap: 1.5rem; padding: clamp(1.5rem, 6vw, 6rem); background: var(--steel); color: var(--foreground) }
 .pitch .brand { display: flex; align-items: center; gap: .5rem; font-size: 1.25rem; font-weight: 650 }
@@ -35,6 +41,7 @@
 }
 @media (max-width: 50rem) {
   .with-aside { grid-template-columns: minmax(0, 1fr) }
+  .lapse { display: flex; flex: 1 1 100%; flex-wrap: wrap; justify-content: space-between; align-items: center }
   .welcome { grid-template-columns: 1fr; align-content: start; gap: 1.5rem }
 }
 

@@ -2,9 +2,9 @@
 import calls { Seen }
 import server/scenarios { TestClient }
 import ../share/logbook { Job }
-import ../share/samples { day }
-import ../share/welds { Scope, Work }
-import ./account
+import ../share/samples { day, scope }
+import ../share/welds { Metal, Process, Scope, Thickness, Work }
+import ./account { joined }
 import ./jobs
 import ./logbooks
 import ./people { invited }
@@ -34,4 +34,48 @@ pub fn confirmed(welder: TestClient, signer: TestClient, work: Work) -> Job {
   job = logged(welder, work)
   signer.send(Server.review.confirm(Seen.of(job)))
   job_now(welder, job.id)
+}
+
+// The ids are those of Ann's qualifications for TIG from 3 to 12 mm, and for stick.
+pub data Shop { ann: TestClient, ivy: TestClient, tig_id: Text, stick_id: Text }
+
+// Ivy inspects Ann, who has one qualification that's due soon, two that are current and one that
+// has lapsed. Some of her jobs count, and some just miss.
+pub fn busy_shop() -> Shop {
+  (ann, ivy) = (joined("ann"), inspector("ivy"))
+  stick = Scope { process: :stick, metal: :carbon_steel, thinnest: 3, thickest: 20.00 }
+  mig = Scope { process: :mig, metal: :carbon_steel, thinnest: 5, thickest: none }
+  stick_id = qualified(ann, ivy, stick, "2025-12-01")
+  _ = qualified(ann, ivy, mig, "2026-06-08")
+  _ = qualified(ann, ivy, scope(1, 4), "2026-04-14")
+  tig_id = qualified(ann, ivy, scope(3, 12), "2025-11-10")
+  for work in [
+    weld("Dairy pipe spool", "2026-02-16", :tig, :stainless_steel, 6),
+    weld("Excavator bucket", "2026-05-04", :stick, :carbon_steel, 16),
+    weld("Brewery manifold", "2026-06-22", :tig, :stainless_steel, 3),
+    weld("Mixing tank nozzle", "2026-09-18", :tig, :stainless_steel, 8),
+    weld("Mezzanine beams", "2026-10-12", :mig, :carbon_steel, 12),
+    weld("Kitchen worktop", "2026-11-20", :tig, :stainless_steel, 1.5),
+    weld("Gate hinges", "2026-12-09", :stick, :carbon_steel, 10),
+    Work {
+      ..weld("Flange to shell", "2027-01-11", :tig, :stainless_steel, 6),
+      other_thickness: 16.00,
+    },
+    weld("Crane rail brackets", "2027-01-28", :mig, :carbon_steel, 25),
+  ] {
+    _ = confirmed(ann, ivy, work)
+  }
+
+  _ = logged(ann, weld("Conveyor frame", "2027-02-24", :mig, :carbon_steel, 8))
+  Shop { ann, ivy, tig_id, stick_id }
+}
+
+pub fn weld(
+  description: Str,
+  done_on: Str,
+  process: Process,
+  metal: Metal,
+  thickness: Thickness,
+) -> Work {
+  Work { description, done_on: day(done_on), process, metal, thickness }
 }

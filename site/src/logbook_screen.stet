@@ -1,11 +1,12 @@
 // A welder's logbook, as they or an inspector see it.
 import icons { Icon }
 import locale
-import ../../share/continuity
+import ../../share/chains
 import ../../share/logbook { Logbook }
 import ../../src/logbooks
 import ./job_table { JobTable }
 import ./layout { Shell }
+import ./qualification_list { QualificationList }
 
 view MyLogbook() at "/" in Shell {
   live book = await Server.logbooks.mine()
@@ -21,6 +22,7 @@ view WeldersLogbook(id: Text) at "/welders/{id}" in Shell {
 
 view LogbookPage(book: Logbook) {
   live heading = if book.is_own { "Your logbook" } else { "{book.welder}'s logbook" }
+  live all = chains.of_logbook(book)
 
   <title>{@heading}</title>
   <header>
@@ -36,13 +38,7 @@ view LogbookPage(book: Logbook) {
   </header>
   <section>
     <h2>"Qualifications"</h2>
-    if book.qualifications.is_empty() {
-      <p class="empty">"There are none yet. An inspector enters each one after its test."</p>
-    }
-    for qualification in book.qualifications {
-      <h3>{qualification.scope.title()}</h3>
-      <p>"Current through {locale.date(continuity.last_day(qualification, book.jobs))}"</p>
-    }
+    <QualificationList all={@all} today={book.today}/>
   </section>
   <section>
     <h2>"Jobs"</h2>

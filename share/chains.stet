@@ -1,0 +1,76 @@
+// Where each qualification stands today, and the chain of jobs that got it there.
+import time { Date }
+import ./continuity
+import ./logbook { Job, Logbook, Qualification }
+
+pub const warning_days = 30
+
+pub table Standing | label: Str  | is_alive: Bool {
+  due_soon         | "Due soon"  | true
+  current          | "Current"   | true
+  lapsed           | "Lapsed"    | false
+  replaced         | "Replaced"  | false
+  withdrawn        | "Withdrawn" | false
+}
+
+// `links` are the confirmed jobs that kept it alive, and `waiting` are those that could still join
+// them. Both have the oldest first. `hoped_last_day` is what confirming all of those would give.
+pub data Chain {
+  qualification: Qualification,
+  standing: Standing,
+  last_day: Date,
+  links: List<Job>,
+  waiting: List<Job>,
+  hoped_last_day: Date,
+}
+
+// The qualifications that are alive come first, in the order that they'll lapse.
+pub fn of_logbook(book: Logbook) -> List<Chain> {
+  book.qualifications
+    .map(qualification => of(qualification, book))
+    .sorted_by(chain => (Int(chain.standing), chain.last_day))
+}
+
+pub fn of(qualification: Qualification, book: Logbook) -> Chain {
+  claim result.qualification == qualification
+  claim result.last_day == continuity.last_day(qualification, book.jobs)
+  claim result.standing.is_alive
+    == (qualification.withdrawal is none and book.today <= result.last_day)
+
+  last_day = continuity.last_day(qualification, book.jobs)
+  eligible = book.jobs
+    .filter(job => continuity.is_eligible(job.work, qualification))
+    .sorted_by(job => (job.work.done_on, job.id[..]))
+  open_days = eligible.filter(job => job.status is not :rejected(_)).map(job => job.work.done_on)
+  hoped_last_day = continuity.carried_to(last_day, open_days)
+  Chain {
+    qualification,
+    standing: standing_of(qualification, last_day, book),
+    last_day,
+    links: eligible.filter(job => job.status is :confirmed(_) and job.work.done_on <= last_day),
+    waiting: eligible.filter(job => job.status is :waiting and job.work.done_on <= hoped_last_day),
+    hoped_last_day,
+  }
+}
+
+fn standing_of(qualification: Qualification, last_day: Date, book: Logbook) -> Standing {
+  if qualification.withdrawal is not none { return :withdrawn }
+  if book.today > last_day {
+    is_replaced = book.qualifications.any(other => replaces(other, qualification))
+    return if is_replaced { :replaced } else { :lapsed }
+  }
+
+  if time.days_between(book.today, last_day) <= warning_days { :due_soon } else { :current }
+}
+
+fn replaces(retest: Qualification, earlier: Qualification) -> Bool {
+  retest.withdrawal is none
+    and retest.tested_on > earlier.tested_on
+    and retest.scope.overlap(earlier.scope) == earlier.scope
+}
+
+// Whether it's only kept for the record, and asks for nobody's attention.
+pub fn Chain.is_past(self) -> Bool { @standing is :replaced | :withdrawn }
+
+// The day of the last job that kept it alive, or else of its test.
+pub fn Chain.last_worked(self) -> Date { @links.last()?.work.done_on else @qualification.tested_on }

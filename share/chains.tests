@@ -1,0 +1,39 @@
+import ./samples { book, confirmed, day, qualification, scope, signature, waiting }
+
+fn standings(today: Str, qualifications: [Qualification]) -> List<Standing> {
+  of_logbook(book(today, qualifications, [])).map(chain => chain.standing)
+}
+
+test "a qualification is due soon for its last 30 days, and has lapsed the day after" {
+  tig = qualification("2026-01-15")
+  expect standings("2026-06-14", [tig]) == [:current]
+  expect standings(each("2026-06-15", "2026-07-15"), [tig]) == [:due_soon]
+  expect standings("2026-07-16", [tig]) == [:lapsed]
+}
+
+test "a lapsed qualification is only replaced by a later test that covers all of it" {
+  (today, lapsed) = ("2026-09-01", qualification("2026-01-15"))
+  retest = qualification("2026-08-01", each(scope(3, 12), scope(2, none)))
+  expect standings(today, [lapsed, retest]) == [:current, :replaced]
+  expect standings(today, [lapsed, qualification("2026-08-01", scope(3, 10))])
+    == [:current, :lapsed]
+
+  withdrawal = logbook.Remark { signed: signature(today), reason: "A mistake" }
+  expect standings(today, [lapsed, Qualification { ..retest, withdrawal }]) == [:lapsed, :withdrawn]
+}
+
+test "a chain has the confirmed jobs between the test and the lapse, oldest first" {
+  tig = qualification("2026-01-15")
+  jobs = ["2027-02-01", "2026-06-01", "2026-01-15", "2026-01-14"].map(on => confirmed(on))
+  chain = of(tig, book("2027-03-01", [tig], jobs))
+  expect chain.links.map(job => copy job.id) == ["2026-01-15", "2026-06-01"]
+  expect chain.last_day == day("2026-12-01") and chain.last_worked() == day("2026-06-01")
+}
+
+test "a waiting job that bridges a gap would bring the later ones with it" {
+  tig = qualification("2026-01-15")
+  jobs = [waiting("2027-06-01"), confirmed("2026-11-01"), waiting("2026-06-01")]
+  chain = of(tig, book("2027-06-01", [tig], jobs))
+  expect chain.last_day == day("2026-07-15") and chain.links.is_empty()
+  expect chain.hoped_last_day == day("2027-05-01") and chain.waiting == [waiting("2026-06-01")]
+}

@@ -1,0 +1,65 @@
+// The pieces of a qualification that several screens show.
+import icons { Icon }
+import locale
+import time { Date }
+import ../../share/chains { Chain, Standing }
+
+pub table tone(standing: Standing) -> Literal {
+  :current                => "success"
+  :due_soon               => "warning"
+  :lapsed                 => "danger"
+  :replaced or :withdrawn => "past"
+}
+
+pub view StandingBadge(standing: Standing) {
+  <span class="badge {tone(standing)}">{standing.label}</span>
+}
+
+pub fn days_left_text(last_day: Date, today: Date) -> Text {
+  days = time.days_between(today, last_day)
+  if days == 0 { "Today is the last day" } else { "{days.with_noun("day", "days")} left" }
+}
+
+pub fn lapse_text(chain: Chain) -> Text {
+  if chain.qualification.withdrawal is some(remark) {
+    return "Withdrawn on {locale.date(remark.signed.on)}"
+  }
+
+  verb = if chain.standing.is_alive { "Lapses" } else { "Lapsed" }
+  "{verb} after {locale.date(chain.last_day)}"
+}
+
+pub fn test_text(chain: Chain) -> Text {
+  tested = "Tested on {locale.date(chain.qualification.tested_on)}"
+  certificate = chain.qualification.certificate
+  if certificate.is_blank() { tested } else { "{tested} · {certificate}" }
+}
+
+// What has to happen next, for a qualification that's alive or has lapsed.
+pub view Advice(chain: Chain, today: Date) {
+  live scope = chain.qualification.scope
+  live deadline = locale.date(chain.last_day)
+  live is_hopeful = chain.hoped_last_day > chain.last_day and chain.hoped_last_day >= today
+
+  <ul class="advice">
+    if chain.standing.is_alive {
+      <li>
+        <Icon name={icons.flame}/>
+        <span>"To extend it, weld " <b>{@scope.title()}</b> ", by {@deadline}."</span>
+      </li>
+    } else if not @is_hopeful {
+      <li>
+        <Icon name={icons.unlink}/>
+        <span>"Work done after {@deadline} can't revive it. It needs a new test."</span>
+      </li>
+    }
+    if @is_hopeful {
+      <li>
+        <Icon name={icons.hourglass}/>
+        <span>
+          "Work that was done in time is waiting for an inspector. Once confirmed, it runs to {locale.date(chain.hoped_last_day)}."
+        </span>
+      </li>
+    }
+  </ul>
+}

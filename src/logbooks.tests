@@ -1,0 +1,76 @@
+// What a logbook shows. The dates that these expect were worked out by hand.
+import calls { Seen }
+import test_tabs { css }
+import server/scenarios { becomes_true, kill, start, wait }
+import ../share/samples { scope, work }
+import ./account { joined }
+import ./main { play }
+import ./review
+import ./scenes { busy_shop, confirmed, inspector, logged, qualified }
+
+with scenarios
+
+test "each qualification shows its lapse date, and the weld that would extend it" with test_tabs {
+  play(() => {
+    tab = busy_shop().ann.open_tab("/")
+    expect tab.texts(css(".qualification h3")) == [
+      "TIG on stainless steel, 3–12 mm",
+      "TIG on stainless steel, 1–4 mm",
+      "MIG/MAG on carbon steel, 5 mm and up",
+      "Stick on carbon steel, 3–20 mm",
+    ]
+    expect tab.texts(css(".lapse b")) == [
+      "Lapses after Mar 18, 2027",
+      "Lapses after May 20, 2027",
+      "Lapses after Jul 28, 2027",
+      "Lapsed after Nov 4, 2026",
+    ]
+    expect tab.texts(css(".lapse small")) == ["17 days left", "80 days left", "149 days left"]
+    expect tab.texts(css(".lapse .badge")) == ["Due soon", "Current", "Current", "Lapsed"]
+    expect tab.texts(css(".advice li")) == [
+      "To extend it, weld TIG on stainless steel, 3–12 mm, by Mar 18, 2027.",
+      "To extend it, weld TIG on stainless steel, 1–4 mm, by May 20, 2027.",
+      "To extend it, weld MIG/MAG on carbon steel, 5 mm and up, by Jul 28, 2027.",
+      "Work that was done in time is waiting for an inspector. Once confirmed, it runs to Aug 24, 2027.",
+      "Work done after Nov 4, 2026 can't revive it. It needs a new test.",
+    ]
+  })
+}
+
+test "a qualification lapses overnight, and later work doesn't revive it" with test_tabs {
+  play(() => {
+    (ann, ivy) = (joined("ann"), inspector("ivy"))
+    _ = qualified(ann, ivy, scope(3, 12), "2026-09-01")
+    tab = ann.open_tab("/")
+    expect tab.is_visible("Today is the last day")
+    tab.close()
+
+    wait(24h)
+    _ = confirmed(ann, ivy, work("2027-03-02"))
+    kill()
+    start([])
+    expect ann.open_tab("/").texts(css(".lapse b")) == ["Lapsed after Mar 1, 2027"]
+  })
+}
+
+test "a job that was done in time counts from that day, though it's confirmed late" with test_tabs {
+  play(() => {
+    (ann, ivy) = (joined("ann"), inspector("ivy"))
+    _ = qualified(ann, ivy, scope(3, 12), "2026-08-10")
+    job = logged(ann, work("2027-02-05"))
+    tab = ann.open_tab("/")
+    expect tab.is_visible("Lapsed after Feb 10, 2027")
+    expect not tab.has_text(css("body"), "It needs a new test.")
+    ivy.send(Server.review.confirm(Seen.of(job)))
+    expect becomes_true(15s, () => tab.is_visible("Lapses after Aug 5, 2027"))
+  })
+}
+
+test "one welder's job does nothing for another's qualification" with test_tabs {
+  play(() => {
+    (ann, ivy) = (joined("ann"), inspector("ivy"))
+    _ = qualified(ann, ivy, scope(3, 12), "2026-10-10")
+    _ = confirmed(joined("bo"), ivy, work("2027-02-05"))
+    expect ivy.open_tab("/welders/{scenes.id_of(ann)}").is_visible("Lapses after Apr 10, 2027")
+  })
+}
