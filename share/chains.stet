@@ -14,7 +14,8 @@ pub table Standing | label: Str  | is_alive: Bool {
 }
 
 // `links` are the confirmed jobs that kept it alive, and `waiting` are those that could still join
-// them. Both have the oldest first. `hoped_last_day` is what confirming all of those would give.
+// them. `hoped_last_day` is what confirming all of those would give. `too_late` are the confirmed
+// jobs that fit, but were done after the lapse. Each list has the oldest first.
 pub data Chain {
   qualification: Qualification,
   standing: Standing,
@@ -22,6 +23,7 @@ pub data Chain {
   links: List<Job>,
   waiting: List<Job>,
   hoped_last_day: Date,
+  too_late: List<Job>,
 }
 
 // The qualifications that are alive come first, in the order that they'll lapse.
@@ -50,6 +52,7 @@ pub fn of(qualification: Qualification, book: Logbook) -> Chain {
     links: eligible.filter(job => job.status is :confirmed(_) and job.work.done_on <= last_day),
     waiting: eligible.filter(job => job.status is :waiting and job.work.done_on <= hoped_last_day),
     hoped_last_day,
+    too_late: eligible.filter(job => job.status is :confirmed(_) and job.work.done_on > last_day),
   }
 }
 

@@ -28,6 +28,7 @@ test "a chain has the confirmed jobs between the test and the lapse, oldest firs
   chain = of(tig, book("2027-03-01", [tig], jobs))
   expect chain.links.map(job => copy job.id) == ["2026-01-15", "2026-06-01"]
   expect chain.last_day == day("2026-12-01") and chain.last_worked() == day("2026-06-01")
+  expect chain.too_late == [confirmed("2027-02-01")]
 }
 
 test "a waiting job that bridges a gap would bring the later ones with it" {

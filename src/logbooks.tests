@@ -74,3 +74,43 @@ test "one welder's job does nothing for another's qualification" with test_tabs 
     expect ivy.open_tab("/welders/{scenes.id_of(ann)}").is_visible("Lapses after Apr 10, 2027")
   })
 }
+
+test "each chain is drawn with just the jobs that belong on it" with test_tabs {
+  play(() => {
+    tab = busy_shop().ann.open_tab("/")
+    expect tab.texts(css(".drawing .date")) == [
+      "Nov 10", "Feb 16", "Jun 22", "Sep 18", "Mar 18",
+      "Apr 14", "Jun 22", "Nov 20", "May 20",
+      "Jun 8", "Oct 12", "Jan 28", "Jul 28",
+      "Dec 1", "May 4", "Nov 4",
+    ]
+    expect tab.count(css(".drawing .counted")) == 8 and tab.count(css(".arc")) == 12
+    expect tab.attribute(css(".drawing .hoped"), "data-tip")
+      == "Conveyor frame, Feb 24, 2027. Waiting for an inspector."
+    expect tab.attribute(css(".drawing .late"), "data-tip")
+      == "Gate hinges, Dec 9, 2026. Done after the lapse."
+  })
+}
+
+// The axis has the 335 days from the test to 184 days from today, and a margin of 21 at each end.
+// The job is 60 days after the test, today is 151 and the last day is 241.
+test "a chain's parts are drawn at their dates" with test_tabs {
+  play(() => {
+    (ann, ivy) = (joined("ann"), inspector("ivy"))
+    _ = qualified(ann, ivy, scope(3, 12), "2026-10-01")
+    _ = confirmed(ann, ivy, work("2026-11-30"))
+    tab = ann.open_tab("/")
+    for (part, place) in [
+      (".test", "left: 5.57%"),
+      (".counted", "left: 21.48%"),
+      (".today", "left: 45.62%"),
+      (".end", "left: 69.49%"),
+      (".bead:not(.ahead)", "left: 5.57%; right: 54.38%"),
+      (".ahead", "left: 45.62%; right: 30.51%"),
+      (".arc.last", "left: 21.48%; right: 30.51%"),
+    ] {
+      style = tab.attribute(css(".drawing {part}"), "style") else ""
+      expect style.contains(place)
+    }
+  })
+}

@@ -4,6 +4,7 @@ import locale
 import ../../share/chains
 import ../../share/logbook { Logbook }
 import ../../src/logbooks
+import ./chain_drawing { Legend }
 import ./job_table { JobTable }
 import ./layout { Shell }
 import ./qualification_list { QualificationList }
@@ -37,7 +38,9 @@ view LogbookPage(book: Logbook) {
     }
   </header>
   <section>
-    <h2>"Qualifications"</h2>
+    <header>
+      <h2>"Qualifications"</h2> if @all.any(chain => not chain.is_past()) { <Legend/> }
+    </header>
     <QualificationList all={@all} today={book.today}/>
   </section>
   <section>

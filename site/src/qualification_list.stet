@@ -1,16 +1,21 @@
 // The qualifications in a logbook.
 import time { Date }
 import ../../share/chains { Chain }
+import ./axis { Axis }
+import ./chain_drawing { ChainDrawing }
 import ./chain_parts { Advice, StandingBadge, days_left_text, lapse_text, test_text }
 
 pub view QualificationList(all: List<Chain>, today: Date) {
   live open = all.filter(chain => not chain.is_past())
   live past = all.filter(chain => chain.is_past())
+  live shared = axis.shared_by(@open, today)
 
   if all.is_empty() {
     <p class="empty">"There are none yet. An inspector enters each one after its test."</p>
   }
-  for chain in @open key chain.qualification.id { <QualificationCard chain={chain} today={today}/> }
+  for chain in @open key chain.qualification.id {
+    <QualificationCard chain={chain} axis={@shared} today={today}/>
+  }
   if not @past.is_empty() {
     <ul class="list past-list" aria-label="Past qualifications">
       for chain in @past key chain.qualification.id {
@@ -26,7 +31,7 @@ pub view QualificationList(all: List<Chain>, today: Date) {
   }
 }
 
-view QualificationCard(chain: Chain, today: Date) {
+view QualificationCard(chain: Chain, axis: Axis, today: Date) {
   <article class="card stack qualification">
     <header class="card-head">
       <hgroup>
@@ -41,6 +46,7 @@ view QualificationCard(chain: Chain, today: Date) {
         </span>
       </div>
     </header>
+    <ChainDrawing chain={chain} axis={axis} today={today}/>
     <Advice chain={chain} today={today}/>
   </article>
 }
