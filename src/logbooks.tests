@@ -114,3 +114,29 @@ test "a chain's parts are drawn at their dates" with test_tabs {
     }
   })
 }
+
+test "following the suggested weld extends both qualifications that it names" with test_tabs {
+  play(() => {
+    shop = busy_shop()
+    tab = shop.ann.open_tab("/")
+    expect tab.texts(css(".first h2, .first .deadline, .first .tip")) == [
+      "Weld TIG on stainless steel, 3–12 mm",
+      "By March 18, 2027 · 17 days left",
+      "Keep it to 3–4 mm, and the same job also extends the 1–4 mm qualification.",
+    ]
+    expect tab.texts(css(".later b, .later small"))
+      == ["MIG/MAG on carbon steel, 5 mm and up", "By Jul 28, 2027"]
+
+    tab.click("Log this weld")
+    tab.type("What you welded", "Hopper")
+    tab.type("Thickness (mm)", "3.5")
+    tab.click("Send for confirmation")
+    expect tab.is_visible("A job like this is already waiting for an inspector.")
+
+    desk = shop.ivy.open_tab("/review")
+    desk.click("Confirm Hopper")
+    desk.click("Confirm for good")
+    expect becomes_true(15s, () => tab.is_visible("By Sep 1, 2027, for 2 qualifications"))
+    expect tab.is_visible("Weld MIG/MAG on carbon steel, 5 mm and up")
+  })
+}

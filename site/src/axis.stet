@@ -35,11 +35,11 @@ pub fn Axis.percent(self, day: Date) -> F64 {
   F64((day.day_number() - @start) * 10_000 / (@end - @start)) / 100.0
 }
 
-// The first days of up to about eight evenly spaced months.
+// The first days of up to about ten evenly spaced months.
 pub fn Axis.ticks(self) -> List<Tick> {
   (first, last) = (Date.from_day_number(@start), Date.from_day_number(@end))
   months = first.year_month().through(last.year_month())
-  step = [1, 2, 3, 6].first_where(it => months.size <= it * 8) else months.size.ceil_div(96) * 12
+  step = [1, 2, 3, 6].first_where(it => months.size <= it * 10) else months.size.ceil_div(120) * 12
   months
     .filter(it => (it.year * 12 + it.month - 1) % step == 0 and @shows(it.first_day()))
     .map(it => Tick {

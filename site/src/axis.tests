@@ -12,7 +12,7 @@ test "ticks thin out as the axis grows, and January shows its year" {
     == ["Nov", "Dec", "2027", "Feb"]
   expect between("2025-10-15", "2027-08-15").ticks().map(tick => copy tick.label)
     == ["2026", "Apr", "Jul", "Oct", "2027", "Apr", "Jul"]
-  expect between("1950-01-01", "2027-08-15").ticks().size == 8
+  expect between("1950-01-01", "2027-08-15").ticks().size == 10
 }
 
 test "of two days that are close together, only the later is labeled" {

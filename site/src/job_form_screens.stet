@@ -1,17 +1,21 @@
 // The forms for logging a job and for correcting one.
 import editing { Draft }
 import router
-import ../../share/welds { Day, Work }
+import ../../share/welds { Day, Metal, Process, Work }
 import ../../src/jobs
 import ../../src/logbooks
 import ./job_parts { Outcome }
 import ./layout { Shell }
 import ./work_fields { WorkFields }
 
-view LogJob() at "/log" in Shell {
+// A link from a suggested weld fills in its process and metal. The thickness is left for the welder
+// to say, since it has to be what they really welded.
+view LogJob(process: Process? = none, metal: Metal? = none) at "/log" in Shell {
   live book = await Server.logbooks.mine()
   var draft = Draft<Work>.blank().preset((edit new) => {
     if Day.of(@book.today) is some(today) { new.done_on.set(today) }
+    if process is some(chosen) { new.process.set(chosen) }
+    if metal is some(chosen) { new.metal.set(chosen) }
   })
 
   <title>"Log a job"</title>

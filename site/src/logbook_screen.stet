@@ -7,6 +7,7 @@ import ../../src/logbooks
 import ./chain_drawing { Legend }
 import ./job_table { JobTable }
 import ./layout { Shell }
+import ./next_weld { NextWelds }
 import ./qualification_list { QualificationList }
 
 view MyLogbook() at "/" in Shell {
@@ -37,6 +38,7 @@ view LogbookPage(book: Logbook) {
       </a>
     }
   </header>
+  <NextWelds book={book} all={@all}/>
   <section>
     <header>
       <h2>"Qualifications"</h2> if @all.any(chain => not chain.is_past()) { <Legend/> }

@@ -1,0 +1,28 @@
+import ./logbook { Qualification }
+import ./samples { book, qualification, scope }
+
+fn advice(qualifications: [Qualification]) -> List<Text> {
+  all = chains.of_logbook(book("2027-03-01", qualifications, [])).reversed()
+  welds_for(all).map(weld => "{weld.scope.range()} by {weld.deadline} for {weld.extends.size}")
+}
+
+test "there's nothing to weld if nothing is alive" {
+  expect advice([]).is_empty() and advice([qualification("2026-08-01")]).is_empty()
+}
+
+test "a weld is narrowed to suit the qualifications that lapse soonest" {
+  first = qualification("2026-09-10", scope(3, 12))
+  thin = qualification("2026-10-10", scope(1, 4))
+  thick = qualification("2026-11-10", scope(10, none))
+  expect advice([thick, first]) == ["10–12 mm by 2027-03-10 for 2"]
+  expect advice([thick, thin, first])
+    == ["3–4 mm by 2027-03-10 for 2", "10 mm and up by 2027-05-10 for 1"]
+}
+
+test "ranges that only touch can share a weld, but different metals or processes can't" {
+  first = qualification("2026-09-10", scope(3, 12))
+  expect advice([first, qualification("2026-10-10", scope(12, 20))])
+    == ["12 mm by 2027-03-10 for 2"]
+  other = each(Scope { ..scope(3, 12), metal: :aluminum }, Scope { ..scope(3, 12), process: :mig })
+  expect advice([first, qualification("2026-09-10", other)]).size == 2
+}

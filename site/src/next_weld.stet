@@ -1,0 +1,65 @@
+// The weld that would prevent the next lapse, and those that follow it.
+import icons { Icon }
+import locale
+import ../../share/chains { Chain }
+import ../../share/logbook { Logbook }
+import ../../share/plan { Weld }
+import ./chain_parts { days_left_text }
+
+pub view NextWelds(book: Logbook, all: List<Chain>) {
+  live welds = plan.welds_for(all)
+
+  first = @welds.first() else return
+
+  <aside class="next-welds dark" aria-label="What to weld next">
+    <FirstWeld weld={first} book={book}/>
+    if @welds.size > 1 {
+      <div class="later">
+        <p class="eyebrow">"After that"</p>
+        <ol>
+          for weld in @welds[1..] key weld.scope.title() {
+            <li><b>{weld.scope.title()}</b><small>{later_text(weld)}</small></li>
+          }
+        </ol>
+      </div>
+    }
+  </aside>
+}
+
+// Any weld in the urgent qualification's own range prevents the lapse, so a narrower one is only
+// offered as a tip.
+view FirstWeld(weld: Weld, book: Logbook) {
+  urgent = weld.extends.first() else return
+  scope = urgent.qualification.scope
+  others = weld.extends[1..].map(chain => chain.qualification.scope.range())
+
+  <div class="first">
+    <p class="eyebrow">"To prevent the next lapse"</p>
+    <h2>"Weld {scope.title()}"</h2>
+    <p class="deadline">
+      "By {locale.date(weld.deadline, :long)} · {days_left_text(weld.deadline, book.today)}"
+    </p>
+    if not others.is_empty() {
+      noun = if others.size == 1 { "qualification" } else { "qualifications" }
+      <p class="tip">
+        "Keep it to "
+        <b>{weld.scope.range()}</b>
+        ", and the same job also extends the {locale.list(others)} {noun}."
+      </p>
+    }
+    if urgent.hoped_last_day > urgent.last_day {
+      <p class="tip">"A job like this is already waiting for an inspector."</p>
+    }
+    if book.is_own {
+      <a class="button" href="/log?process={scope.process.name}&metal={scope.metal.name}">
+        <Icon name={icons.flame}/>"Log this weld"
+      </a>
+    }
+  </div>
+}
+
+fn later_text(weld: Weld) -> Text {
+  deadline = "By {locale.date(weld.deadline)}"
+  count = weld.extends.size
+  if count == 1 { deadline } else { "{deadline}, for {count} qualifications" }
+}
