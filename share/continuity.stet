@@ -3,7 +3,7 @@ import time { Date }
 import ./logbook { Job, Qualification }
 import ./welds { Scope, Thickness, Work }
 
-const end_of_time = Date { year: 9999, month: 12, day: 31 }
+pub const end_of_time = Date { year: 9999, month: 12, day: 31 }
 
 // The last day that a test or a job on `day` keeps a qualification current.
 pub fn six_months_after(day: Date) -> Date {

@@ -31,8 +31,8 @@ test "a welder's jobs are listed by the day they were done, newest first" with t
     tab.type("Up to (mm), if it varied", "2.5")
     tab.click("Send for confirmation")
     expect tab.texts(css("tbody td")) == [
-      "Handrail", "Mar 1, 2027", "TIG on stainless steel", "6 mm", "Waiting",
-      "Tank nozzle", "Feb 10, 2027", "TIG on stainless steel", "2.5–6 mm", "Waiting",
+      "Handrail", "Mar 1, 2027", "TIG on stainless steel", "6 mm", "Waiting", "–",
+      "Tank nozzle", "Feb 10, 2027", "TIG on stainless steel", "2.5–6 mm", "Waiting", "–",
     ]
   })
 }

@@ -140,3 +140,24 @@ test "following the suggested weld extends both qualifications that it names" wi
     expect tab.is_visible("Weld MIG/MAG on carbon steel, 5 mm and up")
   })
 }
+
+test "each job shows which qualifications it kept alive, and why not the others" with test_tabs {
+  play(() => {
+    tab = busy_shop().ann.open_tab("/")
+    expect tab.texts(css("td .chips .badge")) == [
+      "MIG/MAG 5 mm and up", "TIG 1–4 mm", "MIG/MAG 5 mm and up", "TIG 3–12 mm",
+      "TIG 3–12 mm", "TIG 1–4 mm", "Stick 3–20 mm", "TIG 3–12 mm",
+    ]
+
+    tab.click("Kitchen worktop")
+    expect tab.texts(css(".impacts div > *")) == [
+      "TIG on stainless steel, 1–4 mm", "Carried it to May 20, 2027.",
+      "TIG on stainless steel, 3–12 mm", "Goes thinner than the range.",
+    ]
+
+    tab.back()
+    tab.click("Gate hinges")
+    expect tab.is_visible("This job counts towards no qualification.")
+    expect tab.is_visible("Done after its last day, Nov 4, 2026.")
+  })
+}

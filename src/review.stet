@@ -1,33 +1,60 @@
 // The jobs that are waiting for an inspector, who confirms or rejects each one.
 import calls { Seen }
-import server/backend { ServerZone, Tx, User }
+import time { Date }
+import server/backend { Now, ServerZone, Tx, User }
 import server/private_rows { Private }
-import ../share/logbook
+import ../share/chains
+import ../share/continuity
+import ../share/effects { Impact }
+import ../share/logbook { Logbook }
 import ../share/welds { Reason }
 import ./access
-import ./account
 import ./calendar
 import ./logbooks
 import ./state { Job, Remark, Signature, State, Status }
 
-pub data Waiting { job: logbook.Job, welder_id: Text, welder: Text, may_decide: Bool }
+pub data Waiting {
+  job: logbook.Job,
+  welder_id: Text,
+  welder: Text,
+  may_decide: Bool,
+  impacts: List<Impact>,
+}
 
-// The job that was done first comes first.
-export query queue(user: User, db: State) -> List<Waiting> {
+pub data Queue { today: Date, jobs: List<Waiting> }
+
+// The jobs that would put off the earliest lapses come first, and otherwise the oldest do.
+export query queue(user: User, db: State, now: Now, zone: ServerZone) -> Queue {
   caller = access.reader(user)
   caller.check_is_inspector()
-  var queue = List<Waiting>()
-  for id in db.jobs.all_by(it => it.waiting_for).keys() {
-    entry = access.job(db, caller, id)
-    queue.push(Waiting {
-      job: logbooks.shown_job(db, id, entry.row),
-      welder_id: entry.welder_id,
-      welder: account.name_of(db, entry.welder_id),
-      may_decide: caller.may_sign_for(entry.welder_id),
-    })
+  today = calendar.date_at(now, zone)
+  var jobs = List<Waiting>()
+  for welder_id in db.names.all().keys() {
+    if db.jobs.count_by(it => it.waiting_for, welder_id) == 0 { continue }
+    jobs.append(waiting_in(logbooks.logbook_of(db, caller, welder_id, today)))
   }
 
-  queue.sorted_by(waiting => waiting.job.work.done_on)
+  jobs.sort_by(
+    waiting => (lapse_at_stake(waiting) else continuity.end_of_time, waiting.job.work.done_on)
+  )
+  Queue { today, jobs }
+}
+
+fn waiting_in(book: Logbook) -> List<Waiting> {
+  all = chains.of_logbook(book)
+  book.jobs.filter(job => job.status is :waiting).map(job => Waiting {
+    job,
+    welder_id: book.welder_id,
+    welder: book.welder,
+    may_decide: book.may_sign,
+    impacts: effects.of_job(job, all),
+  })
+}
+
+fn lapse_at_stake(waiting: Waiting) -> Date? {
+  waiting.impacts
+    .filter_map(impact => if impact.effect is :extends(from, _) { some(from) } else { none })
+    .min()
 }
 
 // How many jobs this inspector could decide on, which leaves out their own. A welder gets 0.

@@ -1,10 +1,10 @@
 import tasks
 import test_tabs { css }
 import server/scenarios { anonymous, becomes_true }
-import ../share/samples { day, work }
+import ../share/samples { day, scope, work }
 import ./account { joined, signed_in }
 import ./main { play }
-import ./scenes { inspector, job_now, logged }
+import ./scenes { inspector, job_now, logged, qualified }
 
 with scenarios
 
@@ -76,5 +76,24 @@ test "when two inspectors decide at once, one decision stands and the other is r
       expect replies.count(reply => reply.contains("That job has already been")) == 1
       expect (job_now(ann, job.id).status is :confirmed(_)) == (replies[0].status() == 200)
     })
+  })
+}
+
+test "the queue says what each job would do, and the most urgent comes first" with test_tabs {
+  play(() => {
+    (ann, bo, ivy) = (joined("ann"), joined("bo"), inspector("ivy"))
+    _ = qualified(ann, ivy, scope(3, 12), "2026-12-01")
+    _ = qualified(bo, ivy, scope(3, 12), "2026-08-20")
+    _ = logged(ann, work("2026-11-30", "Practice piece"))
+    _ = logged(ann, work("2027-01-10", "Nozzle"))
+    _ = logged(bo, work("2027-02-15", "Rail"))
+    desk = ivy.open_tab("/review")
+    expect desk.texts(css(".waiting h2")) == ["Rail", "Nozzle", "Practice piece"]
+    expect desk.texts(css(".impacts small")) == [
+      "Would move its last day from Feb 20, 2027 to Aug 15, 2027.",
+      "It shows as lapsed now. It would be current again, because this job is dated before the lapse.",
+      "Would move its last day from Jun 1, 2027 to Jul 10, 2027.",
+      "Done before the test.",
+    ]
   })
 }

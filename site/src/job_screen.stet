@@ -4,10 +4,13 @@ import icons { Icon }
 import router
 import widgets/dialog
 import widgets/toasts
+import ../../share/chains
+import ../../share/effects
 import ../../share/logbook { Job }
 import ../../src/jobs
 import ../../src/logbooks
 import ./decision { Decision }
+import ./impacts { Impacts }
 import ./job_parts { JobFacts, Outcome, StatusBadge }
 import ./layout { Shell }
 
@@ -20,7 +23,11 @@ view JobScreen(id: Text) at "/jobs/{id}" in Shell {
   <header>
     <hgroup>
       <h1>{@job.work.description}</h1>
-      <p class="row">"A job by {@book.welder}" <StatusBadge status={@job.status}/></p>
+      <p class="row">
+        <span>
+          "From " <a href="/welders/{@book.welder_id}">"{@book.welder}'s logbook"</a>
+        </span> <StatusBadge status={@job.status}/>
+      </p>
     </hgroup>
     if @book.is_own and @job.status is not :confirmed(_) { <OwnButtons job={@job}/> }
     if @book.may_sign and @job.status is :waiting { <Decision job={@job} welder={@book.welder}/> }
@@ -29,6 +36,10 @@ view JobScreen(id: Text) at "/jobs/{id}" in Shell {
     <JobFacts job={@job}/>
     <Outcome job={@job}/>
   </div>
+  <section>
+    <h2>"What it counts towards"</h2>
+    <Impacts impacts={effects.of_job(@job, chains.of_logbook(@book))} today={@book.today}/>
+  </section>
 }
 
 view OwnButtons(job: Job) {

@@ -3,6 +3,8 @@ import fields
 import locale
 import time { Date }
 import extra/data_table { DataTable }
+import ../../share/chains { Chain }
+import ../../share/effects
 import ../../share/logbook { Job, Logbook }
 import ./job_parts
 
@@ -13,12 +15,13 @@ data JobRow {
   kind: Text,
   range: Text,
   status: Text,
+  kept_alive: List<Text>,
   job: Job,
 }
 
 JobRow is fields.Fields
 
-fn JobRow.new(job: Job) -> JobRow {
+fn JobRow.new(job: Job, all: [Chain]) -> JobRow {
   JobRow {
     id: job.id,
     description: job.work.description,
@@ -26,18 +29,22 @@ fn JobRow.new(job: Job) -> JobRow {
     kind: job.work.kind(),
     range: job.work.range(),
     status: job_parts.status_label(job.status),
+    kept_alive: effects.of_job(job, all)
+      .filter(impact => impact.effect is :carried(_))
+      .map(impact => impact.scope.range()),
     job,
   }
 }
 
-pub view JobTable(book: Logbook) {
-  live rows = book.jobs.map(job => JobRow(job))
+pub view JobTable(book: Logbook, all: List<Chain>) {
+  live rows = book.jobs.map(job => JobRow(job, all))
   live columns = [
     data_table.column("description", "Job"),
     data_table.column("done_on", "Done on"),
     data_table.column("kind", "Weld", filter: true),
     data_table.column("range", "Thickness", sortable: false),
     data_table.column("status", "Status", filter: true),
+    data_table.column("kept_alive", "Kept alive", sortable: false),
   ]
   live table = data_table.table(@rows, row => row.id, @columns)
 
@@ -50,6 +57,14 @@ pub view JobTable(book: Logbook) {
           "description" => <a class="row-link" href="/jobs/{row.id}">{row.description}</a>
           "done_on" => "{locale.date(row.done_on)}"
           "status" => <job_parts.StatusBadge status={row.job.status}/>
+          "kept_alive" => {
+            <span class="chips">
+              for i, range in row.kept_alive key i {
+                <span class="badge primary">"{row.job.work.process.short_name} {range}"</span>
+              }
+              if row.kept_alive.is_empty() { <span class="muted">"–"</span> }
+            </span>
+          }
           else => "{@table.cell_text(row, field)}"
         }
       }

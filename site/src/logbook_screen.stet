@@ -47,6 +47,6 @@ view LogbookPage(book: Logbook) {
   </section>
   <section>
     <h2>"Jobs"</h2>
-    <JobTable book={book}/>
+    <JobTable book={book} all={@all}/>
   </section>
 }

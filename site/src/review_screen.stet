@@ -1,7 +1,9 @@
 // The jobs that are waiting for an inspector.
 import avatar { Avatar }
+import time { Date }
 import ../../src/review { Waiting }
 import ./decision { Decision }
+import ./impacts { Impacts }
 import ./job_parts { JobFacts, Outcome }
 import ./layout { Shell }
 
@@ -12,22 +14,26 @@ view ReviewScreen() at "/review" in Shell {
   <header>
     <hgroup>
       <h1>"Review"</h1>
-      <p>"A job only counts once it's confirmed, and then it counts from the day it was done."</p>
+      <p>
+        "The jobs that would put off the earliest lapses come first. Each counts from the day it was done."
+      </p>
     </hgroup>
   </header>
-  if @queue.is_empty() { <p class="empty">"No jobs are waiting."</p> }
+  if @queue.jobs.is_empty() { <p class="empty">"No jobs are waiting."</p> }
   <div class="stack">
-    for waiting in @queue key waiting.job.id { <WaitingCard waiting={waiting}/> }
+    for waiting in @queue.jobs key waiting.job.id {
+      <WaitingCard waiting={waiting} today={@queue.today}/>
+    }
   </div>
 }
 
-view WaitingCard(waiting: Waiting) {
+view WaitingCard(waiting: Waiting, today: Date) {
   <article class="card stack waiting">
     <header class="card-head">
       <Avatar name={waiting.welder}/>
       <hgroup>
         <h2><a href="/jobs/{waiting.job.id}">{waiting.job.work.description}</a></h2>
-        <p>{waiting.welder}</p>
+        <p><a href="/welders/{waiting.welder_id}">{waiting.welder}</a></p>
       </hgroup>
       if waiting.may_decide {
         <Decision job={waiting.job} welder={waiting.welder}/>
@@ -37,5 +43,6 @@ view WaitingCard(waiting: Waiting) {
     </header>
     <JobFacts job={waiting.job}/>
     <Outcome job={waiting.job}/>
+    <Impacts impacts={waiting.impacts} today={today}/>
   </article>
 }

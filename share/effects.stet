@@ -1,0 +1,73 @@
+// What a job does for each qualification, or would do if it were confirmed.
+import time { Date }
+import ./chains { Chain }
+import ./continuity { six_months_after }
+import ./logbook { Job }
+import ./welds { Scope, Work }
+
+pub type Effect =
+  | carried(until: Date)           // It's a confirmed link in the chain.
+  | extends(from: Date, to: Date)  // Confirming it would move the last day.
+  | adds_nothing(last_day: Date)   // It would be a link, but the qualification runs as far already.
+  | needs_earlier_job              // It's only in time if an earlier job is confirmed too.
+  | too_late(last_day: Date)
+  | before_test
+  | after_withdrawal
+  | too_thin
+  | too_thick
+
+pub fn Effect.counts(self) -> Bool { self is :carried(_) | :extends(_, _) | :adds_nothing(_) }
+
+pub data Impact { key qualification_id: Text, scope: Scope, effect: Effect }
+
+// Returns none for a qualification in another process or metal, since that needs no explaining.
+pub fn on_chain(work: Work, is_confirmed: Bool, chain: Chain) -> Effect? {
+  claim (result is some(effect) and effect.counts())
+    == (continuity.is_eligible(work, chain.qualification) and work.done_on <= chain.last_day)
+
+  qualification = chain.qualification
+  scope = qualification.scope
+  if work.process != scope.process or work.metal != scope.metal { return none }
+  if not continuity.fits(work, scope) {
+    return if work.thinnest() < scope.thinnest { :too_thin } else { :too_thick }
+  }
+
+  if not continuity.is_eligible(work, qualification) {
+    return if work.done_on < qualification.tested_on { :before_test } else { :after_withdrawal }
+  }
+
+  if work.done_on > chain.hoped_last_day and work.done_on > chain.last_day {
+    return :too_late(chain.last_day)
+  }
+
+  if work.done_on > chain.last_day { return :needs_earlier_job }
+  if is_confirmed { :carried(six_months_after(work.done_on)) } else { if_confirmed(work, chain) }
+}
+
+// The job may close a gap, and so bring in confirmed jobs that had seemed too late.
+fn if_confirmed(work: Work, chain: Chain) -> Effect {
+  later_days = chain.too_late.map(job => job.work.done_on)
+  to = continuity.carried_to(max(chain.last_day, six_months_after(work.done_on)), later_days)
+  if to > chain.last_day { :extends(chain.last_day, to) } else { :adds_nothing(chain.last_day) }
+}
+
+// A qualification that's only kept for the record is left out, unless the work counts towards it.
+pub fn of_work(work: Work, is_confirmed: Bool, all: [Chain]) -> List<Impact> {
+  var impacts = List<Impact>()
+  for chain in all {
+    effect = on_chain(work, is_confirmed, chain) else continue
+    if chain.is_past() and not effect.counts() { continue }
+    impacts.push(Impact {
+      qualification_id: chain.qualification.id,
+      scope: chain.qualification.scope,
+      effect,
+    })
+  }
+
+  impacts.sorted_by(impact => not impact.effect.counts())
+}
+
+pub fn of_job(job: Job, all: [Chain]) -> List<Impact> {
+  if job.status is :rejected(_) { return [] }
+  of_work(job.work, job.status is :confirmed(_), all)
+}
