@@ -59,3 +59,10 @@ test "it agrees with crossing the days off a calendar" (gaps: List<u8>) {
 
   expect last_day(tested, jobs) == today
 }
+
+test "a job from after a withdrawal isn't part of the chain" {
+  withdrawal = logbook.Remark { signed: samples.signature("2026-04-01"), reason: "Poor welds" }
+  withdrawn = Qualification { ..qualification("2026-01-15"), withdrawal }
+  expect last_day(withdrawn, [confirmed("2026-04-01"), confirmed("2026-04-02")])
+    == day("2026-10-01")
+}

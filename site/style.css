@@ -18,6 +18,7 @@
 .card-head hgroup { flex: 1 1 14rem; min-width: 0; overflow-wrap: anywhere }
 .card-head h2 a, .card-head h3 a { color: inherit; text-decoration: none }
 .card-head :is(h2, h3) a:hover { text-decoration: underline }
+.card-foot { display: flex; flex-wrap: wrap; justify-content: space-between; align-items: end; gap: .5rem 1.5rem }
 .facts { display: grid; grid-template-columns: repeat(auto-fit, minmax(8.5rem, 1fr)); gap: .75rem 1.5rem; margin: 0 }
 .facts dt { color: var(--muted-foreground); font-size: .85em; font-weight: 400 }
 .facts dd { margin: 0; font-weight: 600; overflow-wrap: anywhere }
@@ -27,6 +28,8 @@
 .advice { display: grid; gap: .4rem; margin: 0; padding: 0; list-style: none }
 .advice li { display: flex; gap: .5rem; margin: 0 }
 .advice svg { flex: none; margin-top: .2em; color: var(--muted-foreground) }
+@media screen { .links { max-height: 70vh } }
+@media print { .screen-only { display: none } }
 
 .welcome { display: grid; grid-template-columns: 1fr 1fr; align-items: center; min-height: 100dvh; padding: 0 }
 .pitch { display: grid; align-content: center; align-self: stretch; gap: 1.5rem; padding: clamp(1.5rem, 6vw, 6rem); background: var(--steel); color: var(--foreground) }

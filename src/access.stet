@@ -4,7 +4,7 @@ import calls
 import server/backend { Tx, User }
 import server/private_rows { Private }
 import ./roles { Role }
-import ./state { Job, State }
+import ./state { Job, Qualification, State }
 
 // Whoever is calling. Only this module can make one, so a query can't ask as someone else.
 pub check Caller { pub readonly id: Text, pub readonly is_inspector: Bool }
@@ -57,6 +57,14 @@ pub fn job(db: State, caller: Caller, id: Str) -> Entry<Job> {
   fail calls.not_found("There's no such job. Its welder may have deleted it.")
 }
 
+pub fn qualification(db: State, caller: Caller, id: Str) -> Entry<Qualification> {
+  if db.qualifications.get(id) is some(stored) and open(caller, stored) is some(row) {
+    return Entry { welder_id: stored.owner, row }
+  }
+
+  fail calls.not_found("There's no such qualification.")
+}
+
 // ## Changing one's own jobs
 
 pub fn Caller.owns(self, welder_id: Str) -> Bool { @id == welder_id }
@@ -91,6 +99,17 @@ fn Caller.check_may_sign_for(self, welder_id: Str) {
 pub fn check_may_qualify(db: State, caller: Caller, welder_id: Str) {
   caller.check_may_sign_for(welder_id)
   check_may_read_logbook(db, caller, welder_id)
+}
+
+pub fn qualification_to_withdraw(db: State, caller: Caller, id: Str) -> Entry<Qualification> {
+  caller.check_is_inspector()
+  entry = qualification(db, caller, id)
+  caller.check_may_sign_for(entry.welder_id)
+  if entry.row.withdrawal is not none {
+    fail calls.invalid("That qualification has already been withdrawn.")
+  }
+
+  entry
 }
 
 pub fn job_to_decide(db: State, caller: Caller, id: Str) -> Entry<Job> {

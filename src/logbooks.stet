@@ -28,6 +28,23 @@ export query with_job(user: User, db: State, now: Now, zone: ServerZone, id: Tex
   }
 }
 
+pub data QualificationInBook { qualification: Qualification, book: Logbook }
+
+export query with_qualification(
+  user: User,
+  db: State,
+  now: Now,
+  zone: ServerZone,
+  id: Text,
+) -> QualificationInBook {
+  caller = access.reader(user)
+  entry = access.qualification(db, caller, id)
+  QualificationInBook {
+    qualification: shown_qualification(db, id, entry.row),
+    book: logbook_of(db, caller, entry.welder_id, calendar.date_at(now, zone)),
+  }
+}
+
 pub fn logbook_of(db: State, caller: Caller, welder_id: Str, today: Date) -> Logbook {
   Logbook {
     welder_id,

@@ -2,11 +2,11 @@
 import calls
 import server/backend { ServerZone, Tx }
 import server/private_rows { Private }
-import ../share/welds { Certificate, Day, Scope }
+import ../share/welds { Certificate, Day, Reason, Scope }
 import ./access
 import ./calendar
 import ./logbooks
-import ./state { Qualification, State }
+import ./state { Qualification, Remark, State }
 
 // Returns the new qualification's id.
 export mutation enter(
@@ -44,4 +44,11 @@ export mutation enter(
   }))
 
   id
+}
+
+// An id is enough to say what the inspector saw, since a qualification is never edited.
+export mutation withdraw(edit db: State, edit tx: Tx, zone: ServerZone, id: Text, reason: Reason) {
+  entry = access.qualification_to_withdraw(db, access.writer(tx), id)
+  withdrawal = Remark { signed: calendar.signature(tx, zone), reason }
+  db.qualifications.put(id, Private(entry.welder_id, Qualification { ..entry.row, withdrawal }))
 }

@@ -4,7 +4,7 @@ import ../share/samples { day, scope }
 import ./account { joined, signed_in }
 import ./main { play }
 import ./people
-import ./scenes { id_of, inspector, qualified }
+import ./scenes { busy_shop, id_of, inspector, qualified }
 
 with scenarios
 
@@ -88,5 +88,66 @@ test "an invitation can't be deleted once that person has a qualification" {
     _ = admin.send(Server.qualifications.enter(id, scope(3, 12), day("2027-01-15"), ""))
     expect admin.send(Server.people.withdraw(id)) fails e
       and e.message == "They have a qualification on record, so disable them instead."
+  })
+}
+
+test "a qualification's record lists each link, and why similar jobs aren't there" with test_tabs {
+  play(() => {
+    shop = busy_shop()
+    tab = shop.ann.open_tab("/qualifications/{shop.tig_id}")
+    expect tab.is_visible("Lapses after Mar 18, 2027")
+    expect tab.texts(css(".links tbody td")).filter(text => not text.is_empty()) == [
+      "Mixing tank nozzle", "Sep 18, 2026", "8 mm", "88 days", "Mar 18, 2027", "ivy on Mar 1, 2027",
+      "Brewery manifold", "Jun 22, 2026", "3 mm", "126 days", "Dec 22, 2026", "ivy on Mar 1, 2027",
+      "Dairy pipe spool", "Feb 16, 2026", "6 mm", "98 days", "Aug 16, 2026", "ivy on Mar 1, 2027",
+    ]
+    expect tab.texts(css(".misses tbody td")) == [
+      "Flange to shell", "Jan 11, 2027", "6–16 mm", "Goes thicker than the range.",
+      "Kitchen worktop", "Nov 20, 2026", "1.5 mm", "Goes thinner than the range.",
+    ]
+    expect not tab.is_visible("Withdraw") and not tab.is_visible("Enter a retest")
+  })
+}
+
+test "a retest starts a new chain, and the lapsed qualification stays lapsed" with test_tabs {
+  play(() => {
+    shop = busy_shop()
+    desk = shop.ivy.open_tab("/qualifications/{shop.stick_id}")
+    desk.click("Enter a retest")
+    desk.type("Test date", "2027-02-26")
+    desk.click("Enter the qualification")
+    expect desk.texts(css(".qualification h3")).last() == "Stick on carbon steel, 3–20 mm"
+    expect desk.texts(css(".lapse b")).last() == "Lapses after Aug 26, 2027"
+    expect desk.texts(css(".past-list small"))
+      == ["Tested on Dec 1, 2025 · Lapsed after Nov 4, 2026"]
+    expect desk.texts(css(".past-list .badge")) == ["Replaced"]
+  })
+}
+
+test "a withdrawn qualification stays on record, and can be entered afresh" with test_tabs {
+  play(() => {
+    (ann, ivy) = (joined("ann"), inspector("ivy"))
+    id = qualified(ann, ivy, scope(3, 12), "2027-01-15")
+    desk = ivy.open_tab("/qualifications/{id}")
+    desk.click("Withdraw")
+    desk.type("Reason", "The wrong welder.")
+    desk.click("Withdraw for good")
+    expect desk.is_visible("Withdrawn by ivy on Mar 1, 2027: The wrong welder.")
+    tab = ann.open_tab("/")
+    expect tab.is_visible("Withdrawn") and not tab.is_visible("To prevent the next lapse")
+    expect ivy.send(Server.qualifications.withdraw(id, "Again")) fails e
+      and e.message == "That qualification has already been withdrawn."
+    _ = qualified(ann, ivy, scope(3, 12), "2027-01-15")
+  })
+}
+
+test "nobody withdraws their own qualification, and a welder can't see or withdraw another's" {
+  play(() => {
+    (jon, bo) = (inspector("jon"), joined("bo"))
+    id = qualified(jon, inspector("ivy"), scope(3, 12), "2027-01-15")
+    expect bo.send(Server.logbooks.with_qualification(id)) fails e and e.kind is :not_found
+    for caller in [jon, bo] {
+      expect caller.send(Server.qualifications.withdraw(id, "No")) fails e and e.kind is :forbidden
+    }
   })
 }

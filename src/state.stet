@@ -106,7 +106,7 @@ pub State is saved_state.Stored {
 
     signed_by_another = qualifications.all_changes(before.qualifications, (_, _, now) => {
       stored = now else return true
-      signer = inside(stored).entered.inspector_id
+      signer = inside(stored).last_signature().inspector_id
       is_inspector and signer == user_id and signer != stored.owner
     })
 
@@ -116,9 +116,14 @@ pub State is saved_state.Stored {
     )
     proved require kept_signatures
 
-    stays_as_entered = qualifications.all_old_rows(before.qualifications, _ => false)
-    kept_qualifications =
-      tx.keeps_rule("a qualification is never edited or deleted", stays_as_entered)
+    stays_as_entered = qualifications.all_changes(
+      before.qualifications,
+      (_, was, now) => is_entered_or_withdrawn(was, now),
+    )
+    kept_qualifications = tx.keeps_rule(
+      "a qualification can be withdrawn once, but never edited or deleted",
+      stays_as_entered,
+    )
     proved require kept_qualifications
   }
 }
@@ -145,4 +150,13 @@ fn is_own(job: Private<Job>?, user_id: Str) -> Bool { (job?.owner else user_id) 
 fn is_only_decided(was: Private<Job>?, now: Private<Job>?) -> Bool {
   (some(earlier), some(later)) = (was, now) else return false
   earlier.owner == later.owner and inside(earlier) == Job { ..inside(later), status: :waiting }
+}
+
+fn Qualification.last_signature(self) -> Signature { @withdrawal?.signed else @entered }
+
+fn is_entered_or_withdrawn(was: Private<Qualification>?, now: Private<Qualification>?) -> Bool {
+  later = now else return false
+  earlier = was else return inside(later).withdrawal is none
+  earlier.owner == later.owner
+    and inside(earlier) == Qualification { ..inside(later), withdrawal: none }
 }

@@ -2,12 +2,13 @@
 // would notice if a rule were weakened or removed.
 import ../share/samples { day, scope, work }
 
-// Ann has a job that's waiting and one that Ivy has confirmed, and a qualification.
+// Ann has a job that's waiting and one that Ivy has confirmed, and two qualifications.
 fn sample_state() -> State {
   var sample = State {}
   sample.jobs.insert("waiting", job_of("ann"))
   sample.jobs.insert("confirmed", job_of("ann", :confirmed(signed_by("ivy"))))
   sample.qualifications.insert("tig", Private("ann", entered_by("ivy")))
+  sample.qualifications.insert("withdrawn", Private("ann", withdrawn_by("jon")))
   sample
 }
 
@@ -86,4 +87,27 @@ test "a qualification is never edited or deleted" {
   widened = Qualification { ..entered_by("ivy"), scope: scope(3, 20) }
   expect not is_allowed("ivy", db => db.qualifications.put("tig", Private("ann", widened)))
   expect not is_allowed(each("ann", "ivy"), db => db.qualifications.remove("tig"))
+}
+
+fn withdrawn_by(signer: Str) -> Qualification {
+  Qualification {
+    ..entered_by("ivy"),
+    withdrawal: Remark { signed: signed_by(signer), reason: "No" },
+  }
+}
+
+test "only an inspector withdraws a qualification, in their own name, and it stays withdrawn" {
+  (user_id, signer) = (each("ann", "jon"), each("ann", "ivy", "jon"))
+  expect is_allowed(
+    user_id,
+    db => db.qualifications.put("tig", Private("ann", withdrawn_by(signer))),
+  ) == (user_id == "jon" and signer == "jon")
+  expect not is_allowed(
+    "ivy",
+    db => db.qualifications.put("withdrawn", Private("ann", entered_by("ivy"))),
+  )
+  expect not is_allowed(
+    "ivy",
+    db => db.qualifications.put("withdrawn", Private("ann", withdrawn_by("ivy"))),
+  )
 }

@@ -7,6 +7,7 @@ import ./job_form_screens
 import ./job_screen
 import ./logbook_screen
 import ./people_screen
+import ./qualification_screen
 import ./qualify_screen
 import ./reset_screens
 import ./review_screen

@@ -19,7 +19,7 @@ view ImpactRow(impact: Impact, today: Date) {
   <li class.counts={impact.effect.counts()}>
     <Icon name={if impact.effect.counts() { icons.link } else { icons.unlink }}/>
     <div>
-      <b>{impact.scope.title()}</b>
+      <a href="/qualifications/{impact.qualification_id}">{impact.scope.title()}</a>
       <small>{effect_text(impact.effect)}</small>
       if impact.effect is :extends(from, to) and from < today <= to {
         <small class="warning">

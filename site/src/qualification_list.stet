@@ -21,7 +21,9 @@ pub view QualificationList(all: List<Chain>, today: Date) {
       for chain in @past key chain.qualification.id {
         <li>
           <div>
-            {chain.qualification.scope.title()}
+            <a href="/qualifications/{chain.qualification.id}">
+              {chain.qualification.scope.title()}
+            </a>
             <small>"{test_text(chain)} · {lapse_text(chain)}"</small>
           </div>
           <StandingBadge standing={chain.standing}/>
@@ -35,7 +37,9 @@ view QualificationCard(chain: Chain, axis: Axis, today: Date) {
   <article class="card stack qualification">
     <header class="card-head">
       <hgroup>
-        <h3>{chain.qualification.scope.title()}</h3>
+        <h3>
+          <a href="/qualifications/{chain.qualification.id}">{chain.qualification.scope.title()}</a>
+        </h3>
         <p>{test_text(chain)}</p>
       </hgroup>
       <div class="lapse">
@@ -47,6 +51,9 @@ view QualificationCard(chain: Chain, axis: Axis, today: Date) {
       </div>
     </header>
     <ChainDrawing chain={chain} axis={axis} today={today}/>
-    <Advice chain={chain} today={today}/>
+    <footer class="card-foot">
+      <Advice chain={chain} today={today}/>
+      <a href="/qualifications/{chain.qualification.id}">"Full record"</a>
+    </footer>
   </article>
 }

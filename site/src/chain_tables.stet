@@ -1,0 +1,119 @@
+// The jobs that are in a qualification's chain, and those of the same kind that aren't.
+import fields
+import locale
+import time { Date }
+import extra/data_table
+import ../../share/chains { Chain }
+import ../../share/continuity
+import ../../share/effects
+import ../../share/logbook { Job }
+import ./impacts
+import ./job_parts
+
+data LinkRow {
+  id: Text,
+  job: Text,
+  done_on: Date,
+  range: Text,
+  gap: Int,
+  until: Date,
+  confirmed: Text,
+}
+
+LinkRow is fields.Fields
+
+fn link_rows(chain: Chain) -> List<LinkRow> {
+  var rows = List<LinkRow>(), previous = chain.qualification.tested_on
+  for link in chain.links {
+    done_on = link.work.done_on
+    rows.push(LinkRow {
+      id: link.id,
+      job: link.work.description,
+      done_on,
+      range: link.work.range(),
+      gap: time.days_between(previous, done_on),
+      until: continuity.six_months_after(done_on),
+      confirmed: if link.status is :confirmed(signed) { job_parts.signed_text(signed) } else { "" },
+    })
+
+    previous = done_on
+  }
+
+  rows.reversed()
+}
+
+// It isn't in pages, so that a printout has every link.
+pub view LinkTable(chain: Chain) {
+  live rows = link_rows(chain)
+  live columns = [
+    data_table.column("job", "Job"),
+    data_table.column("done_on", "Done on"),
+    data_table.column("range", "Thickness", sortable: false),
+    data_table.column("gap", "After a gap of"),
+    data_table.column("until", "Carried it to"),
+    data_table.column("confirmed", "Confirmed by", sortable: false),
+  ]
+  live table = data_table.table(@rows, row => row.id, @columns, is_paged: false)
+
+  if @rows.is_empty() {
+    <p class="empty">
+      "No confirmed job has extended it, so it runs for six months from its test."
+    </p>
+  } else {
+    <data_table.Table table={@table} label="Links" class="links">
+      view cell(row, field) {
+        match field {
+          "job" => <a class="row-link" href="/jobs/{row.id}">{row.job}</a>
+          "done_on" => "{locale.date(row.done_on)}"
+          "gap" => "{row.gap.with_noun("day", "days")}"
+          "until" => "{locale.date(row.until)}"
+          else => "{@table.cell_text(row, field)}"
+        }
+      }
+    </data_table.Table>
+  }
+}
+
+data MissRow { id: Text, job: Text, done_on: Date, range: Text, why: Text }
+
+MissRow is fields.Fields
+
+fn miss_row(job: Job, chain: Chain) -> MissRow? {
+  work = job.work
+  if work.done_on < chain.qualification.tested_on { return none }
+  effect = try effects.on_chain(work, job.status is :confirmed(_), chain)
+  why: Text = match job.status {
+    :confirmed(_) if effect.counts() => return none
+    :waiting if effect.counts() => "Waiting for an inspector."
+    :rejected(_) => "Rejected."
+    else => impacts.effect_text(effect)
+  }
+
+  MissRow { id: job.id, job: work.description, done_on: work.done_on, range: work.range(), why }
+}
+
+pub view MissTable(chain: Chain, jobs: List<Job>) {
+  live rows = jobs.filter_map(job => miss_row(job, chain))
+  live columns = [
+    data_table.column("job", "Job"),
+    data_table.column("done_on", "Done on"),
+    data_table.column("range", "Thickness", sortable: false),
+    data_table.column("why", "Why not"),
+  ]
+  live table = data_table.table(@rows, row => row.id, @columns)
+
+  if @rows.is_empty() { return }
+  <section class="screen-only">
+    <h2>"Similar jobs since the test that don't count"</h2>
+    <data_table.Table table={@table} label="Jobs that don't count" class="misses">
+      view cell(row, field) {
+        match field {
+          "job" => <a class="row-link" href="/jobs/{row.id}">{row.job}</a>
+          "done_on" => "{locale.date(row.done_on)}"
+          else => "{@table.cell_text(row, field)}"
+        }
+      }
+    </data_table.Table>
+    if @table.page_count > 1 { <data_table.Footer table={@table}/> }
+  </section>
+}
