@@ -6,7 +6,7 @@ import ./account { joined }
 import ./logbooks
 import ./main { play }
 import ./review
-import ./scenes { confirmed, inspector, job_now, logged }
+import ./scenes { busy_shop, confirmed, inspector, job_now, logged }
 
 with scenarios
 
@@ -74,7 +74,8 @@ test "a rejected job is corrected and sent again, with the reason it was rejecte
     wait(48h)
 
     tab = ann.open_tab("/")
-    tab.click("Handrail")
+    expect tab.is_visible("Handrail was rejected by ivy: That was MIG.")
+    tab.click(css(".alert a"))
     expect tab.is_visible("Rejected by ivy on Mar 1, 2027: That was MIG.")
     tab.click("Correct")
     tab.type("Process", "mig")
@@ -167,5 +168,34 @@ test "a correction that arrives after the confirmation is refused" with test_tab
     wait(10s)
     expect tab.has_text(css("body"), "That job has been confirmed, so it can't be changed.")
     expect job_now(ann, job.id).work == job.work
+  })
+}
+
+test "the form shows what a job would extend, as it's typed" with test_tabs {
+  play(() => {
+    tab = busy_shop().ann.open_tab("/log?process=tig&metal=stainless_steel")
+    expect tab.count(css(".impacts")) == 0
+    tab.type("Thickness (mm)", "4")
+    expect tab.texts(css(".impacts small")) == [
+      "Would move its last day from Mar 18, 2027 to Sep 1, 2027.",
+      "Would move its last day from May 20, 2027 to Sep 1, 2027.",
+    ]
+
+    tab.type("Up to (mm), if it varied", "5")
+    tab.type("Done on", "2027-02-20")
+    expect tab.texts(css(".impacts small")) == [
+      "Would move its last day from Mar 18, 2027 to Aug 20, 2027.",
+      "Goes thicker than the range.",
+    ]
+  })
+}
+
+test "a job that's being moved past the lapse isn't saved by its own old date" with test_tabs {
+  play(() => {
+    ann = joined("ann")
+    _ = scenes.qualified(ann, inspector("ivy"), samples.scope(3, 12), "2026-08-10")
+    tab = ann.open_tab("/jobs/{logged(ann, work("2027-02-05")).id}/edit")
+    tab.type("Done on", "2027-02-11")
+    expect tab.texts(css(".impacts small")) == ["Done after its last day, Feb 10, 2027."]
   })
 }

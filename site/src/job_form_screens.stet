@@ -1,10 +1,12 @@
 // The forms for logging a job and for correcting one.
 import editing { Draft }
 import router
+import widgets/toasts
 import ../../share/welds { Day, Metal, Process, Work }
 import ../../src/jobs
 import ../../src/logbooks
 import ./job_parts { Outcome }
+import ./job_preview { JobPreview }
 import ./layout { Shell }
 import ./work_fields { WorkFields }
 
@@ -20,22 +22,26 @@ view LogJob(process: Process? = none, metal: Metal? = none) at "/log" in Shell {
 
   <title>"Log a job"</title>
   <h1>"Log a job"</h1>
-  <form
-    class="card"
-    edits={edit @draft}
-    key={1}
-    on.submit={
-      _ = await Server.jobs.log(form)
-      form.reset()
-      router.push("/")
-    }
-  >
-    <WorkFields work={edit @draft}/>
-    <footer>
-      <button class="primary">"Send for confirmation"</button>
-      <button type="button" on.click={router.push("/")}>"Cancel"</button>
-    </footer>
-  </form>
+  <div class="with-aside">
+    <form
+      class="card"
+      edits={edit @draft}
+      key={1}
+      on.submit={
+        _ = await Server.jobs.log(form)
+        form.reset()
+        toasts.show("The job is waiting for an inspector.", kind: :success)
+        router.push("/")
+      }
+    >
+      <WorkFields work={edit @draft}/>
+      <footer>
+        <button class="primary">"Send for confirmation"</button>
+        <button type="button" on.click={router.push("/")}>"Cancel"</button>
+      </footer>
+    </form>
+    <JobPreview draft={@draft} book={@book}/>
+  </div>
 }
 
 view CorrectJob(id: Text) at "/jobs/{id}/edit" in Shell {
@@ -49,20 +55,23 @@ view CorrectJob(id: Text) at "/jobs/{id}/edit" in Shell {
   if not @found.book.is_own {
     <p class="alert">"Only the welder who logged a job can change it."</p>
   } else if @job.status is not :confirmed(_) {
-    <form
-      class="card"
-      edits={edit @draft}
-      key={id}
-      on.submit={
-        await Server.jobs.correct(id, form)
-        router.push("/jobs/{id}")
-      }
-    >
-      <WorkFields work={edit @draft}/>
-      <footer>
-        <button class="primary">"Send for confirmation"</button>
-        <button type="button" on.click={router.push("/jobs/{id}")}>"Cancel"</button>
-      </footer>
-    </form>
+    <div class="with-aside">
+      <form
+        class="card"
+        edits={edit @draft}
+        key={id}
+        on.submit={
+          await Server.jobs.correct(id, form)
+          router.push("/jobs/{id}")
+        }
+      >
+        <WorkFields work={edit @draft}/>
+        <footer>
+          <button class="primary">"Send for confirmation"</button>
+          <button type="button" on.click={router.push("/jobs/{id}")}>"Cancel"</button>
+        </footer>
+      </form>
+      <JobPreview draft={@draft} book={@found.book} replacing={id}/>
+    </div>
   }
 }

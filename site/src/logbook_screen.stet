@@ -38,6 +38,7 @@ view LogbookPage(book: Logbook) {
       </a>
     }
   </header>
+  if book.is_own { <Rejections book={book}/> }
   <NextWelds book={book} all={@all}/>
   <section>
     <header>
@@ -49,4 +50,17 @@ view LogbookPage(book: Logbook) {
     <h2>"Jobs"</h2>
     <JobTable book={book} all={@all}/>
   </section>
+}
+
+// A rejected job stays here until its welder corrects or deletes it.
+view Rejections(book: Logbook) {
+  for job in book.jobs {
+    :rejected(remark) = job.status else continue
+    <p class="alert danger">
+      <span>
+        <a href="/jobs/{job.id}">{job.work.description}</a>
+        " was rejected by {remark.signed.inspector}: {remark.reason}"
+      </span>
+    </p>
+  }
 }
