@@ -57,7 +57,7 @@ test "nobody enters their own qualification, and a welder enters none" with test
       expect caller.send(entering) fails e and e.kind is :forbidden
     }
 
-    expect not ivy.open_tab("/").is_visible("Enter a qualification")
+    expect not ivy.open_tab("/logbook").is_visible("Enter a qualification")
     expect ivy.send(
       Server.qualifications.enter("nobody", scope(3, 12), day("2027-01-15"), "")
     ) fails e and e.kind is :not_found

@@ -3,6 +3,7 @@ import calls { CallError }
 import site
 import ./layout { Layout }
 import ./account_screen
+import ./home_screen
 import ./job_form_screens
 import ./job_screen
 import ./logbook_screen

@@ -31,13 +31,13 @@ view LogJob(process: Process? = none, metal: Metal? = none) at "/log" in Shell {
         _ = await Server.jobs.log(form)
         form.reset()
         toasts.show("The job is waiting for an inspector.", kind: :success)
-        router.push("/")
+        router.push("/logbook")
       }
     >
       <WorkFields work={edit @draft}/>
       <footer>
         <button class="primary">"Send for confirmation"</button>
-        <button type="button" on.click={router.push("/")}>"Cancel"</button>
+        <button type="button" on.click={router.push("/logbook")}>"Cancel"</button>
       </footer>
     </form>
     <JobPreview draft={@draft} book={@book}/>

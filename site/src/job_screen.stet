@@ -50,7 +50,7 @@ view OwnButtons(job: Job) {
     if not await dialog.confirm(question, accept: "Delete the job", is_destructive: true) { return }
     await Server.jobs.delete(@decision.seen)
     toasts.show("The job has been deleted.")
-    router.replace("/")
+    router.replace("/logbook")
   }
 
   <div class="row">

@@ -39,15 +39,17 @@ pub view Shell(children: view()) in Layout {
     <header class="dark">
       <a class="brand" href="/"><Icon name={icons.flame}/>"Continuity"</a>
       <nav>
-        <a href="/" aria-current={page_if_at("")}><Icon name={icons.notebook_text}/>"Logbook"</a>
         if @me.is_inspector {
-          <a href="/review" aria-current={page_if_at("review")}>
-            <Icon name={icons.clipboard_check}/>"Review"
+          <NavLink to="/" icon={icons.factory}>"Workshop"</NavLink>
+          <NavLink to="/review" icon={icons.clipboard_check}>
+            "Review"
             if @to_review > 0 { <span class="badge warning">{@to_review}</span> }
-          </a>
-          <a href="/people" aria-current={page_if_at("people")}>
-            <Icon name={icons.users}/>"People"
-          </a>
+          </NavLink>
+          <NavLink to="/people" icon={icons.users}>"People"</NavLink>
+          <NavLink to="/logbook" icon={icons.notebook_text}>"My logbook"</NavLink>
+        } else {
+          <NavLink to="/" also="/logbook" icon={icons.notebook_text}>"Logbook"</NavLink>
+          <NavLink to="/log" icon={icons.plus}>"New job"</NavLink>
         }
       </nav>
       <div class="row">
@@ -62,8 +64,12 @@ pub view Shell(children: view()) in Layout {
   </div>
 }
 
-fn page_if_at(path: Str) -> Literal? {
-  if router.segments().join("/") == path { "page" } else { none }
+view NavLink(to: Href, also: Str = "", icon: icons.Drawing, children: view()) {
+  live here = "/{router.segments().join("/")}"
+
+  <a href={to} aria-current={if @here == to or @here == also { "page" }}>
+    <Icon name={icon}/>children()
+  </a>
 }
 
 // An input and its label. If what's typed is refused, Stet puts the reason after the label, inside

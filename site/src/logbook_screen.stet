@@ -10,7 +10,7 @@ import ./layout { Shell }
 import ./next_weld { NextWelds }
 import ./qualification_list { QualificationList }
 
-view MyLogbook() at "/" in Shell {
+view MyLogbook() at "/logbook" in Shell {
   live book = await Server.logbooks.mine()
 
   <LogbookPage book={@book}/>
@@ -22,7 +22,7 @@ view WeldersLogbook(id: Text) at "/welders/{id}" in Shell {
   <LogbookPage book={@book}/>
 }
 
-view LogbookPage(book: Logbook) {
+pub view LogbookPage(book: Logbook) {
   live heading = if book.is_own { "Your logbook" } else { "{book.welder}'s logbook" }
   live all = chains.of_logbook(book)
 

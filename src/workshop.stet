@@ -1,0 +1,89 @@
+// The first screen's data. An inspector gets the whole workshop, and a welder their own logbook.
+import time { Date }
+import server/backend { Now, ServerZone, User }
+import server/http { Request }
+import server/members { Member }
+import ../share/chains { Chain, Standing }
+import ../share/logbook { Logbook }
+import ./access { Caller }
+import ./calendar
+import ./logbooks
+import ./state { database, State }
+
+pub data Watched {
+  id: Text,
+  welder: Text,
+  title: Text,
+  standing: Standing,
+  last_day: Date,
+  has_waiting_job: Bool,
+}
+
+// `alive` counts their qualifications that are current or due soon.
+pub data Welder {
+  id: Text,
+  name: Text,
+  email: Text,
+  alive: Int,
+  next_lapse: Date?,
+  last_job: Date?,
+}
+
+// This leaves out people who are disabled, and qualifications that are withdrawn or replaced.
+pub data Workshop { today: Date, qualifications: List<Watched> = [], welders: List<Welder> = [] }
+
+pub type Home = own(Logbook) | workshop(Workshop)
+
+export query home(user: User, request: Request, now: Now, zone: ServerZone) -> Home {
+  (caller, today) = (access.reader(user), calendar.date_at(now, zone))
+  if not caller.is_inspector {
+    return :own(database.read(request, db => logbooks.logbook_of(db, caller, caller.id, today)))
+  }
+
+  everyone = database.members().list().items
+  :workshop(database.read(request, db => survey(db, caller, everyone, today)))
+}
+
+fn survey(db: State, caller: Caller, everyone: [Member], today: Date) -> Workshop {
+  var workshop = Workshop { today }
+  for member in everyone {
+    if member.disabled { continue }
+    book = logbooks.logbook_of(db, caller, member.id, today)
+    open = chains.of_logbook(book).filter(chain => not chain.is_past())
+    workshop.qualifications.append(open.map(chain => watched(chain, book)))
+    workshop.welders.push(welder(book, member.name, open))
+  }
+
+  workshop.qualifications.sort_by(it => (urgency(it.standing), it.last_day))
+  workshop
+}
+
+// What can still be saved comes before what has already lapsed.
+table urgency(standing: Standing) -> Int {
+  :due_soon => 0
+  :lapsed   => 1
+  else      => 2
+}
+
+fn watched(chain: Chain, book: Logbook) -> Watched {
+  Watched {
+    id: chain.qualification.id,
+    welder: book.welder,
+    title: chain.qualification.scope.title(),
+    standing: chain.standing,
+    last_day: chain.last_day,
+    has_waiting_job: chain.hoped_last_day > chain.last_day,
+  }
+}
+
+fn welder(book: Logbook, email: Str, open: [Chain]) -> Welder {
+  last_days = open.filter(chain => chain.standing.is_alive).map(chain => chain.last_day)
+  Welder {
+    id: book.welder_id,
+    name: book.welder,
+    email,
+    alive: last_days.size,
+    next_lapse: last_days.min(),
+    last_job: book.jobs.first_where(job => job.status is :confirmed(_))?.work.done_on,
+  }
+}

@@ -1,0 +1,74 @@
+import test_tabs { css }
+import server/scenarios
+import ../share/samples { scope }
+import ./account { joined, signed_in }
+import ./main { play }
+import ./people
+import ./scenes { busy_shop, id_of, qualified }
+
+with scenarios
+
+test "an inspector sees everyone's qualifications, with the most urgent first" with test_tabs {
+  play(() => {
+    shop = busy_shop()
+    _ = qualified(joined("bo"), shop.ivy, scope(2, 5), "2026-09-04")
+    desk = shop.ivy.open_tab("/")
+    expect desk.texts(css(".stats dd")) == ["2", "1", "2"] and desk.is_visible("Review 1 job")
+    expect desk.texts(css("tbody td")) == [
+      "TIG on stainless steel, 2–5 mm",
+      "bo",
+      "Mar 4, 2027",
+      "3 days left",
+      "Due soon",
+      "TIG on stainless steel, 3–12 mm",
+      "ann",
+      "Mar 18, 2027",
+      "17 days left",
+      "Due soon",
+      "Stick on carbon steel, 3–20 mm",
+      "ann",
+      "Nov 4, 2026",
+      "None",
+      "Lapsed",
+      "TIG on stainless steel, 1–4 mm",
+      "ann",
+      "May 20, 2027",
+      "80 days left",
+      "Current",
+      "MIG/MAG on carbon steel, 5 mm and up",
+      "ann",
+      "Jul 28, 2027",
+      "149 days left",
+      "Current Job waiting",
+    ]
+
+    desk.click("Welders")
+    expect desk.texts(css("tbody td"))[5..15] == [
+      "ann", "ann@example.com", "3", "Mar 18, 2027", "Jan 28, 2027",
+      "bo", "bo@example.com", "1", "Mar 4, 2027", "–",
+    ]
+  })
+}
+
+test "someone who is disabled leaves the workshop's list, and keeps their logbook" with test_tabs {
+  play(() => {
+    shop = busy_shop()
+    ann_id = id_of(shop.ann)
+    shop.ivy.send(Server.people.set_disabled(ann_id, true))
+    desk = shop.ivy.open_tab("/")
+    expect desk.texts(css(".stats dd")) == ["0", "0", "0"]
+    desk.click("People")
+    desk.click("ann")
+    expect desk.count(css(".qualification")) == 4
+  })
+}
+
+test "a new workshop leads its admin to entering a qualification" with test_tabs {
+  play(() => {
+    _ = joined("ann")
+    desk = signed_in("admin").open_tab("/")
+    desk.click("Choose a welder")
+    desk.click("ann")
+    expect desk.is_visible("Enter a qualification")
+  })
+}
