@@ -1,12 +1,13 @@
 @import "stet/look";
 
-/* Blued steel, with the orange of a cooling weld kept for the brand. */
+/* Blued steel, with the orange of a cooling weld kept for what to do next. */
 @palette { color: #1f5f9f; gray: cool }
 
-:root { --ember: #ff8a3d; --steel: #16202b; --radius: 8px }
+:root { --ember: #ff8a3d; --steel: #16202b; --radius: 8px; --font-size: 15px }
 
 .shell > header { background: var(--steel); color: var(--foreground) }
-.brand svg { color: var(--ember) }
+.brand svg { background: none; color: var(--ember); scale: 1.35 }
+.shell nav .badge { background: var(--ember); color: #1c1005; font-weight: 650 }
 .who { display: flex; align-items: center; gap: .5rem; color: inherit; text-decoration: none }
 
 .pair { display: grid; grid-template-columns: repeat(auto-fit, minmax(10rem, 1fr)); gap: 1rem; align-items: start }
@@ -14,6 +15,9 @@
 .short-form { max-width: 32rem }
 .with-aside { display: grid; grid-template-columns: minmax(0, 1fr) 22rem; gap: 2rem; align-items: start }
 
+.alert { max-width: none; overflow-wrap: anywhere }
+.card > :is(header, footer, p) { margin-block: 0 }
+.card-head h3 { font-size: 1.1rem }
 .card-head { display: flex; flex-wrap: wrap; align-items: center; gap: .5rem .75rem }
 .card-head hgroup { flex: 1 1 14rem; min-width: 0; overflow-wrap: anywhere }
 .card-head h2 a, .card-head h3 a { color: inherit; text-decoration: none }

@@ -51,7 +51,7 @@ view Calendar(axis: Axis, today: Date) {
   for tick in axis.ticks() {
     distance = (axis.percent(tick.day) - axis.percent(today)).abs()
     <span class="tick" class.near={distance < 12.0} style.left="{axis.percent(tick.day)}%">
-      if distance >= 4.0 { <span>{tick.label}</span> }
+      if distance >= 4.0 and axis.percent(tick.day) < 92.0 { <span>{tick.label}</span> }
     </span>
   }
   <span class="tick today" style.left="{axis.percent(today)}%"><span>"Today"</span></span>
