@@ -21,7 +21,10 @@ pub data Waiting {
   impacts: List<Impact>,
 }
 
-pub data Queue { today: Date, jobs: List<Waiting> }
+// `more` counts the jobs that are left out, which move up as these are decided.
+pub data Queue { today: Date, jobs: List<Waiting>, more: Int }
+
+const most_shown = 50
 
 // The jobs that would put off the earliest lapses come first, and otherwise the oldest do.
 export query queue(user: User, db: State, now: Now, zone: ServerZone) -> Queue {
@@ -37,7 +40,9 @@ export query queue(user: User, db: State, now: Now, zone: ServerZone) -> Queue {
   jobs.sort_by(
     waiting => (lapse_at_stake(waiting) else continuity.end_of_time, waiting.job.work.done_on)
   )
-  Queue { today, jobs }
+  more = max(0, jobs.size - most_shown)
+  jobs.truncate(most_shown)
+  Queue { today, jobs, more }
 }
 
 fn waiting_in(book: Logbook) -> List<Waiting> {

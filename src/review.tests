@@ -5,6 +5,7 @@ import ../share/samples { day, scope, work }
 import ./account { joined, signed_in }
 import ./main { play }
 import ./scenes { inspector, job_now, logged, qualified }
+import ./jobs
 
 with scenarios
 
@@ -95,5 +96,20 @@ test "the queue says what each job would do, and the most urgent comes first" wi
       "Would move its last day from Jun 1, 2027 to Jul 10, 2027.",
       "Done before the test.",
     ]
+  })
+}
+
+test "a long queue shows its first 50 jobs, and says how many are behind them" with test_tabs {
+  play(() => {
+    ann = joined("ann")
+    for number in 1..=51 {
+      _ = ann.send(Server.jobs.log(work("2027-02-10", "Job {number}")))
+    }
+
+    _ = logged(ann, work("2027-01-10", "The oldest"))
+    desk = inspector("ivy").open_tab("/review")
+    titles = desk.texts(css(".waiting h2"))
+    expect titles.size == 50 and titles[0] == "The oldest"
+    expect desk.is_visible("2 more will follow as you decide on these.")
   })
 }

@@ -25,6 +25,9 @@ view ReviewScreen() at "/review" in Shell {
       <WaitingCard waiting={waiting} today={@queue.today}/>
     }
   </div>
+  if @queue.more > 0 {
+    <p class="empty">"{@queue.more.with_commas()} more will follow as you decide on these."</p>
+  }
 }
 
 view WaitingCard(waiting: Waiting, today: Date) {
