@@ -75,5 +75,10 @@ fn replaces(retest: Qualification, earlier: Qualification) -> Bool {
 // Whether it's only kept for the record, and asks for nobody's attention.
 pub fn Chain.is_past(self) -> Bool { @standing is :replaced | :withdrawn }
 
+// A withdrawal cuts the chain short.
+pub fn Chain.end(self) -> Date {
+  min(@last_day, @qualification.withdrawal?.signed.on else @last_day)
+}
+
 // The day of the last job that kept it alive, or else of its test.
 pub fn Chain.last_worked(self) -> Date { @links.last()?.work.done_on else @qualification.tested_on }

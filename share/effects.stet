@@ -51,12 +51,16 @@ fn if_confirmed(work: Work, chain: Chain) -> Effect {
   if to > chain.last_day { :extends(chain.last_day, to) } else { :adds_nothing(chain.last_day) }
 }
 
-// A qualification that's only kept for the record is left out, unless the work counts towards it.
+// This leaves out a qualification that's withdrawn, and one that's replaced unless the work counts
+// towards it.
 pub fn of_work(work: Work, is_confirmed: Bool, all: [Chain]) -> List<Impact> {
   var impacts = List<Impact>()
   for chain in all {
     effect = on_chain(work, is_confirmed, chain) else continue
-    if chain.is_past() and not effect.counts() { continue }
+    if chain.standing is :withdrawn or (chain.standing is :replaced and not effect.counts()) {
+      continue
+    }
+
     impacts.push(Impact {
       qualification_id: chain.qualification.id,
       scope: chain.qualification.scope,

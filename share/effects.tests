@@ -51,3 +51,10 @@ test "what an inspector is promised is what confirming does" (earlier: List<(u8,
   jobs.push(confirmed(date_text(next)))
   expect chain_with(jobs).last_day == promised
 }
+
+test "no job is said to extend a qualification that has been withdrawn" {
+  withdrawal = logbook.Remark { signed: samples.signature("2026-09-01"), reason: "A mistake" }
+  withdrawn = logbook.Qualification { ..qualification("2026-01-15"), withdrawal }
+  job = each(waiting("2026-06-01"), confirmed("2026-06-01"))
+  expect of_job(job, chains.of_logbook(book("2026-09-01", [withdrawn], [job]))).is_empty()
+}

@@ -128,11 +128,13 @@ test "a withdrawn qualification stays on record, and can be entered afresh" with
   play(() => {
     (ann, ivy) = (joined("ann"), inspector("ivy"))
     id = qualified(ann, ivy, scope(3, 12), "2027-01-15")
+    _ = scenes.confirmed(ann, ivy, samples.work("2027-02-10"))
     desk = ivy.open_tab("/qualifications/{id}")
     desk.click("Withdraw")
     desk.type("Reason", "The wrong welder.")
     desk.click("Withdraw for good")
     expect desk.is_visible("Withdrawn by ivy on Mar 1, 2027: The wrong welder.")
+    expect desk.texts(css(".drawing .final")) == ["Mar 1"] and not desk.is_visible("Aug 10, 2027")
     tab = ann.open_tab("/")
     expect tab.is_visible("Withdrawn") and not tab.is_visible("To prevent the next lapse")
     expect ivy.send(Server.qualifications.withdraw(id, "Again")) fails e

@@ -9,7 +9,7 @@ import ./chain_parts { lapse_text, tone }
 
 pub view ChainDrawing(chain: Chain, axis: Axis, today: Date) {
   live tested_on = chain.qualification.tested_on
-  live end = min(chain.last_day, chain.qualification.withdrawal?.signed.on else chain.last_day)
+  live end = chain.end()
   live stops = [@tested_on] + chain.links.map(job => job.work.done_on) + [@end]
 
   <figure class="drawing tone-{tone(chain.standing)}" aria-label="The chain of jobs">

@@ -32,7 +32,7 @@ fn link_rows(chain: Chain) -> List<LinkRow> {
       done_on,
       range: link.work.range(),
       gap: time.days_between(previous, done_on),
-      until: continuity.six_months_after(done_on),
+      until: min(continuity.six_months_after(done_on), chain.end()),
       confirmed: if link.status is :confirmed(signed) { job_parts.signed_text(signed) } else { "" },
     })
 
@@ -56,9 +56,7 @@ pub view LinkTable(chain: Chain) {
   live table = data_table.table(@rows, row => row.id, @columns, is_paged: false)
 
   if @rows.is_empty() {
-    <p class="empty">
-      "No confirmed job has extended it, so it runs for six months from its test."
-    </p>
+    <p class="empty">"No confirmed job has extended it."</p>
   } else {
     <data_table.Table table={@table} label="Links" class="links">
       view cell(row, field) {
