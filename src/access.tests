@@ -6,9 +6,9 @@ import ../share/samples { day, scope, work }
 import ./account { joined, signed_in }
 import ./main { play }
 import ./people { id_of, invited }
-import ./scenes { confirmed, logged }
 import ./qualifications
 import ./review
+import ./scenes { confirmed, logged }
 
 // This fails if a user can see or change what's another's, or use what's only for inspectors. It
 // finds each export by itself.
@@ -35,6 +35,27 @@ test "only inspectors can tell what a welder's email address is" with scenarios 
   })
 }
 
+test "a welder can't tell what's in another's logbook" with scenarios {
+  set_time_limit(5m)
+  two_worlds.run(play, worlds => {
+    (ann, bo, ivy) = (joined("ann"), joined("bo"), scenes.inspector("ivy"))
+    ann_id = scenes.id_of(ann)
+    _ = confirmed(bo, ivy, work("2027-02-01"))
+    _ = worlds.secretly_either(
+      owner: ann,
+      outsiders: [bo, anonymous()],
+      () => {
+        _ = logged(ann, work("2027-02-10", "Reactor"))
+        ivy.post_call(Server.qualifications.enter(ann_id, scope(3, 12), day("2027-01-15"), "A"))
+      },
+      () => {
+        _ = logged(ann, work("2027-01-20", "Railing"))
+        ivy.post_call(Server.qualifications.enter(ann_id, scope(1, 4), day("2026-01-15"), "B"))
+      },
+    )
+  })
+}
+
 // List what a lower role may use after `except`, so that a route that's added later is refused too.
 const only_for_admins = """
   /_calls/people/* except /_calls/people/list /_calls/people/invite /_calls/people/withdraw
@@ -48,8 +69,6 @@ fn set_up_users(name: Str) -> Customer {
   expect signed_out.post("/_calls/sign_out", "").status() == 204
   ((inspector, _), (leaver, leaver_id)) =
     (invited("inspector-{name}", :inspector), invited("left-{name}", :inspector))
-  admin.send(Server.people.invite("typo-{name}", "typo-{name}@example.com", :welder))
-  admin.send(Server.people.withdraw(id_of(admin, "typo-{name}")))
   _ = inspector.send(
     Server.qualifications.enter(scenes.id_of(user), scope(3, 12), day("2027-01-15"), "WQ-{name}")
   )
@@ -57,6 +76,8 @@ fn set_up_users(name: Str) -> Customer {
   rejected = logged(user, work("2027-02-02", "Tank of {name}"))
   inspector.send(Server.review.reject(Seen.of(rejected), "Porous, {name}"))
   _ = logged(user, work("2027-02-03", "Pipe of {name}"))
+  admin.send(Server.people.invite("typo-{name}", "typo-{name}@example.com", :welder))
+  admin.send(Server.people.withdraw(id_of(admin, "typo-{name}")))
   Customer {
     people: [user],
     staff: [copy admin, copy inspector],  // They may see every user's data.

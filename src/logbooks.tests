@@ -161,3 +161,15 @@ test "each job shows which qualifications it kept alive, and why not the others"
     expect tab.is_visible("Done after its last day, Nov 4, 2026.")
   })
 }
+
+test "a logbook that's left open overnight shows the lapse in the morning" with test_tabs {
+  play(() => {
+    ann = joined("ann")
+    _ = qualified(ann, inspector("ivy"), scope(3, 12), "2026-09-01")
+    wait(14h + 50m)
+    tab = ann.open_tab("/logbook")
+    expect tab.is_visible("Today is the last day")
+    wait(20m)
+    expect tab.is_visible("Lapsed after Mar 1, 2027")
+  })
+}

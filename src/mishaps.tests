@@ -1,0 +1,88 @@
+// What happens when the network, the server or the calendar gets in the way.
+import calls { Edit, Seen }
+import tasks
+import test_tabs
+import server/scenarios { start, wait }
+import ../share/samples { day, scope, work }
+import ./account { joined, signed_in }
+import ./jobs
+import ./logbooks
+import ./main { play }
+import ./people
+import ./qualifications
+import ./review
+import ./scenes { id_of, inspector, job_now, logged }
+
+with scenarios
+
+test "a job is logged once, whatever the network does" with test_tabs {
+  play(() => {
+    ann = joined("ann")
+    tab = ann.open_tab("/log?process=tig&metal=titanium")
+    tab.type("What you welded", "Exhaust")
+    tab.type("Thickness (mm)", "1.2")
+    tab.set_network(each(:lost_request(1), :lost_reply(1), :repeat(5s)))
+    tab.click("Send for confirmation")
+    wait(45s)
+    expect ann.send(Server.logbooks.mine()).jobs.size == 1 and tab.address() == "/logbook"
+  })
+}
+
+test "a confirmation survives a crash or a failing disk, and sending it again is harmless" {
+  play(() => {
+    ann = joined("ann")
+    job = logged(ann, work("2027-02-10"))
+    same_call = inspector("ivy").with_header("idempotency-key", "first-confirmation")
+    _ = simulate(() => same_call.post_call(Server.review.confirm(Seen.of(job))))
+    same_call.send(Server.review.confirm(Seen.of(job)))
+    expect job_now(ann, job.id).status is :confirmed(_)
+  })
+}
+
+test "if a correction races a confirmation, only what the inspector saw can be confirmed" {
+  play(() => {
+    simulate(only: [], () => {
+      (ann, ivy) = (joined("ann"), inspector("ivy"))
+      job = logged(ann, work("2027-02-10"))
+      correction = Server.jobs.correct(job.id, Edit.of(job.work, work("2027-01-05")))
+      replies = tasks.map_index(2, i => {
+        if i == 0 {
+          ivy.post_call(Server.review.confirm(Seen.of(job)))
+        } else {
+          ann.post_call(correction)
+        }
+      })
+
+      saved = job_now(ann, job.id)
+      expect replies.count(reply => reply.status() == 200) == 1
+      expect (saved.status is :confirmed(_)) == (saved.work == job.work)
+    })
+  })
+}
+
+test "an inspector is told if the job has been deleted, or if they've been demoted" {
+  play(() => {
+    (ann, ivy) = (joined("ann"), inspector("ivy"))
+    (gone, kept) = (logged(ann, work("2027-02-10")), logged(ann, work("2027-02-11")))
+    ann.send(Server.jobs.delete(Seen.of(gone)))
+    expect ivy.send(Server.review.confirm(Seen.of(gone))) fails e
+      and e.message == "There's no such job. Its welder may have deleted it."
+
+    signed_in("admin").send(Server.people.set_role(id_of(ivy), :welder))
+    expect ivy.send(Server.review.confirm(Seen.of(kept))) fails e
+      and e.message == "Only an inspector can do that."
+    expect ivy.send(Server.logbooks.with_job(kept.id)) fails e and e.kind is :not_found
+  })
+}
+
+// It's 09:00 on 1 March in UTC, so ten hours to the west it's still February.
+test "today is the date in the server's time zone" {
+  play(() => {
+    start(["TZ=HST10"])
+    (ann, ivy) = (joined("ann"), inspector("ivy"))
+    expect ann.send(Server.logbooks.mine()).today == day("2027-02-28")
+    expect logged(ann, work("2027-03-01")) fails e and e.message == "That day hasn't come yet."
+    entering = Server.qualifications.enter(id_of(ann), scope(3, 12), day("2027-03-01"), "")
+    expect ivy.send(entering) fails e and e.message == "That day hasn't come yet."
+  })
+}
