@@ -173,3 +173,14 @@ test "a logbook that's left open overnight shows the lapse in the morning" with 
     expect tab.is_visible("Lapsed after Mar 1, 2027")
   })
 }
+
+test "a weld that needs no narrowing just names what else it extends" with test_tabs {
+  play(() => {
+    (ann, ivy) = (joined("ann"), inspector("ivy"))
+    _ = qualified(ann, ivy, scope(3, 12), "2026-10-01")
+    _ = qualified(ann, ivy, scope(2, none), "2026-11-01")
+    tab = ivy.open_tab("/welders/{scenes.id_of(ann)}")
+    expect tab.texts(css(".tip")) == ["The same job also extends the 2 mm and up qualification."]
+    expect not tab.is_visible("Log this weld") and not tab.is_visible("Log a job")
+  })
+}

@@ -42,9 +42,12 @@ view FirstWeld(weld: Weld, book: Logbook) {
     if not others.is_empty() {
       noun = if others.size == 1 { "qualification" } else { "qualifications" }
       <p class="tip">
-        "Keep it to "
-        <b>{weld.scope.range()}</b>
-        ", and the same job also extends the {locale.list(others)} {noun}."
+        if weld.scope == scope {
+          "The"
+        } else {
+          "Keep it to " <b>{weld.scope.range()}</b> ", and the"
+        }
+        " same job also extends the {locale.list(others)} {noun}."
       </p>
     }
     if urgent.hoped_last_day > urgent.last_day {
