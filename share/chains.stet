@@ -38,6 +38,12 @@ pub fn of(qualification: Qualification, book: Logbook) -> Chain {
   claim result.last_day == continuity.last_day(qualification, book.jobs)
   claim result.standing.is_alive
     == (qualification.withdrawal is none and book.today <= result.last_day)
+  claim every job: Job {
+    result.links.has(job)
+      == (book.jobs.has(job)
+        and continuity.counts(job, qualification)
+        and job.work.done_on <= result.last_day)
+  }
 
   last_day = continuity.last_day(qualification, book.jobs)
   eligible = book.jobs

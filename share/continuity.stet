@@ -42,7 +42,7 @@ pub fn is_eligible(work: Work, qualification: Qualification) -> Bool {
 }
 
 // The claims' own account of which jobs count, which is kept apart from the code's.
-spec fn counts(job: Job, qualification: Qualification) -> Bool {
+pub spec fn counts(job: Job, qualification: Qualification) -> Bool {
   job.status is :confirmed(_)
     and fits(job.work, qualification.scope)
     and qualification.tested_on <= job.work.done_on

@@ -17,6 +17,8 @@ pub fn reader(user: User) -> Caller {
 
 // A mutation goes by its transaction, since that's who `State.rules` takes the caller to be.
 pub fn writer(tx: Tx) -> Caller {
+  claim result.id == tx.user_id and result.is_inspector == (tx.role >= Role.inspector.rank())
+
   Caller { id: tx.user_id, is_inspector: tx.role >= Role.inspector.rank() }
 }
 
