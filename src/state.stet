@@ -7,6 +7,7 @@ import server/saved_state
 import server/store
 import ../share/welds { Certificate, Day, Reason, Scope, Work }
 import ./roles { Role }
+import ./row_rules
 
 // A form shows the message that follows each `where`.
 pub type UserName = Text
@@ -63,8 +64,7 @@ pub const store_options: saved_state.Options = saved_state.Options {
   members: members.Options {
     token_transport: :cookie,
     names: :confirmed_emails,
-    // So that an admin who leaves can be removed by another. Any admin can then demote or disable
-    // the rest, so say that in your README.
+    // So that an admin who leaves can be removed by another.
     top_role: Role.admin.rank(),
   },
 }
@@ -84,32 +84,28 @@ pub State is saved_state.Stored {
     tx.guard_rule("only an inspector can set someone else's name", only_own_name or is_inspector)
 
     only_own_jobs = jobs.all_changes(before.jobs, (_, was, now) => {
-      (is_own(was, user_id) and is_own(now, user_id)) or is_only_decided(was, now)
+      row_rules.is_welders_own_change(was, now, user_id) or row_rules.is_only_decided(was, now)
     })
 
     kept_own_jobs = tx.keeps_rule("only its welder logs, changes or deletes a job", only_own_jobs)
     proved require kept_own_jobs
 
-    decided_by_another = jobs.all_changes(before.jobs, (_, _, now) => {
-      stored = now else return true
-      signer = inside(stored).status.signer() else return true
-      is_inspector and signer == user_id and signer != stored.owner
-    })
-
+    decided_by_another = jobs.all_changes(
+      before.jobs,
+      (_, _, now) => row_rules.is_fairly_decided(now, user_id, is_inspector),
+    )
     kept_decisions =
       tx.keeps_rule("only an inspector decides on a job, and never their own", decided_by_another)
     proved require kept_decisions
 
-    stays_confirmed = jobs.all_old_rows(before.jobs, was => inside(was).status is not :confirmed(_))
+    stays_confirmed = jobs.all_old_rows(before.jobs, was => not row_rules.is_confirmed(was))
     kept_confirmed = tx.keeps_rule("a confirmed job never changes", stays_confirmed)
     proved require kept_confirmed
 
-    signed_by_another = qualifications.all_changes(before.qualifications, (_, _, now) => {
-      stored = now else return true
-      signer = inside(stored).last_signature().inspector_id
-      is_inspector and signer == user_id and signer != stored.owner
-    })
-
+    signed_by_another = qualifications.all_changes(
+      before.qualifications,
+      (_, _, now) => row_rules.is_fairly_signed(now, user_id, is_inspector),
+    )
     kept_signatures = tx.keeps_rule(
       "only an inspector signs for a qualification, and never their own",
       signed_by_another,
@@ -118,7 +114,7 @@ pub State is saved_state.Stored {
 
     stays_as_entered = qualifications.all_changes(
       before.qualifications,
-      (_, was, now) => is_entered_or_withdrawn(was, now),
+      (_, was, now) => row_rules.is_entered_or_withdrawn(was, now),
     )
     kept_qualifications = tx.keeps_rule(
       "a qualification can be withdrawn once, but never edited or deleted",
@@ -126,37 +122,4 @@ pub State is saved_state.Stored {
     )
     proved require kept_qualifications
   }
-}
-
-// This is for the rules alone, which have to judge every row and show none.
-fn inside<T>(stored: Private<T>) -> read T {
-  from stored
-
-  stored.read(private_rows.read_as(stored.owner)) else panic("its owner can read it")
-}
-
-fn Status.signer(self) -> Text? {
-  match self {
-    :waiting => none
-    :confirmed(signed) => signed.inspector_id
-    :rejected(remark) => remark.signed.inspector_id
-  }
-}
-
-// A job is none before it's added and after it's deleted, and is then nobody else's.
-fn is_own(job: Private<Job>?, user_id: Str) -> Bool { (job?.owner else user_id) == user_id }
-
-// Whether all that happened is that a waiting job was decided on.
-fn is_only_decided(was: Private<Job>?, now: Private<Job>?) -> Bool {
-  (some(earlier), some(later)) = (was, now) else return false
-  earlier.owner == later.owner and inside(earlier) == Job { ..inside(later), status: :waiting }
-}
-
-fn Qualification.last_signature(self) -> Signature { @withdrawal?.signed else @entered }
-
-fn is_entered_or_withdrawn(was: Private<Qualification>?, now: Private<Qualification>?) -> Bool {
-  later = now else return false
-  earlier = was else return inside(later).withdrawal is none
-  earlier.owner == later.owner
-    and inside(earlier) == Qualification { ..inside(later), withdrawal: none }
 }
