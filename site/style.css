@@ -33,7 +33,7 @@
 .advice li { display: flex; gap: .5rem; margin: 0 }
 .advice svg { flex: none; margin-top: .2em; color: var(--muted-foreground) }
 @media screen { .links { max-height: 70vh } }
-@media print { .screen-only { display: none } }
+@media print { .screen-only, .shell > header { display: none } }
 
 .welcome { display: grid; grid-template-columns: 1fr 1fr; align-items: center; min-height: 100dvh; padding: 0 }
 .pitch { display: grid; align-content: center; align-self: stretch; gap: 1.5rem; padding: clamp(1.5rem, 6vw, 6rem); background: var(--steel); color: var(--foreground) }

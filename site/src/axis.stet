@@ -52,7 +52,7 @@ pub fn Axis.ticks(self) -> List<Tick> {
 pub fn Axis.with_room(self, days: [Date]) -> List<Date> {
   var kept = List<Date>()
   for day in reverse days {
-    has_room = kept.last() is not some(later) or @percent(later) - @percent(day) >= 5.5
+    has_room = kept.last() is not some(later) or @percent(later) - @percent(day) >= 7.0
     if has_room and @percent(day) >= 2.5 { kept.push(day) }
   }
 

@@ -27,9 +27,10 @@
 .mark { display: block; box-sizing: border-box; width: 14px; height: 14px; border-radius: 50%; box-shadow: 0 0 0 1.5px var(--card) }
 .drawing .mark { bottom: var(--line); translate: -50% 50% }
 a.mark:hover { z-index: 1; scale: 1.3 }
-.mark.counted { background: var(--primary-text) }
+/* With no ring, jobs that are close together merge into one bead. */
+.mark.counted { background: var(--primary-text); box-shadow: none }
 .mark.hoped { border: 2.5px solid var(--primary-text); background: var(--card) }
-.mark.test { width: 13px; height: 13px; border-radius: 2px; background: var(--foreground); transform: rotate(45deg) }
+.mark.test { z-index: 1; width: 13px; height: 13px; border-radius: 2px; background: var(--foreground); transform: rotate(45deg) }
 .mark.end { width: 4px; height: 22px; margin: 0; border-radius: 2px; background: var(--tone, var(--input)) }
 .mark.late {
   border-radius: 0;

@@ -50,7 +50,7 @@ pub view ChainDrawing(chain: Chain, axis: Axis, today: Date) {
 view Calendar(axis: Axis, today: Date) {
   for tick in axis.ticks() {
     distance = (axis.percent(tick.day) - axis.percent(today)).abs()
-    <span class="tick" class.near={distance < 12.0} style.left="{axis.percent(tick.day)}%">
+    <span class="tick" class.near={distance < 18.0} style.left="{axis.percent(tick.day)}%">
       if distance >= 4.0 and axis.percent(tick.day) < 92.0 { <span>{tick.label}</span> }
     </span>
   }
