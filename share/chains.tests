@@ -38,3 +38,16 @@ test "a waiting job that bridges a gap would bring the later ones with it" {
   expect chain.last_day == day("2026-07-15") and chain.links.is_empty()
   expect chain.hoped_last_day == day("2027-05-01") and chain.waiting == [waiting("2026-06-01")]
 }
+
+test "a rejected job gives no hope of a later last day" {
+  tig = qualification("2026-01-15")
+  remark = logbook.Remark { signed: signature("2026-06-02"), reason: "No" }
+  chain =
+    of(tig, book("2026-06-02", [tig], [Job { ..waiting("2026-06-01"), status: :rejected(remark) }]))
+  expect chain.hoped_last_day == day("2026-07-15") and chain.waiting.is_empty()
+}
+
+test "of two lapsed qualifications for the same work, the later still asks for attention" {
+  both = [qualification("2025-01-15"), qualification("2026-01-15")]
+  expect standings("2026-09-01", both) == [:lapsed, :replaced]
+}

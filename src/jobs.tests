@@ -199,3 +199,25 @@ test "a job that's being moved past the lapse isn't saved by its own old date" w
     expect tab.texts(css(".impacts small")) == ["Done after its last day, Feb 10, 2027."]
   })
 }
+
+test "a second correction keeps the rejection's reason, and an old screen can't delete it" {
+  play(() => {
+    ann = joined("ann")
+    job = logged(ann, work("2027-02-10"))
+    inspector("ivy").send(Server.review.reject(Seen.of(job), "The wrong day."))
+    first = ann.send(Server.jobs.correct(job.id, Edit.of(job.work, work("2027-02-11"))))
+    _ = ann.send(Server.jobs.correct(job.id, Edit.of(first, work("2027-02-12"))))
+    expect ann.send(Server.jobs.delete(Seen.of(job))) fails e and e.code == "changed_elsewhere"
+    expect job_now(ann, job.id).answers?.reason == "The wrong day."
+  })
+}
+
+test "a waiting job's screen offers each person just what they may do" with test_tabs {
+  play(() => {
+    jon = inspector("jon")
+    address = "/jobs/{logged(jon, work("2027-02-10")).id}"
+    buttons = css("main header .button, main header button")
+    expect jon.open_tab(address).texts(buttons) == ["Correct", "Delete"]
+    expect inspector("ivy").open_tab(address).texts(buttons) == ["Confirm", "Reject"]
+  })
+}

@@ -184,3 +184,15 @@ test "a weld that needs no narrowing just names what else it extends" with test_
     expect not tab.is_visible("Log this weld") and not tab.is_visible("Log a job")
   })
 }
+
+test "a waiting job that's too old to make a qualification current raises no hopes" with test_tabs {
+  play(() => {
+    (ann, ivy) = (joined("ann"), inspector("ivy"))
+    _ = qualified(ann, ivy, scope(3, 12), "2026-01-10")
+    _ = logged(ann, work("2026-03-05"))
+    expect ann.open_tab("/").texts(css(".advice li"))
+      == ["Work done after Jul 10, 2026 can't revive it. It needs a new test."]
+    expect ivy.open_tab("/review").texts(css(".impacts small"))
+      == ["Would move its last day from Jul 10, 2026 to Sep 5, 2026."]
+  })
+}

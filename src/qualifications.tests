@@ -4,6 +4,7 @@ import ../share/samples { day, scope }
 import ./account { joined, signed_in }
 import ./main { play }
 import ./people
+import ./review
 import ./scenes { busy_shop, id_of, inspector, qualified }
 
 with scenarios
@@ -151,5 +152,26 @@ test "nobody withdraws their own qualification, and a welder can't see or withdr
     for caller in [jon, bo] {
       expect caller.send(Server.qualifications.withdraw(id, "No")) fails e and e.kind is :forbidden
     }
+  })
+}
+
+test "a record explains the jobs that are waiting or were rejected" with test_tabs {
+  play(() => {
+    (ann, ivy) = (joined("ann"), inspector("ivy"))
+    id = qualified(ann, ivy, scope(3, 12), "2027-01-15")
+    _ = scenes.logged(ann, samples.work("2027-02-20"))
+    rejected = scenes.logged(ann, samples.work("2027-02-10"))
+    ivy.send(Server.review.reject(calls.Seen.of(rejected), "No"))
+    cells = ann.open_tab("/qualifications/{id}").texts(css(".misses tbody td"))
+    expect cells.size == 8 and cells[3] == "Waiting for an inspector." and cells[7] == "Rejected."
+  })
+}
+
+test "a retest starts from the earlier range, even one with no upper limit" with test_tabs {
+  play(() => {
+    (ann, ivy) = (joined("ann"), inspector("ivy"))
+    id = qualified(ann, ivy, scope(2.5, none), "2026-01-15")
+    desk = ivy.open_tab("/welders/{id_of(ann)}/qualify?like={id}")
+    expect desk.value("From (mm)") == "2.5" and desk.is_checked("It has no upper limit")
   })
 }

@@ -4,6 +4,7 @@ import ../share/samples { scope }
 import ./account { joined, signed_in }
 import ./main { play }
 import ./people
+import ./qualifications
 import ./scenes { busy_shop, id_of, qualified }
 
 with scenarios
@@ -70,5 +71,20 @@ test "a new workshop leads its admin to entering a qualification" with test_tabs
     desk.click("Choose a welder")
     desk.click("ann")
     expect desk.is_visible("Enter a qualification")
+  })
+}
+
+test "the workshop leaves out what's withdrawn or replaced, and gauges the time left"
+    with test_tabs {
+  play(() => {
+    (ann, ivy) = (joined("ann"), scenes.inspector("ivy"))
+    _ = qualified(ann, ivy, scope(3, 12), "2026-01-10")
+    _ = qualified(ann, ivy, scope(3, 12), "2026-12-01")
+    ivy.send(
+      Server.qualifications.withdraw(qualified(ann, ivy, scope(1, 2), "2027-01-10"), "A slip")
+    )
+    desk = ivy.open_tab("/")
+    expect desk.texts(css("td .badge")) == ["Current"] and desk.is_visible("92 days left")
+    expect (desk.attribute(css(".gauge span"), "style") else "").contains("width: 50%")
   })
 }
