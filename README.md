@@ -31,7 +31,7 @@ For any list of jobs (share/continuity.stet, chains.stet and plan.stet):
 - Its chain has just the jobs that counted, and it's alive just if it isn't withdrawn and its last day hasn't passed.
 - The suggested welds cover every qualification that's alive. A confirmed job that follows one in time gives six months to each qualification that it names.
 
-For reading (src/access.stet): a saved job or qualification can only be opened for its welder or an inspector.
+For reading (src/access.stet): a query or a mutation can only open a saved job or qualification for its welder or an inspector.
 
 ## What's only tested
 - That those calculations are given the right welder's jobs, and today's date.
