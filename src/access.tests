@@ -83,7 +83,7 @@ fn set_up_users(name: Str) -> Customer {
     staff: [copy admin, copy inspector],  // They may see every user's data.
     staff_only: [
       "/_calls/people/*", "/_calls/qualifications/*", "/_calls/review/queue",
-      "/_calls/review/confirm", "/_calls/review/reject",
+      "/_calls/review/confirm", "/_calls/review/reject", "/_calls/workshop/*",
     ],
     refused: [(signed_out, "/_calls/account/me"), (inspector, only_for_admins)],
     leavers: [(leaver, admin.new_call(Server.people.set_disabled(leaver_id, true)))],

@@ -1,4 +1,4 @@
-// The first screen's data. An inspector gets the whole workshop, and a welder their own logbook.
+// Every welder and qualification in the workshop, for an inspector's first screen.
 import time { Date }
 import server/backend { Now, ServerZone, User }
 import server/http { Request }
@@ -32,16 +32,13 @@ pub data Welder {
 // This leaves out people who are disabled, and qualifications that are withdrawn or replaced.
 pub data Workshop { today: Date, qualifications: List<Watched> = [], welders: List<Welder> = [] }
 
-pub type Home = own(Logbook) | workshop(Workshop)
-
-export query home(user: User, request: Request, now: Now, zone: ServerZone) -> Home {
-  (caller, today) = (access.reader(user), calendar.date_at(now, zone))
-  if not caller.is_inspector {
-    return :own(database.read(request, db => logbooks.logbook_of(db, caller, caller.id, today)))
-  }
-
-  everyone = database.members().list().items
-  :workshop(database.read(request, db => survey(db, caller, everyone, today)))
+// Only the accounts say who is disabled, so this can't just take `db`. An open screen therefore
+// asks for it every few seconds, and not only after a change.
+export query overview(user: User, request: Request, now: Now, zone: ServerZone) -> Workshop {
+  caller = access.reader(user)
+  caller.check_is_inspector()
+  (everyone, today) = (database.members().list().items, calendar.date_at(now, zone))
+  database.read(request, db => survey(db, caller, everyone, today))
 }
 
 fn survey(db: State, caller: Caller, everyone: [Member], today: Date) -> Workshop {

@@ -88,3 +88,9 @@ test "the workshop leaves out what's withdrawn or replaced, and gauges the time 
     expect (desk.attribute(css(".gauge span"), "style") else "").contains("width: 50%")
   })
 }
+
+test "a welder can't see the workshop" {
+  play(() => {
+    expect joined("ann").send(Server.workshop.overview()) fails e and e.kind is :forbidden
+  })
+}

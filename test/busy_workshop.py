@@ -74,7 +74,7 @@ def check(log):
         list(pool.map(lambda job: admin.call("review/confirm", seen=job), jobs))
 
     assert len(timed(welders[0], "logbooks/mine")["jobs"]) == DAYS
-    workshop = timed(admin, "workshop/home")["workshop"]
+    workshop = timed(admin, "workshop/overview")
     # The last job was done on 30 December 2023.
     assert [it["last_day"] for it in workshop["qualifications"]] == ["2024-06-30"] * WELDERS * 4
 

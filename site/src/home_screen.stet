@@ -1,6 +1,8 @@
 // The first screen, which is the workshop for an inspector and their own logbook for a welder.
 import locale
 import widgets/tabs
+import ../../src/account
+import ../../src/logbooks
 import ../../src/review
 import ../../src/workshop { Workshop }
 import ./layout { Shell }
@@ -13,12 +15,24 @@ table Tab        | label: Str {
 }
 
 view HomeScreen(edit show: Tab = :qualifications) at "/" in Shell {
-  live home = await Server.workshop.home()
+  live me = await Server.account.me()
+  live book = await Server.logbooks.mine()
   live to_review = await Server.review.count()
 
-  match @home {
-    :own(book) => <LogbookPage book={book}/>
-    :workshop(shop) => <WorkshopPage shop={shop} to_review={@to_review} show={edit @show}/>
+  if @me.is_inspector {
+    <InspectorsHome to_review={@to_review} show={edit @show}/>
+  } else {
+    <LogbookPage book={@book}/>
+  }
+}
+
+view InspectorsHome(to_review: Int, edit show: Tab) {
+  live overview = Server.workshop.overview()
+
+  if @overview is some(shop) {
+    <WorkshopPage shop={shop} to_review={to_review} show={edit @show}/>
+  } else {
+    <div class="skeleton" style.height="20rem" aria-busy="true"></div>
   }
 }
 
