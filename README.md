@@ -14,7 +14,7 @@ It's written in Stet, and these commands need Node 22.15 or later.
     stet test --scripts
     stet prove
 
-Sign in as that admin, and invite inspectors and welders under People. `stet run` prints the mail that it would send. The server also starts with no settings, but then has nobody to inspect. An admin can inspect too, and can demote or disable any other admin.
+Sign in as that admin, and invite inspectors and welders under People. `stet run` prints the mail that it would send. The built server also starts with no settings, but nobody can get in until it has an admin or can send mail. An admin can inspect too, and can demote or disable any other admin.
 
 Anyone can join as a welder, unless share/joining.stet says otherwise. The app knows accounts and not people, so someone who holds two could confirm their own work. Take care whom you make an inspector.
 

@@ -12,6 +12,7 @@
 
 .pair { display: grid; grid-template-columns: repeat(auto-fit, minmax(10rem, 1fr)); gap: 1rem; align-items: start }
 .chips { display: inline-flex; flex-wrap: wrap; gap: .25rem }
+.stats { grid-template-columns: repeat(3, 1fr) }
 .short-form { max-width: 32rem }
 .with-aside { display: grid; grid-template-columns: minmax(0, 1fr) 22rem; gap: 2rem; align-items: start }
 
