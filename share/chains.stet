@@ -2,6 +2,7 @@
 import time { Date }
 import ./continuity
 import ./logbook { Job, Logbook, Qualification }
+import ./welds
 
 pub const warning_days = 30
 
@@ -28,6 +29,19 @@ pub data Chain {
 
 // The qualifications that are alive come first, in the order that they'll lapse.
 pub fn of_logbook(book: Logbook) -> List<Chain> {
+  // Each qualification has just one chain, which is worked out from the whole logbook.
+  claim is_permutation(result.map(chain => chain.qualification), book.qualifications)
+  claim every chain in result { chain == of(chain.qualification, book) }
+
+  // Nothing that has lapsed, or has longer to run, is listed above one that's alive.
+  claim every later in 0..result.size {
+    every earlier in 0..later {
+      if result[later].standing.is_alive {
+        result[earlier].standing.is_alive and result[earlier].last_day <= result[later].last_day
+      }
+    }
+  }
+
   book.qualifications
     .map(qualification => of(qualification, book))
     .sorted_by(chain => (Int(chain.standing), chain.last_day))
@@ -38,6 +52,18 @@ pub fn of(qualification: Qualification, book: Logbook) -> Chain {
   claim result.last_day == continuity.last_day(qualification, book.jobs)
   claim result.standing.is_alive
     == (qualification.withdrawal is none and book.today <= result.last_day)
+  claim (result.standing is :due_soon)
+    == (result.standing.is_alive and time.days_between(book.today, result.last_day) <= 30)
+  claim (result.standing is :withdrawn) == (qualification.withdrawal is not none)
+  claim (result.standing is :replaced)
+    == (qualification.withdrawal is none
+      and book.today > result.last_day
+      and any retest in book.qualifications {
+        retest.withdrawal is none
+          and retest.tested_on > qualification.tested_on
+          and welds.is_within(qualification.scope, retest.scope)
+      })
+
   claim every job: Job {
     result.links.has(job)
       == (book.jobs.has(job)

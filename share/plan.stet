@@ -3,18 +3,11 @@ import time { Date }
 import ./chains { Chain }
 import ./continuity
 import ./logbook { Job }
-import ./welds { Scope }
+import ./welds { Scope, is_within }
 
 // One job inside `scope`, done by `deadline`, would extend all of `extends`. The first of those is
 // the one that's about to lapse.
 pub data Weld { scope: Scope, deadline: Date, extends: List<Chain> }
-
-spec fn is_within(inner: Scope, outer: Scope) -> Bool {
-  inner.process == outer.process
-    and inner.metal == outer.metal
-    and inner.thinnest >= outer.thinnest
-    and if outer.thickest is some(limit) { inner.thickest is some(thickest) and thickest <= limit }
-}
 
 spec fn is_sound(weld: Weld) -> Bool {
   every chain in weld.extends {

@@ -61,6 +61,14 @@ pub data Scope { process: Process, metal: Metal, thinnest: Thickness, thickest: 
   where thinnest <= (thickest else thinnest),
     "The range has to go from the thinnest to the thickest."
 
+// Whether `outer` covers every weld that `inner` does.
+pub spec fn is_within(inner: Scope, outer: Scope) -> Bool {
+  inner.process == outer.process
+    and inner.metal == outer.metal
+    and inner.thinnest >= outer.thinnest
+    and if outer.thickest is some(limit) { inner.thickest is some(thickest) and thickest <= limit }
+}
+
 // The welds that both cover, if there are any.
 pub fn Scope.overlap(self, other: Scope) -> Scope? {
   if @process != other.process or @metal != other.metal { return none }
