@@ -71,12 +71,29 @@ pub fn of(qualification: Qualification, book: Logbook) -> Chain {
         and job.work.done_on <= result.last_day)
   }
 
+  claim every job: Job {
+    result.too_late.has(job)
+      == (book.jobs.has(job)
+        and continuity.counts(job, qualification)
+        and job.work.done_on > result.last_day)
+  }
+
+  claim result.hoped_last_day == continuity.hoped_last_day(qualification, book.jobs)
+  claim every job: Job {
+    result.waiting.has(job)
+      == (book.jobs.has(job)
+        and job.status is :waiting
+        and continuity.may_count(job, qualification)
+        and job.work.done_on <= result.hoped_last_day)
+  }
+
+  claim is_oldest_first(result.links)
+    and is_oldest_first(result.waiting)
+    and is_oldest_first(result.too_late)
+
   last_day = continuity.last_day(qualification, book.jobs)
-  eligible = book.jobs
-    .filter(job => continuity.is_eligible(job.work, qualification))
-    .sorted_by(job => (job.work.done_on, job.id[..]))
-  open_days = eligible.filter(job => job.status is not :rejected(_)).map(job => job.work.done_on)
-  hoped_last_day = continuity.carried_to(last_day, open_days)
+  hoped_last_day = continuity.hoped_last_day(qualification, book.jobs)
+  eligible = eligible_jobs(qualification, book.jobs)
   Chain {
     qualification,
     standing: standing_of(qualification, last_day, book),
@@ -86,6 +103,24 @@ pub fn of(qualification: Qualification, book: Logbook) -> Chain {
     hoped_last_day,
     too_late: eligible.filter(job => job.status is :confirmed(_) and job.work.done_on > last_day),
   }
+}
+
+spec fn is_oldest_first(jobs: [Job]) -> Bool {
+  every later in 0..jobs.size {
+    every earlier in 0..later { jobs[earlier].work.done_on <= jobs[later].work.done_on }
+  }
+}
+
+fn eligible_jobs(qualification: Qualification, jobs: [Job]) -> List<Job> {
+  claim every job: Job {
+    result.has(job) == (jobs.has(job) and continuity.is_eligible(job.work, qualification))
+  }
+
+  claim is_oldest_first(result)
+
+  jobs
+    .filter(job => continuity.is_eligible(job.work, qualification))
+    .sorted_by(job => (job.work.done_on, job.id[..]))
 }
 
 fn standing_of(qualification: Qualification, last_day: Date, book: Logbook) -> Standing {
@@ -114,3 +149,16 @@ pub fn Chain.end(self) -> Date {
 
 // The day of the last job that kept it alive, or else of its test.
 pub fn Chain.last_worked(self) -> Date { @links.last()?.work.done_on else @qualification.tested_on }
+
+// "Once confirmed, it runs to …" is a promise. It's kept once the jobs that the chain shows as
+// waiting are confirmed, whatever becomes of any others that were waiting.
+pub proof fn hope_comes_true(qualification: Qualification, book: Logbook, later: [Job]) {
+  require every job in book.jobs {
+    if job.status is :confirmed(_) { later.has(job) }
+  }
+
+  require every job in of(qualification, book).waiting { continuity.has_confirmed(later, job.work) }
+  claim continuity.last_day(qualification, later) >= of(qualification, book).hoped_last_day
+
+  continuity.confirming_reaches_hope(qualification, book.jobs, later)
+}

@@ -51,3 +51,12 @@ test "of two lapsed qualifications for the same work, the later still asks for a
   both = [qualification("2025-01-15"), qualification("2026-01-15")]
   expect standings("2026-09-01", both) == [:lapsed, :replaced]
 }
+
+test "a waiting job raises hopes if it was done on the last day, and not on the day after" {
+  tig = qualification("2026-01-15")
+  in_time = of(tig, book("2026-08-01", [tig], [waiting("2026-07-15")]))
+  expect in_time.hoped_last_day == day("2027-01-15") and in_time.waiting.size == 1
+
+  late = of(tig, book("2026-08-01", [tig], [waiting("2026-07-16")]))
+  expect late.hoped_last_day == day("2026-07-15") and late.waiting.is_empty()
+}

@@ -49,6 +49,14 @@ pub spec fn counts(job: Job, qualification: Qualification) -> Bool {
     and if qualification.withdrawal is some(remark) { job.work.done_on <= remark.signed.on }
 }
 
+// Whether the job counts already, or is waiting and would count if it were confirmed.
+pub spec fn may_count(job: Job, qualification: Qualification) -> Bool {
+  job.status is :confirmed(_) | :waiting
+    and fits(job.work, qualification.scope)
+    and qualification.tested_on <= job.work.done_on
+    and if qualification.withdrawal is some(remark) { job.work.done_on <= remark.signed.on }
+}
+
 // Whether neither the test nor any job that was done by `day` carries the qualification past it.
 spec fn runs_out_by(day: Date, qualification: Qualification, jobs: [Job]) -> Bool {
   six_months_after(qualification.tested_on) <= day and every job in jobs {
@@ -82,6 +90,39 @@ fn days_worked(qualification: Qualification, jobs: [Job]) -> List<Date> {
   jobs
     .filter(job => job.status is :confirmed(_) and is_eligible(job.work, qualification))
     .map(job => job.work.done_on)
+}
+
+// Like `runs_out_by`, if every job that's waiting were confirmed.
+spec fn hope_runs_out_by(day: Date, qualification: Qualification, jobs: [Job]) -> Bool {
+  six_months_after(qualification.tested_on) <= day and every job in jobs {
+    if may_count(job, qualification) and job.work.done_on <= day {
+      six_months_after(job.work.done_on) <= day
+    }
+  }
+}
+
+// What the last day would be if every job that's waiting were confirmed.
+pub fn hoped_last_day(qualification: Qualification, jobs: [Job]) -> Date {
+  claim hope_runs_out_by(result, qualification, jobs)
+  claim every day: Date {
+    if hope_runs_out_by(day, qualification, jobs) { result <= day }
+  }
+
+  claim result >= last_day(qualification, jobs)
+
+  // No hope is raised unless an inspector has a job to confirm that was done before the lapse.
+  claim if result > last_day(qualification, jobs) {
+    any job in jobs {
+      job.status is :waiting
+        and may_count(job, qualification)
+        and job.work.done_on <= last_day(qualification, jobs)
+    }
+  }
+
+  days = jobs
+    .filter(job => job.status is not :rejected(_) and is_eligible(job.work, qualification))
+    .map(job => job.work.done_on)
+  carried_to(six_months_after(qualification.tested_on), days)
 }
 
 // How far work on these days carries a qualification that's current through `start`.
@@ -130,4 +171,39 @@ pub proof fn late_work_never_revives(qualification: Qualification, jobs: [Job], 
 pub proof fn more_work_never_hurts(qualification: Qualification, jobs: [Job], with_more: [Job]) {
   require every job in jobs { with_more.has(job) }
   claim last_day(qualification, with_more) >= last_day(qualification, jobs)
+}
+
+pub spec fn has_confirmed(jobs: [Job], work: Work) -> Bool {
+  any job in jobs { job.status is :confirmed(_) and job.work == work }
+}
+
+// Confirming the jobs that were done by the hoped last day does take the qualification that far.
+pub proof fn confirming_reaches_hope(qualification: Qualification, jobs: [Job], later: [Job]) {
+  require every job in jobs {
+    if may_count(job, qualification) and job.work.done_on <= hoped_last_day(qualification, jobs) {
+      has_confirmed(later, job.work)
+    }
+  }
+
+  claim last_day(qualification, later) >= hoped_last_day(qualification, jobs)
+
+  reached = last_day(qualification, later)
+  prove if reached < hoped_last_day(qualification, jobs) {
+    hope_runs_out_by(reached, qualification, jobs)
+  }
+}
+
+// No decision on the jobs that are waiting takes it any further.
+pub proof fn hope_is_the_most(qualification: Qualification, jobs: [Job], later: [Job]) {
+  require every job in later {
+    if job.status is :confirmed(_) {
+      any logged in jobs {
+        logged.work == job.work and logged.status is not :rejected(_)
+      }
+    }
+  }
+
+  claim last_day(qualification, later) <= hoped_last_day(qualification, jobs)
+
+  prove runs_out_by(hoped_last_day(qualification, jobs), qualification, later)
 }
