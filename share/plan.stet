@@ -2,23 +2,33 @@
 import time { Date }
 import ./chains { Chain }
 import ./continuity
-import ./logbook { Job }
+import ./logbook { Job, Logbook, Qualification }
 import ./welds { Scope, is_within }
 
 // One job inside `scope`, done by `deadline`, would extend all of `extends`. The first of those is
 // the one that's about to lapse.
 pub data Weld { scope: Scope, deadline: Date, extends: List<Chain> }
 
+// Its deadline is the last day of the first qualification that it names, and none has an earlier
+// one.
 spec fn is_sound(weld: Weld) -> Bool {
-  every chain in weld.extends {
-    chain.standing.is_alive
-      and weld.deadline <= chain.last_day
-      and is_within(weld.scope, chain.qualification.scope)
-  }
+  weld.extends.size > 0
+    and weld.deadline == weld.extends[0].last_day
+    and every chain in weld.extends {
+      chain.standing.is_alive
+        and weld.deadline <= chain.last_day
+        and is_within(weld.scope, chain.qualification.scope)
+    }
 }
 
 spec fn is_planned(chain: Chain, plan: [Weld]) -> Bool {
   any weld in plan { weld.extends.has(chain) }
+}
+
+spec fn is_soonest_first(plan: [Weld]) -> Bool {
+  every later in 0..plan.size {
+    every earlier in 0..later { plan[earlier].deadline <= plan[later].deadline }
+  }
 }
 
 // Takes the qualifications in the order that they lapse. Each joins the first weld that can be
@@ -29,10 +39,29 @@ pub fn welds_for(all: [Chain]) -> List<Weld> {
     if chain.standing.is_alive { is_planned(chain, result) }
   }
 
+  claim every weld in result {
+    every chain in weld.extends { all.has(chain) }
+  }
+
+  // The first weld is the one that prevents the next lapse.
+  claim is_soonest_first(result)
+  claim every chain in all {
+    if chain.standing.is_alive { result.size > 0 and result[0].deadline <= chain.last_day }
+  }
+
   alive = all.filter(chain => chain.standing.is_alive).sorted_by(chain => chain.last_day)
   var plan = List<Weld>()
   for done, chain in alive {
     invariant every i in 0..done { is_planned(alive[i], plan) }
+    invariant every weld in plan { is_sound(weld) }
+    invariant is_soonest_first(plan)
+    invariant every weld in plan {
+      every other in weld.extends { all.has(other) }
+    }
+
+    invariant every weld in plan {
+      every i in done..alive.size { weld.deadline <= alive[i].last_day }
+    }
 
     add(edit plan, chain)
   }
@@ -40,19 +69,18 @@ pub fn welds_for(all: [Chain]) -> List<Weld> {
   plan
 }
 
+// A chain that joins a weld leaves its deadline alone, since it lapses no sooner.
 fn add(edit plan: List<Weld>, chain: Chain) {
-  claim is_planned(chain, plan)
+  proved require chain.standing.is_alive and is_soonest_first(plan)
+  proved require every weld in plan { is_sound(weld) and weld.deadline <= chain.last_day }
+  claim is_soonest_first(plan)
+  claim every weld in plan { is_sound(weld) and weld.deadline <= chain.last_day }
   claim every other: Chain {
-    if is_planned(other, old plan) { is_planned(other, plan) }
-  }
-
-  claim if chain.standing.is_alive and (every weld in old plan { is_sound(weld) }) {
-    every weld in plan { is_sound(weld) }
+    is_planned(other, plan) == (other == chain or is_planned(other, old plan))
   }
 
   for at in 0..plan.size {
     plan[at].scope = plan[at].scope.overlap(chain.qualification.scope) else continue
-    plan[at].deadline = min(plan[at].deadline, chain.last_day)
     plan[at].extends.push(chain)
     return
   }
@@ -71,4 +99,30 @@ pub proof fn advice_works(weld: Weld, chain: Chain, jobs: [Job], job: Job, with_
     >= continuity.six_months_after(job.work.done_on)
 
   continuity.more_work_never_hurts(chain.qualification, jobs, with_job)
+}
+
+// ## From the logbook to the advice
+
+// Every qualification that's alive is named by one of the suggested welds.
+pub proof fn none_is_left_out(book: Logbook, qualification: Qualification) {
+  require book.qualifications.has(qualification) and qualification.withdrawal is none
+  require book.today <= continuity.last_day(qualification, book.jobs)
+  claim is_planned(chains.of(qualification, book), welds_for(chains.of_logbook(book)))
+}
+
+// A welder is never sent to do a weld that it's already too late for.
+pub proof fn no_deadline_has_passed(book: Logbook) {
+  claim every weld in welds_for(chains.of_logbook(book)) { weld.deadline >= book.today }
+}
+
+// This is `advice_works` for the plan that's shown, with nothing assumed about its welds or chains.
+pub proof fn plan_works(book: Logbook, weld: Weld, chain: Chain, job: Job, with_job: [Job]) {
+  require welds_for(chains.of_logbook(book)).has(weld) and weld.extends.has(chain)
+  require job.status is :confirmed(_) and continuity.fits(job.work, weld.scope)
+  require chain.qualification.tested_on <= job.work.done_on <= weld.deadline
+  require with_job.has(job) and every earlier in book.jobs { with_job.has(earlier) }
+  claim continuity.last_day(chain.qualification, with_job)
+    >= continuity.six_months_after(job.work.done_on)
+
+  advice_works(weld, chain, book.jobs, job, with_job)
 }

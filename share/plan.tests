@@ -26,3 +26,8 @@ test "ranges that only touch can share a weld, but different metals or processes
   other = each(Scope { ..scope(3, 12), metal: :aluminum }, Scope { ..scope(3, 12), process: :mig })
   expect advice([first, qualification("2026-09-10", other)]).size == 2
 }
+
+test "a weld can be due today, but a lapsed qualification neither joins it nor sets its deadline" {
+  (last_chance, lapsed) = (qualification("2026-09-01"), qualification("2026-08-31", scope(3, 20)))
+  expect advice([lapsed, last_chance]) == ["3–12 mm by 2027-03-01 for 1"]
+}
