@@ -3,6 +3,8 @@ import time { Date }
 import ./logbook { Job, Qualification }
 import ./welds { Scope, Thickness, Work }
 
+part confirming
+
 pub const end_of_time = Date { year: 9999, month: 12, day: 31 }
 
 // The last day that a test or a job on `day` keeps a qualification current.
@@ -171,39 +173,4 @@ pub proof fn late_work_never_revives(qualification: Qualification, jobs: [Job], 
 pub proof fn more_work_never_hurts(qualification: Qualification, jobs: [Job], with_more: [Job]) {
   require every job in jobs { with_more.has(job) }
   claim last_day(qualification, with_more) >= last_day(qualification, jobs)
-}
-
-pub spec fn has_confirmed(jobs: [Job], work: Work) -> Bool {
-  any job in jobs { job.status is :confirmed(_) and job.work == work }
-}
-
-// Confirming the jobs that were done by the hoped last day does take the qualification that far.
-pub proof fn confirming_reaches_hope(qualification: Qualification, jobs: [Job], later: [Job]) {
-  require every job in jobs {
-    if may_count(job, qualification) and job.work.done_on <= hoped_last_day(qualification, jobs) {
-      has_confirmed(later, job.work)
-    }
-  }
-
-  claim last_day(qualification, later) >= hoped_last_day(qualification, jobs)
-
-  reached = last_day(qualification, later)
-  prove if reached < hoped_last_day(qualification, jobs) {
-    hope_runs_out_by(reached, qualification, jobs)
-  }
-}
-
-// No decision on the jobs that are waiting takes it any further.
-pub proof fn hope_is_the_most(qualification: Qualification, jobs: [Job], later: [Job]) {
-  require every job in later {
-    if job.status is :confirmed(_) {
-      any logged in jobs {
-        logged.work == job.work and logged.status is not :rejected(_)
-      }
-    }
-  }
-
-  claim last_day(qualification, later) <= hoped_last_day(qualification, jobs)
-
-  prove runs_out_by(hoped_last_day(qualification, jobs), qualification, later)
 }

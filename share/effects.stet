@@ -2,7 +2,7 @@
 import time { Date }
 import ./chains { Chain }
 import ./continuity { six_months_after }
-import ./logbook { Job }
+import ./logbook { Job, Logbook, Qualification }
 import ./welds { Scope, Work }
 
 pub type Effect =
@@ -24,6 +24,16 @@ pub data Impact { key qualification_id: Text, scope: Scope, effect: Effect }
 pub fn on_chain(work: Work, is_confirmed: Bool, chain: Chain) -> Effect? {
   claim (result is some(effect) and effect.counts())
     == (continuity.is_eligible(work, chain.qualification) and work.done_on <= chain.last_day)
+
+  // Work is only called too late if no job that's waiting could change that.
+  claim (result is some(:too_late(_)))
+    == (continuity.is_eligible(work, chain.qualification)
+      and work.done_on > max(chain.last_day, chain.hoped_last_day))
+  claim (result is some(:carried(_)))
+    == (is_confirmed and result is some(effect) and effect.counts())
+  claim if result is some(:carried(until)) { until == six_months_after(work.done_on) }
+  claim if result is some(:extends(from, to)) { from == chain.last_day and from < to }
+  claim if result is some(:too_late(day) | :adds_nothing(day)) { day == chain.last_day }
 
   qualification = chain.qualification
   scope = qualification.scope
@@ -74,4 +84,28 @@ pub fn of_work(work: Work, is_confirmed: Bool, all: [Chain]) -> List<Impact> {
 pub fn of_job(job: Job, all: [Chain]) -> List<Impact> {
   if job.status is :rejected(_) { return [] }
   of_work(job.work, job.status is :confirmed(_), all)
+}
+
+// "Would move its last day from … to …" is just what confirming the job does. Where that isn't
+// said, confirming it moves nothing.
+pub proof fn preview_comes_true(
+  qualification: Qualification,
+  book: Logbook,
+  job: Job,
+  later: [Job],
+) {
+  require continuity.confirms_one_more(book.jobs, job, later)
+  claim continuity.last_day(qualification, later)
+    == promised_last_day(job.work, chains.of(qualification, book))
+
+  chain = chains.of(qualification, book)
+  if continuity.counts(job, qualification) and job.work.done_on <= chain.last_day {
+    continuity.one_more_in_time(qualification, book.jobs, job, later, chain.too_late)
+  } else {
+    continuity.one_more_in_vain(qualification, book.jobs, job, later)
+  }
+}
+
+spec fn promised_last_day(work: Work, chain: Chain) -> Date {
+  if on_chain(work, false, chain) is some(:extends(_, to)) { to } else { chain.last_day }
 }

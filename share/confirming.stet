@@ -1,0 +1,110 @@
+// Proofs of what confirming jobs does to a qualification's last day. The screens' promises rest on
+// these, in chains.stet and effects.stet. None of this is ever run.
+part of continuity
+
+pub spec fn has_confirmed(jobs: [Job], work: Work) -> Bool {
+  any job in jobs { job.status is :confirmed(_) and job.work == work }
+}
+
+// Confirming the jobs that were done by the hoped last day does take the qualification that far.
+pub proof fn confirming_reaches_hope(qualification: Qualification, jobs: [Job], later: [Job]) {
+  require every job in jobs {
+    if may_count(job, qualification) and job.work.done_on <= hoped_last_day(qualification, jobs) {
+      has_confirmed(later, job.work)
+    }
+  }
+
+  claim last_day(qualification, later) >= hoped_last_day(qualification, jobs)
+
+  reached = last_day(qualification, later)
+  prove if reached < hoped_last_day(qualification, jobs) {
+    hope_runs_out_by(reached, qualification, jobs)
+  }
+}
+
+// No decision on the jobs that are waiting takes it any further.
+pub proof fn hope_is_the_most(qualification: Qualification, jobs: [Job], later: [Job]) {
+  require every job in later {
+    if job.status is :confirmed(_) {
+      any logged in jobs {
+        logged.work == job.work and logged.status is not :rejected(_)
+      }
+    }
+  }
+
+  claim last_day(qualification, later) <= hoped_last_day(qualification, jobs)
+
+  prove runs_out_by(hoped_last_day(qualification, jobs), qualification, later)
+}
+
+// Whether the confirmed jobs in `later` are those in `jobs`, and this one.
+pub spec fn confirms_one_more(jobs: [Job], job: Job, later: [Job]) -> Bool {
+  job.status is :confirmed(_) and every other: Job {
+    if other.status is :confirmed(_) { later.has(other) == (other == job or jobs.has(other)) }
+  }
+}
+
+pub proof fn one_more_in_vain(qualification: Qualification, jobs: [Job], job: Job, later: [Job]) {
+  require confirms_one_more(jobs, job, later)
+  require not counts(job, qualification) or job.work.done_on > last_day(qualification, jobs)
+  claim last_day(qualification, later) == last_day(qualification, jobs)
+
+  prove runs_out_by(last_day(qualification, jobs), qualification, later)
+  prove runs_out_by(last_day(qualification, later), qualification, jobs)
+}
+
+// After a job that's in time, only the jobs that had seemed too late can carry it further.
+pub proof fn one_more_in_time(
+  qualification: Qualification,
+  jobs: [Job],
+  job: Job,
+  later: [Job],
+  too_late: [Job],
+) {
+  require confirms_one_more(jobs, job, later)
+  require counts(job, qualification) and job.work.done_on <= last_day(qualification, jobs)
+  require every other: Job {
+    too_late.has(other)
+      == (jobs.has(other)
+        and counts(other, qualification)
+        and other.work.done_on > last_day(qualification, jobs))
+  }
+
+  spec start = max(last_day(qualification, jobs), six_months_after(job.work.done_on))
+  spec reached = carried_to(start, too_late.map(other => other.work.done_on))
+  claim last_day(qualification, later) == reached
+
+  days = too_late.map(other => other.work.done_on)
+  last = last_day(qualification, later)
+  prove runs_out_by(last, qualification, jobs)
+  prove later.has(job)
+  prove last >= start
+  prove every other in too_late { later.has(other) and counts(other, qualification) }
+  prove every done in days {
+    if done <= last { six_months_after(done) <= last }
+  }
+
+  stops_at_a_gap(start, days, last)
+  prove every other in too_late {
+    if other.work.done_on <= reached { six_months_after(other.work.done_on) <= reached }
+  }
+
+  prove every other in later {
+    if counts(other, qualification) and other.work.done_on <= reached {
+      six_months_after(other.work.done_on) <= reached
+    }
+  } by {
+    prove other == job or jobs.has(other)
+    prove other == job or too_late.has(other) or other.work.done_on <= last_day(qualification, jobs)
+  }
+
+  prove runs_out_by(reached, qualification, later)
+}
+
+proof fn stops_at_a_gap(start: Date, worked: [Date], day: Date) {
+  require start <= day and every done in worked {
+    if done <= day { six_months_after(done) <= day }
+  }
+
+  claim carried_to(start, worked) <= day
+}
