@@ -42,6 +42,8 @@ export query overview(user: User, request: Request, now: Now, zone: ServerZone) 
 }
 
 fn survey(db: State, caller: Caller, everyone: [Member], today: Date) -> Workshop {
+  proved require caller.is_inspector
+
   var workshop = Workshop { today }
   for member in everyone {
     if member.disabled { continue }
