@@ -31,7 +31,10 @@ pub data Chain {
 pub fn of_logbook(book: Logbook) -> List<Chain> {
   // Each qualification has just one chain, which is worked out from the whole logbook.
   claim is_permutation(result.map(chain => chain.qualification), book.qualifications)
-  claim every chain in result { chain == of(chain.qualification, book) }
+  claim every qualification in book.qualifications { result.has(of(qualification, book)) }
+  claim every chain in result {
+    book.qualifications.has(chain.qualification) and chain == of(chain.qualification, book)
+  }
 
   // Nothing that has lapsed, or has longer to run, is listed above one that's alive.
   claim every later in 0..result.size {
