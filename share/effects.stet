@@ -61,11 +61,51 @@ fn if_confirmed(work: Work, chain: Chain) -> Effect {
   if to > chain.last_day { :extends(chain.last_day, to) } else { :adds_nothing(chain.last_day) }
 }
 
+spec fn is_about(impact: Impact, work: Work, is_confirmed: Bool, chain: Chain) -> Bool {
+  impact.qualification_id == chain.qualification.id
+    and impact.scope == chain.qualification.scope
+    and on_chain(work, is_confirmed, chain) == impact.effect
+}
+
+spec fn names_only_effects(
+  impacts: [Impact],
+  work: Work,
+  is_confirmed: Bool,
+  all: [Chain],
+) -> Bool {
+  every impact in impacts {
+    any chain in all {
+      chain.standing is not :withdrawn and is_about(impact, work, is_confirmed, chain)
+    }
+  }
+}
+
+spec fn names_all_that_count(
+  impacts: [Impact],
+  work: Work,
+  is_confirmed: Bool,
+  all: [Chain],
+) -> Bool {
+  every chain in all {
+    if chain.standing is not :withdrawn
+        and on_chain(work, is_confirmed, chain) is some(effect)
+        and effect.counts() {
+      any impact in impacts { is_about(impact, work, is_confirmed, chain) }
+    }
+  }
+}
+
 // This leaves out a qualification that's withdrawn, and one that's replaced unless the work counts
 // towards it.
 pub fn of_work(work: Work, is_confirmed: Bool, all: [Chain]) -> List<Impact> {
+  claim names_only_effects(result, work, is_confirmed, all)
+  claim names_all_that_count(result, work, is_confirmed, all)
+
   var impacts = List<Impact>()
-  for chain in all {
+  for done, chain in all {
+    invariant names_only_effects(impacts, work, is_confirmed, all)
+    invariant names_all_that_count(impacts, work, is_confirmed, all[..done])
+
     effect = on_chain(work, is_confirmed, chain) else continue
     if chain.standing is :withdrawn or (chain.standing is :replaced and not effect.counts()) {
       continue
@@ -82,6 +122,12 @@ pub fn of_work(work: Work, is_confirmed: Bool, all: [Chain]) -> List<Impact> {
 }
 
 pub fn of_job(job: Job, all: [Chain]) -> List<Impact> {
+  claim match job.status {
+    :waiting => result == of_work(job.work, false, all)
+    :confirmed(_) => result == of_work(job.work, true, all)
+    :rejected(_) => result.is_empty()
+  }
+
   if job.status is :rejected(_) { return [] }
   of_work(job.work, job.status is :confirmed(_), all)
 }

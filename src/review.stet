@@ -8,9 +8,11 @@ import ../share/continuity
 import ../share/effects { Impact }
 import ../share/logbook { Logbook }
 import ../share/welds { Reason }
-import ./access
+import ./access { Caller }
+import ./as_saved
 import ./calendar
 import ./logbooks
+import ./roles { Role }
 import ./state { Job, Remark, Signature, State, Status }
 
 pub data Waiting {
@@ -28,24 +30,93 @@ const most_shown = 50
 
 // The jobs that would put off the earliest lapses come first, and otherwise the oldest do.
 export query queue(user: User, db: State, now: Now, zone: ServerZone) -> Queue {
+  claim succeeds == (user.role >= Role.inspector.rank())
+  claim if succeeds {
+    result.today == zone.to_local(now).date and every waiting in result.jobs {
+      is_as_in_logbook(waiting, db, access.reader(user), result.today)
+    }
+  }
+
+  claim if succeeds { is_most_urgent_first(result.jobs) }
+
+  // A job is only left out of a queue that's full, and which says that there are more.
+  claim if succeeds {
+    has_every_waiting_job(result.jobs, db) or (result.jobs.size == 50 and result.more > 0)
+  }
+
   caller = access.reader(user)
   caller.check_is_inspector()
   today = calendar.date_at(now, zone)
+  most_urgent(all_waiting(db, caller, today), today)
+}
+
+fn most_urgent(take all: List<Waiting>, today: Date) -> Queue {
+  claim result.today == today
+  claim result.jobs.size == min((old all).size, 50)
+    and result.jobs.size + result.more == (old all).size
+  claim every waiting in result.jobs { (old all).has(waiting) }
+
+  // No job is shown below, or left out for, one that would put off a later lapse.
+  claim is_most_urgent_first(result.jobs)
+  claim every waiting in old all {
+    result.jobs.has(waiting)
+      or (result.more > 0 and every shown in result.jobs { urgency(shown) <= urgency(waiting) })
+  }
+
+  all.sort_by(waiting => urgency(waiting))
+  more = max(0, all.size - most_shown)
+  all.truncate(most_shown)
+  Queue { today, jobs: all, more }
+}
+
+fn urgency(waiting: Waiting) -> (Date, Date) {
+  claim every impact in waiting.impacts {
+    if impact.effect is :extends(from, _) { result.0 <= from }
+  }
+
+  claim result.0 == continuity.end_of_time
+    or any impact in waiting.impacts { impact.effect is :extends(from, _) and from == result.0 }
+  claim result.1 == waiting.job.work.done_on
+
+  (lapse_at_stake(waiting) else continuity.end_of_time, waiting.job.work.done_on)
+}
+
+fn all_waiting(db: State, caller: Caller, today: Date) -> List<Waiting> {
+  proved require caller.is_inspector
+  claim every waiting in result { is_as_in_logbook(waiting, db, caller, today) }
+  claim has_every_waiting_job(result, db)
+
   var jobs = List<Waiting>()
-  for welder_id in db.names.all().keys() {
-    if db.jobs.count_by(it => it.waiting_for, welder_id) == 0 { continue }
+  welder_ids = db.names.all().keys()
+  for done, welder_id in welder_ids {
+    invariant every waiting in jobs { is_as_in_logbook(waiting, db, caller, today) }
+    invariant every earlier in welder_ids[..done] { has_waiting_jobs_of(earlier, jobs, db) }
+
+    if has_none_waiting(db, welder_id) { continue }
     jobs.append(waiting_in(logbooks.logbook_of(db, caller, welder_id, today)))
   }
 
-  jobs.sort_by(
-    waiting => (lapse_at_stake(waiting) else continuity.end_of_time, waiting.job.work.done_on)
-  )
-  more = max(0, jobs.size - most_shown)
-  jobs.truncate(most_shown)
-  Queue { today, jobs, more }
+  jobs
+}
+
+fn has_none_waiting(db: State, welder_id: Str) -> Bool {
+  claim every id: Text {
+    if result {
+      as_saved.job(db, welder_id, id)?.status is not some(:waiting)
+    }
+  }
+
+  db.jobs.count_by(it => it.waiting_for, welder_id) == 0
 }
 
 fn waiting_in(book: Logbook) -> List<Waiting> {
+  claim every waiting in result { is_from(book, waiting) }
+  claim every job in book.jobs {
+    if job.status is :waiting {
+      any waiting in result { waiting.job == job }
+    }
+  }
+
   all = chains.of_logbook(book)
   book.jobs.filter(job => job.status is :waiting).map(job => Waiting {
     job,
@@ -89,4 +160,37 @@ fn decide(edit db: State, tx: Tx, seen: Seen<logbook.Job>, status: Status) {
   entry = access.job_to_decide(db, access.writer(tx), id)
   seen.check_unchanged(logbooks.shown_job(db, id, entry.row))
   db.jobs.put(id, Private(entry.welder_id, Job { ..entry.row, status }))
+}
+
+// ## What the claims mean by a true queue
+
+spec fn is_from(book: Logbook, waiting: Waiting) -> Bool {
+  book.jobs.has(waiting.job)
+    and waiting.job.status is :waiting
+    and waiting.welder_id == book.welder_id
+    and waiting.welder == book.welder
+    and waiting.may_decide == book.may_sign
+    and waiting.impacts == effects.of_job(waiting.job, chains.of_logbook(book))
+}
+
+spec fn is_as_in_logbook(waiting: Waiting, db: State, caller: Caller, today: Date) -> Bool {
+  is_from(logbooks.logbook_of(db, caller, waiting.welder_id, today), waiting)
+}
+
+spec fn has_waiting_jobs_of(welder_id: Str, jobs: [Waiting], db: State) -> Bool {
+  every id: Text {
+    if as_saved.job(db, welder_id, id)?.status is some(:waiting) {
+      any waiting in jobs { waiting.job.id == id }
+    }
+  }
+}
+
+spec fn has_every_waiting_job(jobs: [Waiting], db: State) -> Bool {
+  every welder_id: Text {
+    if db.names.row(welder_id) is not none { has_waiting_jobs_of(welder_id, jobs, db) }
+  }
+}
+
+spec fn is_most_urgent_first(jobs: [Waiting]) -> Bool {
+  every i in 1..jobs.size { urgency(jobs[i - 1]) <= urgency(jobs[i]) }
 }
