@@ -22,6 +22,7 @@ Jobs:
 - Nobody logs, changes or deletes a job for someone else.
 - A confirmed job is never edited, deleted or unconfirmed.
 - No job or test is dated later than the day it was entered.
+- A job's logging, its confirmation or rejection, and a qualification's entry or withdrawal each bear the day on which they were saved.
 
 Qualifications:
 - Only an inspector enters or withdraws a qualification, and never their own.
@@ -33,7 +34,7 @@ Qualifications:
 
 ## Other rules that you'd notice
 - Anyone can join, and starts as a welder with an empty logbook.
-- "Today" is the date in the server's time zone, for everyone.
+- "Today" is the date in the server's time zone, for everyone. If that's set more than 14 hours from UTC, which no real zone is, any change that needs a date is refused.
 - Thicknesses are in millimeters, to two decimals, up to 1,000. A qualification may have no upper limit.
 - A date before 1950 is refused as a slip of the keyboard.
 - A job that was done before a qualification's test, or after its withdrawal, doesn't count towards it.

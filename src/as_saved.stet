@@ -1,7 +1,7 @@
 // What it means for a logbook to show just what's saved. This is the claims' own account, so it
 // uses neither the indexes nor the code in logbooks.stet and access.stet. None of it is ever run.
 import time { Date }
-import server/backend { User }
+import server/backend { ServerZone, Tx, User }
 import server/private_rows { Private }
 import ../share/chains
 import ../share/continuity { six_months_after }
@@ -11,6 +11,10 @@ import ./state { State }
 
 pub spec fn may_see(user: User, welder_id: Str) -> Bool {
   user.id == welder_id or user.role >= Role.inspector.rank()
+}
+
+pub spec fn signed_today(tx: Tx, zone: ServerZone) -> state.Signature {
+  state.Signature { inspector_id: tx.user_id, on: zone.to_local(tx.now).date }
 }
 
 // ## One row

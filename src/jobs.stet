@@ -5,13 +5,20 @@ import server/private_rows { Private }
 import ../share/logbook
 import ../share/welds { Work }
 import ./access
+import ./as_saved
 import ./calendar
 import ./logbooks
 import ./state { Job, State }
 
 // Returns the new job's id.
 export mutation log(edit db: State, edit tx: Tx, zone: ServerZone, work: Work) -> Text {
-  today = calendar.date_at(tx.now, zone)
+  spec day = zone.to_local(old tx.now).date
+  claim succeeds == (calendar.is_real(zone, old tx.now) and work.done_on <= day)
+  claim if succeeds {
+    as_saved.job(db, tx.user_id, result) == Job { work, logged_on: day }
+  }
+
+  today = calendar.today(tx, zone)
   calendar.check_has_come(work.done_on, today, "done_on")
   id = tx.new_id()
   db.jobs.insert(id, Private(tx.user_id, Job { work, logged_on: today }))
@@ -27,11 +34,20 @@ export mutation correct(
   id: Text,
   change: Edit<Work>,
 ) -> Work {
+  // Unless nothing has changed, it's saved as a job that's waiting, and that was logged today.
+  claim if succeeds {
+    as_saved.job(db, tx.user_id, id) is some(job)
+      and job.work == result
+      and job.status is :waiting
+      and (job.logged_on == zone.to_local(tx.now).date
+        or as_saved.job(old db, tx.user_id, id) == job)
+  }
+
   saved = access.job_to_change(db, access.writer(tx), id)
   work = change.over(saved.work)
   if work == saved.work and saved.status is :waiting { return work }
 
-  today = calendar.date_at(tx.now, zone)
+  today = calendar.today(tx, zone)
   calendar.check_has_come(work.done_on, today, "done_on")
   answers = if saved.status is :rejected(remark) { some(remark) } else { saved.answers }
   db.jobs.put(id, Private(tx.user_id, Job { work, logged_on: today, answers }))

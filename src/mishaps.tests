@@ -11,7 +11,8 @@ import ./main { play }
 import ./people
 import ./qualifications
 import ./review
-import ./scenes { id_of, inspector, job_now, logged }
+import ./scenes { id_of, inspector, job_now, logged, qualified }
+import ./workshop
 
 with scenarios
 
@@ -84,5 +85,36 @@ test "today is the date in the server's time zone" {
     expect logged(ann, work("2027-03-01")) fails e and e.message == "That day hasn't come yet."
     entering = Server.qualifications.enter(id_of(ann), scope(3, 12), day("2027-03-01"), "")
     expect ivy.send(entering) fails e and e.message == "That day hasn't come yet."
+  })
+}
+
+// By then it's 11:00 on 1 March in UTC, and these are the furthest zones to its east and west.
+test "every change is dated by the server's time zone" {
+  play(() => {
+    (zone, today) = each(("TZ=LINT-14", day("2027-03-02")), ("TZ=AOE12", day("2027-02-28")))
+    start([zone])
+    wait(2h)
+    (ann, ivy) = (joined("ann"), inspector("ivy"))
+    job = logged(ann, work("2027-02-10"))
+    ivy.send(Server.review.reject(Seen.of(job), "The wrong day."))
+    _ = ann.send(Server.jobs.correct(job.id, Edit.of(job.work, work("{today}"))))
+    ivy.send(Server.review.confirm(Seen.of(job_now(ann, job.id))))
+    ivy.send(Server.qualifications.withdraw(qualified(ann, ivy, scope(3, 12), "{today}"), "A slip"))
+
+    book = ann.send(Server.logbooks.mine())
+    (saved, tig) = (book.jobs[0], book.qualifications[0])
+    expect job.logged_on == today and saved.logged_on == today and saved.answers?.signed.on == today
+    expect saved.status is :confirmed(signed) and signed.on == today
+    expect tig.entered.on == today and tig.withdrawal?.signed.on == today
+    expect ivy.send(Server.review.queue()).today == today
+    expect ivy.send(Server.workshop.overview()).today == today
+  })
+}
+
+test "nothing is dated by a time zone that doesn't exist" {
+  play(() => {
+    start([each("TZ=XXX-15", "TZ=XXX15")])
+    expect logged(joined("ann"), work("2027-02-10")) fails e
+      and e.message == "The server's time zone is wrong. Ask whoever runs it to check TZ."
   })
 }

@@ -4,6 +4,7 @@ import server/backend { ServerZone, Tx }
 import server/private_rows { Private }
 import ../share/welds { Certificate, Day, Reason, Scope }
 import ./access
+import ./as_saved
 import ./calendar
 import ./logbooks
 import ./state { Qualification, Remark, State }
@@ -18,6 +19,11 @@ export mutation enter(
   tested_on: Day,
   certificate: Certificate,
 ) -> Text {
+  claim if succeeds {
+    as_saved.qualification(db, welder_id, result)
+      == Qualification { scope, tested_on, certificate, entered: as_saved.signed_today(tx, zone) }
+  }
+
   caller = access.writer(tx)
   access.check_may_qualify(db, caller, welder_id)
   entered = calendar.signature(tx, zone)
@@ -48,6 +54,12 @@ export mutation enter(
 
 // An id is enough to say what the inspector saw, since a qualification is never edited.
 export mutation withdraw(edit db: State, edit tx: Tx, zone: ServerZone, id: Text, reason: Reason) {
+  claim if succeeds {
+    db.qualifications.row(id) is some(stored)
+      and as_saved.qualification(db, stored.owner, id)?.withdrawal
+        == Remark { signed: as_saved.signed_today(tx, zone), reason }
+  }
+
   entry = access.qualification_to_withdraw(db, access.writer(tx), id)
   withdrawal = Remark { signed: calendar.signature(tx, zone), reason }
   db.qualifications.put(id, Private(entry.welder_id, Qualification { ..entry.row, withdrawal }))

@@ -141,6 +141,10 @@ export query count(user: User, db: State) -> Int {
 }
 
 export mutation confirm(edit db: State, edit tx: Tx, zone: ServerZone, seen: Seen<logbook.Job>) {
+  claim if succeeds {
+    status_of(db, seen.value.id) == some(:confirmed(as_saved.signed_today(tx, zone)))
+  }
+
   decide(edit db, tx, seen, :confirmed(calendar.signature(tx, zone)))
 }
 
@@ -151,7 +155,17 @@ export mutation reject(
   seen: Seen<logbook.Job>,
   reason: Reason,
 ) {
+  claim if succeeds {
+    status_of(db, seen.value.id)
+      == some(:rejected(Remark { signed: as_saved.signed_today(tx, zone), reason }))
+  }
+
   decide(edit db, tx, seen, :rejected(Remark { signed: calendar.signature(tx, zone), reason }))
+}
+
+spec fn status_of(db: State, id: Str) -> Status? {
+  stored = try db.jobs.row(id)
+  as_saved.job(db, stored.owner, id)?.status
 }
 
 // The welder may have corrected the job since it was shown, so this refuses if it has changed.

@@ -1,5 +1,6 @@
 // The tests behind `State.rules`. Each judges one row of a change, where `was` is none for a row
 // that's being added, and `now` is none for one that's being deleted.
+import time { Date }
 import server/private_rows { Private }
 import ./state { Job, Qualification, Signature }
 
@@ -33,12 +34,23 @@ pub fn is_fairly_decided(now: Private<Job>?, user_id: Str, is_inspector: Bool) -
 
 pub fn is_confirmed(job: Private<Job>) -> Bool { inside(job).status is :confirmed(_) }
 
+// A decision bears the day of the change, and so does anything that a welder writes.
+pub fn is_job_dated(was: Private<Job>?, now: Private<Job>?, at: Moment) -> Bool {
+  later = now else return true
+  job = inside(later)
+  is_logged_now = is_only_decided(was, now) or is_today_somewhere(job.logged_on, at)
+  is_logged_now and match job.status {
+    :waiting => true
+    :confirmed(signed) => is_today_somewhere(signed.on, at)
+    :rejected(remark) => is_today_somewhere(remark.signed.on, at)
+  }
+}
+
 // ## Qualifications
 
 pub fn is_fairly_signed(now: Private<Qualification>?, user_id: Str, is_inspector: Bool) -> Bool {
   qualification = now else return true
-  latest = inside(qualification).withdrawal?.signed else inside(qualification).entered
-  is_inspector and is_by_another(latest, user_id, qualification.owner)
+  is_inspector and is_by_another(latest_signature(qualification), user_id, qualification.owner)
 }
 
 pub fn is_entered_or_withdrawn(was: Private<Qualification>?, now: Private<Qualification>?) -> Bool {
@@ -46,6 +58,22 @@ pub fn is_entered_or_withdrawn(was: Private<Qualification>?, now: Private<Qualif
   earlier = was else return inside(later).withdrawal is none
   earlier.owner == later.owner
     and inside(earlier) == Qualification { ..inside(later), withdrawal: none }
+}
+
+pub fn is_qualification_dated(now: Private<Qualification>?, at: Moment) -> Bool {
+  qualification = now else return true
+  is_today_somewhere(latest_signature(qualification).on, at)
+}
+
+fn latest_signature(qualification: Private<Qualification>) -> Signature {
+  inside(qualification).withdrawal?.signed else inside(qualification).entered
+}
+
+// ## Signatures and dates
+
+// A rule can't read the server's time zone, so this allows for any. None is over 14 hours from UTC.
+pub fn is_today_somewhere(day: Date, at: Moment) -> Bool {
+  time.date(at - 14h) <= day <= time.date(at + 14h)
 }
 
 // A signature has to be the caller's own, and on someone else's work.

@@ -78,7 +78,7 @@ pub State is saved_state.Stored {
   // nothing is saved.
   fn rules(before: State, after: State, edit tx: saved_state.Tx) {
     State { names, jobs, qualifications } = after
-    (user_id, is_inspector) = (tx.user_id, tx.role >= Role.inspector.rank())
+    (user_id, is_inspector, at) = (tx.user_id, tx.role >= Role.inspector.rank(), tx.now)
 
     only_own_name = names.all_changes(before.names, (id, _, _) => id == user_id)
     tx.guard_rule("only an inspector can set someone else's name", only_own_name or is_inspector)
@@ -102,6 +102,12 @@ pub State is saved_state.Stored {
     kept_confirmed = tx.keeps_rule("a confirmed job never changes", stays_confirmed)
     proved require kept_confirmed
 
+    jobs_dated =
+      jobs.all_changes(before.jobs, (_, was, now) => row_rules.is_job_dated(was, now, at))
+    kept_job_dates =
+      tx.keeps_rule("a job's logging and its decision bear the day of the change", jobs_dated)
+    proved require kept_job_dates
+
     signed_by_another = qualifications.all_changes(
       before.qualifications,
       (_, _, now) => row_rules.is_fairly_signed(now, user_id, is_inspector),
@@ -121,5 +127,15 @@ pub State is saved_state.Stored {
       stays_as_entered,
     )
     proved require kept_qualifications
+
+    signatures_dated = qualifications.all_changes(
+      before.qualifications,
+      (_, _, now) => row_rules.is_qualification_dated(now, at),
+    )
+    kept_signature_dates = tx.keeps_rule(
+      "a qualification's entry and its withdrawal bear the day of the change",
+      signatures_dated,
+    )
+    proved require kept_signature_dates
   }
 }

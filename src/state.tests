@@ -29,9 +29,14 @@ fn job_of(welder_id: Str, status: Status = :waiting, done_on: Str = "2027-01-10"
 
 // Returns whether the rules let this person make this edit. Ivy and Jon are the inspectors.
 fn is_allowed(user_id: Str, make_edit: fn(edit State)) -> Bool {
+  is_allowed_at("2027-02-01T12:00:00Z", user_id, make_edit)
+}
+
+fn is_allowed_at(utc: Str, user_id: Str, make_edit: fn(edit State)) -> Bool {
+  at = time.parse(utc) else panic("that isn't a time")
   role: Role = if user_id is "ivy" | "jon" { :inspector } else { :welder }
   before = sample_state()
-  var after = copy before, tx = saved_state.fake_tx(user_id, Moment.epoch(), role.rank())
+  var after = copy before, tx = saved_state.fake_tx(user_id, at, role.rank())
   make_edit(edit after)
   saved_state.run_rules(before, after, edit tx)
   tx.broken_rule is none
@@ -110,4 +115,40 @@ test "only an inspector withdraws a qualification, in their own name, and it sta
     "ivy",
     db => db.qualifications.put("withdrawn", Private("ann", withdrawn_by("ivy"))),
   )
+}
+
+// Everything in this file is dated 1 February, which begins at 10:00 UTC the day before in
+// Kiribati.
+test "whatever is logged, decided, entered or withdrawn bears the day of the change" {
+  (utc, is_that_day) = each(
+    ("2027-01-31T09:59:59Z", false),
+    ("2027-01-31T10:00:00Z", true),
+    ("2027-02-02T13:59:59Z", true),
+    ("2027-02-02T14:00:00Z", false),
+  )
+  for id in ["new", "waiting"] {
+    job = job_of("ann", done_on: "2027-01-11")
+    expect is_allowed_at(utc, "ann", db => db.jobs.put(id, job)) == is_that_day
+  }
+
+  for status in decisions_by("ivy") {
+    decided = job_of("ann", status)
+    expect is_allowed_at(utc, "ivy", db => db.jobs.put("waiting", decided)) == is_that_day
+  }
+
+  for (id, row) in [("new", entered_by("ivy")), ("tig", withdrawn_by("ivy"))] {
+    expect is_allowed_at(utc, "ivy", db => db.qualifications.put(id, Private("ann", row)))
+      == is_that_day
+  }
+}
+
+test "a later decision or withdrawal has its own date, and leaves the earlier one alone" {
+  (utc, signed) = ("2027-03-01T12:00:00Z", Signature { inspector_id: "ivy", on: day("2027-03-01") })
+  expect is_allowed_at(utc, "ivy", db => db.jobs.put("waiting", job_of("ann", :confirmed(signed))))
+
+  redated = Job { work: work("2027-01-10"), logged_on: signed.on, status: :confirmed(signed) }
+  expect not is_allowed_at(utc, "ivy", db => db.jobs.put("waiting", Private("ann", redated)))
+
+  withdrawn = Qualification { ..entered_by("ivy"), withdrawal: Remark { signed, reason: "No" } }
+  expect is_allowed_at(utc, "ivy", db => db.qualifications.put("tig", Private("ann", withdrawn)))
 }
