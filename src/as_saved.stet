@@ -13,6 +13,10 @@ pub spec fn may_see(user: User, welder_id: Str) -> Bool {
   user.id == welder_id or user.role >= Role.inspector.rank()
 }
 
+pub spec fn may_sign(tx: Tx, welder_id: Str) -> Bool {
+  tx.user_id != welder_id and tx.role >= Role.inspector.rank()
+}
+
 pub spec fn signed_today(tx: Tx, zone: ServerZone) -> state.Signature {
   state.Signature { inspector_id: tx.user_id, on: zone.to_local(tx.now).date }
 }

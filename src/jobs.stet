@@ -34,6 +34,10 @@ export mutation correct(
   id: Text,
   change: Edit<Work>,
 ) -> Work {
+  claim if succeeds {
+    as_saved.job(old db, tx.user_id, id) is some(was) and result == change.over(was.work)
+  }
+
   // Unless nothing has changed, it's saved as a job that's waiting, and that was logged today.
   claim if succeeds {
     as_saved.job(db, tx.user_id, id) is some(job)
@@ -55,6 +59,13 @@ export mutation correct(
 }
 
 export mutation delete(edit db: State, edit tx: Tx, seen: Seen<logbook.Job>) {
+  claim succeeds
+    == (as_saved.is_their_job(seen.value, old db, tx.user_id)
+      and seen.value.status is not :confirmed(_))
+  claim if succeeds {
+    db.jobs.row(seen.value.id) is none and db.jobs.differs_only_at((old db).jobs, seen.value.id)
+  }
+
   id = seen.value.id
   saved = access.job_to_change(db, access.writer(tx), id)
   seen.check_unchanged(logbooks.shown_job(db, id, saved))

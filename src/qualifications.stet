@@ -19,6 +19,19 @@ export mutation enter(
   tested_on: Day,
   certificate: Certificate,
 ) -> Text {
+  // A fair entry is only refused if it has been made already.
+  claim succeeds
+    == (as_saved.may_sign(tx, welder_id)
+      and (old db).names.row(welder_id) is not none
+      and calendar.is_real(zone, tx.now)
+      and tested_on <= zone.to_local(tx.now).date
+      and not any other: Text {
+        as_saved.qualification(old db, welder_id, other) is some(earlier)
+          and earlier.withdrawal is none
+          and (earlier.scope, earlier.tested_on, earlier.certificate)
+            == (scope, tested_on, certificate)
+      })
+
   claim if succeeds {
     as_saved.qualification(db, welder_id, result)
       == Qualification { scope, tested_on, certificate, entered: as_saved.signed_today(tx, zone) }
@@ -54,6 +67,12 @@ export mutation enter(
 
 // An id is enough to say what the inspector saw, since a qualification is never edited.
 export mutation withdraw(edit db: State, edit tx: Tx, zone: ServerZone, id: Text, reason: Reason) {
+  claim succeeds
+    == (calendar.is_real(zone, tx.now)
+      and (old db).qualifications.row(id) is some(stored)
+      and as_saved.may_sign(tx, stored.owner)
+      and as_saved.qualification(old db, stored.owner, id) is some(saved)
+      and saved.withdrawal is none)
   claim if succeeds {
     db.qualifications.row(id) is some(stored)
       and as_saved.qualification(db, stored.owner, id)?.withdrawal

@@ -141,6 +141,7 @@ export query count(user: User, db: State) -> Int {
 }
 
 export mutation confirm(edit db: State, edit tx: Tx, zone: ServerZone, seen: Seen<logbook.Job>) {
+  claim succeeds == (calendar.is_real(zone, tx.now) and may_decide(old db, tx, seen.value))
   claim if succeeds {
     status_of(db, seen.value.id) == some(:confirmed(as_saved.signed_today(tx, zone)))
   }
@@ -155,6 +156,7 @@ export mutation reject(
   seen: Seen<logbook.Job>,
   reason: Reason,
 ) {
+  claim succeeds == (calendar.is_real(zone, tx.now) and may_decide(old db, tx, seen.value))
   claim if succeeds {
     status_of(db, seen.value.id)
       == some(:rejected(Remark { signed: as_saved.signed_today(tx, zone), reason }))
@@ -163,20 +165,25 @@ export mutation reject(
   decide(edit db, tx, seen, :rejected(Remark { signed: calendar.signature(tx, zone), reason }))
 }
 
-spec fn status_of(db: State, id: Str) -> Status? {
-  stored = try db.jobs.row(id)
-  as_saved.job(db, stored.owner, id)?.status
-}
-
 // The welder may have corrected the job since it was shown, so this refuses if it has changed.
 fn decide(edit db: State, tx: Tx, seen: Seen<logbook.Job>, status: Status) {
+  // It goes through just if an inspector is deciding on someone else's job, which is waiting and is
+  // as they saw it. Nothing but that job's status changes.
+  claim succeeds == may_decide(old db, tx, seen.value)
+  claim if succeeds {
+    (old db).jobs.row(seen.value.id) is some(was)
+      and as_saved.job(old db, was.owner, seen.value.id) is some(job)
+      and as_saved.job(db, was.owner, seen.value.id) == Job { ..job, status }
+      and db.jobs.differs_only_at((old db).jobs, seen.value.id)
+  }
+
   id = seen.value.id
   entry = access.job_to_decide(db, access.writer(tx), id)
   seen.check_unchanged(logbooks.shown_job(db, id, entry.row))
   db.jobs.put(id, Private(entry.welder_id, Job { ..entry.row, status }))
 }
 
-// ## What the claims mean by a true queue
+// ## The claims' own definitions
 
 spec fn is_from(book: Logbook, waiting: Waiting) -> Bool {
   book.jobs.has(waiting.job)
@@ -207,4 +214,16 @@ spec fn has_every_waiting_job(jobs: [Waiting], db: State) -> Bool {
 
 spec fn is_most_urgent_first(jobs: [Waiting]) -> Bool {
   every i in 1..jobs.size { urgency(jobs[i - 1]) <= urgency(jobs[i]) }
+}
+
+spec fn status_of(db: State, id: Str) -> Status? {
+  stored = try db.jobs.row(id)
+  as_saved.job(db, stored.owner, id)?.status
+}
+
+spec fn may_decide(db: State, tx: Tx, seen: logbook.Job) -> Bool {
+  seen.status is :waiting
+    and db.jobs.row(seen.id) is some(stored)
+    and as_saved.may_sign(tx, stored.owner)
+    and as_saved.is_their_job(seen, db, stored.owner)
 }
