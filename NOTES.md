@@ -14,6 +14,7 @@ Who may see and do what:
 - A welder sees their own logbook and nobody else's. They log their own jobs, and can correct or delete one until it's confirmed.
 - An inspector sees every logbook, enters and withdraws qualifications, confirms and rejects jobs, and invites or disables welders. An inspector may also weld, and has a logbook like anyone else.
 - An admin is an inspector who also gives out roles.
+- Whoever has a job or a qualification has a name, since that's how inspectors find their logbook.
 - Someone who isn't signed in sees nothing.
 
 Jobs:
@@ -21,6 +22,7 @@ Jobs:
 - Only an inspector confirms or rejects a job, in their own name, and just as they saw it.
 - Nobody logs, changes or deletes a job for someone else.
 - A confirmed job is never edited, deleted or unconfirmed.
+- A job that's sent again carries its last rejection, just as the inspector wrote it.
 - No job or test is dated later than the day it was entered.
 - A job's logging, its confirmation or rejection, and a qualification's entry or withdrawal each bear the day on which they were saved.
 

@@ -34,17 +34,20 @@ export mutation correct(
   id: Text,
   change: Edit<Work>,
 ) -> Work {
+  // Unless nothing has changed, what was typed is saved as a waiting job that was logged today.
   claim if succeeds {
-    as_saved.job(old db, tx.user_id, id) is some(was) and result == change.over(was.work)
-  }
-
-  // Unless nothing has changed, it's saved as a job that's waiting, and that was logged today.
-  claim if succeeds {
-    as_saved.job(db, tx.user_id, id) is some(job)
-      and job.work == result
-      and job.status is :waiting
-      and (job.logged_on == zone.to_local(tx.now).date
-        or as_saved.job(old db, tx.user_id, id) == job)
+    as_saved.job(old db, tx.user_id, id) is some(was)
+      and result == change.over(was.work)
+      and as_saved.job(db, tx.user_id, id)
+        == if result == was.work and was.status is :waiting {
+          was
+        } else {
+          Job {
+            work: result,
+            logged_on: zone.to_local(tx.now).date,
+            answers: if was.status is :rejected(remark) { some(remark) } else { was.answers },
+          }
+        }
   }
 
   saved = access.job_to_change(db, access.writer(tx), id)

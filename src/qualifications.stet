@@ -74,9 +74,12 @@ export mutation withdraw(edit db: State, edit tx: Tx, zone: ServerZone, id: Text
       and as_saved.qualification(old db, stored.owner, id) is some(saved)
       and saved.withdrawal is none)
   claim if succeeds {
-    db.qualifications.row(id) is some(stored)
-      and as_saved.qualification(db, stored.owner, id)?.withdrawal
-        == Remark { signed: as_saved.signed_today(tx, zone), reason }
+    (old db).qualifications.row(id) is some(stored)
+      and as_saved.qualification(old db, stored.owner, id) is some(was)
+      and as_saved.qualification(db, stored.owner, id) == Qualification {
+        ..was,
+        withdrawal: Remark { signed: as_saved.signed_today(tx, zone), reason },
+      }
   }
 
   entry = access.qualification_to_withdraw(db, access.writer(tx), id)

@@ -34,6 +34,16 @@ pub fn is_fairly_decided(now: Private<Job>?, user_id: Str, is_inspector: Bool) -
 
 pub fn is_confirmed(job: Private<Job>) -> Bool { inside(job).status is :confirmed(_) }
 
+// `answers` quotes an inspector, so its welder can't make one up, reword it or drop it.
+pub fn quotes_last_rejection(was: Private<Job>?, now: Private<Job>?) -> Bool {
+  later = now else return true
+  earlier = was else return inside(later).answers is none
+  inside(later).answers == match inside(earlier).status {
+    :rejected(remark) => some(remark)
+    else => inside(earlier).answers
+  }
+}
+
 // A decision bears the day of the change, and so does anything that a welder writes.
 pub fn is_job_dated(was: Private<Job>?, now: Private<Job>?, at: Moment) -> Bool {
   later = now else return true

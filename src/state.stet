@@ -83,6 +83,20 @@ pub State is saved_state.Stored {
     only_own_name = names.all_changes(before.names, (id, _, _) => id == user_id)
     tx.guard_rule("only an inspector can set someone else's name", only_own_name or is_inspector)
 
+    // The review queue finds logbooks by their names, so it would miss one that had none.
+    is_named = jobs.all_new_values(before.jobs, row => row.owner, id => names.has(id))
+      and qualifications.all_new_values(
+        before.qualifications,
+        row => row.owner,
+        id => names.has(id),
+      )
+    stays_named = names.all_changes(before.names, (id, _, name) => {
+      name is not none
+        or jobs.count_by(it => it.welder, id) + qualifications.count_by(it => it.welder, id) == 0
+    })
+
+    tx.guard_rule("whoever has a job or a qualification has a name", is_named and stays_named)
+
     only_own_jobs = jobs.all_changes(before.jobs, (_, was, now) => {
       row_rules.is_welders_own_change(was, now, user_id) or row_rules.is_only_decided(was, now)
     })
@@ -101,6 +115,12 @@ pub State is saved_state.Stored {
     stays_confirmed = jobs.all_old_rows(before.jobs, was => not row_rules.is_confirmed(was))
     kept_confirmed = tx.keeps_rule("a confirmed job never changes", stays_confirmed)
     proved require kept_confirmed
+
+    quoted_truly =
+      jobs.all_changes(before.jobs, (_, was, now) => row_rules.quotes_last_rejection(was, now))
+    kept_rejections =
+      tx.keeps_rule("a job that's sent again carries its last rejection", quoted_truly)
+    proved require kept_rejections
 
     jobs_dated =
       jobs.all_changes(before.jobs, (_, was, now) => row_rules.is_job_dated(was, now, at))

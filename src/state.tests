@@ -2,11 +2,14 @@
 // would notice if a rule were weakened or removed.
 import ../share/samples { day, scope, work }
 
-// Ann has a job that's waiting and one that Ivy has confirmed, and two qualifications.
+// Ann has a job that's waiting, one that Ivy has confirmed and one that she has rejected, and two
+// qualifications.
 fn sample_state() -> State {
   var sample = State {}
+  for user_id in ["ann", "bo", "ivy", "jon"] { sample.names.insert(user_id, "Someone") }
   sample.jobs.insert("waiting", job_of("ann"))
   sample.jobs.insert("confirmed", job_of("ann", :confirmed(signed_by("ivy"))))
+  sample.jobs.insert("rejected", job_of("ann", :rejected(remark_by("ivy", "Porous"))))
   sample.qualifications.insert("tig", Private("ann", entered_by("ivy")))
   sample.qualifications.insert("withdrawn", Private("ann", withdrawn_by("jon")))
   sample
@@ -22,6 +25,8 @@ fn entered_by(signer: Str) -> Qualification {
 }
 
 fn signed_by(inspector_id: Str) -> Signature { Signature { inspector_id, on: day("2027-02-01") } }
+
+fn remark_by(signer: Str, reason: Reason) -> Remark { Remark { signed: signed_by(signer), reason } }
 
 fn job_of(welder_id: Str, status: Status = :waiting, done_on: Str = "2027-01-10") -> Private<Job> {
   Private(welder_id, Job { work: work(done_on), logged_on: day("2027-02-01"), status })
@@ -151,4 +156,22 @@ test "a later decision or withdrawal has its own date, and leaves the earlier on
 
   withdrawn = Qualification { ..entered_by("ivy"), withdrawal: Remark { signed, reason: "No" } }
   expect is_allowed_at(utc, "ivy", db => db.qualifications.put("tig", Private("ann", withdrawn)))
+}
+
+test "a welder can't make up, reword or drop the rejection that a job answers" {
+  real = remark_by("ivy", "Porous")
+  answers =
+    each(none, some(copy real), some(remark_by("ivy", "Fine")), some(remark_by("jon", "Porous")))
+  job = Private("ann", Job { work: work("2027-01-11"), logged_on: day("2027-02-01"), answers })
+  expect is_allowed("ann", db => db.jobs.put("rejected", job)) == (answers == real)
+  for id in ["new", "waiting"] {
+    expect is_allowed("ann", db => db.jobs.put(id, job)) == (answers is none)
+  }
+}
+
+test "whoever has a job or a qualification has a name" {
+  expect not is_allowed("cy", db => db.jobs.put("new", job_of("cy")))
+  expect not is_allowed("ivy", db => db.qualifications.put("new", Private("cy", entered_by("ivy"))))
+  expect is_allowed("ivy", db => db.names.remove("bo"))
+  expect not is_allowed("ivy", db => db.names.remove("ann"))
 }
