@@ -9,6 +9,7 @@ import ./people { id_of, invited }
 import ./qualifications
 import ./review
 import ./scenes { confirmed, logged }
+import ./jobs
 
 // This fails if a user can see or change what's another's, or use what's only for inspectors. It
 // finds each export by itself.
@@ -54,6 +55,26 @@ test "a welder can't tell what's in another's logbook" with scenarios {
       },
     )
   })
+}
+
+// The worlds above have as many rows as each other, so a count would get past that test. A new
+// job's id does hint at the number of rows, which is why the outsiders don't log one here.
+test "a welder can't tell whether another has any jobs or qualifications" with scenarios {
+  set_time_limit(5m)
+  two_worlds.run(
+    play,
+    worlds => {
+      (ann, bo, ivy) = (joined("ann"), joined("bo"), scenes.inspector("ivy"))
+      ann_id = scenes.id_of(ann)
+      _ = logged(bo, work("2027-02-01"))
+      _ = worlds.secretly(owner: ann, outsiders: [bo, anonymous()], () => {
+        _ = confirmed(ann, ivy, work("2027-02-09"))
+        _ = ivy.send(Server.qualifications.enter(ann_id, scope(3, 12), day("2027-01-15"), "A"))
+        ann.post_call(Server.jobs.log(work("2027-02-10", "Reactor")))
+      })
+    },
+    except: ["POST /_calls/jobs/log"],
+  )
 }
 
 // List what a lower role may use after `except`, so that a route that's added later is refused too.

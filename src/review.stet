@@ -135,6 +135,8 @@ fn lapse_at_stake(waiting: Waiting) -> Date? {
 
 // How many jobs this inspector could decide on, which leaves out their own. A welder gets 0.
 export query count(user: User, db: State) -> Int {
+  claim succeeds and (result == 0 or user.role >= Role.inspector.rank())
+
   caller = access.reader(user)
   if not caller.is_inspector { return 0 }
   db.jobs.all_by(it => it.waiting_for).count() - db.jobs.count_by(it => it.waiting_for, caller.id)
