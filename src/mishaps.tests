@@ -61,6 +61,34 @@ test "if a correction races a confirmation, only what the inspector saw can be c
   })
 }
 
+test "if a deletion races a confirmation, the job is either confirmed or gone" {
+  play(() => {
+    (ann, ivy) = (joined("ann"), inspector("ivy"))
+    seen = Seen.of(logged(ann, work("2027-02-10")))
+    (callers, requests) =
+      ([copy ivy, copy ann], [Server.review.confirm(seen), Server.jobs.delete(seen)])
+    simulate(only: [], () => {
+      replies = tasks.map_index(2, i => callers[i].post_call(requests[i]).status())
+      left = ann.send(Server.logbooks.mine()).jobs.map(job => job.status is :confirmed(_))
+      expect (replies == [200, 403] and left == [true])
+        or (replies == [404, 200] and left.is_empty())
+    })
+  })
+}
+
+test "when two inspectors enter the same certificate at once, it's saved once" {
+  play(() => {
+    (ann, signers) = (joined("ann"), [inspector("ivy"), inspector("jon")])
+    entering = Server.qualifications.enter(id_of(ann), scope(3, 12), day("2027-01-15"), "WQ-1")
+    simulate(only: [], () => {
+      replies = tasks.map_index(2, i => signers[i].post_call(entering))
+      expect replies.count(reply => reply.status() == 200) == 1
+      expect replies.count(reply => reply.contains("has already been entered")) == 1
+      expect ann.send(Server.logbooks.mine()).qualifications.size == 1
+    })
+  })
+}
+
 test "an inspector is told if the job has been deleted, or if they've been demoted" {
   play(() => {
     (ann, ivy) = (joined("ann"), inspector("ivy"))

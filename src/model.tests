@@ -8,7 +8,6 @@ import ../share/samples { day, scope }
 import ../share/welds { Work }
 import ./account { joined }
 import ./jobs
-import ./logbooks
 import ./main { play }
 import ./qualifications
 import ./review
