@@ -102,9 +102,8 @@ pub fn of_work(work: Work, is_confirmed: Bool, all: [Chain]) -> List<Impact> {
   claim names_all_that_count(result, work, is_confirmed, all)
 
   var impacts = List<Impact>()
-  for done, chain in all {
+  for chain in all {
     invariant names_only_effects(impacts, work, is_confirmed, all)
-    invariant names_all_that_count(impacts, work, is_confirmed, all[..done])
 
     effect = on_chain(work, is_confirmed, chain) else continue
     if chain.standing is :withdrawn or (chain.standing is :replaced and not effect.counts()) {

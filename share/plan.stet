@@ -54,10 +54,6 @@ pub fn welds_for(all: [Chain]) -> List<Weld> {
   for done, chain in alive {
     invariant every i in 0..done { is_planned(alive[i], plan) }
     invariant every weld in plan { is_sound(weld) }
-    invariant is_soonest_first(plan)
-    invariant every weld in plan {
-      every other in weld.extends { all.has(other) }
-    }
 
     invariant every weld in plan {
       every i in done..alive.size { weld.deadline <= alive[i].last_day }

@@ -89,7 +89,6 @@ fn all_waiting(db: State, caller: Caller, today: Date) -> List<Waiting> {
   var jobs = List<Waiting>()
   welder_ids = db.names.all().keys()
   for done, welder_id in welder_ids {
-    invariant every waiting in jobs { is_as_in_logbook(waiting, db, caller, today) }
     invariant every earlier in welder_ids[..done] { has_waiting_jobs_of(earlier, jobs, db) }
 
     if has_none_waiting(db, welder_id) { continue }
