@@ -8,7 +8,7 @@ import ./state { Signature }
 pub fn date_at(now: Moment, zone: ServerZone) -> Date { zone.to_local(now).date }
 
 // Whether the zone is one that a workshop could be in. TZ can spell out any offset.
-pub fn is_real(zone: ServerZone, now: Moment) -> Bool {
+pub spec fn is_real(zone: ServerZone, now: Moment) -> Bool {
   -14 * 3600 <= zone.offset_at(now).seconds <= 14 * 3600
 }
 
@@ -19,7 +19,7 @@ pub fn today(tx: Tx, zone: ServerZone) -> Date {
     result == zone.to_local(tx.now).date and row_rules.is_today_somewhere(result, tx.now)
   }
 
-  if not is_real(zone, tx.now) {
+  if zone.offset_at(tx.now).seconds.abs() > 14 * 3600 {
     fail calls.invalid("The server's time zone is wrong. Ask whoever runs it to check TZ.")
   }
 
