@@ -19,26 +19,51 @@ Sign in as that admin, and invite inspectors and welders under People. `stet run
 Anyone can join as a welder, unless share/joining.stet says otherwise. The app knows accounts and not people, so someone who holds two could confirm their own work. Take care whom you make an inspector.
 
 ## What's proved
-For every mutation (src/state.stet and src/row_rules.stet):
-- Only its welder logs, edits or deletes a job.
+The proofs take Stet's libraries at their word, including the store, sign-in and the calendar. They end at the values that the server sends and the page works out, and don't cover how those are drawn.
+
+For every mutation, including any that's added later (src/state.stet and src/row_rules.stet). These are about changes, and not about rows that another release saved:
+- Only its welder logs, edits or deletes a job. One that's sent again carries its last rejection, unaltered.
 - Only an inspector confirms or rejects a job, in their own name, and never their own.
 - A confirmed job is never changed or deleted.
 - Only an inspector enters or withdraws a qualification, and never their own. It's otherwise never changed or deleted.
+- Each logging, correction, decision, entry and withdrawal bears a date that's within 14 hours of the change, by UTC. That allows for any time zone, since a rule can't read the server's, so it would let a new mutation be a day out.
 
-For any list of jobs (share/continuity.stet, chains.stet and plan.stet):
+For each mutation of jobs and qualifications that there is today (src/jobs.stet, review.stet and qualifications.stet):
+- It saves what was sent, with exactly the day of the change in the server's time zone. No job or test is dated after that day.
+- A job is only confirmed, rejected or deleted if it's just as the caller saw it.
+- A fair request to log, delete, confirm, reject, enter or withdraw goes through. That a fair correction does is only tested.
+
+From the saved rows to a logbook (src/logbooks.stet and as_saved.stet):
+- A logbook has each of its welder's jobs and qualifications once, with its saved dates, status and signatures, and nobody else's. Its "today" is the server's.
+- So nobody is shown as qualified after six months without a test or a saved, confirmed job of their own that fits, and no such job that was in time is overlooked.
+
+For any logbook (share/continuity.stet, confirming.stet, chains.stet, effects.stet and plan.stet):
 - A qualification's last day is exactly where its first gap of six months ends. The only jobs that count are confirmed ones that fit it entirely, from the day they were done.
 - Work done after a lapse never revives it, and adding jobs never shortens it.
-- Its chain has just the jobs that counted, and it's alive just if it isn't withdrawn and its last day hasn't passed.
-- The suggested welds cover every qualification that's alive. A confirmed job that follows one in time gives six months to each qualification that it names.
+- Each qualification has just one chain, which has just the jobs that counted, those that are waiting and could still count, and those that came too late. Whether it's current, due soon, lapsed, replaced or withdrawn follows NOTES.md.
+- "Once confirmed, it runs to …" comes true if the jobs that the chain shows as waiting are all confirmed, and no decision on the logbook's jobs takes it further.
+- "Would move its last day from … to …" is exactly what confirming that job does.
+- The suggested welds cover every qualification that's alive. Each is due on the last day of the first qualification that it names, which hasn't passed, and the soonest comes first. A confirmed job that follows one in time gives six months to each qualification that it names.
 
-For reading (src/access.stet): a query or a mutation can only open a saved job or qualification for its welder or an inspector.
+For an inspector's lists (src/workshop.stet and review.stet):
+- The workshop lists every qualification that isn't withdrawn or replaced, with its logbook's standing and last day, and no others. That's for the accounts and the date that it's given, and fetching those is only tested.
+- The review queue shows each job as its logbook does, with the most urgent first. It only leaves out a named welder's waiting job when it's full, and then says that there are more.
+
+For privacy (src/access.stet, logbooks.stet and privacy.stet):
+- A query or a mutation can only open a saved job or qualification for its welder or an inspector.
+- A welder who asks for someone else's logbook, job or qualification, or tries to change one, is refused just as if it didn't exist. privacy.stet lists the exports that this covers, so add any new one.
+
+## What's checked at run time
+A change that would break one of these isn't saved. Neither is proved.
+- Only an inspector sets someone else's name.
+- Whoever has a job or a qualification has a name, which is how the review queue finds them.
 
 ## What's only tested
-- That those calculations are given the right welder's jobs, and today's date.
-- That a confirmation is of the job as the inspector saw it, and that dates in the future are refused.
-- The order of the suggested welds and of the review queue, the dates in "would move its last day", and "due soon" and "replaced".
-- That one welder can't learn what's in another's logbook by any other route. Ids do hint at how many entries the whole server has.
-- Everything that the screens show, including the drawings, and what happens after a lost reply, a crash or a race.
+- The workshop's order and its list of welders, and an inspector's count of jobs to review. src/model.tests runs generated steps on the server and on a plain model, and compares the lapse dates, the welders' figures and that count.
+- Which reason is given for a job that doesn't fit, and how far a suggested weld is narrowed.
+- That one welder can't learn what's in another's logbook, or how much, by any other route. Ids do hint at how many entries the whole server has.
+- Accounts, roles and invitations, and that a visitor sees nothing.
+- Everything that the screens show, including the drawings and when each piece of advice appears, and what happens after a lost reply, a crash or a race.
 
 test/busy_workshop.py runs the built server on five years of daily jobs. With 40 welders, which is 73,000 jobs, the workshop's screen took a tenth of a second to work out.
 
