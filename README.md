@@ -26,7 +26,7 @@ For every mutation, including any that's added later (src/state.stet and src/row
 - Only an inspector confirms or rejects a job, in their own name, and never their own.
 - A confirmed job is never changed or deleted.
 - Only an inspector enters or withdraws a qualification, and never their own. It's otherwise never changed or deleted.
-- Each logging, correction, decision, entry and withdrawal bears a date that's within 14 hours of the change, by UTC. That allows for any time zone, since a rule can't read the server's, so it would let a new mutation be a day out.
+- Each logging, correction, decision, entry and withdrawal bears the day of the change in some time zone within 14 hours of UTC. A rule can't read the server's own zone, so this alone would let a new mutation be a day out.
 
 For each mutation of jobs and qualifications that there is today (src/jobs.stet, review.stet and qualifications.stet):
 - It saves what was sent, with exactly the day of the change in the server's time zone. No job or test is dated after that day.
