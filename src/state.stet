@@ -21,6 +21,10 @@ pub type Status = waiting | confirmed(Signature) | rejected(Remark)
 pub data Job { work: Work, logged_on: Date, status: Status = :waiting, answers: Remark? = none }
   where work.done_on <= logged_on
 
+// Anyone can join, and a request reads a whole logbook at once, so nobody may grow theirs without
+// end. This is over thirteen years of daily jobs that no inspector has looked at.
+pub const most_waiting = 5_000
+
 // Both are by the welder's id, and `waiting_for` has only the jobs that nobody has decided on.
 pub data JobIndexes { welder: store.Index<Text>, waiting_for: store.Index<Text> }
 
@@ -103,6 +107,15 @@ pub State is saved_state.Stored {
 
     kept_own_jobs = tx.keeps_rule("only its welder logs, changes or deletes a job", only_own_jobs)
     proved require kept_own_jobs
+
+    had_room = jobs.all_new_values(
+      before.jobs,
+      row => row.owner,
+      id => jobs.count_by(it => it.waiting_for, id) <= most_waiting,
+    )
+    kept_room =
+      tx.keeps_rule("a new job never gives its welder too many that are waiting", had_room)
+    proved require kept_room
 
     decided_by_another = jobs.all_changes(
       before.jobs,

@@ -175,3 +175,11 @@ test "whoever has a job or a qualification has a name" {
   expect is_allowed("ivy", db => db.names.remove("bo"))
   expect not is_allowed("ivy", db => db.names.remove("ann"))
 }
+
+test "a new job never gives its welder more than 5,000 that are waiting" {
+  // Ann starts with one that's waiting, and two that have been decided on.
+  added = each(4_999, 5_000)
+  expect is_allowed("ann", db => {
+    for number in 0..added { db.jobs.insert("new {number}", job_of("ann")) }
+  }) == (added == 4_999)
+}
