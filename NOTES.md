@@ -23,6 +23,7 @@ Jobs:
 - Nobody logs, changes or deletes a job for someone else.
 - A confirmed job is never edited, deleted or unconfirmed.
 - A job that's sent again carries its last rejection, just as the inspector wrote it.
+- A welder who has 5,000 jobs waiting can't log another until one is decided on or deleted.
 - No job or test is dated later than the day it was entered.
 - A job's logging, its confirmation or rejection, and a qualification's entry or withdrawal each bear the day on which they were saved.
 

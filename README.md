@@ -25,6 +25,7 @@ For every mutation, including any that's added later (src/state.stet and src/row
 - Only its welder logs, edits or deletes a job. One that's sent again carries its last rejection, unaltered.
 - Only an inspector confirms or rejects a job, in their own name, and never their own.
 - A confirmed job is never changed or deleted.
+- A new job never gives its welder more than 5,000 that are waiting.
 - Only an inspector enters or withdraws a qualification, and never their own. It's otherwise never changed or deleted.
 - Each logging, correction, decision, entry and withdrawal bears the day of the change in some time zone within 14 hours of UTC. A rule can't read the server's own zone, so this alone would let a new mutation be a day out.
 
@@ -65,7 +66,7 @@ A change that would break one of these isn't saved. Neither is proved.
 - Accounts, roles and invitations, and that a visitor sees nothing.
 - Everything that the screens show, including the drawings and when each piece of advice appears, and what happens after a lost reply, a crash or a race.
 
-test/busy_workshop.py runs the built server on five years of daily jobs. With 40 welders, which is 73,000 jobs, the workshop's screen took a tenth of a second to work out.
+test/busy_workshop.py runs the built server on five years of daily jobs. With 40 welders, which is 73,000 jobs, the workshop's screen took a tenth of a second to work out. test/flood.py has strangers log 165,000 jobs, and checks that the review queue and the workshop still open.
 
 ## The code
 share/ has the six-month rule and what follows from it, which both sides use. src/ is the server, and site/ is the page. Start with share/continuity.stet and src/state.stet. Run `stet accept` after changing a saved type.

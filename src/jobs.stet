@@ -13,13 +13,18 @@ import ./state { Job, State }
 // Returns the new job's id.
 export mutation log(edit db: State, edit tx: Tx, zone: ServerZone, work: Work) -> Text {
   spec day = zone.to_local(old tx.now).date
-  claim succeeds == (calendar.is_real(zone, old tx.now) and work.done_on <= day)
+  spec waiting = (old db).jobs.count_by(it => it.waiting_for, old tx.user_id)
+  claim succeeds == (calendar.is_real(zone, old tx.now) and work.done_on <= day and waiting < 5_000)
   claim if succeeds {
     as_saved.job(db, tx.user_id, result) == Job { work, logged_on: day }
   }
 
   today = calendar.today(tx, zone)
   calendar.check_has_come(work.done_on, today, "done_on")
+  if db.jobs.count_by(it => it.waiting_for, tx.user_id) >= state.most_waiting {
+    fail calls.invalid("Too many of your jobs are waiting. Ask an inspector to review them first.")
+  }
+
   id = tx.new_id()
   db.jobs.insert(id, Private(tx.user_id, Job { work, logged_on: today }))
   id

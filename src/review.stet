@@ -24,7 +24,7 @@ pub data Waiting {
 }
 
 // `more` counts the jobs that are left out, which move up as these are decided.
-pub data Queue { today: Date, jobs: List<Waiting>, more: Int }
+pub data Queue { today: Date, jobs: List<Waiting> = [], more: Int = 0 }
 
 const most_shown = 50
 
@@ -37,36 +37,76 @@ export query queue(user: User, db: State, now: Now, zone: ServerZone) -> Queue {
     }
   }
 
-  claim if succeeds { is_most_urgent_first(result.jobs) }
-
   // A job is only left out of a queue that's full, and which says that there are more.
   claim if succeeds {
-    has_every_waiting_job(result.jobs, db) or (result.jobs.size == 50 and result.more > 0)
+    has_every_waiting_job(result.jobs, db) or is_overfull(result)
+  }
+
+  // No job is shown below, or left out for, one that's less urgent.
+  claim if succeeds {
+    is_in_order(result) and every welder_id: Text {
+      if db.names.row(welder_id) is not none {
+        is_fair_to(welder_id, result, db, access.reader(user), result.today)
+      }
+    }
   }
 
   caller = access.reader(user)
   caller.check_is_inspector()
-  today = calendar.date_at(now, zone)
-  most_urgent(all_waiting(db, caller, today), today)
+  queue_for(db, caller, calendar.date_at(now, zone))
 }
 
-fn most_urgent(take all: List<Waiting>, today: Date) -> Queue {
-  claim result.today == today
-  claim result.jobs.size == min((old all).size, 50)
-    and result.jobs.size + result.more == (old all).size
-  claim every waiting in result.jobs { (old all).has(waiting) }
-
-  // No job is shown below, or left out for, one that would put off a later lapse.
-  claim is_most_urgent_first(result.jobs)
-  claim every waiting in old all {
-    result.jobs.has(waiting)
-      or (result.more > 0 and every shown in result.jobs { urgency(shown) <= urgency(waiting) })
+// Keeps only the jobs that will be shown, since all of them together may not fit in memory.
+fn queue_for(db: State, caller: Caller, today: Date) -> Queue {
+  proved require caller.is_inspector
+  claim result.today == today and is_in_order(result)
+  claim every waiting in result.jobs { is_as_in_logbook(waiting, db, caller, today) }
+  claim has_every_waiting_job(result.jobs, db) or is_overfull(result)
+  claim every welder_id: Text {
+    if db.names.row(welder_id) is not none { is_fair_to(welder_id, result, db, caller, today) }
   }
 
-  all.sort_by(waiting => urgency(waiting))
-  more = max(0, all.size - most_shown)
-  all.truncate(most_shown)
-  Queue { today, jobs: all, more }
+  var queue = Queue { today }
+  welder_ids = db.names.all().keys()
+  for done, welder_id in welder_ids {
+    invariant queue.today == today and is_in_order(queue)
+    invariant every waiting in queue.jobs { is_as_in_logbook(waiting, db, caller, today) }
+    invariant every earlier in welder_ids[..done] { is_fair_to(earlier, queue, db, caller, today) }
+    invariant is_overfull(queue)
+      or every earlier in welder_ids[..done] { has_waiting_jobs_of(earlier, queue.jobs, db) }
+
+    theirs = waiting_for(db, caller, welder_id, today)
+    spec before = queue
+    queue.add_all(theirs)
+    prove is_overfull(queue) or every waiting in theirs { queue.jobs.has(waiting) }
+    prove is_overfull(queue) or every waiting in before.jobs { queue.jobs.has(waiting) }
+    prove is_overfull(queue) or has_waiting_jobs_of(welder_id, queue.jobs, db)
+  }
+
+  queue
+}
+
+fn Queue.add_all(edit self, all: [Waiting]) {
+  proved require is_in_order(self)
+  claim has_taken_in(all, old self, self)
+
+  for done, waiting in all {
+    invariant has_taken_in(all[..done], old self, self)
+
+    @add(waiting)
+  }
+}
+
+fn Queue.add(edit self, waiting: Waiting) {
+  proved require is_in_order(self)
+  claim has_taken_in([waiting], old self, self)
+
+  at = @jobs.find_where(shown => urgency(waiting) < urgency(shown)) else @jobs.size
+  @jobs.insert(at, waiting)
+  if @jobs.size > most_shown {
+    @jobs.truncate(most_shown)
+    @more += 1
+  }
 }
 
 fn urgency(waiting: Waiting) -> (Date, Date) {
@@ -81,21 +121,13 @@ fn urgency(waiting: Waiting) -> (Date, Date) {
   (lapse_at_stake(waiting) else continuity.end_of_time, waiting.job.work.done_on)
 }
 
-fn all_waiting(db: State, caller: Caller, today: Date) -> List<Waiting> {
+fn waiting_for(db: State, caller: Caller, welder_id: Str, today: Date) -> List<Waiting> {
   proved require caller.is_inspector
   claim every waiting in result { is_as_in_logbook(waiting, db, caller, today) }
-  claim has_every_waiting_job(result, db)
+  claim has_waiting_jobs_of(welder_id, result, db)
 
-  var jobs = List<Waiting>()
-  welder_ids = db.names.all().keys()
-  for done, welder_id in welder_ids {
-    invariant every earlier in welder_ids[..done] { has_waiting_jobs_of(earlier, jobs, db) }
-
-    if has_none_waiting(db, welder_id) { continue }
-    jobs.append(waiting_in(logbooks.logbook_of(db, caller, welder_id, today)))
-  }
-
-  jobs
+  if has_none_waiting(db, welder_id) { return [] }
+  waiting_in(logbooks.logbook_of(db, caller, welder_id, today))
 }
 
 fn has_none_waiting(db: State, welder_id: Str) -> Bool {
@@ -199,6 +231,29 @@ spec fn is_as_in_logbook(waiting: Waiting, db: State, caller: Caller, today: Dat
   is_from(logbooks.logbook_of(db, caller, waiting.welder_id, today), waiting)
 }
 
+spec fn is_overfull(queue: Queue) -> Bool { queue.jobs.size == 50 and queue.more > 0 }
+
+// Whether the job is shown, or is one of the `more` that are behind all that are.
+spec fn has_place(waiting: Waiting, queue: Queue) -> Bool {
+  queue.jobs.has(waiting)
+    or (is_overfull(queue) and every shown in queue.jobs { urgency(shown) <= urgency(waiting) })
+}
+
+spec fn has_taken_in(added: [Waiting], before: Queue, after: Queue) -> Bool {
+  is_in_order(after)
+    and after.today == before.today
+    and after.jobs.size + after.more == before.jobs.size + before.more + added.size
+    and (is_overfull(after) or not is_overfull(before))
+    and (every shown in after.jobs { added.has(shown) or before.jobs.has(shown) })
+    and every waiting: Waiting {
+      if added.has(waiting) or has_place(waiting, before) { has_place(waiting, after) }
+    }
+}
+
+spec fn is_fair_to(welder_id: Str, queue: Queue, db: State, caller: Caller, today: Date) -> Bool {
+  every waiting in waiting_for(db, caller, welder_id, today) { has_place(waiting, queue) }
+}
+
 spec fn has_waiting_jobs_of(welder_id: Str, jobs: [Waiting], db: State) -> Bool {
   every id: Text {
     if as_saved.job(db, welder_id, id)?.status is some(:waiting) {
@@ -213,8 +268,10 @@ spec fn has_every_waiting_job(jobs: [Waiting], db: State) -> Bool {
   }
 }
 
-spec fn is_most_urgent_first(jobs: [Waiting]) -> Bool {
-  every i in 1..jobs.size { urgency(jobs[i - 1]) <= urgency(jobs[i]) }
+spec fn is_in_order(queue: Queue) -> Bool {
+  queue.jobs.size <= 50 and queue.more >= 0 and every later in 0..queue.jobs.size {
+    every earlier in 0..later { urgency(queue.jobs[earlier]) <= urgency(queue.jobs[later]) }
+  }
 }
 
 spec fn status_of(db: State, id: Str) -> Status? {
