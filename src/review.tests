@@ -113,3 +113,21 @@ test "a long queue shows its first 50 jobs, and says how many are behind them" w
     expect desk.is_visible("2 more will follow as you decide on these.")
   })
 }
+
+test "an inspector's own jobs don't crowd out one that they can decide on" with test_tabs {
+  play(() => {
+    (ann, ivy) = (joined("ann"), inspector("ivy"))
+    _ = qualified(ivy, signed_in("admin"), scope(3, 12), "2026-09-02")
+    _ = qualified(ann, ivy, scope(3, 12), "2026-09-03")
+    for number in 1..=50 {
+      _ = ivy.send(Server.jobs.log(work("2027-02-10", "Own job {number}")))
+    }
+
+    _ = logged(ann, work("2027-02-20", "Nozzle"))
+    desk = ivy.open_tab("/review")
+    expect desk.texts(css(".waiting h2"))[0] == "Nozzle" and desk.is_visible("Confirm Nozzle")
+
+    // For anyone else, Ivy's are the more urgent.
+    expect signed_in("admin").send(Server.review.queue()).jobs.all(it => it.welder == "ivy")
+  })
+}
