@@ -51,6 +51,16 @@ export query queue(user: User, db: State, now: Now, zone: ServerZone) -> Queue {
     }
   }
 
+  // Deciding on what's shown always brings up the rest. So no job that this inspector could decide
+  // on is hidden while one that they can't takes up a place.
+  claim if succeeds and result.jobs.any(shown => not shown.may_decide) {
+    every welder_id: Text {
+      if db.names.row(welder_id) is not none and welder_id != user.id {
+        has_waiting_jobs_of(welder_id, result.jobs, db)
+      }
+    }
+  }
+
   caller = access.reader(user)
   caller.check_is_inspector()
   queue_for(db, caller, calendar.date_at(now, zone))
