@@ -47,5 +47,5 @@ Qualifications:
 - A qualification is "due soon" when it has 30 days or fewer left.
 - A retest is entered as a new qualification. A lapsed one shows as replaced, and stops asking for attention, once a later test covers all that it did.
 - The suggested weld is for the qualification that lapses first, narrowed to the thicknesses that also extend others, in the order that those lapse.
-- The review queue shows 50 jobs at a time. Those that would put off the earliest lapses come first, and otherwise the oldest.
+- The review queue shows 50 jobs at a time. Those that would put off the earliest lapses come first, and otherwise the oldest. An inspector's own jobs follow everyone else's.
 - An invitation can't be deleted once that person has a qualification. They can be disabled, which takes them off the workshop's list and keeps their logbook.

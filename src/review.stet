@@ -28,7 +28,8 @@ pub data Queue { today: Date, jobs: List<Waiting> = [], more: Int = 0 }
 
 const most_shown = 50
 
-// The jobs that would put off the earliest lapses come first, and otherwise the oldest do.
+// The jobs that would put off the earliest lapses come first, and otherwise the oldest do. The
+// caller's own follow everyone else's.
 export query queue(user: User, db: State, now: Now, zone: ServerZone) -> Queue {
   claim succeeds == (user.role >= Role.inspector.rank())
   claim if succeeds {
@@ -42,7 +43,7 @@ export query queue(user: User, db: State, now: Now, zone: ServerZone) -> Queue {
     has_every_waiting_job(result.jobs, db) or is_overfull(result)
   }
 
-  // No job is shown below, or left out for, one that's less urgent.
+  // No job is shown below, or left out for, one that ranks after it.
   claim if succeeds {
     is_in_order(result) and every welder_id: Text {
       if db.names.row(welder_id) is not none {
@@ -71,7 +72,6 @@ fn queue_for(db: State, caller: Caller, today: Date) -> Queue {
   proved require caller.is_inspector
   claim result.today == today and is_in_order(result)
   claim every waiting in result.jobs { is_as_in_logbook(waiting, db, caller, today) }
-  claim has_every_waiting_job(result.jobs, db) or is_overfull(result)
   claim every welder_id: Text {
     if db.names.row(welder_id) is not none { is_fair_to(welder_id, result, db, caller, today) }
   }
@@ -82,15 +82,8 @@ fn queue_for(db: State, caller: Caller, today: Date) -> Queue {
     invariant queue.today == today and is_in_order(queue)
     invariant every waiting in queue.jobs { is_as_in_logbook(waiting, db, caller, today) }
     invariant every earlier in welder_ids[..done] { is_fair_to(earlier, queue, db, caller, today) }
-    invariant is_overfull(queue)
-      or every earlier in welder_ids[..done] { has_waiting_jobs_of(earlier, queue.jobs, db) }
 
-    theirs = waiting_for(db, caller, welder_id, today)
-    spec before = queue
-    queue.add_all(theirs)
-    prove is_overfull(queue) or every waiting in theirs { queue.jobs.has(waiting) }
-    prove is_overfull(queue) or every waiting in before.jobs { queue.jobs.has(waiting) }
-    prove is_overfull(queue) or has_waiting_jobs_of(welder_id, queue.jobs, db)
+    queue.add_all(waiting_for(db, caller, welder_id, today))
   }
 
   queue
@@ -111,7 +104,7 @@ fn Queue.add(edit self, waiting: Waiting) {
   proved require is_in_order(self)
   claim has_taken_in([waiting], old self, self)
 
-  at = @jobs.find_where(shown => urgency(waiting) < urgency(shown)) else @jobs.size
+  at = @jobs.find_where(shown => rank(waiting) < rank(shown)) else @jobs.size
   @jobs.insert(at, waiting)
   if @jobs.size > most_shown {
     @jobs.truncate(most_shown)
@@ -119,21 +112,24 @@ fn Queue.add(edit self, waiting: Waiting) {
   }
 }
 
-fn urgency(waiting: Waiting) -> (Date, Date) {
+// An inspector can't clear their own jobs from the queue, so those go last.
+fn rank(waiting: Waiting) -> (Bool, Date, Date) {
   claim every impact in waiting.impacts {
-    if impact.effect is :extends(from, _) { result.0 <= from }
+    if impact.effect is :extends(from, _) { result.1 <= from }
   }
 
-  claim result.0 == continuity.end_of_time
-    or any impact in waiting.impacts { impact.effect is :extends(from, _) and from == result.0 }
-  claim result.1 == waiting.job.work.done_on
+  claim result.1 == continuity.end_of_time
+    or any impact in waiting.impacts { impact.effect is :extends(from, _) and from == result.1 }
+  claim result.2 == waiting.job.work.done_on
 
-  (lapse_at_stake(waiting) else continuity.end_of_time, waiting.job.work.done_on)
+  lapse = lapse_at_stake(waiting) else continuity.end_of_time
+  (not waiting.may_decide, lapse, waiting.job.work.done_on)
 }
 
 fn waiting_for(db: State, caller: Caller, welder_id: Str, today: Date) -> List<Waiting> {
   proved require caller.is_inspector
   claim every waiting in result { is_as_in_logbook(waiting, db, caller, today) }
+  claim every waiting in result { waiting.may_decide == (welder_id != caller.id) }
   claim has_waiting_jobs_of(welder_id, result, db)
 
   if has_none_waiting(db, welder_id) { return [] }
@@ -246,14 +242,13 @@ spec fn is_overfull(queue: Queue) -> Bool { queue.jobs.size == 50 and queue.more
 // Whether the job is shown, or is one of the `more` that are behind all that are.
 spec fn has_place(waiting: Waiting, queue: Queue) -> Bool {
   queue.jobs.has(waiting)
-    or (is_overfull(queue) and every shown in queue.jobs { urgency(shown) <= urgency(waiting) })
+    or (is_overfull(queue) and every shown in queue.jobs { rank(shown) <= rank(waiting) })
 }
 
 spec fn has_taken_in(added: [Waiting], before: Queue, after: Queue) -> Bool {
   is_in_order(after)
     and after.today == before.today
     and after.jobs.size + after.more == before.jobs.size + before.more + added.size
-    and (is_overfull(after) or not is_overfull(before))
     and (every shown in after.jobs { added.has(shown) or before.jobs.has(shown) })
     and every waiting: Waiting {
       if added.has(waiting) or has_place(waiting, before) { has_place(waiting, after) }
@@ -261,7 +256,10 @@ spec fn has_taken_in(added: [Waiting], before: Queue, after: Queue) -> Bool {
 }
 
 spec fn is_fair_to(welder_id: Str, queue: Queue, db: State, caller: Caller, today: Date) -> Bool {
-  every waiting in waiting_for(db, caller, welder_id, today) { has_place(waiting, queue) }
+  theirs = waiting_for(db, caller, welder_id, today)
+  has_waiting_jobs_of(welder_id, theirs, db) and every waiting in theirs {
+    waiting.may_decide == (welder_id != caller.id) and has_place(waiting, queue)
+  }
 }
 
 spec fn has_waiting_jobs_of(welder_id: Str, jobs: [Waiting], db: State) -> Bool {
@@ -280,7 +278,7 @@ spec fn has_every_waiting_job(jobs: [Waiting], db: State) -> Bool {
 
 spec fn is_in_order(queue: Queue) -> Bool {
   queue.jobs.size <= 50 and queue.more >= 0 and every later in 0..queue.jobs.size {
-    every earlier in 0..later { urgency(queue.jobs[earlier]) <= urgency(queue.jobs[later]) }
+    every earlier in 0..later { rank(queue.jobs[earlier]) <= rank(queue.jobs[later]) }
   }
 }
 
