@@ -101,6 +101,14 @@ pub State is saved_state.Stored {
 
     tx.guard_rule("whoever has a job or a qualification has a name", is_named and stays_named)
 
+    // A record says whose it is by that name alone.
+    same_holder = names.all_changes(before.names, (id, was, now) => {
+      was is none or was == now or qualifications.count_by(it => it.welder, id) == 0
+    })
+
+    kept_holders = tx.keeps_rule("whoever has a qualification is never renamed", same_holder)
+    proved require kept_holders
+
     only_own_jobs = jobs.all_changes(before.jobs, (_, was, now) => {
       row_rules.is_welders_own_change(was, now, user_id) or row_rules.is_only_decided(was, now)
     })

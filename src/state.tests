@@ -48,8 +48,13 @@ fn is_allowed_at(utc: Str, user_id: Str, make_edit: fn(edit State)) -> Bool {
 }
 
 test "only an inspector can set someone else's name" {
-  expect is_allowed(each("ann", "ivy"), db => db.names.put("ann", "Ann"))
-  expect not is_allowed("bo", db => db.names.put("ann", "Ann"))
+  expect is_allowed(each("bo", "ivy"), db => db.names.put("bo", "Bo"))
+  expect not is_allowed("ann", db => db.names.put("bo", "Bo"))
+}
+
+test "whoever has a qualification is never renamed" {
+  expect not is_allowed(each("ann", "ivy"), db => db.names.put("ann", "Bob"))
+  expect is_allowed("ivy", db => db.names.put("ann", "Someone"))
 }
 
 test "only its welder logs, changes or deletes a job" {
