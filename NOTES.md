@@ -30,6 +30,7 @@ Jobs:
 Qualifications:
 - Only an inspector enters or withdraws a qualification, and never their own.
 - A qualification is never edited or deleted. It can be withdrawn, once and for good.
+- Whoever has a qualification is never renamed, even by a second invitation.
 - A qualification lapses when six months pass after its test, or after the last job that kept it alive.
 - Only a confirmed job extends a qualification, and only one of its own welder's that it fits entirely.
 - A job counts from the day it was done, whenever it was logged or confirmed.

@@ -26,7 +26,7 @@ For every mutation, including any that's added later (src/state.stet and src/row
 - Only an inspector confirms or rejects a job, in their own name, and never their own.
 - A confirmed job is never changed or deleted.
 - A new job never gives its welder more than 5,000 that are waiting.
-- Only an inspector enters or withdraws a qualification, and never their own. It's otherwise never changed or deleted.
+- Only an inspector enters or withdraws a qualification, and never their own. It's otherwise never changed or deleted, and its holder is never renamed.
 - Each logging, correction, decision, entry and withdrawal bears the day of the change in some time zone within 14 hours of UTC. A rule can't read the server's own zone, so this alone would let a new mutation be a day out.
 
 For each mutation of jobs and qualifications that there is today (src/jobs.stet, review.stet and qualifications.stet):

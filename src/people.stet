@@ -65,6 +65,15 @@ Invitation is backend.Change {
     if @role is not :welder { roles.check_at_least(staff.role, :admin) }
     member = password_reset.invite(edit tx, @email, members.as_staff(staff), database)
     members.set_role(edit tx, member.id, @role.rank(), members.as_staff(staff), database)
+    if db.qualifications.count_by(it => it.welder, member.id) > 0
+        and db.names.get(member.id) is some(holder)
+        and holder != @name {
+      fail calls.invalid(
+        "That address is {holder}'s, who has a qualification on record. Check it, or use that name.",
+        field: "email",
+      )
+    }
+
     db.names.put(member.id, @name)
   }
 }
