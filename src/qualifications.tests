@@ -199,3 +199,14 @@ test "an invitation can be sent again, and its name corrected until there's a qu
     expect ivy.send(Server.logbooks.of_welder(id)).welder == "Ann Smith"
   })
 }
+
+test "withdrawing a qualification that has lapsed doesn't hide when it lapsed" with test_tabs {
+  play(() => {
+    shop = busy_shop()
+    shop.ivy.send(Server.qualifications.withdraw(shop.stick_id, "No longer needed."))
+    ending = "Lapsed after Nov 4, 2026, and withdrawn on Mar 1, 2027"
+    expect shop.ann.open_tab("/").texts(css(".past-list small"))
+      == ["Tested on Dec 1, 2025 · {ending}"]
+    expect shop.ann.open_tab("/qualifications/{shop.stick_id}").texts(css(".card h2")) == [ending]
+  })
+}
