@@ -42,7 +42,7 @@ Qualifications:
 - Thicknesses are in millimeters, to two decimals, up to 1,000. A qualification may have no upper limit.
 - A date before 1950 is refused as a slip of the keyboard.
 - A job that was done before a qualification's test, or after its withdrawal, doesn't count towards it.
-- A withdrawn qualification keeps its own record of the chain, but no job is shown as extending it.
+- A withdrawn qualification keeps its own record of the chain, but no job is shown as extending it. If it had lapsed first, both dates are shown.
 - A rejection or a withdrawal needs a reason, which the welder sees.
 - Saving a rejected job sends it back to the inspectors, with the reason it was rejected. A corrected job counts as logged on the day of the correction.
 - A qualification is "due soon" when it has 30 days or fewer left.

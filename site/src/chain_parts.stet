@@ -21,12 +21,11 @@ pub fn days_left_text(last_day: Date, today: Date) -> Text {
 }
 
 pub fn lapse_text(chain: Chain) -> Text {
-  if chain.qualification.withdrawal is some(remark) {
-    return "Withdrawn on {locale.date(remark.signed.on)}"
-  }
-
   verb = if chain.standing.is_alive { "Lapses" } else { "Lapsed" }
-  "{verb} after {locale.date(chain.last_day)}"
+  lapse = "{verb} after {locale.date(chain.last_day)}"
+  withdrawn_on = chain.qualification.withdrawal?.signed.on else return lapse
+  if withdrawn_on <= chain.last_day { return "Withdrawn on {locale.date(withdrawn_on)}" }
+  "{lapse}, and withdrawn on {locale.date(withdrawn_on)}"
 }
 
 pub fn test_text(chain: Chain) -> Text {
