@@ -74,6 +74,19 @@ test "the same qualification isn't entered twice" {
   })
 }
 
+test "a certificate's number is the same in any case, or with spaces round it" {
+  play(() => {
+    (ann_id, ivy, tested_on) = (id_of(joined("ann")), inspector("ivy"), day("2027-01-15"))
+    _ = ivy.send(Server.qualifications.enter(ann_id, scope(3, 12), tested_on, "WQ-1"))
+    for typed in ["WQ-1 ", "\u{a0}WQ-1", "wq-1"] {
+      expect ivy.send(Server.qualifications.enter(ann_id, scope(3, 12), tested_on, typed)) fails e
+        and e.message == "That qualification has already been entered."
+    }
+
+    expect ivy.send(Server.qualifications.enter(ann_id, scope(3, 12), tested_on, "WQ-2")) succeeds
+  })
+}
+
 test "a welder can't open another's logbook" {
   play(() => {
     ann_id = id_of(joined("ann"))
