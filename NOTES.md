@@ -46,6 +46,7 @@ Qualifications:
 - A rejection or a withdrawal needs a reason, which the welder sees.
 - Saving a rejected job sends it back to the inspectors, with the reason it was rejected. A corrected job counts as logged on the day of the correction.
 - A qualification is "due soon" when it has 30 days or fewer left.
+- A qualification is refused as a repeat if the welder has one that isn't withdrawn, with the same process, metal, range, test date and certificate number. The number's case, and any spaces round it, don't count.
 - A retest is entered as a new qualification. A lapsed one shows as replaced, and stops asking for attention, once a later test covers all that it did.
 - The suggested weld is for the qualification that lapses first, narrowed to the thicknesses that also extend others, in the order that those lapse.
 - The review queue shows 50 jobs at a time. Those that would put off the earliest lapses come first, and otherwise the oldest. An inspector's own jobs follow everyone else's.

@@ -1,5 +1,6 @@
 // What an inspector does with other people's qualifications.
 import calls
+import unicode
 import server/backend { ServerZone, Tx }
 import server/private_rows { Private }
 import ../share/welds { Certificate, Day, Reason, Scope }
@@ -28,8 +29,8 @@ export mutation enter(
       and not any other: Text {
         as_saved.qualification(old db, welder_id, other) is some(earlier)
           and earlier.withdrawal is none
-          and (earlier.scope, earlier.tested_on, earlier.certificate)
-            == (scope, tested_on, certificate)
+          and (earlier.scope, earlier.tested_on) == (scope, tested_on)
+          and unicode.name_key(earlier.certificate) == unicode.name_key(certificate)
       })
 
   claim if succeeds {
@@ -47,7 +48,7 @@ export mutation enter(
     earlier.withdrawal is none
       and earlier.scope == scope
       and earlier.tested_on == tested_on
-      and earlier.certificate == certificate
+      and unicode.name_key(earlier.certificate) == unicode.name_key(certificate)
   })
 
   if is_repeat {
