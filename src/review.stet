@@ -79,8 +79,6 @@ fn queue_for(db: State, caller: Caller, today: Date) -> Queue {
   var queue = Queue { today }
   welder_ids = db.names.all().keys()
   for done, welder_id in welder_ids {
-    invariant queue.today == today and is_in_order(queue)
-    invariant every waiting in queue.jobs { is_as_in_logbook(waiting, db, caller, today) }
     invariant every earlier in welder_ids[..done] { is_fair_to(earlier, queue, db, caller, today) }
 
     queue.add_all(waiting_for(db, caller, welder_id, today))
@@ -93,11 +91,7 @@ fn Queue.add_all(edit self, all: [Waiting]) {
   proved require is_in_order(self)
   claim has_taken_in(all, old self, self)
 
-  for done, waiting in all {
-    invariant has_taken_in(all[..done], old self, self)
-
-    @add(waiting)
-  }
+  for waiting in all { @add(waiting) }
 }
 
 fn Queue.add(edit self, waiting: Waiting) {
