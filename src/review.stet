@@ -108,6 +108,7 @@ fn Queue.add(edit self, waiting: Waiting) {
 
 // An inspector can't clear their own jobs from the queue, so those go last.
 fn rank(waiting: Waiting) -> (Bool, Date, Date) {
+  claim result.0 != waiting.may_decide
   claim every impact in waiting.impacts {
     if impact.effect is :extends(from, _) { result.1 <= from }
   }
