@@ -8,6 +8,13 @@ The brief leaves these open. Each has the answer that the app gives today.
 - **What does "fits entirely" cover?** The same process, the same metal, and every thickness in the job inside the range, ends included. No metal or process stands in for another, though some welding codes allow that. A job has one process and one metal, so a TIG root with a stick fill is logged as two.
 - **Can a mistaken confirmation be taken back?** No, not even by an admin. An inspector who no longer trusts a qualification withdraws it.
 - **May an inspector enter their own qualification?** No. A test is their own work too.
+- **Should an inspector be able to invite a welder alone?** They can. So one who invites a second address of their own can enter that account's qualifications and confirm its jobs. If only admins let people in, that would take two people.
+- **Should anyone be able to join?** They can. Each account may have 5,000 jobs waiting, but enough accounts could still fill the server. share/joining.stet turns joining off.
+- **Should a disabled welder's waiting jobs leave the review queue?** They stay, since a leaver's last jobs may be real. So a stranger's junk has to be rejected one job at a time. It comes after any job that would extend a qualification, but can hide the others.
+- **Should a job that can no longer save a qualification lead the queue?** It does if its lapse is the earliest, so 50 jobs from years ago come before one whose qualification lapses this week. They could go last instead.
+- **Should the advice allow for work that isn't confirmed?** The suggested welds don't. If a qualification shows as lapsed, and a waiting job would carry it to next week, no weld is suggested for it, so it can be lost while that job waits. And if the job that was in time has been rejected, the welder is told that it needs a new test, though correcting the job could still save it.
+- **May a welder delete a rejected job?** Yes, and its rejection goes with it. If they log the same job afresh, the next inspector isn't told. Rejected jobs could be kept for good instead.
+- **Is a name enough to say who someone is?** The queue and a printed record give nothing else. Two people can have the same name, nobody can change theirs, and an admin who was added by ADMIN_EMAIL signs as "Admin". A welder's number or stamp could go beside it.
 
 ## Rules that must always hold
 Who may see and do what:

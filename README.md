@@ -32,7 +32,7 @@ For every mutation, including any that's added later (src/state.stet and src/row
 For each mutation of jobs and qualifications that there is today (src/jobs.stet, review.stet and qualifications.stet):
 - It saves what was sent, with exactly the day of the change in the server's time zone. No job or test is dated after that day.
 - A job is only confirmed, rejected or deleted if it's just as the caller saw it.
-- A fair request to log, delete, confirm, reject, enter or withdraw goes through. That a fair correction does is only tested.
+- A fair request to log, delete, confirm, reject, enter or withdraw goes through, apart from a job over that limit of 5,000. That a fair correction does is only tested.
 
 From the saved rows to a logbook (src/logbooks.stet and as_saved.stet):
 - A logbook has each of its welder's jobs and qualifications once, with its saved dates, status and signatures, and nobody else's. Its "today" is the server's.
@@ -60,9 +60,10 @@ A change that would break one of these isn't saved. Neither is proved.
 - Whoever has a job or a qualification has a name, which is how the review queue finds them.
 
 ## What's only tested
-- The workshop's order and its list of welders, and an inspector's count of jobs to review. src/model.tests runs generated steps on the server and on a plain model, and compares the lapse dates, the welders' figures and that count.
+- The workshop's order and its list of welders, an inspector's count of jobs to review, and how many more the queue says there are. src/model.tests runs generated steps on the server and on a plain model, and compares the lapse dates, the welders' figures and the count to review.
+- That a request fits in the server's memory and time. The proofs only cover calls that finish.
 - Which reason is given for a job that doesn't fit, and how far a suggested weld is narrowed.
-- That one welder can't learn what's in another's logbook, or how much, by any other route. Ids do hint at how many entries the whole server has.
+- That one welder can't learn what's in another's logbook, or how much, by any other route. An id does show when it was made.
 - Accounts, roles and invitations, and that a visitor sees nothing.
 - Everything that the screens show, including the drawings and when each piece of advice appears, and what happens after a lost reply, a crash or a race.
 
