@@ -79,3 +79,16 @@ pub fn weld(
 ) -> Work {
   Work { description, done_on: day(done_on), process, metal, thickness }
 }
+
+pub data LapsedShop { ann: TestClient, ivy: TestClient, tig_id: Text, job: Job }
+
+// Ann's TIG qualification lapsed after 20 September 2026, and her one job is waiting. Unless it's
+// another, that was in time, and would carry it to 8 March. Her MIG/MAG one runs to 10 June.
+pub fn lapsed_shop(work: Work = samples.work("2026-09-08")) -> LapsedShop {
+  (ann, ivy) = (joined("ann"), inspector("ivy"))
+  mig = Scope { process: :mig, metal: :carbon_steel, thinnest: 5, thickest: none }
+  tig_id = qualified(ann, ivy, scope(3, 12), "2026-03-20")
+  _ = qualified(ann, ivy, mig, "2026-12-10")
+  job = logged(ann, work)
+  LapsedShop { ann, ivy, tig_id, job }
+}

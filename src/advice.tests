@@ -1,0 +1,90 @@
+// What a welder is told about a qualification that has lapsed, while its jobs aren't confirmed. The
+// dates that these expect were worked out by hand.
+import test_tabs { BrowserTab, css }
+import server/scenarios
+import ../share/samples { scope, work }
+import ./main { play }
+import ./scenes { lapsed_shop, logged, qualified }
+
+with scenarios, test_tabs
+
+fn suggested(tab: BrowserTab) -> List<Text> {
+  tab.texts(css(".first h2, .first .deadline, .first .tip, .later b, .later small"))
+}
+
+const tig_then_mig: List<Text> = [
+  "Weld TIG on stainless steel, 3–12 mm",
+  "By March 8, 2027 · 7 days left",
+  "The 3–12 mm qualification shows as lapsed, so this depends on the waiting work being confirmed.",
+  "MIG/MAG on carbon steel, 5 mm and up",
+  "By Jun 10, 2027",
+]
+
+const mig_first: List<Text> = [
+  "Weld MIG/MAG on carbon steel, 5 mm and up",
+  "By June 10, 2027 · 101 days left",
+]
+
+const mig_advice = "To extend it, weld MIG/MAG on carbon steel, 5 mm and up, by Jun 10, 2027."
+const retest_advice = "Work done after Sep 20, 2026 can't revive it. It needs a new test."
+
+test "a lapsed qualification that a waiting job would save gets a weld and a deadline" {
+  play(() => {
+    shop = lapsed_shop()
+    tab = shop.ann.open_tab("/")
+    expect suggested(tab) == tig_then_mig
+    expect tab.texts(css(".lapse b")) == ["Lapses after Jun 10, 2027", "Lapsed after Sep 20, 2026"]
+    expect tab.texts(css(".lapse .badge")) == ["Current", "Lapsed"]
+    expect tab.texts(css(".advice li")) == [
+      mig_advice,
+      "To extend it, weld TIG on stainless steel, 3–12 mm, by Mar 8, 2027. This depends on the waiting work being confirmed.",
+      "Work that was done in time is waiting for an inspector. Once confirmed, it runs to Mar 8, 2027.",
+    ]
+
+    _ = logged(shop.ann, work("2027-03-01"))
+    tab.reload()
+    expect suggested(tab)
+      == mig_first + [
+        "TIG on stainless steel, 3–12 mm",
+        "By Sep 1, 2027",
+        "The 3–12 mm qualification shows as lapsed, so this depends on the waiting work being confirmed.",
+      ]
+  })
+}
+
+test "a waiting job that reaches just today still gives a weld" {
+  play(() => {
+    expect suggested(lapsed_shop(work("2026-09-01")).ann.open_tab("/"))[..2]
+      == ["Weld TIG on stainless steel, 3–12 mm", "By March 1, 2027 · Today is the last day"]
+  })
+}
+
+test "a waiting job that only reaches yesterday gives none" {
+  play(() => {
+    tab = lapsed_shop(work("2026-08-31")).ann.open_tab("/")
+    expect suggested(tab) == mig_first
+    expect tab.texts(css(".advice li")) == [mig_advice, retest_advice]
+  })
+}
+
+test "the weld for a lapsed qualification is narrowed to extend one that's alive" {
+  play(() => {
+    shop = lapsed_shop()
+    _ = qualified(shop.ann, shop.ivy, scope(6, 20), "2026-10-15")
+    tip: Text = "Keep it to 6–12 mm, and the same job also extends the 6–20 mm qualification."
+    expect suggested(shop.ann.open_tab("/")) == tig_then_mig[..2] + [tip] + tig_then_mig[2..]
+  })
+}
+
+test "a lapsed qualification that joins another's weld is still said to depend on its job" {
+  play(() => {
+    shop = lapsed_shop()
+    _ = qualified(shop.ann, shop.ivy, scope(10, 20), "2026-09-04")
+    expect suggested(shop.ann.open_tab("/"))
+      == [
+        "Weld TIG on stainless steel, 10–20 mm",
+        "By March 4, 2027 · 3 days left",
+        "Keep it to 10–12 mm, and the same job also extends the 3–12 mm qualification.",
+      ] + tig_then_mig[2..]
+  })
+}
