@@ -106,6 +106,25 @@ pub proof fn none_is_left_out(book: Logbook, qualification: Qualification) {
   claim is_planned(chains.of(qualification, book), welds_for(chains.of_logbook(book)))
 }
 
+// So is any that isn't replaced, and would be alive after some decision on the jobs that are
+// waiting. Nobody loses one for want of advice while an inspector takes their time.
+pub proof fn none_is_lost_by_waiting(book: Logbook, qualification: Qualification, later: [Job]) {
+  require book.qualifications.has(qualification) and qualification.withdrawal is none
+  require chains.of(qualification, book).standing is not :replaced
+  require every job in later {
+    if job.status is :confirmed(_) {
+      any logged in book.jobs {
+        logged.work == job.work and logged.status is not :rejected(_)
+      }
+    }
+  }
+
+  require book.today <= continuity.last_day(qualification, later)
+  claim is_planned(chains.of(qualification, book), welds_for(chains.of_logbook(book)))
+
+  continuity.hope_is_the_most(qualification, book.jobs, later)
+}
+
 // A welder is never sent to do a weld that it's already too late for.
 pub proof fn no_deadline_has_passed(book: Logbook) {
   claim every weld in welds_for(chains.of_logbook(book)) { weld.deadline >= book.today }
