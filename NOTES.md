@@ -4,7 +4,7 @@
 The brief leaves these open. Each has the answer that the app gives today.
 
 - **Should a job that can no longer save a qualification lead the queue?** It does if its lapse is the earliest, so 50 jobs from years ago come before one whose qualification lapses this week. They could go last instead.
-- **Should the advice allow for work that isn't confirmed?** The suggested welds don't. If a qualification shows as lapsed, and a waiting job would carry it to next week, no weld is suggested for it, so it can be lost while that job waits. And if the job that was in time has been rejected, the welder is told that it needs a new test, though correcting the job could still save it.
+- **Should the advice allow for work that was rejected?** It doesn't. If the job that was in time has been rejected, the welder is told that it needs a new test, though correcting the job could still save it.
 
 ## Rules that must always hold
 Who may see and do what:
@@ -38,6 +38,7 @@ Qualifications:
 - A job counts from the day it was done, whenever it was logged or confirmed.
 - Work done after a lapse never revives a qualification.
 - Waiting or rejected work never changes a qualification's standing or last day.
+- A welder is shown a weld and a deadline for every qualification that's alive, or is lapsed, not replaced, and would be alive once their waiting jobs were confirmed.
 
 ## Other rules that you'd notice
 - The queue and a printed record say who someone is by their name alone. So the refusal of a name that's taken suggests adding a stamp number.
@@ -55,7 +56,8 @@ Qualifications:
 - A qualification is "due soon" when it has 30 days or fewer left.
 - A qualification is refused as a repeat if the welder has one that isn't withdrawn, with the same process, metal, range, test date and certificate number. The number's case, and any spaces round it, don't count.
 - A retest is entered as a new qualification. A lapsed one shows as replaced, and stops asking for attention, once a later test covers all that it did.
-- The suggested weld is for the qualification that lapses first, narrowed to the thicknesses that also extend others, in the order that those lapse.
+- The suggested weld is for the qualification whose deadline comes first, narrowed to the thicknesses that also extend others, in the order of their deadlines.
+- The deadline of a qualification that's alive is its confirmed last day. For a lapsed one, it's the day that its waiting jobs would carry it to, and wherever the advice names it, it says that this depends on their being confirmed.
 - The review queue shows 50 jobs at a time. Those that would put off the earliest lapses come first, and otherwise the oldest. An inspector's own jobs follow everyone else's.
 - A disabled welder's waiting jobs stay in the review queue, since a leaver's last jobs may be real. They're decided on one at a time.
 - An invitation can't be deleted once that person has a qualification. They can be disabled, which takes them off the workshop's list and keeps their logbook.

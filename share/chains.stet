@@ -16,7 +16,9 @@ pub table Standing | label: Str  | is_alive: Bool {
 
 // `links` are the confirmed jobs that kept it alive, and `waiting` are those that could still join
 // them. `hoped_last_day` is what confirming all of those would give. `too_late` are the confirmed
-// jobs that fit, but were done after the lapse. Each list has the oldest first.
+// jobs that fit, but were done after the lapse. Each list has the oldest first. `needs_weld` says
+// that it's alive, or has lapsed without being replaced and would be alive if `waiting` were
+// confirmed.
 pub data Chain {
   qualification: Qualification,
   standing: Standing,
@@ -25,6 +27,7 @@ pub data Chain {
   waiting: List<Job>,
   hoped_last_day: Date,
   too_late: List<Job>,
+  needs_weld: Bool,
 }
 
 // The qualifications that are alive come first, in the order that they'll lapse.
@@ -94,17 +97,23 @@ pub fn of(qualification: Qualification, book: Logbook) -> Chain {
     and is_oldest_first(result.waiting)
     and is_oldest_first(result.too_late)
 
+  claim result.needs_weld
+    == (result.standing.is_alive
+      or (result.standing is :lapsed and book.today <= result.hoped_last_day))
+
   last_day = continuity.last_day(qualification, book.jobs)
   hoped_last_day = continuity.hoped_last_day(qualification, book.jobs)
   eligible = eligible_jobs(qualification, book.jobs)
+  standing = standing_of(qualification, last_day, book)
   Chain {
     qualification,
-    standing: standing_of(qualification, last_day, book),
+    standing,
     last_day,
     links: eligible.filter(job => job.status is :confirmed(_) and job.work.done_on <= last_day),
     waiting: eligible.filter(job => job.status is :waiting and job.work.done_on <= hoped_last_day),
     hoped_last_day,
     too_late: eligible.filter(job => job.status is :confirmed(_) and job.work.done_on > last_day),
+    needs_weld: standing is not :replaced | :withdrawn and book.today <= hoped_last_day,
   }
 }
 
@@ -144,6 +153,12 @@ fn replaces(retest: Qualification, earlier: Qualification) -> Bool {
 
 // Whether it's only kept for the record, and asks for nobody's attention.
 pub fn Chain.is_past(self) -> Bool { @standing is :replaced | :withdrawn }
+
+// The day to weld by, if it needs a weld. One that's alive doesn't rely on work that's waiting,
+// which may yet be rejected.
+pub fn Chain.deadline(self) -> Date {
+  if @standing.is_alive { @last_day } else { @hoped_last_day }
+}
 
 // A withdrawal cuts the chain short.
 pub fn Chain.end(self) -> Date {

@@ -171,6 +171,9 @@ pub proof fn late_work_never_revives(qualification: Qualification, jobs: [Job], 
 
 // Adding jobs to a logbook never costs a welder a day.
 pub proof fn more_work_never_hurts(qualification: Qualification, jobs: [Job], with_more: [Job]) {
-  require every job in jobs { with_more.has(job) }
+  require every job in jobs {
+    if job.status is :confirmed(_) { with_more.has(job) }
+  }
+
   claim last_day(qualification, with_more) >= last_day(qualification, jobs)
 }

@@ -9,14 +9,13 @@ import ./welds { Scope, is_within }
 // the one that's about to lapse.
 pub data Weld { scope: Scope, deadline: Date, extends: List<Chain> }
 
-// Its deadline is the last day of the first qualification that it names, and none has an earlier
-// one.
+// Its deadline is that of the first qualification that it names, and none has an earlier one.
 spec fn is_sound(weld: Weld) -> Bool {
   weld.extends.size > 0
-    and weld.deadline == weld.extends[0].last_day
+    and weld.deadline == weld.extends[0].deadline()
     and every chain in weld.extends {
-      chain.standing.is_alive
-        and weld.deadline <= chain.last_day
+      chain.needs_weld
+        and weld.deadline <= chain.deadline()
         and is_within(weld.scope, chain.qualification.scope)
     }
 }
@@ -31,12 +30,12 @@ spec fn is_soonest_first(plan: [Weld]) -> Bool {
   }
 }
 
-// Takes the qualifications in the order that they lapse. Each joins the first weld that can be
+// Takes the qualifications in the order of their deadlines. Each joins the first weld that can be
 // narrowed to suit it too, or else gets one of its own.
 pub fn welds_for(all: [Chain]) -> List<Weld> {
   claim every weld in result { is_sound(weld) }
   claim every chain in all {
-    if chain.standing.is_alive { is_planned(chain, result) }
+    if chain.needs_weld { is_planned(chain, result) }
   }
 
   claim every weld in result {
@@ -46,17 +45,17 @@ pub fn welds_for(all: [Chain]) -> List<Weld> {
   // The first weld is the one that prevents the next lapse.
   claim is_soonest_first(result)
   claim every chain in all {
-    if chain.standing.is_alive { result.size > 0 and result[0].deadline <= chain.last_day }
+    if chain.needs_weld { result.size > 0 and result[0].deadline <= chain.deadline() }
   }
 
-  alive = all.filter(chain => chain.standing.is_alive).sorted_by(chain => chain.last_day)
+  due = all.filter(chain => chain.needs_weld).sorted_by(chain => chain.deadline())
   var plan = List<Weld>()
-  for done, chain in alive {
-    invariant every i in 0..done { is_planned(alive[i], plan) }
+  for done, chain in due {
+    invariant every i in 0..done { is_planned(due[i], plan) }
     invariant every weld in plan { is_sound(weld) }
 
     invariant every weld in plan {
-      every i in done..alive.size { weld.deadline <= alive[i].last_day }
+      every i in done..due.size { weld.deadline <= due[i].deadline() }
     }
 
     add(edit plan, chain)
@@ -67,10 +66,10 @@ pub fn welds_for(all: [Chain]) -> List<Weld> {
 
 // A chain that joins a weld leaves its deadline alone, since it lapses no sooner.
 fn add(edit plan: List<Weld>, chain: Chain) {
-  proved require chain.standing.is_alive and is_soonest_first(plan)
-  proved require every weld in plan { is_sound(weld) and weld.deadline <= chain.last_day }
+  proved require chain.needs_weld and is_soonest_first(plan)
+  proved require every weld in plan { is_sound(weld) and weld.deadline <= chain.deadline() }
   claim is_soonest_first(plan)
-  claim every weld in plan { is_sound(weld) and weld.deadline <= chain.last_day }
+  claim every weld in plan { is_sound(weld) and weld.deadline <= chain.deadline() }
   claim every other: Chain {
     is_planned(other, plan) == (other == chain or is_planned(other, old plan))
   }
@@ -81,20 +80,18 @@ fn add(edit plan: List<Weld>, chain: Chain) {
     return
   }
 
-  plan.push(Weld { scope: chain.qualification.scope, deadline: chain.last_day, extends: [chain] })
+  plan.push(Weld { scope: chain.qualification.scope, deadline: chain.deadline(), extends: [chain] })
 }
 
 // A welder who follows the advice, and has the job confirmed, gets six months from that day.
-pub proof fn advice_works(weld: Weld, chain: Chain, jobs: [Job], job: Job, with_job: [Job]) {
+pub proof fn advice_works(weld: Weld, chain: Chain, job: Job, with_job: [Job]) {
   require is_sound(weld) and weld.extends.has(chain) and chain.qualification.withdrawal is none
-  require chain.last_day == continuity.last_day(chain.qualification, jobs)
+  require chain.deadline() <= continuity.last_day(chain.qualification, with_job)
   require job.status is :confirmed(_) and continuity.fits(job.work, weld.scope)
   require chain.qualification.tested_on <= job.work.done_on <= weld.deadline
-  require with_job.has(job) and every earlier in jobs { with_job.has(earlier) }
+  require with_job.has(job)
   claim continuity.last_day(chain.qualification, with_job)
     >= continuity.six_months_after(job.work.done_on)
-
-  continuity.more_work_never_hurts(chain.qualification, jobs, with_job)
 }
 
 // ## From the logbook to the advice
@@ -125,19 +122,52 @@ pub proof fn none_is_lost_by_waiting(book: Logbook, qualification: Qualification
   continuity.hope_is_the_most(qualification, book.jobs, later)
 }
 
+// One that's alive is never left to rely on a job that may be rejected, and one that has lapsed is
+// given all the time that its waiting jobs would give it.
+pub proof fn deadlines_are_true(book: Logbook, chain: Chain) {
+  require chains.of_logbook(book).has(chain)
+
+  spec last_day = continuity.last_day(chain.qualification, book.jobs)
+  claim if chain.needs_weld {
+    chain.deadline()
+      == if book.today <= last_day {
+        last_day
+      } else {
+        continuity.hoped_last_day(chain.qualification, book.jobs)
+      }
+  }
+}
+
 // A welder is never sent to do a weld that it's already too late for.
 pub proof fn no_deadline_has_passed(book: Logbook) {
   claim every weld in welds_for(chains.of_logbook(book)) { weld.deadline >= book.today }
 }
 
 // This is `advice_works` for the plan that's shown, with nothing assumed about its welds or chains.
+// Only a qualification that has lapsed needs its waiting jobs to be confirmed too.
 pub proof fn plan_works(book: Logbook, weld: Weld, chain: Chain, job: Job, with_job: [Job]) {
   require welds_for(chains.of_logbook(book)).has(weld) and weld.extends.has(chain)
   require job.status is :confirmed(_) and continuity.fits(job.work, weld.scope)
   require chain.qualification.tested_on <= job.work.done_on <= weld.deadline
-  require with_job.has(job) and every earlier in book.jobs { with_job.has(earlier) }
+  require with_job.has(job) and every earlier in book.jobs {
+    if earlier.status is :confirmed(_) { with_job.has(earlier) }
+  }
+
+  require chain.standing.is_alive or every earlier in chains.of(chain.qualification, book).waiting {
+    continuity.has_confirmed(with_job, earlier.work)
+  }
+
   claim continuity.last_day(chain.qualification, with_job)
     >= continuity.six_months_after(job.work.done_on)
 
-  advice_works(weld, chain, book.jobs, job, with_job)
+  prove chain.needs_weld and chain == chains.of(chain.qualification, book)
+  prove chain.qualification.withdrawal is none
+
+  if chain.standing.is_alive {
+    continuity.more_work_never_hurts(chain.qualification, book.jobs, with_job)
+  } else {
+    chains.hope_comes_true(chain.qualification, book, with_job)
+  }
+
+  advice_works(weld, chain, job, with_job)
 }

@@ -1,8 +1,8 @@
 import ./logbook { Qualification }
-import ./samples { book, qualification, scope }
+import ./samples { book, qualification, scope, signature, waiting }
 
-fn advice(qualifications: [Qualification]) -> List<Text> {
-  all = chains.of_logbook(book("2027-03-01", qualifications, [])).reversed()
+fn advice(qualifications: [Qualification], jobs: [Job] = []) -> List<Text> {
+  all = chains.of_logbook(book("2027-03-01", qualifications, jobs)).reversed()
   welds_for(all).map(weld => "{weld.scope.range()} by {weld.deadline} for {weld.extends.size}")
 }
 
@@ -30,4 +30,20 @@ test "ranges that only touch can share a weld, but different metals or processes
 test "a weld can be due today, but a lapsed qualification neither joins it nor sets its deadline" {
   (last_chance, lapsed) = (qualification("2026-09-01"), qualification("2026-08-31", scope(3, 20)))
   expect advice([lapsed, last_chance]) == ["3–12 mm by 2027-03-01 for 1"]
+}
+
+test "a waiting job gives a deadline to a lapsed qualification, and doesn't move one that's alive" {
+  expect advice([qualification("2026-03-20")], jobs: [waiting("2026-09-08")])
+    == ["3–12 mm by 2027-03-08 for 1"]
+  expect advice([qualification("2026-09-05")], jobs: [waiting("2027-02-01")])
+    == ["3–12 mm by 2027-03-05 for 1"]
+}
+
+test "a waiting job brings no weld for a qualification that's replaced or withdrawn" {
+  (lapsed, jobs) = (qualification("2026-03-20"), [waiting("2026-09-08")])
+  expect advice([lapsed, qualification("2026-10-01", scope(3, 20))], jobs: jobs)
+    == ["3–20 mm by 2027-04-01 for 1"]
+
+  withdrawal = logbook.Remark { signed: signature("2027-01-01"), reason: "A mistake" }
+  expect advice([Qualification { ..lapsed, withdrawal }], jobs: jobs).is_empty()
 }

@@ -35,21 +35,26 @@ pub fn test_text(chain: Chain) -> Text {
 }
 
 // What has to happen next, for a qualification that's alive or has lapsed.
-pub view Advice(chain: Chain, today: Date) {
+pub view Advice(chain: Chain) {
   live scope = chain.qualification.scope
-  live deadline = locale.date(chain.last_day)
-  live is_hopeful = chain.hoped_last_day > chain.last_day and chain.hoped_last_day >= today
+  live deadline = locale.date(chain.deadline())
+  live is_hopeful = chain.needs_weld and chain.hoped_last_day > chain.last_day
 
   <ul class="advice">
-    if chain.standing.is_alive {
+    if chain.needs_weld {
       <li>
         <Icon name={icons.flame}/>
-        <span>"To extend it, weld " <b>{@scope.title()}</b> ", by {@deadline}."</span>
+        <span>
+          "To extend it, weld " <b>{@scope.title()}</b> ", by {@deadline}."
+          if not chain.standing.is_alive { " This depends on the waiting work being confirmed." }
+        </span>
       </li>
-    } else if not @is_hopeful {
+    } else {
       <li>
         <Icon name={icons.unlink}/>
-        <span>"Work done after {@deadline} can't revive it. It needs a new test."</span>
+        <span>
+          "Work done after {locale.date(chain.last_day)} can't revive it. It needs a new test."
+        </span>
       </li>
     }
     if @is_hopeful {

@@ -18,7 +18,11 @@ pub view NextWelds(book: Logbook, all: List<Chain>) {
         <p class="eyebrow">"After that"</p>
         <ol>
           for weld in @welds[1..] key weld.scope.title() {
-            <li><b>{weld.scope.title()}</b><small>{later_text(weld)}</small></li>
+            <li>
+              <b>{weld.scope.title()}</b>
+              <small>{later_text(weld)}</small>
+              if proviso(weld) is some(text) { <small>{text}</small> }
+            </li>
           }
         </ol>
       </div>
@@ -50,7 +54,8 @@ view FirstWeld(weld: Weld, book: Logbook) {
         " same job also extends the {locale.list(others)} {noun}."
       </p>
     }
-    if urgent.hoped_last_day > urgent.last_day {
+    if proviso(weld) is some(text) { <p class="tip">{text}</p> }
+    if urgent.standing.is_alive and urgent.hoped_last_day > urgent.last_day {
       <p class="tip">"A job like this is already waiting for an inspector."</p>
     }
     if book.is_own {
@@ -65,4 +70,14 @@ fn later_text(weld: Weld) -> Text {
   deadline = "By {locale.date(weld.deadline)}"
   count = weld.extends.size
   if count == 1 { deadline } else { "{deadline}, for {count} qualifications" }
+}
+
+// A weld does nothing for a qualification that has lapsed, unless its waiting jobs are confirmed.
+fn proviso(weld: Weld) -> Text? {
+  lapsed = weld.extends
+    .filter(chain => not chain.standing.is_alive)
+    .map(chain => chain.qualification.scope.range())
+  if lapsed.is_empty() { return none }
+  words = if lapsed.size == 1 { "qualification shows" } else { "qualifications show" }
+  "The {locale.list(lapsed)} {words} as lapsed, so this depends on the waiting work being confirmed."
 }

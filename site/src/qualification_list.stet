@@ -52,7 +52,7 @@ view QualificationCard(chain: Chain, axis: Axis, today: Date) {
     </header>
     <ChainDrawing chain={chain} axis={axis} today={today}/>
     <footer class="card-foot">
-      <Advice chain={chain} today={today}/>
+      <Advice chain={chain}/>
       <a href="/qualifications/{chain.qualification.id}">"Full record"</a>
     </footer>
   </article>

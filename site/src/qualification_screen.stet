@@ -1,7 +1,6 @@
 // One qualification's whole record, which also prints as proof of continuity.
 import icons { Icon }
 import locale
-import time { Date }
 import ../../share/chains { Chain }
 import ../../share/logbook { Qualification }
 import ../../share/welds { Reason }
@@ -48,7 +47,7 @@ view QualificationScreen(id: Text) at "/qualifications/{id}" in Shell {
     </header>
     <ChainDrawing chain={@chain} axis={axis.whole(@chain, @book.today)} today={@book.today}/>
     <Legend/>
-    <Outlook chain={@chain} today={@book.today}/>
+    <Outlook chain={@chain}/>
     <TestFacts qualification={@found.qualification}/>
   </div>
   <section>
@@ -58,13 +57,13 @@ view QualificationScreen(id: Text) at "/qualifications/{id}" in Shell {
   <MissTable chain={@chain} jobs={@book.jobs}/>
 }
 
-view Outlook(chain: Chain, today: Date) {
+view Outlook(chain: Chain) {
   if chain.qualification.withdrawal is some(remark) {
     <p class="alert">"Withdrawn by {signed_text(remark.signed)}: {remark.reason}"</p>
   } else if chain.standing is :replaced {
     <p class="alert">"A later test covers everything that this one did."</p>
   } else {
-    <Advice chain={chain} today={today}/>
+    <Advice chain={chain}/>
   }
 }
 
