@@ -1,10 +1,13 @@
 // What a welder is told about a qualification that has lapsed, while its jobs aren't confirmed. The
 // dates that these expect were worked out by hand.
+import calls { Seen }
 import test_tabs { BrowserTab, css }
 import server/scenarios
 import ../share/samples { scope, work }
+import ../share/welds { Work }
 import ./main { play }
-import ./scenes { lapsed_shop, logged, qualified }
+import ./review
+import ./scenes { LapsedShop, lapsed_shop, logged, qualified }
 
 with scenarios, test_tabs
 
@@ -86,5 +89,69 @@ test "a lapsed qualification that joins another's weld is still said to depend o
         "By March 4, 2027 · 3 days left",
         "Keep it to 10–12 mm, and the same job also extends the 3–12 mm qualification.",
       ] + tig_then_mig[2..]
+  })
+}
+
+fn rejected_shop(work: Work) -> LapsedShop {
+  shop = lapsed_shop(work)
+  shop.ivy.send(Server.review.reject(Seen.of(shop.job), "Give the drawing number"))
+  shop
+}
+
+test "a qualification that correcting a rejected job would save isn't said to need a test" {
+  play(() => {
+    shop = rejected_shop(work("2026-09-08"))
+    rescue = "It can still be saved, and would run to Mar 8, 2027, if this rejected job is corrected and confirmed: Handrail (Sep 8, 2026)."
+    tab = shop.ann.open_tab("/")
+    expect suggested(tab) == mig_first and tab.texts(css(".advice li")) == [mig_advice, rescue]
+    expect tab.texts(css(".lapse b")).last() == "Lapsed after Sep 20, 2026"
+    expect tab.attribute(css(".advice a"), "href") == "/jobs/{shop.job.id}"
+
+    tab.visit("/qualifications/{shop.tig_id}")
+    expect tab.texts(css(".advice li")) == [rescue]
+    tab.click(css(".advice a"))
+    tab.click("Correct")
+    tab.click("Send for confirmation")
+    tab.click("Logbook")
+    expect suggested(tab) == tig_then_mig
+  })
+}
+
+test "it needs a new test once the rejected job is deleted" {
+  play(() => {
+    shop = rejected_shop(work("2026-09-08"))
+    tab = shop.ann.open_tab("/jobs/{shop.job.id}")
+    tab.click("Delete")
+    tab.click("Delete the job")
+    expect tab.texts(css(".advice li")) == [mig_advice, retest_advice]
+  })
+}
+
+test "it needs a new test if the rejected job doesn't fit, was too late or falls short of today" {
+  play(() => {
+    useless =
+      each(Work { ..work("2026-09-08"), thickness: 16 }, work("2026-09-21"), work("2026-08-31"))
+    expect rejected_shop(useless).ann.open_tab("/").texts(css(".advice li"))
+      == [mig_advice, retest_advice]
+  })
+}
+
+test "a rescue names each rejected job in its chain, and says if it needs waiting work too" {
+  play(() => {
+    shop = rejected_shop(work("2026-09-08"))
+    for other in [
+      work("2026-05-01", "Bracket"),
+      Work { ..work("2026-09-09", "Slab"), thickness: 16 },
+    ] {
+      shop.ivy.send(Server.review.reject(Seen.of(logged(shop.ann, other)), "No"))
+    }
+
+    _ = logged(shop.ann, work("2027-02-01"))
+    tab = shop.ann.open_tab("/")
+    expect suggested(tab) == mig_first
+    expect tab.texts(css(".advice li")) == [
+      mig_advice,
+      "It can still be saved, and would run to Aug 1, 2027, if the waiting work is confirmed, and these rejected jobs are corrected and confirmed: Bracket (May 1, 2026), Handrail (Sep 8, 2026).",
+    ]
   })
 }
