@@ -160,6 +160,9 @@ pub fn Chain.deadline(self) -> Date {
   if @standing.is_alive { @last_day } else { @hoped_last_day }
 }
 
+// Whether it has lapsed for good, with no later test to replace it.
+pub fn Chain.needs_test(self) -> Bool { @standing is :lapsed and not @needs_weld }
+
 // A withdrawal cuts the chain short.
 pub fn Chain.end(self) -> Date {
   min(@last_day, @qualification.withdrawal?.signed.on else @last_day)
@@ -179,4 +182,15 @@ pub proof fn hope_comes_true(qualification: Qualification, book: Logbook, later:
   claim continuity.last_day(qualification, later) >= of(qualification, book).hoped_last_day
 
   continuity.confirming_reaches_hope(qualification, book.jobs, later)
+}
+
+// Nobody is told that they need a new test if any of their jobs, as now written, could still save
+// the qualification, whatever they weld from today on.
+pub proof fn no_needless_test(qualification: Qualification, book: Logbook, later: [Job]) {
+  require of(qualification, book).needs_test()
+  require every job in later {
+    job.work.done_on >= book.today or any logged in book.jobs { logged.work == job.work }
+  }
+
+  claim continuity.last_day(qualification, later) < book.today
 }

@@ -49,7 +49,7 @@ pub view Advice(chain: Chain) {
           if not chain.standing.is_alive { " This depends on the waiting work being confirmed." }
         </span>
       </li>
-    } else {
+    } else if chain.needs_test() {
       <li>
         <Icon name={icons.unlink}/>
         <span>
