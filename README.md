@@ -43,6 +43,7 @@ For any logbook (share/continuity.stet, confirming.stet, chains.stet, effects.st
 - Work done after a lapse never revives it, and adding jobs never shortens it.
 - Each qualification has just one chain, which has just the jobs that counted, those that are waiting and could still count, and those that came too late. Whether it's current, due soon, lapsed, replaced or withdrawn follows NOTES.md.
 - "Once confirmed, it runs to …" comes true if the jobs that the chain shows as waiting are all confirmed, and no decision on the logbook's jobs takes it further.
+- A lapsed qualification only needs a new test if none of its welder's jobs, even the rejected ones as now written, could make it current. "It can still be saved, and would run to …" comes true to the day if the rejected and waiting jobs in that chain are all confirmed.
 - "Would move its last day from … to …" is exactly what confirming that job does.
 - The suggested welds cover every qualification that's alive, and every lapsed one that isn't replaced and would be alive once its waiting jobs were confirmed. Each is due on the deadline of the first qualification that it names, which hasn't passed, and the soonest comes first. That's the last day of one that's alive, and otherwise the day that its waiting jobs would carry it to. A confirmed job that follows one in time gives six months to each qualification that it names, so long as a lapsed one's waiting jobs are confirmed too.
 

@@ -18,7 +18,7 @@ pub table Standing | label: Str  | is_alive: Bool {
 // them. `hoped_last_day` is what confirming all of those would give. `too_late` are the confirmed
 // jobs that fit, but were done after the lapse. Each list has the oldest first. `needs_weld` says
 // that it's alive, or has lapsed without being replaced and would be alive if `waiting` were
-// confirmed.
+// confirmed. `rescue` is for a lapsed one that only its rejected jobs could still save.
 pub data Chain {
   qualification: Qualification,
   standing: Standing,
@@ -28,7 +28,12 @@ pub data Chain {
   hoped_last_day: Date,
   too_late: List<Job>,
   needs_weld: Bool,
+  rescue: Rescue?,
 }
+
+// It would run to `last_day` if all of `jobs` were confirmed as they're now written. Each of those
+// is rejected or waiting, and the oldest comes first.
+pub data Rescue { last_day: Date, jobs: List<Job> }
 
 // The qualifications that are alive come first, in the order that they'll lapse.
 pub fn of_logbook(book: Logbook) -> List<Chain> {
@@ -100,6 +105,10 @@ pub fn of(qualification: Qualification, book: Logbook) -> Chain {
   claim result.needs_weld
     == (result.standing.is_alive
       or (result.standing is :lapsed and book.today <= result.hoped_last_day))
+  claim (result.rescue is not none)
+    == (result.standing is :lapsed
+      and result.hoped_last_day < book.today <= continuity.best_last_day(qualification, book.jobs))
+  claim if result.rescue is some(rescue) { is_rescue_of(rescue, qualification, book.jobs) }
 
   last_day = continuity.last_day(qualification, book.jobs)
   hoped_last_day = continuity.hoped_last_day(qualification, book.jobs)
@@ -114,7 +123,33 @@ pub fn of(qualification: Qualification, book: Logbook) -> Chain {
     hoped_last_day,
     too_late: eligible.filter(job => job.status is :confirmed(_) and job.work.done_on > last_day),
     needs_weld: standing is not :replaced | :withdrawn and book.today <= hoped_last_day,
+    rescue: if standing is :lapsed and hoped_last_day < book.today {
+      rescue_of(qualification, book)
+    } else {
+      none
+    },
   }
+}
+
+spec fn is_rescue_of(rescue: Rescue, qualification: Qualification, jobs: [Job]) -> Bool {
+  rescue.last_day == continuity.best_last_day(qualification, jobs) and every job: Job {
+    rescue.jobs.has(job)
+      == (jobs.has(job)
+        and job.status is :waiting | :rejected(_)
+        and continuity.could_count(job, qualification)
+        and job.work.done_on <= rescue.last_day)
+  }
+}
+
+fn rescue_of(qualification: Qualification, book: Logbook) -> Rescue? {
+  claim (result is not none) == (book.today <= continuity.best_last_day(qualification, book.jobs))
+  claim if result is some(rescue) { is_rescue_of(rescue, qualification, book.jobs) }
+
+  last_day = continuity.best_last_day(qualification, book.jobs)
+  if last_day < book.today { return none }
+  jobs = eligible_jobs(qualification, book.jobs)
+    .filter(job => job.status is not :confirmed(_) and job.work.done_on <= last_day)
+  Rescue { last_day, jobs }
 }
 
 spec fn is_oldest_first(jobs: [Job]) -> Bool {
@@ -161,7 +196,9 @@ pub fn Chain.deadline(self) -> Date {
 }
 
 // Whether it has lapsed for good, with no later test to replace it.
-pub fn Chain.needs_test(self) -> Bool { @standing is :lapsed and not @needs_weld }
+pub fn Chain.needs_test(self) -> Bool {
+  @standing is :lapsed and not @needs_weld and @rescue is none
+}
 
 // A withdrawal cuts the chain short.
 pub fn Chain.end(self) -> Date {
@@ -193,4 +230,30 @@ pub proof fn no_needless_test(qualification: Qualification, book: Logbook, later
   }
 
   claim continuity.last_day(qualification, later) < book.today
+
+  continuity.best_is_the_most(qualification, book.jobs, later)
+}
+
+// "It can still be saved, and would run to …" is a promise too. It's kept, to the day, once the
+// rescue's jobs are confirmed.
+pub proof fn rescue_comes_true(
+  qualification: Qualification,
+  book: Logbook,
+  rescue: Rescue,
+  later: [Job],
+) {
+  require of(qualification, book).rescue == rescue
+  require every job in book.jobs {
+    if job.status is :confirmed(_) { later.has(job) }
+  }
+
+  require every job in rescue.jobs { continuity.has_confirmed(later, job.work) }
+  require every job in later {
+    any logged in book.jobs { logged.work == job.work }
+  }
+
+  claim book.today <= continuity.last_day(qualification, later) == rescue.last_day
+
+  continuity.confirming_reaches_best(qualification, book.jobs, later)
+  continuity.best_is_the_most(qualification, book.jobs, later)
 }

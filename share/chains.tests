@@ -1,4 +1,4 @@
-import ./samples { book, confirmed, day, qualification, scope, signature, waiting }
+import ./samples { book, confirmed, day, qualification, rejected, scope, signature, waiting }
 
 fn standings(today: Str, qualifications: [Qualification]) -> List<Standing> {
   of_logbook(book(today, qualifications, [])).map(chain => chain.standing)
@@ -59,4 +59,23 @@ test "a waiting job raises hopes if it was done on the last day, and not on the 
 
   late = of(tig, book("2026-08-01", [tig], [waiting("2026-07-16")]))
   expect late.hoped_last_day == day("2026-07-15") and late.waiting.is_empty()
+}
+
+fn rescue_on(today: Str, jobs: [Job]) -> Rescue? {
+  tig = qualification("2026-01-15")
+  of(tig, book(today, [tig], jobs)).rescue
+}
+
+test "a rejected job can save a qualification up to the day that it would carry it to" {
+  jobs = [rejected("2027-01-16"), rejected("2026-07-15")]
+  expect rescue_on(each("2026-07-16", "2027-01-15"), jobs)
+    == Rescue { last_day: day("2027-01-15"), jobs: [rejected("2026-07-15")] }
+  expect rescue_on(each("2026-07-15", "2027-01-16"), jobs) is none
+}
+
+test "a rescue brings in the confirmed jobs beyond the gap, unless waiting ones would already" {
+  jobs = [rejected("2026-06-01"), confirmed("2026-11-01")]
+  expect rescue_on("2027-03-01", jobs)
+    == Rescue { last_day: day("2027-05-01"), jobs: [rejected("2026-06-01")] }
+  expect rescue_on("2027-03-01", jobs + [waiting("2026-06-02")]) is none
 }

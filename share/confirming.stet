@@ -37,6 +37,33 @@ pub proof fn hope_is_the_most(qualification: Qualification, jobs: [Job], later: 
   prove runs_out_by(hoped_last_day(qualification, jobs), qualification, later)
 }
 
+// The same goes for the best last day, if the jobs that were rejected are confirmed too.
+pub proof fn confirming_reaches_best(qualification: Qualification, jobs: [Job], later: [Job]) {
+  require every job in jobs {
+    if could_count(job, qualification) and job.work.done_on <= best_last_day(qualification, jobs) {
+      has_confirmed(later, job.work)
+    }
+  }
+
+  claim last_day(qualification, later) >= best_last_day(qualification, jobs)
+
+  reached = last_day(qualification, later)
+  prove if reached < best_last_day(qualification, jobs) {
+    best_runs_out_by(reached, qualification, jobs)
+  }
+}
+
+// Only a new job that was done by that day could take it further.
+pub proof fn best_is_the_most(qualification: Qualification, jobs: [Job], later: [Job]) {
+  require every job in later {
+    job.work.done_on > best_last_day(qualification, jobs) or any logged in jobs { logged.work == job.work }
+  }
+
+  claim last_day(qualification, later) <= best_last_day(qualification, jobs)
+
+  prove runs_out_by(best_last_day(qualification, jobs), qualification, later)
+}
+
 // Whether the confirmed jobs in `later` are those in `jobs`, and this one.
 pub spec fn confirms_one_more(jobs: [Job], job: Job, later: [Job]) -> Bool {
   job.status is :confirmed(_) and every other: Job {

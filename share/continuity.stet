@@ -127,6 +127,33 @@ pub fn hoped_last_day(qualification: Qualification, jobs: [Job]) -> Date {
   carried_to(six_months_after(qualification.tested_on), days)
 }
 
+// Whether the job would count if it were confirmed as it's now written, whatever its status.
+pub spec fn could_count(job: Job, qualification: Qualification) -> Bool {
+  fits(job.work, qualification.scope)
+    and qualification.tested_on <= job.work.done_on
+    and if qualification.withdrawal is some(remark) { job.work.done_on <= remark.signed.on }
+}
+
+// Like `runs_out_by`, if every job were confirmed.
+spec fn best_runs_out_by(day: Date, qualification: Qualification, jobs: [Job]) -> Bool {
+  six_months_after(qualification.tested_on) <= day and every job in jobs {
+    if could_count(job, qualification) and job.work.done_on <= day {
+      six_months_after(job.work.done_on) <= day
+    }
+  }
+}
+
+// What the last day would be if every job were confirmed, even those that were rejected.
+pub fn best_last_day(qualification: Qualification, jobs: [Job]) -> Date {
+  claim best_runs_out_by(result, qualification, jobs)
+  claim every day: Date {
+    if best_runs_out_by(day, qualification, jobs) { result <= day }
+  }
+
+  days = jobs.filter(job => is_eligible(job.work, qualification)).map(job => job.work.done_on)
+  carried_to(six_months_after(qualification.tested_on), days)
+}
+
 // How far work on these days carries a qualification that's current through `start`.
 pub fn carried_to(start: Date, worked: [Date]) -> Date {
   claim result >= start

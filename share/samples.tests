@@ -1,6 +1,6 @@
 // Values that the tests share.
 import time { Date }
-import ./logbook { Job, Logbook, Qualification, Signature }
+import ./logbook { Job, Logbook, Qualification, Remark, Signature }
 import ./welds { Day, Scope, Thickness, Work }
 
 pub fn day(text: Str) -> Day {
@@ -26,6 +26,10 @@ pub fn waiting(done_on: Str) -> Job {
 
 pub fn confirmed(done_on: Str) -> Job {
   Job { ..waiting(done_on), status: :confirmed(signature(done_on)) }
+}
+
+pub fn rejected(done_on: Str) -> Job {
+  Job { ..waiting(done_on), status: :rejected(Remark { signed: signature(done_on), reason: "No" }) }
 }
 
 // A qualification's id is its test date.

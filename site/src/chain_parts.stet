@@ -2,7 +2,7 @@
 import icons { Icon }
 import locale
 import time { Date }
-import ../../share/chains { Chain, Standing }
+import ../../share/chains { Chain, Rescue, Standing }
 
 pub table tone(standing: Standing) -> Literal {
   :current                => "success"
@@ -49,6 +49,8 @@ pub view Advice(chain: Chain) {
           if not chain.standing.is_alive { " This depends on the waiting work being confirmed." }
         </span>
       </li>
+    } else if chain.rescue is some(rescue) {
+      <RescueAdvice rescue={rescue}/>
     } else if chain.needs_test() {
       <li>
         <Icon name={icons.unlink}/>
@@ -66,4 +68,24 @@ pub view Advice(chain: Chain) {
       </li>
     }
   </ul>
+}
+
+view RescueAdvice(rescue: Rescue) {
+  live rejected = rescue.jobs.filter(job => job.status is :rejected(_))
+
+  <li>
+    <Icon name={icons.pencil}/>
+    <span>
+      "It can still be saved, and would run to {locale.date(rescue.last_day)}, if "
+      if rescue.jobs.any(job => job.status is :waiting) { "the waiting work is confirmed, and " }
+      if @rejected.size == 1 { "this rejected job is" } else { "these rejected jobs are" }
+      " corrected and confirmed: "
+      for at, job in @rejected {
+        if at > 0 { ", " }
+        <a href="/jobs/{job.id}">{job.work.description}</a>
+        " ({locale.date(job.work.done_on)})"
+      }
+      "."
+    </span>
+  </li>
 }
