@@ -2,9 +2,10 @@ import tasks
 import test_tabs { css }
 import server/scenarios { anonymous, becomes_true }
 import ../share/samples { day, scope, work }
+import ../share/welds { Work }
 import ./account { joined, signed_in }
 import ./main { play }
-import ./scenes { inspector, job_now, logged, qualified }
+import ./scenes { inspector, job_now, lapsed_shop, logged, qualified }
 import ./jobs
 
 with scenarios
@@ -129,5 +130,39 @@ test "an inspector's own jobs don't crowd out one that they can decide on" with 
 
     // For anyone else, Ivy's are the more urgent.
     expect signed_in("admin").send(Server.review.queue()).jobs.all(it => it.welder == "ivy")
+  })
+}
+
+test "jobs for a qualification that ended years ago don't hide this week's" with test_tabs {
+  play(() => {
+    (shop, bo, cy) = (lapsed_shop(), joined("bo"), joined("cy"))
+    _ = qualified(bo, shop.ivy, scope(3, 12), "2021-03-01")
+    for _ in 0..50 { _ = bo.send(Server.jobs.log(work("2021-08-01"))) }
+    _ = qualified(cy, shop.ivy, scope(3, 12), "2026-09-04")
+    _ = logged(cy, work("2027-02-25"))
+
+    desk = shop.ivy.open_tab("/review")
+    welders = desk.texts(css(".waiting hgroup p"))
+    expect welders[..2] == ["ann", "cy"] and welders[2..] == List.filled(48, Text("bo"))
+    expect desk.is_visible("2 more will follow as you decide on these.")
+  })
+}
+
+test "a job is ranked by the lapses that can still be put off, and otherwise by its age" {
+  play(() => {
+    (ann, bo, cy, ivy) = (joined("ann"), joined("bo"), joined("cy"), inspector("ivy"))
+    _ = qualified(ann, ivy, scope(3, 12), "2026-03-01")
+    _ = qualified(ann, ivy, scope(5, 20), "2026-08-25")
+    _ = qualified(bo, ivy, scope(3, 12), "2026-03-20")
+    _ = qualified(cy, ivy, scope(3, 12), "2026-03-10")
+    _ = logged(ann, work("2026-08-28", "Only saves the later one"))
+    _ = logged(ann, Work { ..work("2027-02-20", "Carries the later one on"), thickness: 16 })
+    _ = logged(bo, work("2026-09-01", "Reaches today"))
+    _ = logged(cy, work("2026-08-31", "Reaches yesterday"))
+    _ = logged(cy, work("2026-03-09", "Before the test"))
+    expect ivy.send(Server.review.queue()).jobs.map(it => Text(it.job.work.description)) == [
+      "Reaches today", "Only saves the later one", "Carries the later one on",
+      "Before the test", "Reaches yesterday",
+    ]
   })
 }
