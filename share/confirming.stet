@@ -56,7 +56,8 @@ pub proof fn confirming_reaches_best(qualification: Qualification, jobs: [Job], 
 // Only a new job that was done by that day could take it further.
 pub proof fn best_is_the_most(qualification: Qualification, jobs: [Job], later: [Job]) {
   require every job in later {
-    job.work.done_on > best_last_day(qualification, jobs) or any logged in jobs { logged.work == job.work }
+    job.work.done_on > best_last_day(qualification, jobs)
+      or any logged in jobs { logged.work == job.work }
   }
 
   claim last_day(qualification, later) <= best_last_day(qualification, jobs)

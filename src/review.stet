@@ -3,7 +3,7 @@ import calls { Seen }
 import time { Date }
 import server/backend { Now, ServerZone, Tx, User }
 import server/private_rows { Private }
-import ../share/chains
+import ../share/chains { Chain }
 import ../share/continuity
 import ../share/effects { Impact }
 import ../share/logbook { Logbook }
@@ -226,6 +226,23 @@ spec fn is_from(book: Logbook, waiting: Waiting) -> Bool {
     and waiting.welder == book.welder
     and waiting.may_decide == book.may_sign
     and waiting.impacts == effects.of_job(waiting.job, chains.of_logbook(book))
+    and is_truly_urgent(rank(waiting).1, waiting.job, chains.of_logbook(book), book.today)
+}
+
+// A job is as urgent as the earliest lapse that it would put off, of a qualification that's alive
+// or that its waiting jobs would bring back. With no such lapse, it isn't urgent at all.
+spec fn is_truly_urgent(by: Date, job: logbook.Job, all: [Chain], today: Date) -> Bool {
+  (every chain in all {
+    if helps_to_keep(job, chain, today) { by <= chain.last_day }
+  })
+    and (by == continuity.end_of_time
+      or any chain in all { helps_to_keep(job, chain, today) and by == chain.last_day })
+}
+
+spec fn helps_to_keep(job: logbook.Job, chain: Chain, today: Date) -> Bool {
+  chain.standing is not :withdrawn
+    and (chain.standing.is_alive or today <= chain.hoped_last_day)
+    and effects.on_chain(job.work, false, chain) is some(:extends(_, _))
 }
 
 spec fn is_as_in_logbook(waiting: Waiting, db: State, caller: Caller, today: Date) -> Bool {
