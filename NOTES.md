@@ -1,9 +1,7 @@
 # Notes
 
 ## Open questions
-The brief leaves these open. Each has the answer that the app gives today.
-
-- **Should a job that can no longer save a qualification lead the queue?** It does if its lapse is the earliest, so 50 jobs from years ago come before one whose qualification lapses this week. They could go last instead.
+None.
 
 ## Rules that must always hold
 Who may see and do what:
@@ -58,6 +56,6 @@ Qualifications:
 - The suggested weld is for the qualification whose deadline comes first, narrowed to the thicknesses that also extend others, in the order of their deadlines.
 - The deadline of a qualification that's alive is its confirmed last day. For a lapsed one, it's the day that its waiting jobs would carry it to, and wherever the advice names it, it says that this depends on their being confirmed.
 - If waiting jobs alone wouldn't carry a lapsed qualification to today, but they and the rejected jobs, as now written, would, its card and its record say that it can still be saved. They give the day that it would run to, and link to the rejected jobs that would be in its chain. A rejected job adds no suggested weld. Only a lapsed qualification that no job could save is said to need a new test.
-- The review queue shows 50 jobs at a time. Those that would put off the earliest lapses come first, and otherwise the oldest. An inspector's own jobs follow everyone else's.
+- The review queue shows 50 jobs at a time. Those that would put off the earliest lapses come first, and otherwise the oldest. A lapse only counts if that qualification is alive, or its waiting jobs would carry it to today or later, even if it has been replaced. An inspector's own jobs follow everyone else's.
 - A disabled welder's waiting jobs stay in the review queue, since a leaver's last jobs may be real. They're decided on one at a time.
 - An invitation can't be deleted once that person has a qualification. They can be disabled, which takes them off the workshop's list and keeps their logbook.

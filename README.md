@@ -49,7 +49,7 @@ For any logbook (share/continuity.stet, confirming.stet, chains.stet, effects.st
 
 For an inspector's lists (src/workshop.stet and review.stet):
 - The workshop lists every qualification that isn't withdrawn or replaced, with its logbook's standing and last day, and no others. That's for the accounts and the date that it's given, and fetching those is only tested.
-- The review queue shows each job as its logbook does, with the most urgent first and the inspector's own last. It only leaves out a named welder's waiting job when it's full of jobs that come before it, and then says that there are more. So a job that they could decide on is never hidden behind one that they can't.
+- The review queue shows each job as its logbook does, with the most urgent first and the inspector's own last. A job is only urgent for a qualification that's alive, or that its waiting jobs would carry to today. It only leaves out a named welder's waiting job when it's full of jobs that come before it, and then says that there are more. So a job that they could decide on is never hidden behind one that they can't.
 
 For privacy (src/access.stet, logbooks.stet and privacy.stet):
 - A query or a mutation can only open a saved job or qualification for its welder or an inspector.

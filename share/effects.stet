@@ -18,7 +18,8 @@ pub type Effect =
 
 pub fn Effect.counts(self) -> Bool { self is :carried(_) | :extends(_, _) | :adds_nothing(_) }
 
-pub data Impact { key qualification_id: Text, scope: Scope, effect: Effect }
+// `hoped_last_day` is how far all of the jobs that are waiting would carry that qualification.
+pub data Impact { key qualification_id: Text, scope: Scope, effect: Effect, hoped_last_day: Date }
 
 // Returns none for a qualification in another process or metal, since that needs no explaining.
 pub fn on_chain(work: Work, is_confirmed: Bool, chain: Chain) -> Effect? {
@@ -64,6 +65,7 @@ fn if_confirmed(work: Work, chain: Chain) -> Effect {
 spec fn is_about(impact: Impact, work: Work, is_confirmed: Bool, chain: Chain) -> Bool {
   impact.qualification_id == chain.qualification.id
     and impact.scope == chain.qualification.scope
+    and impact.hoped_last_day == chain.hoped_last_day
     and on_chain(work, is_confirmed, chain) == impact.effect
 }
 
@@ -114,6 +116,7 @@ pub fn of_work(work: Work, is_confirmed: Bool, all: [Chain]) -> List<Impact> {
       qualification_id: chain.qualification.id,
       scope: chain.qualification.scope,
       effect,
+      hoped_last_day: chain.hoped_last_day,
     })
   }
 

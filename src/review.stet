@@ -15,12 +15,14 @@ import ./logbooks
 import ./roles { Role }
 import ./state { Job, Remark, Signature, State, Status }
 
+// `lapse_at_stake` is the earliest last day that confirming it would help to put off, if any.
 pub data Waiting {
   job: logbook.Job,
   welder_id: Text,
   welder: Text,
   may_decide: Bool,
   impacts: List<Impact>,
+  lapse_at_stake: Date?,
 }
 
 // `more` counts the jobs that are left out, which move up as these are decided.
@@ -28,8 +30,8 @@ pub data Queue { today: Date, jobs: List<Waiting> = [], more: Int = 0 }
 
 const most_shown = 50
 
-// The jobs that would put off the earliest lapses come first, and otherwise the oldest do. The
-// caller's own follow everyone else's.
+// The jobs with the earliest lapses at stake come first, and otherwise the oldest do. The caller's
+// own follow everyone else's.
 export query queue(user: User, db: State, now: Now, zone: ServerZone) -> Queue {
   claim succeeds == (user.role >= Role.inspector.rank())
   claim if succeeds {
@@ -109,15 +111,9 @@ fn Queue.add(edit self, waiting: Waiting) {
 // An inspector can't clear their own jobs from the queue, so those go last.
 fn rank(waiting: Waiting) -> (Bool, Date, Date) {
   claim result.0 != waiting.may_decide
-  claim every impact in waiting.impacts {
-    if impact.effect is :extends(from, _) { result.1 <= from }
-  }
-
-  claim result.1 == continuity.end_of_time
-    or any impact in waiting.impacts { impact.effect is :extends(from, _) and from == result.1 }
   claim result.2 == waiting.job.work.done_on
 
-  lapse = lapse_at_stake(waiting) else continuity.end_of_time
+  lapse = waiting.lapse_at_stake else continuity.end_of_time
   (not waiting.may_decide, lapse, waiting.job.work.done_on)
 }
 
@@ -150,17 +146,44 @@ fn waiting_in(book: Logbook) -> List<Waiting> {
   }
 
   all = chains.of_logbook(book)
-  book.jobs.filter(job => job.status is :waiting).map(job => Waiting {
+  book.jobs.filter(job => job.status is :waiting).map(job => entry_for(job, book, all))
+}
+
+fn entry_for(job: logbook.Job, book: Logbook, all: [Chain]) -> Waiting {
+  proved require job.status is :waiting
+  proved require every chain in all {
+    if chain.standing.is_alive { book.today <= chain.hoped_last_day }
+  }
+
+  claim is_truly_urgent(rank(result).1, job, all, book.today)
+
+  impacts = effects.of_job(job, all)
+  Waiting {
     job,
     welder_id: book.welder_id,
     welder: book.welder,
     may_decide: book.may_sign,
-    impacts: effects.of_job(job, all),
-  })
+    lapse_at_stake: lapse_at_stake(impacts, book.today),
+    impacts,
+  }
 }
 
-fn lapse_at_stake(waiting: Waiting) -> Date? {
-  waiting.impacts
+// Nothing is at stake for a qualification that would have lapsed by today whatever is confirmed.
+fn lapse_at_stake(impacts: [Impact], today: Date) -> Date? {
+  claim every impact in impacts {
+    if impact.effect is :extends(from, _) and today <= impact.hoped_last_day {
+      result is some(lapse) and lapse <= from
+    }
+  }
+
+  claim if result is some(lapse) {
+    any impact in impacts {
+      impact.effect is :extends(from, _) and from == lapse and today <= impact.hoped_last_day
+    }
+  }
+
+  impacts
+    .filter(impact => today <= impact.hoped_last_day)
     .filter_map(impact => if impact.effect is :extends(from, _) { some(from) } else { none })
     .min()
 }

@@ -15,7 +15,7 @@ view ReviewScreen() at "/review" in Shell {
     <hgroup>
       <h1>"Review"</h1>
       <p>
-        "The jobs that would put off the earliest lapses come first. Each counts from the day it was done."
+        "The jobs that can still put off the earliest lapses come first. Each counts from the day it was done."
       </p>
     </hgroup>
   </header>
