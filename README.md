@@ -61,7 +61,7 @@ A change that would break one of these isn't saved. Neither is proved.
 - Whoever has a job or a qualification has a name, which is how the review queue finds them.
 
 ## What's only tested
-- The workshop's order and its list of welders, an inspector's count of jobs to review, and how many more the queue says there are. src/model.tests runs generated steps on the server and on a plain model, and compares the lapse dates, the welders' figures and the count to review.
+- The workshop's order and its list of welders, an inspector's count of jobs to review, and how many more the queue says there are. src/model.tests runs generated steps on the server and on a plain model, and compares the lapse dates, the advice, the queue's order, the welders' figures and the count to review.
 - That a request fits in the server's memory and time. The proofs only cover calls that finish.
 - Which reason is given for a job that doesn't fit, and how far a suggested weld is narrowed.
 - That one welder can't learn what's in another's logbook, or how much, by any other route. An id does show when it was made.

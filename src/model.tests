@@ -4,10 +4,13 @@
 import calls { Edit, Seen }
 import time { Date }
 import server/scenarios { TestClient, kill, start }
+import ../share/chains
+import ../share/plan
 import ../share/samples { day, scope }
 import ../share/welds { Work }
 import ./account { joined }
 import ./jobs
+import ./logbooks
 import ./main { play }
 import ./qualifications
 import ./review
@@ -74,6 +77,14 @@ fn Model.last_day(self, held: ModelQualification, counted: [Verdict]) -> Date {
     if some(current) == last_worked.plus_months(6) { return current }
     current = current.plus_days(1) else never
   }
+}
+
+fn Model.is_retested(self, held: ModelQualification) -> Bool {
+  @qualifications.any(
+    other => other.welder == held.welder
+      and other.tested_on > held.tested_on
+      and not other.is_withdrawn
+  )
 }
 
 fn pick(size: Int, back: u8) -> Int? {
@@ -166,9 +177,7 @@ fn Model.expect_workshop(self, ivy: TestClient) {
   var listed = 0
   for held in standing {
     last_day = @last_day(held, [:confirmed])
-    is_retested =
-      standing.any(other => other.welder == held.welder and other.tested_on > held.tested_on)
-    if last_day < today and is_retested { continue }
+    if last_day < today and @is_retested(held) { continue }
     listed += 1
     expect shop.qualifications.first_where(it => it.id == held.id) is some(row)
       and row.last_day == last_day
@@ -192,11 +201,61 @@ fn Model.expect_workshop(self, ivy: TestClient) {
   }
 }
 
+// The earliest last day that confirming this job would move, of those that can still reach today.
+fn Model.lapse_at_stake(self, job: ModelJob) -> Date? {
+  var after = copy self
+  for edit other in after.jobs {
+    if other.id == job.id { other.verdict = :confirmed }
+  }
+
+  @qualifications
+    .filter(held => not held.is_withdrawn and @last_day(held, [:confirmed, :waiting]) >= today)
+    .filter(held => after.last_day(held, [:confirmed]) > @last_day(held, [:confirmed]))
+    .map(held => @last_day(held, [:confirmed]))
+    .min()
+}
+
 fn Model.expect_queue(self, ivy: TestClient) {
   waiting = @jobs.filter(job => job.verdict is :waiting)
-  expect ivy.send(Server.review.queue()).jobs.map(it => copy it.job.id).sorted()
-    == waiting.map(job => copy job.id).sorted()
+  shown = ivy.send(Server.review.queue()).jobs.map(it => copy it.job.id)
+  expect shown.sorted() == waiting.map(job => copy job.id).sorted()
   expect ivy.send(Server.review.count()) == waiting.count(job => job.welder is not :ivy)
+
+  places = shown.map(id => {
+    job = waiting.first_where(it => it.id == id) else never
+    lapse = @lapse_at_stake(job)
+    (job.welder is :ivy, lapse is none, lapse else today, job.work.done_on)
+  })
+
+  expect places == places.sorted()
+}
+
+// The page works the advice out from the logbook that it's sent, and so does this.
+fn Model.expect_advice(self, welder: Welder, client: TestClient) {
+  all = chains.of_logbook(client.send(Server.logbooks.mine()))
+  var deadlines = List<Date>()
+  for held in @qualifications.filter(it => it.welder == welder) {
+    chain = all.first_where(it => it.qualification.id == held.id) else panic("it has no chain")
+    last_day = @last_day(held, [:confirmed])
+    if held.is_withdrawn or (last_day < today and @is_retested(held)) {
+      expect chain.rescue is none and not chain.needs_test()
+      continue
+    }
+
+    hoped = @last_day(held, [:confirmed, :waiting])
+    best = @last_day(held, [:confirmed, :waiting, :rejected])
+    if hoped >= today {
+      deadlines.push(if last_day >= today { last_day } else { hoped })
+    }
+
+    expect chain.rescue?.last_day == if hoped < today <= best { some(best) } else { none }
+    expect chain.needs_test() == (best < today)
+  }
+
+  // They all have the same range, so one weld does for them all.
+  welds = plan.welds_for(all)
+  expect welds.first()?.deadline == deadlines.min()
+  expect welds.sum(weld => weld.extends.size) == deadlines.size
 }
 
 test "the server agrees with a plain model of the workshop" (steps: Steps) with scenarios {
@@ -209,6 +268,7 @@ test "the server agrees with a plain model of the workshop" (steps: Steps) with 
       model.take_step(step, people)
       model.expect_workshop(people[1])
       model.expect_queue(people[1])
+      for welder in Welder.all { model.expect_advice(welder, people[Int(welder)]) }
     }
   })
 }
