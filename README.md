@@ -14,9 +14,9 @@ It's written in Stet, and these commands need Node 22.15 or later.
     stet test --scripts
     stet prove
 
-Sign in as that admin, and invite inspectors and welders under People. `stet run` prints the mail that it would send. The built server also starts with no settings, but nobody can get in until it has an admin or can send mail. An admin can inspect too, and can demote or disable any other admin.
+Sign in as that admin, and invite inspectors and welders under People. `stet run` prints the mail that it would send. The built server also starts with no settings, but nobody can get in until it has an admin, and nobody else until it can send mail. An admin can inspect too, and can demote or disable any other admin.
 
-Anyone can join as a welder, unless share/joining.stet says otherwise. The app knows accounts and not people, so someone who holds two could confirm their own work. Take care whom you make an inspector.
+Nobody can join unasked, and only an admin sends or resends an invitation. The app knows accounts and not people, so someone who holds two could confirm their own work. **An admin is trusted not to give anyone two accounts,** including themselves. An account from before joining was closed keeps working, so look under People for anyone who has two.
 
 ## What's proved
 The proofs take Stet's libraries at their word, including the store, sign-in and the calendar. They end at the values that the server sends and the page works out, and don't cover how those are drawn.
@@ -51,13 +51,16 @@ For an inspector's lists (src/workshop.stet and review.stet):
 - The workshop lists every qualification that isn't withdrawn or replaced, with its logbook's standing and last day, and no others. That's for the accounts and the date that it's given, and fetching those is only tested.
 - The review queue shows each job as its logbook does, with the most urgent first and the inspector's own last. A job is only urgent for a qualification that's alive, or that its waiting jobs would carry to today. It only leaves out a named welder's waiting job when it's full of jobs that come before it, and then says that there are more. So a job that they could decide on is never hidden behind one that they can't.
 
+For accounts (src/main.stet, account.stet and people.stet, and the limits in package.stet):
+- Joining is always refused, and so is an invitation from anyone but an admin, before an account is made or a mail is queued. Apart from ADMIN_EMAIL, the code calls none of the other ways to make an account that package.stet lists.
+
 For privacy (src/access.stet, logbooks.stet and privacy.stet):
 - A query or a mutation can only open a saved job or qualification for its welder or an inspector.
 - A welder who asks for someone else's logbook, job or qualification, or tries to change one, is refused just as if it didn't exist. privacy.stet lists the exports that this covers, so add any new one.
 
 ## What's checked at run time
 A change that would break one of these isn't saved. Neither is proved.
-- Only an inspector sets someone else's name.
+- Only an admin gives anyone a name, and only an inspector removes someone else's.
 - Whoever has a job or a qualification has a name, which is how the review queue finds them.
 
 ## What's only tested
@@ -65,10 +68,10 @@ A change that would break one of these isn't saved. Neither is proved.
 - That a request fits in the server's memory and time. The proofs only cover calls that finish.
 - Which reason is given for a job that doesn't fit, and how far a suggested weld is narrowed.
 - That one welder can't learn what's in another's logbook, or how much, by any other route. An id does show when it was made.
-- Accounts, roles and invitations, and that a visitor sees nothing.
+- The rest of accounts, roles and invitations, and that a visitor sees nothing.
 - Everything that the screens show, including the drawings and when each piece of advice appears, and what happens after a lost reply, a crash or a race.
 
-test/busy_workshop.py runs the built server on five years of daily jobs. With 40 welders, which is 73,000 jobs, the workshop's screen took a tenth of a second to work out. test/flood.py has strangers log 165,000 jobs, and checks that the review queue and the workshop still open.
+test/busy_workshop.py runs the built server on five years of daily jobs. With 40 welders, which is 73,000 jobs, the workshop's screen took a tenth of a second to work out. test/flood.py has 33 welders log 165,000 jobs, and checks that the review queue and the workshop still open.
 
 ## The code
 share/ has the six-month rule and what follows from it, which both sides use. src/ is the server, and site/ is the page. Start with share/continuity.stet and src/state.stet. Run `stet accept` after changing a saved type.

@@ -7,6 +7,11 @@ limits src/main.stet
   may read $BACKUP_SENT, /etc/localtime, /usr/share/zoneinfo
   // `including` lets an operator link a subfolder to another disk, which they name in MORE_DATA.
   may edit ($DATA or data) including $MORE_DATA
+  // Nobody gets an account except from an admin or ADMIN_EMAIL (see src/main.stet).
+  nobody may use backend.sign_up, members.add_account, members.add_admin_from_env
+  nobody may use members.sign_up, members.sign_up_and_log_in, members.sign_up_by_name
+  nobody may use members.sign_up_as_guest, members.sign_up_with_identity
+  nobody may use password_reset.invite_by_hand, password_reset.queue_code
 
 // The sites that the page may load from or send to. It checks each address against this as it runs (stet doc NEEDS, Pages).
 limits site

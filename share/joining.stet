@@ -1,2 +1,4 @@
-// Whether people can create their own accounts. If not, inspectors have to invite each of them.
-pub const anyone_may_join = true
+// Whether people can create their own accounts. They can't, since anyone with a second account
+// could sign for their own work. Only an admin lets people in, and src/main.stet's claims hold to
+// that.
+pub const anyone_may_join = false

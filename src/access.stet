@@ -26,6 +26,15 @@ pub fn Caller.check_is_inspector(self) {
   if not @is_inspector { fail calls.forbidden("Only an inspector can do that.") }
 }
 
+// ## Accounts
+
+// Whoever can let people in can give themselves a second account, and sign for its work.
+pub fn check_may_invite(rank: Int) {
+  claim succeeds == (rank >= Role.admin.rank())
+
+  roles.check_at_least(rank, :admin)
+}
+
 // ## Reading
 
 fn Caller.may_read(self, welder_id: Str) -> Bool { @is_inspector or @id == welder_id }

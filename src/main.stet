@@ -10,9 +10,12 @@ import server/compression
 import server/config
 import server/earlier_pages
 import server/http
+import server/members
+import server/password_reset
 import server/private_rows
 import server/saved_state
 import ./access
+import ./account
 import ./people
 import ./privacy  // so that its claims are proved
 import ./routes
@@ -20,6 +23,12 @@ import ./state { database }
 
 // Nothing else can look inside a saved job or qualification.
 claim never uses private_rows.read_as except [access.open, state.State.rules]
+
+// package.stet rules out the other ways to make an account, or to invite one again. `join` refuses
+// everyone, and `save` all but an admin.
+claim never uses backend.sign_up_with_code except [account.join]
+claim never uses password_reset.invite except [people.Invitation.save]
+claim never uses members.add_admin_from_env_with except [people.add_first_admin]
 
 fn main() {
   system.private_file_modes()  // so that this machine's other users can't read what it saves

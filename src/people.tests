@@ -1,5 +1,5 @@
-import test_tabs { open_tab }
-import server/scenarios { TestClient, anonymous, checkpoint }
+import test_tabs { css, open_tab }
+import server/scenarios { TestClient, anonymous, checkpoint, wait }
 import ./account { mailed_code, signed_in }
 import ./main { play }
 import ./people
@@ -58,5 +58,47 @@ test "an admin can disable another, even the first, but not themselves" with sce
     ann.send(Server.people.set_disabled(id_of(ann, "admin"), true))
     expect first.send(Server.people.list()) fails e and e.kind is :signed_out
     expect ann.send(Server.people.set_disabled(ann_id, true)) fails e and e.kind is :forbidden
+  })
+}
+
+test "only an admin lets people in, and an inspector keeps their other powers"
+    with scenarios, test_tabs {
+  play(() => {
+    (admin, (ivy, _), (bo, bo_id)) = (signed_in("admin"), invited("ivy", :inspector), invited("bo"))
+    before = checkpoint()
+    admin.send(Server.people.invite("Cy", "cy@example.com", :welder))
+    code = mailed_code("cy", before)
+    admin.send(Server.people.invite("Typo", "typo@example.com", :welder))
+    wait(1h)
+
+    (everyone, since) = (admin.send(Server.people.list()), checkpoint())
+    for (name, email) in [("Di", "di@example.com"), ("Cy", "cy@example.com")] {
+      expect ivy.send(Server.people.invite(name, email, :welder)) fails e
+        and e.kind is :forbidden
+        and e.message == "Only an admin can do that."
+      expect bo.send(Server.people.invite(name, email, :welder)) fails e and e.kind is :forbidden
+    }
+
+    joining = Server.account.join("Di", "di@example.com", "a-password", none)
+    expect anonymous().send(joining) fails e and e.message == "You need an invitation to join."
+    wait(1m)
+    expect admin.send(Server.people.list()) == everyone and since.outgoing_calls("MAIL").is_empty()
+
+    ivy.send(Server.people.withdraw(id_of(ivy, "typo")))
+    ivy.send(Server.people.set_disabled(bo_id, true))
+    expect bo.send(Server.account.me()) fails e and e.kind is :signed_out
+    anonymous().send(Server.reset.set_password(code, "a-password"))
+    expect signed_in("cy").send(Server.account.me()).name == "Cy"
+  })
+}
+
+test "the screens offer no way to join, and only offer an admin a way to invite"
+    with scenarios, test_tabs {
+  play(() => {
+    door = open_tab("/", browser: "visitor")
+    expect door.texts(css("button")) == ["Sign in"]
+    desk = invited("ivy", :inspector).0.open_tab("/people")
+    expect desk.is_visible("ivy@example.com") and not desk.is_visible("Invite someone")
+    expect signed_in("admin").open_tab("/people").is_visible("Invite someone")
   })
 }

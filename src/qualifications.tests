@@ -191,25 +191,25 @@ test "a retest starts from the earlier range, even one with no upper limit" with
 
 test "inviting an address again doesn't put its qualification in another person's name" {
   play(() => {
-    ivy = inspector("ivy")
-    ivy.send(Server.people.invite("Ann Smith", "ann@example.com", :welder))
-    id = people.id_of(ivy, "ann")
-    _ = ivy.send(Server.qualifications.enter(id, scope(3, 12), day("2027-01-15"), "WQ-1"))
-    reply = ivy.post_call(Server.people.invite("Bob Jones", "Ann@example.com", :welder))
-    expect ivy.send(Server.logbooks.of_welder(id)).welder == "Ann Smith"
+    admin = signed_in("admin")
+    admin.send(Server.people.invite("Ann Smith", "ann@example.com", :welder))
+    id = people.id_of(admin, "ann")
+    _ = admin.send(Server.qualifications.enter(id, scope(3, 12), day("2027-01-15"), "WQ-1"))
+    reply = admin.post_call(Server.people.invite("Bob Jones", "Ann@example.com", :welder))
+    expect admin.send(Server.logbooks.of_welder(id)).welder == "Ann Smith"
     expect reply.status() == 400 and reply.contains("That address is Ann Smith's")
   })
 }
 
 test "an invitation can be sent again, and its name corrected until there's a qualification" {
   play(() => {
-    ivy = inspector("ivy")
-    ivy.send(Server.people.invite("Ann Smiht", "ann@example.com", :welder))
-    ivy.send(Server.people.invite("Ann Smith", "ann@example.com", :welder))
-    id = people.id_of(ivy, "ann")
-    _ = ivy.send(Server.qualifications.enter(id, scope(3, 12), day("2027-01-15"), "WQ-1"))
-    ivy.send(Server.people.invite("Ann Smith", "ann@example.com", :welder))
-    expect ivy.send(Server.logbooks.of_welder(id)).welder == "Ann Smith"
+    admin = signed_in("admin")
+    admin.send(Server.people.invite("Ann Smiht", "ann@example.com", :welder))
+    admin.send(Server.people.invite("Ann Smith", "ann@example.com", :welder))
+    id = people.id_of(admin, "ann")
+    _ = admin.send(Server.qualifications.enter(id, scope(3, 12), day("2027-01-15"), "WQ-1"))
+    admin.send(Server.people.invite("Ann Smith", "ann@example.com", :welder))
+    expect admin.send(Server.logbooks.of_welder(id)).welder == "Ann Smith"
   })
 }
 

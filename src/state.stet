@@ -21,8 +21,8 @@ pub type Status = waiting | confirmed(Signature) | rejected(Remark)
 pub data Job { work: Work, logged_on: Date, status: Status = :waiting, answers: Remark? = none }
   where work.done_on <= logged_on
 
-// Anyone can join, and a request reads a whole logbook at once, so nobody may grow theirs without
-// end. This is over thirteen years of daily jobs that no inspector has looked at.
+// A request reads a whole logbook at once, so nobody may grow theirs without end. This is over
+// thirteen years of daily jobs that no inspector has looked at.
 pub const most_waiting = 5_000
 
 // Both are by the welder's id, and `waiting_for` has only the jobs that nobody has decided on.
@@ -84,8 +84,14 @@ pub State is saved_state.Stored {
     State { names, jobs, qualifications } = after
     (user_id, is_inspector, at) = (tx.user_id, tx.role >= Role.inspector.rank(), tx.now)
 
+    is_admin = tx.role >= Role.admin.rank()
+
+    // Every account is given its name as it's made. ADMIN_EMAIL's change counts as that admin's.
+    named_by_admin = names.all_changes(before.names, (_, _, name) => name is none or is_admin)
+    tx.guard_rule("only an admin gives anyone a name", named_by_admin)
+
     only_own_name = names.all_changes(before.names, (id, _, _) => id == user_id)
-    tx.guard_rule("only an inspector can set someone else's name", only_own_name or is_inspector)
+    tx.guard_rule("only an inspector can remove someone else's name", only_own_name or is_inspector)
 
     // The review queue finds logbooks by their names, so it would miss one that had none.
     is_named = jobs.all_new_values(before.jobs, row => row.owner, id => names.has(id))

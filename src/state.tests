@@ -32,14 +32,20 @@ fn job_of(welder_id: Str, status: Status = :waiting, done_on: Str = "2027-01-10"
   Private(welder_id, Job { work: work(done_on), logged_on: day("2027-02-01"), status })
 }
 
-// Returns whether the rules let this person make this edit. Ivy and Jon are the inspectors.
+// Returns whether the rules let this person make this edit. Ivy and Jon are the inspectors, and
+// Dee and Eve the admins.
 fn is_allowed(user_id: Str, make_edit: fn(edit State)) -> Bool {
   is_allowed_at("2027-02-01T12:00:00Z", user_id, make_edit)
 }
 
 fn is_allowed_at(utc: Str, user_id: Str, make_edit: fn(edit State)) -> Bool {
   at = time.parse(utc) else panic("that isn't a time")
-  role: Role = if user_id is "ivy" | "jon" { :inspector } else { :welder }
+  role: Role = match user_id {
+    "dee" | "eve" => :admin
+    "ivy" | "jon" => :inspector
+    else => :welder
+  }
+
   before = sample_state()
   var after = copy before, tx = saved_state.fake_tx(user_id, at, role.rank())
   make_edit(edit after)
@@ -47,14 +53,19 @@ fn is_allowed_at(utc: Str, user_id: Str, make_edit: fn(edit State)) -> Bool {
   tx.broken_rule is none
 }
 
-test "only an inspector can set someone else's name" {
-  expect is_allowed(each("bo", "ivy"), db => db.names.put("bo", "Bo"))
-  expect not is_allowed("ann", db => db.names.put("bo", "Bo"))
+test "only an admin gives anyone a name" {
+  (user_id, id) = (each("bo", "cy", "ivy", "dee"), each("bo", "cy"))
+  expect is_allowed(user_id, db => db.names.put(id, "A new name")) == (user_id == "dee")
+}
+
+test "only an inspector can remove someone else's name" {
+  user_id = each("ann", "ivy")
+  expect is_allowed(user_id, db => db.names.remove("bo")) == (user_id == "ivy")
 }
 
 test "whoever has a qualification is never renamed" {
-  expect not is_allowed(each("ann", "ivy"), db => db.names.put("ann", "Bob"))
-  expect is_allowed("ivy", db => db.names.put("ann", "Someone"))
+  expect not is_allowed(each("ann", "ivy", "dee"), db => db.names.put("ann", "Bob"))
+  expect is_allowed("dee", db => db.names.put("ann", "Someone"))
 }
 
 test "only its welder logs, changes or deletes a job" {

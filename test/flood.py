@@ -1,6 +1,6 @@
 #!/usr/bin/env python3
-# Anyone can join, so this has strangers log the longest jobs as fast as they can, and checks that
-# the inspectors can still work. Each flood offers more than one request's memory could hold.
+# Has welders log the longest jobs as fast as they can, and checks that the inspectors can still
+# work. Each flood offers more than one request's memory could hold.
 import http.client, json, multiprocessing
 from built_server import PORT, Person, add_welder, serving, timed
 
@@ -36,9 +36,9 @@ def check_screens(admin, waiting):
 
 with serving() as log:
     admin = Person("admin@example.com")
-    stranger = add_welder(admin, 0, log)
-    from_one = flood([stranger] * SENDERS)
-    assert from_one == len(stranger.call("logbooks/mine")["jobs"]) == 5000
+    welder = add_welder(admin, 0, log)
+    from_one = flood([welder] * SENDERS)
+    assert from_one == len(welder.call("logbooks/mine")["jobs"]) == 5000
     check_screens(admin, from_one)
 
     from_many = flood([add_welder(admin, number, log) for number in range(1, SENDERS + 1)])

@@ -20,12 +20,14 @@ view PeopleScreen() at "/people" in Shell {
   <header>
     <hgroup>
       <h1>"People"</h1>
-      <p>"Inspectors see every logbook. A welder sees only their own."</p>
+      <p>
+        "Inspectors see every logbook. A welder sees only their own. Only an admin invites people."
+      </p>
     </hgroup>
   </header>
-  <div class="with-aside">
+  <div class.with-aside={@me.role is :admin}>
     <PeopleTable everyone={@everyone} is_admin={@me.role is :admin}/>
-    <InviteForm is_admin={@me.role is :admin}/>
+    if @me.role is :admin { <InviteForm/> }
   </div>
 }
 
@@ -85,7 +87,7 @@ view PersonMenu(person: Person, is_admin: Bool) {
   </menus.Menu>
 }
 
-view InviteForm(is_admin: Bool) {
+view InviteForm() {
   <form
     class="card"
     on.submit={
@@ -99,14 +101,12 @@ view InviteForm(is_admin: Bool) {
     <label>
       "Their role"
       <select name="role">
-        for role in Role.all.filter(it => is_admin or it is :welder) key role {
+        for role in Role.all key role {
           <option value={role}>{role.label}</option>
         }
       </select>
     </label>
-    if is_admin {
-      <p class="muted">"An admin can demote or disable any other admin, including you."</p>
-    }
+    <p class="muted">"An admin can demote or disable any other admin, including you."</p>
     <button class="primary">"Invite"</button>
   </form>
 }
