@@ -58,4 +58,5 @@ Qualifications:
 - If waiting jobs alone wouldn't carry a lapsed qualification to today, but they and the rejected jobs, as now written, would, its card and its record say that it can still be saved. They give the day that it would run to, and link to the rejected jobs that would be in its chain. A rejected job adds no suggested weld. Only a lapsed qualification that no job could save is said to need a new test.
 - The review queue shows 50 jobs at a time. Those that would put off the earliest lapses come first, and otherwise the oldest. A lapse only counts if that qualification is alive, or its waiting jobs would carry it to today or later, even if it has been replaced. An inspector's own jobs follow everyone else's.
 - A disabled welder's waiting jobs stay in the review queue, since a leaver's last jobs may be real. They're decided on one at a time.
+- "Forgot your password?" sends nothing to someone who hasn't accepted their invitation, since that would let anyone resend it. Its reply is the same as for any other address.
 - An invitation can't be deleted once that person has a qualification. They can be disabled, which takes them off the workshop's list and keeps their logbook.

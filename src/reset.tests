@@ -1,7 +1,8 @@
 import test_tabs { open_tab }
-import server/scenarios { anonymous, checkpoint }
-import ./account { joined, mailed_code, sign_in_by_form }
+import server/scenarios { anonymous, checkpoint, wait }
+import ./account { joined, mailed_code, sign_in_by_form, signed_in }
 import ./main { play }
+import ./people
 
 test "a mailed link replaces a forgotten password, and works once" with scenarios, test_tabs {
   play(() => {
@@ -19,5 +20,27 @@ test "a mailed link replaces a forgotten password, and works once" with scenario
     expect tab.is_visible("Sign out")
     expect old_session.send(Server.account.me()) fails e and e.kind is :signed_out
     expect anonymous().send(Server.reset.set_password(code, "a-third-password")) fails _
+  })
+}
+
+test "asking for a forgotten password doesn't resend an invitation, or give away that there is one"
+    with scenarios {
+  play(() => {
+    invited_at = checkpoint()
+    signed_in("admin").send(Server.people.invite("Ann", "ann@example.com", :welder))
+    code = mailed_code("ann", invited_at)
+
+    since = checkpoint()
+    for typed in [
+      "ann@example.com", "Ann@Example.com", " ann@example.com ", "ann@example.com\n",
+      "nobody@example.com",
+    ] {
+      wait(1h)
+      anonymous().send(Server.reset.send_link(typed))
+    }
+
+    wait(1m)
+    expect since.outgoing_calls("MAIL").is_empty()
+    anonymous().send(Server.reset.set_password(code, "a-password"))
   })
 }
