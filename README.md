@@ -53,13 +53,15 @@ For an inspector's lists (src/workshop.stet and review.stet):
 
 For accounts (src/main.stet, account.stet and people.stet, and the limits in package.stet):
 - Joining is always refused, and so is an invitation from anyone but an admin, before an account is made or a mail is queued. Apart from ADMIN_EMAIL, the code calls none of the other ways to make an account that package.stet lists.
+- An invitation never gives someone the name of anyone that they didn't already share it with, whatever its case or the spaces round it (src/names.stet).
 
 For privacy (src/access.stet, logbooks.stet and privacy.stet):
 - A query or a mutation can only open a saved job or qualification for its welder or an inspector.
 - A welder who asks for someone else's logbook, job or qualification, or tries to change one, is refused just as if it didn't exist. privacy.stet lists the exports that this covers, so add any new one.
 
 ## What's checked at run time
-A change that would break one of these isn't saved. Neither is proved.
+A change that would break one of these isn't saved. None is proved for every mutation.
+- Nobody is given a name that someone else has, apart from an "Admin" whom ADMIN_EMAIL adds.
 - Only an admin gives anyone a name, and only an inspector removes someone else's.
 - Whoever has a job or a qualification has a name, which is how the review queue finds them.
 

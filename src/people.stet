@@ -12,6 +12,7 @@ import ./access
 import ./account
 import ./account { UserName }
 import ./account_mail
+import ./names
 import ./roles
 import ./roles { Role }
 import ./state { database, State }
@@ -24,7 +25,7 @@ pub fn add_first_admin() {
     "ADMIN_PASSWORD",
     database,
     Role.admin.rank(),
-    (draft, admin) => { draft.state.names.insert(admin.id, "Admin") },
+    (draft, admin) => { draft.state.names.insert(admin.id, names.first_admin) },
   )
 }
 
@@ -65,6 +66,7 @@ data Invitation { name: UserName, email: Text, role: Role }
 Invitation is backend.Change {
   fn save(self, staff: Staff, edit db: State, edit tx: Tx) {
     claim if old tx.role < Role.admin.rank() { fails and password_reset.invite never called }
+    claim if succeeds { names.has_no_new_namesakes(old db, db) }
 
     access.check_may_invite(tx.role)
     member = password_reset.invite(edit tx, @email, members.as_staff(staff), database)
@@ -78,7 +80,7 @@ Invitation is backend.Change {
       )
     }
 
-    db.names.put(member.id, @name)
+    names.give(edit db, member.id, @name)
   }
 }
 

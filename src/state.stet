@@ -6,6 +6,7 @@ import server/private_rows { Private }
 import server/saved_state
 import server/store
 import ../share/welds { Certificate, Day, Reason, Scope, Work }
+import ./names { first_admin, has_name, is_taken }
 import ./roles { Role }
 import ./row_rules
 
@@ -92,6 +93,14 @@ pub State is saved_state.Stored {
 
     only_own_name = names.all_changes(before.names, (id, _, _) => id == user_id)
     tx.guard_rule("only an inspector can remove someone else's name", only_own_name or is_inspector)
+
+    no_new_namesakes = names.all_changes(before.names, (id, was, now) => {
+      name = now else return true
+      is_from_settings = was is none and id == user_id and name == first_admin
+      has_name(before, id, name) or is_from_settings or not is_taken(after, id, name)
+    })
+
+    tx.guard_rule("nobody is given a name that someone else has", no_new_namesakes)
 
     // The review queue finds logbooks by their names, so it would miss one that had none.
     is_named = jobs.all_new_values(before.jobs, row => row.owner, id => names.has(id))

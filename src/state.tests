@@ -7,6 +7,7 @@ import ../share/samples { day, scope, work }
 fn sample_state() -> State {
   var sample = State {}
   for user_id in ["ann", "bo", "ivy", "jon"] { sample.names.insert(user_id, "Someone") }
+  sample.names.insert("dee", "Admin")
   sample.jobs.insert("waiting", job_of("ann"))
   sample.jobs.insert("confirmed", job_of("ann", :confirmed(signed_by("ivy"))))
   sample.jobs.insert("rejected", job_of("ann", :rejected(remark_by("ivy", "Porous"))))
@@ -56,6 +57,19 @@ fn is_allowed_at(utc: Str, user_id: Str, make_edit: fn(edit State)) -> Bool {
 test "only an admin gives anyone a name" {
   (user_id, id) = (each("bo", "cy", "ivy", "dee"), each("bo", "cy"))
   expect is_allowed(user_id, db => db.names.put(id, "A new name")) == (user_id == "dee")
+}
+
+test "nobody is given a name that someone else has, but those who share one keep it" {
+  expect not is_allowed("dee", db => db.names.put("cy", " someone "))
+  expect is_allowed("dee", db => db.names.put("bo", "SOMEONE"))
+  expect not is_allowed("dee", db => {
+    for id in ["bo", "jon"] { db.names.put(id, "Twin") }
+  })
+}
+
+test "only an admin who's being added can be a second Admin" {
+  (user_id, id) = (each("dee", "eve"), each("bo", "eve"))
+  expect is_allowed(user_id, db => db.names.put(id, "Admin")) == (user_id == "eve" and id == "eve")
 }
 
 test "only an inspector can remove someone else's name" {

@@ -1,0 +1,57 @@
+// A record says who someone is by their name alone, so no two accounts are given the same one.
+import calls
+import unicode
+import ./state { State, UserName }
+
+// What an admin who's added by ADMIN_EMAIL is called, even if another already is.
+pub const first_admin: UserName = "Admin"
+
+// Whether any account but this one has the name, even one that's disabled or only invited.
+pub fn is_taken(db: State, user_id: Str, name: Str) -> Bool {
+  claim result == any other: Text { other != user_id and is_called(db, other, name) }
+
+  db.names.all().keys().any(other => other != user_id and has_name(db, other, name))
+}
+
+pub fn has_name(db: State, user_id: Str, name: Str) -> Bool {
+  claim result == is_called(db, user_id, name)
+
+  db.names.get(user_id) is some(theirs) and unicode.name_key(theirs) == unicode.name_key(name)
+}
+
+// Someone who already shares their name may keep it.
+pub fn give(edit db: State, user_id: Str, name: UserName) {
+  claim succeeds
+    == (is_called(old db, user_id, name) or not any other: Text { is_called(old db, other, name) })
+  claim if succeeds {
+    db.names.row(user_id) == name and has_no_new_namesakes(old db, db)
+  }
+
+  if not has_name(db, user_id, name) and is_taken(db, user_id, name) {
+    fail calls.invalid(
+      "Someone else has that name. Add a stamp number, as in “{unicode.trim(name)} (W-12)”.",
+      field: "name",
+    )
+  }
+
+  db.names.put(user_id, name)
+}
+
+// ## The claims' own definitions
+
+pub spec fn is_called(db: State, user_id: Str, name: Str) -> Bool {
+  db.names.row(user_id) is some(theirs) and unicode.name_key(theirs) == unicode.name_key(name)
+}
+
+spec fn are_namesakes(db: State, one: Str, other: Str) -> Bool {
+  db.names.row(one) is some(name) and is_called(db, other, name)
+}
+
+// Two people who could be told apart still can be.
+pub spec fn has_no_new_namesakes(before: State, after: State) -> Bool {
+  every one: Text {
+    every other: Text {
+      if one != other and are_namesakes(after, one, other) { are_namesakes(before, one, other) }
+    }
+  }
+}
