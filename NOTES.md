@@ -39,7 +39,7 @@ Qualifications:
 
 ## Other rules that you'd notice
 - The queue and a printed record say who someone is by their name alone. So the refusal of a name that's taken suggests adding a stamp number.
-- An admin who may still give their name is asked to on their first screen, and does it under their account. Their earlier signatures then show it too.
+- An admin who may still give their name is asked to on their first screen, and does it under their account. Their earlier signatures then show it too. "Admin" in another case counts as the same name, so it's refused as their own. A withdrawn qualification still stops them being renamed.
 - "Today" is the date in the server's time zone, for everyone. If that's set more than 14 hours from UTC, which no real zone is, any change that needs a date is refused.
 - Thicknesses are in millimeters, to two decimals, up to 1,000. A qualification may have no upper limit.
 - A date before 1950 is refused as a slip of the keyboard.

@@ -14,7 +14,7 @@ It's written in Stet, and these commands need Node 22.15 or later.
     stet test --scripts
     stet prove
 
-Sign in as that admin, and invite inspectors and welders under People. `stet run` prints the mail that it would send. The built server also starts with no settings, but nobody can get in until it has an admin, and nobody else until it can send mail. An admin can inspect too, and can demote or disable any other admin.
+Sign in as that admin, give your own name when you're asked, and invite inspectors and welders under People. `stet run` prints the mail that it would send. The built server also starts with no settings, but nobody can get in until it has an admin, and nobody else until it can send mail. An admin can inspect too, and can demote or disable any other admin.
 
 Nobody can join unasked, and only an admin sends or resends an invitation. The app knows accounts and not people, so someone who holds two could confirm their own work. **An admin is trusted not to give anyone two accounts,** including themselves. An account from before joining was closed keeps working, so look under People for anyone who has two.
 
@@ -51,9 +51,10 @@ For an inspector's lists (src/workshop.stet and review.stet):
 - The workshop lists every qualification that isn't withdrawn or replaced, with its logbook's standing and last day, and no others. That's for the accounts and the date that it's given, and fetching those is only tested.
 - The review queue shows each job as its logbook does, with the most urgent first and the inspector's own last. A job is only urgent for a qualification that's alive, or that its waiting jobs would carry to today. It only leaves out a named welder's waiting job when it's full of jobs that come before it, and then says that there are more. So a job that they could decide on is never hidden behind one that they can't.
 
-For accounts (src/main.stet, account.stet and people.stet, and the limits in package.stet):
+For accounts (src/main.stet, account.stet, people.stet and names.stet, and the limits in package.stet):
 - Joining is always refused, and so is an invitation from anyone but an admin, before an account is made or a mail is queued. Apart from ADMIN_EMAIL, the code calls none of the other ways to make an account that package.stet lists.
-- An invitation never gives someone the name of anyone that they didn't already share it with, whatever its case or the spaces round it (src/names.stet).
+- An invitation never gives someone the name of anyone that they didn't already share it with, whatever its case or the spaces round it.
+- A request to give one's own name goes through just for an admin who's called "Admin" and has no qualification, and just with a name that nobody has. They're then no longer called that, and no other name changes.
 
 For privacy (src/access.stet, logbooks.stet and privacy.stet):
 - A query or a mutation can only open a saved job or qualification for its welder or an inspector.
@@ -62,6 +63,7 @@ For privacy (src/access.stet, logbooks.stet and privacy.stet):
 ## What's checked at run time
 A change that would break one of these isn't saved. None is proved for every mutation.
 - Nobody is given a name that someone else has, apart from an "Admin" whom ADMIN_EMAIL adds.
+- Nobody changes their own name, unless it's from "Admin".
 - Only an admin gives anyone a name, and only an inspector removes someone else's.
 - Whoever has a job or a qualification has a name, which is how the review queue finds them.
 
@@ -87,6 +89,6 @@ For a hosting service, run `stet release --verify --target x86_64-linux-gnu` and
 - HOST=0.0.0.0 serves other machines, and PORT is 8080 by default. HOSTS lists the names that people call it by, separated by commas, such as notes.example.com or a router's nas.lan or nas.fritz.box. The server refuses any other, apart from an address or a local name such as localhost.
 - STET_BEHIND_PROXY=https says that a proxy in front of it handles TLS. With no proxy, as on a local network, set it to `none`. Passwords and cookies then travel unencrypted.
 - DATA is the folder that it saves in, which has to be on a disk that lasts. After the first start, set DATA_THERE=1, so that it won't start empty if that disk is missing. Back it up with `out/backup --from FOLDER --to NEW_FOLDER`, and never with cp.
-- ADMIN_EMAIL and ADMIN_PASSWORD add an admin. Use an address that's yours, since its mail can reset the password. If no admin can sign in, a new address adds another.
+- ADMIN_EMAIL and ADMIN_PASSWORD add an admin, who's called "Admin" until they give their name. Use an address that's yours, since its mail can reset the password. If no admin can sign in, a new address adds another.
 - TZ is the workshop's time zone, such as Europe/Berlin. It decides what day it is, and so when a qualification lapses.
 - SMTP is the mail relay's HOST:PORT, and SMTP_LOGIN is user:password@HOST if it needs a login. MAIL_FROM is the sender's address, and SITE_URL is where a mail's links lead.

@@ -3,36 +3,59 @@
 import calls
 import server/backend { Tx, User }
 import server/private_rows { Private }
+import ./names
 import ./roles { Role }
 import ./state { Job, Qualification, State }
 
 // Whoever is calling. Only this module can make one, so a query can't ask as someone else.
-pub check Caller { pub readonly id: Text, pub readonly is_inspector: Bool }
+pub check Caller {
+  pub readonly id: Text,
+  pub readonly is_inspector: Bool,
+  pub readonly is_admin: Bool,
+}
 
 pub fn reader(user: User) -> Caller {
   claim result.id == user.id and result.is_inspector == (user.role >= Role.inspector.rank())
+  claim result.is_admin == (user.role >= Role.admin.rank())
 
-  Caller { id: user.id, is_inspector: user.role >= Role.inspector.rank() }
+  Caller {
+    id: user.id,
+    is_inspector: user.role >= Role.inspector.rank(),
+    is_admin: user.role >= Role.admin.rank(),
+  }
 }
 
 // A mutation goes by its transaction, since that's who `State.rules` takes the caller to be.
 pub fn writer(tx: Tx) -> Caller {
   claim result.id == tx.user_id and result.is_inspector == (tx.role >= Role.inspector.rank())
+  claim result.is_admin == (tx.role >= Role.admin.rank())
 
-  Caller { id: tx.user_id, is_inspector: tx.role >= Role.inspector.rank() }
+  Caller {
+    id: tx.user_id,
+    is_inspector: tx.role >= Role.inspector.rank(),
+    is_admin: tx.role >= Role.admin.rank(),
+  }
 }
 
 pub fn Caller.check_is_inspector(self) {
   if not @is_inspector { fail calls.forbidden("Only an inspector can do that.") }
 }
 
-// ## Accounts
+pub fn Caller.check_is_admin(self) {
+  if not @is_admin { fail calls.forbidden("Only an admin can do that.") }
+}
 
-// Whoever can let people in can give themselves a second account, and sign for its work.
-pub fn check_may_invite(rank: Int) {
-  claim succeeds == (rank >= Role.admin.rank())
+// ## Changing one's own name
 
-  roles.check_at_least(rank, :admin)
+pub fn may_give_name(db: State, caller: Caller) -> Bool {
+  caller.is_admin
+    and names.has_name(db, caller.id, names.first_admin)
+    and db.qualifications.count_by(it => it.welder, caller.id) == 0
+}
+
+pub fn check_may_give_name(db: State, caller: Caller) {
+  caller.check_is_admin()
+  if not may_give_name(db, caller) { fail calls.forbidden("Your name can't be changed.") }
 }
 
 // ## Reading

@@ -104,8 +104,13 @@ fn set_up_users(name: Str) -> Customer {
     staff_only: [
       "/_calls/people/*", "/_calls/qualifications/*", "/_calls/review/queue",
       "/_calls/review/confirm", "/_calls/review/reject", "/_calls/workshop/*",
+      "/_calls/account/give_name",
     ],
-    refused: [(signed_out, "/_calls/account/me"), (inspector, only_for_admins)],
+    refused: [
+      (signed_out, "/_calls/account/me"),
+      (copy inspector, only_for_admins),
+      (inspector, "/_calls/account/give_name"),
+    ],
     leavers: [(leaver, admin.new_call(Server.people.set_disabled(leaver_id, true)))],
   }
 }

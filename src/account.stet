@@ -1,9 +1,10 @@
 // Joining, signing in, and a user's own account.
 import calls
-import server/backend { Password, Session, User }
+import server/backend { Password, Session, Tx, User }
 import ../share/joining { anyone_may_join }
 import ./access
 import ./account_mail
+import ./names
 import ./roles { Role }
 import ./state { database, State }
 
@@ -11,15 +12,41 @@ pub type UserName = state.UserName
 
 pub fn name_of(db: State, user_id: Str) -> Text { db.names.get(user_id) else "" }
 
-pub data Me { id: Text, name: Text, role: Role, is_inspector: Bool }
+pub data Me { id: Text, name: Text, role: Role, is_inspector: Bool, may_give_name: Bool }
 
 export query me(user: User, db: State) -> Me {
+  caller = access.reader(user)
   Me {
     id: user.id,
     name: name_of(db, user.id),
     role: roles.with_rank(user.role),
-    is_inspector: access.reader(user).is_inspector,
+    is_inspector: caller.is_inspector,
+    may_give_name: access.may_give_name(db, caller),
   }
+}
+
+// For an admin who's still called "Admin". A signature is saved as an id, so their earlier ones
+// show the new name too.
+export mutation give_name(edit db: State, edit tx: Tx, name: UserName) {
+  claim succeeds
+    == (tx.role >= Role.admin.rank()
+      and names.is_called(old db, tx.user_id, "Admin")
+      and (old db).qualifications.count_by(it => it.welder, tx.user_id) == 0
+      and not any anyone: Text { names.is_called(old db, anyone, name) })
+  claim if succeeds {
+    db.names.row(tx.user_id) == name and db.names.differs_only_at((old db).names, tx.user_id)
+  }
+
+  // So they can't do it twice.
+  claim if succeeds { not names.is_called(db, tx.user_id, "Admin") }
+
+  caller = access.writer(tx)
+  access.check_may_give_name(db, caller)
+  if names.has_name(db, caller.id, name) {
+    fail calls.invalid("Enter your own name.", field: "name")
+  }
+
+  names.give(edit db, caller.id, name)
 }
 
 // The page calls this twice: the first call mails a code, and the second brings it. Without that, a

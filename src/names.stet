@@ -27,6 +27,8 @@ pub fn give(edit db: State, user_id: Str, name: UserName) {
     db.names.row(user_id) == name and has_no_new_namesakes(old db, db)
   }
 
+  claim if succeeds { db.names.differs_only_at((old db).names, user_id) }
+
   if not has_name(db, user_id, name) and is_taken(db, user_id, name) {
     fail calls.invalid(
       "Someone else has that name. Add a stamp number, as in “{unicode.trim(name)} (W-12)”.",

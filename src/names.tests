@@ -1,10 +1,15 @@
+import calls { Seen }
 import tasks
-import test_tabs
-import server/scenarios { TestClient, anonymous, checkpoint, wait }
+import test_tabs { css }
+import server/scenarios { TestClient, anonymous, checkpoint, start, wait }
+import ../share/samples { scope }
 import ./account { mailed_code, signed_in }
 import ./main { play }
 import ./people { id_of, invited }
+import ./qualifications
 import ./reset
+import ./review
+import ./scenes { inspector, lapsed_shop, qualified }
 
 with scenarios
 
@@ -82,6 +87,97 @@ test "when two admins give out the same name at once, one person gets it" {
       )
       expect replies.map(reply => reply.status()).sorted() == [200, 400]
       expect names_on_list(admins[0]) == ["Admin", "Ann", "eve"]
+    })
+  })
+}
+
+test "the first admin gives their name once, and their earlier signatures show it" with test_tabs {
+  play(() => {
+    (shop, admin) = (lapsed_shop(), signed_in("admin"))
+    admin.send(Server.review.confirm(Seen.of(shop.job)))
+    job = shop.ann.open_tab("/jobs/{shop.job.id}")
+    expect job.is_visible("Confirmed by Admin on Mar 1, 2027. It can't be changed.")
+    job.close()
+
+    wait(24h)
+    desk = admin.open_tab("/")
+    desk.click("Give your own name")
+    for (typed, message) in [
+      ("Ivy", "Someone else has that name. Add a stamp number, as in “Ivy (W-12)”."),
+      (" admin", "Enter your own name."),
+      ("Dana Reyes", "Your signatures now show your name."),
+    ] {
+      desk.type("Your name", typed)
+      desk.click("Use this name for good")
+      expect desk.is_visible(message)
+    }
+
+    expect desk.is_visible("Dana Reyes · Admin") and not desk.is_visible("Your name")
+    desk.click("Workshop")
+    expect not desk.is_visible("Give your own name")
+    expect admin.send(Server.account.give_name("Dana R")) fails e
+      and e.message == "Your name can't be changed."
+
+    tab = shop.ann.open_tab("/jobs/{shop.job.id}")
+    expect tab.is_visible("Confirmed by Dana Reyes on Mar 1, 2027. It can't be changed.")
+    tab.visit("/qualifications/{shop.tig_id}")
+    expect tab.texts(css(".links tbody td")).filter(text => not text.is_empty())
+      == ["Handrail", "Sep 8, 2026", "6 mm", "172 days", "Mar 8, 2027", "Dana Reyes on Mar 1, 2027"]
+  })
+}
+
+test "an admin who has a qualification, even a withdrawn one, isn't asked or renamed"
+    with test_tabs {
+  play(() => {
+    (admin, ivy) = (signed_in("admin"), inspector("ivy"))
+    id = qualified(admin, ivy, scope(3, 12), "2027-01-15")
+    if each(false, true) { ivy.send(Server.qualifications.withdraw(id, "A slip")) }
+    desk = admin.open_tab("/")
+    expect not desk.is_visible("Give your own name")
+    desk.click("Your account")
+    expect not desk.is_visible("Your name")
+    expect admin.send(Server.account.give_name("Dana Reyes")) fails e and e.kind is :forbidden
+  })
+}
+
+test "nobody else changes their name, even an Admin who has been demoted" {
+  play(() => {
+    (first, (eve, _), (bo, _)) = (signed_in("admin"), invited("eve", :admin), invited("bo"))
+    eve.send(Server.people.set_role(id_of(eve, "admin"), :inspector))
+    for person in [first, eve, bo] {
+      expect not person.send(Server.account.me()).may_give_name
+      expect person.send(Server.account.give_name("Dana Reyes")) fails e and e.kind is :forbidden
+    }
+  })
+}
+
+test "ADMIN_EMAIL adds an Admin beside any other, and one who shares a name can be invited again" {
+  play(() => {
+    first = signed_in("admin")
+    first.send(Server.account.give_name("Dana Reyes"))
+    first.send(Server.people.invite("Admin", "office@example.com", :welder))
+    start(["ADMIN_EMAIL=second@example.com"])
+    start(["ADMIN_EMAIL=third@example.com"])
+    expect names_on_list(first) == ["Admin", "Admin", "Admin", "Dana Reyes"]
+
+    since = checkpoint()
+    first.send(Server.people.invite("Admin", "office@example.com", :welder))
+    _ = mailed_code("office", since)
+    signed_in("second").send(Server.account.give_name("Eve Park"))
+    expect names_on_list(first) == ["Admin", "Admin", "Dana Reyes", "Eve Park"]
+    expect signed_in("third").send(Server.account.me()).may_give_name
+  })
+}
+
+test "when an admin gives two names at once, one stands" {
+  play(() => {
+    (admin, typed) = (signed_in("admin"), ["Dana Reyes", "Eve Park"])
+    simulate(only: [], () => {
+      replies =
+        tasks.map_index(2, i => admin.post_call(Server.account.give_name(typed[i])).status())
+      name = admin.send(Server.account.me()).name
+      expect (replies == [200, 403] and name == typed[0])
+        or (replies == [403, 200] and name == typed[1])
     })
   })
 }

@@ -53,7 +53,7 @@ export query list(staff: Staff) -> List<Person> {
 }
 
 // Adds a member, and mails them a link. Until they've used it, inviting them again sends a new one.
-// Only an admin may do either.
+// Only an admin may do either, since a second account would let anyone sign for their own work.
 // Checking the mail settings needs a port, which a transaction can't use. So this returns `After`,
 // and Invitation's `save` is the transaction.
 export mutation invite(_: Staff, name: UserName, email: Text, role: Role) -> After<Invitation, ()> {
@@ -68,7 +68,7 @@ Invitation is backend.Change {
     claim if old tx.role < Role.admin.rank() { fails and password_reset.invite never called }
     claim if succeeds { names.has_no_new_namesakes(old db, db) }
 
-    access.check_may_invite(tx.role)
+    access.writer(tx).check_is_admin()
     member = password_reset.invite(edit tx, @email, members.as_staff(staff), database)
     members.set_role(edit tx, member.id, @role.rank(), members.as_staff(staff), database)
     if db.qualifications.count_by(it => it.welder, member.id) > 0

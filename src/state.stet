@@ -102,6 +102,15 @@ pub State is saved_state.Stored {
 
     tx.guard_rule("nobody is given a name that someone else has", no_new_namesakes)
 
+    renamed_once = names.all_changes(before.names, (id, was, now) => {
+      id != user_id
+        or was is none
+        or was == now
+        or (has_name(before, id, first_admin) and not has_name(after, id, first_admin))
+    })
+
+    tx.guard_rule("nobody changes their own name, unless it's from Admin", renamed_once)
+
     // The review queue finds logbooks by their names, so it would miss one that had none.
     is_named = jobs.all_new_values(before.jobs, row => row.owner, id => names.has(id))
       and qualifications.all_new_values(

@@ -6,7 +6,7 @@ import ../share/samples { day, scope, work }
 // qualifications.
 fn sample_state() -> State {
   var sample = State {}
-  for user_id in ["ann", "bo", "ivy", "jon"] { sample.names.insert(user_id, "Someone") }
+  for user_id in ["ann", "bo", "ivy", "jon", "fay"] { sample.names.insert(user_id, "Someone") }
   sample.names.insert("dee", "Admin")
   sample.jobs.insert("waiting", job_of("ann"))
   sample.jobs.insert("confirmed", job_of("ann", :confirmed(signed_by("ivy"))))
@@ -34,7 +34,7 @@ fn job_of(welder_id: Str, status: Status = :waiting, done_on: Str = "2027-01-10"
 }
 
 // Returns whether the rules let this person make this edit. Ivy and Jon are the inspectors, and
-// Dee and Eve the admins.
+// Dee, Eve and Fay the admins. Eve has no name yet.
 fn is_allowed(user_id: Str, make_edit: fn(edit State)) -> Bool {
   is_allowed_at("2027-02-01T12:00:00Z", user_id, make_edit)
 }
@@ -42,7 +42,7 @@ fn is_allowed(user_id: Str, make_edit: fn(edit State)) -> Bool {
 fn is_allowed_at(utc: Str, user_id: Str, make_edit: fn(edit State)) -> Bool {
   at = time.parse(utc) else panic("that isn't a time")
   role: Role = match user_id {
-    "dee" | "eve" => :admin
+    "dee" | "eve" | "fay" => :admin
     "ivy" | "jon" => :inspector
     else => :welder
   }
@@ -70,6 +70,12 @@ test "nobody is given a name that someone else has, but those who share one keep
 test "only an admin who's being added can be a second Admin" {
   (user_id, id) = (each("dee", "eve"), each("bo", "eve"))
   expect is_allowed(user_id, db => db.names.put(id, "Admin")) == (user_id == "eve" and id == "eve")
+}
+
+test "nobody changes their own name, unless it's from Admin" {
+  expect is_allowed("dee", db => db.names.put("dee", "Dee"))
+  expect not is_allowed("dee", db => db.names.put("dee", "admin"))
+  expect not is_allowed("fay", db => db.names.put("fay", "Fay"))
 }
 
 test "only an inspector can remove someone else's name" {

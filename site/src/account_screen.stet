@@ -1,4 +1,5 @@
 // A user's own account.
+import widgets/toasts
 import ../../src/account
 import ./layout { Field, Shell }
 
@@ -10,6 +11,7 @@ view AccountScreen() at "/account" in Shell {
   <header>
     <hgroup><h1>"Your account"</h1><p>"{@me.name} · {@me.role.label}"</p></hgroup>
   </header>
+  if @me.may_give_name { <NameForm/> }
   <form
     class="card short-form"
     on.submit={
@@ -37,5 +39,21 @@ view AccountScreen() at "/account" in Shell {
     <p role="status">
       if @is_changed { "Your password has been changed." }
     </p>
+  </form>
+}
+
+view NameForm() {
+  <form
+    class="card short-form"
+    on.submit={
+      await Server.account.give_name(form)
+      toasts.show("Your signatures now show your name.", kind: :success)
+    }
+  >
+    <Field label="Your name" name="name" required autocomplete="name"/>
+    <p class="muted">
+      "It will show on everything that you sign, and have signed. You can only give it once."
+    </p>
+    <footer><button class="primary">"Use this name for good"</button></footer>
   </form>
 }

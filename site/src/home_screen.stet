@@ -19,6 +19,15 @@ view HomeScreen(edit show: Tab = :qualifications) at "/" in Shell {
   live book = await Server.logbooks.mine()
   live to_review = await Server.review.count()
 
+  if @me.may_give_name {
+    <p class="alert warning">
+      <span>
+        "You sign records as “{@me.name}”, which is no use to an auditor. "
+        <a href="/account">"Give your own name"</a>
+        "."
+      </span>
+    </p>
+  }
   if @me.is_inspector {
     <InspectorsHome to_review={@to_review} show={edit @show}/>
   } else {
