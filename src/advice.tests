@@ -18,7 +18,7 @@ fn suggested(tab: BrowserTab) -> List<Text> {
 const tig_then_mig: List<Text> = [
   "Weld TIG on stainless steel, 3–12 mm",
   "By March 8, 2027 · 7 days left",
-  "The 3–12 mm qualification shows as lapsed, so this depends on the waiting work being confirmed.",
+  "The 3–12 mm qualification shows as lapsed, so extending it depends on the waiting work being confirmed.",
   "MIG/MAG on carbon steel, 5 mm and up",
   "By Jun 10, 2027",
 ]
@@ -50,7 +50,7 @@ test "a lapsed qualification that a waiting job would save gets a weld and a dea
       == mig_first + [
         "TIG on stainless steel, 3–12 mm",
         "By Sep 1, 2027",
-        "The 3–12 mm qualification shows as lapsed, so this depends on the waiting work being confirmed.",
+        "The 3–12 mm qualification shows as lapsed, so extending it depends on the waiting work being confirmed.",
       ]
   })
 }
