@@ -124,7 +124,7 @@ pub fn of(qualification: Qualification, book: Logbook) -> Chain {
     too_late: eligible.filter(job => job.status is :confirmed(_) and job.work.done_on > last_day),
     needs_weld: standing is not :replaced | :withdrawn and book.today <= hoped_last_day,
     rescue: if standing is :lapsed and hoped_last_day < book.today {
-      rescue_of(qualification, book)
+      rescue_of(qualification, book, eligible)
     } else {
       none
     },
@@ -141,14 +141,17 @@ spec fn is_rescue_of(rescue: Rescue, qualification: Qualification, jobs: [Job]) 
   }
 }
 
-fn rescue_of(qualification: Qualification, book: Logbook) -> Rescue? {
+fn rescue_of(qualification: Qualification, book: Logbook, eligible: [Job]) -> Rescue? {
+  proved require every job: Job {
+    eligible.has(job) == (book.jobs.has(job) and continuity.is_eligible(job.work, qualification))
+  }
+
   claim (result is not none) == (book.today <= continuity.best_last_day(qualification, book.jobs))
   claim if result is some(rescue) { is_rescue_of(rescue, qualification, book.jobs) }
 
   last_day = continuity.best_last_day(qualification, book.jobs)
   if last_day < book.today { return none }
-  jobs = eligible_jobs(qualification, book.jobs)
-    .filter(job => job.status is not :confirmed(_) and job.work.done_on <= last_day)
+  jobs = eligible.filter(job => job.status is not :confirmed(_) and job.work.done_on <= last_day)
   Rescue { last_day, jobs }
 }
 
