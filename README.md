@@ -40,7 +40,7 @@ From the saved rows to a logbook (src/logbooks.stet and as_saved.stet):
 
 For any logbook (share/continuity.stet, confirming.stet, chains.stet, effects.stet and plan.stet):
 - A qualification's last day is exactly where its first gap of six months ends. The only jobs that count are confirmed ones that fit it entirely, from the day they were done.
-- Work done after a lapse never revives it, and adding jobs never shortens it.
+- Work done after a lapse never revives it, and adding jobs never shortens it. Waiting or rejected work never changes its standing or its last day.
 - Each qualification has just one chain, which has just the jobs that counted, those that are waiting and could still count, and those that came too late. Whether it's current, due soon, lapsed, replaced or withdrawn follows NOTES.md.
 - "Once confirmed, it runs to …" comes true if the jobs that the chain shows as waiting are all confirmed, and no decision on the logbook's jobs takes it further.
 - A lapsed qualification only needs a new test if none of its welder's jobs, even the rejected ones as now written, could make it current. "It can still be saved, and would run to …" comes true to the day if the rejected and waiting jobs in that chain are all confirmed.

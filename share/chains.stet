@@ -260,3 +260,21 @@ pub proof fn rescue_comes_true(
   continuity.confirming_reaches_best(qualification, book.jobs, later)
   continuity.best_is_the_most(qualification, book.jobs, later)
 }
+
+// Waiting or rejected work never changes a qualification's standing or its last day.
+pub proof fn only_confirmed_work_counts(
+  qualification: Qualification,
+  book: Logbook,
+  other: Logbook,
+) {
+  require other.today == book.today and other.qualifications == book.qualifications
+  require every job: Job {
+    if job.status is :confirmed(_) { other.jobs.has(job) == book.jobs.has(job) }
+  }
+
+  claim of(qualification, other).last_day == of(qualification, book).last_day
+  claim of(qualification, other).standing == of(qualification, book).standing
+
+  continuity.more_work_never_hurts(qualification, book.jobs, other.jobs)
+  continuity.more_work_never_hurts(qualification, other.jobs, book.jobs)
+}

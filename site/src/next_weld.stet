@@ -78,6 +78,11 @@ fn proviso(weld: Weld) -> Text? {
     .filter(chain => not chain.standing.is_alive)
     .map(chain => chain.qualification.scope.range())
   if lapsed.is_empty() { return none }
-  (words, them) = if lapsed.size == 1 { ("qualification shows", "it") } else { ("qualifications show", "them") }
+  (words, them) = if lapsed.size == 1 {
+    ("qualification shows", "it")
+  } else {
+    ("qualifications show", "them")
+  }
+
   "The {locale.list(lapsed)} {words} as lapsed, so extending {them} depends on the waiting work being confirmed."
 }
