@@ -56,6 +56,8 @@ fn survey(db: State, caller: Caller, everyone: [Member], today: Date) -> Worksho
     book = logbooks.logbook_of(db, caller, member.id, today)
     open = open_chains(book)
     workshop.qualifications.append(watch_list(open, book))
+    prove misses_nothing(workshop.qualifications, db, caller, everyone[..done], today)
+    prove watches_all_of(book, workshop.qualifications)
     workshop.welders.push(welder(book, member.name, open))
   }
 
