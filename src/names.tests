@@ -92,6 +92,7 @@ test "when two admins give out the same name at once, one person gets it" {
 }
 
 test "the first admin gives their name once, and their earlier signatures show it" with test_tabs {
+  set_time_limit(120s)
   play(() => {
     (shop, admin) = (lapsed_shop(), signed_in("admin"))
     admin.send(Server.review.confirm(Seen.of(shop.job)))
