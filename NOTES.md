@@ -1,12 +1,12 @@
 # Notes
 
 ## Open questions
-None.
+- Should entering a withdrawn qualification again move the last day that its paper can cover? It does now, since the new entry has its own day, and that's how a slip is mended. But it also lets an inspector cover months with paper in which the app was already in use.
 
 ## Rules that must always hold
 Who may see and do what:
 - A welder sees their own logbook and nobody else's. They log their own jobs, and can correct or delete one until it's confirmed.
-- An inspector sees every logbook, enters and withdraws qualifications, confirms and rejects jobs, disables welders, and deletes their invitations. An inspector may also weld, and has a logbook like anyone else.
+- An inspector sees every logbook, enters and withdraws qualifications, adds and strikes out paper records, confirms and rejects jobs, disables welders, and deletes their invitations. An inspector may also weld, and has a logbook like anyone else.
 - An admin is an inspector who also lets people in and gives out roles.
 - Nobody gets a new account except from an admin or ADMIN_EMAIL. Only an admin sends or resends an invitation.
 - Someone who isn't signed in sees nothing.
@@ -29,13 +29,24 @@ Jobs:
 
 Qualifications:
 - Only an inspector enters or withdraws a qualification, and never their own, since a test is their own work too.
-- A qualification is never edited or deleted. It can be withdrawn, once and for good.
-- A qualification lapses when six months pass after its test, or after the last job that kept it alive. A job on the very last day is in time: work on 15 January keeps it through 15 July, and it has lapsed on the 16th. Where the sixth month is too short, it ends on that month's last day, so 31 August gives 28 February.
-- Only a confirmed job extends a qualification, and only one of its own welder's that it fits entirely. That means the same process, the same metal, and every thickness in the job inside the range, ends included. No metal or process stands in for another.
+- A qualification is never edited or deleted. It can be given paper records, and can be withdrawn, once and for good.
+- A qualification lapses when six months pass after its test, or after the last job or paper date that kept it alive. A job on the very last day is in time: work on 15 January keeps it through 15 July, and it has lapsed on the 16th. Where the sixth month is too short, it ends on that month's last day, so 31 August gives 28 February.
+- Apart from its paper, only a confirmed job extends a qualification, and only one of its own welder's that it fits entirely. That means the same process, the same metal, and every thickness in the job inside the range, ends included. No metal or process stands in for another.
 - A job counts from the day it was done, whenever it was logged or confirmed.
 - Work done after a lapse never revives a qualification.
 - Waiting or rejected work never changes a qualification's standing or last day.
 - A welder is shown a weld and a deadline for every qualification that's alive, or is lapsed, not replaced, and would be alive once their waiting jobs were confirmed.
+
+Paper records:
+- A qualification never runs across a gap of over six months between its test, its confirmed jobs and its own paper dates that aren't struck out.
+- Each paper date counts like a confirmed job that fits, done that day, for that qualification alone. It's never listed or counted as a job.
+- No paper date is before the test, or after the day the qualification was entered. So paper alone never carries one beyond six months after that day.
+- Only an inspector adds or strikes out a paper record, in their own name, with the day on which that was saved, and never on their own qualification.
+- A paper record is never altered or lost. It can be struck out, once and for good, with a reason, and then counts for nothing. A strike only hits the record that the inspector was shown.
+- A qualification has at most one paper record that isn't struck out.
+- Nothing is added to or struck from a withdrawn qualification.
+- Paper is as private as its logbook.
+- A paste is saved whole or not at all, and each row obeys every rule for entering a qualification or paper by hand. Only an inspector can check or save one.
 
 ## Other rules that you'd notice
 - The queue and a printed record say who someone is by their name alone. So the refusal of a name that's taken suggests adding a stamp number.
@@ -53,6 +64,12 @@ Qualifications:
 - A qualification is "due soon" when it has 30 days or fewer left.
 - A qualification is refused as a repeat if the welder has one that isn't withdrawn, with the same process, metal, range, test date and certificate number. The number's case, and any spaces round it, don't count.
 - A retest is entered as a new qualification. A lapsed one shows as replaced, and stops asking for attention, once a later test covers all that it did.
+- A paper record has a source of up to 200 characters, and 1 to 100 different dates. By hand, they're typed as 2021-03-01, with new lines, spaces or commas between them.
+- Before adding or striking out paper, the inspector is shown the standing and last day that it would give. They're warned if a lapsed or replaced qualification would come alive, or a live one would lapse.
+- A paste has 1 to 200 rows, and always needs a source, which is only saved with the rows that have paper dates. A line of nothing but spaces and tabs is blank. It isn't a row, but it counts in the line numbers.
+- A pasted row may end at its test date. Its process can be written as TIG, GTAW or TIG (GTAW), and its thicknesses with a decimal point and no unit. Quotation marks are part of a cell's text. A name that two accounts share matches neither.
+- A pasted row repeats an earlier one if it's the same qualification for the same welder, whatever its paper dates. Each row is shown with its first fault, or with the standing that it would have once all the good rows were saved, so one row can replace another.
+- The workshop's "Time left" says how many days ago a lapsed qualification's last day was.
 - The suggested weld is for the qualification whose deadline comes first, narrowed to the thicknesses that also extend others, in the order of their deadlines.
 - The deadline of a qualification that's alive is its confirmed last day. For a lapsed one, it's the day that its waiting jobs would carry it to, and wherever the advice names it, it says that this depends on their being confirmed.
 - If waiting jobs alone wouldn't carry a lapsed qualification to today, but they and the rejected jobs, as now written, would, its card and its record say that it can still be saved. They give the day that it would run to, and link to the rejected jobs that would be in its chain. A rejected job adds no suggested weld. Only a lapsed qualification that no job could save is said to need a new test.
