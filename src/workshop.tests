@@ -29,7 +29,7 @@ test "an inspector sees everyone's qualifications, with the most urgent first" w
       "Stick on carbon steel, 3–20 mm",
       "ann",
       "Nov 4, 2026",
-      "None",
+      "117 days ago",
       "Lapsed",
       "TIG on stainless steel, 1–4 mm",
       "ann",
@@ -86,6 +86,17 @@ test "the workshop leaves out what's withdrawn or replaced, and gauges the time 
     desk = ivy.open_tab("/")
     expect desk.texts(css("td .badge")) == ["Current"] and desk.is_visible("92 days left")
     expect (desk.attribute(css(".gauge span"), "style") else "").contains("width: 50%")
+  })
+}
+
+test "the workshop says how long ago a lapsed qualification's last day was" with test_tabs {
+  play(() => {
+    (ann, ivy) = (joined("ann"), scenes.inspector("ivy"))
+    _ = qualified(ann, ivy, scope(3, 12), "2025-03-10")
+    _ = qualified(ann, ivy, scope(1, 2), "2026-08-28")
+    _ = qualified(ann, ivy, scope(2, 3), "2026-09-01")
+    expect ivy.open_tab("/").texts(css("tbody td")).chunks(5).map(cells => copy cells[3])
+      == ["Today is the last day", "537 days ago", "1 day ago"]
   })
 }
 

@@ -57,7 +57,7 @@ pub view WatchTable(shop: Workshop) {
 // A full bar is six months.
 view TimeLeft(row: WatchRow, today: Date) {
   if row.days_left < 0 {
-    <span class="muted">"None"</span>
+    <span class="muted">"{(-row.days_left).with_noun("day", "days")} ago"</span>
     return
   }
   <span class="time-left">
