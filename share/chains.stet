@@ -1,4 +1,4 @@
-// Where each qualification stands today, and the chain of jobs that got it there.
+// Where each qualification stands today, and the chain of jobs and paper that got it there.
 import time { Date }
 import ./continuity
 import ./logbook { Job, Logbook, Qualification }
@@ -16,9 +16,10 @@ pub table Standing | label: Str  | is_alive: Bool {
 
 // `links` are the confirmed jobs that kept it alive, and `waiting` are those that could still join
 // them. `hoped_last_day` is what confirming all of those would give. `too_late` are the confirmed
-// jobs that fit, but were done after the lapse. Each list has the oldest first. `needs_weld` says
-// that it's alive, or has lapsed without being replaced and would be alive if `waiting` were
-// confirmed. `rescue` is for a lapsed one that only its rejected jobs could still save.
+// jobs that fit, but were done after the lapse. Its paper dates are split in the same way, between
+// `paper_links` and `paper_too_late`. Each list has the oldest first. `needs_weld` says that it's
+// alive, or has lapsed without being replaced and would be alive if `waiting` were confirmed.
+// `rescue` is for a lapsed one that only its rejected jobs could still save.
 pub data Chain {
   qualification: Qualification,
   standing: Standing,
@@ -27,6 +28,8 @@ pub data Chain {
   waiting: List<Job>,
   hoped_last_day: Date,
   too_late: List<Job>,
+  paper_links: List<Date>,
+  paper_too_late: List<Date>,
   needs_weld: Bool,
   rescue: Rescue?,
 }
@@ -89,6 +92,16 @@ pub fn of(qualification: Qualification, book: Logbook) -> Chain {
         and job.work.done_on > result.last_day)
   }
 
+  claim every day: Date {
+    result.paper_links.has(day)
+      == (continuity.is_on_paper(day, qualification) and day <= result.last_day)
+  }
+
+  claim every day: Date {
+    result.paper_too_late.has(day)
+      == (continuity.is_on_paper(day, qualification) and day > result.last_day)
+  }
+
   claim result.hoped_last_day == continuity.hoped_last_day(qualification, book.jobs)
   claim every job: Job {
     result.waiting.has(job)
@@ -113,6 +126,7 @@ pub fn of(qualification: Qualification, book: Logbook) -> Chain {
   last_day = continuity.last_day(qualification, book.jobs)
   hoped_last_day = continuity.hoped_last_day(qualification, book.jobs)
   eligible = eligible_jobs(qualification, book.jobs)
+  on_paper = continuity.paper_dates(qualification).sorted()
   standing = standing_of(qualification, last_day, book)
   Chain {
     qualification,
@@ -122,6 +136,8 @@ pub fn of(qualification: Qualification, book: Logbook) -> Chain {
     waiting: eligible.filter(job => job.status is :waiting and job.work.done_on <= hoped_last_day),
     hoped_last_day,
     too_late: eligible.filter(job => job.status is :confirmed(_) and job.work.done_on > last_day),
+    paper_links: on_paper.filter(day => day <= last_day),
+    paper_too_late: on_paper.filter(day => day > last_day),
     needs_weld: standing is not :replaced | :withdrawn and book.today <= hoped_last_day,
     rescue: if standing is :lapsed and hoped_last_day < book.today {
       rescue_of(qualification, book, eligible)
@@ -208,8 +224,13 @@ pub fn Chain.end(self) -> Date {
   min(@last_day, @qualification.withdrawal?.signed.on else @last_day)
 }
 
-// The day of the last job that kept it alive, or else of its test.
-pub fn Chain.last_worked(self) -> Date { @links.last()?.work.done_on else @qualification.tested_on }
+// The day of its test, and then of each job and paper date that kept it alive.
+pub fn Chain.days_worked(self) -> List<Date> {
+  job_days: List<Date> = @links.map(job => job.work.done_on)
+  ([@qualification.tested_on] + job_days + @paper_links).sorted()
+}
+
+pub fn Chain.last_worked(self) -> Date { @days_worked().last() else panic("it has a test") }
 
 // "Once confirmed, it runs to …" is a promise. It's kept once the jobs that the chain shows as
 // waiting are confirmed, whatever becomes of any others that were waiting.

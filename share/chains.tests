@@ -1,4 +1,6 @@
-import ./samples { book, confirmed, day, qualification, rejected, scope, signature, waiting }
+import ./samples {
+  book, confirmed, day, days, qualification, rejected, scope, signature, waiting, with_paper,
+}
 
 fn standings(today: Str, qualifications: [Qualification]) -> List<Standing> {
   of_logbook(book(today, qualifications, [])).map(chain => chain.standing)
@@ -78,4 +80,22 @@ test "a rescue brings in the confirmed jobs beyond the gap, unless waiting ones 
   expect rescue_on("2027-03-01", jobs)
     == Rescue { last_day: day("2027-05-01"), jobs: [rejected("2026-06-01")] }
   expect rescue_on("2027-03-01", jobs + [waiting("2026-06-02")]) is none
+}
+
+test "a chain keeps its paper dates apart from its jobs, and splits them at the lapse" {
+  tig = with_paper(qualification("2025-03-10"), ["2027-01-02", "2026-07-01", "2025-09-10"])
+  chain = of(tig, book("2027-03-01", [tig], [confirmed("2026-02-02")]))
+  expect chain.last_day == day("2027-01-01") and chain.links == [confirmed("2026-02-02")]
+  expect chain.paper_links == days(["2025-09-10", "2026-07-01"])
+  expect chain.paper_too_late == days(["2027-01-02"]) and chain.too_late.is_empty()
+  expect chain.days_worked() == days(["2025-03-10", "2025-09-10", "2026-02-02", "2026-07-01"])
+  expect chain.last_worked() == day("2026-07-01")
+}
+
+test "a waiting or rejected job could close a gap in the paper" {
+  tig = with_paper(qualification("2025-03-10"), ["2025-09-10", "2026-03-11", "2026-09-04"])
+  hoped = of(tig, book("2027-03-01", [tig], [waiting("2026-02-02")]))
+  expect hoped.last_day == day("2026-03-10") and hoped.deadline() == day("2027-03-04")
+  expect of(tig, book("2027-03-01", [tig], [rejected("2026-02-02")])).rescue?.last_day
+    == day("2027-03-04")
 }

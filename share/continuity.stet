@@ -59,9 +59,28 @@ pub spec fn may_count(job: Job, qualification: Qualification) -> Bool {
     and if qualification.withdrawal is some(remark) { job.work.done_on <= remark.signed.on }
 }
 
-// Whether neither the test nor any job that was done by `day` carries the qualification past it.
+// The dates of its paper record, unless that's struck out.
+pub fn paper_dates(qualification: Qualification) -> List<Date> {
+  claim every day: Date { result.has(day) == is_on_paper(day, qualification) }
+
+  qualification.paper?.dates else []
+}
+
+// The claims' own account of which paper dates count.
+pub spec fn is_on_paper(day: Date, qualification: Qualification) -> Bool {
+  qualification.paper is some(paper) and paper.dates.has(day)
+}
+
+// Whether neither the test nor any paper date up to `day` carries the qualification past it.
+spec fn paper_runs_out_by(day: Date, qualification: Qualification) -> Bool {
+  six_months_after(qualification.tested_on) <= day and every done: Date {
+    if is_on_paper(done, qualification) and done <= day { six_months_after(done) <= day }
+  }
+}
+
+// Whether no job that was done by `day` carries it past that either.
 spec fn runs_out_by(day: Date, qualification: Qualification, jobs: [Job]) -> Bool {
-  six_months_after(qualification.tested_on) <= day and every job in jobs {
+  paper_runs_out_by(day, qualification) and every job in jobs {
     if counts(job, qualification) and job.work.done_on <= day {
       six_months_after(job.work.done_on) <= day
     }
@@ -76,16 +95,23 @@ pub fn last_day(qualification: Qualification, jobs: [Job]) -> Date {
     if runs_out_by(day, qualification, jobs) { result <= day }
   }
 
-  // Nobody is ever shown as qualified who had gone six months without a test or a job that counts.
+  // Nobody is ever shown as qualified who had gone six months without a test, a paper date or a job
+  // that counts.
   claim every day: Date {
     if six_months_after(qualification.tested_on) < day <= result {
-      any job in jobs {
+      has_paper_before(day, qualification) or any job in jobs {
         counts(job, qualification) and job.work.done_on < day <= six_months_after(job.work.done_on)
       }
     }
   }
 
-  carried_to(six_months_after(qualification.tested_on), days_worked(qualification, jobs))
+  carried_with_paper(qualification, days_worked(qualification, jobs))
+}
+
+spec fn has_paper_before(day: Date, qualification: Qualification) -> Bool {
+  any done: Date {
+    is_on_paper(done, qualification) and done < day <= six_months_after(done)
+  }
 }
 
 fn days_worked(qualification: Qualification, jobs: [Job]) -> List<Date> {
@@ -96,7 +122,7 @@ fn days_worked(qualification: Qualification, jobs: [Job]) -> List<Date> {
 
 // Like `runs_out_by`, if every job that's waiting were confirmed.
 spec fn hope_runs_out_by(day: Date, qualification: Qualification, jobs: [Job]) -> Bool {
-  six_months_after(qualification.tested_on) <= day and every job in jobs {
+  paper_runs_out_by(day, qualification) and every job in jobs {
     if may_count(job, qualification) and job.work.done_on <= day {
       six_months_after(job.work.done_on) <= day
     }
@@ -124,7 +150,7 @@ pub fn hoped_last_day(qualification: Qualification, jobs: [Job]) -> Date {
   days = jobs
     .filter(job => job.status is not :rejected(_) and is_eligible(job.work, qualification))
     .map(job => job.work.done_on)
-  carried_to(six_months_after(qualification.tested_on), days)
+  carried_with_paper(qualification, days)
 }
 
 // Whether the job would count if it were confirmed as it's now written, whatever its status.
@@ -136,7 +162,7 @@ pub spec fn could_count(job: Job, qualification: Qualification) -> Bool {
 
 // Like `runs_out_by`, if every job were confirmed.
 spec fn best_runs_out_by(day: Date, qualification: Qualification, jobs: [Job]) -> Bool {
-  six_months_after(qualification.tested_on) <= day and every job in jobs {
+  paper_runs_out_by(day, qualification) and every job in jobs {
     if could_count(job, qualification) and job.work.done_on <= day {
       six_months_after(job.work.done_on) <= day
     }
@@ -151,7 +177,12 @@ pub fn best_last_day(qualification: Qualification, jobs: [Job]) -> Date {
   }
 
   days = jobs.filter(job => is_eligible(job.work, qualification)).map(job => job.work.done_on)
-  carried_to(six_months_after(qualification.tested_on), days)
+  carried_with_paper(qualification, days)
+}
+
+// Paper dates and jobs make one chain, so either can close a gap in the other.
+fn carried_with_paper(qualification: Qualification, worked: [Date]) -> Date {
+  carried_to(six_months_after(qualification.tested_on), paper_dates(qualification) + worked)
 }
 
 // How far work on these days carries a qualification that's current through `start`.

@@ -1,4 +1,4 @@
-import ./samples { confirmed, day, qualification, scope, work }
+import ./samples { confirmed, day, qualification, scope, with_paper, work }
 
 // When a qualification that was tested on 15 January 2026, for 3 to 12 mm, runs out.
 fn runs_to(jobs: [Job]) -> Text { "{last_day(qualification("2026-01-15"), jobs)}" }
@@ -65,4 +65,27 @@ test "a job from after a withdrawal isn't part of the chain" {
   withdrawn = Qualification { ..qualification("2026-01-15"), withdrawal }
   expect last_day(withdrawn, [confirmed("2026-04-01"), confirmed("2026-04-02")])
     == day("2026-10-01")
+}
+
+test "a paper date counts just like a confirmed job that was done that day" (
+  steps: List<(u8, Bool)>,
+) {
+  tig = qualification("2026-01-15")
+  var as_jobs = List<Job>(), jobs = List<Job>(), dates = List<Text>(), done_on = tig.tested_on
+  for (gap, is_paper) in steps[..min(steps.size, 12)] {
+    done_on = done_on.plus_days(gap) else never
+    as_jobs.push(confirmed("{done_on}"))
+    if is_paper { dates.insert(0, "{done_on}") } else { jobs.push(confirmed("{done_on}")) }
+  }
+
+  expect last_day(with_paper(tig, dates.map(text => text[..])), jobs) == last_day(tig, as_jobs)
+}
+
+test "paper that's struck out counts for nothing" {
+  tig = with_paper(qualification("2026-01-15"), ["2026-07-15"])
+  strike = logbook.Remark { signed: samples.signature("2026-08-01"), reason: "No" }
+  struck = logbook.StruckPaper { paper: tig.paper else never, strike }
+  expect last_day(tig, []) == day("2027-01-15")
+  expect last_day(Qualification { ..tig, paper: none, struck_papers: [struck] }, [])
+    == day("2026-07-15")
 }

@@ -55,9 +55,10 @@ pub fn on_chain(work: Work, is_confirmed: Bool, chain: Chain) -> Effect? {
   if is_confirmed { :carried(six_months_after(work.done_on)) } else { if_confirmed(work, chain) }
 }
 
-// The job may close a gap, and so bring in confirmed jobs that had seemed too late.
+// The job may close a gap, and so bring in confirmed jobs and paper dates that had seemed too late.
 fn if_confirmed(work: Work, chain: Chain) -> Effect {
-  later_days = chain.too_late.map(job => job.work.done_on)
+  job_days: List<Date> = chain.too_late.map(job => job.work.done_on)
+  later_days = chain.paper_too_late + job_days
   to = continuity.carried_to(max(chain.last_day, six_months_after(work.done_on)), later_days)
   if to > chain.last_day { :extends(chain.last_day, to) } else { :adds_nothing(chain.last_day) }
 }

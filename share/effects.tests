@@ -27,6 +27,13 @@ test "a job that closes a gap is credited with the confirmed jobs beyond it" {
     == some(:extends(day("2026-07-15"), day("2027-05-01")))
 }
 
+test "a job that closes a gap is credited with the paper dates beyond it" {
+  tig = samples.with_paper(qualification("2026-01-15"), ["2026-11-01"])
+  chain = chains.of(tig, book("2027-03-01", [tig], [confirmed("2027-02-01")]))
+  expect on_chain(work("2026-06-01"), false, chain)
+    == some(:extends(day("2026-07-15"), day("2027-08-01")))
+}
+
 test "a rejected job does nothing" {
   remark = logbook.Remark { signed: samples.signature("2026-05-02"), reason: "No" }
   expect of_job(Job { ..waiting("2026-05-01"), status: :rejected(remark) }, [chain_with([])])

@@ -15,6 +15,11 @@ pub data Job {
   answers: Remark? = none,
 }
 
+// The days on which a shop's paper shows work that a qualification covers.
+pub data Paper { source: Text, dates: List<Date>, signed: Signature }
+pub data StruckPaper { paper: Paper, strike: Remark }
+
+// `paper` is the record that counts. Those in `struck_papers` don't, and the oldest comes first.
 pub data Qualification {
   key id: Text,
   scope: Scope,
@@ -22,6 +27,8 @@ pub data Qualification {
   certificate: Text,
   entered: Signature,
   withdrawal: Remark? = none,
+  paper: Paper? = none,
+  struck_papers: List<StruckPaper> = [],
 }
 
 // The newest job comes first. `today` is the server's, so that everyone sees the same lapses.

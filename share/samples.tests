@@ -1,6 +1,6 @@
 // Values that the tests share.
 import time { Date }
-import ./logbook { Job, Logbook, Qualification, Remark, Signature }
+import ./logbook { Job, Logbook, Paper, Qualification, Remark, Signature }
 import ./welds { Day, Scope, Thickness, Work }
 
 pub fn day(text: Str) -> Day {
@@ -40,6 +40,15 @@ pub fn qualification(tested_on: Str, covers: Scope = scope(3, 12)) -> Qualificat
     tested_on: day(tested_on),
     certificate: "",
     entered: signature(tested_on),
+  }
+}
+
+pub fn days(texts: [Str]) -> List<Date> { texts.map(text => Date { ..day(text) }) }
+
+pub fn with_paper(held: Qualification, dates: [Str]) -> Qualification {
+  Qualification {
+    ..held,
+    paper: Paper { source: "Binder", dates: days(dates), signed: held.entered },
   }
 }
 
