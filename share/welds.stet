@@ -39,6 +39,12 @@ pub type Certificate = Text where it.char_count() <= 60, "Keep the number to 60 
 pub type Reason = Text
   where not it.is_blank() and it.char_count() <= 500, "Give a reason, in up to 500 characters."
 
+// Where a paper record's dates were read from.
+pub type Source = Text
+  where not it.is_blank() and it.char_count() <= 200, "Name the source, in up to 200 characters."
+
+pub type PaperDates = List<Date> where 1 <= it.size <= 100
+
 // What a welder says about a job. If its parts differ in thickness, the two thicknesses are the
 // thinnest and the thickest, in either order.
 pub data Work {

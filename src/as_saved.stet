@@ -5,7 +5,7 @@ import server/backend { ServerZone, Tx, User }
 import server/private_rows { Private }
 import ../share/chains
 import ../share/continuity { six_months_after }
-import ../share/logbook { Job, Logbook, Qualification, Remark, Signature }
+import ../share/logbook { Job, Logbook, Paper, Qualification, Remark, Signature }
 import ./roles { Role }
 import ./state { State }
 
@@ -46,6 +46,13 @@ spec fn shows_remark(shown: Remark?, saved: state.Remark?, db: State) -> Bool {
   remark.reason == original.reason and shows_signature(remark.signed, original.signed, db)
 }
 
+spec fn shows_paper(shown: Paper?, saved: state.Paper?, db: State) -> Bool {
+  (some(paper), some(original)) = (shown, saved) else return shown is none and saved is none
+  paper.source == original.source
+    and paper.dates == original.dates
+    and shows_signature(paper.signed, original.signed, db)
+}
+
 pub spec fn shows_job(shown: Job, saved: state.Job, db: State) -> Bool {
   shown.work == saved.work
     and shown.logged_on == saved.logged_on
@@ -68,6 +75,12 @@ pub spec fn shows_qualification(
     and shown.certificate == saved.certificate
     and shows_signature(shown.entered, saved.entered, db)
     and shows_remark(shown.withdrawal, saved.withdrawal, db)
+    and shows_paper(shown.paper, saved.paper, db)
+    and shown.struck_papers.size == saved.struck_papers.size
+    and every i in 0..saved.struck_papers.size {
+      shows_paper(shown.struck_papers[i].paper, saved.struck_papers[i].paper, db)
+        and shows_remark(shown.struck_papers[i].strike, saved.struck_papers[i].strike, db)
+    }
 }
 
 pub spec fn is_their_job(shown: Job, db: State, welder_id: Str) -> Bool {
@@ -117,8 +130,13 @@ pub spec fn is_logbook_of(book: Logbook, db: State, welder_id: Str, today: Date)
 
 // ## From the saved rows to the lapse date
 
+spec fn is_on_saved_paper(done: Date, db: State, welder_id: Str, id: Str) -> Bool {
+  qualification(db, welder_id, id)?.paper is some(paper) and paper.dates.has(done)
+}
+
 // Nobody is shown as qualified on a day unless they had been tested in the six months before it, or
-// a job of their own that fits, and is saved as confirmed, was done in that time.
+// that qualification's own paper has a date in that time and isn't struck out, or a job of their
+// own that fits, and is saved as confirmed, was done in that time.
 pub proof fn never_qualified_without_work(
   book: Logbook,
   db: State,
@@ -126,13 +144,17 @@ pub proof fn never_qualified_without_work(
   day: Date,
 ) {
   require is_logbook_of(book, db, book.welder_id, book.today)
+  require book.qualifications.has(shown)
   require six_months_after(shown.tested_on) < day <= chains.of(shown, book).last_day
-  claim any id: Text {
-    job(db, book.welder_id, id) is some(saved)
-      and saved.status is :confirmed(_)
-      and continuity.fits(saved.work, shown.scope)
-      and saved.work.done_on < day <= six_months_after(saved.work.done_on)
-  }
+  claim (any done: Date {
+    is_on_saved_paper(done, db, book.welder_id, shown.id) and done < day <= six_months_after(done)
+  })
+    or any id: Text {
+      job(db, book.welder_id, id) is some(saved)
+        and saved.status is :confirmed(_)
+        and continuity.fits(saved.work, shown.scope)
+        and saved.work.done_on < day <= six_months_after(saved.work.done_on)
+    }
 }
 
 // Nor is a job ever overlooked. One that's saved as confirmed, fits and was in time gives six
@@ -149,4 +171,27 @@ pub proof fn no_saved_job_is_overlooked(
   require continuity.fits(saved.work, shown.scope)
   require shown.tested_on <= saved.work.done_on <= chains.of(shown, book).last_day
   claim chains.of(shown, book).last_day >= six_months_after(saved.work.done_on)
+}
+
+// Nor is a paper date.
+pub proof fn no_saved_paper_is_overlooked(
+  book: Logbook,
+  db: State,
+  shown: Qualification,
+  done: Date,
+) {
+  require is_logbook_of(book, db, book.welder_id, book.today) and book.qualifications.has(shown)
+  require is_on_saved_paper(done, db, book.welder_id, shown.id)
+  require done <= chains.of(shown, book).last_day
+  claim chains.of(shown, book).last_day >= six_months_after(done)
+}
+
+// Paper alone never carries a qualification beyond six months after the day it was entered. That
+// takes a confirmed job that was done since.
+pub proof fn paper_stops_at_the_entry(book: Logbook, db: State, shown: Qualification) {
+  require is_logbook_of(book, db, book.welder_id, book.today) and book.qualifications.has(shown)
+  claim chains.of(shown, book).last_day <= six_months_after(shown.entered.on)
+    or any job in book.jobs {
+      continuity.counts(job, shown) and job.work.done_on > shown.entered.on
+    }
 }

@@ -1,7 +1,7 @@
 // Reads a welder's saved rows into the logbook that's shown.
 import time { Date }
 import server/backend { Now, ServerZone, User }
-import ../share/logbook { Job, Logbook, Qualification, Remark, Signature }
+import ../share/logbook { Job, Logbook, Paper, Qualification, Remark, Signature, StruckPaper }
 import ./access { Caller }
 import ./account
 import ./as_saved { is_logbook_of, may_see }
@@ -158,7 +158,16 @@ fn shown_qualification(db: State, id: Str, saved: state.Qualification) -> Qualif
     certificate: saved.certificate,
     entered: shown_signature(db, saved.entered),
     withdrawal: saved.withdrawal.map(remark => shown_remark(db, remark)),
+    paper: saved.paper.map(paper => shown_paper(db, paper)),
+    struck_papers: saved.struck_papers.map(struck => StruckPaper {
+      paper: shown_paper(db, struck.paper),
+      strike: shown_remark(db, struck.strike),
+    }),
   }
+}
+
+fn shown_paper(db: State, paper: state.Paper) -> Paper {
+  Paper { source: paper.source, dates: paper.dates, signed: shown_signature(db, paper.signed) }
 }
 
 fn shown_signature(db: State, signed: state.Signature) -> Signature {

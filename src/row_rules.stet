@@ -2,7 +2,7 @@
 // that's being added, and `now` is none for one that's being deleted.
 import time { Date }
 import server/private_rows { Private }
-import ./state { Job, Qualification, Signature }
+import ./state { Job, Paper, Qualification, Signature, StruckPaper }
 
 // The rules have to judge every row, and they show none. main.stet stops any other use of this.
 fn inside<T>(stored: Private<T>) -> read T {
@@ -77,6 +77,70 @@ pub fn is_qualification_dated(now: Private<Qualification>?, at: Moment) -> Bool 
 
 fn latest_signature(qualification: Private<Qualification>) -> Signature {
   inside(qualification).withdrawal?.signed else inside(qualification).entered
+}
+
+// ## Paper records
+
+// Whether the change leaves all but a qualification's paper as it was. The tests below judge it
+// then.
+pub fn is_only_paper(was: Private<Qualification>?, now: Private<Qualification>?) -> Bool {
+  (some(earlier), some(later)) = (was, now) else return false
+  earlier.owner == later.owner and without_paper(inside(earlier)) == without_paper(inside(later))
+}
+
+fn without_paper(qualification: Qualification) -> Qualification {
+  Qualification { ..qualification, paper: none, struck_papers: [] }
+}
+
+data Papers { standing: Paper? = none, struck: List<StruckPaper> = [] }
+
+fn papers_of(row: Private<Qualification>?) -> Papers {
+  stored = row else return Papers {}
+  Papers { standing: inside(stored).paper, struck: inside(stored).struck_papers }
+}
+
+// A record is either added where none stands, or moved as it is to the end of the struck ones.
+pub fn is_paper_kept(was: Private<Qualification>?, now: Private<Qualification>?) -> Bool {
+  (earlier, later) = (papers_of(was), papers_of(now))
+  if earlier == later { return true }
+  paper = earlier.standing else return later.struck == earlier.struck
+  last = later.struck.last() else return false
+  later.standing is none
+    and last.paper == paper
+    and later.struck[..later.struck.size - 1] == earlier.struck
+}
+
+// The signature on the record that the change adds, or on its strike. It's none if it does neither.
+fn paper_signature(was: Private<Qualification>?, now: Private<Qualification>?) -> Signature? {
+  (earlier, later) = (papers_of(was), papers_of(now))
+  if earlier == later { return none }
+  if later.standing is some(paper) { paper.signed } else { later.struck.last()?.strike.signed }
+}
+
+pub fn is_paper_fairly_signed(
+  was: Private<Qualification>?,
+  now: Private<Qualification>?,
+  user_id: Str,
+  is_inspector: Bool,
+) -> Bool {
+  (some(signed), some(later)) = (paper_signature(was, now), now) else return true
+  is_inspector and is_by_another(signed, user_id, later.owner)
+}
+
+pub fn is_paper_dated(
+  was: Private<Qualification>?,
+  now: Private<Qualification>?,
+  at: Moment,
+) -> Bool {
+  paper_signature(was, now) is not some(signed) or is_today_somewhere(signed.on, at)
+}
+
+pub fn leaves_withdrawn_paper_alone(
+  was: Private<Qualification>?,
+  now: Private<Qualification>?,
+) -> Bool {
+  later = now else return true
+  inside(later).withdrawal is none or papers_of(was) == papers_of(now)
 }
 
 // ## Signatures and dates

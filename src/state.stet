@@ -5,7 +5,7 @@ import server/members
 import server/private_rows { Private }
 import server/saved_state
 import server/store
-import ../share/welds { Certificate, Day, Reason, Scope, Work }
+import ../share/welds { Certificate, Day, PaperDates, Reason, Scope, Source, Work }
 import ./names { first_admin, has_name, is_taken }
 import ./roles { Role }
 import ./row_rules
@@ -36,14 +36,25 @@ pub JobIndexes is store.Indexes<Text, Private<Job>> {
   }
 }
 
-// No lapse date is saved. It's always worked out from the test and the confirmed jobs.
+pub data Paper { source: Source, dates: PaperDates, signed: Signature }
+pub data StruckPaper { paper: Paper, strike: Remark }
+
+// No lapse date is saved. It's always worked out from the test, `paper` and the confirmed jobs. A
+// paper record that's struck out moves to the end of `struck_papers`.
 pub data Qualification {
   scope: Scope,
   tested_on: Day,
   certificate: Certificate,
   entered: Signature,
   withdrawal: Remark? = none,
-} where tested_on <= entered.on
+  paper: Paper? = none,
+  struck_papers: List<StruckPaper> = [],
+} where tested_on <= entered.on and is_between(paper, tested_on, entered.on)
+
+// Paper is for the time before the app.
+fn is_between(paper: Paper?, first: Date, last: Date) -> Bool {
+  paper is not some(record) or record.dates.all(day => first <= day <= last)
+}
 
 pub data QualificationIndexes { welder: store.Index<Text> }
 
@@ -175,7 +186,8 @@ pub State is saved_state.Stored {
 
     signed_by_another = qualifications.all_changes(
       before.qualifications,
-      (_, _, now) => row_rules.is_fairly_signed(now, user_id, is_inspector),
+      (_, was, now) => row_rules.is_only_paper(was, now)
+        or row_rules.is_fairly_signed(now, user_id, is_inspector),
     )
     kept_signatures = tx.keeps_rule(
       "only an inspector signs for a qualification, and never their own",
@@ -185,7 +197,8 @@ pub State is saved_state.Stored {
 
     stays_as_entered = qualifications.all_changes(
       before.qualifications,
-      (_, was, now) => row_rules.is_entered_or_withdrawn(was, now),
+      (_, was, now) => row_rules.is_only_paper(was, now)
+        or row_rules.is_entered_or_withdrawn(was, now),
     )
     kept_qualifications = tx.keeps_rule(
       "a qualification can be withdrawn once, but never edited or deleted",
@@ -195,12 +208,45 @@ pub State is saved_state.Stored {
 
     signatures_dated = qualifications.all_changes(
       before.qualifications,
-      (_, _, now) => row_rules.is_qualification_dated(now, at),
+      (_, was, now) => row_rules.is_only_paper(was, now)
+        or row_rules.is_qualification_dated(now, at),
     )
     kept_signature_dates = tx.keeps_rule(
       "a qualification's entry and its withdrawal bear the day of the change",
       signatures_dated,
     )
     proved require kept_signature_dates
+
+    paper_stays = qualifications.all_changes(
+      before.qualifications,
+      (_, was, now) => row_rules.is_paper_kept(was, now),
+    )
+    kept_paper =
+      tx.keeps_rule("paper can be struck out once, but never altered or lost", paper_stays)
+    proved require kept_paper
+
+    paper_signed = qualifications.all_changes(
+      before.qualifications,
+      (_, was, now) => row_rules.is_paper_fairly_signed(was, now, user_id, is_inspector),
+    )
+    kept_paper_signatures =
+      tx.keeps_rule("only an inspector adds or strikes paper, and never their own", paper_signed)
+    proved require kept_paper_signatures
+
+    paper_dated = qualifications.all_changes(
+      before.qualifications,
+      (_, was, now) => row_rules.is_paper_dated(was, now, at),
+    )
+    kept_paper_dates =
+      tx.keeps_rule("a paper record and its strike bear the day of the change", paper_dated)
+    proved require kept_paper_dates
+
+    stays_closed = qualifications.all_changes(
+      before.qualifications,
+      (_, was, now) => row_rules.leaves_withdrawn_paper_alone(was, now),
+    )
+    kept_closed =
+      tx.keeps_rule("nothing is added to or struck from a withdrawn qualification", stays_closed)
+    proved require kept_closed
   }
 }

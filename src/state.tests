@@ -2,8 +2,8 @@
 // would notice if a rule were weakened or removed.
 import ../share/samples { day, scope, work }
 
-// Ann has a job that's waiting, one that Ivy has confirmed and one that she has rejected, and two
-// qualifications.
+// Ann has a job that's waiting, one that Ivy has confirmed and one that she has rejected. Of
+// her qualifications, one has a paper record and an earlier one that's struck out.
 fn sample_state() -> State {
   var sample = State {}
   for user_id in ["ann", "bo", "ivy", "jon", "fay"] { sample.names.insert(user_id, "Someone") }
@@ -13,6 +13,10 @@ fn sample_state() -> State {
   sample.jobs.insert("rejected", job_of("ann", :rejected(remark_by("ivy", "Porous"))))
   sample.qualifications.insert("tig", Private("ann", entered_by("ivy")))
   sample.qualifications.insert("withdrawn", Private("ann", withdrawn_by("jon")))
+  sample.qualifications.insert("papered", Private("ann", papered()))
+  sample.qualifications.insert("closed", Private("ann", closed(papered())))
+  sample.qualifications.insert("ivy's", Private("ivy", entered_by("jon")))
+  sample.qualifications.insert("jon's", Private("jon", papered()))
   sample
 }
 
@@ -218,4 +222,91 @@ test "a new job never gives its welder more than 5,000 that are waiting" {
   expect is_allowed("ann", db => {
     for number in 0..added { db.jobs.insert("new {number}", job_of("ann")) }
   }) == (added == 4_999)
+}
+
+// ## Paper records
+
+fn paper_by(signer: Str, source: Source = "Binder", date: Str = "2027-01-20") -> Paper {
+  Paper { source, dates: [day(date)], signed: signed_by(signer) }
+}
+
+fn with_paper(held: Qualification, paper: Paper) -> Qualification {
+  Qualification { ..held, paper }
+}
+
+fn struck_by(signer: Str, held: Qualification) -> Qualification {
+  struck = StruckPaper { paper: held.paper else never, strike: remark_by(signer, "No") }
+  Qualification { ..held, paper: none, struck_papers: held.struck_papers + [struck] }
+}
+
+fn papered() -> Qualification {
+  with_paper(
+    struck_by("ivy", with_paper(entered_by("ivy"), paper_by("ivy", "Card"))),
+    paper_by("ivy"),
+  )
+}
+
+fn closed(held: Qualification) -> Qualification {
+  Qualification { ..held, withdrawal: remark_by("ivy", "No") }
+}
+
+fn may_put(user_id: Str, id: Str, row: Qualification, welder_id: Str = "ann") -> Bool {
+  is_allowed(user_id, db => db.qualifications.put(id, Private(welder_id, row)))
+}
+
+test "only an inspector adds or strikes paper, in their own name, and never their own" {
+  (user_id, signer) = (each("ann", "bo", "ivy", "jon"), each("ann", "bo", "ivy", "jon"))
+  is_fair = signer == user_id and user_id is "ivy" | "jon"
+  expect may_put(user_id, "tig", with_paper(entered_by("ivy"), paper_by(signer))) == is_fair
+  expect may_put(user_id, "new", with_paper(entered_by(user_id), paper_by(signer))) == is_fair
+  expect may_put(user_id, "papered", struck_by(signer, papered())) == is_fair
+  expect may_put(
+    user_id,
+    "ivy's",
+    with_paper(entered_by("jon"), paper_by(signer)),
+    welder_id: "ivy",
+  ) == (is_fair and user_id != "ivy")
+  expect may_put(user_id, "jon's", struck_by(signer, papered()), welder_id: "jon")
+    == (is_fair and user_id != "jon")
+}
+
+test "paper is never altered, lost or brought back" {
+  (held, struck) = (papered(), struck_by("ivy", papered()))
+  redated = with_paper(held, paper_by("ivy", date: "2027-01-21"))
+  for changed in [
+    copy redated,
+    struck_by("ivy", redated),
+    with_paper(held, paper_by("ivy", "Another binder")),
+    Qualification { ..held, paper: none },
+    Qualification { ..held, struck_papers: [] },
+    Qualification { ..struck, struck_papers: struck.struck_papers[1..] },
+    Qualification { ..struck, paper: held.paper },
+    with_paper(entered_by("ivy"), paper_by("ivy", "Card")),
+    closed(entered_by("ivy")),
+  ] {
+    expect not may_put("ivy", "papered", changed)
+  }
+
+  expect may_put("ivy", "papered", closed(held))
+  expect not may_put("ivy", each("new", "tig"), held)
+}
+
+test "a qualification isn't edited or moved along with its paper" {
+  added = with_paper(entered_by("ivy"), paper_by("ivy"))
+  expect not may_put("ivy", "tig", Qualification { ..added, scope: scope(3, 20) })
+  expect not may_put("ivy", "tig", added, welder_id: "bo")
+}
+
+test "nothing is added to or struck from a withdrawn qualification" {
+  expect not may_put("ivy", "withdrawn", with_paper(withdrawn_by("jon"), paper_by("ivy")))
+  expect not may_put("ivy", "closed", struck_by("ivy", closed(papered())))
+}
+
+test "a paper record and its strike bear the day of the change" {
+  (utc, is_that_day) = each(("2027-02-02T13:59:59Z", true), ("2027-02-02T14:00:00Z", false))
+  added = with_paper(entered_by("ivy"), paper_by("ivy"))
+  for (id, row) in [("tig", added), ("papered", struck_by("ivy", papered()))] {
+    expect is_allowed_at(utc, "ivy", db => db.qualifications.put(id, Private("ann", row)))
+      == is_that_day
+  }
 }
