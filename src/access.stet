@@ -146,6 +146,17 @@ pub fn qualification_to_withdraw(db: State, caller: Caller, id: Str) -> Entry<Qu
   entry
 }
 
+// To add a paper record to it, or to strike one out.
+pub fn qualification_for_paper(db: State, caller: Caller, id: Str) -> Entry<Qualification> {
+  entry = qualification(db, caller, id)
+  caller.check_may_sign_for(entry.welder_id)
+  if entry.row.withdrawal is not none {
+    fail calls.invalid("That qualification has been withdrawn.")
+  }
+
+  entry
+}
+
 pub fn job_to_decide(db: State, caller: Caller, id: Str) -> Entry<Job> {
   caller.check_is_inspector()
   entry = job(db, caller, id)

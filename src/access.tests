@@ -2,9 +2,10 @@ import calls { Seen }
 import server/access_test { Customer }
 import server/scenarios { anonymous }
 import server/two_worlds
-import ../share/samples { day, scope, work }
+import ../share/samples { day, days, scope, work }
 import ./account { joined, signed_in }
 import ./main { play }
+import ./papers
 import ./people { id_of, invited }
 import ./qualifications
 import ./review
@@ -89,9 +90,12 @@ fn set_up_users(name: Str) -> Customer {
   expect signed_out.post("/_calls/sign_out", "").status() == 204
   ((inspector, _), (leaver, leaver_id)) =
     (invited("inspector-{name}", :inspector), invited("left-{name}", :inspector))
-  _ = inspector.send(
+  id = inspector.send(
     Server.qualifications.enter(scenes.id_of(user), scope(3, 12), day("2027-01-15"), "WQ-{name}")
   )
+  inspector.send(Server.papers.add(id, "Card of {name}", days(["2027-01-20"])))
+  inspector.send(Server.papers.strike(id, 0, "Smudged, {name}"))
+  inspector.send(Server.papers.add(id, "Binder of {name}", days(["2027-01-21"])))
   _ = confirmed(user, inspector, work("2027-02-01", "Rail of {name}"))
   rejected = logged(user, work("2027-02-02", "Tank of {name}"))
   inspector.send(Server.review.reject(Seen.of(rejected), "Porous, {name}"))
@@ -104,7 +108,7 @@ fn set_up_users(name: Str) -> Customer {
     staff_only: [
       "/_calls/people/*", "/_calls/qualifications/*", "/_calls/review/queue",
       "/_calls/review/confirm", "/_calls/review/reject", "/_calls/workshop/*",
-      "/_calls/account/give_name",
+      "/_calls/account/give_name", "/_calls/papers/*",
     ],
     refused: [
       (signed_out, "/_calls/account/me"),

@@ -1,11 +1,13 @@
 // Proves that a refusal tells a welder nothing about anyone else's logbook. Nothing calls this
 // code. What a reply holds when it isn't refused is claimed on each query, in logbooks.stet.
 import calls { Edit, Seen }
+import time { Date }
 import server/backend { Now, ServerZone, Tx, User }
 import ../share/logbook { Job }
-import ../share/welds { Certificate, Day, Reason, Scope, Work }
+import ../share/welds { Certificate, Day, Reason, Scope, Source, Work }
 import ./jobs
 import ./logbooks
+import ./papers
 import ./qualifications
 import ./review
 import ./roles { Role }
@@ -64,6 +66,8 @@ pub type Mutation =
   | reject(Seen<Job>, Reason)
   | enter(Text, Scope, Day, Certificate)
   | withdraw(Text, Reason)
+  | add_paper(Text, Source, List<Date>)
+  | strike_paper(Text, Int, Reason)
 
 fn attempt(edit db: State, edit tx: Tx, zone: ServerZone, asked: Mutation) {
   match asked {
@@ -74,13 +78,16 @@ fn attempt(edit db: State, edit tx: Tx, zone: ServerZone, asked: Mutation) {
     :enter(id, scope, day, certificate) =>
       _ = qualifications.enter(edit db, edit tx, zone, id, scope, day, certificate)
     :withdraw(id, reason) => qualifications.withdraw(edit db, edit tx, zone, id, reason)
+    :add_paper(id, source, dates) => papers.add(edit db, edit tx, zone, id, source, dates)
+    :strike_paper(id, number, reason) => papers.strike(edit db, edit tx, zone, id, number, reason)
   }
 }
 
-spec fn changes_own_job(asked: Mutation, db: State, user_id: Str) -> Bool {
+spec fn changes_own_row(asked: Mutation, db: State, user_id: Str) -> Bool {
   match asked {
     :correct(id, _) => db.jobs.row(id)?.owner == user_id
     :delete(seen) => db.jobs.row(seen.value.id)?.owner == user_id
+    :add_paper(id, _, _) | :strike_paper(id, _, _) => db.qualifications.row(id)?.owner == user_id
     else => false
   }
 }
@@ -100,7 +107,7 @@ pub fn mutations_give_nothing_away(
   empty = refusal(() => attempt(edit empty_db, edit tx, zone, asked))
   proof_only(
     tx.role >= Role.inspector.rank()
-      or changes_own_job(asked, old db, tx.user_id)
+      or changes_own_row(asked, old db, tx.user_id)
       or (real is not none and identical(real, empty))
   )
 }

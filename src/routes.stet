@@ -5,6 +5,7 @@ import ./account
 import ./account_mail
 import ./jobs
 import ./logbooks
+import ./papers
 import ./people
 import ./qualifications
 import ./reset
@@ -24,6 +25,7 @@ pub fn add(edit router: backend.Router) {
   account.add_routes(edit router)
   jobs.add_routes(edit router)
   logbooks.add_routes(edit router)
+  papers.add_routes(edit router)
   people.add_routes(edit router)
   qualifications.add_routes(edit router)
   reset.add_routes(edit router)

@@ -2,11 +2,12 @@
 import calls { Seen }
 import server/scenarios { TestClient }
 import ../share/logbook { Job }
-import ../share/samples { day, scope }
+import ../share/samples { day, days, scope }
 import ../share/welds { Metal, Process, Scope, Thickness, Work }
 import ./account { joined }
 import ./jobs
 import ./logbooks
+import ./papers
 import ./people { invited }
 import ./qualifications
 import ./review
@@ -91,4 +92,22 @@ pub fn lapsed_shop(work: Work = samples.work("2026-09-08")) -> LapsedShop {
   _ = qualified(ann, ivy, mig, "2026-12-10")
   job = logged(ann, work)
   LapsedShop { ann, ivy, tig_id, job }
+}
+
+// `id` is that of the qualification for 3 to 12 mm, and `thick_id` of the one for 6 to 20 mm.
+pub data PaperShop { ann: TestClient, ivy: TestClient, id: Text, thick_id: Text }
+
+// Ann has no jobs, so both of her qualifications lapsed after 10 September 2025.
+pub fn paper_shop() -> PaperShop {
+  (ann, ivy) = (joined("ann"), inspector("ivy"))
+  id = qualified(ann, ivy, scope(3, 12), "2025-03-10")
+  thick_id = qualified(ann, ivy, scope(6, 20), "2025-03-10")
+  PaperShop { ann, ivy, id, thick_id }
+}
+
+// These would carry either to 4 March 2027.
+pub const binder: [Str] = ["2026-09-04", "2025-09-10", "2026-03-06", "2025-09-10"]
+
+pub fn PaperShop.add_paper(self, dates: [Str]) {
+  @ivy.send(Server.papers.add(@id, "Continuity binder 2", days(dates)))
 }

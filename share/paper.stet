@@ -1,0 +1,37 @@
+// Which dates a paper record may have. The page checks them as they're typed, and the server again.
+import calls
+import time { Date }
+import ./welds { PaperDates }
+
+// Returns each date once, with the oldest first.
+pub fn checked_dates(dates: [Date], tested_on: Date, entered_on: Date) -> PaperDates {
+  claim succeeds == are_fair(dates, tested_on, entered_on)
+  claim if succeeds { is_tidied(result, dates) }
+
+  if dates.first_where(day => day < tested_on) is some(early) {
+    fail refusal("{early} is before the test, which was on {tested_on}.")
+  }
+
+  if dates.first_where(day => day > entered_on) is some(late) {
+    fail refusal(
+      "{late} is after the qualification's entry on {entered_on}, so that work has to be logged as a job."
+    )
+  }
+
+  var different = dates.sorted()
+  different.dedup()
+  PaperDates.of(different) else fail refusal("A paper record takes 1 to 100 different dates.")
+}
+
+fn refusal(message: Str) -> calls.CallError { calls.invalid(message, field: "dates") }
+
+// ## The claims' own definitions
+
+pub spec fn are_fair(dates: [Date], tested_on: Date, entered_on: Date) -> Bool {
+  1 <= Set.of(dates).size <= 100 and every day in dates { tested_on <= day <= entered_on }
+}
+
+pub spec fn is_tidied(saved: [Date], sent: [Date]) -> Bool {
+  (every day: Date { saved.has(day) == sent.has(day) })
+    and every i in 1..saved.size { saved[i - 1] < saved[i] }
+}

@@ -1,0 +1,186 @@
+import calls { CallErrorKind }
+import tasks
+import server/scenarios { TestClient, wait }
+import ../share/chains { Chain }
+import ../share/samples { day, days, scope, work }
+import ./account { joined, signed_in }
+import ./logbooks
+import ./main { play }
+import ./qualifications
+import ./scenes { PaperShop, binder, confirmed, inspector, paper_shop, qualified }
+
+with scenarios
+
+fn chain_of(reader: TestClient, id: Str) -> Chain {
+  found = reader.send(Server.logbooks.with_qualification(id))
+  chains.of(found.qualification, found.book)
+}
+
+fn daily(count: Int) -> List<Date> {
+  List.filled_by(count, i => day("2025-03-10").plus_days(i) else never)
+}
+
+test "paper is signed, counts each date once, and carries just its own qualification" {
+  play(() => {
+    shop = paper_shop()
+    shop.add_paper(binder)
+    chain = chain_of(shop.ann, shop.id)
+    expect chain.standing is :due_soon and chain.last_day == day("2027-03-04")
+    expect chain.qualification.paper is some(added)
+      and added.dates == days(["2025-09-10", "2026-03-06", "2026-09-04"])
+      and added.source == "Continuity binder 2"
+      and (added.signed.inspector, added.signed.on) == ("ivy", day("2027-03-01"))
+    expect chain_of(shop.ann, shop.thick_id).last_day == day("2025-09-10")
+    expect shop.ann.send(Server.logbooks.mine()).jobs.is_empty()
+  })
+}
+
+test "paper with the wrong dates or no source is refused, and saves nothing" {
+  play(() => {
+    shop = paper_shop()
+    for (dates, message) in [
+      (
+        days(["2025-09-10", "2025-03-09"]),
+        "2025-03-09 is before the test, which was on 2025-03-10.",
+      ),
+      (days([]), "A paper record takes 1 to 100 different dates."),
+      (daily(101), "A paper record takes 1 to 100 different dates."),
+    ] {
+      expect shop.ivy.send(Server.papers.add(shop.id, "Binder", dates)) fails e
+        and e.message == message
+    }
+
+    for source in ["", " \u{a0}", "é".repeat(201)] {
+      body = `{"id": "` + shop.id + `", "source": "` + source + `", "dates": ["2025-09-10"]}`
+      reply = shop.ivy.post("/_calls/papers/add", body)
+      expect reply.status() == 400 and reply.contains("Name the source")
+    }
+
+    expect chain_of(shop.ann, shop.id).qualification.paper is none
+  })
+}
+
+test "paper may have 100 different dates among its repeats, or just the day of the test" {
+  play(() => {
+    shop = paper_shop()
+    shop.ivy.send(Server.papers.add(shop.thick_id, "é".repeat(200), daily(100) + daily(3)))
+    expect chain_of(shop.ann, shop.thick_id).paper_links == daily(100)
+    shop.add_paper(["2025-03-10"])
+    expect chain_of(shop.ann, shop.id).paper_links == days(["2025-03-10"])
+    expect chain_of(shop.ann, shop.id).last_day == day("2025-09-10")
+  })
+}
+
+test "paper that's added later still stops at the day the qualification was entered" {
+  play(() => {
+    shop = paper_shop()
+    wait(216h)
+    ivy = signed_in("ivy")
+    adding = Server.papers.add(shop.id, "Binder", days(binder + ["2027-03-02"]))
+    expect ivy.send(adding) fails e and e.message.contains("has to be logged as a job")
+
+    (more, last_day, is_alive) =
+      each(("2026-09-04", "2027-03-04", false), ("2027-03-01", "2027-09-01", true))
+    ivy.send(Server.papers.add(shop.id, "Binder", days(binder + [more])))
+    chain = chain_of(ivy, shop.id)
+    expect chain.last_day == day(last_day) and chain.standing.is_alive == is_alive
+    expect chain.qualification.paper?.signed.on == day("2027-03-10")
+  })
+}
+
+test "paper is struck out once, and a late strike doesn't hit the record that followed it" {
+  play(() => {
+    shop = paper_shop()
+    shop.add_paper(binder)
+    job = confirmed(shop.ann, shop.ivy, work("2027-02-20"))
+    expect shop.add_paper(["2026-01-01"]) fails e
+      and e.message.contains("already has a paper record")
+    expect chain_of(shop.ann, shop.id).last_day == day("2027-08-20")
+
+    striking = Server.papers.strike(shop.id, 0, "Wrong welder's card")
+    shop.ivy.send(striking)
+    struck = chain_of(shop.ann, shop.id)
+    expect struck.last_day == day("2025-09-10") and struck.too_late == [job]
+    expect shop.ivy.send(striking) fails e and e.message.contains("already been struck out")
+    expect shop.ivy.send(Server.papers.strike(shop.id, each(-1, 1, 2), "No")) fails e
+      and e.kind is :not_found
+
+    shop.add_paper(binder)
+    expect signed_in("admin").send(striking) fails e
+      and e.message.contains("already been struck out")
+    chain = chain_of(shop.ann, shop.id)
+    expect chain.last_day == day("2027-08-20")
+    expect chain.qualification.struck_papers == struck.qualification.struck_papers
+  })
+}
+
+// The first qualification has no paper, and the second has a record.
+fn expect_refusals(
+  caller: TestClient,
+  bare_id: Str,
+  papered_id: Str,
+  kind: CallErrorKind,
+  why: Str,
+) {
+  expect caller.send(Server.papers.add(bare_id, "Binder", days(binder))) fails e
+    and e.kind == kind
+    and e.message == why
+  expect caller.send(Server.papers.strike(papered_id, 0, "No")) fails e
+    and e.kind == kind
+    and e.message == why
+}
+
+test "only an inspector adds or strikes paper, and not on their own or a withdrawn qualification" {
+  play(() => {
+    (shop, bo, jon) = (paper_shop(), joined("bo"), inspector("jon"))
+    shop.add_paper(binder)
+    expect_refusals(shop.ann, shop.thick_id, shop.id, :forbidden, "Only an inspector can do that.")
+    expect_refusals(bo, shop.thick_id, shop.id, :not_found, "There's no such qualification.")
+    expect_refusals(bo, "none", "none", :not_found, "There's no such qualification.")
+
+    own = [scope(1, 2), scope(2, 3)].map(range => qualified(shop.ivy, jon, range, "2025-03-10"))
+    jon.send(Server.papers.add(own[1], "Binder", days(binder)))
+    why = "Nobody signs for their own work. Ask another inspector."
+    expect_refusals(shop.ivy, own[0], own[1], :forbidden, why)
+
+    for id in [copy shop.id, copy shop.thick_id] {
+      jon.send(Server.qualifications.withdraw(id, "No"))
+    }
+
+    expect_refusals(jon, shop.thick_id, shop.id, :invalid, "That qualification has been withdrawn.")
+    for (bare_id, papered_id) in [(copy shop.thick_id, copy shop.id), (own[0], own[1])] {
+      expect chain_of(jon, bare_id).qualification.paper is none
+      expect chain_of(jon, papered_id).paper_links.size == 3
+    }
+  })
+}
+
+test "a replaced qualification can take paper, and have it struck out" {
+  play(() => {
+    shop = paper_shop()
+    _ = qualified(shop.ann, shop.ivy, scope(3, 12), "2027-02-01")
+    shop.add_paper(["2025-09-10"])
+    expect chain_of(shop.ann, shop.id).standing is :replaced
+    shop.ivy.send(Server.papers.strike(shop.id, 0, "There's more"))
+    shop.add_paper(binder)
+    expect chain_of(shop.ann, shop.id).standing is :due_soon
+  })
+}
+
+test "when two inspectors add paper at once, or strike it at once, just one does" {
+  play(() => {
+    shop = paper_shop()
+    signers = [copy shop.ivy, inspector("jon")]
+    simulate(only: [], () => {
+      for call in [
+        Server.papers.add(shop.id, "Binder", days(binder)),
+        Server.papers.strike(shop.id, 0, "No"),
+      ] {
+        expect tasks.map_index(2, i => signers[i].post_call(call).status()).sorted() == [200, 400]
+      }
+
+      saved = chain_of(shop.ann, shop.id).qualification
+      expect saved.paper is none and saved.struck_papers.size == 1
+    })
+  })
+}
