@@ -1,5 +1,6 @@
-import calls { CallErrorKind }
+import calls { CallErrorKind, Seen }
 import tasks
+import test_tabs { css }
 import server/scenarios { TestClient, wait }
 import ../share/chains { Chain }
 import ../share/samples { day, days, scope, work }
@@ -7,7 +8,8 @@ import ./account { joined, signed_in }
 import ./logbooks
 import ./main { play }
 import ./qualifications
-import ./scenes { PaperShop, binder, confirmed, inspector, paper_shop, qualified }
+import ./review
+import ./scenes { binder, confirmed, inspector, logged, paper_shop, qualified }
 
 with scenarios
 
@@ -182,5 +184,88 @@ test "when two inspectors add paper at once, or strike it at once, just one does
       saved = chain_of(shop.ann, shop.id).qualification
       expect saved.paper is none and saved.struck_papers.size == 1
     })
+  })
+}
+
+// ## What the screens show
+
+test "the advice, the workshop and the printed record follow the paper" with test_tabs {
+  play(() => {
+    shop = paper_shop()
+    shop.add_paper(binder)
+    tab = shop.ann.open_tab("/")
+    expect tab.texts(css(".first h2")) == ["Weld TIG on stainless steel, 3–12 mm"]
+    expect tab.is_visible("By March 4, 2027 · 3 days left")
+    expect tab.is_visible("No jobs have been logged yet.")
+
+    tab.visit("/qualifications/{shop.id}")
+    tab.set_printing(true)
+    expect tab.texts(css(".paper-record dd")) == ["Continuity binder 2", "ivy on Mar 1, 2027"]
+    expect tab.texts(css(".paper-dates tbody td")).filter(text => not text.is_empty()) == [
+      "Sep 4, 2026", "182 days", "Mar 4, 2027",
+      "Mar 6, 2026", "177 days", "Sep 6, 2026",
+      "Sep 10, 2025", "184 days", "Mar 10, 2026",
+    ]
+    expect tab.count(css(".drawing .paper")) == 3 and tab.count(css(".drawing .arc")) == 4
+    expect tab.count(css(".drawing .counted")) == 0
+    expect tab.is_visible("No confirmed job has extended it.")
+
+    desk = shop.ivy.open_tab("/")
+    expect desk.texts(css("tbody td")) == [
+      "TIG on stainless steel, 3–12 mm", "ann", "Mar 4, 2027", "3 days left", "Due soon",
+      "TIG on stainless steel, 6–20 mm", "ann", "Sep 10, 2025", "537 days ago", "Lapsed",
+    ]
+    desk.click("Welders")
+    expect desk.texts(css("tbody td"))[5..10] == ["ann", "ann@example.com", "1", "Mar 4, 2027", "–"]
+  })
+}
+
+test "paper beyond a gap is too late, until a job closes the gap" with test_tabs {
+  play(() => {
+    shop = paper_shop()
+    shop.add_paper(["2025-09-10", "2026-03-11", "2026-09-04"])
+    tab = shop.ann.open_tab("/qualifications/{shop.id}")
+    expect tab.is_visible("Work done after Mar 10, 2026 can't revive it. It needs a new test.")
+    expect tab.texts(css(".paper-dates tbody td")).filter(text => not text.is_empty()) == [
+      "Sep 4, 2026", "177 days", "Too late",
+      "Mar 11, 2026", "182 days", "Too late",
+      "Sep 10, 2025", "184 days", "Mar 10, 2026",
+    ]
+    expect tab.count(css(".drawing .paper")) == 1 and tab.count(css(".drawing .paper-late")) == 2
+
+    job = logged(shop.ann, scenes.weld("Rail", "2026-02-02", :tig, :stainless_steel, 4))
+    expect shop.ivy.open_tab("/review")
+      .is_visible("Would move its last day from Mar 10, 2026 to Mar 4, 2027.")
+    tab.reload()
+    expect tab.texts(css(".advice li"))[0]
+      == "To extend it, weld TIG on stainless steel, 3–12 mm, by Mar 4, 2027. This depends on the waiting work being confirmed."
+
+    if each(true, false) {
+      shop.ivy.send(Server.review.confirm(Seen.of(job)))
+      tab.reload()
+      expect tab.is_visible("Lapses after Mar 4, 2027") and tab.count(css(".drawing .paper")) == 3
+      expect tab.has_text(css(".links"), "145 days")
+        and tab.has_text(css(".paper-dates"), "37 days")
+    } else {
+      shop.ivy.send(Server.review.reject(Seen.of(job), "No"))
+      tab.reload()
+      expect tab.has_text(css(".advice"), "It can still be saved, and would run to Mar 4, 2027")
+    }
+  })
+}
+
+test "a record keeps the paper that was struck out, with who struck it, when and why"
+    with test_tabs {
+  play(() => {
+    shop = paper_shop()
+    shop.add_paper(binder)
+    wait(24h)
+    signed_in("admin").send(Server.papers.strike(shop.id, 0, "Wrong welder's card"))
+    tab = signed_in("ann").open_tab("/qualifications/{shop.id}")
+    tab.set_printing(true)
+    expect tab.texts(css(".struck-paper dd")) == ["Continuity binder 2", "ivy on Mar 1, 2027"]
+    expect tab.texts(css(".struck-paper s")) == ["Sep 10, 2025", "Mar 6, 2026", "Sep 4, 2026"]
+    expect tab.is_visible("Struck out by Admin on Mar 2, 2027: Wrong welder's card")
+    expect tab.count(css(".paper-record")) == 0 and tab.count(css(".drawing .paper")) == 0
   })
 }

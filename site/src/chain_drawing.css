@@ -37,6 +37,11 @@ a.mark:hover { z-index: 1; scale: 1.3 }
   background: var(--destructive);
   clip-path: polygon(15% 0, 50% 35%, 85% 0, 100% 15%, 65% 50%, 100% 85%, 85% 100%, 50% 65%, 15% 100%, 0 85%, 35% 50%, 0 15%);
 }
+.mark.paper, .mark.paper-late { width: 12px; height: 18px; border: 2px solid var(--primary-text); border-radius: 1px; background: var(--card) }
+.mark.paper-late {
+  border-color: var(--destructive);
+  background: linear-gradient(to top left, transparent 42%, var(--destructive) 43% 57%, transparent 58%), var(--card);
+}
 
 .date { bottom: 0; translate: -50%; color: var(--muted-foreground); font-size: .75rem; white-space: nowrap }
 .date.final { color: var(--foreground); font-weight: 650 }

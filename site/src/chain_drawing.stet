@@ -1,5 +1,6 @@
-// Draws a qualification's chain along the calendar. An arc leads from the test to each job in turn,
-// and a dashed one from the last of them to the lapse. The longer the gap, the higher the arc.
+// Draws a qualification's chain along the calendar. An arc leads from the test to each job or paper
+// date in turn, and a dashed one from the last of them to the lapse. The longer the gap, the higher
+// the arc.
 import locale
 import time { Date }
 import ../../share/chains { Chain }
@@ -10,7 +11,7 @@ import ./chain_parts { lapse_text, tone }
 pub view ChainDrawing(chain: Chain, axis: Axis, today: Date) {
   live tested_on = chain.qualification.tested_on
   live end = chain.end()
-  live stops = [@tested_on] + chain.links.map(job => job.work.done_on) + [@end]
+  live stops = chain.days_worked() + [@end]
 
   <figure class="drawing tone-{tone(chain.standing)}" aria-label="The chain of jobs">
     <Calendar axis={axis} today={today}/>
@@ -36,6 +37,8 @@ pub view ChainDrawing(chain: Chain, axis: Axis, today: Date) {
       data-tip="Tested on {locale.date(@tested_on)}"
     ></span>
     <span class="mark end" style.left="{axis.percent(@end)}%" data-tip={lapse_text(chain)}></span>
+    <PaperMarks days={chain.paper_too_late} kind="paper-late" note="Too late." axis={axis}/>
+    <PaperMarks days={chain.paper_links} kind="paper" note="In time." axis={axis}/>
     <JobMarks jobs={chain.too_late} kind="late" note="Done after the lapse" axis={axis}/>
     <JobMarks jobs={chain.waiting} kind="hoped" note="Waiting for an inspector" axis={axis}/>
     <JobMarks jobs={chain.links} kind="counted" note="Confirmed" axis={axis}/>
@@ -80,12 +83,26 @@ view JobMarks(jobs: List<Job>, kind: Literal, note: Str, axis: Axis) {
   }
 }
 
-pub view Legend() {
+view PaperMarks(days: List<Date>, kind: Literal, note: Str, axis: Axis) {
+  for day in days if axis.shows(day) key day {
+    <span
+      class="mark {kind}"
+      style.left="{axis.percent(day)}%"
+      data-tip="Paper date, {locale.date(day)}. {note}"
+    ></span>
+  }
+}
+
+pub view Legend(has_paper: Bool) {
   <ul class="legend">
     <li><span class="mark test"></span>"Test"</li>
     <li><span class="mark counted"></span>"Confirmed job"</li>
     <li><span class="mark hoped"></span>"Waiting"</li>
     <li><span class="mark late"></span>"Too late"</li>
+    if has_paper {
+      <li><span class="mark paper"></span>"Paper date"</li>
+      <li><span class="mark paper-late"></span>"Paper, too late"</li>
+    }
     <li><span class="mark end"></span>"Last day"</li>
   </ul>
 }

@@ -26,6 +26,10 @@ fn link_rows(chain: Chain) -> List<LinkRow> {
   var rows = List<LinkRow>(), previous = chain.qualification.tested_on
   for link in chain.links {
     done_on = link.work.done_on
+    if chain.paper_links.last_where(day => day <= done_on) is some(day) {
+      previous = max(previous, day)
+    }
+
     rows.push(LinkRow {
       id: link.id,
       job: link.work.description,

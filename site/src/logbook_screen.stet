@@ -42,7 +42,10 @@ pub view LogbookPage(book: Logbook) {
   <NextWelds book={book} all={@all}/>
   <section>
     <header>
-      <h2>"Qualifications"</h2> if @all.any(chain => not chain.is_past()) { <Legend/> }
+      <h2>"Qualifications"</h2>
+      if @all.any(chain => not chain.is_past()) {
+        <Legend has_paper={book.qualifications.any(it => it.paper is not none)}/>
+      }
     </header>
     <QualificationList all={@all} today={book.today}/>
   </section>

@@ -12,6 +12,7 @@ import ./chain_parts { Advice, StandingBadge, days_left_text, lapse_text }
 import ./chain_tables { LinkTable, MissTable }
 import ./job_parts { signed_text }
 import ./layout { Shell }
+import ./paper_records { PaperRecords }
 import ./reason_dialog { ReasonDialog }
 
 view QualificationScreen(id: Text) at "/qualifications/{id}" in Shell {
@@ -46,7 +47,7 @@ view QualificationScreen(id: Text) at "/qualifications/{id}" in Shell {
       <StandingBadge standing={@chain.standing}/>
     </header>
     <ChainDrawing chain={@chain} axis={axis.whole(@chain, @book.today)} today={@book.today}/>
-    <Legend/>
+    <Legend has_paper={@found.qualification.paper is not none}/>
     <Outlook chain={@chain}/>
     <TestFacts qualification={@found.qualification}/>
   </div>
@@ -54,6 +55,7 @@ view QualificationScreen(id: Text) at "/qualifications/{id}" in Shell {
     <h2>"The jobs that kept it alive"</h2>
     <LinkTable chain={@chain}/>
   </section>
+  <PaperRecords chain={@chain}/>
   <MissTable chain={@chain} jobs={@book.jobs}/>
 }
 

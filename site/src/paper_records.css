@@ -1,0 +1,2 @@
+.struck-dates { display: flex; flex-wrap: wrap; gap: .15rem 1.25rem; max-width: none; color: var(--muted-foreground) }
+@media screen { .paper-dates { max-height: 70vh } }

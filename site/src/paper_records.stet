@@ -1,0 +1,86 @@
+// A qualification's paper records, as its own record shows and prints them.
+import fields
+import locale
+import time { Date }
+import extra/data_table
+import ../../share/chains { Chain }
+import ../../share/continuity
+import ../../share/logbook { Paper, StruckPaper }
+import ./job_parts { signed_text }
+
+pub view PaperRecords(chain: Chain) {
+  if chain.qualification.paper is some(paper) {
+    <section class="paper-record">
+      <h2>"Its paper record"</h2>
+      <PaperFacts paper={paper}/>
+      <DateTable chain={chain}/>
+    </section>
+  }
+  if not chain.qualification.struck_papers.is_empty() {
+    <section>
+      <h2>"Paper that was struck out, and counts for nothing"</h2>
+      for at, struck in chain.qualification.struck_papers key at { <StruckRecord struck={struck}/> }
+    </section>
+  }
+}
+
+view PaperFacts(paper: Paper) {
+  <dl class="facts">
+    <div><dt>"Source"</dt><dd>{paper.source}</dd></div>
+    <div><dt>"Signed by"</dt><dd>{signed_text(paper.signed)}</dd></div>
+  </dl>
+}
+
+view StruckRecord(struck: StruckPaper) {
+  <article class="card stack struck-paper">
+    <PaperFacts paper={struck.paper}/>
+    <p class="struck-dates">
+      for day in struck.paper.dates key day { <s>{locale.date(day)}</s> }
+    </p>
+    <p class="alert">"Struck out by {signed_text(struck.strike.signed)}: {struck.strike.reason}"</p>
+  </article>
+}
+
+// `until` is none for a date that came too late.
+data DateRow { day: Date, gap: Int, until: Date? }
+
+DateRow is fields.Fields
+
+fn date_rows(chain: Chain) -> List<DateRow> {
+  late_jobs: List<Date> = chain.too_late.map(job => job.work.done_on)
+  worked = chain.days_worked() + late_jobs + chain.paper_too_late
+  (chain.paper_links + chain.paper_too_late).reversed().map(day => DateRow {
+    day,
+    gap: time.days_between(worked.filter(other => other < day).max() else day, day),
+    until: if chain.paper_links.has(day) {
+      some(min(continuity.six_months_after(day), chain.end()))
+    } else {
+      none
+    },
+  })
+}
+
+// It isn't in pages, so that a printout has every date.
+view DateTable(chain: Chain) {
+  live rows = date_rows(chain)
+  live columns = [
+    data_table.column("day", "Paper date"),
+    data_table.column("gap", "After a gap of"),
+    data_table.column("until", "Carried it to"),
+  ]
+  live table = data_table.table(@rows, row => "{row.day}", @columns, is_paged: false)
+
+  <data_table.Table table={@table} label="Paper dates" class="paper-dates">
+    view cell(row, field) {
+      match field {
+        "day" => "{locale.date(row.day)}"
+        "gap" => "{row.gap.with_noun("day", "days")}"
+        else => if row.until is some(until) {
+          "{locale.date(until)}"
+        } else {
+          <span class="badge danger">"Too late"</span>
+        }
+      }
+    }
+  </data_table.Table>
+}
