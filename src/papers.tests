@@ -269,3 +269,88 @@ test "a record keeps the paper that was struck out, with who struck it, when and
     expect tab.count(css(".paper-record")) == 0 and tab.count(css(".drawing .paper")) == 0
   })
 }
+
+test "an inspector is warned before paper brings a qualification alive" with test_tabs {
+  play(() => {
+    shop = paper_shop()
+    desk = shop.ivy.open_tab("/qualifications/{shop.id}")
+    desk.click("Add a paper record")
+    desk.type("Source", "Continuity binder 2")
+    desk.type("Dates", "2025-09-10\n2026-03-11\n2026-09-04")
+    expect desk.texts(css(".outcome > *")) == ["Lapsed", "Its last day would be Mar 10, 2026."]
+    expect desk.count(css(".alert.warning")) == 0
+
+    desk.type("Dates", "2026-09-04\n\n2025-09-10, 2026-03-06\t2025-09-10\n")
+    expect desk.texts(css(".outcome > *")) == ["Due soon", "Its last day would be Mar 4, 2027."]
+    expect desk.is_visible("It has lapsed. It would come alive, and run to Mar 4, 2027.")
+    expect chain_of(shop.ann, shop.id).qualification.paper is none
+
+    desk.click("Add the record")
+    expect desk.is_visible("Lapses after Mar 4, 2027") and desk.is_visible("3 days left")
+    expect not desk.is_visible("Add a paper record")
+  })
+}
+
+test "a mistake in a paper record is explained, and what was typed stays" with test_tabs {
+  play(() => {
+    shop = paper_shop()
+    desk = shop.ivy.open_tab("/qualifications/{shop.id}/paper")
+    (source, dates, message) = each(
+      ("Binder", "03/04/2026", "“03/04/2026” isn't a date that's written as 2021-03-01."),
+      ("Binder", "2025-03-09", "2025-03-09 is before the test, which was on 2025-03-10."),
+      (" ", "2025-09-10", "Name the source, in up to 200 characters."),
+    )
+    desk.type("Source", source)
+    desk.type("Dates", dates)
+    desk.click("Add the record")
+    expect desk.texts(css(".field-error")) == [message] and desk.value("Dates") == dates
+    expect chain_of(shop.ann, shop.id).qualification.paper is none
+  })
+}
+
+test "an inspector is warned before a strike makes a qualification lapse" with test_tabs {
+  play(() => {
+    shop = paper_shop()
+    shop.add_paper(binder)
+    _ = confirmed(shop.ann, shop.ivy, work("2027-02-20"))
+    desk = shop.ivy.open_tab("/qualifications/{shop.id}")
+    desk.click("Strike out")
+    expect desk.texts(css(".outcome > *")) == ["Lapsed", "Its last day would be Sep 10, 2025."]
+    expect desk.is_visible("It's alive now. It would have lapsed after Sep 10, 2025.")
+    desk.type("Reason", "Wrong welder's card")
+    desk.click("Strike out for good")
+    expect desk.is_visible("Lapsed after Sep 10, 2025") and desk.is_visible("Add a paper record")
+    expect desk.is_visible("Done after its last day, Sep 10, 2025.")
+  })
+}
+
+test "a strike that's being written isn't turned on the record that replaces its own"
+    with test_tabs {
+  play(() => {
+    shop = paper_shop()
+    shop.add_paper(binder)
+    office = signed_in("admin").open_tab("/qualifications/{shop.id}")
+    office.click("Strike out")
+    office.type("Reason", "Wrong welder's card")
+    office.set_network(:offline)
+    shop.ivy.send(Server.papers.strike(shop.id, 0, "Wrong welder's card"))
+    shop.add_paper(binder)
+    office.set_network(:ok)
+    wait(1m)
+    expect office.count(css(".struck-paper")) == 1 and not office.is_visible("Strike out for good")
+  })
+}
+
+test "paper's buttons aren't offered to its welder, or once it's withdrawn" with test_tabs {
+  play(() => {
+    shop = paper_shop()
+    shop.add_paper(binder)
+    is_withdrawn = each(false, true)
+    for id in [copy shop.id, copy shop.thick_id] {
+      if is_withdrawn { shop.ivy.send(Server.qualifications.withdraw(id, "No")) }
+      tab = (if is_withdrawn { shop.ivy } else { shop.ann }).open_tab("/qualifications/{id}")
+      expect tab.is_visible("Print")
+      expect not tab.is_visible("Strike out") and not tab.is_visible("Add a paper record")
+    }
+  })
+}

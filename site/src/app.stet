@@ -7,6 +7,7 @@ import ./home_screen
 import ./job_form_screens
 import ./job_screen
 import ./logbook_screen
+import ./paper_forms
 import ./people_screen
 import ./qualification_screen
 import ./qualify_screen

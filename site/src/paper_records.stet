@@ -5,13 +5,21 @@ import time { Date }
 import extra/data_table
 import ../../share/chains { Chain }
 import ../../share/continuity
-import ../../share/logbook { Paper, StruckPaper }
+import ../../share/logbook { Logbook, Paper, StruckPaper }
 import ./job_parts { signed_text }
+import ./paper_forms { StrikeButton }
 
-pub view PaperRecords(chain: Chain) {
+pub view PaperRecords(chain: Chain, book: Logbook) {
+  live number = chain.qualification.struck_papers.size
+
   if chain.qualification.paper is some(paper) {
     <section class="paper-record">
-      <h2>"Its paper record"</h2>
+      <header>
+        <h2>"Its paper record"</h2>
+        if book.may_sign and chain.standing is not :withdrawn {
+          <StrikeButton key={@number} chain={chain} number={@number} book={book}/>
+        }
+      </header>
       <PaperFacts paper={paper}/>
       <DateTable chain={chain}/>
     </section>

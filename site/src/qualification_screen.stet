@@ -32,6 +32,9 @@ view QualificationScreen(id: Text) at "/qualifications/{id}" in Shell {
     </hgroup>
     <div class="row screen-only">
       if @book.may_sign {
+        if @chain.standing is not :withdrawn and @found.qualification.paper is none {
+          <a class="button" href="/qualifications/{id}/paper">"Add a paper record"</a>
+        }
         <a class="button" href="/welders/{@book.welder_id}/qualify?like={id}">"Enter a retest"</a>
         if @chain.standing is not :withdrawn { <Withdraw qualification={@found.qualification}/> }
       }
@@ -55,7 +58,7 @@ view QualificationScreen(id: Text) at "/qualifications/{id}" in Shell {
     <h2>"The jobs that kept it alive"</h2>
     <LinkTable chain={@chain}/>
   </section>
-  <PaperRecords chain={@chain}/>
+  <PaperRecords chain={@chain} book={@book}/>
   <MissTable chain={@chain} jobs={@book.jobs}/>
 }
 
