@@ -5,6 +5,7 @@ import calls { Edit, Seen }
 import time { Date }
 import server/scenarios { TestClient, kill, start }
 import ../share/chains
+import ../share/paper
 import ../share/plan
 import ../share/samples { day, scope }
 import ../share/welds { Work }
@@ -12,6 +13,7 @@ import ./account { joined }
 import ./jobs
 import ./logbooks
 import ./main { play }
+import ./papers
 import ./qualifications
 import ./review
 import ./scenes { id_of, inspector, job_now }
@@ -25,6 +27,11 @@ type Welder = ann | ivy
 data Weld { months_ago: MonthsAgo, is_a_day_late: Bool, is_too_thick: Bool }
 type MonthsAgo = Int where 1 <= it <= 14
 
+// Most paper dates are counted on from the test, so that they're fair and can make a chain.
+data PaperDay { months_on: MonthsOn, is_a_day_late: Bool }
+type MonthsOn = Int where -1 <= it <= 12
+type PaperDays = List<PaperDay> where it.size <= 3
+
 // A step picks its job or qualification by counting back from the newest.
 type Step =
   | log(Welder, Weld)
@@ -35,13 +42,24 @@ type Step =
   | reject(Person, u8)
   | enter(Person, Welder, MonthsAgo)
   | withdraw(Person, u8)
+  | add_paper(Person, u8, PaperDays)
+  | strike_paper(Person, u8, is_stale: Bool)
   | crash
 
 type Steps = List<Step> where it.size <= 20
 
 type Verdict = waiting | confirmed | rejected
 data ModelJob { id: Text, welder: Welder, work: Work, verdict: Verdict = :waiting }
-data ModelQualification { id: Text, welder: Welder, tested_on: Date, is_withdrawn: Bool = false }
+
+data ModelQualification {
+  id: Text,
+  welder: Welder,
+  tested_on: Date,
+  is_withdrawn: Bool = false,
+  paper: List<Date> = [],
+  struck: List<List<Date>> = [],
+}
+
 data Model { jobs: List<ModelJob> = [], qualifications: List<ModelQualification> = [] }
 
 const today = Date { year: 2027, month: 3, day: 1 }
@@ -62,7 +80,8 @@ fn may_sign(person: Person, welder: Welder) -> Bool {
   person is not :ann and not is_same(person, welder)
 }
 
-// Crosses the days off a calendar, until six months have gone by without one of these jobs.
+// Crosses the days off a calendar, until six months have gone by without paper or one of these
+// jobs.
 fn Model.last_day(self, held: ModelQualification, counted: [Verdict]) -> Date {
   worked = @jobs
     .filter(
@@ -73,7 +92,10 @@ fn Model.last_day(self, held: ModelQualification, counted: [Verdict]) -> Date {
     .map(job => job.work.done_on)
   var current = held.tested_on, last_worked = held.tested_on
   loop {
-    if worked.any(done_on => done_on == current) { last_worked = current }
+    if worked.any(done_on => done_on == current) or held.paper.has(current) {
+      last_worked = current
+    }
+
     if some(current) == last_worked.plus_months(6) { return current }
     current = current.plus_days(1) else never
   }
@@ -128,6 +150,11 @@ fn Model.take_step(edit self, step: Step, people: [TestClient]) {
       )
       if is_fair { held.is_withdrawn = true }
     }
+    :add_paper(person, back, _) | :strike_paper(person, back, _) => if pick(
+      @qualifications.size, back,
+    ) is some(at) {
+      @change_paper(at, step, person, people)
+    }
     :crash => {
       kill()
       start([])
@@ -169,6 +196,44 @@ fn Model.change_job(edit self, at: Int, step: Step, person: Person, people: [Tes
       if may_decide { @jobs[at].verdict = :rejected }
     }
   }
+}
+
+fn Model.change_paper(edit self, at: Int, step: Step, person: Person, people: [TestClient]) {
+  edit held = @qualifications[at]
+  (caller, asking) = (people[Int(person)], Server.logbooks.with_qualification(held.id))
+  before = people[Int(held.welder)].send(asking)
+  may_change = may_sign(person, held.welder) and not held.is_withdrawn
+  match step {
+    :add_paper(_, _, days) => {
+      dates = days.map(it => {
+        (held.tested_on.plus_months(it.months_on) else never).with_day(
+          if it.is_a_day_late { 2 } else { 1 }
+        )
+      })
+
+      is_fair = may_change
+        and held.paper.is_empty()
+        and not dates.is_empty()
+        and dates.all(date => held.tested_on <= date <= today)
+      expect_answer(caller.post_call(Server.papers.add(held.id, "Binder", dates)), is_fair)
+      if is_fair { held.paper = Set.of(dates).keys().sorted() }
+    }
+    :strike_paper(_, _, is_stale) => {
+      number = held.struck.size - if is_stale { 1 } else { 0 }
+      is_fair = may_change and not held.paper.is_empty() and not is_stale
+      expect_answer(caller.post_call(Server.papers.strike(held.id, number, "No")), is_fair)
+      if is_fair { held.struck.push(replace(edit held.paper, [])) }
+    }
+    else => never
+  }
+
+  // Nothing is lost, and what the inspector was shown beforehand has come true.
+  after = people[Int(held.welder)].send(asking)
+  expect (after.qualification.paper?.dates else []) == held.paper
+  expect after.qualification.struck_papers.map(it => copy it.paper.dates) == held.struck
+  promised = paper.chain_with(held.paper, before.qualification, before.book)
+  chain = chains.of(after.qualification, after.book)
+  expect (chain.standing, chain.last_day) == (promised.standing, promised.last_day)
 }
 
 fn Model.expect_workshop(self, ivy: TestClient) {
@@ -258,12 +323,14 @@ fn Model.expect_advice(self, welder: Welder, client: TestClient) {
   expect welds.sum(weld => weld.extends.size) == deadlines.size
 }
 
-test "the server agrees with a plain model of the workshop" (steps: Steps) with scenarios {
+test "the server agrees with a plain model of the workshop" (first_paper: PaperDays, steps: Steps)
+    with scenarios {
   set_time_limit(5m)
   play(() => {
     people = [joined("ann"), inspector("ivy"), inspector("jon")]
     var model = Model {}
     for welder in Welder.all { model.take_step(:enter(:jon, welder, 12), people) }
+    model.take_step(:add_paper(:jon, 1, first_paper), people)
     for step in steps {
       model.take_step(step, people)
       model.expect_workshop(people[1])
