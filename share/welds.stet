@@ -1,14 +1,14 @@
 // The words for a weld: its process, its metal and its thickness.
 import time { Date }
 
-pub table Process | short_name: Str | label: Str {
-  stick           | "Stick"         | "Stick (SMAW)"
-  mig             | "MIG/MAG"       | "MIG/MAG (GMAW)"
-  tig             | "TIG"           | "TIG (GTAW)"
-  flux_cored      | "Flux-cored"    | "Flux-cored (FCAW)"
-  submerged_arc   | "Submerged arc" | "Submerged arc (SAW)"
-  plasma          | "Plasma"        | "Plasma (PAW)"
-  oxy_fuel        | "Oxy-fuel"      | "Oxy-fuel (OFW)"
+pub table Process | short_name: Str | initials: Str | label: Str {
+  stick           | "Stick"         | "SMAW"        | "Stick (SMAW)"
+  mig             | "MIG/MAG"       | "GMAW"        | "MIG/MAG (GMAW)"
+  tig             | "TIG"           | "GTAW"        | "TIG (GTAW)"
+  flux_cored      | "Flux-cored"    | "FCAW"        | "Flux-cored (FCAW)"
+  submerged_arc   | "Submerged arc" | "SAW"         | "Submerged arc (SAW)"
+  plasma          | "Plasma"        | "PAW"         | "Plasma (PAW)"
+  oxy_fuel        | "Oxy-fuel"      | "OFW"         | "Oxy-fuel (OFW)"
 }
 
 pub table Metal   | label: Str {
