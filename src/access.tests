@@ -1,11 +1,12 @@
 import calls { Seen }
 import server/access_test { Customer }
-import server/scenarios { anonymous }
+import server/scenarios { TestClient, anonymous }
 import server/two_worlds
 import ../share/samples { day, days, scope, work }
 import ./account { joined, signed_in }
 import ./main { play }
 import ./papers
+import ./pastes
 import ./people { id_of, invited }
 import ./qualifications
 import ./review
@@ -34,6 +35,27 @@ test "only inspectors can tell what a welder's email address is" with scenarios 
       () => admin.post_call(Server.people.invite("Ann", "ann@example.com", :welder)),
       () => admin.post_call(Server.people.invite("Ann", "amy@example.com", :welder)),
     )
+    try_pasting(bo)
+  })
+}
+
+fn try_pasting(outsider: TestClient) {
+  rows = "Ann\tTIG\tStainless steel\t3\t12\t2027-01-15\tA"
+  _ = outsider.post_call(Server.pastes.preview(rows))
+  _ = outsider.post_call(Server.pastes.save("Binder", rows))
+}
+
+test "a welder can't tell from a paste who has an account" with scenarios {
+  set_time_limit(5m)
+  two_worlds.run(play, worlds => {
+    (admin, (bo, _)) = (signed_in("admin"), invited("bo"))
+    _ = worlds.secretly_either(
+      owner: admin,
+      outsiders: [bo, anonymous()],
+      () => admin.post_call(Server.people.invite("Ann", "a@example.com", :welder)),
+      () => admin.post_call(Server.people.invite("Amy", "a@example.com", :welder)),
+    )
+    try_pasting(bo)
   })
 }
 
@@ -48,13 +70,16 @@ test "a welder can't tell what's in another's logbook" with scenarios {
       outsiders: [bo, anonymous()],
       () => {
         _ = logged(ann, work("2027-02-10", "Reactor"))
-        ivy.post_call(Server.qualifications.enter(ann_id, scope(3, 12), day("2027-01-15"), "A"))
+        id = ivy.send(Server.qualifications.enter(ann_id, scope(3, 12), day("2027-01-15"), "A"))
+        ivy.post_call(Server.papers.add(id, "Binder", days(["2027-01-20"])))
       },
       () => {
         _ = logged(ann, work("2027-01-20", "Railing"))
-        ivy.post_call(Server.qualifications.enter(ann_id, scope(1, 4), day("2026-01-15"), "B"))
+        id = ivy.send(Server.qualifications.enter(ann_id, scope(1, 4), day("2026-01-15"), "B"))
+        ivy.post_call(Server.papers.add(id, "Card", days(["2026-02-01"])))
       },
     )
+    try_pasting(bo)
   })
 }
 
@@ -108,7 +133,7 @@ fn set_up_users(name: Str) -> Customer {
     staff_only: [
       "/_calls/people/*", "/_calls/qualifications/*", "/_calls/review/queue",
       "/_calls/review/confirm", "/_calls/review/reject", "/_calls/workshop/*",
-      "/_calls/account/give_name", "/_calls/papers/*",
+      "/_calls/account/give_name", "/_calls/papers/*", "/_calls/pastes/*",
     ],
     refused: [
       (signed_out, "/_calls/account/me"),

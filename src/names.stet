@@ -19,6 +19,19 @@ pub fn has_name(db: State, user_id: Str, name: Str) -> Bool {
   db.names.get(user_id) is some(theirs) and unicode.name_key(theirs) == unicode.name_key(name)
 }
 
+// Returns the id of the account that has this name, even if it's disabled or only invited.
+pub fn only_one_called(db: State, name: Str) -> Text {
+  claim if succeeds {
+    every id: Text { is_called(db, id, name) == (id == result) }
+  }
+
+  match db.names.all().keys().filter(id => has_name(db, id, name)) {
+    [id] => id
+    [] => fail calls.invalid("No account has the name “{name}”.")
+    else => fail calls.invalid("More than one account has the name “{name}”.")
+  }
+}
+
 // Someone who already shares their name may keep it.
 pub fn give(edit db: State, user_id: Str, name: UserName) {
   claim succeeds

@@ -8,6 +8,7 @@ import ../share/welds { Certificate, Day, Reason, Scope, Source, Work }
 import ./jobs
 import ./logbooks
 import ./papers
+import ./pastes
 import ./qualifications
 import ./review
 import ./roles { Role }
@@ -19,7 +20,12 @@ fn refusal<E>(call: fn() fails E) -> E? {
 }
 
 // Add a case for each new query that takes `db`.
-pub type Query = logbook(id: Text) | job(id: Text) | qualification(id: Text) | queue
+pub type Query =
+  | logbook(id: Text)
+  | job(id: Text)
+  | qualification(id: Text)
+  | queue
+  | paste(rows: Text)
 
 fn ask(user: User, db: State, now: Now, zone: ServerZone, asked: Query) {
   match asked {
@@ -27,6 +33,7 @@ fn ask(user: User, db: State, now: Now, zone: ServerZone, asked: Query) {
     :job(id) => _ = logbooks.with_job(user, db, now, zone, id)
     :qualification(id) => _ = logbooks.with_qualification(user, db, now, zone, id)
     :queue => _ = review.queue(user, db, now, zone)
+    :paste(rows) => _ = pastes.preview(user, db, now, zone, rows)
   }
 }
 
@@ -35,7 +42,7 @@ spec fn is_about_own(asked: Query, db: State, user_id: Str) -> Bool {
     :logbook(id) => id == user_id
     :job(id) => db.jobs.row(id)?.owner == user_id
     :qualification(id) => db.qualifications.row(id)?.owner == user_id
-    :queue => false
+    :queue | :paste(_) => false
   }
 }
 
@@ -68,6 +75,7 @@ pub type Mutation =
   | withdraw(Text, Reason)
   | add_paper(Text, Source, List<Date>)
   | strike_paper(Text, Int, Reason)
+  | paste(Source, Text)
 
 fn attempt(edit db: State, edit tx: Tx, zone: ServerZone, asked: Mutation) {
   match asked {
@@ -80,6 +88,7 @@ fn attempt(edit db: State, edit tx: Tx, zone: ServerZone, asked: Mutation) {
     :withdraw(id, reason) => qualifications.withdraw(edit db, edit tx, zone, id, reason)
     :add_paper(id, source, dates) => papers.add(edit db, edit tx, zone, id, source, dates)
     :strike_paper(id, number, reason) => papers.strike(edit db, edit tx, zone, id, number, reason)
+    :paste(source, rows) => _ = pastes.save(edit db, edit tx, zone, source, rows)
   }
 }
 

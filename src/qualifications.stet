@@ -1,10 +1,11 @@
 // What an inspector does with other people's qualifications.
 import calls
+import time { Date }
 import unicode
 import server/backend { ServerZone, Tx }
 import server/private_rows { Private }
 import ../share/welds { Certificate, Day, Reason, Scope }
-import ./access
+import ./access { Caller }
 import ./as_saved
 import ./calendar
 import ./logbooks
@@ -41,7 +42,30 @@ export mutation enter(
   caller = access.writer(tx)
   access.check_may_qualify(db, caller, welder_id)
   entered = calendar.signature(tx, zone)
-  calendar.check_has_come(tested_on, entered.on, "tested_on")
+  check_is_new(db, caller, welder_id, scope, tested_on, certificate, entered.on)
+
+  id = tx.new_id()
+  db.qualifications.insert(id, Private(welder_id, Qualification {
+    scope,
+    tested_on,
+    certificate,
+    entered,
+  }))
+
+  id
+}
+
+// Refuses a test that's still to come, or that has been entered already.
+pub fn check_is_new(
+  db: State,
+  caller: Caller,
+  welder_id: Str,
+  scope: Scope,
+  tested_on: Day,
+  certificate: Certificate,
+  today: Date,
+) {
+  calendar.check_has_come(tested_on, today, "tested_on")
 
   // Two inspectors may be typing in the same certificate.
   is_repeat = logbooks.qualifications_of(db, caller, welder_id).any(earlier => {
@@ -54,16 +78,6 @@ export mutation enter(
   if is_repeat {
     fail calls.invalid("That qualification has already been entered.")
   }
-
-  id = tx.new_id()
-  db.qualifications.insert(id, Private(welder_id, Qualification {
-    scope,
-    tested_on,
-    certificate,
-    entered,
-  }))
-
-  id
 }
 
 // An id is enough to say what the inspector saw, since a qualification is never edited.

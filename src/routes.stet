@@ -6,6 +6,7 @@ import ./account_mail
 import ./jobs
 import ./logbooks
 import ./papers
+import ./pastes
 import ./people
 import ./qualifications
 import ./reset
@@ -26,6 +27,7 @@ pub fn add(edit router: backend.Router) {
   jobs.add_routes(edit router)
   logbooks.add_routes(edit router)
   papers.add_routes(edit router)
+  pastes.add_routes(edit router)
   people.add_routes(edit router)
   qualifications.add_routes(edit router)
   reset.add_routes(edit router)

@@ -43,6 +43,7 @@ view PaperForm(held: Qualification, book: Logbook) {
     router.push("/qualifications/{held.id}")
   }
 
+  // allow(unchecked-edit): the saved dates are only a hint, and a record never replaces another.
   <form class="card short-form" key={held.id} on.submit={await add(form)}>
     <Field label="Source" name="source" placeholder="Continuity binder 2" required/>
     <div>
