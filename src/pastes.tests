@@ -1,6 +1,8 @@
 import tasks
+import test_tabs { BrowserTab, css }
 import server/scenarios { TestClient, start }
 import ../share/samples { day, days, scope, work }
+import ../share/welds { Scope }
 import ./account { joined, signed_in }
 import ./main { play }
 import ./people
@@ -173,5 +175,123 @@ test "a crash or a failing disk saves all of a paste or none, and sending it aga
     _ = simulate(() => same_call.post_call(saving))
     expect count_listed(shop.ivy) is 2 | 5
     expect same_call.send(saving).size == 3 and count_listed(shop.ivy) == 5
+  })
+}
+
+// ## The screen
+
+fn checked_in_tab(ivy: TestClient, lines: [Str]) -> BrowserTab {
+  desk = ivy.open_tab("/")
+  desk.click("Bring in paper records")
+  desk.type("Source, for all the rows", "Binders")
+  desk.type("Rows", pasted(lines))
+  desk.click("Check the rows")
+  desk
+}
+
+test "an inspector sees what each row would give, and then saves them" with test_tabs {
+  play(() => {
+    (shop, _) = shop_with_bo()
+    desk = checked_in_tab(shop.ivy, three_lines)
+    expect desk.texts(css(".outlooks tbody td")).filter(text => not text.is_empty()) == [
+      "1",
+      "ann",
+      "TIG on stainless steel, 1.5–4 mm",
+      "Aug 31, 2025",
+      "W-7",
+      "3",
+      "Current",
+      "Aug 28, 2027",
+      "2",
+      "Bo",
+      "MIG/MAG on carbon steel, 5 mm and up",
+      "Dec 10, 2026",
+      "0",
+      "Current",
+      "Jun 10, 2027",
+      "3",
+      "Bo",
+      "Stick on carbon steel, 3–20 mm",
+      "Mar 1, 2021",
+      "S-2",
+      "2",
+      "Lapsed",
+      "Mar 1, 2022",
+    ]
+    desk.click("Last day")
+    expect desk.texts(css(".outlooks .badge")) == ["Lapsed", "Current", "Current"]
+    expect count_listed(shop.ivy) == 2
+    desk.click("Save 3 qualifications")
+    expect desk.address() == "/" and desk.texts(css(".stats dd")) == ["0", "3", "2"]
+  })
+}
+
+test "rows can't be saved while one is bad, or until they've been checked as they stand"
+    with test_tabs {
+  play(() => {
+    (shop, _) = shop_with_bo()
+    desk = checked_in_tab(shop.ivy, three_lines + bad_lines)
+    expect desk.texts(css(".faults li")).map(text => text.first_bytes(14))
+      == ["Line 5: Nobody", "Line 6: No acc", "Line 7: “03/", "Line 8: It rep"]
+    expect desk.texts(css(".paste footer button")) == ["Check the rows", "Cancel"]
+
+    desk.type("Rows", pasted(three_lines))
+    desk.click("Check the rows")
+    expect desk.is_visible("Save 3 qualifications")
+    desk.type("Rows", pasted(three_lines[..2]))
+    expect desk.texts(css(".paste footer button")) == ["Check the rows", "Cancel"]
+
+    desk.paste("Rows", "\nx".repeat(199))
+    desk.click("Check the rows")
+    expect desk.is_visible("Paste up to 200 rows at a time.")
+  })
+}
+
+test "if a row is entered by hand after the check, none is saved and the text stays"
+    with test_tabs {
+  play(() => {
+    (shop, bo_id) = shop_with_bo()
+    desk = checked_in_tab(shop.ivy, three_lines)
+    mig = Scope { process: :mig, metal: :carbon_steel, thinnest: 5, thickest: none }
+    _ = signed_in("admin").send(Server.qualifications.enter(bo_id, mig, day("2026-12-10"), ""))
+    desk.click("Save 3 qualifications")
+    expect desk.is_visible(
+      "Nothing was saved. Line 2: That qualification has already been entered."
+    )
+    expect desk.texts(css(".faults li")) == ["Line 2: That qualification has already been entered."]
+    expect desk.value("Rows") == pasted(three_lines) and count_listed(shop.ivy) == 3
+  })
+}
+
+test "the screen's example is a good paste, and a welder isn't offered the form" with test_tabs {
+  play(() => {
+    (ivy, admin) = (inspector("ivy"), signed_in("admin"))
+    admin.send(Server.people.invite("Ann Smith", "ann@example.com", :welder))
+    admin.send(Server.people.invite("Bo Jones", "bo@example.com", :welder))
+    desk = ivy.open_tab("/paste")
+    desk.type("Source, for all the rows", "Binders")
+    desk.type("Rows", desk.value(css(".example")))
+    desk.click("Check the rows")
+    expect desk.is_visible("Save 2 qualifications")
+    expect joined("cy")
+      .open_tab("/paste")
+      .is_visible("Only an inspector can bring in paper records.")
+  })
+}
+
+test "the last of 200 rows can be looked at before they're saved" with test_tabs {
+  play(() => {
+    (shop, _) = shop_with_bo()
+    desk = shop.ivy.open_tab("/paste")
+    desk.type("Source, for all the rows", "Binders")
+    desk.paste(
+      "Rows",
+      List.filled_by(200, i => "Bo\tTIG\tTitanium\t1\t{i + 1}\t2027-01-01").join("\n"),
+    )
+    desk.click("Check the rows")
+    desk.click("Page 8")
+    expect desk.is_visible("TIG on titanium, 1–200 mm") and count_listed(shop.ivy) == 2
+    desk.click("Save 200 qualifications")
+    expect count_listed(shop.ivy) == 202
   })
 }

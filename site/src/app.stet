@@ -8,6 +8,7 @@ import ./job_form_screens
 import ./job_screen
 import ./logbook_screen
 import ./paper_forms
+import ./paste_screen
 import ./people_screen
 import ./qualification_screen
 import ./qualify_screen

@@ -53,6 +53,7 @@ view WorkshopPage(shop: Workshop, to_review: Int, edit show: Tab) {
   <title>"Workshop"</title>
   <header>
     <hgroup><h1>"Workshop"</h1><p>"As of {locale.date(shop.today)}"</p></hgroup>
+    <a class="button" href="/paste">"Bring in paper records"</a>
     if to_review > 0 {
       <a class="button primary" href="/review">"Review {to_review.with_noun("job", "jobs")}"</a>
     }
