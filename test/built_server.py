@@ -10,14 +10,17 @@ class Person:
         if email:
             self.call("account/sign_in", email=email, password=PASSWORD)
 
-    def call(self, export, **arguments):
+    def post(self, export, **arguments):
         connection = http.client.HTTPConnection("127.0.0.1", PORT, timeout=60)
         headers = {"content-type": "application/json", "origin": f"http://127.0.0.1:{PORT}"}
         connection.request("POST", f"/_calls/{export}", json.dumps(arguments), headers | {"cookie": self.cookie})
         reply = connection.getresponse()
-        body = reply.read()
-        assert reply.status < 300, (export, reply.status, body)
         self.cookie = reply.getheader("set-cookie", self.cookie).split(";")[0]
+        return reply.status, reply.read()
+
+    def call(self, export, **arguments):
+        status, body = self.post(export, **arguments)
+        assert status < 300, (export, status, body)
         return json.loads(body or "null")
 
 
@@ -37,21 +40,22 @@ def add_welder(admin, number, log):
     return Person(email)
 
 
-def timed(person, export):
+def timed(person, export, **arguments):
     start = time.monotonic()
-    result = person.call(export)
+    result = person.call(export, **arguments)
     seconds = time.monotonic() - start
     print(f"{export}: {seconds:.2f} s")
     assert seconds < 10
     return result
 
 
-# Gives the path of the server's log, which has the mail that it would send.
+# Gives the path of the server's log, which has the mail that it would send. It starts empty,
+# unless it's given a data folder.
 @contextlib.contextmanager
-def serving():
+def serving(data=None):
     with tempfile.TemporaryDirectory() as folder:
         log = f"{folder}/log"
-        settings = {"DATA": f"{folder}/data", "SMTP": "log", "ADMIN_EMAIL": "admin@example.com", "ADMIN_PASSWORD": PASSWORD}
+        settings = {"DATA": data or f"{folder}/data", "SMTP": "log", "ADMIN_EMAIL": "admin@example.com", "ADMIN_PASSWORD": PASSWORD}
         with open(log, "w") as output:
             server = subprocess.Popen([os.environ["PROGRAM"]], env=os.environ | settings, stdout=output, stderr=output)
         try:
