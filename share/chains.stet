@@ -230,7 +230,26 @@ pub fn Chain.days_worked(self) -> List<Date> {
   ([@qualification.tested_on] + job_days + @paper_links).sorted()
 }
 
+// The day of each job and paper date that came after the lapse.
+pub fn Chain.days_too_late(self) -> List<Date> {
+  claim every day: Date {
+    result.has(day)
+      == (@paper_too_late.has(day) or any job in @too_late { job.work.done_on == day })
+  }
+
+  job_days: List<Date> = @too_late.map(job => job.work.done_on)
+  @paper_too_late + job_days
+}
+
 pub fn Chain.last_worked(self) -> Date { @days_worked().last() else panic("it has a test") }
+
+pub proof fn late_days_are_true(qualification: Qualification, book: Logbook) {
+  spec chain = of(qualification, book)
+  claim every day: Date {
+    chain.days_too_late().has(day)
+      == (continuity.is_worked(day, qualification, book.jobs) and day > chain.last_day)
+  }
+}
 
 // "Once confirmed, it runs to …" is a promise. It's kept once the jobs that the chain shows as
 // waiting are confirmed, whatever becomes of any others that were waiting.

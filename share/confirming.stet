@@ -81,40 +81,45 @@ pub proof fn one_more_in_vain(qualification: Qualification, jobs: [Job], job: Jo
   prove runs_out_by(last_day(qualification, later), qualification, jobs)
 }
 
-// After a job that's in time, only the jobs that had seemed too late can carry it further.
+// Whether paper or a job that counts shows work on this day.
+pub spec fn is_worked(day: Date, qualification: Qualification, jobs: [Job]) -> Bool {
+  is_on_paper(day, qualification)
+    or any job in jobs { counts(job, qualification) and job.work.done_on == day }
+}
+
+// After a job that's in time, only the work that had seemed too late can carry it further.
 pub proof fn one_more_in_time(
   qualification: Qualification,
   jobs: [Job],
   job: Job,
   later: [Job],
-  too_late: [Job],
+  too_late: [Date],
 ) {
   require confirms_one_more(jobs, job, later)
   require counts(job, qualification) and job.work.done_on <= last_day(qualification, jobs)
-  require every other: Job {
-    too_late.has(other)
-      == (jobs.has(other)
-        and counts(other, qualification)
-        and other.work.done_on > last_day(qualification, jobs))
+  require every day: Date {
+    too_late.has(day)
+      == (is_worked(day, qualification, jobs) and day > last_day(qualification, jobs))
   }
 
   spec start = max(last_day(qualification, jobs), six_months_after(job.work.done_on))
-  spec reached = carried_to(start, too_late.map(other => other.work.done_on))
+  spec reached = carried_to(start, too_late)
   claim last_day(qualification, later) == reached
 
-  days = too_late.map(other => other.work.done_on)
   last = last_day(qualification, later)
-  prove runs_out_by(last, qualification, jobs)
+  more_work_never_hurts(qualification, jobs, later)
   prove later.has(job)
   prove last >= start
-  prove every other in too_late { later.has(other) and counts(other, qualification) }
-  prove every done in days {
-    if done <= last { six_months_after(done) <= last }
-  }
+  prove every done in too_late { is_worked(done, qualification, later) }
+  prove work_runs_out_by(last, too_late)
+  stops_at_a_gap(start, too_late, last)
 
-  stops_at_a_gap(start, days, last)
-  prove every other in too_late {
-    if other.work.done_on <= reached { six_months_after(other.work.done_on) <= reached }
+  prove every done: Date {
+    if is_worked(done, qualification, jobs) and done <= reached {
+      six_months_after(done) <= reached
+    }
+  } by {
+    cases too_late.has(done)
   }
 
   prove every other in later {
@@ -123,16 +128,14 @@ pub proof fn one_more_in_time(
     }
   } by {
     prove other == job or jobs.has(other)
-    prove other == job or too_late.has(other) or other.work.done_on <= last_day(qualification, jobs)
+    prove other == job or is_worked(other.work.done_on, qualification, jobs)
   }
 
+  prove paper_runs_out_by(reached, qualification)
   prove runs_out_by(reached, qualification, later)
 }
 
 proof fn stops_at_a_gap(start: Date, worked: [Date], day: Date) {
-  require start <= day and every done in worked {
-    if done <= day { six_months_after(done) <= day }
-  }
-
+  require start <= day and work_runs_out_by(day, worked)
   claim carried_to(start, worked) <= day
 }

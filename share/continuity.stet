@@ -180,8 +180,26 @@ pub fn best_last_day(qualification: Qualification, jobs: [Job]) -> Date {
   carried_with_paper(qualification, days)
 }
 
+spec fn work_runs_out_by(day: Date, worked: [Date]) -> Bool {
+  every done in worked {
+    if done <= day { six_months_after(done) <= day }
+  }
+}
+
 // Paper dates and jobs make one chain, so either can close a gap in the other.
 fn carried_with_paper(qualification: Qualification, worked: [Date]) -> Date {
+  claim paper_runs_out_by(result, qualification) and work_runs_out_by(result, worked)
+  claim every day: Date {
+    if paper_runs_out_by(day, qualification) and work_runs_out_by(day, worked) { result <= day }
+  }
+
+  claim every day: Date {
+    if six_months_after(qualification.tested_on) < day <= result {
+      has_paper_before(day, qualification)
+        or any done in worked { done < day <= six_months_after(done) }
+    }
+  }
+
   carried_to(six_months_after(qualification.tested_on), paper_dates(qualification) + worked)
 }
 
@@ -234,4 +252,22 @@ pub proof fn more_work_never_hurts(qualification: Qualification, jobs: [Job], wi
   }
 
   claim last_day(qualification, with_more) >= last_day(qualification, jobs)
+}
+
+// If the test, the paper and the jobs that count all date from `day` or before, it runs for no more
+// than six months from then.
+pub proof fn stops_without_later_work(qualification: Qualification, jobs: [Job], day: Date) {
+  require qualification.tested_on <= day and every done: Date {
+    if is_on_paper(done, qualification) { done <= day }
+  }
+
+  claim last_day(qualification, jobs) <= six_months_after(day)
+    or any job in jobs { counts(job, qualification) and job.work.done_on > day }
+
+  prove every done: Date {
+    if done <= day { six_months_after(done) <= six_months_after(day) }
+  }
+
+  prove runs_out_by(six_months_after(day), qualification, jobs)
+    or any job in jobs { counts(job, qualification) and job.work.done_on > day }
 }

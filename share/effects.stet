@@ -57,9 +57,10 @@ pub fn on_chain(work: Work, is_confirmed: Bool, chain: Chain) -> Effect? {
 
 // The job may close a gap, and so bring in confirmed jobs and paper dates that had seemed too late.
 fn if_confirmed(work: Work, chain: Chain) -> Effect {
-  job_days: List<Date> = chain.too_late.map(job => job.work.done_on)
-  later_days = chain.paper_too_late + job_days
-  to = continuity.carried_to(max(chain.last_day, six_months_after(work.done_on)), later_days)
+  to = continuity.carried_to(
+    max(chain.last_day, six_months_after(work.done_on)),
+    chain.days_too_late(),
+  )
   if to > chain.last_day { :extends(chain.last_day, to) } else { :adds_nothing(chain.last_day) }
 }
 
@@ -144,17 +145,30 @@ pub proof fn preview_comes_true(
   later: [Job],
 ) {
   require continuity.confirms_one_more(book.jobs, job, later)
-  claim continuity.last_day(qualification, later)
-    == promised_last_day(job.work, chains.of(qualification, book))
 
-  chain = chains.of(qualification, book)
+  spec chain = chains.of(qualification, book)
+  claim continuity.last_day(qualification, later)
+    == promised_last_day(on_chain(job.work, false, chain), chain)
+
   if continuity.counts(job, qualification) and job.work.done_on <= chain.last_day {
-    continuity.one_more_in_time(qualification, book.jobs, job, later, chain.too_late)
+    chains.late_days_are_true(qualification, book)
+    continuity.one_more_in_time(qualification, book.jobs, job, later, chain.days_too_late())
+    promise_in_time(job.work, chain)
   } else {
     continuity.one_more_in_vain(qualification, book.jobs, job, later)
   }
 }
 
-spec fn promised_last_day(work: Work, chain: Chain) -> Date {
-  if on_chain(work, false, chain) is some(:extends(_, to)) { to } else { chain.last_day }
+proof fn promise_in_time(work: Work, chain: Chain) {
+  require continuity.is_eligible(work, chain.qualification) and work.done_on <= chain.last_day
+
+  spec start = max(chain.last_day, six_months_after(work.done_on))
+  claim promised_last_day(on_chain(work, false, chain), chain)
+    == continuity.carried_to(start, chain.days_too_late())
+
+  prove on_chain(work, false, chain) == if_confirmed(work, chain)
+}
+
+spec fn promised_last_day(effect: Effect?, chain: Chain) -> Date {
+  if effect is some(:extends(_, to)) { to } else { chain.last_day }
 }

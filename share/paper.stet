@@ -31,8 +31,7 @@ pub fn checked_dates(dates: [Date], tested_on: Date, entered_on: Date) -> PaperD
     )
   }
 
-  var different = dates.sorted()
-  different.dedup()
+  different = Set.of(dates).keys().sorted()
   PaperDates.of(different) else fail refusal("A paper record takes 1 to 100 different dates.")
 }
 
@@ -53,6 +52,8 @@ pub spec fn are_fair(dates: [Date], tested_on: Date, entered_on: Date) -> Bool {
 }
 
 pub spec fn is_tidied(saved: [Date], sent: [Date]) -> Bool {
+  opaque
+
   (every day: Date { saved.has(day) == sent.has(day) })
     and every i in 1..saved.size { saved[i - 1] < saved[i] }
 }

@@ -194,4 +194,11 @@ pub proof fn paper_stops_at_the_entry(book: Logbook, db: State, shown: Qualifica
     or any job in book.jobs {
       continuity.counts(job, shown) and job.work.done_on > shown.entered.on
     }
+
+  prove shown.tested_on <= shown.entered.on
+  prove every done: Date {
+    if continuity.is_on_paper(done, shown) { done <= shown.entered.on }
+  }
+
+  continuity.stops_without_later_work(shown, book.jobs, shown.entered.on)
 }

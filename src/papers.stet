@@ -28,11 +28,16 @@ export mutation add(
     open_to(tx, old db, id) is some(was)
       and open_to(tx, db, id) is some(saved)
       and saved.paper is some(added)
-      and saved == Qualification { ..was, paper: added }
+      and is_same_but_for_paper(saved, was)
+      and identical(saved.struck_papers, was.struck_papers)
       and (added.source, added.signed) == (source, as_saved.signed_today(tx, zone))
-      and paper.is_tidied(added.dates, dates)
-      and db.qualifications.differs_only_at((old db).qualifications, id)
   }
+
+  claim if succeeds {
+    open_to(tx, db, id)?.paper is some(added) and paper.is_tidied(added.dates, dates)
+  }
+
+  claim if succeeds { changes_just(id, old db, db) }
 
   entry = access.qualification_for_paper(db, access.writer(tx), id)
   if entry.row.paper is not none {
@@ -41,7 +46,10 @@ export mutation add(
 
   checked = paper.checked_dates(dates, entry.row.tested_on, entry.row.entered.on)
   added = Paper { source, dates: checked, signed: calendar.signature(tx, zone) }
-  db.qualifications.put(id, Private(entry.welder_id, Qualification { ..entry.row, paper: added }))
+  row = Qualification { ..entry.row, paper: added }
+  spec saved = row
+  db.qualifications.put(id, Private(entry.welder_id, row))
+  prove identical(open_to(tx, db, id), some(saved))
 }
 
 // `number` is how many of the qualification's records came before the one that the inspector saw.
@@ -62,12 +70,16 @@ export mutation strike(
   claim if succeeds {
     open_to(tx, old db, id) is some(was)
       and open_to(tx, db, id) is some(saved)
+      and is_same_but_for_paper(saved, was)
       and saved.paper is none
-      and saved.struck_papers.get(number) is some(struck)
+      and saved.struck_papers.size == number + 1
+      and saved.struck_papers[..number] == was.struck_papers
+      and saved.struck_papers.last() is some(struck)
       and struck.paper == was.paper
       and struck.strike == Remark { signed: as_saved.signed_today(tx, zone), reason }
-      and db.qualifications.differs_only_at((old db).qualifications, id)
   }
+
+  claim if succeeds { changes_just(id, old db, db) }
 
   entry = access.qualification_for_paper(db, access.writer(tx), id)
   var row = entry.row
@@ -87,4 +99,14 @@ spec fn open_to(tx: Tx, db: State, id: Str) -> Qualification? {
   stored = try db.qualifications.row(id)
   saved = try as_saved.qualification(db, stored.owner, id)
   if as_saved.may_sign(tx, stored.owner) and saved.withdrawal is none { saved } else { none }
+}
+
+spec fn is_same_but_for_paper(saved: Qualification, was: Qualification) -> Bool {
+  (saved.scope, saved.tested_on, saved.certificate, saved.entered, saved.withdrawal)
+    == (was.scope, was.tested_on, was.certificate, was.entered, was.withdrawal)
+}
+
+spec fn changes_just(id: Str, before: State, after: State) -> Bool {
+  after.qualifications.differs_only_at(before.qualifications, id)
+    and after.qualifications.row(id)?.owner == before.qualifications.row(id)?.owner
 }

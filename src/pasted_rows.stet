@@ -21,8 +21,19 @@ pub data Row {
 
 // Leaves out the lines that are blank.
 pub fn lines_of(text: Str) -> List<Line> {
+  claim if succeeds { 1 <= result.size <= 200 }
+  claim if succeeds {
+    every at, line in text.lines() {
+      line.is_blank() or result.has(Line { number: at + 1, text: line })
+    }
+  }
+
   var lines = List<Line>()
   for at, line in text.lines() {
+    invariant every i in 0..at {
+      text.lines()[i].is_blank() or lines.has(Line { number: i + 1, text: text.lines()[i] })
+    }
+
     if line.is_blank() { continue }
     if lines.size == most_rows {
       fail calls.invalid("Paste up to {most_rows} rows at a time.", field: "rows")

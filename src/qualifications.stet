@@ -27,12 +27,7 @@ export mutation enter(
       and (old db).names.row(welder_id) is not none
       and calendar.is_real(zone, tx.now)
       and tested_on <= zone.to_local(tx.now).date
-      and not any other: Text {
-        as_saved.qualification(old db, welder_id, other) is some(earlier)
-          and earlier.withdrawal is none
-          and (earlier.scope, earlier.tested_on) == (scope, tested_on)
-          and unicode.name_key(earlier.certificate) == unicode.name_key(certificate)
-      })
+      and not is_entered(old db, welder_id, scope, tested_on, certificate))
 
   claim if succeeds {
     as_saved.qualification(db, welder_id, result)
@@ -65,6 +60,10 @@ pub fn check_is_new(
   certificate: Certificate,
   today: Date,
 ) {
+  proved require caller.is_inspector
+  claim succeeds
+    == (tested_on <= today and not is_entered(db, welder_id, scope, tested_on, certificate))
+
   calendar.check_has_come(tested_on, today, "tested_on")
 
   // Two inspectors may be typing in the same certificate.
@@ -100,4 +99,20 @@ export mutation withdraw(edit db: State, edit tx: Tx, zone: ServerZone, id: Text
   entry = access.qualification_to_withdraw(db, access.writer(tx), id)
   withdrawal = Remark { signed: calendar.signature(tx, zone), reason }
   db.qualifications.put(id, Private(entry.welder_id, Qualification { ..entry.row, withdrawal }))
+}
+
+// The claims' own account of a repeat.
+pub spec fn is_entered(
+  db: State,
+  welder_id: Str,
+  scope: Scope,
+  tested_on: Day,
+  certificate: Str,
+) -> Bool {
+  any other: Text {
+    as_saved.qualification(db, welder_id, other) is some(earlier)
+      and earlier.withdrawal is none
+      and (earlier.scope, earlier.tested_on) == (scope, tested_on)
+      and unicode.name_key(earlier.certificate) == unicode.name_key(certificate)
+  }
 }

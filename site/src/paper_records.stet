@@ -55,8 +55,7 @@ data DateRow { day: Date, gap: Int, until: Date? }
 DateRow is fields.Fields
 
 fn date_rows(chain: Chain) -> List<DateRow> {
-  late_jobs: List<Date> = chain.too_late.map(job => job.work.done_on)
-  worked = chain.days_worked() + late_jobs + chain.paper_too_late
+  worked = chain.days_worked() + chain.days_too_late()
   (chain.paper_links + chain.paper_too_late).reversed().map(day => DateRow {
     day,
     gap: time.days_between(worked.filter(other => other < day).max() else day, day),
