@@ -109,17 +109,13 @@ pub proof fn one_more_in_time(
   last = last_day(qualification, later)
   more_work_never_hurts(qualification, jobs, later)
   prove later.has(job)
-  prove last >= start
   prove every done in too_late { is_worked(done, qualification, later) }
-  prove work_runs_out_by(last, too_late)
   stops_at_a_gap(start, too_late, last)
 
   prove every done: Date {
     if is_worked(done, qualification, jobs) and done <= reached {
       six_months_after(done) <= reached
     }
-  } by {
-    cases too_late.has(done)
   }
 
   prove every other in later {
@@ -131,7 +127,6 @@ pub proof fn one_more_in_time(
     prove other == job or is_worked(other.work.done_on, qualification, jobs)
   }
 
-  prove paper_runs_out_by(reached, qualification)
   prove runs_out_by(reached, qualification, later)
 }
 

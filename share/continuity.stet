@@ -267,7 +267,4 @@ pub proof fn stops_without_later_work(qualification: Qualification, jobs: [Job],
   prove every done: Date {
     if done <= day { six_months_after(done) <= six_months_after(day) }
   }
-
-  prove runs_out_by(six_months_after(day), qualification, jobs)
-    or any job in jobs { counts(job, qualification) and job.work.done_on > day }
 }

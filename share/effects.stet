@@ -153,20 +153,9 @@ pub proof fn preview_comes_true(
   if continuity.counts(job, qualification) and job.work.done_on <= chain.last_day {
     chains.late_days_are_true(qualification, book)
     continuity.one_more_in_time(qualification, book.jobs, job, later, chain.days_too_late())
-    promise_in_time(job.work, chain)
   } else {
     continuity.one_more_in_vain(qualification, book.jobs, job, later)
   }
-}
-
-proof fn promise_in_time(work: Work, chain: Chain) {
-  require continuity.is_eligible(work, chain.qualification) and work.done_on <= chain.last_day
-
-  spec start = max(chain.last_day, six_months_after(work.done_on))
-  claim promised_last_day(on_chain(work, false, chain), chain)
-    == continuity.carried_to(start, chain.days_too_late())
-
-  prove on_chain(work, false, chain) == if_confirmed(work, chain)
 }
 
 spec fn promised_last_day(effect: Effect?, chain: Chain) -> Date {

@@ -155,6 +155,16 @@ pub proof fn never_qualified_without_work(
         and continuity.fits(saved.work, shown.scope)
         and saved.work.done_on < day <= six_months_after(saved.work.done_on)
     }
+
+  prove every done: Date {
+    if continuity.is_on_paper(done, shown) { is_on_saved_paper(done, db, book.welder_id, shown.id) }
+  }
+
+  prove every logged in book.jobs {
+    job(db, book.welder_id, logged.id) is some(saved)
+      and saved.work == logged.work
+      and (saved.status is :confirmed(_)) == (logged.status is :confirmed(_))
+  }
 }
 
 // Nor is a job ever overlooked. One that's saved as confirmed, fits and was in time gives six
@@ -195,6 +205,7 @@ pub proof fn paper_stops_at_the_entry(book: Logbook, db: State, shown: Qualifica
       continuity.counts(job, shown) and job.work.done_on > shown.entered.on
     }
 
+  // Both of these come from the `where` on a saved qualification.
   prove shown.tested_on <= shown.entered.on
   prove every done: Date {
     if continuity.is_on_paper(done, shown) { done <= shown.entered.on }

@@ -151,10 +151,7 @@ fn check_all(db: State, caller: Caller, rows: Str, today: Date) -> Checked {
   }
 
   var checked = Checked {}
-  lines = pasted_rows.lines_of(rows)
-  for done, line in lines {
-    invariant if checked.faults.is_empty() { are_read_from(lines[..done], checked.entries) }
-
+  for line in pasted_rows.lines_of(rows) {
     entry = check_line(db, caller, line, checked.entries, today) catch e {
       checked.faults.push(Fault { line: line.number, message: e.message })
       continue
