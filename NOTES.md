@@ -68,7 +68,7 @@ Paper records:
 - Before adding or striking out paper, the inspector is shown the standing and last day that it would give. They're warned if a lapsed or replaced qualification would come alive, or a live one would lapse.
 - A paste has 1 to 200 rows, and always needs a source, which is only saved with the rows that have paper dates. A line of nothing but spaces and tabs is blank. It isn't a row, but it counts in the line numbers.
 - A pasted row may end at its test date. Its process can be written as TIG, GTAW or TIG (GTAW), and its thicknesses with a decimal point and no unit. Quotation marks are part of a cell's text. A name that two accounts share matches neither.
-- A pasted row repeats an earlier one if it's the same qualification for the same welder, whatever its paper dates. Each row is shown with its first fault, or with the standing that it would have once all the good rows were saved, so one row can replace another.
+- A pasted row repeats an earlier good one if it's the same qualification for the same welder, whatever its paper dates. Each row is shown with its first fault, or with the standing that it would have once all the good rows were saved, so one row can replace another.
 - The workshop's "Time left" says how many days ago a lapsed qualification's last day was.
 - The suggested weld is for the qualification whose deadline comes first, narrowed to the thicknesses that also extend others, in the order of their deadlines.
 - The deadline of a qualification that's alive is its confirmed last day. For a lapsed one, it's the day that its waiting jobs would carry it to, and wherever the advice names it, it says that this depends on their being confirmed.

@@ -3,7 +3,7 @@
 A logbook that keeps welding qualifications alive. A qualification lapses after six months without the kind of work that it covers.
 
 - **Welders** log their jobs. They see the chain of jobs behind each qualification, its lapse date, and the weld that would prevent the next lapse.
-- **Inspectors** enter qualifications, and confirm or reject jobs, with the most urgent first. They see what's due across the workshop, and can print any qualification's record.
+- **Inspectors** enter qualifications, and confirm or reject jobs, with the most urgent first. They see what's due across the workshop, and can print any qualification's record. They can bring in a shop's paper records, one at a time or pasted from a spreadsheet.
 
 NOTES.md has the rules, and how the brief's open questions were settled.
 
@@ -18,6 +18,13 @@ Sign in as that admin, give your own name when you're asked, and invite inspecto
 
 Nobody can join unasked, and only an admin sends or resends an invitation. The app knows accounts and not people, so someone who holds two could confirm their own work. **An admin is trusted not to give anyone two accounts,** including themselves. An account from before joining was closed keeps working, so look under People for anyone who has two.
 
+## Bringing in paper records
+Invite the welders first. Then choose "Bring in paper records" in the workshop to paste up to 200 qualifications with their paper dates, or "Add a paper record" on one that's already entered. Each date counts like a confirmed job, for that qualification alone, up to the day it was entered. A wrong record is struck out, and stays on show.
+
+**The app takes the inspector's word for the paper.** It never sees it, and nobody else confirms it, so keep the paper for your auditor.
+
+Data from before paper records opens as it was. Back it up first if you may go back, since the earlier release won't start once any paper is saved.
+
 ## What's proved
 The proofs take Stet's libraries at their word, including the store, sign-in and the calendar. They end at the values that the server sends and the page works out, and don't cover how those are drawn.
 
@@ -26,22 +33,29 @@ For every mutation, including any that's added later (src/state.stet and src/row
 - Only an inspector confirms or rejects a job, in their own name, and never their own.
 - A confirmed job is never changed or deleted.
 - A new job never gives its welder more than 5,000 that are waiting.
-- Only an inspector enters or withdraws a qualification, and never their own. It's otherwise never changed or deleted, and its holder is never renamed.
-- Each logging, correction, decision, entry and withdrawal bears the day of the change in some time zone within 14 hours of UTC. A rule can't read the server's own zone, so this alone would let a new mutation be a day out.
+- Only an inspector enters or withdraws a qualification, and never their own. Apart from its paper, it's otherwise never changed or deleted, and its holder is never renamed.
+- Only an inspector adds or strikes out paper, in their own name, and never on their own qualification or a withdrawn one. A record is never altered, lost or brought back, and at most one isn't struck out.
+- Each logging, correction, decision, entry, withdrawal, paper record and strike bears the day of the change in some time zone within 14 hours of UTC. A rule can't read the server's own zone, so this alone would let a new mutation be a day out.
 
-For each mutation of jobs and qualifications that there is today (src/jobs.stet, review.stet and qualifications.stet):
+For each mutation of one job or qualification that there is today (src/jobs.stet, review.stet, qualifications.stet and papers.stet):
 - It saves what was sent, with exactly the day of the change in the server's time zone. No job or test is dated after that day.
 - A job is only confirmed, rejected or deleted if it's just as the caller saw it.
 - A fair request to log, delete, confirm, reject, enter or withdraw goes through, apart from a job over that limit of 5,000. That a fair correction does is only tested.
+- Paper is added just if it's fair, with 1 to 100 different dates from the test to the day of entry, and each is saved once. A strike goes through just if it's fair, and names the record that stands.
+
+For a paste that's saved (src/pastes.stet and pasted_rows.stet):
+- It's an inspector's, and has 1 to 200 rows. Every line that isn't blank gives one new qualification, in their name and with today's date, and no other qualification changes.
+- Each is for the only account with that name, could have been entered by hand with its paper, and repeats no other row. Reading a line's cells is only tested, and so is that a good paste goes through.
 
 From the saved rows to a logbook (src/logbooks.stet and as_saved.stet):
-- A logbook has each of its welder's jobs and qualifications once, with its saved dates, status and signatures, and nobody else's. Its "today" is the server's.
-- So nobody is shown as qualified after six months without a test or a saved, confirmed job of their own that fits, and no such job that was in time is overlooked.
+- A logbook has each of its welder's jobs and qualifications once, with its saved dates, status, signatures and paper records, and nobody else's. Its "today" is the server's.
+- So nobody is shown as qualified after six months without a test, a date on that qualification's own paper that isn't struck out, or a saved, confirmed job of their own that fits. No such date or job that was in time is overlooked.
+- A qualification only runs beyond six months after the day it was entered if it has a confirmed job from after that day.
 
 For any logbook (share/continuity.stet, confirming.stet, chains.stet, effects.stet and plan.stet):
-- A qualification's last day is exactly where its first gap of six months ends. The only jobs that count are confirmed ones that fit it entirely, from the day they were done.
+- A qualification's last day is exactly where its first gap of six months ends, taking its jobs and its paper dates together. The only jobs that count are confirmed ones that fit it entirely, from the day they were done.
 - Work done after a lapse never revives it, and adding jobs never shortens it. Waiting or rejected work never changes its standing or its last day.
-- Each qualification has just one chain, which has just the jobs that counted, those that are waiting and could still count, and those that came too late. Whether it's current, due soon, lapsed, replaced or withdrawn follows NOTES.md.
+- Each qualification has just one chain, which has just the jobs that counted, those that are waiting and could still count, and those that came too late. It has each paper date as in time or too late. Whether it's current, due soon, lapsed, replaced or withdrawn follows NOTES.md.
 - "Once confirmed, it runs to …" comes true if the jobs that the chain shows as waiting are all confirmed, and no decision on the logbook's jobs takes it further.
 - A lapsed qualification only needs a new test if none of its welder's jobs, even the rejected ones as now written, could make it current. "It can still be saved, and would run to …" comes true to the day if the rejected and waiting jobs in that chain are all confirmed.
 - "Would move its last day from … to …" is exactly what confirming that job does.
@@ -58,7 +72,7 @@ For accounts (src/main.stet, account.stet, people.stet and names.stet, and the l
 
 For privacy (src/access.stet, logbooks.stet and privacy.stet):
 - A query or a mutation can only open a saved job or qualification for its welder or an inspector.
-- A welder who asks for someone else's logbook, job or qualification, or tries to change one, is refused just as if it didn't exist. privacy.stet lists the exports that this covers, so add any new one.
+- A welder who asks for someone else's logbook, job or qualification, or tries to change one or its paper, is refused just as if it didn't exist. Their paste is refused just as an empty server would refuse it. privacy.stet lists the exports that this covers, so add any new one.
 
 ## What's checked at run time
 A change that would break one of these isn't saved. None is proved for every mutation.
@@ -66,21 +80,25 @@ A change that would break one of these isn't saved. None is proved for every mut
 - Nobody changes their own name, unless it's from "Admin".
 - Only an admin gives anyone a name, and only an inspector removes someone else's.
 - Whoever has a job or a qualification has a name, which is how the review queue finds them.
+- The paper that counts has no date before its test or after its qualification's entry.
 
 ## What's only tested
 - The workshop's order and its list of welders, an inspector's count of jobs to review, and how many more the queue says there are. src/model.tests runs generated steps on the server and on a plain model, and compares the lapse dates, the advice, the queue's order, the welders' figures and the count to review.
+- The standing and last day that an inspector is shown before adding or striking paper, or saving a paste, and which fault a pasted line is given.
 - That a request fits in the server's memory and time. The proofs only cover calls that finish.
 - Which reason is given for a job that doesn't fit, and how far a suggested weld is narrowed.
 - That one welder can't learn what's in another's logbook, or how much, by any other route. An id does show when it was made.
 - The rest of accounts, roles and invitations, and that a visitor sees nothing.
 - Everything that the screens show, including the drawings and when each piece of advice appears, and what happens after a lost reply, a crash or a race.
 
-test/busy_workshop.py runs the built server on five years of daily jobs. With 40 welders, which is 73,000 jobs, the workshop's screen took a tenth of a second to work out. test/flood.py has 33 welders log 165,000 jobs, and checks that the review queue and the workshop still open.
+test/busy_workshop.py runs the built server on five years of daily jobs. With 40 welders, which is 73,000 jobs, the workshop's screen took a tenth of a second to work out. test/flood.py has 33 welders log 165,000 jobs, and checks that the review queue and the workshop still open. test/whole_shop.py pastes 200 rows with 100 dates each, which took a hundredth of a second to check or to save.
+
+Those two screens hold all of one welder's chains at once. With 5,000 jobs that each fit 50 of a welder's qualifications they opened, and with 75 they ran out of memory.
 
 ## The code
 share/ has the six-month rule and what follows from it, which both sides use. src/ is the server, and site/ is the page. Start with share/continuity.stet and src/state.stet. Run `stet accept` after changing a saved type.
 
-The page uses Stet's look, data tables, dialogs, menus, tabs, toasts, tooltips and icons. It leaves out the combobox, since its lists are short enough for a select, and the range slider, since a certificate's thicknesses are typed exactly. The chains are drawn by hand and aren't in extra/zoomable, since they have to line up with each other and print, and a table lists the same jobs.
+The page uses Stet's look, data tables, dialogs, menus, tabs, toasts, tooltips and icons. It leaves out the combobox, since its lists are short enough for a select, and the range slider, since a certificate's thicknesses are typed exactly. A paste goes in a plain text field and not the data table's grid, and isn't read by its clipboard_text, since faults go by the text's own line numbers and a refused paste is kept as it was. The chains are drawn by hand and aren't in extra/zoomable, since they have to line up with each other and print, and a table lists the same jobs.
 
 ## Putting it online
 Stet's pages are experimental, and `stet doc KNOWN.pages` lists their known bugs.
