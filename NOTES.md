@@ -1,7 +1,7 @@
 # Notes
 
 ## Open questions
-- Should entering a withdrawn qualification again move the last day that its paper can cover? It does now, since the new entry has its own day, and that's how a slip is mended. But it also lets an inspector cover months with paper in which the app was already in use.
+None.
 
 ## Rules that must always hold
 Who may see and do what:
@@ -20,6 +20,9 @@ Names:
 Jobs:
 - Nobody confirms or rejects their own work.
 - Only an inspector confirms or rejects a job, in their own name, and just as they saw it.
+- Confirming jobs together leaves every logbook as confirming them one at a time would. So a job that would be refused by itself is left as it is, and the others are confirmed.
+- A crash never leaves such a confirmation half done.
+- The number that the inspector is told were confirmed is true.
 - Nobody logs, changes or deletes a job for someone else.
 - A confirmed job is never edited, deleted or unconfirmed, even by an admin. An inspector who no longer trusts a qualification withdraws it.
 - A job that's sent again carries its last rejection, just as the inspector wrote it.
@@ -66,6 +69,8 @@ Paper records:
 - A retest is entered as a new qualification. A lapsed one shows as replaced, and stops asking for attention, once a later test covers all that it did.
 - A paper record has a source of up to 200 characters, and 1 to 100 different dates. By hand, they're typed as 2021-03-01, with new lines, spaces or commas between them.
 - Before adding or striking out paper, the inspector is shown the standing and last day that it would give. They're warned if a lapsed or replaced qualification would come alive, or a live one would lapse.
+- A qualification that's withdrawn and entered again can take paper up to its new day of entry. The withdrawn one stays on show, and the inspector's word is taken.
+- On a qualification's record, a paper date that came too late has no gap, and says which last day it missed.
 - A paste has 1 to 200 rows, and always needs a source, which is only saved with the rows that have paper dates. A line of nothing but spaces and tabs is blank. It isn't a row, but it counts in the line numbers.
 - A pasted row may end at its test date. Its process can be written as TIG, GTAW or TIG (GTAW), and its thicknesses with a decimal point and no unit. Quotation marks are part of a cell's text. A name that two accounts share matches neither.
 - A pasted row repeats an earlier good one if it's the same qualification for the same welder, whatever its paper dates. Each row is shown with its first fault, or with the standing that it would have once all the good rows were saved, so one row can replace another.
@@ -74,6 +79,9 @@ Paper records:
 - The deadline of a qualification that's alive is its confirmed last day. For a lapsed one, it's the day that its waiting jobs would carry it to, and wherever the advice names it, it says that this depends on their being confirmed.
 - If waiting jobs alone wouldn't carry a lapsed qualification to today, but they and the rejected jobs, as now written, would, its card and its record say that it can still be saved. They give the day that it would run to, and link to the rejected jobs that would be in its chain. A rejected job adds no suggested weld. Only a lapsed qualification that no job could save is said to need a new test.
 - The review queue shows 50 jobs at a time. Those that would put off the earliest lapses come first, and otherwise the oldest. A lapse only counts if that qualification is alive, or its waiting jobs would carry it to today or later, even if it has been replaced. An inspector's own jobs follow everyone else's.
-- A disabled welder's waiting jobs stay in the review queue, since a leaver's last jobs may be real. They're decided on one at a time.
+- The review queue offers "Confirm all" when it shows two or more jobs that the inspector may confirm, which leaves out their own. Jobs beyond the 50 stay waiting. There's no "Reject all".
+- "Confirm all" asks once, with the number of jobs and of their welders, and says that it's for good. It says how many count towards no qualification, if any do. Those are the ones whose cards say so, which leaves out a job that's in time once an earlier waiting one is confirmed.
+- Accepting confirms no job but those that the question was about. The inspector is told how many were confirmed, and how many weren't because someone had changed, deleted or decided on them.
+- A disabled welder's waiting jobs stay in the review queue, since a leaver's last jobs may be real. "Confirm all" includes them.
 - "Forgot your password?" sends nothing to someone who hasn't accepted their invitation, since that would let anyone resend it. Its reply is the same as for any other address.
 - An invitation can't be deleted once that person has a qualification. They can be disabled, which takes them off the workshop's list and keeps their logbook.
