@@ -226,11 +226,21 @@ test "paper beyond a gap is too late, until a job closes the gap" with test_tabs
     shop.add_paper(["2025-09-10", "2026-03-11", "2026-09-04"])
     tab = shop.ann.open_tab("/qualifications/{shop.id}")
     expect tab.is_visible("Work done after Mar 10, 2026 can't revive it. It needs a new test.")
-    expect tab.texts(css(".paper-dates tbody td")).filter(text => not text.is_empty()) == [
-      "Sep 4, 2026", "177 days", "Too late",
-      "Mar 11, 2026", "182 days", "Too late",
-      "Sep 10, 2025", "184 days", "Mar 10, 2026",
-    ]
+    for is_printing in [true, false] {
+      tab.set_printing(is_printing)
+      expect tab.texts(css(".paper-dates tbody td")).filter(text => not text.is_empty()) == [
+        "Sep 4, 2026",
+        "–",
+        "Too late Came after the last day, Mar 10, 2026.",
+        "Mar 11, 2026",
+        "–",
+        "Too late Came after the last day, Mar 10, 2026.",
+        "Sep 10, 2025",
+        "184 days",
+        "Mar 10, 2026",
+      ]
+    }
+
     expect tab.count(css(".drawing .paper")) == 1 and tab.count(css(".drawing .paper-late")) == 2
 
     job = logged(shop.ann, scenes.weld("Rail", "2026-02-02", :tig, :stainless_steel, 4))

@@ -49,22 +49,20 @@ view StruckRecord(struck: StruckPaper) {
   </article>
 }
 
-// `until` is none for a date that came too late.
-data DateRow { day: Date, gap: Int, until: Date? }
+// A date that came too late has no `gap` and no `until`.
+data DateRow { day: Date, gap: Int? = none, until: Date? = none }
 
 DateRow is fields.Fields
 
 fn date_rows(chain: Chain) -> List<DateRow> {
-  worked = chain.days_worked() + chain.days_too_late()
-  (chain.paper_links + chain.paper_too_late).reversed().map(day => DateRow {
+  worked = chain.days_worked()
+  in_time = chain.paper_links.map(day => DateRow {
     day,
     gap: time.days_between(worked.filter(other => other < day).max() else day, day),
-    until: if chain.paper_links.has(day) {
-      some(min(continuity.six_months_after(day), chain.end()))
-    } else {
-      none
-    },
+    until: min(continuity.six_months_after(day), chain.end()),
   })
+
+  (in_time + chain.paper_too_late.map(day => DateRow { day })).reversed()
 }
 
 // It isn't in pages, so that a printout has every date.
@@ -81,11 +79,12 @@ view DateTable(chain: Chain) {
     view cell(row, field) {
       match field {
         "day" => "{locale.date(row.day)}"
-        "gap" => "{row.gap.with_noun("day", "days")}"
+        "gap" => if row.gap is some(gap) { "{gap.with_noun("day", "days")}" } else { "–" }
         else => if row.until is some(until) {
           "{locale.date(until)}"
         } else {
           <span class="badge danger">"Too late"</span>
+          " Came after the last day, {locale.date(chain.last_day)}."
         }
       }
     }
