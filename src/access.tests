@@ -132,8 +132,8 @@ fn set_up_users(name: Str) -> Customer {
     staff: [copy admin, copy inspector],  // They may see every user's data.
     staff_only: [
       "/_calls/people/*", "/_calls/qualifications/*", "/_calls/review/queue",
-      "/_calls/review/confirm", "/_calls/review/reject", "/_calls/workshop/*",
-      "/_calls/account/give_name", "/_calls/papers/*", "/_calls/pastes/*",
+      "/_calls/review/confirm", "/_calls/review/confirm_all", "/_calls/review/reject",
+      "/_calls/workshop/*", "/_calls/account/give_name", "/_calls/papers/*", "/_calls/pastes/*",
     ],
     refused: [
       (signed_out, "/_calls/account/me"),

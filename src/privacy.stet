@@ -70,6 +70,7 @@ pub type Mutation =
   | correct(id: Text, change: Edit<Work>)
   | delete(Seen<Job>)
   | confirm(Seen<Job>)
+  | confirm_all(Seen<List<Job>>)
   | reject(Seen<Job>, Reason)
   | enter(Text, Scope, Day, Certificate)
   | withdraw(Text, Reason)
@@ -82,6 +83,7 @@ fn attempt(edit db: State, edit tx: Tx, zone: ServerZone, asked: Mutation) {
     :correct(id, change) => _ = jobs.correct(edit db, edit tx, zone, id, change)
     :delete(seen) => jobs.delete(edit db, edit tx, seen)
     :confirm(seen) => review.confirm(edit db, edit tx, zone, seen)
+    :confirm_all(seen) => _ = review.confirm_all(edit db, edit tx, zone, seen)
     :reject(seen, reason) => review.reject(edit db, edit tx, zone, seen, reason)
     :enter(id, scope, day, certificate) =>
       _ = qualifications.enter(edit db, edit tx, zone, id, scope, day, certificate)

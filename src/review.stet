@@ -206,6 +206,25 @@ export mutation confirm(edit db: State, edit tx: Tx, zone: ServerZone, seen: See
   decide(edit db, tx, seen, :confirmed(calendar.signature(tx, zone)))
 }
 
+// Returns the ids of the jobs that it confirmed. One that `confirm` would refuse, as when its welder
+// has just corrected it, is left as it is. It's all one change, so a crash can't save a part of it.
+export mutation confirm_all(
+  edit db: State,
+  edit tx: Tx,
+  zone: ServerZone,
+  seen: Seen<List<logbook.Job>>,
+) -> List<Text> {
+  access.writer(tx).check_is_inspector()
+  signed = calendar.signature(tx, zone)
+  var confirmed = List<Text>()
+  for job in seen.value {
+    decide(edit db, tx, Seen.of(job), :confirmed(signed)) catch calls.CallError(_) { continue }
+    confirmed.push(job.id)
+  }
+
+  confirmed
+}
+
 export mutation reject(
   edit db: State,
   edit tx: Tx,
