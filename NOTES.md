@@ -81,7 +81,7 @@ Paper records:
 - The review queue shows 50 jobs at a time. Those that would put off the earliest lapses come first, and otherwise the oldest. A lapse only counts if that qualification is alive, or its waiting jobs would carry it to today or later, even if it has been replaced. An inspector's own jobs follow everyone else's.
 - The review queue offers "Confirm all" when it shows two or more jobs that the inspector may confirm, which leaves out their own. Jobs beyond the 50 stay waiting. There's no "Reject all".
 - "Confirm all" asks once, with the number of jobs and of their welders, and says that it's for good. It says how many count towards no qualification, if any do. Those are the ones whose cards say so, which leaves out a job that's in time once an earlier waiting one is confirmed.
-- Accepting confirms no job but those that the question was about. The inspector is told how many were confirmed, and how many weren't because someone had changed, deleted or decided on them.
+- Accepting confirms no job but those that the question was about. If someone else's change has reached the screen's jobs since they were drawn, even a new job, nothing is confirmed, and the inspector is asked to check and try again. If it hadn't reached the screen yet, just the jobs that were changed, deleted or decided on are left out, and the inspector is told how many.
 - A disabled welder's waiting jobs stay in the review queue, since a leaver's last jobs may be real. "Confirm all" includes them.
 - "Forgot your password?" sends nothing to someone who hasn't accepted their invitation, since that would let anyone resend it. Its reply is the same as for any other address.
 - An invitation can't be deleted once that person has a qualification. They can be disabled, which takes them off the workshop's list and keeps their logbook.

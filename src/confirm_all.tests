@@ -1,16 +1,19 @@
 // Confirming a screenful of jobs at once.
 import calls { Edit, Seen }
 import tasks
-import server/scenarios { TestClient, anonymous, start, wait }
+import test_tabs { BrowserTab, css }
+import server/scenarios { TestClient, anonymous, becomes_true, kill, start, wait }
+import ../share/chains
 import ../share/logbook { Job, Signature }
 import ../share/samples { day, scope, work }
-import ../share/welds { Scope }
+import ../share/welds { Scope, Work }
 import ./account { joined, signed_in }
 import ./jobs
 import ./logbooks
 import ./main { play }
+import ./people
 import ./review
-import ./scenes { inspector, job_now, logged, qualified, weld }
+import ./scenes { id_of, inspector, job_now, logged, qualified, weld }
 
 with scenarios
 
@@ -32,6 +35,14 @@ fn usual_week() -> Week {
   ]
 
   Week { ann, bo, ivy, jobs }
+}
+
+// Ann's comes first.
+fn Week.standings(self) -> List<Text> {
+  [copy @ann, copy @bo].map(welder => {
+    chain = chains.of_logbook(welder.send(Server.logbooks.mine()))[0]
+    "{chain.standing.label} to {chain.last_day}"
+  })
 }
 
 fn Week.statuses(self) -> List<logbook.Status> {
@@ -148,5 +159,214 @@ test "when two inspectors and a welder act at once, each is told just what they 
 
       expect (job_now(week.ann, spool.id).work == spool.work) == done[2].is_empty()
     })
+  })
+}
+
+// ## The screen
+
+const for_good =
+  "This is for good. Once they're confirmed, nobody can change them or take them back."
+
+fn asked(desk: BrowserTab) -> List<Text> { desk.texts(css("dialog h2, dialog p")) }
+
+fn offers_all(desk: BrowserTab) -> Bool { desk.screen().contains("Confirm all") }
+
+fn reject(desk: BrowserTab, job: Str) {
+  desk.click("Reject {job}")
+  desk.type("Reason", "Porous")
+  desk.click("Reject the job")
+}
+
+test "an inspector is asked once, and the jobs on the screen are confirmed for good"
+    with test_tabs {
+  play(() => {
+    week = usual_week()
+    expect week.standings() == ["Current to 2027-05-10", "Due soon to 2027-03-18"]
+    desk = week.ivy.open_tab("/review")
+    desk.click("Confirm all 3")
+    expect asked(desk) == ["Confirm 3 jobs by 2 welders?", for_good]
+    desk.click("Confirm for good")
+    expect desk.is_visible("3 jobs were confirmed.")
+    expect desk.is_visible("No jobs are waiting.") and not offers_all(desk)
+
+    if each(false, true) {
+      kill()
+      start([])
+    }
+
+    expect week.standings() == ["Current to 2027-08-25", "Current to 2027-08-24"]
+    for job in week.jobs {
+      desk.visit("/jobs/{job.id}")
+      expect desk.is_visible("Confirmed by ivy on Mar 1, 2027. It can't be changed.")
+    }
+
+    desk.visit("/review")
+    expect desk.is_visible("No jobs are waiting.") and not offers_all(desk)
+  })
+}
+
+test "cancelling changes nothing, and a job that's rejected first stays rejected" with test_tabs {
+  play(() => {
+    week = usual_week()
+    desk = week.ivy.open_tab("/review")
+    desk.click("Confirm all 3")
+    desk.click("Cancel")
+    expect week.to_review() == 3
+
+    reject(desk, "Spool")
+    if each(true, false) {
+      desk.click("Confirm all 2")
+      desk.click("Confirm for good")
+      expect desk.is_visible("2 jobs were confirmed.")
+      expect week.standings() == ["Current to 2027-08-22", "Current to 2027-08-24"]
+      expect week.statuses()[1] is :rejected(_)
+    } else {
+      reject(desk, "Beam")
+      expect desk.is_visible("Confirm Flange") and not offers_all(desk)
+    }
+  })
+}
+
+test "the question says how many jobs count towards no qualification" with test_tabs {
+  play(() => {
+    week = usual_week()
+    _ = logged(week.ann, weld("Exhaust", "2027-02-26", :tig, :titanium, 1))
+    desk = week.ivy.open_tab("/review")
+    desk.click("Confirm all 4")
+    expect asked(desk)
+      == ["Confirm 4 jobs by 2 welders?", "1 of them counts towards no qualification. {for_good}"]
+    desk.click("Confirm for good")
+    expect desk.is_visible("4 jobs were confirmed.") and week.to_review() == 0
+    expect week.standings() == ["Current to 2027-08-25", "Current to 2027-08-24"]
+  })
+}
+
+test "a job that's only in time after another on the screen isn't said to count for nothing"
+    with test_tabs {
+  play(() => {
+    shop = scenes.lapsed_shop()
+    _ = logged(shop.ann, work("2027-02-20", "After the gap"))
+    _ = logged(shop.ann, work("2026-03-19", "Before the test"))
+    _ = logged(shop.ann, weld("Too thick", "2027-02-20", :tig, :stainless_steel, 13))
+    desk = shop.ivy.open_tab("/review")
+    desk.click("Confirm all 4")
+    expect asked(desk)
+      == ["Confirm 4 jobs by 1 welder?", "2 of them count towards no qualification. {for_good}"]
+    desk.click("Confirm for good")
+    desk.visit("/qualifications/{shop.tig_id}")
+    expect desk.is_visible("Lapses after Aug 20, 2027")
+  })
+}
+
+test "only the 50 jobs that are shown are confirmed, and the next ones come up" with test_tabs {
+  play(() => {
+    week = usual_week()
+    for _ in 0..60 { _ = week.bo.send(Server.jobs.log(beam)) }
+    desk = week.ivy.open_tab("/review")
+    desk.click("Confirm all 50")
+    expect asked(desk) == ["Confirm 50 jobs by 1 welder?", for_good]
+    desk.click("Confirm for good")
+    expect desk.is_visible("50 jobs were confirmed.")
+    expect week.standings() == ["Current to 2027-05-10", "Current to 2027-08-24"]
+    expect desk.texts(css(".waiting hgroup p")) == ["ann", "ann"] + List.filled(11, Text("bo"))
+
+    desk.click("Confirm all 13")
+    desk.click("Confirm for good")
+    expect desk.is_visible("13 jobs were confirmed.") and week.to_review() == 0
+  })
+}
+
+test "a disabled welder's jobs are confirmed with the rest" with test_tabs {
+  play(() => {
+    week = usual_week()
+    week.ivy.send(Server.people.set_disabled(id_of(week.bo), true))
+    desk = week.ivy.open_tab("/review")
+    desk.click("Confirm all 3")
+    desk.click("Confirm for good")
+    expect desk.is_visible("3 jobs were confirmed.")
+    expect week.statuses() == List.filled(3, confirmed_by("ivy"))
+  })
+}
+
+test "the button and the question leave out the inspector's own jobs" with test_tabs {
+  play(() => {
+    week = usual_week()
+    for _ in 0..2 { _ = logged(week.ivy, work("2027-02-10")) }
+    desk = week.ivy.open_tab("/review")
+    desk.click("Confirm all 3")
+    expect asked(desk) == ["Confirm 3 jobs by 2 welders?", for_good]
+    desk.click("Confirm for good")
+    expect desk.is_visible("3 jobs were confirmed.")
+    expect desk.count(css(".waiting")) == 2 and not offers_all(desk)
+  })
+}
+
+test "a job that's corrected or logged while the inspector reads isn't confirmed unseen"
+    with test_tabs {
+  play(() => {
+    week = usual_week()
+    desk = week.ivy.open_tab("/review")
+    (is_asking, count) = (each(false, true), each(3, 4))
+    if is_asking { desk.click("Confirm all 3") }
+    if count == 3 { week.change(:corrected) } else { _ = logged(week.bo, beam) }
+    wait(20s)
+    if not is_asking { desk.click("Confirm all {count}") }
+    desk.click("Confirm for good")
+    expect desk.screen().contains("this has changed since you opened it")
+    expect week.to_review() == count
+
+    desk.click("Confirm all {count}")
+    desk.click("Confirm for good")
+    expect desk.is_visible("{count} jobs were confirmed.")
+  })
+}
+
+test "a job that comes up behind the question isn't confirmed by its answer" with test_tabs {
+  play(() => {
+    week = usual_week()
+    for number in 1..=48 {
+      _ = week.bo.send(Server.jobs.log(Work { ..beam, description: "Beam {number}" }))
+    }
+
+    desk = week.ivy.open_tab("/review")
+    desk.click("Confirm Flange")
+    desk.set_network(:late_request(1s))
+    desk.click("Confirm for good")
+    expect not desk.is_visible("Confirm Spool")
+    desk.click("Confirm all 50")
+    wait(10s)
+    expect desk.texts(css(".waiting h2")).has("Spool")
+    desk.click("Confirm for good")
+    expect desk.screen().contains("49 jobs were confirmed. 1 was left out")
+    expect desk.texts(css(".waiting h2")) == ["Spool"]
+  })
+}
+
+test "the inspector is told of a job that changed while their answer was on its way"
+    with test_tabs {
+  play(() => {
+    week = usual_week()
+    desk = week.ivy.open_tab("/review")
+    desk.click("Confirm all 3")
+    desk.set_network(:late_request(5s))
+    desk.click("Confirm for good")
+    week.change(each(Meanwhile.all))
+    told =
+      "2 jobs were confirmed. 1 was left out, having been changed, deleted or decided on meanwhile."
+    wait(30s)
+    expect desk.is_visible(told)
+  })
+}
+
+test "the inspector is told the true number, whatever the network does" with test_tabs {
+  play(() => {
+    week = usual_week()
+    desk = week.ivy.open_tab("/review")
+    desk.click("Confirm all 3")
+    desk.set_network(each(:lost_request(1), :lost_reply(1), :late_reply(5s), :repeat(5s)))
+    desk.click("Confirm for good")
+    expect becomes_true(45s, () => desk.is_visible("3 jobs were confirmed."))
+    wait(10s)
+    expect week.statuses() == List.filled(3, confirmed_by("ivy"))
   })
 }

@@ -206,8 +206,9 @@ export mutation confirm(edit db: State, edit tx: Tx, zone: ServerZone, seen: See
   decide(edit db, tx, seen, :confirmed(calendar.signature(tx, zone)))
 }
 
-// Returns the ids of the jobs that it confirmed. One that `confirm` would refuse, as when its welder
-// has just corrected it, is left as it is. It's all one change, so a crash can't save a part of it.
+// Returns the ids of the jobs that it confirmed. One that `confirm` would refuse, as when its
+// welder has just corrected it, is left as it is. It's all one change, so a crash can't save a part
+// of it.
 export mutation confirm_all(
   edit db: State,
   edit tx: Tx,

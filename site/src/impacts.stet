@@ -4,8 +4,12 @@ import locale
 import time { Date }
 import ../../share/effects { Effect, Impact }
 
+pub fn counts_towards_none(impacts: [Impact]) -> Bool {
+  not impacts.any(impact => impact.effect.counts() or impact.effect is :needs_earlier_job)
+}
+
 pub view Impacts(impacts: List<Impact>, today: Date) {
-  if not impacts.any(impact => impact.effect.counts() or impact.effect is :needs_earlier_job) {
+  if counts_towards_none(impacts) {
     <p class="muted">"This job counts towards no qualification."</p>
   }
   if not impacts.is_empty() {

@@ -2,6 +2,7 @@
 import avatar { Avatar }
 import time { Date }
 import ../../src/review { Waiting }
+import ./confirm_all { ConfirmAll }
 import ./decision { Decision }
 import ./impacts { Impacts }
 import ./job_parts { JobFacts, Outcome }
@@ -18,6 +19,7 @@ view ReviewScreen() at "/review" in Shell {
         "The jobs that can still put off the earliest lapses come first. Each counts from the day it was done."
       </p>
     </hgroup>
+    <ConfirmAll shown={@queue.jobs}/>
   </header>
   if @queue.jobs.is_empty() { <p class="empty">"No jobs are waiting."</p> }
   <div class="stack">

@@ -1,0 +1,58 @@
+// The button with which an inspector confirms all of the jobs on the screen that aren't their own.
+import calls
+import icons { Icon }
+import widgets/dialog
+import widgets/toasts
+import ../../src/review { Waiting }
+import ./impacts
+
+pub view ConfirmAll(shown: List<Waiting>) {
+  live offered = shown.filter(waiting => waiting.may_decide)
+
+  // If someone else changes these jobs, or adds one, the next acceptance is stopped.
+  live decision = calls.deciding_on(@offered.map(waiting => copy waiting.job))
+
+  fn confirm() {
+    // The queue may move on behind the question, and the answer is only about these jobs.
+    seen = @decision.seen
+    is_sure = await dialog.confirm(
+      question(@offered),
+      detail: warning(@offered),
+      accept: "Confirm for good",
+    )
+    if not is_sure { return }
+    confirmed = await Server.review.confirm_all(seen)
+    report(confirmed.size, seen.value.size - confirmed.size)
+  }
+
+  if @offered.size >= 2 {
+    <button on.click={await confirm()}>
+      <Icon name={icons.check_check}/>"Confirm all {@offered.size}"
+    </button>
+  }
+}
+
+fn question(offered: [Waiting]) -> Text {
+  welders = Set.of(offered.map(waiting => copy waiting.welder_id)).size
+  "Confirm {offered.size} jobs by {welders.with_noun("welder", "welders")}?"
+}
+
+fn warning(offered: [Waiting]) -> Text {
+  for_good = "This is for good. Once they're confirmed, nobody can change them or take them back."
+  in_vain = offered.count(waiting => impacts.counts_towards_none(waiting.impacts))
+  if in_vain == 0 { return for_good }
+  "{in_vain.with_noun("of them counts", "of them count")} towards no qualification. {for_good}"
+}
+
+fn report(confirmed: Int, left: Int) {
+  told = "{confirmed.with_noun("job was", "jobs were")} confirmed."
+  if left == 0 {
+    toasts.show(told, kind: :success)
+  } else {
+    toasts.show(
+      "{told} {left.with_noun("was", "were")} left out, having been changed, deleted or decided on meanwhile.",
+      kind: :warning,
+      duration: 0s,
+    )
+  }
+}
