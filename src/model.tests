@@ -5,6 +5,7 @@ import calls { Edit, Seen }
 import time { Date }
 import server/scenarios { TestClient, kill, start }
 import ../share/chains
+import ../share/logbook
 import ../share/paper
 import ../share/plan
 import ../share/samples { day, scope }
@@ -32,6 +33,10 @@ data PaperDay { months_on: MonthsOn, is_a_day_late: Bool }
 type MonthsOn = Int where -1 <= it <= 12
 type PaperDays = List<PaperDay> where it.size <= 3
 
+// A stale job is sent as it would have been before a correction.
+data Pick { back: u8, is_stale: Bool }
+type Picks = List<Pick> where it.size <= 5
+
 // A step picks its job or qualification by counting back from the newest.
 type Step =
   | log(Welder, Weld)
@@ -39,6 +44,7 @@ type Step =
   | correct(Person, u8, Weld)
   | delete(Person, u8)
   | confirm(Person, u8)
+  | confirm_all(Person, Picks)
   | reject(Person, u8)
   | enter(Person, Welder, MonthsAgo)
   | withdraw(Person, u8)
@@ -129,6 +135,7 @@ fn Model.take_step(edit self, step: Step, people: [TestClient]) {
       | :reject(person, back) => if pick(@jobs.size, back) is some(at) {
         @change_job(at, step, person, people)
       }
+    :confirm_all(person, picks) => @confirm_all(person, picks, people)
     :enter(person, welder, months_ago) => {
       (welder_id, tested_on) = (id_of(people[Int(welder)]), months_back(months_ago))
       is_repeat = @qualifications.any(
@@ -195,6 +202,28 @@ fn Model.change_job(edit self, at: Int, step: Step, person: Person, people: [Tes
       expect_answer(caller.post_call(Server.review.reject(seen, "No")), may_decide)
       if may_decide { @jobs[at].verdict = :rejected }
     }
+  }
+}
+
+// The model takes the jobs one at a time.
+fn Model.confirm_all(edit self, person: Person, picks: [Pick], people: [TestClient]) {
+  var sent = List<logbook.Job>(), confirmed = List<Text>()
+  for picked in picks {
+    edit job = @jobs[pick(@jobs.size, picked.back) else continue]
+    var seen = job_now(people[Int(job.welder)], job.id)
+    if picked.is_stale { seen.work.description = "As first written" }
+    sent.push(seen)
+    if may_sign(person, job.welder) and job.verdict is :waiting and not picked.is_stale {
+      job.verdict = :confirmed
+      confirmed.push(job.id)
+    }
+  }
+
+  (caller, call) = (people[Int(person)], Server.review.confirm_all(Seen.of(sent)))
+  if person is :ann {
+    expect_answer(caller.post_call(call), false)
+  } else {
+    expect caller.send(call) == confirmed
   }
 }
 
