@@ -203,6 +203,10 @@ export mutation confirm(edit db: State, edit tx: Tx, zone: ServerZone, seen: See
     status_of(db, seen.value.id) == some(:confirmed(as_saved.signed_today(tx, zone)))
   }
 
+  claim if succeeds {
+    only_decides([seen.value.id], :confirmed(as_saved.signed_today(tx, zone)), old db, db)
+  }
+
   decide(edit db, tx, seen, :confirmed(calendar.signature(tx, zone)))
 }
 
@@ -215,15 +219,24 @@ export mutation confirm_all(
   zone: ServerZone,
   seen: Seen<List<logbook.Job>>,
 ) -> List<Text> {
-  access.writer(tx).check_is_inspector()
-  signed = calendar.signature(tx, zone)
-  var confirmed = List<Text>()
-  for job in seen.value {
-    decide(edit db, tx, Seen.of(job), :confirmed(signed)) catch calls.CallError(_) { continue }
-    confirmed.push(job.id)
+  spec status = Status.confirmed(as_saved.signed_today(old tx, zone))
+  claim succeeds == (tx.role >= Role.inspector.rank() and calendar.is_real(zone, tx.now))
+
+  // It confirms just the jobs that `confirm` would, as `confirm` would, and changes nothing else.
+  claim if succeeds { are_those_to_decide(result, seen.value, old db, tx) }
+  claim if succeeds { only_decides(result, status, old db, db) }
+
+  // The answer names each job that has become confirmed once, and no others.
+  claim if succeeds {
+    result.all_distinct(id => id) and every id: Text {
+      result.has(id)
+        == (status_of(old db, id) is not some(:confirmed(_))
+          and status_of(db, id) is some(:confirmed(_)))
+    }
   }
 
-  confirmed
+  access.writer(tx).check_is_inspector()
+  decide_all(edit db, tx, seen.value, :confirmed(calendar.signature(tx, zone)))
 }
 
 export mutation reject(
@@ -254,10 +267,31 @@ fn decide(edit db: State, tx: Tx, seen: Seen<logbook.Job>, status: Status) {
       and db.jobs.differs_only_at((old db).jobs, seen.value.id)
   }
 
+  claim identical(db, State { ..old db, jobs: db.jobs })
+  claim if fails { identical(db, old db) }
+
   id = seen.value.id
   entry = access.job_to_decide(db, access.writer(tx), id)
   seen.check_unchanged(logbooks.shown_job(db, id, entry.row))
   db.jobs.put(id, Private(entry.welder_id, Job { ..entry.row, status }))
+}
+
+fn decide_all(edit db: State, tx: Tx, seen: [logbook.Job], status: Status) -> List<Text> {
+  proved require status is not :waiting
+  claim result.all_distinct(id => id) and are_those_to_decide(result, seen, old db, tx)
+  claim only_decides(result, status, old db, db)
+
+  var decided = List<Text>()
+  for done, job in seen {
+    invariant decided.all_distinct(id => id)
+    invariant are_those_to_decide(decided, seen[..done], old db, tx)
+    invariant only_decides(decided, status, old db, db)
+
+    decide(edit db, tx, Seen.of(job), status) catch calls.CallError(_) { continue }
+    decided.push(job.id)
+  }
+
+  decided
 }
 
 // ## The claims' own definitions
@@ -347,4 +381,24 @@ spec fn may_decide(db: State, tx: Tx, seen: logbook.Job) -> Bool {
     and db.jobs.row(seen.id) is some(stored)
     and as_saved.may_sign(tx, stored.owner)
     and as_saved.is_their_job(seen, db, stored.owner)
+}
+
+spec fn are_those_to_decide(ids: [Text], seen: [logbook.Job], db: State, tx: Tx) -> Bool {
+  every id: Text {
+    ids.has(id) == any job in seen { job.id == id and may_decide(db, tx, job) }
+  }
+}
+
+// Whether the jobs with these ids were waiting and now have that status, and all else is the same.
+spec fn only_decides(ids: [Text], status: Status, before: State, after: State) -> Bool {
+  identical(after, State { ..before, jobs: after.jobs }) and every id: Text {
+    if ids.has(id) {
+      before.jobs.row(id) is some(was)
+        and as_saved.job(before, was.owner, id) is some(job)
+        and job.status is :waiting
+        and as_saved.job(after, was.owner, id) == Job { ..job, status }
+    } else {
+      identical(after.jobs.row(id), before.jobs.row(id))
+    }
+  }
 }
