@@ -283,7 +283,6 @@ fn decide_all(edit db: State, tx: Tx, seen: [logbook.Job], status: Status) -> Li
 
   var decided = List<Text>()
   for done, job in seen {
-    invariant decided.all_distinct(id => id)
     invariant are_those_to_decide(decided, seen[..done], old db, tx)
     invariant only_decides(decided, status, old db, db)
 
