@@ -90,6 +90,19 @@ test "paper that's added later still stops at the day the qualification was ente
   })
 }
 
+test "one that's withdrawn and entered again takes paper up to its new day of entry" {
+  play(() => {
+    shop = paper_shop()
+    wait(216h)
+    (ann, ivy) = (signed_in("ann"), signed_in("ivy"))
+    ivy.send(Server.qualifications.withdraw(shop.id, "A slip"))
+    id = qualified(ann, ivy, scope(3, 12), "2025-03-10")
+    ivy.send(Server.papers.add(id, "Binder", days(binder + ["2027-03-02", "2027-03-10"])))
+    expect chain_of(ann, id).last_day == day("2027-09-10")
+    expect chain_of(ann, shop.id).standing is :withdrawn
+  })
+}
+
 test "paper is struck out once, and a late strike doesn't hit the record that followed it" {
   play(() => {
     shop = paper_shop()
