@@ -3,7 +3,7 @@
 A logbook that keeps welding qualifications alive. A qualification lapses after six months without the kind of work that it covers.
 
 - **Welders** log their jobs. They see the chain of jobs behind each qualification, its lapse date, and the weld that would prevent the next lapse.
-- **Inspectors** enter qualifications, and confirm or reject jobs, with the most urgent first. They see what's due across the workshop, and can print any qualification's record. They can bring in a shop's paper records, one at a time or pasted from a spreadsheet.
+- **Inspectors** enter qualifications, and confirm or reject jobs, with the most urgent first. They can read down the queue, reject what's wrong, and confirm the rest of the screen at once. They see what's due across the workshop, and can print any qualification's record. They can bring in a shop's paper records, one at a time or pasted from a spreadsheet.
 
 NOTES.md has the rules, and how the brief's open questions were settled.
 
@@ -43,6 +43,10 @@ For each mutation of one job or qualification that there is today (src/jobs.stet
 - A fair request to log, delete, confirm, reject, enter or withdraw goes through, apart from a job over that limit of 5,000. That a fair correction does is only tested.
 - Paper is added just if it's fair, with 1 to 100 different dates from the test to the day of entry, and each is saved once. A strike goes through just if it's fair, and names the record that stands.
 
+For jobs that are confirmed together (src/review.stet):
+- The request goes through just for an inspector, on a server whose time zone is real. Of the jobs that it was sent, it confirms just those that could each have been confirmed alone, with the signature and day that each would have had. No other job, qualification or name changes.
+- Its answer names each job that it confirmed, once, and no others. That the page sends the jobs on its screen, and shows how many the answer names, is only tested.
+
 For a paste that's saved (src/pastes.stet and pasted_rows.stet):
 - It's an inspector's, and has 1 to 200 rows. Every line that isn't blank gives one new qualification, in their name and with today's date, and no other qualification changes.
 - Each is for the only account with that name, could have been entered by hand with its paper, and repeats no other row. Reading a line's cells is only tested, and so is that a good paste goes through.
@@ -72,7 +76,7 @@ For accounts (src/main.stet, account.stet, people.stet and names.stet, and the l
 
 For privacy (src/access.stet, logbooks.stet and privacy.stet):
 - A query or a mutation can only open a saved job or qualification for its welder or an inspector.
-- A welder who asks for someone else's logbook, job or qualification, or tries to change one or its paper, is refused just as if it didn't exist. Their paste is refused just as an empty server would refuse it. privacy.stet lists the exports that this covers, so add any new one.
+- A welder who asks for someone else's logbook, job or qualification, or tries to change one or its paper, is refused just as if it didn't exist. Their paste, or their request to confirm jobs together, is refused just as an empty server would refuse it. privacy.stet lists the exports that this covers, so add any new one.
 
 ## What's checked at run time
 A change that would break one of these isn't saved. None is proved for every mutation.
@@ -85,15 +89,17 @@ A change that would break one of these isn't saved. None is proved for every mut
 ## What's only tested
 - The workshop's order and its list of welders, an inspector's count of jobs to review, and how many more the queue says there are. src/model.tests runs generated steps on the server and on a plain model, and compares the lapse dates, the advice, the queue's order, the welders' figures and the count to review.
 - The standing and last day that an inspector is shown before adding or striking paper, or saving a paste, and which fault a pasted line is given.
+- That a crash leaves jobs that are confirmed together either all saved or all waiting. They're one change to the store, and src/confirm_all.tests crashes the server during it.
+- The numbers in the question that "Confirm all" asks.
 - That a request fits in the server's memory and time. The proofs only cover calls that finish.
 - Which reason is given for a job that doesn't fit, and how far a suggested weld is narrowed.
 - That one welder can't learn what's in another's logbook, or how much, by any other route. An id does show when it was made.
 - The rest of accounts, roles and invitations, and that a visitor sees nothing.
 - Everything that the screens show, including the drawings and when each piece of advice appears, and what happens after a lost reply, a crash or a race.
 
-test/busy_workshop.py runs the built server on five years of daily jobs. With 40 welders, which is 73,000 jobs, the workshop's screen took a tenth of a second to work out. test/flood.py has 33 welders log 165,000 jobs, and checks that the review queue and the workshop still open. test/whole_shop.py pastes 200 rows with 100 dates each, which took a hundredth of a second to check or to save.
+test/busy_workshop.py runs the built server on five years of daily jobs. With 40 welders, which is 73,000 jobs, the workshop's screen took a tenth of a second to work out. test/flood.py has 33 welders log 165,000 jobs, and checks that the review queue and the workshop still open. test/whole_shop.py pastes 200 rows with 100 dates each, which took a hundredth of a second to check or to save. test/confirm_many.py confirms as many jobs together as fit in a request, which is about 8,000 and took a tenth of a second.
 
-Those two screens hold all of one welder's chains at once. With 5,000 jobs that each fit 50 of a welder's qualifications they opened, and with 75 they ran out of memory.
+The workshop and the review queue hold all of one welder's chains at once. With 5,000 jobs that each fit 50 of a welder's qualifications they opened, and with 75 they ran out of memory.
 
 ## The code
 share/ has the six-month rule and what follows from it, which both sides use. src/ is the server, and site/ is the page. Start with share/continuity.stet and src/state.stet. Run `stet accept` after changing a saved type.
