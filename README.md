@@ -26,25 +26,25 @@ Invite the welders first. Then choose "Bring in paper records" in the workshop t
 Data from before paper records opens as it was. Back it up first if you may go back, since the earlier release won't start once any paper is saved.
 
 ## What's proved
-The proofs take Stet's libraries at their word, including the store, sign-in and the calendar. They end at the values that the server sends and the page works out, and don't cover how those are drawn.
+The proofs take Stet's libraries at their word, including the store, sign-in and the calendar. They cover the dates, standings and lists below, and not the screens. So what a form sends, what a screen says and whether it warns anyone are only tested, and REVIEWS.md lists known bugs there.
 
-For every mutation, including any that's added later (src/state.stet and src/row_rules.stet). These are about changes, and not about rows that another release saved:
-- Only its welder logs, edits or deletes a job. One that's sent again carries its last rejection, unaltered.
+For every change to the saved data, including any kind that's added later (src/state.stet and src/row_rules.stet). These say nothing of rows that another release saved:
+- Only its welder logs, edits or deletes a job. A rejected job that's sent again carries its last rejection, unaltered, though one that's deleted and logged afresh doesn't.
 - Only an inspector confirms or rejects a job, in their own name, and never their own.
 - A confirmed job is never changed or deleted.
 - A new job never gives its welder more than 5,000 that are waiting.
-- Only an inspector enters or withdraws a qualification, and never their own. Apart from its paper, it's otherwise never changed or deleted, and its holder is never renamed.
+- Only an inspector enters or withdraws a qualification, and never their own. Nothing else about it changes but its paper. It's never deleted, and its holder is never renamed.
 - Only an inspector adds or strikes out paper, in their own name, and never on their own qualification or a withdrawn one. A record is never altered, lost or brought back, and at most one isn't struck out.
-- Each logging, correction, decision, entry, withdrawal, paper record and strike bears the day of the change in some time zone within 14 hours of UTC. A rule can't read the server's own zone, so this alone would let a new mutation be a day out.
+- Each logging, correction, decision, entry, withdrawal, paper record and strike bears the day on which it was saved, to within a day.
 
-For each mutation of one job or qualification that there is today (src/jobs.stet, review.stet, qualifications.stet and papers.stet):
+For each change that the app can make today to one job or qualification (src/jobs.stet, review.stet, qualifications.stet and papers.stet):
 - It saves what was sent, with exactly the day of the change in the server's time zone. No job or test is dated after that day.
-- A job is only confirmed, rejected or deleted if it's just as the caller saw it.
-- A fair request to log, delete, confirm, reject, enter or withdraw goes through, apart from a job over that limit of 5,000. That a fair correction does is only tested.
-- Paper is added just if it's fair, with 1 to 100 different dates from the test to the day of entry, and each is saved once. A strike goes through just if it's fair, and names the record that stands.
+- A job is only confirmed, rejected or deleted if it's just as the page last showed it. An open page updates itself, so that may not be what the person read. Stopping them when it has changed is only tested, and doesn't always happen (REVIEWS.md).
+- A request to log, delete, confirm, reject, enter or withdraw goes through whenever the rules in NOTES.md allow it. For a correction, that's only tested.
+- Paper is added or struck out whenever those rules allow it, and never otherwise. A record has 1 to 100 different dates, from the test to the day of entry, and each is saved once. A strike only hits the record that it names.
 
 For jobs that are confirmed together (src/review.stet):
-- The request goes through just for an inspector, on a server whose time zone is real. Of the jobs that it was sent, it confirms just those that could each have been confirmed alone, with the signature and day that each would have had. No other job, qualification or name changes.
+- Any inspector can do it, and nobody else. Of the jobs that it was sent, the server confirms just those that could each have been confirmed alone, with the signature and day that each would have had. No other job, qualification or name changes.
 - Its answer names each job that it confirmed, once, and no others. That the page sends the jobs on its screen, and shows how many the answer names, is only tested.
 
 For a paste that's saved (src/pastes.stet and pasted_rows.stet):
@@ -54,25 +54,26 @@ For a paste that's saved (src/pastes.stet and pasted_rows.stet):
 From the saved rows to a logbook (src/logbooks.stet and as_saved.stet):
 - A logbook has each of its welder's jobs and qualifications once, with its saved dates, status, signatures and paper records, and nobody else's. Its "today" is the server's.
 - So nobody is shown as qualified after six months without a test, a date on that qualification's own paper that isn't struck out, or a saved, confirmed job of their own that fits. No such date or job that was in time is overlooked.
-- A qualification only runs beyond six months after the day it was entered if it has a confirmed job from after that day.
+- A qualification only runs beyond six months after the day it was entered if it has a confirmed job from after that day. This relies on the check of paper dates at run time.
 
 For any logbook (share/continuity.stet, confirming.stet, chains.stet, effects.stet and plan.stet):
-- A qualification's last day is exactly where its first gap of six months ends, taking its jobs and its paper dates together. The only jobs that count are confirmed ones that fit it entirely, from the day they were done.
+- A qualification's last day is exactly six months after its test, or after the last job or paper date that was in time. The only jobs that count are confirmed ones that fit it entirely, from the day they were done.
 - Work done after a lapse never revives it, and adding jobs never shortens it. Waiting or rejected work never changes its standing or its last day.
 - Each qualification has just one chain, which has just the jobs that counted, those that are waiting and could still count, and those that came too late. It has each paper date as in time or too late. Whether it's current, due soon, lapsed, replaced or withdrawn follows NOTES.md.
-- "Once confirmed, it runs to …" comes true if the jobs that the chain shows as waiting are all confirmed, and no decision on the logbook's jobs takes it further.
-- A lapsed qualification only needs a new test if none of its welder's jobs, even the rejected ones as now written, could make it current. "It can still be saved, and would run to …" comes true to the day if the rejected and waiting jobs in that chain are all confirmed.
-- "Would move its last day from … to …" is exactly what confirming that job does.
-- The suggested welds cover every qualification that's alive, and every lapsed one that isn't replaced and would be alive once its waiting jobs were confirmed. Each is due on the deadline of the first qualification that it names, which hasn't passed, and the soonest comes first. That's the last day of one that's alive, and otherwise the day that its waiting jobs would carry it to. A confirmed job that follows one in time gives six months to each qualification that it names, so long as a lapsed one's waiting jobs are confirmed too.
+- "Once confirmed, it runs to …" comes true if the jobs that the chain shows as waiting are all confirmed, and confirming any other waiting job takes it no further.
+- A lapsed qualification is only said to need a new test if the jobs logged so far, even the rejected ones as now written, couldn't make it current. "It can still be saved, and would run to …" comes true to the day if the rejected and waiting jobs in that chain are all confirmed.
+- "Would move its last day from … to …" is exactly what confirming that one job does. Confirming it together with others can move the day further.
+- The suggested welds cover every qualification that's alive, and every lapsed one that isn't replaced and would be alive once its waiting jobs were confirmed. The soonest comes first, and none is overdue.
+- A suggested weld is due on the earliest last day of the qualifications that it names. Done by then and confirmed, it gives each of them six months. For a lapsed one, both of these count on its waiting jobs being confirmed.
 
 For an inspector's lists (src/workshop.stet and review.stet):
-- The workshop lists every qualification that isn't withdrawn or replaced, with its logbook's standing and last day, and no others. That's for the accounts and the date that it's given, and fetching those is only tested.
-- The review queue shows each job as its logbook does, with the most urgent first and the inspector's own last. A job is only urgent for a qualification that's alive, or that its waiting jobs would carry to today. It only leaves out a named welder's waiting job when it's full of jobs that come before it, and then says that there are more. So a job that they could decide on is never hidden behind one that they can't.
+- The workshop lists every qualification that isn't withdrawn or replaced, apart from a disabled person's, and no others. Each has its logbook's standing and last day. Fetching the accounts and today's date for it is only tested.
+- The review queue shows each job as its logbook does, with the most urgent first and the inspector's own last. A job is only urgent for a qualification that's alive, or that its waiting jobs would carry to today. A waiting job is only left out when 50 others come before it, and the queue then says that there are more. So a job that they could decide on is never hidden behind one that they can't. This relies on every welder having a name, which is checked at run time.
 
 For accounts (src/main.stet, account.stet, people.stet and names.stet, and the limits in package.stet):
 - Joining is always refused, and so is an invitation from anyone but an admin, before an account is made or a mail is queued. Apart from ADMIN_EMAIL, the code calls none of the other ways to make an account that package.stet lists.
-- An invitation never gives someone the name of anyone that they didn't already share it with, whatever its case or the spaces round it.
-- A request to give one's own name goes through just for an admin who's called "Admin" and has no qualification, and just with a name that nobody has. They're then no longer called that, and no other name changes.
+- An invitation never makes two people share a name, whatever its case or the spaces round it. Names that only look alike, as with an extra space between the words, count as different.
+- An admin who's called "Admin" and has no qualification can take any name that nobody has, once. Nobody else can rename themselves that way, and no other name changes.
 
 For privacy (src/access.stet, logbooks.stet and privacy.stet):
 - A query or a mutation can only open a saved job or qualification for its welder or an inspector.
@@ -90,7 +91,8 @@ A change that would break one of these isn't saved. None is proved for every mut
 - The workshop's order and its list of welders, an inspector's count of jobs to review, and how many more the queue says there are. src/model.tests runs generated steps on the server and on a plain model, and compares the lapse dates, the advice, the queue's order, the welders' figures and the count to review.
 - The standing and last day that an inspector is shown before adding or striking paper, or saving a paste, and which fault a pasted line is given.
 - That a crash leaves jobs that are confirmed together either all saved or all waiting. They're one change to the store, and src/confirm_all.tests crashes the server during it.
-- The numbers in the question that "Confirm all" asks.
+- The numbers in the question that "Confirm all" asks, and when a job is said to count towards no qualification.
+- The gap and the "Carried it to" day in each row of a qualification's record, on screen or in print.
 - That a request fits in the server's memory and time. The proofs only cover calls that finish.
 - Which reason is given for a job that doesn't fit, and how far a suggested weld is narrowed.
 - That one welder can't learn what's in another's logbook, or how much, by any other route. An id does show when it was made.
