@@ -47,3 +47,36 @@ These are gaps that README.md or NOTES.md names, or that follow from their rules
 - **A welder can shed a rejection** by deleting the job and logging it again. The next inspector isn't told.
 - **An admin can sign for their own work** through a second account that they invite.
 - **One very large logbook closes the queue and the workshop for everyone.** With 5,000 jobs that each fit 75 qualifications, both ran out of memory. With 50 they opened.
+
+## 9 January 2027, a second review, at 5faba00
+Three more bugs: two in how a qualification's record is laid out, and one in resending an invitation. The code is the same as above, so those five still stand. I too found no wrong last day, no lost data and no way into another welder's logbook.
+
+### What I tried
+- **In Chromium:** records and the workshop from 390 to 1,280 pixels wide, and records printed to A4, one with 600 jobs and 100 paper dates. The largest paste through its form, odd thicknesses in the job form in English and German, Back and reload in the forms, odd addresses, and demoting an inspector whose screen is open.
+- **On the built server:** resent invitations, odd email addresses, a disabled invitee's link, and a mail relay that's down through a kill or refuses an address. Two admins demoting each other at once, a restart with ADMIN_EMAIL's account demoted or disabled, data from before paper records, and a queue of 5,000 backdated jobs.
+- **In scenes:** the job form left open overnight, a correction that crosses a rejection, a paste whose reply is lost in a crash, jobs for a withdrawn qualification, and the advice when retests overlap.
+
+### Bugs, worst first
+Today is 9 January 2027 in each, Ivy is an inspector, and all of Ann's work is TIG on stainless steel.
+
+**1. A link in one job's description takes the signatures off the printed record.**
+- Input: Ann's 1–8 mm was tested on 10 June 2026, and Ivy has confirmed two 6 mm jobs. One is "Pipe spool 14", on 5 August. The other, on 5 December, is `Tank nozzle, see https://files.example.com/sites/Fabrication/Shared%20Documents/2026/WO2291/Drawings/4471_0093_RevC_Spool14.pdf`. Ivy prints the record from Chromium, on upright A4.
+- Right answer: all six columns are printed. The description is within its 200 characters, and the printout is what shows an auditor who confirmed each job.
+- What it did: "Carried it to" and "Confirmed by" are missing for both jobs, and the table looks whole without them. With a link about 20 characters longer, the gap goes too, and the thickness is cut. A confirmed job can't be edited, so the link stays on that record for good.
+
+**2. An invitation can't be resent under the name that People shows, if it was first typed with a space after it.**
+- Input: an admin invites "Ann Smith ", with a space at the end, as a phone's keyboard or a copied cell leaves. Ivy pastes a qualification for "Ann Smith", which is accepted. Ann hasn't used her link, so the admin invites "Ann Smith" at the same address.
+- Right answer: a new link is sent. NOTES.md counts a name as the same "whatever its case or the spaces round it", and Ann isn't being renamed. Inviting and then pasting is the order that README.md gives, and a link lasts only a week.
+- What it did: it sent nothing, and said "That address is Ann Smith 's, who has a qualification on record. Check it, or use that name." The invitation can't be deleted either. Ann is kept out until the admin guesses to type the space again, which works.
+
+**3. On a tablet, a paper date that came too late doesn't say which last day it missed.**
+- Input: the ticket's case 7, which is a test on 10 March 2025 with paper dates of 10 September 2025, 11 March 2026 and 4 September 2026. Open its record in a window that's 820 pixels wide.
+- Right answer: both late rows give the last day, 10 March 2026, as the ticket and NOTES.md ask.
+- What it did: each reads "Too late Came after the las…", and hovering shows no more. The text is cut at each width that I tried from 769 to 1,180 pixels, and is whole at 768 and 1,200. The day is still in the record's heading.
+
+### For the owner to decide
+I tried each of these too. They follow from the rules, or the rules don't say.
+- **A job that "counts towards no qualification" can wipe a lapse off a withdrawn record.** Ann's was tested on 10 June 2026, and withdrawn on 1 March 2027, so its record said "Lapsed after Dec 10, 2026". She then logged a job dated 1 December, and its card told Ivy that it counted towards nothing. Once that was confirmed, the record showed no lapse, and an unbroken chain up to the withdrawal.
+- **An inspector can enable a welder whom an admin has disabled.** So disabling an inspector's second account, such as README.md says to look for, doesn't hold. Ivy enabled one, and confirmed a job that it then logged.
+- **"A job like this is already waiting for an inspector" is said even if that job adds one day.** With four days left, it stood under the advice to weld by 5 March, for a job that only carried the qualification to 6 March. The qualification's own card gives that day, but the workshop just says "Job waiting".
+- **The admin isn't told when an invitation can't be delivered.** The mail relay refused the address, and only the server's log said so.
