@@ -1,12 +1,12 @@
 // An inspector is stopped once before they decide on a job that has changed on their screen.
-import calls { Edit }
+import calls { Edit, Seen }
 import test_tabs { BrowserTab }
 import server/scenarios { TestClient, wait }
 import ../share/chains
 import ../share/logbook { Job }
 import ../share/samples { day, scope, work }
 import ../share/welds { Work }
-import ./account { joined }
+import ./account { joined, signed_in }
 import ./jobs
 import ./logbooks
 import ./main { play }
@@ -110,5 +110,115 @@ test "a job that was corrected before Confirm all was offered still stops it" {
     expect was_stopped(desk) and shop.to_review() == 2
     decide(desk, "Confirm all 2")
     expect shop.to_review() == 0 and shop.last_day() == "2027-08-28"
+  })
+}
+
+// ## Any story, against a plain model of what the inspector has yet to check
+
+// A step picks its job by counting on from the oldest. A correction switches between two dates, so
+// a job is often changed back. `behind` is a job that's corrected while the question is open.
+type Step =
+  | correct(u8)
+  | log
+  | delete(u8)
+  | admin_rejects(u8)
+  | pause
+  | confirm(u8, behind: u8?)
+  | reject(u8, behind: u8?)
+  | confirm_all(behind: u8?)
+
+type Steps = List<Step> where it.size <= 10
+
+// It has every job that isn't confirmed or deleted.
+data Story { jobs: List<Told> = [], logged: Int = 0, has_other_jobs: Bool = false }
+data Told { id: Text, name: Text, is_waiting: Bool = true, has_changed: Bool = false }
+
+fn Story.waiting(self) -> List<Text> { @jobs.filter(it => it.is_waiting).map(it => copy it.id) }
+
+fn Story.pick_waiting(self, number: u8) -> Int? {
+  ids = @waiting()
+  if ids.is_empty() { return none }
+  @jobs.find_where(it => it.id == ids[Int(number) % ids.size])
+}
+
+fn Story.take_step(edit self, step: Step, shop: Shop, desk: BrowserTab) {
+  match step {
+    :correct(number) => if not @jobs.is_empty() {
+      edit job = @jobs[Int(number) % @jobs.size]
+      is_early = job_now(shop.ann, job.id).work.done_on == day("2027-02-20")
+      shop.correct(job.id, if is_early { "2027-02-28" } else { "2027-02-20" })
+      if not job.is_waiting { @has_other_jobs = true }
+      job.is_waiting = true
+      job.has_changed = true
+    }
+    :log => {
+      @log(shop)
+      @has_other_jobs = true
+    }
+    :delete(number) => if @pick_waiting(number) is some(at) {
+      shop.ann.send(Server.jobs.delete(Seen.of(job_now(shop.ann, @jobs.remove(at).id))))
+      @has_other_jobs = true
+    }
+    :admin_rejects(number) => if @pick_waiting(number) is some(at) {
+      signed_in("admin").send(Server.review.reject(Seen.of(job_now(shop.ann, @jobs[at].id)), "No"))
+      @jobs[at].is_waiting = false
+      @has_other_jobs = true
+    }
+    :pause => wait(11m)
+    :confirm(number, behind) | :reject(number, behind) => if @pick_waiting(number) is some(at) {
+      ask(desk, "{if step is :confirm(_, _) { "Confirm" } else { "Reject" }} {@jobs[at].name}")
+      if behind is some(other) { @take_step(:correct(other), shop, desk) }
+      accept(desk)
+      expect was_stopped(desk) == @jobs[at].has_changed
+      if @jobs[at].has_changed {
+        @jobs[at].has_changed = false
+        if step is :reject(_, _) { desk.click("Cancel") }
+      } else if step is :confirm(_, _) {
+        _ = @jobs.remove(at)
+      } else {
+        @jobs[at].is_waiting = false
+      }
+    }
+    :confirm_all(behind) => if @waiting().size >= 2 {
+      ask(desk, "Confirm all {@waiting().size}")
+      if behind is some(other) { @take_step(:correct(other), shop, desk) }
+      accept(desk)
+      is_unchecked = @has_other_jobs or @jobs.any(it => it.is_waiting and it.has_changed)
+      expect was_stopped(desk) == is_unchecked
+      if not is_unchecked { @jobs.retain(it => not it.is_waiting) }
+      for edit job in @jobs {
+        if job.is_waiting { job.has_changed = false }
+      }
+
+      @has_other_jobs = false
+    }
+  }
+
+  wait(20s)
+  expect shop.ivy.send(Server.review.queue()).jobs.map(it => copy it.job.id).sorted()
+    == @waiting().sorted()
+}
+
+fn Story.log(edit self, shop: Shop) {
+  @logged += 1
+  name: Text = "Job {@logged}"
+  @jobs.push(Told { id: logged(shop.ann, work("2027-02-20", name)).id, name })
+}
+
+type FirstJobs = Int where 1 <= it <= 4
+
+test "an inspector is stopped just when they haven't been since the change, whatever came between" (
+  first_jobs: FirstJobs,
+  steps: Steps,
+) {
+  set_time_limit(5m)
+  play(() => {
+    shop = open_shop()
+    var story = Story {}
+    for _ in 0..first_jobs { story.log(shop) }
+    desk = shop.ivy.open_tab("/review")
+    for step in steps + [:confirm(0, none), :confirm_all(none), :confirm_all(none)] {
+      story.take_step(step, shop, desk)
+    }
   })
 }
