@@ -113,6 +113,98 @@ test "a job that was corrected before Confirm all was offered still stops it" {
   })
 }
 
+test "a job that the inspector rejected stops them when it comes back, on either screen" {
+  play(() => {
+    shop = open_shop()
+    first = shop.log_three()[0]
+    desk = shop.ivy.open_tab(each("/review", "/jobs/{first.id}"))
+    decide(desk, "Reject First")
+    shop.correct(first.id, "2027-02-28")
+    wait(20s)
+    decide(desk, "Confirm First")
+    expect was_stopped(desk) and shop.to_review() == 3
+    decide(desk, "Confirm First")
+    expect shop.last_day() == "2027-08-28"
+  })
+}
+
+test "a job that comes back behind the question stops Confirm all once" {
+  play(() => {
+    shop = open_shop()
+    first = shop.log_three()[0]
+    desk = shop.ivy.open_tab("/review")
+    decide(desk, "Reject First")
+    ask(desk, "Confirm all 2")
+    shop.correct(first.id, "2027-02-28")
+    wait(20s)
+    accept(desk)
+    expect was_stopped(desk) and shop.to_review() == 3
+    decide(desk, "Confirm all 3")
+    expect shop.last_day() == "2027-08-28"
+  })
+}
+
+test "a correction that comes with the answer to another decision stops them, in any queue" {
+  play(() => {
+    shop = open_shop()
+    first = shop.log_three()[0]
+    behind = each(0, 60)
+    for _ in 0..behind { _ = shop.ann.send(Server.jobs.log(work("2026-01-05"))) }
+    desk = shop.ivy.open_tab("/review")
+    ask(desk, "Confirm Second")
+    desk.set_network(:late_request(2s))
+    accept(desk)
+    shop.correct(first.id, "2027-02-28")
+    wait(20s)
+    desk.set_network(:ok)
+
+    button: Text = if each(true, false) {
+      "Confirm all {min(2 + behind, 50)}"
+    } else {
+      "Confirm First"
+    }
+
+    decide(desk, button)
+    expect was_stopped(desk) and shop.to_review() == 2 + behind
+    decide(desk, button)
+    expect shop.last_day() == "2027-08-28"
+  })
+}
+
+test "if it was the server that stopped them, their second try goes through too" {
+  play(() => {
+    shop = open_shop()
+    first = shop.log_three()[0]
+    desk = shop.ivy.open_tab("/review")
+    ask(desk, each("Confirm First", "Confirm all 3"))
+    desk.set_network(:late_request(2s))
+    accept(desk)
+    shop.correct(first.id, "2027-02-28")
+    wait(20s)
+    desk.set_network(:ok)
+    expect job_now(shop.ann, first.id).status is :waiting
+    decide(desk, "Confirm First")
+    expect shop.last_day() == "2027-08-28"
+  })
+}
+
+test "a try that never reached the server doesn't count as being stopped" {
+  play(() => {
+    shop = open_shop()
+    first = shop.log_three()[0]
+    desk = shop.ivy.open_tab("/review")
+    button = each("Confirm First", "Confirm all 3")
+    desk.set_network(:offline)
+    decide(desk, button)
+    shop.correct(first.id, "2027-02-28")
+    wait(2m)
+    desk.set_network(:ok)
+    wait(1m)
+    decide(desk, button)
+    expect was_stopped(desk) and shop.to_review() == 3
+  })
+}
+
 // ## Any story, against a plain model of what the inspector has yet to check
 
 // A step picks its job by counting on from the oldest. A correction switches between two dates, so

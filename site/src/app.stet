@@ -12,11 +12,18 @@ import ./paste_screen
 import ./people_screen
 import ./qualification_screen
 import ./qualify_screen
+import ./reading
 import ./reset_screens
 import ./review_screen
 import ./sign_in { Welcome }
+import ../../src/review
 
 const config = site.Config {}
+
+// No screen can decide on a job without first checking that it hasn't changed since it was read.
+claim before Server.review.confirm(_) { reading.Memory.check_one returned _ }
+claim before Server.review.reject(_, _) { reading.Memory.check_one returned _ }
+claim before Server.review.confirm_all(_) { reading.Memory.check_all returned _ }
 
 // This takes a screen's place if there's no such address, or if a query that the screen awaits is
 // refused.

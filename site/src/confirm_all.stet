@@ -1,33 +1,25 @@
 // The button with which an inspector confirms all of the jobs on the screen that aren't their own.
-import calls
 import icons { Icon }
 import widgets/dialog
 import widgets/toasts
 import ../../src/review { Waiting }
 import ./impacts
+import ./reading { reading }
 
-pub view ConfirmAll(shown: List<Waiting>) {
-  live offered = shown.filter(waiting => waiting.may_decide)
-
-  // If someone else changes these jobs, or adds one, the next acceptance is stopped.
-  live decision = calls.deciding_on(@offered.map(waiting => copy waiting.job))
-
+pub view ConfirmAll(offered: List<Waiting>, screen: reading) {
   fn confirm() {
     // The queue may move on behind the question, and the answer is only about these jobs.
-    seen = @decision.seen
-    is_sure = await dialog.confirm(
-      question(@offered),
-      detail: warning(@offered),
-      accept: "Confirm for good",
-    )
+    jobs = offered.map(waiting => copy waiting.job)
+    is_sure =
+      await dialog.confirm(question(offered), detail: warning(offered), accept: "Confirm for good")
     if not is_sure { return }
-    confirmed = await Server.review.confirm_all(seen)
-    report(confirmed.size, seen.value.size - confirmed.size)
+    left_out = await screen.confirm_all(jobs)
+    report(jobs.size - left_out.size, left_out.size)
   }
 
-  if @offered.size >= 2 {
+  if offered.size >= 2 {
     <button on.click={await confirm()}>
-      <Icon name={icons.check_check}/>"Confirm all {@offered.size}"
+      <Icon name={icons.check_check}/>"Confirm all {offered.size}"
     </button>
   }
 }

@@ -1,16 +1,14 @@
 // The buttons with which an inspector confirms or rejects a job.
-import calls
 import icons { Icon }
 import locale
 import widgets/dialog
 import widgets/toasts
 import ../../share/logbook { Job }
 import ../../share/welds { Reason }
-import ../../src/review
+import ./reading { reading }
 import ./reason_dialog { ReasonDialog }
 
-pub view Decision(job: Job, welder: Str) {
-  live decision = calls.deciding_on(job)
+pub view Decision(job: Job, welder: Str, screen: reading) {
   live work = job.work
   var is_rejecting = false
 
@@ -22,12 +20,12 @@ pub view Decision(job: Job, welder: Str) {
       accept: "Confirm for good",
     )
     if not is_sure { return }
-    await Server.review.confirm(@decision.seen)
+    await screen.confirm(job)
     toasts.show("The job is confirmed.", kind: :success)
   }
 
   fn reject(reason: Reason) {
-    await Server.review.reject(@decision.seen, reason)
+    await screen.reject(job, reason)
     toasts.show("The job has gone back to its welder.")
   }
 

@@ -13,11 +13,13 @@ import ./decision { Decision }
 import ./impacts { Impacts }
 import ./job_parts { JobFacts, Outcome, StatusBadge }
 import ./layout { Shell }
+import ./reading { reading }
 
 view JobScreen(id: Text) at "/jobs/{id}" in Shell {
   live found = await Server.logbooks.with_job(id)
   live book = @found.book
   live job = @found.job
+  live screen = reading([@job])
 
   <title>{@job.work.description}</title>
   <header>
@@ -30,7 +32,9 @@ view JobScreen(id: Text) at "/jobs/{id}" in Shell {
       </p>
     </hgroup>
     if @book.is_own and @job.status is not :confirmed(_) { <OwnButtons job={@job}/> }
-    if @book.may_sign and @job.status is :waiting { <Decision job={@job} welder={@book.welder}/> }
+    if @book.may_sign and @job.status is :waiting {
+      <Decision job={@job} welder={@book.welder} screen={@screen}/>
+    }
   </header>
   <div class="card stack">
     <JobFacts job={@job}/>

@@ -7,9 +7,12 @@ import ./decision { Decision }
 import ./impacts { Impacts }
 import ./job_parts { JobFacts, Outcome }
 import ./layout { Shell }
+import ./reading { reading }
 
 view ReviewScreen() at "/review" in Shell {
   live queue = await Server.review.queue()
+  live offered = @queue.jobs.filter(waiting => waiting.may_decide)
+  live screen = reading(@offered.map(waiting => copy waiting.job), has_more: @queue.more > 0)
 
   <title>"Review"</title>
   <header>
@@ -19,12 +22,12 @@ view ReviewScreen() at "/review" in Shell {
         "The jobs that can still put off the earliest lapses come first. Each counts from the day it was done."
       </p>
     </hgroup>
-    <ConfirmAll shown={@queue.jobs}/>
+    <ConfirmAll offered={@offered} screen={@screen}/>
   </header>
   if @queue.jobs.is_empty() { <p class="empty">"No jobs are waiting."</p> }
   <div class="stack">
     for waiting in @queue.jobs key waiting.job.id {
-      <WaitingCard waiting={waiting} today={@queue.today}/>
+      <WaitingCard waiting={waiting} today={@queue.today} screen={@screen}/>
     }
   </div>
   if @queue.more > 0 {
@@ -32,7 +35,7 @@ view ReviewScreen() at "/review" in Shell {
   }
 }
 
-view WaitingCard(waiting: Waiting, today: Date) {
+view WaitingCard(waiting: Waiting, today: Date, screen: reading) {
   <article class="card stack waiting">
     <header class="card-head">
       <Avatar name={waiting.welder}/>
@@ -41,7 +44,7 @@ view WaitingCard(waiting: Waiting, today: Date) {
         <p><a href="/welders/{waiting.welder_id}">{waiting.welder}</a></p>
       </hgroup>
       if waiting.may_decide {
-        <Decision job={waiting.job} welder={waiting.welder}/>
+        <Decision job={waiting.job} welder={waiting.welder} screen={screen}/>
       } else {
         <p class="muted">"This is your own work, so it needs another inspector."</p>
       }
