@@ -1,12 +1,16 @@
 // "Confirm all" warns of the qualifications that it would bring alive.
+import calls { Seen }
 import test_tabs { BrowserTab, css }
+import time { Date }
 import server/scenarios { TestClient }
-import ../share/chains
-import ../share/samples { scope, work }
-import ./account { joined }
+import ../share/chains { Chain }
+import ../share/samples { day, scope, work }
+import ./account { joined, signed_in }
 import ./jobs
 import ./logbooks
 import ./main { play }
+import ./qualifications
+import ./review
 import ./scenes { inspector, logged, qualified }
 
 with scenarios, test_tabs
@@ -70,5 +74,95 @@ test "a job that's beyond the screen doesn't count towards the warning" {
     expect desk.texts(css(".impacts .warning")) == [
       "It shows as lapsed now. It would be current again, because this job is dated before the lapse.",
     ]
+  })
+}
+
+// ## Any workshop, against what accepting really does
+
+// Ivy is the inspector, so her own jobs aren't in the question.
+type Welder = ann | bo | ivy
+type MonthsAgo = Int where 1 <= it <= 12
+type Verdict = waiting | confirmed | rejected
+data Retest { welder: Welder, months_ago: MonthsAgo, is_wider: Bool, is_withdrawn: Bool }
+data Weld { welder: Welder, months_ago: MonthsAgo, is_a_day_early: Bool, verdict: Verdict }
+type Retests = List<Retest> where it.size <= 3
+type Welds = List<Weld> where it.size <= 10
+
+// It's six whole months from such a day to today, so a day earlier just misses.
+fn months_back(months: Int, is_a_day_early: Bool = false) -> Text {
+  date = day("2027-03-01").plus_months(-months) else never
+  "{date.plus_days(if is_a_day_early { -1 } else { 0 }) else never}"
+}
+
+fn written(date: Date) -> Text {
+  months = "JanFebMarAprMayJunJulAugSepOctNovDec"
+  "{months[date.month * 3 - 3..date.month * 3]} {date.day}, {date.year}"
+}
+
+fn chains_of(welder: TestClient) -> List<Chain> {
+  chains.of_logbook(welder.send(Server.logbooks.mine()))
+}
+
+test "the question names just the qualifications that accepting brings alive" (
+  retests: Retests,
+  welds: Welds,
+  is_crowded: Bool,
+) {
+  set_time_limit(5m)
+  play(() => {
+    (people, admin) = ([joined("ann"), joined("bo"), inspector("ivy")], signed_in("admin"))
+
+    // Everyone has lapsed, and has a job waiting that was in time but isn't enough by itself.
+    for person in people {
+      _ = qualified(person, admin, scope(3, 12), months_back(14))
+      _ = logged(person, work(months_back(9)))
+    }
+
+    for at, retest in retests {
+      covers = scope(3, if retest.is_wider { 20 } else { 10 })
+      welder_id = scenes.id_of(people[Int(retest.welder)])
+      tested_on = day(months_back(retest.months_ago))
+      id = admin.send(Server.qualifications.enter(welder_id, covers, tested_on, "WQ-{at}"))
+      if retest.is_withdrawn { admin.send(Server.qualifications.withdraw(id, "No")) }
+    }
+
+    for weld in welds {
+      job = logged(
+        people[Int(weld.welder)],
+        work(months_back(weld.months_ago, weld.is_a_day_early)),
+      )
+      match weld.verdict {
+        :waiting => {}
+        :confirmed => admin.send(Server.review.confirm(Seen.of(job)))
+        :rejected => admin.send(Server.review.reject(Seen.of(job), "No"))
+      }
+    }
+
+    // These are older, and so leave room on the screen for few others that aren't urgent.
+    for _ in 0..if is_crowded { 47 } else { 0 } {
+      _ = people[0].send(Server.jobs.log(work("2020-01-01")))
+    }
+
+    before = people.map(person => chains_of(person))
+    desk = people[2].open_tab("/review")
+    desk.click(css("main > header button"))
+    told = warning(desk)
+    desk.click("Confirm for good")
+    expect desk.screen().contains("jobs were confirmed.")
+
+    var revived = 0
+    for welder in Welder.all {
+      for after in chains_of(people[Int(welder)]) {
+        was = before[Int(welder)].first_where(it => it.qualification == after.qualification)
+          else never
+        if was.standing.is_alive or not after.standing.is_alive { continue }
+        revived += 1
+        expect told.contains(
+          "{welder.name}'s {was.qualification.scope.title()}, shows as {was.standing.name} and would be current again, to {written(after.last_day)}."
+        )
+      }
+    }
+
+    expect told.split_text("would be current again").list().size == revived + 1
   })
 }
