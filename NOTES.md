@@ -22,6 +22,7 @@ Jobs:
 - Only an inspector confirms or rejects a job, in their own name, and just as they saw it.
 - An inspector never decides on a job that changed on their screen without first being stopped, however long it has been open, and whatever else they've decided meanwhile.
 - Confirming jobs together leaves every logbook as confirming them one at a time would. So a job that would be refused by itself is left as it is, and the others are confirmed.
+- "Confirm all" warns of just the lapsed or replaced qualifications that accepting would bring alive, as the screen stands. Waiting jobs that it isn't about don't count towards that.
 - A crash never leaves such a confirmation half done.
 - The number that the inspector is told were confirmed is true.
 - Nobody logs, changes or deletes a job for someone else.
@@ -82,6 +83,7 @@ Paper records:
 - The review queue shows 50 jobs at a time. Those that would put off the earliest lapses come first, and otherwise the oldest. A lapse only counts if that qualification is alive, or its waiting jobs would carry it to today or later, even if it has been replaced. An inspector's own jobs follow everyone else's.
 - The review queue offers "Confirm all" when it shows two or more jobs that the inspector may confirm, which leaves out their own. Jobs beyond the 50 stay waiting. There's no "Reject all".
 - "Confirm all" asks once, with the number of jobs and of their welders, and says that it's for good. It says how many count towards no qualification, if any do. Those are the ones whose cards say so, which leaves out a job that's in time once an earlier waiting one is confirmed.
+- Its warning gives each qualification's welder and new last day, and says "current again" even of one that would be due soon. If the warning changes behind the question, nothing is confirmed, and the inspector is asked to check and try again.
 - A change to a job stops the inspector once, at its own Confirm or Reject or at "Confirm all", and their second try goes through. That includes a job that was changed back, or that left the screen and returned corrected. A screen that's opened afresh, even by Back, starts with nothing to stop them.
 - Accepting confirms no job but those that the question was about. If someone else's change has reached the screen's jobs since they were drawn, even a new job, nothing is confirmed, and the inspector is asked to check and try again. When there are more than 50, the jobs that come and go with their own decision don't count as such a change. If it hadn't reached the screen yet, just the jobs that were changed, deleted or decided on are left out, and the inspector is told how many.
 - A disabled welder's waiting jobs stay in the review queue, since a leaver's last jobs may be real. "Confirm all" includes them.

@@ -6,6 +6,15 @@ pub spec fn has_confirmed(jobs: [Job], work: Work) -> Bool {
   any job in jobs { job.status is :confirmed(_) and job.work == work }
 }
 
+// The last day depends on which work is confirmed, and not on who signed for it or when.
+pub proof fn same_work_same_day(qualification: Qualification, jobs: [Job], others: [Job]) {
+  require every work: Work { has_confirmed(jobs, work) == has_confirmed(others, work) }
+  claim last_day(qualification, jobs) == last_day(qualification, others)
+
+  prove runs_out_by(last_day(qualification, jobs), qualification, others)
+  prove runs_out_by(last_day(qualification, others), qualification, jobs)
+}
+
 // Confirming the jobs that were done by the hoped last day does take the qualification that far.
 pub proof fn confirming_reaches_hope(qualification: Qualification, jobs: [Job], later: [Job]) {
   require every job in jobs {

@@ -16,6 +16,7 @@
 .short-form { max-width: 32rem }
 .with-aside { display: grid; grid-template-columns: minmax(0, 1fr) 22rem; gap: 2rem; align-items: start }
 
+dialog p { white-space: pre-line; overflow-wrap: anywhere }
 .alert { max-width: none; overflow-wrap: anywhere }
 .card > :is(header, footer, p) { margin-block: 0 }
 .card-head h3 { font-size: 1.1rem }

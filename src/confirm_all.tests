@@ -250,8 +250,11 @@ test "a job that's only in time after another on the screen isn't said to count 
     _ = logged(shop.ann, weld("Too thick", "2027-02-20", :tig, :stainless_steel, 13))
     desk = shop.ivy.open_tab("/review")
     desk.click("Confirm all 4")
-    expect asked(desk)
-      == ["Confirm 4 jobs by 1 welder?", "2 of them count towards no qualification. {for_good}"]
+    revived = "ann's TIG on stainless steel, 3–12 mm, shows as lapsed and would be current again, to Aug 20, 2027."
+    expect asked(desk) == [
+      "Confirm 4 jobs by 1 welder?",
+      "{revived} 2 of them count towards no qualification. {for_good}",
+    ]
     desk.click("Confirm for good")
     desk.visit("/qualifications/{shop.tig_id}")
     expect desk.is_visible("Lapses after Aug 20, 2027")

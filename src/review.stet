@@ -7,6 +7,7 @@ import ../share/chains { Chain }
 import ../share/continuity
 import ../share/effects { Impact }
 import ../share/logbook { Logbook }
+import ../share/revivals { Revival }
 import ../share/welds { Reason }
 import ./access { Caller }
 import ./as_saved
@@ -25,8 +26,14 @@ pub data Waiting {
   lapse_at_stake: Date?,
 }
 
-// `more` counts the jobs that are left out, which move up as these are decided.
-pub data Queue { today: Date, jobs: List<Waiting> = [], more: Int = 0 }
+// `more` counts the jobs that are left out, which move up as these are decided. `revivals` are what
+// confirming all of `jobs` would bring alive, apart from the caller's own.
+pub data Queue {
+  today: Date,
+  jobs: List<Waiting> = [],
+  more: Int = 0,
+  revivals: List<Revival> = [],
+}
 
 const most_shown = 50
 
@@ -64,9 +71,26 @@ export query queue(user: User, db: State, now: Now, zone: ServerZone) -> Queue {
     }
   }
 
+  claim if succeeds {
+    are_revived_by(result.jobs, result.revivals, db, access.reader(user), result.today)
+  }
+
   caller = access.reader(user)
   caller.check_is_inspector()
-  queue_for(db, caller, calendar.date_at(now, zone))
+  queue = queue_for(db, caller, calendar.date_at(now, zone))
+  Queue { ..queue, revivals: revivals_for(db, caller, queue.jobs, queue.today) }
+}
+
+// Which jobs are shown isn't known until every logbook has been read, so this reads theirs again.
+fn revivals_for(db: State, caller: Caller, shown: [Waiting], today: Date) -> List<Revival> {
+  proved require caller.is_inspector
+  claim are_revived_by(shown, result, db, caller, today)
+
+  ids = shown.map(waiting => copy waiting.job.id)
+  welder_ids = shown.filter(waiting => waiting.may_decide).map(waiting => copy waiting.welder_id)
+  Set.of(welder_ids).keys().flat_map(welder_id => {
+    revivals.of_logbook(logbooks.logbook_of(db, caller, welder_id, today), ids)
+  })
 }
 
 // Keeps only the jobs that will be shown, since all of them together may not fit in memory.
@@ -323,6 +347,21 @@ spec fn helps_to_keep(job: logbook.Job, chain: Chain, today: Date) -> Bool {
 
 spec fn is_as_in_logbook(waiting: Waiting, db: State, caller: Caller, today: Date) -> Bool {
   is_from(logbooks.logbook_of(db, caller, waiting.welder_id, today), waiting)
+}
+
+spec fn are_revived_by(
+  shown: [Waiting],
+  named: [Revival],
+  db: State,
+  caller: Caller,
+  today: Date,
+) -> Bool {
+  every revival: Revival {
+    named.has(revival) == any waiting in shown {
+      book = logbooks.logbook_of(db, caller, waiting.welder_id, today)
+      waiting.may_decide and revivals.of_logbook(book, shown.map(it => copy it.job.id)).has(revival)
+    }
+  }
 }
 
 spec fn is_overfull(queue: Queue) -> Bool { queue.jobs.size == 50 and queue.more > 0 }

@@ -2,7 +2,7 @@
 import calls { Seen }
 import test_tabs { BrowserTab, css }
 import time { Date }
-import server/scenarios { TestClient }
+import server/scenarios { TestClient, wait }
 import ../share/chains { Chain }
 import ../share/samples { day, scope, work }
 import ./account { joined, signed_in }
@@ -74,6 +74,25 @@ test "a job that's beyond the screen doesn't count towards the warning" {
     expect desk.texts(css(".impacts .warning")) == [
       "It shows as lapsed now. It would be current again, because this job is dated before the lapse.",
     ]
+  })
+}
+
+test "an answer is stopped if the warning has changed behind the question, though no job has" {
+  play(() => {
+    (ann, ivy) = (joined("ann"), inspector("ivy"))
+    for done_on in ["2026-08-01", "2027-01-20"] { _ = logged(ann, work(done_on)) }
+    desk = ivy.open_tab("/review")
+    desk.click("Confirm all 2")
+    _ = qualified(ann, signed_in("admin"), scope(3, 12), "2026-03-20")
+    wait(20s)
+    desk.click("Confirm for good")
+    expect desk.screen().contains("Please check it and try again.")
+    expect standings(ann) == ["Lapsed to 2026-09-20"]
+
+    desk.click("Confirm all 2")
+    expect warning(desk).contains("would be current again, to Jul 20, 2027.")
+    desk.click("Confirm for good")
+    expect standings(ann) == ["Current to 2027-07-20"]
   })
 }
 

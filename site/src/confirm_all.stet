@@ -1,19 +1,24 @@
 // The button with which an inspector confirms all of the jobs on the screen that aren't their own.
 import icons { Icon }
+import locale
 import widgets/dialog
 import widgets/toasts
+import ../../share/revivals { Revival }
 import ../../src/review { Waiting }
 import ./impacts
 import ./reading { reading }
 
-pub view ConfirmAll(offered: List<Waiting>, screen: reading) {
+pub view ConfirmAll(offered: List<Waiting>, revivals: List<Revival>, screen: reading) {
   fn confirm() {
     // The queue may move on behind the question, and the answer is only about these jobs.
     jobs = offered.map(waiting => copy waiting.job)
-    is_sure =
-      await dialog.confirm(question(offered), detail: warning(offered), accept: "Confirm for good")
+    is_sure = await dialog.confirm(
+      question(offered),
+      detail: (revivals.map(revival_text) + [warning(offered)]).join("\n\n"),
+      accept: "Confirm for good",
+    )
     if not is_sure { return }
-    left_out = await screen.confirm_all(jobs)
+    left_out = await screen.confirm_all(jobs, revivals)
     report(jobs.size - left_out.size, left_out.size)
   }
 
@@ -27,6 +32,11 @@ pub view ConfirmAll(offered: List<Waiting>, screen: reading) {
 fn question(offered: [Waiting]) -> Text {
   welders = Set.of(offered.map(waiting => copy waiting.welder_id)).size
   "Confirm {offered.size} jobs by {welders.with_noun("welder", "welders")}?"
+}
+
+fn revival_text(revival: Revival) -> Text {
+  held = "{revival.welder}'s {revival.scope.title()}"
+  "{held}, shows as {revival.standing.name} and would be current again, to {locale.date(revival.last_day)}."
 }
 
 fn warning(offered: [Waiting]) -> Text {

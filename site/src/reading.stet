@@ -5,18 +5,23 @@
 // misses one that brought the button, or that came with the answer to a save.
 import calls { CallError, Seen }
 import ../../share/logbook { Job }
+import ../../share/revivals { Revival }
 import ../../share/welds { Reason }
 import ../../src/review
 
 // Make one for the whole screen, since a card or a button may come and go. `has_more` says that
 // other jobs are waiting to take the place of these.
-pub helper reading(shown: List<Job>, has_more: Bool = false) {
+pub helper reading(shown: List<Job>, has_more: Bool = false, revivals: List<Revival> = []) {
   var memory = Memory.of(shown, has_more)
 
+  // A handler only has its parameters as they were when it began, before its question.
+  var latest_revivals = revivals
+
   task follow {
-    restart on shown, has_more
+    restart on shown, has_more, revivals
 
     @memory.draw(shown, has_more)
+    @latest_revivals = revivals
   }
 
   pub fn confirm(job: Job) { await decide(job, seen => await Server.review.confirm(seen)) }
@@ -37,8 +42,8 @@ pub helper reading(shown: List<Job>, has_more: Bool = false) {
   }
 
   // Returns the jobs that the server left out. Tell the inspector, since that counts as a stop.
-  pub fn confirm_all(jobs: List<Job>) -> List<Job> {
-    @memory.check_all()
+  pub fn confirm_all(jobs: List<Job>, warned_of: List<Revival>) -> List<Job> {
+    @memory.check_all(is_warning_stale: warned_of != @latest_revivals)
 
     // allow(unchecked-edit): they have just been checked.
     confirmed = await while_deciding(jobs, () => await Server.review.confirm_all(Seen.of(jobs)))
@@ -103,8 +108,9 @@ fn Memory.check_one(edit self, id: Str) {
 }
 
 // One stop does for the whole screen.
-fn Memory.check_all(edit self) {
-  if not @has_other_jobs and not @on_screen.keys().any(id => @changed.has(id)) { return }
+fn Memory.check_all(edit self, is_warning_stale: Bool) {
+  has_changes = @on_screen.keys().any(id => @changed.has(id))
+  if not (has_changes or @has_other_jobs or is_warning_stale) { return }
   @has_other_jobs = false
   for id in @on_screen { _ = @changed.swap_remove(id) }
   fail stop()

@@ -12,7 +12,11 @@ import ./reading { reading }
 view ReviewScreen() at "/review" in Shell {
   live queue = await Server.review.queue()
   live offered = @queue.jobs.filter(waiting => waiting.may_decide)
-  live screen = reading(@offered.map(waiting => copy waiting.job), has_more: @queue.more > 0)
+  live screen = reading(
+    @offered.map(waiting => copy waiting.job),
+    has_more: @queue.more > 0,
+    revivals: @queue.revivals,
+  )
 
   <title>"Review"</title>
   <header>
@@ -22,7 +26,7 @@ view ReviewScreen() at "/review" in Shell {
         "The jobs that can still put off the earliest lapses come first. Each counts from the day it was done."
       </p>
     </hgroup>
-    <ConfirmAll offered={@offered} screen={@screen}/>
+    <ConfirmAll offered={@offered} revivals={@queue.revivals} screen={@screen}/>
   </header>
   if @queue.jobs.is_empty() { <p class="empty">"No jobs are waiting."</p> }
   <div class="stack">
