@@ -51,10 +51,8 @@ test "the question names a replaced qualification, and not the retest that's ali
     for done_on in ["2026-04-01", "2026-09-20"] { _ = logged(ann, work(done_on)) }
     desk = ivy.open_tab("/review")
     desk.click("Confirm all 2")
-    expect warning(desk).starts_with(
-      "ann's TIG on stainless steel, 3–12 mm, shows as replaced and would be current again, to Mar 20, 2027."
-    )
-    expect not warning(desk).contains("3–20 mm")
+    expect warning(desk)
+      == "ann's TIG on stainless steel, 3–12 mm, shows as replaced and would be current again, to Mar 20, 2027. {for_good}"
     desk.click("Confirm for good")
     expect standings(ann) == ["Due soon to 2027-03-20", "Current to 2027-08-01"]
   })
