@@ -18,6 +18,8 @@ pub type Effect =
 
 pub fn Effect.counts(self) -> Bool { self is :carried(_) | :extends(_, _) | :adds_nothing(_) }
 
+pub fn Effect.may_count(self) -> Bool { @counts() or self is :needs_earlier_job }
+
 // `hoped_last_day` is how far all of the jobs that are waiting would carry that qualification.
 pub data Impact { key qualification_id: Text, scope: Scope, effect: Effect, hoped_last_day: Date }
 
@@ -104,6 +106,17 @@ spec fn names_all_that_count(
 pub fn of_work(work: Work, is_confirmed: Bool, all: [Chain]) -> List<Impact> {
   claim names_only_effects(result, work, is_confirmed, all)
   claim names_all_that_count(result, work, is_confirmed, all)
+
+  // Work never seems to count for nothing if it would be in a chain once the waiting jobs were.
+  claim every chain in all {
+    if chain.standing is not :withdrawn
+        and continuity.is_eligible(work, chain.qualification)
+        and work.done_on <= chain.hoped_last_day {
+      any impact in result {
+        impact.qualification_id == chain.qualification.id and impact.effect.may_count()
+      }
+    }
+  }
 
   var impacts = List<Impact>()
   for chain in all {

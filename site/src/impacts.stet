@@ -5,7 +5,7 @@ import time { Date }
 import ../../share/effects { Effect, Impact }
 
 pub fn counts_towards_none(impacts: [Impact]) -> Bool {
-  not impacts.any(impact => impact.effect.counts() or impact.effect is :needs_earlier_job)
+  not impacts.any(impact => impact.effect.may_count())
 }
 
 pub view Impacts(impacts: List<Impact>, today: Date) {
