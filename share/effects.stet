@@ -101,8 +101,8 @@ spec fn names_all_that_count(
   }
 }
 
-// This leaves out a qualification that's withdrawn, and one that's replaced unless the work counts
-// towards it.
+// This leaves out a qualification that's withdrawn, and one that's replaced unless the work may
+// count towards it.
 pub fn of_work(work: Work, is_confirmed: Bool, all: [Chain]) -> List<Impact> {
   claim names_only_effects(result, work, is_confirmed, all)
   claim names_all_that_count(result, work, is_confirmed, all)
@@ -123,7 +123,7 @@ pub fn of_work(work: Work, is_confirmed: Bool, all: [Chain]) -> List<Impact> {
     invariant names_only_effects(impacts, work, is_confirmed, all)
 
     effect = on_chain(work, is_confirmed, chain) else continue
-    if chain.standing is :withdrawn or (chain.standing is :replaced and not effect.counts()) {
+    if chain.standing is :withdrawn or (chain.standing is :replaced and not effect.may_count()) {
       continue
     }
 
