@@ -16,6 +16,17 @@ pub data Revival {
 
 // `ids` are those of the jobs to confirm. No other waiting job counts.
 pub fn of_logbook(book: Logbook, ids: [Text]) -> List<Revival> {
+  // It names each qualification that would come alive, with its new last day, and no others.
+  claim every revival in result {
+    any held in book.qualifications { tells_of(revival, held, book, with_confirmed(book, ids)) }
+  }
+
+  claim every held in book.qualifications {
+    if comes_alive(held, book, with_confirmed(book, ids)) {
+      any revival in result { tells_of(revival, held, book, with_confirmed(book, ids)) }
+    }
+  }
+
   later = with_confirmed(book, ids)
   book.qualifications.filter_map(qualification => of(qualification, book, later))
 }
@@ -33,6 +44,9 @@ fn with_confirmed(book: Logbook, ids: [Text]) -> List<Job> {
 }
 
 fn of(qualification: Qualification, book: Logbook, later: [Job]) -> Revival? {
+  claim (result is not none) == comes_alive(qualification, book, later)
+  claim if result is some(revival) { tells_of(revival, qualification, book, later) }
+
   if qualification.withdrawal is not none { return none }
   last_day = continuity.last_day(qualification, later)
   if last_day < book.today or book.today <= continuity.last_day(qualification, book.jobs) {
@@ -48,21 +62,12 @@ fn of(qualification: Qualification, book: Logbook, later: [Job]) -> Revival? {
   }
 }
 
-// Whatever logbook those jobs' confirmation leaves, the warning has named each qualification that
-// came alive in it, with its new last day, and has named no other.
-pub proof fn warning_comes_true(book: Logbook, ids: [Text], later: Logbook) {
-  require later.today == book.today and confirms_just(ids, book.jobs, later.jobs)
-  claim every revival: Revival {
-    of_logbook(book, ids).has(revival)
-      == any qualification in book.qualifications { tells_of(revival, qualification, book, later) }
-  }
+// The warning works from just the last day that confirming those jobs really gives.
+pub proof fn warning_comes_true(held: Qualification, book: Logbook, ids: [Text], later: [Job]) {
+  require confirms_just(ids, book.jobs, later)
+  claim continuity.last_day(held, with_confirmed(book, ids)) == continuity.last_day(held, later)
 
-  prove every qualification in book.qualifications {
-    continuity.last_day(qualification, with_confirmed(book, ids))
-      == continuity.last_day(qualification, later.jobs)
-  } by {
-    continuity.same_work_same_day(qualification, with_confirmed(book, ids), later.jobs)
-  }
+  continuity.same_work_same_day(held, with_confirmed(book, ids), later)
 }
 
 // ## The claims' own definitions
@@ -75,15 +80,15 @@ spec fn confirms_just(ids: [Text], jobs: [Job], later: [Job]) -> Bool {
   }
 }
 
-spec fn tells_of(revival: Revival, held: Qualification, book: Logbook, later: Logbook) -> Bool {
-  (was, now) = (chains.of(held, book), chains.of(held, later))
-  was.standing is :lapsed | :replaced
-    and now.standing.is_alive
-    and revival == Revival {
-      qualification_id: held.id,
-      welder: book.welder,
-      scope: held.scope,
-      standing: was.standing,
-      last_day: now.last_day,
-    }
+spec fn comes_alive(held: Qualification, book: Logbook, later: [Job]) -> Bool {
+  held.withdrawal is none
+    and continuity.last_day(held, book.jobs) < book.today <= continuity.last_day(held, later)
+}
+
+spec fn tells_of(revival: Revival, held: Qualification, book: Logbook, later: [Job]) -> Bool {
+  comes_alive(held, book, later)
+    and (revival.qualification_id, revival.welder, revival.scope)
+      == (held.id, book.welder, held.scope)
+    and revival.standing == chains.of(held, book).standing
+    and revival.last_day == continuity.last_day(held, later)
 }

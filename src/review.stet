@@ -86,11 +86,37 @@ fn revivals_for(db: State, caller: Caller, shown: [Waiting], today: Date) -> Lis
   proved require caller.is_inspector
   claim are_revived_by(shown, result, db, caller, today)
 
-  ids = shown.map(waiting => copy waiting.job.id)
-  welder_ids = shown.filter(waiting => waiting.may_decide).map(waiting => copy waiting.welder_id)
-  Set.of(welder_ids).keys().flat_map(welder_id => {
-    revivals.of_logbook(logbooks.logbook_of(db, caller, welder_id, today), ids)
-  })
+  var named = List<Revival>(), welder_ids = Set<Text>()
+  for done, waiting in shown {
+    invariant every id: Text {
+      welder_ids.has(id)
+        == any earlier in shown[..done] { earlier.may_decide and earlier.welder_id == id }
+    }
+
+    invariant every revival: Revival {
+      named.has(revival)
+        == any id in welder_ids { revivals_of(id, shown, db, caller, today).has(revival) }
+    }
+
+    if not waiting.may_decide or welder_ids.has(waiting.welder_id) { continue }
+    welder_ids.add(waiting.welder_id)
+    named.append(revivals_of(waiting.welder_id, shown, db, caller, today))
+  }
+
+  named
+}
+
+fn revivals_of(
+  welder_id: Str,
+  shown: [Waiting],
+  db: State,
+  caller: Caller,
+  today: Date,
+) -> List<Revival> {
+  proved require caller.is_inspector
+
+  book = logbooks.logbook_of(db, caller, welder_id, today)
+  revivals.of_logbook(book, shown.map(waiting => copy waiting.job.id))
 }
 
 // Keeps only the jobs that will be shown, since all of them together may not fit in memory.
