@@ -50,6 +50,28 @@ test "a mistake in a qualification is explained, and nothing is saved" with test
   })
 }
 
+test "a space isn't taken for no upper limit, and what was typed stays" with test_tabs {
+  play(() => {
+    ann = joined("ann")
+    desk = inspector("ivy").open_tab("/welders/{id_of(ann)}/qualify")
+    fill_in_test(desk)
+    typed = each(" ", "   ", "\u{a0}")
+    desk.type("Test date", "2027-01-10")
+    desk.type("From (mm)", "3")
+    desk.type("To (mm)", typed)
+    desk.click("Enter the qualification")
+    expect ann.send(Server.logbooks.mine()).qualifications.is_empty()
+    expect desk.texts(css(".field-error")) == ["This is required."]
+    expect ["Test date", "Process", "Metal", "From (mm)", "To (mm)"].map(it => desk.value(it))
+      == ["2027-01-10", "tig", "stainless_steel", "3", typed]
+
+    desk.click("It has no upper limit")
+    desk.click("Enter the qualification")
+    expect desk.texts(css("h3")) == ["TIG on stainless steel, 3 mm and up"]
+    expect desk.texts(css(".lapse b")) == ["Lapses after Jul 10, 2027"]
+  })
+}
+
 test "nobody enters their own qualification, and a welder enters none" with test_tabs {
   play(() => {
     (ann, bo, ivy) = (joined("ann"), joined("bo"), inspector("ivy"))
