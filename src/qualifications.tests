@@ -72,6 +72,48 @@ test "a space isn't taken for no upper limit, and what was typed stays" with tes
   })
 }
 
+table Keys         | text: Str {
+  space            | " "
+  tab              | "\t"
+  no_break_space   | "\u{a0}"
+  wide_space       | "\u{3000}"
+  zero_width_space | "\u{200b}"
+  byte_order_mark  | "\u{feff}"
+  dash             | "-"
+  point            | "."
+  zero             | "0"
+  twelve           | "12"
+}
+
+type Typing = List<Keys> where it.size <= 3
+
+test "whatever is typed, a qualification has no upper limit just if that's ticked" (
+  typing: Typing,
+  is_ticked: Bool,
+  is_retest: Bool,
+) with test_tabs {
+  set_time_limit(3m)
+  play(() => {
+    (ann, ivy) = (joined("ann"), inspector("ivy"))
+
+    // The form for its retest starts with the box ticked.
+    earlier = qualified(ann, ivy, scope(3, none), "2026-01-15")
+    desk = ivy.open_tab("/welders/{id_of(ann)}/qualify?like={if is_retest { earlier } else { "" }}")
+    if is_retest { desk.click("It has no upper limit") }
+    fill_in_test(desk)
+    desk.type("To (mm)", typing.map(keys => Text(keys.text)).join(""))
+    if is_ticked { desk.click("It has no upper limit") }
+    desk.click("Enter the qualification")
+
+    book = ann.send(Server.logbooks.mine())
+    if book.qualifications.first_where(it => it.id != earlier) is some(saved) {
+      expect (saved.scope.thickest is none) == is_ticked
+    } else {
+      expect not is_ticked and typing != [:twelve] and desk.count(css(".field-error")) == 1
+    }
+  })
+}
+
 test "nobody enters their own qualification, and a welder enters none" with test_tabs {
   play(() => {
     (ann, bo, ivy) = (joined("ann"), joined("bo"), inspector("ivy"))
