@@ -57,7 +57,7 @@ Paper records:
 - The queue and a printed record say who someone is by their name alone. So the refusal of a name that's taken suggests adding a stamp number.
 - An admin who may still give their name is asked to on their first screen, and does it under their account. Their earlier signatures then show it too. "Admin" in another case counts as the same name, so it's refused as their own. A withdrawn qualification still stops them being renamed.
 - "Today" is the date in the server's time zone, for everyone. If that's set more than 14 hours from UTC, which no real zone is, any change that needs a date is refused.
-- Thicknesses are in millimeters, to two decimals, up to 1,000. A qualification may have no upper limit.
+- Thicknesses are in millimeters, to two decimals, up to 1,000. A qualification may have no upper limit. On the form only the tick gives that, and a "To (mm)" of nothing but spaces is refused as an empty one is. In a paste, an empty cell gives it.
 - A date before 1950 is refused as a slip of the keyboard.
 - A job has one process and one metal, so a TIG root with a stick fill is logged as two.
 - If a job that was done in time is logged or confirmed after the lapse date, the qualification shows as lapsed until it's confirmed. The inspector is shown when the job was logged, and is warned that confirming it makes a lapsed qualification current.

@@ -1,7 +1,8 @@
 // The form with which an inspector enters a qualification.
+import calls
 import router
 import ../../share/logbook { Qualification }
-import ../../share/welds { Metal, Process, number_text }
+import ../../share/welds { Certificate, Day, Metal, Process, Scope, number_text }
 import ../../src/logbooks
 import ../../src/qualifications
 import ./layout { Field, Shell }
@@ -29,14 +30,18 @@ view QualifyForm(welder_id: Text, earlier: Qualification?) {
   live scope = earlier?.scope
   var has_no_limit = earlier is some(model) and model.scope.thickest is none
 
-  // allow(unchecked-edit): the earlier qualification only suggests values, and isn't replaced.
-  <form
-    class="card short-form"
-    on.submit={
-      _ = await Server.qualifications.enter(welder_id, form)
-      router.push("/welders/{welder_id}")
+  fn enter(scope: Scope, tested_on: Day, certificate: Certificate) {
+    // A space gets past `required`, and reads as none.
+    if scope.thickest is none and not @has_no_limit {
+      fail calls.invalid("This is required.", field: "thickest")
     }
-  >
+
+    _ = await Server.qualifications.enter(welder_id, scope, tested_on, certificate)
+    router.push("/welders/{welder_id}")
+  }
+
+  // allow(unchecked-edit): the earlier qualification only suggests values, and isn't replaced.
+  <form class="card short-form" on.submit={await enter(form)}>
     <div class="pair">
       <Field label="Test date" name="tested_on" type="date" required/>
       <Field label="Certificate number, if any" name="certificate" autocomplete="off"/>
