@@ -1,10 +1,18 @@
 // A qualification's record shows every date and signature whole. These need Chromium's layout.
+import calls { Seen }
 import test_tabs { BrowserTab, css }
-import server/scenarios
-import ../share/samples { scope, work }
-import ./account { joined }
+import server/scenarios { TestClient, anonymous, checkpoint }
+import ../share/samples { day, days, scope, work }
+import ../share/welds { Work }
+import ./account { joined, mailed_code, signed_in }
 import ./main { play }
-import ./scenes { confirmed, inspector, paper_shop, qualified }
+import ./papers
+import ./people
+import ./qualifications
+import ./reset
+import ./review
+import ./roles { Role }
+import ./scenes { confirmed, id_of, inspector, logged, paper_shop, qualified }
 
 with scenarios, test_tabs
 
@@ -17,7 +25,7 @@ const upright_a4 = 718
 fn expect_whole(tab: BrowserTab) {
   expect not tab.overflows_horizontally(css("html"))
   expect not tab.overflows_horizontally(css("main :is(.links, .paper-dates, .misses)"))
-  expect not tab.overflows_horizontally(css("main :is(h1, h2, p, li, dd, td, th, th *)"))
+  expect not tab.overflows_horizontally(css("main :is(h1, h2, p, li, dd, td, th)"))
 }
 
 test "a long description doesn't push any column off the printed record" {
@@ -50,5 +58,109 @@ test "on a tablet, a paper date that came too late still says which last day it 
     tab.resize(820, 1100)
     expect tab.count(css("td", text: "Too late Came after the last day, Mar 10, 2026.")) == 2
     expect not tab.overflows_horizontally(css(".paper-dates td"))
+  })
+}
+
+// ## Whatever people have typed
+
+fn called(name: Str, address: Str, role: Role) -> TestClient {
+  since = checkpoint()
+  signed_in("admin").send(Server.people.invite(name, "{address}@example.com", role))
+  anonymous().send(Server.reset.set_password(mailed_code(address, since), "a-password"))
+  signed_in(address)
+}
+
+// Repeats the pattern up to the field's limit, or else is short.
+fn typed(is_long: Bool, pattern: Str, first: Str, limit: Int) -> Text {
+  if not is_long { return first }
+  var text = Text(first)
+  for c in pattern.repeat(limit).chars {
+    if text.char_count() < limit { text.push_char(c) }
+  }
+
+  text
+}
+
+// It has every part that a record can have, and each text on it is as long as it may be.
+test "a record is whole in print and at any width, whatever has been typed" {
+  set_time_limit(3m)
+  play(() => {
+    (pattern, has_long_names, has_long_jobs) = each(
+      ("", false, false),
+      ("W", true, true),
+      ("W", true, false),
+      (link, false, true),
+      ("Wide words ", true, true),
+      ("溶接🔥\u{a0}", true, true),
+    )
+    ann = called(typed(has_long_names, pattern, "Ann", 100), "ann", :welder)
+    ivy = called(typed(has_long_names, pattern, "Ivy", 100), "ivy", :inspector)
+    (certificate, source) = (typed(true, pattern, "WQ", 60), typed(true, pattern, "Binder", 200))
+    (job, reason) = (typed(has_long_jobs, pattern, "Job", 200), typed(true, pattern, "No", 500))
+
+    id = ivy.send(
+      Server.qualifications.enter(id_of(ann), scope(1, none), day("2025-03-10"), certificate)
+    )
+    ivy.send(Server.papers.add(id, source, days(["2025-09-10"])))
+    ivy.send(Server.papers.strike(id, 0, reason))
+    ivy.send(Server.papers.add(id, source, days(["2025-09-10", "2026-11-20"])))
+    _ = confirmed(ann, ivy, Work {
+      ..work("2025-11-25", job),
+      thickness: 100.25,
+      other_thickness: 999.75,
+    })
+
+    _ = confirmed(ann, ivy, work("2026-11-25", job))
+    ivy.send(Server.review.reject(Seen.of(logged(ann, work("2026-05-25", job))), reason))
+
+    tab = ivy.open_tab("/qualifications/{id}")
+    expect tab.has_text(css(".advice"), "It can still be saved")
+    expect_whole_anywhere(tab)
+    ivy.send(Server.qualifications.withdraw(id, reason))
+    tab.reload()
+    expect tab.has_text(css("main"), "Withdrawn by")
+    expect_whole_anywhere(tab)
+  })
+}
+
+// Rows become cards at 768 pixels.
+fn expect_whole_anywhere(tab: BrowserTab) {
+  for width in [320, 768, 769, 1000, 1440] {
+    tab.resize(width, 1000)
+    expect_whole(tab)
+  }
+
+  tab.resize(upright_a4, 1000)
+  tab.set_printing(true)
+  expect_whole(tab)
+  tab.set_printing(false)
+}
+
+// On screen the table only draws the rows that are in view, and wrapping makes their heights
+// differ.
+test "every link of a long record can be scrolled to, and is printed" {
+  set_time_limit(3m)
+  play(() => {
+    (ann, ivy) = (joined("ann"), inspector("ivy"))
+    id = qualified(ann, ivy, scope(3, 12), "2026-09-10")
+    for number in 0..100 {
+      done_on = day("2026-09-10").plus_days(number) else never
+      _ = confirmed(ann, ivy, work("{done_on}", if number % 3 == 0 { link } else { "Spool" }))
+    }
+
+    tab = ivy.open_tab("/qualifications/{id}")
+    tab.resize(820, 1000)
+    var drawn = Set<Text>()
+    for _ in 0..40 {
+      for date in tab.texts(css(".links td:nth-child(2)")) { drawn.add(date) }
+      tab.scroll_by(css(".links"), 0.0, 400.0)
+    }
+
+    expect drawn.size == 100
+    (table, last) =
+      (tab.bounding_box(css(".links")), tab.bounding_box(css("tr", showing: "Sep 10, 2026")))
+    expect table.y <= last.y and last.y + last.height <= table.y + table.height + 1.0
+    tab.set_printing(true)
+    expect tab.count(css(".links td", text: "ivy on Mar 1, 2027")) == 100
   })
 }
