@@ -35,6 +35,7 @@ Jobs:
 Qualifications:
 - Only an inspector enters or withdraws a qualification, and never their own, since a test is their own work too.
 - A qualification is never edited or deleted. It can be given paper records, and can be withdrawn, once and for good.
+- A qualification's record shows every date and signature whole, in print and on screen, whatever people have typed.
 - A qualification lapses when six months pass after its test, or after the last job or paper date that kept it alive. A job on the very last day is in time: work on 15 January keeps it through 15 July, and it has lapsed on the 16th. Where the sixth month is too short, it ends on that month's last day, so 31 August gives 28 February.
 - Apart from its paper, only a confirmed job extends a qualification, and only one of its own welder's that it fits entirely. That means the same process, the same metal, and every thickness in the job inside the range, ends included. No metal or process stands in for another.
 - A job counts from the day it was done, whenever it was logged or confirmed.

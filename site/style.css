@@ -8,7 +8,9 @@
 .shell > header { background: var(--steel); color: var(--foreground) }
 .brand svg { background: none; color: var(--ember); scale: 1.35 }
 .shell nav .badge { background: var(--ember); color: #1c1005; font-weight: 650 }
-.who { display: flex; align-items: center; gap: .5rem; color: inherit; text-decoration: none }
+.shell > header > .row { flex: 0 1 auto; flex-wrap: nowrap; min-width: 0 }
+.who { display: flex; align-items: center; gap: .5rem; min-width: 0; color: inherit; text-decoration: none }
+.who .wide-only { overflow: hidden; text-overflow: ellipsis; white-space: nowrap }
 
 .pair { display: grid; grid-template-columns: repeat(auto-fit, minmax(10rem, 1fr)); gap: 1rem; align-items: start }
 .chips { display: inline-flex; flex-wrap: wrap; gap: .25rem }
@@ -17,11 +19,13 @@
 .with-aside { display: grid; grid-template-columns: minmax(0, 1fr) 22rem; gap: 2rem; align-items: start }
 
 dialog p { white-space: pre-line; overflow-wrap: anywhere }
+hgroup, .advice { overflow-wrap: anywhere }
+:is(hgroup, .advice) a { unicode-bidi: isolate }
 .alert { max-width: none; overflow-wrap: anywhere }
 .card > :is(header, footer, p) { margin-block: 0 }
 .card-head h3 { font-size: 1.1rem }
 .card-head { display: flex; flex-wrap: wrap; align-items: center; gap: .5rem .75rem }
-.card-head hgroup { flex: 1 1 14rem; min-width: 0; overflow-wrap: anywhere }
+.card-head hgroup { flex: 1 1 14rem; min-width: 0 }
 .card-head h2 a, .card-head h3 a { color: inherit; text-decoration: none }
 .card-head :is(h2, h3) a:hover { text-decoration: underline }
 .card-foot { display: flex; flex-wrap: wrap; justify-content: space-between; align-items: end; gap: .5rem 1.5rem }
@@ -34,6 +38,13 @@ dialog p { white-space: pre-line; overflow-wrap: anywhere }
 .advice { display: grid; gap: .4rem; margin: 0; padding: 0; list-style: none }
 .advice li { display: flex; gap: .5rem; margin: 0 }
 .advice svg { flex: none; margin-top: .2em; color: var(--muted-foreground) }
+/* A record's tables wrap what people have typed, so that no date or signature is cut short. */
+:is(.links, .paper-dates, .misses) {
+  table { table-layout: auto; min-width: 0 }
+  td { white-space: normal }
+  td.wrap { min-width: 4rem; overflow-wrap: anywhere }
+  td.day { box-sizing: content-box; min-width: 5.75rem }
+}
 @media screen { .links { max-height: 70vh } }
 @media print { .screen-only, .shell > header { display: none } }
 

@@ -123,6 +123,14 @@ test "a record is whole in print and at any width, whatever has been typed" {
   })
 }
 
+test "an inspector's name can't turn the date of their signature round" {
+  play(() => {
+    (ann, ivy) = (joined("ann"), called("Ivy\u{202e}", "ivy", :inspector))
+    tab = ann.open_tab("/qualifications/{qualified(ann, ivy, scope(3, 12), "2026-09-10")}")
+    expect tab.texts(css(".facts dd")).last() == "Ivy on Mar 1, 2027"
+  })
+}
+
 // Rows become cards at 768 pixels.
 fn expect_whole_anywhere(tab: BrowserTab) {
   for width in [320, 768, 769, 1000, 1440] {

@@ -50,12 +50,12 @@ fn link_rows(chain: Chain) -> List<LinkRow> {
 pub view LinkTable(chain: Chain) {
   live rows = link_rows(chain)
   live columns = [
-    data_table.column("job", "Job"),
-    data_table.column("done_on", "Done on"),
+    data_table.column("job", "Job", cell_class: "wrap"),
+    data_table.column("done_on", "Done on", cell_class: "day"),
     data_table.column("range", "Thickness", sortable: false),
     data_table.column("gap", "After a gap of"),
-    data_table.column("until", "Carried it to"),
-    data_table.column("confirmed", "Confirmed by", sortable: false),
+    data_table.column("until", "Carried it to", cell_class: "day"),
+    data_table.column("confirmed", "Confirmed by", sortable: false, cell_class: "wrap"),
   ]
   live table = data_table.table(@rows, row => row.id, @columns, is_paged: false)
 
@@ -97,10 +97,10 @@ fn miss_row(job: Job, chain: Chain) -> MissRow? {
 pub view MissTable(chain: Chain, jobs: List<Job>) {
   live rows = jobs.filter_map(job => miss_row(job, chain))
   live columns = [
-    data_table.column("job", "Job"),
-    data_table.column("done_on", "Done on"),
+    data_table.column("job", "Job", cell_class: "wrap"),
+    data_table.column("done_on", "Done on", cell_class: "day"),
     data_table.column("range", "Thickness", sortable: false),
-    data_table.column("why", "Why not"),
+    data_table.column("why", "Why not", cell_class: "wrap"),
   ]
   live table = data_table.table(@rows, row => row.id, @columns)
 

@@ -35,7 +35,10 @@ pub view JobFacts(job: Job) {
   </dl>
 }
 
-pub fn signed_text(signed: Signature) -> Text { "{signed.inspector} on {locale.date(signed.on)}" }
+// A right-to-left override in the name would write the date backwards too.
+pub fn signed_text(signed: Signature) -> Text {
+  "{signed.inspector.replace("\u{202e}", "")} on {locale.date(signed.on)}"
+}
 
 // What the inspectors have said about a job.
 pub view Outcome(job: Job) {

@@ -71,7 +71,7 @@ view DateTable(chain: Chain) {
   live columns = [
     data_table.column("day", "Paper date"),
     data_table.column("gap", "After a gap of"),
-    data_table.column("until", "Carried it to"),
+    data_table.column("until", "Carried it to", cell_class: "wrap"),
   ]
   live table = data_table.table(@rows, row => "{row.day}", @columns, is_paged: false)
 
