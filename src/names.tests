@@ -5,6 +5,8 @@ import server/scenarios { TestClient, anonymous, checkpoint, start, wait }
 import ../share/samples { scope }
 import ./account { mailed_code, signed_in }
 import ./main { play }
+import ./logbooks
+import ./pastes
 import ./people { id_of, invited }
 import ./qualifications
 import ./reset
@@ -180,5 +182,48 @@ test "when an admin gives two names at once, one stands" {
       expect (replies == [200, 403] and name == typed[0])
         or (replies == [403, 200] and name == typed[1])
     })
+  })
+}
+
+// ## Names that read the same
+
+fn paste_for(name: Str, signer: TestClient) -> Text {
+  row = "{name}\tTIG\tStainless steel\t3\t12\t2027-01-10"
+  copy signer.send(Server.pastes.save("Binder", row))[0]
+}
+
+test "a name is taken whatever its spaces, and whatever is invisible in it" {
+  play(() => {
+    admin = signed_in("admin")
+    admin.send(Server.people.invite("Ann Smith ", "ann@example.com", :welder))
+    for typed in ["Ann  Smith", "Ann\u{a0}Smith", "Ann Smith\u{200b}", "Ann \u{200b} Smith"] {
+      expect admin.send(Server.people.invite(typed, "other@example.com", :welder)) fails e
+        and e.message.starts_with("Someone else has that name. Add a stamp number")
+    }
+
+    // The last one begins with a Cyrillic letter.
+    for at, typed in ["Ann Smith (W-12)", "AnnSmith", "\u{410}nn Smith"] {
+      admin.send(Server.people.invite(typed, "other{at}@example.com", :welder))
+    }
+
+    expect names_on_list(admin).size == 5
+  })
+}
+
+test "a paste and a second invitation find someone however their name is spaced" {
+  play(() => {
+    (admin, ivy) = (signed_in("admin"), inspector("ivy"))
+    admin.send(Server.people.invite("Ann Smith ", "ann@example.com", :welder))
+    id = paste_for(each("Ann Smith", "ann  smith"), ivy)
+    expect ivy.send(Server.logbooks.with_qualification(id)).book.welder_id == id_of(admin, "ann")
+
+    wait(1m)
+    since = checkpoint()
+    admin.send(Server.people.invite("Ann Smith", "ann@example.com", :welder))
+    code = mailed_code("ann", since)
+    expect admin.send(Server.people.invite("Ann Jones", "ann@example.com", :welder)) fails e
+      and e.message.starts_with("That address is Ann Smith's, who has a qualification on record.")
+    anonymous().send(Server.reset.set_password(code, "a-password"))
+    expect names_on_list(admin) == ["Admin", "Ann Smith ", "ivy"]
   })
 }
