@@ -227,3 +227,77 @@ test "a paste and a second invitation find someone however their name is spaced"
     expect names_on_list(admin) == ["Admin", "Ann Smith ", "ivy"]
   })
 }
+
+// A name is written from its words, so the test knows which are the same without comparing texts.
+table Word | lower: Str    | capital: Str {
+  ann      | "ann"         | "ANN"
+  annzoe   | "annzo\u{eb}" | "AnnZo\u{cb}"
+  zoe      | "zo\u{eb}"    | "Zoe\u{308}"
+}
+
+table Space | text: Str {
+  plain     | " "
+  tab       | "\t"
+  new_line  | "\n"
+  no_break  | "\u{a0}"
+  thin      | "\u{2009}"
+  wide      | "\u{3000}"
+  braille   | "\u{2800}"
+}
+
+table Unseen       | text: Str {
+  nothing          | ""
+  zero_width_space | "\u{200b}"
+  joiner           | "\u{200d}"
+  soft_hyphen      | "\u{ad}"
+  byte_order_mark  | "\u{feff}"
+  direction_mark   | "\u{200e}"
+  variation        | "\u{fe0f}"
+  tag              | "\u{e0041}"
+  control          | "\u{1}"
+}
+
+type Words = List<Word> where 1 <= it.size <= 2
+type Spaces = List<Space> where 1 <= it.size <= 3
+
+// `unseen` follows every character, even a space.
+data Spelling { is_capital: Bool, gap: Spaces, is_padded: Bool, unseen: Unseen }
+
+fn Spelling.write(self, words: [Word]) -> Text {
+  gap = @gap.map(space => Text(space.text)).join("")
+  name = words.map(word => Text(if @is_capital { word.capital } else { word.lower })).join(gap)
+  padded: Text = if @is_padded { "{gap}{name}{gap}" } else { name }
+  var written = ""
+  for c in padded.chars { written.add("{c}{@unseen.text}") }
+  written
+}
+
+test "every place that compares names goes by their words alone" (
+  words: Words,
+  other_words: Words?,
+  first: Spelling,
+  second: Spelling,
+  is_invitation: Bool,
+) {
+  set_time_limit(3m)
+  play(() => {
+    admin = signed_in("admin")
+    (name, typed) = (first.write(words), second.write(other_words else words))
+    is_same = (other_words else words) == words
+    admin.send(Server.people.invite(name, "ann@example.com", :welder))
+    id = id_of(admin, "ann")
+    _ = admin.send(Server.qualifications.enter(id, scope(1, 4), samples.day("2027-01-10"), ""))
+
+    // A tab or a new line would end a pasted cell.
+    expect (paste_for(typed.replace("\t", " ").replace("\n", " "), admin) succeeds) == is_same
+    expect (admin.send(Server.people.invite(typed, "ann@example.com", :welder)) succeeds) == is_same
+    expect admin.send(Server.logbooks.of_welder(id)).welder == name
+    giving = if is_invitation {
+      admin.post_call(Server.people.invite(typed, "other@example.com", :welder))
+    } else {
+      admin.post_call(Server.account.give_name(typed))
+    }
+
+    expect giving.status() == if is_same { 400 } else { 200 }
+  })
+}
