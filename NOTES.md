@@ -13,7 +13,8 @@ Who may see and do what:
 
 Names:
 - Whoever has a job or a qualification has a name, since that's how inspectors find their logbook.
-- Nobody is given a name that another account has, even a disabled or invited one, whatever its case or the spaces round it. The one exception is that ADMIN_EMAIL always adds an "Admin". People who already share a name keep it, and can be sent their invitation again.
+- Nobody is given a name that another account has, even a disabled or invited one. The one exception is that ADMIN_EMAIL always adds an "Admin". People who already share a name keep it, and can be sent their invitation again.
+- Wherever people's names are compared, a run of spaces of any kind counts as one, invisible characters don't count, and nor do case or the spaces round a name. Letters from different alphabets stay different, even if they look alike.
 - Nobody changes their own name, except that an admin who's still called "Admin" can give theirs, once.
 - Whoever has a qualification is never renamed, even an admin, or by a second invitation.
 
@@ -56,6 +57,7 @@ Paper records:
 
 ## Other rules that you'd notice
 - The queue and a printed record say who someone is by their name alone. So the refusal of a name that's taken suggests adding a stamp number.
+- A name is saved just as it was typed. A second invitation may spell it another way, which changes the saved name unless they have a qualification.
 - An admin who may still give their name is asked to on their first screen, and does it under their account. Their earlier signatures then show it too. "Admin" in another case counts as the same name, so it's refused as their own. A withdrawn qualification still stops them being renamed.
 - "Today" is the date in the server's time zone, for everyone. If that's set more than 14 hours from UTC, which no real zone is, any change that needs a date is refused.
 - Thicknesses are in millimeters, to two decimals, up to 1,000. A qualification may have no upper limit. On the form only the tick gives that, and a "To (mm)" of nothing but spaces is refused as an empty one is. In a paste, an empty cell gives it.

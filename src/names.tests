@@ -228,6 +228,16 @@ test "a paste and a second invitation find someone however their name is spaced"
   })
 }
 
+test "people who were given such names by an earlier release keep them, and no paste picks one" {
+  var db = State {}
+  db.names.insert("ann", "Ann Smith")
+  db.names.insert("other", "Ann  Smith")
+  expect give(edit db, "other", "Ann  Smith") succeeds
+  expect give(edit db, "third", "Ann\u{a0}Smith") fails e and e.field == "name"
+  expect only_one_called(db, "Ann Smith") fails e
+    and e.message == "More than one account has the name “Ann Smith”."
+}
+
 // A name is written from its words, so the test knows which are the same without comparing texts.
 table Word | lower: Str    | capital: Str {
   ann      | "ann"         | "ANN"

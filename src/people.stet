@@ -5,6 +5,7 @@
 // Nothing here sets a password or an address, since whoever can do that can sign in as anyone, and
 // read what's private to them. People choose their own passwords, by a link that's mailed to them.
 import calls
+import unicode
 import server/backend { After, Staff, Tx }
 import server/members
 import server/password_reset
@@ -71,11 +72,13 @@ Invitation is backend.Change {
     access.writer(tx).check_is_admin()
     member = password_reset.invite(edit tx, @email, members.as_staff(staff), database)
     members.set_role(edit tx, member.id, @role.rank(), members.as_staff(staff), database)
+
+    // Whoever has a qualification keeps their name just as it was written.
     if db.qualifications.count_by(it => it.welder, member.id) > 0
-        and db.names.get(member.id) is some(holder)
-        and holder != @name {
+        and db.names.get(member.id) is some(holder) {
+      if names.has_name(db, member.id, @name) { return }
       fail calls.invalid(
-        "That address is {holder}'s, who has a qualification on record. Check it, or use that name.",
+        "That address is {unicode.trim(holder)}'s, who has a qualification on record. Check it, or use that name.",
         field: "email",
       )
     }
