@@ -26,7 +26,7 @@ Invite the welders first. Then choose "Bring in paper records" in the workshop t
 Data from before paper records opens as it was. Back it up first if you may go back, since the earlier release won't start once any paper is saved.
 
 ## What's proved
-The proofs take Stet's libraries at their word, including the store, sign-in and the calendar. They cover the dates, standings and lists below, and not the screens. So what a form sends, what a screen says and whether it warns anyone are only tested, and REVIEWS.md lists known bugs there.
+The proofs take Stet's libraries at their word, including the store, sign-in and the calendar. They cover the dates, standings and lists below, and not the screens. So what a form sends, what a screen says and whether it warns anyone are only tested.
 
 For every change to the saved data, including any kind that's added later (src/state.stet and src/row_rules.stet). These say nothing of rows that another release saved:
 - Only its welder logs, edits or deletes a job. A rejected job that's sent again carries its last rejection, unaltered, though one that's deleted and logged afresh doesn't.
@@ -39,13 +39,14 @@ For every change to the saved data, including any kind that's added later (src/s
 
 For each change that the app can make today to one job or qualification (src/jobs.stet, review.stet, qualifications.stet and papers.stet):
 - It saves what was sent, with exactly the day of the change in the server's time zone. No job or test is dated after that day.
-- A job is only confirmed, rejected or deleted if it's just as the page last showed it. An open page updates itself, so that may not be what the person read. Stopping them when it has changed is only tested, and doesn't always happen (REVIEWS.md).
+- A job is only confirmed, rejected or deleted if it's just as the page last showed it. An open page updates itself, so that may not be what the person read. No screen sends an inspector's decision without first checking for such a change (site/src/app.stet). That the check notices every change is only tested.
 - A request to log, delete, confirm, reject, enter or withdraw goes through whenever the rules in NOTES.md allow it. For a correction, that's only tested.
 - Paper is added or struck out whenever those rules allow it, and never otherwise. A record has 1 to 100 different dates, from the test to the day of entry, and each is saved once. A strike only hits the record that it names.
 
 For jobs that are confirmed together (src/review.stet):
 - Any inspector can do it, and nobody else. Of the jobs that it was sent, the server confirms just those that could each have been confirmed alone, with the signature and day that each would have had. No other job, qualification or name changes.
 - Its answer names each job that it confirmed, once, and no others. That the page sends the jobs on its screen, and shows how many the answer names, is only tested.
+- The queue lists each lapsed or replaced qualification that confirming the jobs that it shows would bring alive, with its welder and new last day, and no others (share/revivals.stet). The inspector's own jobs, and those beyond the screen, don't count. That the question then names them is only tested.
 
 For a paste that's saved (src/pastes.stet and pasted_rows.stet):
 - It's an inspector's, and has 1 to 200 rows. Every line that isn't blank gives one new qualification, in their name and with today's date, and no other qualification changes.
@@ -63,6 +64,7 @@ For any logbook (share/continuity.stet, confirming.stet, chains.stet, effects.st
 - "Once confirmed, it runs to …" comes true if the jobs that the chain shows as waiting are all confirmed, and confirming any other waiting job takes it no further.
 - A lapsed qualification is only said to need a new test if the jobs logged so far, even the rejected ones as now written, couldn't make it current. "It can still be saved, and would run to …" comes true to the day if the rejected and waiting jobs in that chain are all confirmed.
 - "Would move its last day from … to …" is exactly what confirming that one job does. Confirming it together with others can move the day further.
+- A job that's in time once the waiting jobs are confirmed is listed under that qualification, even a replaced one, unless it's withdrawn.
 - The suggested welds cover every qualification that's alive, and every lapsed one that isn't replaced and would be alive once its waiting jobs were confirmed. The soonest comes first, and none is overdue.
 - A suggested weld is due on the earliest last day of the qualifications that it names. Done by then and confirmed, it gives each of them six months. For a lapsed one, both of these count on its waiting jobs being confirmed.
 
@@ -72,7 +74,7 @@ For an inspector's lists (src/workshop.stet and review.stet):
 
 For accounts (src/main.stet, account.stet, people.stet and names.stet, and the limits in package.stet):
 - Joining is always refused, and so is an invitation from anyone but an admin, before an account is made or a mail is queued. Apart from ADMIN_EMAIL, the code calls none of the other ways to make an account that package.stet lists.
-- An invitation never makes two people share a name, whatever its case or the spaces round it. Names that only look alike, as with an extra space between the words, count as different.
+- An invitation never makes two people share a name. Which names count as the same is only tested: spacing, invisible characters and case make no difference.
 - An admin who's called "Admin" and has no qualification can take any name that nobody has, once. Nobody else can rename themselves that way, and no other name changes.
 
 For privacy (src/access.stet, logbooks.stet and privacy.stet):
@@ -91,8 +93,10 @@ A change that would break one of these isn't saved. None is proved for every mut
 - The workshop's order and its list of welders, an inspector's count of jobs to review, and how many more the queue says there are. src/model.tests runs generated steps on the server and on a plain model, and compares the lapse dates, the advice, the queue's order, the welders' figures and the count to review.
 - The standing and last day that an inspector is shown before adding or striking paper, or saving a paste, and which fault a pasted line is given.
 - That a crash leaves jobs that are confirmed together either all saved or all waiting. They're one change to the store, and src/confirm_all.tests crashes the server during it.
-- The numbers in the question that "Confirm all" asks, and when a job is said to count towards no qualification.
-- The gap and the "Carried it to" day in each row of a qualification's record, on screen or in print.
+- The numbers and words in the question that "Confirm all" asks, and when a job is said to count towards no qualification. src/revivals.tests compares its warning with what accepting does, in generated workshops.
+- That an inspector is stopped once for each job that changed on their screen. src/changed_jobs.tests runs generated stories of changes and decisions.
+- That only the tick on the form gives a qualification no upper limit.
+- The gap and the "Carried it to" day in each row of a qualification's record, on screen or in print. src/record_layout.tests checks in Chromium that nothing on a record is cut off, from 320 pixels wide and at the width of upright A4.
 - That a request fits in the server's memory and time. The proofs only cover calls that finish.
 - Which reason is given for a job that doesn't fit, and how far a suggested weld is narrowed.
 - That one welder can't learn what's in another's logbook, or how much, by any other route. An id does show when it was made.
@@ -101,7 +105,29 @@ A change that would break one of these isn't saved. None is proved for every mut
 
 test/busy_workshop.py runs the built server on five years of daily jobs. With 40 welders, which is 73,000 jobs, the workshop's screen took a tenth of a second to work out. test/flood.py has 33 welders log 165,000 jobs, and checks that the review queue and the workshop still open. test/whole_shop.py pastes 200 rows with 100 dates each, which took a hundredth of a second to check or to save. test/confirm_many.py confirms as many jobs together as fit in a request, which is about 8,000 and took a tenth of a second.
 
-The workshop and the review queue hold all of one welder's chains at once. With 5,000 jobs that each fit 50 of a welder's qualifications they opened, and with 75 they ran out of memory.
+## Known limits
+REVIEWS.md has an example of most of these.
+
+Signing:
+- A job that's confirmed by mistake counts for ever, even if the qualification is withdrawn and entered again.
+- Confirming a job that "counts towards no qualification" can still close a gap in a withdrawn one's record, which then shows no lapse.
+- The queue calls a job too late even when it and a rejected job could save a qualification together.
+- A welder can shed a rejection by deleting the job and logging it again.
+
+Advice:
+- A retest that has itself lapsed still replaces the earlier qualification. The welder is then shown no weld for that one, even if a waiting job would bring it alive.
+- "A job like this is already waiting", and the workshop's "Job waiting", are said even if that job adds only a day.
+
+Names and accounts:
+- Letters from different alphabets stay different, even if they look alike. So "Ann" with a Cyrillic "А" is another name, which reads the same.
+- People who already had names that differ only in spacing or invisible characters keep them, and a pasted row matches neither.
+- An admin can sign for their own work through a second account, and an inspector can enable a welder whom an admin has disabled.
+- An invitation to a mistyped address can't be mended once it has a qualification. It can only be disabled, and keeps the name.
+- The admin isn't told when an invitation can't be delivered. Only the server's log says so.
+
+Pastes and size:
+- A pasted row with no cell for the certificate takes its first paper date as the certificate's number. The preview shows that.
+- One very large logbook closes the workshop and the review queue for everyone, since they hold all of a welder's chains at once. With 5,000 jobs that each fit 50 qualifications they opened, and with 75 they ran out of memory. With the longest descriptions, the queue ran out at 50.
 
 ## The code
 share/ has the six-month rule and what follows from it, which both sides use. src/ is the server, and site/ is the page. Start with share/continuity.stet and src/state.stet. Run `stet accept` after changing a saved type.

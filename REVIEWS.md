@@ -1,4 +1,5 @@
 # Reviews
+The eight bugs below have since been fixed. The owner settled the other questions as they stand, and README.md lists them under "Known limits".
 
 ## 9 January 2027, at 70a6a8e
 Five bugs, in what an inspector is told or can enter. I found no wrong last day, no lost data and no way into another welder's logbook.
