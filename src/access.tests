@@ -3,15 +3,14 @@ import server/access_test { Customer }
 import server/scenarios { TestClient, anonymous }
 import server/two_worlds
 import ../share/samples { day, days, scope, work }
-import ./account { joined, signed_in }
 import ./main { play }
 import ./papers
 import ./pastes
-import ./people { id_of, invited }
+import ./people
 import ./qualifications
 import ./review
-import ./scenes { confirmed, logged }
 import ./jobs
+import ./scenes { confirmed, id_of, invited, listed_id, logged, signed_in }
 
 // This fails if a user can see or change what's another's, or use what's only for inspectors. It
 // finds each export by itself.
@@ -28,7 +27,7 @@ test "each route keeps users apart" with scenarios {
 test "only inspectors can tell what a welder's email address is" with scenarios {
   set_time_limit(5m)
   two_worlds.run(play, worlds => {
-    (admin, (bo, _)) = (signed_in("admin"), invited("bo"))
+    (admin, bo) = (signed_in("admin"), invited("bo"))
     _ = worlds.secretly_either(
       owner: admin,
       outsiders: [bo, anonymous()],
@@ -48,7 +47,7 @@ fn try_pasting(outsider: TestClient) {
 test "a welder can't tell from a paste who has an account" with scenarios {
   set_time_limit(5m)
   two_worlds.run(play, worlds => {
-    (admin, (bo, _)) = (signed_in("admin"), invited("bo"))
+    (admin, bo) = (signed_in("admin"), invited("bo"))
     _ = worlds.secretly_either(
       owner: admin,
       outsiders: [bo, anonymous()],
@@ -62,8 +61,8 @@ test "a welder can't tell from a paste who has an account" with scenarios {
 test "a welder can't tell what's in another's logbook" with scenarios {
   set_time_limit(5m)
   two_worlds.run(play, worlds => {
-    (ann, bo, ivy) = (joined("ann"), joined("bo"), scenes.inspector("ivy"))
-    ann_id = scenes.id_of(ann)
+    (ann, bo, ivy) = (invited("ann"), invited("bo"), invited("ivy", :inspector))
+    ann_id = id_of(ann)
     _ = confirmed(bo, ivy, work("2027-02-01"))
     _ = worlds.secretly_either(
       owner: ann,
@@ -90,8 +89,8 @@ test "a welder can't tell whether another has any jobs or qualifications" with s
   two_worlds.run(
     play,
     worlds => {
-      (ann, bo, ivy) = (joined("ann"), joined("bo"), scenes.inspector("ivy"))
-      ann_id = scenes.id_of(ann)
+      (ann, bo, ivy) = (invited("ann"), invited("bo"), invited("ivy", :inspector))
+      ann_id = id_of(ann)
       _ = logged(bo, work("2027-02-01"))
       _ = worlds.secretly(owner: ann, outsiders: [bo, anonymous()], () => {
         _ = confirmed(ann, ivy, work("2027-02-09"))
@@ -111,12 +110,12 @@ const only_for_admins = """
 // This is called for each of two users, on one server. If the test can't make an export work, it
 // prints a line to add here, and a release waits for that.
 fn set_up_users(name: Str) -> Customer {
-  (user, signed_out, admin) = (joined(name), joined("old-{name}"), signed_in("admin"))
+  (user, signed_out, admin) = (invited(name), invited("old-{name}"), signed_in("admin"))
   expect signed_out.post("/_calls/sign_out", "").status() == 204
-  ((inspector, _), (leaver, leaver_id)) =
+  (inspector, leaver) =
     (invited("inspector-{name}", :inspector), invited("left-{name}", :inspector))
   id = inspector.send(
-    Server.qualifications.enter(scenes.id_of(user), scope(3, 12), day("2027-01-15"), "WQ-{name}")
+    Server.qualifications.enter(id_of(user), scope(3, 12), day("2027-01-15"), "WQ-{name}")
   )
   inspector.send(Server.papers.add(id, "Card of {name}", days(["2027-01-20"])))
   inspector.send(Server.papers.strike(id, 0, "Smudged, {name}"))
@@ -126,7 +125,7 @@ fn set_up_users(name: Str) -> Customer {
   inspector.send(Server.review.reject(Seen.of(rejected), "Porous, {name}"))
   _ = logged(user, work("2027-02-03", "Pipe of {name}"))
   admin.send(Server.people.invite("typo-{name}", "typo-{name}@example.com", :welder))
-  admin.send(Server.people.withdraw(id_of(admin, "typo-{name}")))
+  admin.send(Server.people.withdraw(listed_id(admin, "typo-{name}")))
   Customer {
     people: [user],
     staff: [copy admin, copy inspector],  // They may see every user's data.
@@ -140,6 +139,6 @@ fn set_up_users(name: Str) -> Customer {
       (copy inspector, only_for_admins),
       (inspector, "/_calls/account/give_name"),
     ],
-    leavers: [(leaver, admin.new_call(Server.people.set_disabled(leaver_id, true)))],
+    leavers: [(leaver, admin.new_call(Server.people.set_disabled(id_of(leaver), true)))],
   }
 }

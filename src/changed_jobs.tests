@@ -6,12 +6,11 @@ import ../share/chains
 import ../share/logbook { Job }
 import ../share/samples { day, scope, work }
 import ../share/welds { Work }
-import ./account { joined, signed_in }
 import ./jobs
 import ./logbooks
 import ./main { play }
 import ./review
-import ./scenes { inspector, job_now, logged, qualified }
+import ./scenes { invited, job_now, logged, qualified, signed_in }
 
 with scenarios, test_tabs
 
@@ -19,7 +18,7 @@ data Shop { ann: TestClient, ivy: TestClient }
 
 // Ann's qualification runs to 10 May.
 fn open_shop() -> Shop {
-  (ann, ivy) = (joined("ann"), inspector("ivy"))
+  (ann, ivy) = (invited("ann"), invited("ivy", :inspector))
   _ = qualified(ann, ivy, scope(3, 12), "2026-11-10")
   Shop { ann, ivy }
 }

@@ -7,13 +7,12 @@ import ../share/chains
 import ../share/logbook { Job, Signature }
 import ../share/samples { day, scope, work }
 import ../share/welds { Scope, Work }
-import ./account { joined, signed_in }
 import ./jobs
 import ./logbooks
 import ./main { play }
 import ./people
 import ./review
-import ./scenes { id_of, inspector, job_now, logged, qualified, weld }
+import ./scenes { id_of, invited, job_now, lapsed_shop, logged, qualified, signed_in, weld }
 
 with scenarios
 
@@ -24,7 +23,7 @@ const beam = weld("Beam", "2027-02-24", :mig, :carbon_steel, 8)
 
 // Ann's qualification runs to 10 May and Bo's to 18 March, and three jobs are waiting.
 fn usual_week() -> Week {
-  (ann, bo, ivy) = (joined("ann"), joined("bo"), inspector("ivy"))
+  (ann, bo, ivy) = (invited("ann"), invited("bo"), invited("ivy", :inspector))
   mig = Scope { process: :mig, metal: :carbon_steel, thinnest: 5, thickest: none }
   _ = qualified(ann, ivy, scope(3, 12), "2026-11-10")
   _ = qualified(bo, ivy, mig, "2026-09-18")
@@ -73,7 +72,7 @@ test "a welder is refused as if the jobs didn't exist, and a visitor is refused 
   play(() => {
     week = usual_week()
     made_up = week.jobs.map(job => Job { ..job, id: "not-{job.id}" })
-    for welder in [joined("cy"), copy week.ann] {
+    for welder in [invited("cy"), copy week.ann] {
       for sent in [copy week.jobs, made_up, []] {
         expect welder.send(Server.review.confirm_all(Seen.of(sent))) fails e
           and e.kind is :forbidden
@@ -140,7 +139,7 @@ test "a crash or a failing disk confirms all of the jobs or none, and a repeat h
 test "when two inspectors and a welder act at once, each is told just what they did" {
   play(() => {
     week = usual_week()
-    (spool, signers) = (week.jobs[1], [copy week.ivy, inspector("jon")])
+    (spool, signers) = (week.jobs[1], [copy week.ivy, invited("jon", :inspector)])
     correction = Server.jobs.correct(spool.id, Edit.of(spool.work, work("2027-02-28")))
     simulate(only: [], () => {
       done = tasks.map_index(3, i => {
@@ -244,7 +243,7 @@ test "the question says how many jobs count towards no qualification" with test_
 test "a job that's only in time after another on the screen isn't said to count for nothing"
     with test_tabs {
   play(() => {
-    shop = scenes.lapsed_shop()
+    shop = lapsed_shop()
     _ = logged(shop.ann, work("2027-02-20", "After the gap"))
     _ = logged(shop.ann, work("2026-03-19", "Before the test"))
     _ = logged(shop.ann, weld("Too thick", "2027-02-20", :tig, :stainless_steel, 13))

@@ -2,11 +2,10 @@
 import test_tabs { BrowserTab, css }
 import server/scenarios { kill, start, wait }
 import ../share/samples { day, work }
-import ./account { joined }
 import ./logbooks
 import ./main { play }
 import ./review
-import ./scenes { busy_shop, confirmed, inspector, job_now, logged }
+import ./scenes { busy_shop, confirmed, invited, job_now, logged, qualified }
 
 with scenarios
 
@@ -19,7 +18,7 @@ fn fill_in_job(tab: BrowserTab, description: Str) {
 
 test "a welder's jobs are listed by the day they were done, newest first" with test_tabs {
   play(() => {
-    tab = joined("ann").open_tab("/")
+    tab = invited("ann").open_tab("/")
     expect tab.is_visible("No jobs have been logged yet.")
     tab.click("Log a job")
     fill_in_job(tab, "Handrail")
@@ -39,7 +38,7 @@ test "a welder's jobs are listed by the day they were done, newest first" with t
 
 test "a mistake in a job is explained, and what was typed stays" with test_tabs {
   play(() => {
-    ann = joined("ann")
+    ann = invited("ann")
     tab = ann.open_tab("/log")
     fill_in_job(tab, "Handrail")
     (field, typed, message) = each(
@@ -56,7 +55,7 @@ test "a mistake in a job is explained, and what was typed stays" with test_tabs 
 
 test "a job is logged once, even if it's sent again after the server is killed" {
   play(() => {
-    ann = joined("ann")
+    ann = invited("ann")
     same_call = ann.with_header("idempotency-key", "k1")
     _ = same_call.send(Server.jobs.log(work("2027-02-10")))
     kill()
@@ -68,7 +67,7 @@ test "a job is logged once, even if it's sent again after the server is killed" 
 
 test "a rejected job is corrected and sent again, with the reason it was rejected" with test_tabs {
   play(() => {
-    (ann, ivy) = (joined("ann"), inspector("ivy"))
+    (ann, ivy) = (invited("ann"), invited("ivy", :inspector))
     job = logged(ann, work("2027-02-10"))
     ivy.send(Server.review.reject(Seen.of(job), "That was MIG."))
     wait(48h)
@@ -89,7 +88,7 @@ test "a rejected job is corrected and sent again, with the reason it was rejecte
 
 test "a correction can't move a job into the future, and saving no change changes nothing" {
   play(() => {
-    ann = joined("ann")
+    ann = invited("ann")
     job = logged(ann, work("2027-02-10"))
     wait(24h)
     expect ann.send(Server.jobs.correct(job.id, Edit.of(job.work, work("2027-03-03")))) fails e
@@ -101,7 +100,7 @@ test "a correction can't move a job into the future, and saving no change change
 
 test "a welder deletes a job that's waiting" with test_tabs {
   play(() => {
-    ann = joined("ann")
+    ann = invited("ann")
     tab = ann.open_tab("/jobs/{logged(ann, work("2027-02-10")).id}")
     tab.click("Delete")
     tab.click("Delete the job")
@@ -111,7 +110,7 @@ test "a welder deletes a job that's waiting" with test_tabs {
 
 test "a confirmed job can't be corrected, deleted or rejected" with test_tabs {
   play(() => {
-    (ann, ivy) = (joined("ann"), inspector("ivy"))
+    (ann, ivy) = (invited("ann"), invited("ivy", :inspector))
     job = confirmed(ann, ivy, work("2027-02-10"))
     tab = ann.open_tab("/jobs/{job.id}")
     expect tab.is_visible("Confirmed by ivy on Mar 1, 2027. It can't be changed.")
@@ -129,8 +128,8 @@ test "a confirmed job can't be corrected, deleted or rejected" with test_tabs {
 
 test "nobody else can change a job, and another welder can't tell that it exists" {
   play(() => {
-    job = logged(joined("ann"), work("2027-02-10"))
-    (bo, ivy) = (joined("bo"), inspector("ivy"))
+    job = logged(invited("ann"), work("2027-02-10"))
+    (bo, ivy) = (invited("bo"), invited("ivy", :inspector))
     correct = Server.jobs.correct(job.id, Edit.of(job.work, work("2027-02-11")))
     delete = Server.jobs.delete(Seen.of(job))
     expect bo.send(Server.logbooks.with_job(job.id)) fails e and e.kind is :not_found
@@ -143,9 +142,9 @@ test "nobody else can change a job, and another welder can't tell that it exists
 
 test "a job that's corrected while its confirmation is on the way isn't confirmed" with test_tabs {
   play(() => {
-    ann = joined("ann")
+    ann = invited("ann")
     job = logged(ann, work("2027-02-10"))
-    desk = inspector("ivy").open_tab("/review")
+    desk = invited("ivy", :inspector).open_tab("/review")
     desk.click("Confirm Handrail")
     desk.set_network(:late_request(2s))
     desk.click("Confirm for good")
@@ -158,7 +157,7 @@ test "a job that's corrected while its confirmation is on the way isn't confirme
 
 test "a correction that arrives after the confirmation is refused" with test_tabs {
   play(() => {
-    (ann, ivy) = (joined("ann"), inspector("ivy"))
+    (ann, ivy) = (invited("ann"), invited("ivy", :inspector))
     job = logged(ann, work("2027-02-10"))
     tab = ann.open_tab("/jobs/{job.id}/edit")
     tab.type("Thickness (mm)", "20")
@@ -192,8 +191,8 @@ test "the form shows what a job would extend, as it's typed" with test_tabs {
 
 test "a job that's being moved past the lapse isn't saved by its own old date" with test_tabs {
   play(() => {
-    ann = joined("ann")
-    _ = scenes.qualified(ann, inspector("ivy"), samples.scope(3, 12), "2026-08-10")
+    ann = invited("ann")
+    _ = qualified(ann, invited("ivy", :inspector), samples.scope(3, 12), "2026-08-10")
     tab = ann.open_tab("/jobs/{logged(ann, work("2027-02-05")).id}/edit")
     tab.type("Done on", "2027-02-11")
     expect tab.texts(css(".impacts small")) == ["Done after its last day, Feb 10, 2027."]
@@ -202,9 +201,9 @@ test "a job that's being moved past the lapse isn't saved by its own old date" w
 
 test "a second correction keeps the rejection's reason, and an old screen can't delete it" {
   play(() => {
-    ann = joined("ann")
+    ann = invited("ann")
     job = logged(ann, work("2027-02-10"))
-    inspector("ivy").send(Server.review.reject(Seen.of(job), "The wrong day."))
+    invited("ivy", :inspector).send(Server.review.reject(Seen.of(job), "The wrong day."))
     first = ann.send(Server.jobs.correct(job.id, Edit.of(job.work, work("2027-02-11"))))
     _ = ann.send(Server.jobs.correct(job.id, Edit.of(first, work("2027-02-12"))))
     expect ann.send(Server.jobs.delete(Seen.of(job))) fails e and e.code == "changed_elsewhere"
@@ -214,10 +213,10 @@ test "a second correction keeps the rejection's reason, and an old screen can't 
 
 test "a waiting job's screen offers each person just what they may do" with test_tabs {
   play(() => {
-    jon = inspector("jon")
+    jon = invited("jon", :inspector)
     address = "/jobs/{logged(jon, work("2027-02-10")).id}"
     buttons = css("main header .button, main header button")
     expect jon.open_tab(address).texts(buttons) == ["Correct", "Delete"]
-    expect inspector("ivy").open_tab(address).texts(buttons) == ["Confirm", "Reject"]
+    expect invited("ivy", :inspector).open_tab(address).texts(buttons) == ["Confirm", "Reject"]
   })
 }

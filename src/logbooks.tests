@@ -3,10 +3,9 @@ import calls { Seen }
 import test_tabs { css }
 import server/scenarios { becomes_true, kill, start, wait }
 import ../share/samples { scope, work }
-import ./account { joined }
 import ./main { play }
 import ./review
-import ./scenes { busy_shop, confirmed, inspector, logged, qualified }
+import ./scenes { busy_shop, confirmed, id_of, invited, logged, qualified }
 
 with scenarios
 
@@ -39,7 +38,7 @@ test "each qualification shows its lapse date, and the weld that would extend it
 
 test "a qualification lapses overnight, and later work doesn't revive it" with test_tabs {
   play(() => {
-    (ann, ivy) = (joined("ann"), inspector("ivy"))
+    (ann, ivy) = (invited("ann"), invited("ivy", :inspector))
     _ = qualified(ann, ivy, scope(3, 12), "2026-09-01")
     tab = ann.open_tab("/")
     expect tab.is_visible("Today is the last day")
@@ -55,7 +54,7 @@ test "a qualification lapses overnight, and later work doesn't revive it" with t
 
 test "a job that was done in time counts from that day, though it's confirmed late" with test_tabs {
   play(() => {
-    (ann, ivy) = (joined("ann"), inspector("ivy"))
+    (ann, ivy) = (invited("ann"), invited("ivy", :inspector))
     _ = qualified(ann, ivy, scope(3, 12), "2026-08-10")
     job = logged(ann, work("2027-02-05"))
     tab = ann.open_tab("/")
@@ -68,10 +67,10 @@ test "a job that was done in time counts from that day, though it's confirmed la
 
 test "one welder's job does nothing for another's qualification" with test_tabs {
   play(() => {
-    (ann, ivy) = (joined("ann"), inspector("ivy"))
+    (ann, ivy) = (invited("ann"), invited("ivy", :inspector))
     _ = qualified(ann, ivy, scope(3, 12), "2026-10-10")
-    _ = confirmed(joined("bo"), ivy, work("2027-02-05"))
-    expect ivy.open_tab("/welders/{scenes.id_of(ann)}").is_visible("Lapses after Apr 10, 2027")
+    _ = confirmed(invited("bo"), ivy, work("2027-02-05"))
+    expect ivy.open_tab("/welders/{id_of(ann)}").is_visible("Lapses after Apr 10, 2027")
   })
 }
 
@@ -96,7 +95,7 @@ test "each chain is drawn with just the jobs that belong on it" with test_tabs {
 // The job is 60 days after the test, today is 151 and the last day is 241.
 test "a chain's parts are drawn at their dates" with test_tabs {
   play(() => {
-    (ann, ivy) = (joined("ann"), inspector("ivy"))
+    (ann, ivy) = (invited("ann"), invited("ivy", :inspector))
     _ = qualified(ann, ivy, scope(3, 12), "2026-10-01")
     _ = confirmed(ann, ivy, work("2026-11-30"))
     tab = ann.open_tab("/")
@@ -164,8 +163,8 @@ test "each job shows which qualifications it kept alive, and why not the others"
 
 test "a logbook that's left open overnight shows the lapse in the morning" with test_tabs {
   play(() => {
-    ann = joined("ann")
-    _ = qualified(ann, inspector("ivy"), scope(3, 12), "2026-09-01")
+    ann = invited("ann")
+    _ = qualified(ann, invited("ivy", :inspector), scope(3, 12), "2026-09-01")
     wait(14h + 50m)
     tab = ann.open_tab("/logbook")
     expect tab.is_visible("Today is the last day")
@@ -176,10 +175,10 @@ test "a logbook that's left open overnight shows the lapse in the morning" with 
 
 test "a weld that needs no narrowing just names what else it extends" with test_tabs {
   play(() => {
-    (ann, ivy) = (joined("ann"), inspector("ivy"))
+    (ann, ivy) = (invited("ann"), invited("ivy", :inspector))
     _ = qualified(ann, ivy, scope(3, 12), "2026-10-01")
     _ = qualified(ann, ivy, scope(2, none), "2026-11-01")
-    tab = ivy.open_tab("/welders/{scenes.id_of(ann)}")
+    tab = ivy.open_tab("/welders/{id_of(ann)}")
     expect tab.texts(css(".tip")) == ["The same job also extends the 2 mm and up qualification."]
     expect not tab.is_visible("Log this weld") and not tab.is_visible("Log a job")
   })
@@ -187,7 +186,7 @@ test "a weld that needs no narrowing just names what else it extends" with test_
 
 test "a waiting job that's too old to make a qualification current raises no hopes" with test_tabs {
   play(() => {
-    (ann, ivy) = (joined("ann"), inspector("ivy"))
+    (ann, ivy) = (invited("ann"), invited("ivy", :inspector))
     _ = qualified(ann, ivy, scope(3, 12), "2026-01-10")
     _ = logged(ann, work("2026-03-05"))
     expect ann.open_tab("/").texts(css(".advice li"))

@@ -4,21 +4,20 @@ import tasks
 import test_tabs
 import server/scenarios { start, wait }
 import ../share/samples { day, scope, work }
-import ./account { joined, signed_in }
 import ./jobs
 import ./logbooks
 import ./main { play }
 import ./people
 import ./qualifications
 import ./review
-import ./scenes { id_of, inspector, job_now, logged, qualified }
+import ./scenes { id_of, invited, job_now, logged, qualified, signed_in }
 import ./workshop
 
 with scenarios
 
 test "a job is logged once, whatever the network does" with test_tabs {
   play(() => {
-    ann = joined("ann")
+    ann = invited("ann")
     tab = ann.open_tab("/log?process=tig&metal=titanium")
     tab.type("What you welded", "Exhaust")
     tab.type("Thickness (mm)", "1.2")
@@ -31,9 +30,9 @@ test "a job is logged once, whatever the network does" with test_tabs {
 
 test "a confirmation survives a crash or a failing disk, and sending it again is harmless" {
   play(() => {
-    ann = joined("ann")
+    ann = invited("ann")
     job = logged(ann, work("2027-02-10"))
-    same_call = inspector("ivy").with_header("idempotency-key", "first-confirmation")
+    same_call = invited("ivy", :inspector).with_header("idempotency-key", "first-confirmation")
     _ = simulate(() => same_call.post_call(Server.review.confirm(Seen.of(job))))
     same_call.send(Server.review.confirm(Seen.of(job)))
     expect job_now(ann, job.id).status is :confirmed(_)
@@ -43,7 +42,7 @@ test "a confirmation survives a crash or a failing disk, and sending it again is
 test "if a correction races a confirmation, only what the inspector saw can be confirmed" {
   play(() => {
     simulate(only: [], () => {
-      (ann, ivy) = (joined("ann"), inspector("ivy"))
+      (ann, ivy) = (invited("ann"), invited("ivy", :inspector))
       job = logged(ann, work("2027-02-10"))
       correction = Server.jobs.correct(job.id, Edit.of(job.work, work("2027-01-05")))
       replies = tasks.map_index(2, i => {
@@ -63,7 +62,7 @@ test "if a correction races a confirmation, only what the inspector saw can be c
 
 test "if a deletion races a confirmation, the job is either confirmed or gone" {
   play(() => {
-    (ann, ivy) = (joined("ann"), inspector("ivy"))
+    (ann, ivy) = (invited("ann"), invited("ivy", :inspector))
     seen = Seen.of(logged(ann, work("2027-02-10")))
     (callers, requests) =
       ([copy ivy, copy ann], [Server.review.confirm(seen), Server.jobs.delete(seen)])
@@ -78,7 +77,7 @@ test "if a deletion races a confirmation, the job is either confirmed or gone" {
 
 test "when two inspectors enter the same certificate at once, it's saved once" {
   play(() => {
-    (ann, signers) = (joined("ann"), [inspector("ivy"), inspector("jon")])
+    (ann, signers) = (invited("ann"), [invited("ivy", :inspector), invited("jon", :inspector)])
     entering = Server.qualifications.enter(id_of(ann), scope(3, 12), day("2027-01-15"), "WQ-1")
     simulate(only: [], () => {
       replies = tasks.map_index(2, i => signers[i].post_call(entering))
@@ -91,7 +90,7 @@ test "when two inspectors enter the same certificate at once, it's saved once" {
 
 test "an inspector is told if the job has been deleted, or if they've been demoted" {
   play(() => {
-    (ann, ivy) = (joined("ann"), inspector("ivy"))
+    (ann, ivy) = (invited("ann"), invited("ivy", :inspector))
     (gone, kept) = (logged(ann, work("2027-02-10")), logged(ann, work("2027-02-11")))
     ann.send(Server.jobs.delete(Seen.of(gone)))
     expect ivy.send(Server.review.confirm(Seen.of(gone))) fails e
@@ -108,7 +107,7 @@ test "an inspector is told if the job has been deleted, or if they've been demot
 test "today is the date in the server's time zone" {
   play(() => {
     start(["TZ=HST10"])
-    (ann, ivy) = (joined("ann"), inspector("ivy"))
+    (ann, ivy) = (invited("ann"), invited("ivy", :inspector))
     expect ann.send(Server.logbooks.mine()).today == day("2027-02-28")
     expect logged(ann, work("2027-03-01")) fails e and e.message == "That day hasn't come yet."
     entering = Server.qualifications.enter(id_of(ann), scope(3, 12), day("2027-03-01"), "")
@@ -122,7 +121,7 @@ test "every change is dated by the server's time zone" {
     (zone, today) = each(("TZ=LINT-14", day("2027-03-02")), ("TZ=AOE12", day("2027-02-28")))
     start([zone])
     wait(2h)
-    (ann, ivy) = (joined("ann"), inspector("ivy"))
+    (ann, ivy) = (invited("ann"), invited("ivy", :inspector))
     job = logged(ann, work("2027-02-10"))
     ivy.send(Server.review.reject(Seen.of(job), "The wrong day."))
     _ = ann.send(Server.jobs.correct(job.id, Edit.of(job.work, work("{today}"))))
@@ -142,7 +141,7 @@ test "every change is dated by the server's time zone" {
 test "nothing is dated by a time zone that doesn't exist" {
   play(() => {
     start([each("TZ=XXX-15", "TZ=XXX15")])
-    expect logged(joined("ann"), work("2027-02-10")) fails e
+    expect logged(invited("ann"), work("2027-02-10")) fails e
       and e.message == "The server's time zone is wrong. Ask whoever runs it to check TZ."
   })
 }

@@ -10,14 +10,13 @@ import ../share/paper
 import ../share/plan
 import ../share/samples { day, scope }
 import ../share/welds { Work }
-import ./account { joined }
 import ./jobs
 import ./logbooks
 import ./main { play }
 import ./papers
 import ./qualifications
 import ./review
-import ./scenes { id_of, inspector, job_now }
+import ./scenes { id_of, invited, job_now }
 import ./workshop
 
 // Ann only welds. Ivy and Jon inspect, and Ivy welds too.
@@ -356,7 +355,7 @@ test "the server agrees with a plain model of the workshop" (first_paper: PaperD
     with scenarios {
   set_time_limit(5m)
   play(() => {
-    people = [joined("ann"), inspector("ivy"), inspector("jon")]
+    people = [invited("ann"), invited("ivy", :inspector), invited("jon", :inspector)]
     var model = Model {}
     for welder in Welder.all { model.take_step(:enter(:jon, welder, 12), people) }
     model.take_step(:add_paper(:jon, 1, first_paper), people)

@@ -3,15 +3,15 @@ import tasks
 import test_tabs { css }
 import server/scenarios { TestClient, anonymous, checkpoint, start, wait }
 import ../share/samples { scope }
-import ./account { mailed_code, signed_in }
+import ./account
 import ./main { play }
 import ./logbooks
 import ./pastes
-import ./people { id_of, invited }
+import ./people
 import ./qualifications
 import ./reset
 import ./review
-import ./scenes { inspector, lapsed_shop, qualified }
+import ./scenes { invited, lapsed_shop, listed_id, mailed_code, qualified, signed_in }
 
 with scenarios
 
@@ -29,7 +29,7 @@ test "a name is refused if anyone has it, even someone who's disabled or only in
       anonymous().send(Server.reset.set_password(code, "a-password"))
     }
 
-    admin.send(Server.people.set_disabled(id_of(admin, "ann"), is_disabled))
+    admin.send(Server.people.set_disabled(listed_id(admin, "ann"), is_disabled))
 
     since = checkpoint()
     for typed in ["Ann Smith", " ann smith ", "\u{a0}ANN SMITH\t", "admin"] {
@@ -73,7 +73,7 @@ test "a second invitation can't take someone's name, and a deleted one frees its
     admin.send(Server.people.invite("Bo", "bo@example.com", :welder))
     renaming = Server.people.invite("Ann", "bo@example.com", :welder)
     expect admin.send(renaming) fails e and e.message.starts_with("Someone else has that name.")
-    admin.send(Server.people.withdraw(id_of(admin, "ann")))
+    admin.send(Server.people.withdraw(listed_id(admin, "ann")))
     admin.send(renaming)
     expect names_on_list(admin) == ["Admin", "Ann"]
   })
@@ -81,7 +81,7 @@ test "a second invitation can't take someone's name, and a deleted one frees its
 
 test "when two admins give out the same name at once, one person gets it" {
   play(() => {
-    admins = [signed_in("admin"), invited("eve", :admin).0]
+    admins = [signed_in("admin"), invited("eve", :admin)]
     simulate(only: [], () => {
       replies = tasks.map_index(
         2,
@@ -132,7 +132,7 @@ test "the first admin gives their name once, and their earlier signatures show i
 test "an admin who has a qualification, even a withdrawn one, isn't asked or renamed"
     with test_tabs {
   play(() => {
-    (admin, ivy) = (signed_in("admin"), inspector("ivy"))
+    (admin, ivy) = (signed_in("admin"), invited("ivy", :inspector))
     id = qualified(admin, ivy, scope(3, 12), "2027-01-15")
     if each(false, true) { ivy.send(Server.qualifications.withdraw(id, "A slip")) }
     desk = admin.open_tab("/")
@@ -145,8 +145,8 @@ test "an admin who has a qualification, even a withdrawn one, isn't asked or ren
 
 test "nobody else changes their name, even an Admin who has been demoted" {
   play(() => {
-    (first, (eve, _), (bo, _)) = (signed_in("admin"), invited("eve", :admin), invited("bo"))
-    eve.send(Server.people.set_role(id_of(eve, "admin"), :inspector))
+    (first, eve, bo) = (signed_in("admin"), invited("eve", :admin), invited("bo"))
+    eve.send(Server.people.set_role(listed_id(eve, "admin"), :inspector))
     for person in [first, eve, bo] {
       expect not person.send(Server.account.me()).may_give_name
       expect person.send(Server.account.give_name("Dana Reyes")) fails e and e.kind is :forbidden
@@ -212,10 +212,11 @@ test "a name is taken whatever its spaces, and whatever is invisible in it" {
 
 test "a paste and a second invitation find someone however their name is spaced" {
   play(() => {
-    (admin, ivy) = (signed_in("admin"), inspector("ivy"))
+    (admin, ivy) = (signed_in("admin"), invited("ivy", :inspector))
     admin.send(Server.people.invite("Ann Smith ", "ann@example.com", :welder))
     id = paste_for(each("Ann Smith", "ann  smith"), ivy)
-    expect ivy.send(Server.logbooks.with_qualification(id)).book.welder_id == id_of(admin, "ann")
+    expect ivy.send(Server.logbooks.with_qualification(id)).book.welder_id
+      == listed_id(admin, "ann")
 
     wait(1m)
     since = checkpoint()
@@ -295,7 +296,7 @@ test "every place that compares names goes by their words alone" (
     (name, typed) = (first.write(words), second.write(other_words else words))
     is_same = (other_words else words) == words
     admin.send(Server.people.invite(name, "ann@example.com", :welder))
-    id = id_of(admin, "ann")
+    id = listed_id(admin, "ann")
     _ = admin.send(Server.qualifications.enter(id, scope(1, 4), samples.day("2027-01-10"), ""))
 
     // A tab or a new line would end a pasted cell.

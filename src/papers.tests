@@ -4,12 +4,11 @@ import test_tabs { css }
 import server/scenarios { TestClient, wait }
 import ../share/chains { Chain }
 import ../share/samples { day, days, scope, work }
-import ./account { joined, signed_in }
 import ./logbooks
 import ./main { play }
 import ./qualifications
 import ./review
-import ./scenes { binder, confirmed, inspector, logged, paper_shop, qualified }
+import ./scenes { binder, confirmed, invited, logged, paper_shop, qualified, signed_in, weld }
 
 with scenarios
 
@@ -147,7 +146,7 @@ fn expect_refusals(
 
 test "only an inspector adds or strikes paper, and not on their own or a withdrawn qualification" {
   play(() => {
-    (shop, bo, jon) = (paper_shop(), joined("bo"), inspector("jon"))
+    (shop, bo, jon) = (paper_shop(), invited("bo"), invited("jon", :inspector))
     shop.add_paper(binder)
     expect_refusals(shop.ann, shop.thick_id, shop.id, :forbidden, "Only an inspector can do that.")
     expect_refusals(bo, shop.thick_id, shop.id, :not_found, "There's no such qualification.")
@@ -185,7 +184,7 @@ test "a replaced qualification can take paper, and have it struck out" {
 test "when two inspectors add paper at once, or strike it at once, just one does" {
   play(() => {
     shop = paper_shop()
-    signers = [copy shop.ivy, inspector("jon")]
+    signers = [copy shop.ivy, invited("jon", :inspector)]
     simulate(only: [], () => {
       for call in [
         Server.papers.add(shop.id, "Binder", days(binder)),
@@ -256,7 +255,7 @@ test "paper beyond a gap is too late, until a job closes the gap" with test_tabs
 
     expect tab.count(css(".drawing .paper")) == 1 and tab.count(css(".drawing .paper-late")) == 2
 
-    job = logged(shop.ann, scenes.weld("Rail", "2026-02-02", :tig, :stainless_steel, 4))
+    job = logged(shop.ann, weld("Rail", "2026-02-02", :tig, :stainless_steel, 4))
     expect shop.ivy.open_tab("/review")
       .is_visible("Would move its last day from Mar 10, 2026 to Mar 4, 2027.")
     tab.reload()

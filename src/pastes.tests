@@ -3,10 +3,9 @@ import test_tabs { BrowserTab, css }
 import server/scenarios { TestClient, start }
 import ../share/samples { day, days, scope, work }
 import ../share/welds { Scope }
-import ./account { joined, signed_in }
 import ./main { play }
 import ./people
-import ./scenes { PaperShop, confirmed, id_of, inspector, paper_shop }
+import ./scenes { PaperShop, confirmed, id_of, invited, listed_id, logged, paper_shop, signed_in }
 import ./workshop
 
 with scenarios
@@ -23,7 +22,7 @@ const three_lines: [Str] = [
 fn shop_with_bo() -> (PaperShop, Text) {
   (shop, admin) = (paper_shop(), signed_in("admin"))
   admin.send(Server.people.invite("Bo", "bo@example.com", :welder))
-  (shop, people.id_of(admin, "bo"))
+  (shop, listed_id(admin, "bo"))
 }
 
 // What the inspector is told of each line.
@@ -115,7 +114,7 @@ test "a row's standing counts confirmed jobs, and the tests that would replace i
   play(() => {
     shop = paper_shop()
     _ = confirmed(shop.ann, shop.ivy, work("2026-09-10"))
-    _ = scenes.logged(shop.ann, work("2027-02-01"))
+    _ = logged(shop.ann, work("2027-02-01"))
     expect told(shop.ivy, [
       "Ann|TIG|Stainless steel|2|8|2026-01-10||2026-04-01",
       "Ann|TIG|Stainless steel|4|5|2024-01-10",
@@ -133,7 +132,7 @@ test "a row's standing counts confirmed jobs, and the tests that would replace i
 
 test "a row can be for someone who's disabled, but not for a name that two accounts have" {
   play(() => {
-    (ann_id, _) = (id_of(joined("ann")), inspector("ivy"))
+    (ann_id, _) = (id_of(invited("ann")), invited("ivy", :inspector))
     signed_in("admin").send(Server.people.set_disabled(ann_id, true))
     start(["ADMIN_EMAIL=second@example.com"])
     expect told(signed_in("ivy"), [
@@ -144,7 +143,7 @@ test "a row can be for someone who's disabled, but not for a name that two accou
 
 test "a welder's paste is refused in the same way, whoever has an account" {
   play(() => {
-    (ann, _) = (joined("ann"), joined("bo"))
+    (ann, _) = (invited("ann"), invited("bo"))
     rows = pasted(["{each("Bo", "Zed", "Ann")}|TIG|Titanium|1|2|2026-12-10"])
     expect ann.send(Server.pastes.preview(rows)) fails e
       and e.message == "Only an inspector can do that."
@@ -156,7 +155,7 @@ test "a welder's paste is refused in the same way, whoever has an account" {
 test "when two inspectors paste rows that overlap at once, just one's are saved" {
   play(() => {
     (shop, _) = shop_with_bo()
-    signers = [copy shop.ivy, inspector("jon")]
+    signers = [copy shop.ivy, invited("jon", :inspector)]
     simulate(only: [], () => {
       replies = tasks.map_index(2, i => {
         signers[i].post_call(Server.pastes.save("Binders", pasted(three_lines[i..i + 2]))).status()
@@ -265,7 +264,7 @@ test "if a row is entered by hand after the check, none is saved and the text st
 
 test "the screen's example is a good paste, and a welder isn't offered the form" with test_tabs {
   play(() => {
-    (ivy, admin) = (inspector("ivy"), signed_in("admin"))
+    (ivy, admin) = (invited("ivy", :inspector), signed_in("admin"))
     admin.send(Server.people.invite("Ann Smith", "ann@example.com", :welder))
     admin.send(Server.people.invite("Bo Jones", "bo@example.com", :welder))
     desk = ivy.open_tab("/paste")
@@ -273,7 +272,7 @@ test "the screen's example is a good paste, and a welder isn't offered the form"
     desk.type("Rows", desk.value(css(".example")))
     desk.click("Check the rows")
     expect desk.is_visible("Save 2 qualifications")
-    expect joined("cy")
+    expect invited("cy")
       .open_tab("/paste")
       .is_visible("Only an inspector can bring in paper records.")
   })

@@ -1,23 +1,10 @@
 import test_tabs { css, open_tab }
-import server/scenarios { TestClient, anonymous, checkpoint, wait }
-import ./account { mailed_code, signed_in }
+import server/scenarios { anonymous, checkpoint, wait }
+import ./account
 import ./main { play }
 import ./people
 import ./reset
-import ./roles { Role }
-
-// Returns someone whom the admin has invited, and their account's id.
-pub fn invited(name: Str, role: Role = :welder) -> (TestClient, Text) {
-  (admin, since) = (signed_in("admin"), checkpoint())
-  admin.send(Server.people.invite(name, "{name}@example.com", role))
-  anonymous().send(Server.reset.set_password(mailed_code(name, since), "a-password"))
-  (signed_in(name), id_of(admin, name))
-}
-
-pub fn id_of(staff: TestClient, name: Str) -> Text {
-  everyone = staff.send(Server.people.list())
-  copy (everyone.first_where(it => it.email == "{name}@example.com") else panic("not listed")).id
-}
+import ./scenes { id_of, invited, listed_id, mailed_code, signed_in }
 
 test "an admin invites someone as an inspector, demotes them, and disables them"
     with scenarios, test_tabs {
@@ -43,7 +30,7 @@ test "an admin invites someone as an inspector, demotes them, and disables them"
 
 test "an inspector can't give a role, or change their equals or an admin" with scenarios {
   play(() => {
-    ((ann, _), _) = (invited("ann", :inspector), invited("bo", :inspector))
+    (ann, _) = (invited("ann", :inspector), invited("bo", :inspector))
     inviting = Server.people.invite("cy", "cy@example.com", :inspector)
     expect ann.send(inviting) fails e and e.kind is :forbidden
     for person in ann.send(Server.people.list()) {
@@ -54,17 +41,17 @@ test "an inspector can't give a role, or change their equals or an admin" with s
 
 test "an admin can disable another, even the first, but not themselves" with scenarios {
   play(() => {
-    ((ann, ann_id), first) = (invited("ann", :admin), signed_in("admin"))
-    ann.send(Server.people.set_disabled(id_of(ann, "admin"), true))
+    (ann, first) = (invited("ann", :admin), signed_in("admin"))
+    ann.send(Server.people.set_disabled(listed_id(ann, "admin"), true))
     expect first.send(Server.people.list()) fails e and e.kind is :signed_out
-    expect ann.send(Server.people.set_disabled(ann_id, true)) fails e and e.kind is :forbidden
+    expect ann.send(Server.people.set_disabled(id_of(ann), true)) fails e and e.kind is :forbidden
   })
 }
 
 test "only an admin lets people in, and an inspector keeps their other powers"
     with scenarios, test_tabs {
   play(() => {
-    (admin, (ivy, _), (bo, bo_id)) = (signed_in("admin"), invited("ivy", :inspector), invited("bo"))
+    (admin, ivy, bo) = (signed_in("admin"), invited("ivy", :inspector), invited("bo"))
     before = checkpoint()
     admin.send(Server.people.invite("Cy", "cy@example.com", :welder))
     code = mailed_code("cy", before)
@@ -84,8 +71,8 @@ test "only an admin lets people in, and an inspector keeps their other powers"
     wait(1m)
     expect admin.send(Server.people.list()) == everyone and since.outgoing_calls("MAIL").is_empty()
 
-    ivy.send(Server.people.withdraw(id_of(ivy, "typo")))
-    ivy.send(Server.people.set_disabled(bo_id, true))
+    ivy.send(Server.people.withdraw(listed_id(ivy, "typo")))
+    ivy.send(Server.people.set_disabled(id_of(bo), true))
     expect bo.send(Server.account.me()) fails e and e.kind is :signed_out
     anonymous().send(Server.reset.set_password(code, "a-password"))
     expect signed_in("cy").send(Server.account.me()).name == "Cy"
@@ -97,7 +84,7 @@ test "the screens offer no way to join, and only offer an admin a way to invite"
   play(() => {
     door = open_tab("/", browser: "visitor")
     expect door.texts(css("button")) == ["Sign in"]
-    desk = invited("ivy", :inspector).0.open_tab("/people")
+    desk = invited("ivy", :inspector).open_tab("/people")
     expect desk.is_visible("ivy@example.com") and not desk.is_visible("Invite someone")
     expect signed_in("admin").open_tab("/people").is_visible("Invite someone")
   })

@@ -1,11 +1,10 @@
 import test_tabs { BrowserTab, css }
 import server/scenarios
 import ../share/samples { day, scope }
-import ./account { joined, signed_in }
 import ./main { play }
 import ./people
 import ./review
-import ./scenes { busy_shop, id_of, inspector, qualified }
+import ./scenes { busy_shop, confirmed, id_of, invited, listed_id, logged, qualified, signed_in }
 
 with scenarios
 
@@ -19,8 +18,8 @@ fn fill_in_test(tab: BrowserTab) {
 
 test "an inspector enters qualifications, with or without an upper limit" with test_tabs {
   play(() => {
-    ann = joined("ann")
-    desk = inspector("ivy").open_tab("/welders/{id_of(ann)}")
+    ann = invited("ann")
+    desk = invited("ivy", :inspector).open_tab("/welders/{id_of(ann)}")
     for has_no_limit in [false, true] {
       desk.click("Enter a qualification")
       fill_in_test(desk)
@@ -35,8 +34,8 @@ test "an inspector enters qualifications, with or without an upper limit" with t
 
 test "a mistake in a qualification is explained, and nothing is saved" with test_tabs {
   play(() => {
-    ann = joined("ann")
-    desk = inspector("ivy").open_tab("/welders/{id_of(ann)}/qualify")
+    ann = invited("ann")
+    desk = invited("ivy", :inspector).open_tab("/welders/{id_of(ann)}/qualify")
     fill_in_test(desk)
     (field, typed, message) = each(
       ("Test date", "2027-03-02", "That day hasn't come yet."),
@@ -52,8 +51,8 @@ test "a mistake in a qualification is explained, and nothing is saved" with test
 
 test "a space isn't taken for no upper limit, and what was typed stays" with test_tabs {
   play(() => {
-    ann = joined("ann")
-    desk = inspector("ivy").open_tab("/welders/{id_of(ann)}/qualify")
+    ann = invited("ann")
+    desk = invited("ivy", :inspector).open_tab("/welders/{id_of(ann)}/qualify")
     fill_in_test(desk)
     typed = each(" ", "   ", "\u{a0}")
     desk.type("Test date", "2027-01-10")
@@ -94,7 +93,7 @@ test "whatever is typed, a qualification has no upper limit just if that's ticke
 ) with test_tabs {
   set_time_limit(3m)
   play(() => {
-    (ann, ivy) = (joined("ann"), inspector("ivy"))
+    (ann, ivy) = (invited("ann"), invited("ivy", :inspector))
 
     // The form for its retest starts with the box ticked.
     earlier = qualified(ann, ivy, scope(3, none), "2026-01-15")
@@ -116,7 +115,7 @@ test "whatever is typed, a qualification has no upper limit just if that's ticke
 
 test "nobody enters their own qualification, and a welder enters none" with test_tabs {
   play(() => {
-    (ann, bo, ivy) = (joined("ann"), joined("bo"), inspector("ivy"))
+    (ann, bo, ivy) = (invited("ann"), invited("bo"), invited("ivy", :inspector))
     for (caller, welder) in [(copy ann, copy ann), (bo, ann), (copy ivy, copy ivy)] {
       entering = Server.qualifications.enter(id_of(welder), scope(3, 12), day("2027-01-15"), "")
       expect caller.send(entering) fails e and e.kind is :forbidden
@@ -131,16 +130,17 @@ test "nobody enters their own qualification, and a welder enters none" with test
 
 test "the same qualification isn't entered twice" {
   play(() => {
-    ann = joined("ann")
-    _ = qualified(ann, inspector("ivy"), scope(3, 12), "2027-01-15")
-    expect qualified(ann, inspector("jon"), scope(3, 12), "2027-01-15") fails e
+    ann = invited("ann")
+    _ = qualified(ann, invited("ivy", :inspector), scope(3, 12), "2027-01-15")
+    expect qualified(ann, invited("jon", :inspector), scope(3, 12), "2027-01-15") fails e
       and e.message == "That qualification has already been entered."
   })
 }
 
 test "a certificate's number is the same in any case, or with spaces round it" {
   play(() => {
-    (ann_id, ivy, tested_on) = (id_of(joined("ann")), inspector("ivy"), day("2027-01-15"))
+    (ann_id, ivy, tested_on) =
+      (id_of(invited("ann")), invited("ivy", :inspector), day("2027-01-15"))
     _ = ivy.send(Server.qualifications.enter(ann_id, scope(3, 12), tested_on, "WQ-1"))
     for typed in ["WQ-1 ", "\u{a0}WQ-1", "wq-1"] {
       expect ivy.send(Server.qualifications.enter(ann_id, scope(3, 12), tested_on, typed)) fails e
@@ -153,8 +153,8 @@ test "a certificate's number is the same in any case, or with spaces round it" {
 
 test "a welder can't open another's logbook" {
   play(() => {
-    ann_id = id_of(joined("ann"))
-    expect joined("bo").send(Server.logbooks.of_welder(ann_id)) fails e and e.kind is :not_found
+    ann_id = id_of(invited("ann"))
+    expect invited("bo").send(Server.logbooks.of_welder(ann_id)) fails e and e.kind is :not_found
   })
 }
 
@@ -162,7 +162,7 @@ test "an invitation can't be deleted once that person has a qualification" {
   play(() => {
     admin = signed_in("admin")
     admin.send(Server.people.invite("Ann", "ann@example.com", :welder))
-    id = people.id_of(admin, "ann")
+    id = listed_id(admin, "ann")
     _ = admin.send(Server.qualifications.enter(id, scope(3, 12), day("2027-01-15"), ""))
     expect admin.send(Server.people.withdraw(id)) fails e
       and e.message == "They have a qualification on record, so disable them instead."
@@ -204,9 +204,9 @@ test "a retest starts a new chain, and the lapsed qualification stays lapsed" wi
 
 test "a withdrawn qualification stays on record, and can be entered afresh" with test_tabs {
   play(() => {
-    (ann, ivy) = (joined("ann"), inspector("ivy"))
+    (ann, ivy) = (invited("ann"), invited("ivy", :inspector))
     id = qualified(ann, ivy, scope(3, 12), "2027-01-15")
-    _ = scenes.confirmed(ann, ivy, samples.work("2027-02-10"))
+    _ = confirmed(ann, ivy, samples.work("2027-02-10"))
     desk = ivy.open_tab("/qualifications/{id}")
     desk.click("Withdraw")
     desk.type("Reason", "The wrong welder.")
@@ -223,8 +223,8 @@ test "a withdrawn qualification stays on record, and can be entered afresh" with
 
 test "nobody withdraws their own qualification, and a welder can't see or withdraw another's" {
   play(() => {
-    (jon, bo) = (inspector("jon"), joined("bo"))
-    id = qualified(jon, inspector("ivy"), scope(3, 12), "2027-01-15")
+    (jon, bo) = (invited("jon", :inspector), invited("bo"))
+    id = qualified(jon, invited("ivy", :inspector), scope(3, 12), "2027-01-15")
     expect bo.send(Server.logbooks.with_qualification(id)) fails e and e.kind is :not_found
     for caller in [jon, bo] {
       expect caller.send(Server.qualifications.withdraw(id, "No")) fails e and e.kind is :forbidden
@@ -234,10 +234,10 @@ test "nobody withdraws their own qualification, and a welder can't see or withdr
 
 test "a record explains the jobs that are waiting or were rejected" with test_tabs {
   play(() => {
-    (ann, ivy) = (joined("ann"), inspector("ivy"))
+    (ann, ivy) = (invited("ann"), invited("ivy", :inspector))
     id = qualified(ann, ivy, scope(3, 12), "2027-01-15")
-    _ = scenes.logged(ann, samples.work("2027-02-20"))
-    rejected = scenes.logged(ann, samples.work("2027-02-10"))
+    _ = logged(ann, samples.work("2027-02-20"))
+    rejected = logged(ann, samples.work("2027-02-10"))
     ivy.send(Server.review.reject(calls.Seen.of(rejected), "No"))
     cells = ann.open_tab("/qualifications/{id}").texts(css(".misses tbody td"))
     expect cells.size == 8 and cells[3] == "Waiting for an inspector." and cells[7] == "Rejected."
@@ -246,7 +246,7 @@ test "a record explains the jobs that are waiting or were rejected" with test_ta
 
 test "a retest starts from the earlier range, even one with no upper limit" with test_tabs {
   play(() => {
-    (ann, ivy) = (joined("ann"), inspector("ivy"))
+    (ann, ivy) = (invited("ann"), invited("ivy", :inspector))
     id = qualified(ann, ivy, scope(2.5, none), "2026-01-15")
     desk = ivy.open_tab("/welders/{id_of(ann)}/qualify?like={id}")
     expect desk.value("From (mm)") == "2.5" and desk.is_checked("It has no upper limit")
@@ -257,7 +257,7 @@ test "inviting an address again doesn't put its qualification in another person'
   play(() => {
     admin = signed_in("admin")
     admin.send(Server.people.invite("Ann Smith", "ann@example.com", :welder))
-    id = people.id_of(admin, "ann")
+    id = listed_id(admin, "ann")
     _ = admin.send(Server.qualifications.enter(id, scope(3, 12), day("2027-01-15"), "WQ-1"))
     reply = admin.post_call(Server.people.invite("Bob Jones", "Ann@example.com", :welder))
     expect admin.send(Server.logbooks.of_welder(id)).welder == "Ann Smith"
@@ -270,7 +270,7 @@ test "an invitation can be sent again, and its name corrected until there's a qu
     admin = signed_in("admin")
     admin.send(Server.people.invite("Ann Smiht", "ann@example.com", :welder))
     admin.send(Server.people.invite("Ann Smith", "ann@example.com", :welder))
-    id = people.id_of(admin, "ann")
+    id = listed_id(admin, "ann")
     _ = admin.send(Server.qualifications.enter(id, scope(3, 12), day("2027-01-15"), "WQ-1"))
     admin.send(Server.people.invite("Ann Smith", "ann@example.com", :welder))
     expect admin.send(Server.logbooks.of_welder(id)).welder == "Ann Smith"

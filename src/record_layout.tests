@@ -1,18 +1,14 @@
 // A qualification's record shows every date and signature whole. These need Chromium's layout.
 import calls { Seen }
 import test_tabs { BrowserTab, css }
-import server/scenarios { TestClient, anonymous, checkpoint }
+import server/scenarios
 import ../share/samples { day, days, scope, work }
 import ../share/welds { Work }
-import ./account { joined, mailed_code, signed_in }
 import ./main { play }
 import ./papers
-import ./people
 import ./qualifications
-import ./reset
 import ./review
-import ./roles { Role }
-import ./scenes { confirmed, id_of, inspector, logged, paper_shop, qualified }
+import ./scenes { confirmed, id_of, invited, logged, paper_shop, qualified }
 
 with scenarios, test_tabs
 
@@ -30,7 +26,7 @@ fn expect_whole(tab: BrowserTab) {
 
 test "a long description doesn't push any column off the printed record" {
   play(() => {
-    (ann, ivy) = (joined("ann"), inspector("ivy"))
+    (ann, ivy) = (invited("ann"), invited("ivy", :inspector))
     id = qualified(ann, ivy, scope(3, 12), "2026-06-10")
     description = each(Text(link), "W".repeat(200))
     _ = confirmed(ann, ivy, work("2026-08-05", "Pipe spool 14"))
@@ -63,13 +59,6 @@ test "on a tablet, a paper date that came too late still says which last day it 
 
 // ## Whatever people have typed
 
-fn called(name: Str, address: Str, role: Role) -> TestClient {
-  since = checkpoint()
-  signed_in("admin").send(Server.people.invite(name, "{address}@example.com", role))
-  anonymous().send(Server.reset.set_password(mailed_code(address, since), "a-password"))
-  signed_in(address)
-}
-
 // Repeats the pattern up to the field's limit, or else is short.
 fn typed(is_long: Bool, pattern: Str, first: Str, limit: Int) -> Text {
   if not is_long { return first }
@@ -93,8 +82,8 @@ test "a record is whole in print and at any width, whatever has been typed" {
       ("Wide words ", true, true),
       ("溶接🔥\u{a0}", true, true),
     )
-    ann = called(typed(has_long_names, pattern, "Ann", 100), "ann", :welder)
-    ivy = called(typed(has_long_names, pattern, "Ivy", 100), "ivy", :inspector)
+    ann = invited("ann", name: typed(has_long_names, pattern, "Ann", 100))
+    ivy = invited("ivy", :inspector, name: typed(has_long_names, pattern, "Ivy", 100))
     (certificate, source) = (typed(true, pattern, "WQ", 60), typed(true, pattern, "Binder", 200))
     (job, reason) = (typed(has_long_jobs, pattern, "Job", 200), typed(true, pattern, "No", 500))
 
@@ -125,7 +114,7 @@ test "a record is whole in print and at any width, whatever has been typed" {
 
 test "an inspector's name can't turn the date of their signature round" {
   play(() => {
-    (ann, ivy) = (joined("ann"), called("Ivy\u{202e}", "ivy", :inspector))
+    (ann, ivy) = (invited("ann"), invited("ivy", :inspector, name: "Ivy\u{202e}"))
     tab = ann.open_tab("/qualifications/{qualified(ann, ivy, scope(3, 12), "2026-09-10")}")
     expect tab.texts(css(".facts dd")).last() == "Ivy on Mar 1, 2027"
   })
@@ -149,7 +138,7 @@ fn expect_whole_anywhere(tab: BrowserTab) {
 test "every link of a long record can be scrolled to, and is printed" {
   set_time_limit(3m)
   play(() => {
-    (ann, ivy) = (joined("ann"), inspector("ivy"))
+    (ann, ivy) = (invited("ann"), invited("ivy", :inspector))
     id = qualified(ann, ivy, scope(3, 12), "2026-09-10")
     for number in 0..100 {
       done_on = day("2026-09-10").plus_days(number) else never

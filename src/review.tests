@@ -3,16 +3,15 @@ import test_tabs { css }
 import server/scenarios { anonymous, becomes_true }
 import ../share/samples { day, scope, work }
 import ../share/welds { Work }
-import ./account { joined, signed_in }
 import ./main { play }
-import ./scenes { inspector, job_now, lapsed_shop, logged, qualified }
 import ./jobs
+import ./scenes { invited, job_now, lapsed_shop, logged, qualified, signed_in }
 
 with scenarios
 
 test "an inspector confirms one job and rejects another, and the welder sees both" with test_tabs {
   play(() => {
-    (ann, ivy) = (joined("ann"), inspector("ivy"))
+    (ann, ivy) = (invited("ann"), invited("ivy", :inspector))
     (nozzle, rail) = (logged(ann, work("2027-03-01", "Nozzle")), logged(ann, work("2027-02-10")))
     (own_page, desk) = (ann.open_tab("/"), ivy.open_tab("/review"))
     expect desk.texts(css(".waiting h2")) == ["Handrail", "Nozzle"]
@@ -37,7 +36,7 @@ test "an inspector confirms one job and rejects another, and the welder sees bot
 
 test "nobody decides on their own job, even an admin" with test_tabs {
   play(() => {
-    ivy = if each(true, false) { inspector("ivy") } else { signed_in("admin") }
+    ivy = if each(true, false) { invited("ivy", :inspector) } else { signed_in("admin") }
     seen = Seen.of(logged(ivy, work("2027-02-10")))
     desk = ivy.open_tab("/review")
     expect desk.is_visible("This is your own work, so it needs another inspector.")
@@ -48,13 +47,13 @@ test "nobody decides on their own job, even an admin" with test_tabs {
         and e.message == "Nobody signs for their own work. Ask another inspector."
     }
 
-    inspector("jon").send(Server.review.confirm(seen))
+    invited("jon", :inspector).send(Server.review.confirm(seen))
   })
 }
 
 test "a welder or a visitor can't see the queue or decide on a job" {
   play(() => {
-    (ann, bo) = (joined("ann"), joined("bo"))
+    (ann, bo) = (invited("ann"), invited("bo"))
     seen = Seen.of(logged(ann, work("2027-02-10")))
     expect anonymous().send(Server.review.confirm(seen)) fails e and e.kind is :signed_out
     for welder in [ann, bo] {
@@ -70,7 +69,7 @@ test "a welder or a visitor can't see the queue or decide on a job" {
 test "when two inspectors decide at once, one decision stands and the other is refused" {
   play(() => {
     simulate(only: [], () => {
-      (ann, deciders) = (joined("ann"), [inspector("ivy"), inspector("jon")])
+      (ann, deciders) = (invited("ann"), [invited("ivy", :inspector), invited("jon", :inspector)])
       job = logged(ann, work("2027-02-10"))
       decisions = [Server.review.confirm(Seen.of(job)), Server.review.reject(Seen.of(job), "No")]
       replies = tasks.map_index(2, i => deciders[i].post_call(decisions[i]))
@@ -83,7 +82,7 @@ test "when two inspectors decide at once, one decision stands and the other is r
 
 test "the queue says what each job would do, and the most urgent comes first" with test_tabs {
   play(() => {
-    (ann, bo, ivy) = (joined("ann"), joined("bo"), inspector("ivy"))
+    (ann, bo, ivy) = (invited("ann"), invited("bo"), invited("ivy", :inspector))
     _ = qualified(ann, ivy, scope(3, 12), "2026-12-01")
     _ = qualified(bo, ivy, scope(3, 12), "2026-08-20")
     _ = logged(ann, work("2026-11-30", "Practice piece"))
@@ -102,13 +101,13 @@ test "the queue says what each job would do, and the most urgent comes first" wi
 
 test "a long queue shows its first 50 jobs, and says how many are behind them" with test_tabs {
   play(() => {
-    ann = joined("ann")
+    ann = invited("ann")
     for number in 1..=51 {
       _ = ann.send(Server.jobs.log(work("2027-02-10", "Job {number}")))
     }
 
     _ = logged(ann, work("2027-01-10", "The oldest"))
-    desk = inspector("ivy").open_tab("/review")
+    desk = invited("ivy", :inspector).open_tab("/review")
     titles = desk.texts(css(".waiting h2"))
     expect titles.size == 50 and titles[0] == "The oldest"
     expect desk.is_visible("2 more will follow as you decide on these.")
@@ -117,7 +116,7 @@ test "a long queue shows its first 50 jobs, and says how many are behind them" w
 
 test "an inspector's own jobs don't crowd out one that they can decide on" with test_tabs {
   play(() => {
-    (ann, ivy) = (joined("ann"), inspector("ivy"))
+    (ann, ivy) = (invited("ann"), invited("ivy", :inspector))
     _ = qualified(ivy, signed_in("admin"), scope(3, 12), "2026-09-02")
     _ = qualified(ann, ivy, scope(3, 12), "2026-09-03")
     for number in 1..=50 {
@@ -135,7 +134,7 @@ test "an inspector's own jobs don't crowd out one that they can decide on" with 
 
 test "jobs for a qualification that ended years ago don't hide this week's" with test_tabs {
   play(() => {
-    (shop, bo, cy) = (lapsed_shop(), joined("bo"), joined("cy"))
+    (shop, bo, cy) = (lapsed_shop(), invited("bo"), invited("cy"))
     _ = qualified(bo, shop.ivy, scope(3, 12), "2021-03-01")
     for _ in 0..50 { _ = bo.send(Server.jobs.log(work("2021-08-01"))) }
     _ = qualified(cy, shop.ivy, scope(3, 12), "2026-09-04")
@@ -150,7 +149,7 @@ test "jobs for a qualification that ended years ago don't hide this week's" with
 
 test "a job is ranked by the lapses that can still be put off, and otherwise by its age" {
   play(() => {
-    (ann, bo, cy, ivy) = (joined("ann"), joined("bo"), joined("cy"), inspector("ivy"))
+    (ann, bo, cy, ivy) = (invited("ann"), invited("bo"), invited("cy"), invited("ivy", :inspector))
     _ = qualified(ann, ivy, scope(3, 12), "2026-03-01")
     _ = qualified(ann, ivy, scope(5, 20), "2026-08-25")
     _ = qualified(bo, ivy, scope(3, 12), "2026-03-20")

@@ -5,13 +5,12 @@ import time { Date }
 import server/scenarios { TestClient, wait }
 import ../share/chains { Chain }
 import ../share/samples { day, scope, work }
-import ./account { joined, signed_in }
 import ./jobs
 import ./logbooks
 import ./main { play }
 import ./qualifications
 import ./review
-import ./scenes { inspector, logged, qualified }
+import ./scenes { id_of, invited, logged, qualified, signed_in }
 
 with scenarios, test_tabs
 
@@ -27,7 +26,7 @@ fn standings(welder: TestClient) -> List<Text> {
 
 test "the question names a lapsed qualification that two jobs would bring alive between them" {
   play(() => {
-    (ann, ivy) = (joined("ann"), inspector("ivy"))
+    (ann, ivy) = (invited("ann"), invited("ivy", :inspector))
     _ = qualified(ann, ivy, scope(3, 12), "2026-03-20")
     for done_on in ["2026-08-01", "2027-01-20"] { _ = logged(ann, work(done_on)) }
     desk = ivy.open_tab("/review")
@@ -45,7 +44,7 @@ test "the question names a lapsed qualification that two jobs would bring alive 
 
 test "the question names a replaced qualification, and not the retest that's alive already" {
   play(() => {
-    (ann, ivy) = (joined("ann"), inspector("ivy"))
+    (ann, ivy) = (invited("ann"), invited("ivy", :inspector))
     _ = qualified(ann, ivy, scope(3, 12), "2025-11-10")
     _ = qualified(ann, ivy, scope(3, 20), "2027-02-01")
     for done_on in ["2026-04-01", "2026-09-20"] { _ = logged(ann, work(done_on)) }
@@ -60,7 +59,7 @@ test "the question names a replaced qualification, and not the retest that's ali
 
 test "a job that's beyond the screen doesn't count towards the warning" {
   play(() => {
-    (ann, ivy) = (joined("ann"), inspector("ivy"))
+    (ann, ivy) = (invited("ann"), invited("ivy", :inspector))
     _ = qualified(ann, ivy, scope(3, 12), "2026-03-20")
     for _ in 0..50 { _ = ann.send(Server.jobs.log(work("2026-08-01"))) }
     _ = logged(ann, work("2027-01-20"))
@@ -77,7 +76,7 @@ test "a job that's beyond the screen doesn't count towards the warning" {
 
 test "an answer is stopped if the warning has changed behind the question, though no job has" {
   play(() => {
-    (ann, ivy) = (joined("ann"), inspector("ivy"))
+    (ann, ivy) = (invited("ann"), invited("ivy", :inspector))
     for done_on in ["2026-08-01", "2027-01-20"] { _ = logged(ann, work(done_on)) }
     desk = ivy.open_tab("/review")
     desk.click("Confirm all 2")
@@ -127,7 +126,8 @@ test "the question names just the qualifications that accepting brings alive" (
 ) {
   set_time_limit(5m)
   play(() => {
-    (people, admin) = ([joined("ann"), joined("bo"), inspector("ivy")], signed_in("admin"))
+    (people, admin) =
+      ([invited("ann"), invited("bo"), invited("ivy", :inspector)], signed_in("admin"))
 
     // Everyone has lapsed, and has a job waiting that was in time but isn't enough by itself.
     for person in people {
@@ -137,7 +137,7 @@ test "the question names just the qualifications that accepting brings alive" (
 
     for at, retest in retests {
       covers = scope(3, if retest.is_wider { 20 } else { 10 })
-      welder_id = scenes.id_of(people[Int(retest.welder)])
+      welder_id = id_of(people[Int(retest.welder)])
       tested_on = day(months_back(retest.months_ago))
       id = admin.send(Server.qualifications.enter(welder_id, covers, tested_on, "WQ-{at}"))
       if retest.is_withdrawn { admin.send(Server.qualifications.withdraw(id, "No")) }

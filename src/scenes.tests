@@ -1,20 +1,65 @@
-// The steps that many scenes share. A scene starts on 2027-03-01.
+// The steps that scenes share. A scene starts on 2027-03-01.
+//
+// `Server.FILE.NAME(…)` makes the call that the page would. A client's `send` sends it and returns
+// the result, or fails as it would on the page. `post_call` returns the whole reply.
 import calls { Seen }
-import server/scenarios { TestClient }
+import test_tabs { BrowserTab }
+import server/scenarios {
+  Checkpoint, TestClient, anonymous, as_user, becomes_true, checkpoint, last_as_reply,
+}
 import ../share/logbook { Job }
 import ../share/samples { day, days, scope }
 import ../share/welds { Metal, Process, Scope, Thickness, Work }
-import ./account { joined }
+import ./account
 import ./jobs
 import ./logbooks
 import ./papers
-import ./people { invited }
+import ./people
 import ./qualifications
+import ./reset
 import ./review
+import ./roles { Role }
 
-pub fn inspector(name: Str) -> TestClient { invited(name, :inspector).0 }
+// ## Accounts
+
+// The one way to get a new account: the admin invites LOGIN@example.com, who chooses a password and
+// signs in. They're called by their login, unless they're given a `name`.
+pub fn invited(login: Str, role: Role = :welder, name: Str? = none) -> TestClient {
+  (admin, since) = (signed_in("admin"), checkpoint())
+  admin.send(Server.people.invite(name else login, "{login}@example.com", role))
+  anonymous().send(Server.reset.set_password(mailed_code(login, since), "a-password"))
+  signed_in(login)
+}
+
+// For an account that exists. The settings in `play` add an admin, who is `signed_in("admin")`.
+pub fn signed_in(login: Str) -> TestClient {
+  signing_in = Server.account.sign_in("{login}@example.com", "a-password")
+  as_user(login).with_login(anonymous().post_call(signing_in))
+}
+
+pub fn sign_in_by_form(tab: BrowserTab, login: Str, password: Str) {
+  tab.type("Email", "{login}@example.com")
+  tab.type("Password", password)
+  tab.click("Sign in")
+}
+
+// Returns the code in the newest mail to them, which starts with a link that ends in it.
+pub fn mailed_code(login: Str, since: Checkpoint) -> Text {
+  to_them: Text = "MAIL {login.lower_ascii()}@example.com"
+  expect becomes_true(20s, () => not since.outgoing_calls(to_them).is_empty())
+  link = copy last_as_reply(since.outgoing_calls(to_them)).body.lines()[0]
+  Text(link.cut('#').1 else panic("the link has no code"))
+}
 
 pub fn id_of(person: TestClient) -> Text { person.send(Server.account.me()).id }
+
+// Looks under People, which also lists those who have never signed in.
+pub fn listed_id(staff: TestClient, login: Str) -> Text {
+  everyone = staff.send(Server.people.list())
+  copy (everyone.first_where(it => it.email == "{login}@example.com") else panic("not listed")).id
+}
+
+// ## Logbooks
 
 // Returns the new qualification's id.
 pub fn qualified(welder: TestClient, signer: TestClient, scope: Scope, tested_on: Str) -> Text {
@@ -37,13 +82,15 @@ pub fn confirmed(welder: TestClient, signer: TestClient, work: Work) -> Job {
   job_now(welder, job.id)
 }
 
+// ## Workshops to start from
+
 // The ids are those of Ann's qualifications for TIG from 3 to 12 mm, and for stick.
 pub data Shop { ann: TestClient, ivy: TestClient, tig_id: Text, stick_id: Text }
 
 // Ivy inspects Ann, who has one qualification that's due soon, two that are current and one that
 // has lapsed. Some of her jobs count, and some just miss.
 pub fn busy_shop() -> Shop {
-  (ann, ivy) = (joined("ann"), inspector("ivy"))
+  (ann, ivy) = (invited("ann"), invited("ivy", :inspector))
   stick = Scope { process: :stick, metal: :carbon_steel, thinnest: 3, thickest: 20.00 }
   mig = Scope { process: :mig, metal: :carbon_steel, thinnest: 5, thickest: none }
   stick_id = qualified(ann, ivy, stick, "2025-12-01")
@@ -86,7 +133,7 @@ pub data LapsedShop { ann: TestClient, ivy: TestClient, tig_id: Text, job: Job }
 // Ann's TIG qualification lapsed after 20 September 2026, and her one job is waiting. Unless it's
 // another, that was in time, and would carry it to 8 March. Her MIG/MAG one runs to 10 June.
 pub fn lapsed_shop(work: Work = samples.work("2026-09-08")) -> LapsedShop {
-  (ann, ivy) = (joined("ann"), inspector("ivy"))
+  (ann, ivy) = (invited("ann"), invited("ivy", :inspector))
   mig = Scope { process: :mig, metal: :carbon_steel, thinnest: 5, thickest: none }
   tig_id = qualified(ann, ivy, scope(3, 12), "2026-03-20")
   _ = qualified(ann, ivy, mig, "2026-12-10")
@@ -99,7 +146,7 @@ pub data PaperShop { ann: TestClient, ivy: TestClient, id: Text, thick_id: Text 
 
 // Ann has no jobs, so both of her qualifications lapsed after 10 September 2025.
 pub fn paper_shop() -> PaperShop {
-  (ann, ivy) = (joined("ann"), inspector("ivy"))
+  (ann, ivy) = (invited("ann"), invited("ivy", :inspector))
   id = qualified(ann, ivy, scope(3, 12), "2025-03-10")
   thick_id = qualified(ann, ivy, scope(6, 20), "2025-03-10")
   PaperShop { ann, ivy, id, thick_id }

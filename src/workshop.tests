@@ -1,18 +1,17 @@
 import test_tabs { css }
 import server/scenarios
 import ../share/samples { scope }
-import ./account { joined, signed_in }
 import ./main { play }
 import ./people
 import ./qualifications
-import ./scenes { busy_shop, id_of, qualified }
+import ./scenes { busy_shop, id_of, invited, qualified, signed_in }
 
 with scenarios
 
 test "an inspector sees everyone's qualifications, with the most urgent first" with test_tabs {
   play(() => {
     shop = busy_shop()
-    _ = qualified(joined("bo"), shop.ivy, scope(2, 5), "2026-09-04")
+    _ = qualified(invited("bo"), shop.ivy, scope(2, 5), "2026-09-04")
     desk = shop.ivy.open_tab("/")
     expect desk.texts(css(".stats dd")) == ["2", "1", "2"] and desk.is_visible("Review 1 job")
     expect desk.texts(css("tbody td")) == [
@@ -66,7 +65,7 @@ test "someone who is disabled leaves the workshop's list, and keeps their logboo
 
 test "a new workshop leads its admin to entering a qualification" with test_tabs {
   play(() => {
-    _ = joined("ann")
+    _ = invited("ann")
     desk = signed_in("admin").open_tab("/")
     desk.click("Choose a welder")
     desk.click("ann")
@@ -77,7 +76,7 @@ test "a new workshop leads its admin to entering a qualification" with test_tabs
 test "the workshop leaves out what's withdrawn or replaced, and gauges the time left"
     with test_tabs {
   play(() => {
-    (ann, ivy) = (joined("ann"), scenes.inspector("ivy"))
+    (ann, ivy) = (invited("ann"), invited("ivy", :inspector))
     _ = qualified(ann, ivy, scope(3, 12), "2026-01-10")
     _ = qualified(ann, ivy, scope(3, 12), "2026-12-01")
     ivy.send(
@@ -91,7 +90,7 @@ test "the workshop leaves out what's withdrawn or replaced, and gauges the time 
 
 test "the workshop says how long ago a lapsed qualification's last day was" with test_tabs {
   play(() => {
-    (ann, ivy) = (joined("ann"), scenes.inspector("ivy"))
+    (ann, ivy) = (invited("ann"), invited("ivy", :inspector))
     _ = qualified(ann, ivy, scope(3, 12), "2025-03-10")
     _ = qualified(ann, ivy, scope(1, 2), "2026-08-28")
     _ = qualified(ann, ivy, scope(2, 3), "2026-09-01")
@@ -102,6 +101,6 @@ test "the workshop says how long ago a lapsed qualification's last day was" with
 
 test "a welder can't see the workshop" {
   play(() => {
-    expect joined("ann").send(Server.workshop.overview()) fails e and e.kind is :forbidden
+    expect invited("ann").send(Server.workshop.overview()) fails e and e.kind is :forbidden
   })
 }
