@@ -2,26 +2,27 @@ import ./samples {
   book, confirmed, day, days, qualification, rejected, scope, signature, waiting, with_paper,
 }
 
-fn standings(today: Str, qualifications: [Qualification]) -> List<Standing> {
+fn standings_on(today: Str, qualifications: [Qualification]) -> List<Standing> {
   of_logbook(book(today, qualifications, [])).map(chain => chain.standing)
 }
 
 test "a qualification is due soon for its last 30 days, and has lapsed the day after" {
   tig = qualification("2026-01-15")
-  expect standings("2026-06-14", [tig]) == [:current]
-  expect standings(each("2026-06-15", "2026-07-15"), [tig]) == [:due_soon]
-  expect standings("2026-07-16", [tig]) == [:lapsed]
+  expect standings_on("2026-06-14", [tig]) == [:current]
+  expect standings_on(each("2026-06-15", "2026-07-15"), [tig]) == [:due_soon]
+  expect standings_on("2026-07-16", [tig]) == [:lapsed]
 }
 
 test "a lapsed qualification is only replaced by a later test that covers all of it" {
   (today, lapsed) = ("2026-09-01", qualification("2026-01-15"))
   retest = qualification("2026-08-01", each(scope(3, 12), scope(2, none)))
-  expect standings(today, [lapsed, retest]) == [:current, :replaced]
-  expect standings(today, [lapsed, qualification("2026-08-01", scope(3, 10))])
+  expect standings_on(today, [lapsed, retest]) == [:current, :replaced]
+  expect standings_on(today, [lapsed, qualification("2026-08-01", scope(3, 10))])
     == [:current, :lapsed]
 
   withdrawal = logbook.Remark { signed: signature(today), reason: "A mistake" }
-  expect standings(today, [lapsed, Qualification { ..retest, withdrawal }]) == [:lapsed, :withdrawn]
+  expect standings_on(today, [lapsed, Qualification { ..retest, withdrawal }])
+    == [:lapsed, :withdrawn]
 }
 
 test "a chain has the confirmed jobs between the test and the lapse, oldest first" {
@@ -51,7 +52,7 @@ test "a rejected job gives no hope of a later last day" {
 
 test "of two lapsed qualifications for the same work, the later still asks for attention" {
   both = [qualification("2025-01-15"), qualification("2026-01-15")]
-  expect standings("2026-09-01", both) == [:lapsed, :replaced]
+  expect standings_on("2026-09-01", both) == [:lapsed, :replaced]
 }
 
 test "a waiting job raises hopes if it was done on the last day, and not on the day after" {

@@ -2,28 +2,29 @@
 import calls { Edit, Seen }
 import test_tabs { BrowserTab }
 import server/scenarios { TestClient, wait }
-import ../share/chains
 import ../share/logbook { Job }
 import ../share/samples { day, scope, work }
 import ../share/welds { Work }
 import ./jobs
-import ./logbooks
 import ./main { play }
 import ./review
-import ./scenes { invited, job_now, logged, qualified, signed_in }
+import ./scenes {
+  accept_question, decide_on_screen, invited, job_now, logged, open_question, qualified, signed_in,
+  standings, to_review,
+}
 
 with scenarios, test_tabs
 
-data Shop { ann: TestClient, ivy: TestClient }
+data SmallShop { ann: TestClient, ivy: TestClient }
 
 // Ann's qualification runs to 10 May.
-fn open_shop() -> Shop {
+fn small_shop() -> SmallShop {
   (ann, ivy) = (invited("ann"), invited("ivy", :inspector))
   _ = qualified(ann, ivy, scope(3, 12), "2026-11-10")
-  Shop { ann, ivy }
+  SmallShop { ann, ivy }
 }
 
-fn Shop.log_three(self) -> List<Job> {
+fn SmallShop.log_three(self) -> List<Job> {
   [
     logged(@ann, work("2027-02-20", "First")),
     logged(@ann, work("2027-02-21", "Second")),
@@ -31,31 +32,9 @@ fn Shop.log_three(self) -> List<Job> {
   ]
 }
 
-fn Shop.correct(self, id: Str, done_on: Str) {
+fn SmallShop.correct(self, id: Str, done_on: Str) {
   was = job_now(@ann, id).work
   _ = @ann.send(Server.jobs.correct(id, Edit.of(was, work(done_on, was.description))))
-}
-
-fn Shop.last_day(self) -> Text {
-  "{chains.of_logbook(@ann.send(Server.logbooks.mine()))[0].last_day}"
-}
-
-fn Shop.to_review(self) -> Int { @ivy.send(Server.review.count()) }
-
-// A rejection's dialog is still open if it was stopped.
-fn ask(desk: BrowserTab, button: Str) {
-  if desk.is_visible("Reject the job") { return }
-  desk.click(button)
-  if button.starts_with("Reject") { desk.type("Reason", "Porous") }
-}
-
-fn accept(desk: BrowserTab) {
-  desk.click(if desk.is_visible("Reject the job") { "Reject the job" } else { "Confirm for good" })
-}
-
-fn decide(desk: BrowserTab, button: Str) {
-  ask(desk, button)
-  accept(desk)
 }
 
 fn was_stopped(desk: BrowserTab) -> Bool {
@@ -64,95 +43,99 @@ fn was_stopped(desk: BrowserTab) -> Bool {
 
 test "a job that was corrected long ago still stops the inspector, after they decide on another" {
   play(() => {
-    shop = open_shop()
+    shop = small_shop()
     first = shop.log_three()[0]
     desk = shop.ivy.open_tab("/review")
     shop.correct(first.id, "2027-02-28")
     wait(11m)
-    decide(desk, "Reject Second")
-    expect not was_stopped(desk) and shop.to_review() == 2
+    decide_on_screen(desk, "Reject Second")
+    expect not was_stopped(desk) and to_review(shop.ivy) == 2
 
     (button, left, last_day) = each(
       ("Confirm all 2", 0, "2027-08-28"),
       ("Confirm First", 1, "2027-08-28"),
       ("Reject First", 1, "2027-05-10"),
     )
-    decide(desk, button)
-    expect was_stopped(desk) and shop.to_review() == 2 and shop.last_day() == "2027-05-10"
-    decide(desk, button)
-    expect not was_stopped(desk) and shop.to_review() == left and shop.last_day() == last_day
+    decide_on_screen(desk, button)
+    expect was_stopped(desk) and to_review(shop.ivy) == 2
+    expect standings(shop.ann) == ["Current to 2027-05-10"]
+    decide_on_screen(desk, button)
+    expect not was_stopped(desk) and to_review(shop.ivy) == left
+    expect standings(shop.ann) == ["Current to {last_day}"]
   })
 }
 
 test "if nothing has changed, the first try goes through" {
   play(() => {
-    shop = open_shop()
+    shop = small_shop()
     _ = shop.log_three()
     desk = shop.ivy.open_tab("/review")
     wait(11m)
-    decide(desk, "Reject Second")
-    decide(desk, "Confirm all 2")
-    expect shop.to_review() == 0 and shop.last_day() == "2027-08-22"
+    decide_on_screen(desk, "Reject Second")
+    decide_on_screen(desk, "Confirm all 2")
+    expect to_review(shop.ivy) == 0
+    expect standings(shop.ann) == ["Current to 2027-08-22"]
   })
 }
 
 test "a job that was corrected before Confirm all was offered still stops it" {
   play(() => {
-    shop = open_shop()
+    shop = small_shop()
     thin = logged(shop.ann, Work { ..work("2027-02-20"), thickness: 1.5 })
     desk = shop.ivy.open_tab("/review")
     shop.correct(thin.id, "2027-02-28")
     wait(20s)
     _ = logged(shop.ann, work("2027-02-21", "Second"))
     wait(20s)
-    decide(desk, "Confirm all 2")
-    expect was_stopped(desk) and shop.to_review() == 2
-    decide(desk, "Confirm all 2")
-    expect shop.to_review() == 0 and shop.last_day() == "2027-08-28"
+    decide_on_screen(desk, "Confirm all 2")
+    expect was_stopped(desk) and to_review(shop.ivy) == 2
+    decide_on_screen(desk, "Confirm all 2")
+    expect to_review(shop.ivy) == 0
+    expect standings(shop.ann) == ["Current to 2027-08-28"]
   })
 }
 
 test "a job that the inspector rejected stops them when it comes back, on either screen" {
   play(() => {
-    shop = open_shop()
+    shop = small_shop()
     first = shop.log_three()[0]
     desk = shop.ivy.open_tab(each("/review", "/jobs/{first.id}"))
-    decide(desk, "Reject First")
+    decide_on_screen(desk, "Reject First")
     shop.correct(first.id, "2027-02-28")
     wait(20s)
-    decide(desk, "Confirm First")
-    expect was_stopped(desk) and shop.to_review() == 3
-    decide(desk, "Confirm First")
-    expect shop.last_day() == "2027-08-28"
+    decide_on_screen(desk, "Confirm First")
+    expect was_stopped(desk) and to_review(shop.ivy) == 3
+    decide_on_screen(desk, "Confirm First")
+    expect standings(shop.ann) == ["Current to 2027-08-28"]
   })
 }
 
 test "a job that comes back behind the question stops Confirm all once" {
   play(() => {
-    shop = open_shop()
+    shop = small_shop()
     first = shop.log_three()[0]
     desk = shop.ivy.open_tab("/review")
-    decide(desk, "Reject First")
-    ask(desk, "Confirm all 2")
+    decide_on_screen(desk, "Reject First")
+    open_question(desk, "Confirm all 2")
     shop.correct(first.id, "2027-02-28")
     wait(20s)
-    accept(desk)
-    expect was_stopped(desk) and shop.to_review() == 3
-    decide(desk, "Confirm all 3")
-    expect shop.last_day() == "2027-08-28"
+    accept_question(desk)
+    expect was_stopped(desk) and to_review(shop.ivy) == 3
+    decide_on_screen(desk, "Confirm all 3")
+    expect standings(shop.ann) == ["Current to 2027-08-28"]
   })
 }
 
 test "a correction that comes with the answer to another decision stops them, in any queue" {
   play(() => {
-    shop = open_shop()
+    shop = small_shop()
     first = shop.log_three()[0]
     behind = each(0, 60)
     for _ in 0..behind { _ = shop.ann.send(Server.jobs.log(work("2026-01-05"))) }
     desk = shop.ivy.open_tab("/review")
-    ask(desk, "Confirm Second")
+    open_question(desk, "Confirm Second")
     desk.set_network(:late_request(2s))
-    accept(desk)
+    accept_question(desk)
     shop.correct(first.id, "2027-02-28")
     wait(20s)
     desk.set_network(:ok)
@@ -163,44 +146,44 @@ test "a correction that comes with the answer to another decision stops them, in
       "Confirm First"
     }
 
-    decide(desk, button)
-    expect was_stopped(desk) and shop.to_review() == 2 + behind
-    decide(desk, button)
-    expect shop.last_day() == "2027-08-28"
+    decide_on_screen(desk, button)
+    expect was_stopped(desk) and to_review(shop.ivy) == 2 + behind
+    decide_on_screen(desk, button)
+    expect standings(shop.ann) == ["Current to 2027-08-28"]
   })
 }
 
 test "if it was the server that stopped them, their second try goes through too" {
   play(() => {
-    shop = open_shop()
+    shop = small_shop()
     first = shop.log_three()[0]
     desk = shop.ivy.open_tab("/review")
-    ask(desk, each("Confirm First", "Confirm all 3"))
+    open_question(desk, each("Confirm First", "Confirm all 3"))
     desk.set_network(:late_request(2s))
-    accept(desk)
+    accept_question(desk)
     shop.correct(first.id, "2027-02-28")
     wait(20s)
     desk.set_network(:ok)
     expect job_now(shop.ann, first.id).status is :waiting
-    decide(desk, "Confirm First")
-    expect shop.last_day() == "2027-08-28"
+    decide_on_screen(desk, "Confirm First")
+    expect standings(shop.ann) == ["Current to 2027-08-28"]
   })
 }
 
 test "a try that never reached the server doesn't count as being stopped" {
   play(() => {
-    shop = open_shop()
+    shop = small_shop()
     first = shop.log_three()[0]
     desk = shop.ivy.open_tab("/review")
     button = each("Confirm First", "Confirm all 3")
     desk.set_network(:offline)
-    decide(desk, button)
+    decide_on_screen(desk, button)
     shop.correct(first.id, "2027-02-28")
     wait(2m)
     desk.set_network(:ok)
     wait(1m)
-    decide(desk, button)
-    expect was_stopped(desk) and shop.to_review() == 3
+    decide_on_screen(desk, button)
+    expect was_stopped(desk) and to_review(shop.ivy) == 3
   })
 }
 
@@ -232,7 +215,7 @@ fn Story.pick_waiting(self, number: u8) -> Int? {
   @jobs.find_where(it => it.id == ids[Int(number) % ids.size])
 }
 
-fn Story.take_step(edit self, step: Step, shop: Shop, desk: BrowserTab) {
+fn Story.take_step(edit self, step: Step, shop: SmallShop, desk: BrowserTab) {
   match step {
     :correct(number) => if not @jobs.is_empty() {
       edit job = @jobs[Int(number) % @jobs.size]
@@ -257,9 +240,10 @@ fn Story.take_step(edit self, step: Step, shop: Shop, desk: BrowserTab) {
     }
     :pause => wait(11m)
     :confirm(number, behind) | :reject(number, behind) => if @pick_waiting(number) is some(at) {
-      ask(desk, "{if step is :confirm(_, _) { "Confirm" } else { "Reject" }} {@jobs[at].name}")
+      verb = if step is :confirm(_, _) { "Confirm" } else { "Reject" }
+      open_question(desk, "{verb} {@jobs[at].name}")
       if behind is some(other) { @take_step(:correct(other), shop, desk) }
-      accept(desk)
+      accept_question(desk)
       expect was_stopped(desk) == @jobs[at].has_changed
       if @jobs[at].has_changed {
         @jobs[at].has_changed = false
@@ -271,9 +255,9 @@ fn Story.take_step(edit self, step: Step, shop: Shop, desk: BrowserTab) {
       }
     }
     :confirm_all(behind) => if @waiting().size >= 2 {
-      ask(desk, "Confirm all {@waiting().size}")
+      open_question(desk, "Confirm all {@waiting().size}")
       if behind is some(other) { @take_step(:correct(other), shop, desk) }
-      accept(desk)
+      accept_question(desk)
       is_unchecked = @has_other_jobs or @jobs.any(it => it.is_waiting and it.has_changed)
       expect was_stopped(desk) == is_unchecked
       if not is_unchecked { @jobs.retain(it => not it.is_waiting) }
@@ -290,7 +274,7 @@ fn Story.take_step(edit self, step: Step, shop: Shop, desk: BrowserTab) {
     == @waiting().sorted()
 }
 
-fn Story.log(edit self, shop: Shop) {
+fn Story.log(edit self, shop: SmallShop) {
   @logged += 1
   name: Text = "Job {@logged}"
   @jobs.push(Told { id: logged(shop.ann, work("2027-02-20", name)).id, name })
@@ -304,7 +288,7 @@ test "an inspector is stopped just when they haven't been since the change, what
 ) {
   set_time_limit(5m)
   play(() => {
-    shop = open_shop()
+    shop = small_shop()
     var story = Story {}
     for _ in 0..first_jobs { story.log(shop) }
     desk = shop.ivy.open_tab("/review")

@@ -3,7 +3,6 @@ import calls { Edit, Seen }
 import tasks
 import test_tabs { BrowserTab, css }
 import server/scenarios { TestClient, anonymous, becomes_true, kill, start, wait }
-import ../share/chains
 import ../share/logbook { Job, Signature }
 import ../share/samples { day, scope, work }
 import ../share/welds { Scope, Work }
@@ -12,7 +11,10 @@ import ./logbooks
 import ./main { play }
 import ./people
 import ./review
-import ./scenes { id_of, invited, job_now, lapsed_shop, logged, qualified, signed_in, weld }
+import ./scenes {
+  decide_on_screen, for_good, id_of, invited, job_now, lapsed_shop, logged, qualified, signed_in,
+  standings, to_review, weld,
+}
 
 with scenarios
 
@@ -36,19 +38,9 @@ fn usual_week() -> Week {
   Week { ann, bo, ivy, jobs }
 }
 
-// Ann's comes first.
-fn Week.standings(self) -> List<Text> {
-  [copy @ann, copy @bo].map(welder => {
-    chain = chains.of_logbook(welder.send(Server.logbooks.mine()))[0]
-    "{chain.standing.label} to {chain.last_day}"
-  })
-}
-
 fn Week.statuses(self) -> List<logbook.Status> {
   @jobs.map(job => @ivy.send(Server.logbooks.with_job(job.id)).job.status)
 }
-
-fn Week.to_review(self) -> Int { @ivy.send(Server.review.count()) }
 
 fn ids(jobs: [Job]) -> List<Text> { jobs.map(job => copy job.id) }
 
@@ -82,7 +74,7 @@ test "a welder is refused as if the jobs didn't exist, and a visitor is refused 
 
     expect anonymous().send(Server.review.confirm_all(Seen.of(week.jobs))) fails e
       and e.kind is :signed_out
-    expect week.to_review() == 3
+    expect to_review(week.ivy) == 3
   })
 }
 
@@ -130,9 +122,9 @@ test "a crash or a failing disk confirms all of the jobs or none, and a repeat h
     confirming = Server.review.confirm_all(Seen.of(week.jobs))
     same_call = week.ivy.with_header("idempotency-key", "first-screenful")
     reply = simulate(() => same_call.post_call(confirming))
-    left = week.to_review()
+    left = to_review(week.ivy)
     expect left == 0 or (left == 3 and reply.end is not :status(200))
-    expect same_call.send(confirming) == ids(week.jobs) and week.to_review() == 0
+    expect same_call.send(confirming) == ids(week.jobs) and to_review(week.ivy) == 0
   })
 }
 
@@ -163,24 +155,16 @@ test "when two inspectors and a welder act at once, each is told just what they 
 
 // ## The screen
 
-const for_good =
-  "This is for good. Once they're confirmed, nobody can change them or take them back."
-
 fn asked(desk: BrowserTab) -> List<Text> { desk.texts(css("dialog h2, dialog p")) }
 
 fn offers_all(desk: BrowserTab) -> Bool { desk.screen().contains("Confirm all") }
-
-fn reject(desk: BrowserTab, job: Str) {
-  desk.click("Reject {job}")
-  desk.type("Reason", "Porous")
-  desk.click("Reject the job")
-}
 
 test "an inspector is asked once, and the jobs on the screen are confirmed for good"
     with test_tabs {
   play(() => {
     week = usual_week()
-    expect week.standings() == ["Current to 2027-05-10", "Due soon to 2027-03-18"]
+    expect standings(week.ann) == ["Current to 2027-05-10"]
+    expect standings(week.bo) == ["Due soon to 2027-03-18"]
     desk = week.ivy.open_tab("/review")
     desk.click("Confirm all 3")
     expect asked(desk) == ["Confirm 3 jobs by 2 welders?", for_good]
@@ -193,7 +177,8 @@ test "an inspector is asked once, and the jobs on the screen are confirmed for g
       start([])
     }
 
-    expect week.standings() == ["Current to 2027-08-25", "Current to 2027-08-24"]
+    expect standings(week.ann) == ["Current to 2027-08-25"]
+    expect standings(week.bo) == ["Current to 2027-08-24"]
     for job in week.jobs {
       desk.visit("/jobs/{job.id}")
       expect desk.is_visible("Confirmed by ivy on Mar 1, 2027. It can't be changed.")
@@ -210,17 +195,18 @@ test "cancelling changes nothing, and a job that's rejected first stays rejected
     desk = week.ivy.open_tab("/review")
     desk.click("Confirm all 3")
     desk.click("Cancel")
-    expect week.to_review() == 3
+    expect to_review(week.ivy) == 3
 
-    reject(desk, "Spool")
+    decide_on_screen(desk, "Reject Spool")
     if each(true, false) {
       desk.click("Confirm all 2")
       desk.click("Confirm for good")
       expect desk.is_visible("2 jobs were confirmed.")
-      expect week.standings() == ["Current to 2027-08-22", "Current to 2027-08-24"]
+      expect standings(week.ann) == ["Current to 2027-08-22"]
+      expect standings(week.bo) == ["Current to 2027-08-24"]
       expect week.statuses()[1] is :rejected(_)
     } else {
-      reject(desk, "Beam")
+      decide_on_screen(desk, "Reject Beam")
       expect desk.is_visible("Confirm Flange") and not offers_all(desk)
     }
   })
@@ -235,8 +221,9 @@ test "the question says how many jobs count towards no qualification" with test_
     expect asked(desk)
       == ["Confirm 4 jobs by 2 welders?", "1 of them counts towards no qualification. {for_good}"]
     desk.click("Confirm for good")
-    expect desk.is_visible("4 jobs were confirmed.") and week.to_review() == 0
-    expect week.standings() == ["Current to 2027-08-25", "Current to 2027-08-24"]
+    expect desk.is_visible("4 jobs were confirmed.") and to_review(week.ivy) == 0
+    expect standings(week.ann) == ["Current to 2027-08-25"]
+    expect standings(week.bo) == ["Current to 2027-08-24"]
   })
 }
 
@@ -269,12 +256,13 @@ test "only the 50 jobs that are shown are confirmed, and the next ones come up" 
     expect asked(desk) == ["Confirm 50 jobs by 1 welder?", for_good]
     desk.click("Confirm for good")
     expect desk.is_visible("50 jobs were confirmed.")
-    expect week.standings() == ["Current to 2027-05-10", "Current to 2027-08-24"]
+    expect standings(week.ann) == ["Current to 2027-05-10"]
+    expect standings(week.bo) == ["Current to 2027-08-24"]
     expect desk.texts(css(".waiting hgroup p")) == ["ann", "ann"] + List.filled(11, Text("bo"))
 
     desk.click("Confirm all 13")
     desk.click("Confirm for good")
-    expect desk.is_visible("13 jobs were confirmed.") and week.to_review() == 0
+    expect desk.is_visible("13 jobs were confirmed.") and to_review(week.ivy) == 0
   })
 }
 
@@ -315,7 +303,7 @@ test "a job that's corrected or logged while the inspector reads isn't confirmed
     if not is_asking { desk.click("Confirm all {count}") }
     desk.click("Confirm for good")
     expect desk.screen().contains("this has changed since you opened it")
-    expect week.to_review() == count
+    expect to_review(week.ivy) == count
 
     desk.click("Confirm all {count}")
     desk.click("Confirm for good")

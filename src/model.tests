@@ -16,7 +16,7 @@ import ./main { play }
 import ./papers
 import ./qualifications
 import ./review
-import ./scenes { id_of, invited, job_now }
+import ./scenes { chains_of, id_of, invited, job_now, to_review }
 import ./workshop
 
 // Ann only welds. Ivy and Jon inspect, and Ivy welds too.
@@ -312,7 +312,7 @@ fn Model.expect_queue(self, ivy: TestClient) {
   waiting = @jobs.filter(job => job.verdict is :waiting)
   shown = ivy.send(Server.review.queue()).jobs.map(it => copy it.job.id)
   expect shown.sorted() == waiting.map(job => copy job.id).sorted()
-  expect ivy.send(Server.review.count()) == waiting.count(job => job.welder is not :ivy)
+  expect to_review(ivy) == waiting.count(job => job.welder is not :ivy)
 
   places = shown.map(id => {
     job = waiting.first_where(it => it.id == id) else never
@@ -323,9 +323,9 @@ fn Model.expect_queue(self, ivy: TestClient) {
   expect places == places.sorted()
 }
 
-// The page works the advice out from the logbook that it's sent, and so does this.
+// The page works the advice out from the chains, and so does this.
 fn Model.expect_advice(self, welder: Welder, client: TestClient) {
-  all = chains.of_logbook(client.send(Server.logbooks.mine()))
+  all = chains_of(client)
   var deadlines = List<Date>()
   for held in @qualifications.filter(it => it.welder == welder) {
     chain = all.first_where(it => it.qualification.id == held.id) else panic("it has no chain")

@@ -5,7 +5,7 @@ import ../share/samples { day, scope, work }
 import ../share/welds { Work }
 import ./main { play }
 import ./jobs
-import ./scenes { invited, job_now, lapsed_shop, logged, qualified, signed_in }
+import ./scenes { invited, job_now, lapsed_shop, logged, qualified, signed_in, to_review }
 
 with scenarios
 
@@ -58,7 +58,7 @@ test "a welder or a visitor can't see the queue or decide on a job" {
     expect anonymous().send(Server.review.confirm(seen)) fails e and e.kind is :signed_out
     for welder in [ann, bo] {
       expect welder.send(Server.review.queue()) fails e and e.kind is :forbidden
-      expect welder.send(Server.review.count()) == 0
+      expect to_review(welder) == 0
       for call in [Server.review.confirm(seen), Server.review.reject(seen, "No")] {
         expect welder.send(call) fails e and e.message == "Only an inspector can do that."
       }

@@ -2,27 +2,17 @@
 import calls { Seen }
 import test_tabs { BrowserTab, css }
 import time { Date }
-import server/scenarios { TestClient, wait }
-import ../share/chains { Chain }
+import server/scenarios { wait }
 import ../share/samples { day, scope, work }
 import ./jobs
-import ./logbooks
 import ./main { play }
 import ./qualifications
 import ./review
-import ./scenes { id_of, invited, logged, qualified, signed_in }
+import ./scenes { chains_of, for_good, id_of, invited, logged, qualified, signed_in, standings }
 
 with scenarios, test_tabs
 
-const for_good =
-  "This is for good. Once they're confirmed, nobody can change them or take them back."
-
 fn warning(desk: BrowserTab) -> Text { desk.texts(css("dialog p")).join(" ") }
-
-fn standings(welder: TestClient) -> List<Text> {
-  chains.of_logbook(welder.send(Server.logbooks.mine()))
-    .map(chain => "{chain.standing.label} to {chain.last_day}")
-}
 
 test "the question names a lapsed qualification that two jobs would bring alive between them" {
   play(() => {
@@ -113,10 +103,6 @@ fn months_back(months: Int, is_a_day_early: Bool = false) -> Text {
 fn written(date: Date) -> Text {
   months = "JanFebMarAprMayJunJulAugSepOctNovDec"
   "{months[date.month * 3 - 3..date.month * 3]} {date.day}, {date.year}"
-}
-
-fn chains_of(welder: TestClient) -> List<Chain> {
-  chains.of_logbook(welder.send(Server.logbooks.mine()))
 }
 
 test "the question names just the qualifications that accepting brings alive" (

@@ -7,6 +7,7 @@ import test_tabs { BrowserTab }
 import server/scenarios {
   Checkpoint, TestClient, anonymous, as_user, becomes_true, checkpoint, last_as_reply,
 }
+import ../share/chains { Chain }
 import ../share/logbook { Job }
 import ../share/samples { day, days, scope }
 import ../share/welds { Metal, Process, Scope, Thickness, Work }
@@ -82,14 +83,49 @@ pub fn confirmed(welder: TestClient, signer: TestClient, work: Work) -> Job {
   job_now(welder, job.id)
 }
 
+// The page works these out from the logbook that it's sent, and so does this.
+pub fn chains_of(welder: TestClient) -> List<Chain> {
+  chains.of_logbook(welder.send(Server.logbooks.mine()))
+}
+
+// Such as "Due soon to 2027-03-18", for each of their qualifications in the logbook's order.
+pub fn standings(welder: TestClient) -> List<Text> {
+  chains_of(welder).map(chain => "{chain.standing.label} to {chain.last_day}")
+}
+
+// ## The review queue
+
+pub fn to_review(inspector: TestClient) -> Int { inspector.send(Server.review.count()) }
+
+// How the question that "Confirm all" asks always ends.
+pub const for_good =
+  "This is for good. Once they're confirmed, nobody can change them or take them back."
+
+// Presses a button such as "Confirm Spool", "Reject Spool" or "Confirm all 3", and answers yes.
+pub fn decide_on_screen(desk: BrowserTab, button: Str) {
+  open_question(desk, button)
+  accept_question(desk)
+}
+
+// A rejection's dialog is still open if it was stopped.
+pub fn open_question(desk: BrowserTab, button: Str) {
+  if desk.is_visible("Reject the job") { return }
+  desk.click(button)
+  if button.starts_with("Reject") { desk.type("Reason", "Porous") }
+}
+
+pub fn accept_question(desk: BrowserTab) {
+  desk.click(if desk.is_visible("Reject the job") { "Reject the job" } else { "Confirm for good" })
+}
+
 // ## Workshops to start from
 
 // The ids are those of Ann's qualifications for TIG from 3 to 12 mm, and for stick.
-pub data Shop { ann: TestClient, ivy: TestClient, tig_id: Text, stick_id: Text }
+pub data BusyShop { ann: TestClient, ivy: TestClient, tig_id: Text, stick_id: Text }
 
 // Ivy inspects Ann, who has one qualification that's due soon, two that are current and one that
 // has lapsed. Some of her jobs count, and some just miss.
-pub fn busy_shop() -> Shop {
+pub fn busy_shop() -> BusyShop {
   (ann, ivy) = (invited("ann"), invited("ivy", :inspector))
   stick = Scope { process: :stick, metal: :carbon_steel, thinnest: 3, thickest: 20.00 }
   mig = Scope { process: :mig, metal: :carbon_steel, thinnest: 5, thickest: none }
@@ -115,7 +151,7 @@ pub fn busy_shop() -> Shop {
   }
 
   _ = logged(ann, weld("Conveyor frame", "2027-02-24", :mig, :carbon_steel, 8))
-  Shop { ann, ivy, tig_id, stick_id }
+  BusyShop { ann, ivy, tig_id, stick_id }
 }
 
 pub fn weld(
