@@ -1,13 +1,15 @@
 // What a welder is told about a qualification that has lapsed, while its jobs aren't confirmed. The
 // dates that these expect were worked out by hand.
-import calls { Seen }
+import calls { Edit, Seen }
 import test_tabs { BrowserTab, css }
 import server/scenarios
-import ../share/samples { scope, work }
+import ../share/samples { days, scope, work }
 import ../share/welds { Work }
+import ./jobs
 import ./main { play }
+import ./papers
 import ./review
-import ./scenes { LapsedShop, lapsed_shop, logged, qualified }
+import ./scenes { LapsedShop, confirmed, invited, lapsed_shop, logged, qualified }
 
 with scenarios, test_tabs
 
@@ -152,6 +154,32 @@ test "a rescue names each rejected job in its chain, and says if it needs waitin
     expect tab.texts(css(".advice li")) == [
       mig_advice,
       "It can still be saved, and would run to Aug 1, 2027, if the waiting work is confirmed, and these rejected jobs are corrected and confirmed: Bracket (May 1, 2026), Handrail (Sep 8, 2026).",
+    ]
+  })
+}
+
+test "paper, a waiting job and a rejected one can save a qualification between them" {
+  play(() => {
+    (ann, ivy) = (invited("ann"), invited("ivy", :inspector))
+    id = qualified(ann, ivy, scope(3, 12), "2025-06-10")
+    ivy.send(Server.papers.add(id, "Binder", days(["2025-12-10"])))
+    _ = logged(ann, work("2026-06-10"))
+    december = logged(ann, work("2026-12-10"))
+    ivy.send(Server.review.reject(Seen.of(december), "No"))
+    _ = confirmed(ann, ivy, work("2027-02-01"))
+    tab = ann.open_tab("/")
+    expect tab.texts(css(".lapse b")) == ["Lapsed after Jun 10, 2026"] and suggested(tab).is_empty()
+    expect tab.texts(css(".advice li")) == [
+      "It can still be saved, and would run to Aug 1, 2027, if the waiting work is confirmed, and this rejected job is corrected and confirmed: Handrail (Dec 10, 2026).",
+    ]
+
+    _ = ann.send(Server.jobs.correct(december.id, Edit.of(december.work, december.work)))
+    tab.reload()
+    expect tab.texts(css(".lapse b")) == ["Lapsed after Jun 10, 2026"]
+    expect suggested(tab) == [
+      "Weld TIG on stainless steel, 3–12 mm",
+      "By August 1, 2027 · 153 days left",
+      "The 3–12 mm qualification shows as lapsed, so extending it depends on the waiting work being confirmed.",
     ]
   })
 }

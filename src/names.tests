@@ -229,6 +229,15 @@ test "a paste and a second invitation find someone however their name is spaced"
   })
 }
 
+// README.md lists this as a known limit. Zero-width spaces alone are refused, as blank.
+test "a name of nothing but invisible characters can be given, and an empty cell matches it" {
+  play(() => {
+    unseen = invited("ann", name: each("\u{ad}", "\u{200e}\u{200b}"))
+    id = paste_for("", signed_in("admin"))
+    expect unseen.send(Server.logbooks.mine()).qualifications.map(it => copy it.id) == [id]
+  })
+}
+
 test "people who were given such names by an earlier release keep them, and no paste picks one" {
   var db = State {}
   db.names.insert("ann", "Ann Smith")

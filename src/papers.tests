@@ -276,6 +276,41 @@ test "paper beyond a gap is too late, until a job closes the gap" with test_tabs
   })
 }
 
+test "on a record, paper comes before a job of its day, and a withdrawal cuts both short"
+    with test_tabs {
+  play(() => {
+    (ann, ivy) = (invited("ann"), invited("ivy", :inspector))
+    id = qualified(ann, ivy, scope(3, 12), "2026-03-10")
+    ivy.send(Server.papers.add(id, "Binder", days(["2026-09-01", "2027-02-25"])))
+    for done_on in ["2026-09-01", "2027-02-20"] { _ = confirmed(ann, ivy, work(done_on)) }
+    (is_withdrawn, job_until, paper_until) =
+      each((false, "Aug 20, 2027", "Aug 25, 2027"), (true, "Mar 1, 2027", "Mar 1, 2027"))
+    if is_withdrawn { ivy.send(Server.qualifications.withdraw(id, "No")) }
+
+    tab = ann.open_tab("/qualifications/{id}")
+    expect tab.texts(css(".links tbody td")).filter(text => not text.is_empty()) == [
+      "Handrail", "Feb 20, 2027", "6 mm", "172 days", job_until, "ivy on Mar 1, 2027",
+      "Handrail", "Sep 1, 2026", "6 mm", "0 days", "Mar 1, 2027", "ivy on Mar 1, 2027",
+    ]
+    expect tab.texts(css(".paper-dates tbody td")).filter(text => not text.is_empty()) == [
+      "Feb 25, 2027", "5 days", paper_until,
+      "Sep 1, 2026", "175 days", "Mar 1, 2027",
+    ]
+  })
+}
+
+test "paper on the day of the test has no gap, and nor has a second job in one day" with test_tabs {
+  play(() => {
+    shop = paper_shop()
+    shop.add_paper(["2025-03-10"])
+    for name in ["First", "Second"] { _ = confirmed(shop.ann, shop.ivy, work("2025-03-20", name)) }
+    tab = shop.ann.open_tab("/qualifications/{shop.id}")
+    expect tab.texts(css(".paper-dates td:nth-child(2)")) == ["0 days"]
+    expect tab.texts(css(".links td:nth-child(1)")) == ["Second", "First"]
+    expect tab.texts(css(".links td:nth-child(4)")) == ["0 days", "10 days"]
+  })
+}
+
 test "a record keeps the paper that was struck out, with who struck it, when and why"
     with test_tabs {
   play(() => {

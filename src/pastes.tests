@@ -110,6 +110,29 @@ test "the rules for entering a qualification or paper by hand apply to each row"
   })
 }
 
+test "a repeat ignores the case of a certificate's number, but not the spaces inside it" {
+  play(() => {
+    (ann, _, ivy) = (invited("ann"), invited("bo"), invited("ivy", :inspector))
+    (ann_id, tested_on) = (id_of(ann), day("2026-11-10"))
+    _ = ivy.send(Server.qualifications.enter(ann_id, scope(3, 12), tested_on, "WQ 7"))
+    expect told(ivy, [
+      "Ann|TIG|Stainless steel|3|12|2026-11-10|wq 7",
+      "Ann|TIG|Stainless steel|3|12|2026-11-10|WQ  7",
+      "Ann|TIG|Stainless steel|3|12|2026-11-10|wq  7",
+      "Bo|TIG|Stainless steel|3|12|2026-11-10|WQ 7",
+      "Ann|TIG|Stainless  steel|3|12|2026-11-10|WQ 7",
+    ])
+      == [
+        "1: That qualification has already been entered.",
+        "2: Current 2027-05-10",
+        "3: It repeats line 2.",
+        "4: Current 2027-05-10",
+        "5: “Stainless  steel” isn't a metal.",
+      ]
+    expect ivy.send(Server.qualifications.enter(ann_id, scope(3, 12), tested_on, "WQ  7")) succeeds
+  })
+}
+
 test "a row's standing counts confirmed jobs, and the tests that would replace it" {
   play(() => {
     shop = paper_shop()

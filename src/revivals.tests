@@ -8,7 +8,9 @@ import ./jobs
 import ./main { play }
 import ./qualifications
 import ./review
-import ./scenes { chains_of, for_good, id_of, invited, logged, qualified, signed_in, standings }
+import ./scenes {
+  chains_of, for_good, id_of, invited, logged, qualified, signed_in, standings, weld,
+}
 
 with scenarios, test_tabs
 
@@ -44,6 +46,29 @@ test "the question names a replaced qualification, and not the retest that's ali
       == "ann's TIG on stainless steel, 3–12 mm, shows as replaced and would be current again, to Mar 20, 2027. {for_good}"
     desk.click("Confirm for good")
     expect standings(ann) == ["Due soon to 2027-03-20", "Current to 2027-08-01"]
+  })
+}
+
+test "the question names each qualification once, with the most urgent welder's first" {
+  play(() => {
+    (ann, bo, ivy) = (invited("ann"), invited("bo"), invited("ivy", :inspector))
+    _ = qualified(ann, ivy, scope(3, 12), "2026-03-20")
+    _ = qualified(ann, ivy, scope(3, 8), "2026-03-25")
+    _ = qualified(bo, ivy, scope(3, 12), "2026-03-10")
+    _ = logged(ann, work("2026-09-15"))
+    _ = logged(ann, weld("Gate", "2027-02-01", :stick, :carbon_steel, 6))
+    for done_on in ["2026-09-01", "2026-09-02"] { _ = logged(bo, work(done_on)) }
+    desk = ivy.open_tab("/review")
+    desk.click("Confirm all 4")
+    expect desk.texts(css("dialog h2")) == ["Confirm 4 jobs by 2 welders?"]
+    expect warning(desk)
+      == [
+        "bo's TIG on stainless steel, 3–12 mm, shows as lapsed and would be current again, to Mar 2, 2027.",
+        "ann's TIG on stainless steel, 3–12 mm, shows as lapsed and would be current again, to Mar 15, 2027.",
+        "ann's TIG on stainless steel, 3–8 mm, shows as lapsed and would be current again, to Mar 15, 2027.",
+        "1 of them counts towards no qualification.",
+        for_good,
+      ].join(" ")
   })
 }
 
