@@ -1,9 +1,7 @@
-// Joining, signing in, and a user's own account.
+// Signing in, and a user's own account.
 import calls
 import server/backend { Password, Session, Tx, User }
-import ../share/joining { anyone_may_join }
 import ./access
-import ./account_mail
 import ./names
 import ./roles { Role }
 import ./state { database, State }
@@ -49,10 +47,9 @@ export mutation give_name(edit db: State, edit tx: Tx, name: UserName) {
   names.give(edit db, caller.id, name)
 }
 
-// The page calls this twice: the first call mails a code, and the second brings it. Without that, a
-// stranger could take someone's address, and be given their records by staff who go by it. The
-// function that's passed last runs in the transaction that adds the user. It can refuse them or
-// save rows.
+// Nobody can join unasked, since anyone with a second account could sign for their own work. No
+// screen calls this, but a request that comes anyway is told why it's refused.
+// allow(unread): the parameters say which requests are well formed.
 export mutation join(
   edit session: Session,
   name: UserName,
@@ -62,13 +59,9 @@ export mutation join(
 ) by anyone {
   safe to repeat
 
-  claim fails and backend.sign_up_with_code never called
+  claim fails
 
-  if not anyone_may_join { fail calls.forbidden("You need an invitation to join.") }
-  account_mail.check_can_send()
-  backend.sign_up_with_code(edit session, email, password, code, database, (draft, user) => {
-    draft.state.names.insert(user.id, name)
-  })
+  fail calls.forbidden("You need an invitation to join.")
 }
 
 export mutation sign_in(edit session: Session, email: Text, password: Password) by anyone {

@@ -15,7 +15,6 @@ import server/password_reset
 import server/private_rows
 import server/saved_state
 import ./access
-import ./account
 import ./people
 import ./privacy  // so that its claims are proved
 import ./routes
@@ -24,9 +23,9 @@ import ./state { database }
 // Nothing else can look inside a saved job or qualification.
 claim never uses private_rows.read_as except [access.open, state.State.rules]
 
-// package.stet rules out the other ways to make an account, or to invite one again. `join` refuses
-// everyone, and `save` all but an admin.
-claim never uses backend.sign_up_with_code except [account.join]
+// Only an invitation, which `save` refuses to all but an admin, or ADMIN_EMAIL makes an account.
+// package.stet rules out the other ways to make one, or to invite one again.
+claim never uses backend.sign_up_with_code
 claim never uses password_reset.invite except [people.Invitation.save]
 claim never uses members.add_admin_from_env_with except [people.add_first_admin]
 

@@ -90,8 +90,8 @@ pub State is saved_state.Stored {
   keeps_jobs = true
   staff_role = Role.inspector.rank()  // The lowest rank for an export that takes `Staff`.
 
-  // This runs after every change, whichever mutation, job or sign-up made it. If a rule is broken,
-  // nothing is saved.
+  // This runs after every change, whether a mutation, a job or ADMIN_EMAIL made it. If a rule is
+  // broken, nothing is saved.
   fn rules(before: State, after: State, edit tx: saved_state.Tx) {
     State { names, jobs, qualifications } = after
     (user_id, is_inspector, at) = (tx.user_id, tx.role >= Role.inspector.rank(), tx.now)
