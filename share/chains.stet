@@ -15,18 +15,18 @@ pub table Standing | label: Str  | is_alive: Bool {
 }
 
 // `links` are the confirmed jobs that kept it alive, and `waiting` are those that could still join
-// them. `hoped_last_day` is what confirming all of those would give. `too_late` are the confirmed
-// jobs that fit, but were done after the lapse. Its paper dates are split in the same way, between
-// `paper_links` and `paper_too_late`. Each list has the oldest first. `needs_weld` says that it's
-// alive, or has lapsed without being replaced and would be alive if `waiting` were confirmed.
-// `rescue` is for a lapsed one that only its rejected jobs could still save.
+// them. `last_day_with_waiting` is what confirming all of those would give. `too_late` are the
+// confirmed jobs that fit, but were done after the lapse. Its paper dates are split in the same
+// way, between `paper_links` and `paper_too_late`. Each list has the oldest first. `needs_weld`
+// says that it's alive, or has lapsed without being replaced and would be alive if `waiting` were
+// confirmed. `rescue` is for a lapsed one that only its rejected jobs could still save.
 pub data Chain {
   qualification: Qualification,
   standing: Standing,
   last_day: Date,
   links: List<Job>,
   waiting: List<Job>,
-  hoped_last_day: Date,
+  last_day_with_waiting: Date,
   too_late: List<Job>,
   paper_links: List<Date>,
   paper_too_late: List<Date>,
@@ -81,14 +81,14 @@ pub fn of(qualification: Qualification, book: Logbook) -> Chain {
   claim every job: Job {
     result.links.has(job)
       == (book.jobs.has(job)
-        and continuity.counts(job, qualification)
+        and continuity.counts(job, qualification, :confirmed_only)
         and job.work.done_on <= result.last_day)
   }
 
   claim every job: Job {
     result.too_late.has(job)
       == (book.jobs.has(job)
-        and continuity.counts(job, qualification)
+        and continuity.counts(job, qualification, :confirmed_only)
         and job.work.done_on > result.last_day)
   }
 
@@ -102,13 +102,15 @@ pub fn of(qualification: Qualification, book: Logbook) -> Chain {
       == (continuity.is_on_paper(day, qualification) and day > result.last_day)
   }
 
-  claim result.hoped_last_day == continuity.hoped_last_day(qualification, book.jobs)
+  claim result.last_day_with_waiting
+    == continuity.last_day(qualification, book.jobs, basis: :with_waiting)
+  claim result.last_day_with_waiting >= result.last_day
   claim every job: Job {
     result.waiting.has(job)
       == (book.jobs.has(job)
         and job.status is :waiting
-        and continuity.may_count(job, qualification)
-        and job.work.done_on <= result.hoped_last_day)
+        and continuity.counts(job, qualification, :with_waiting)
+        and job.work.done_on <= result.last_day_with_waiting)
   }
 
   claim is_oldest_first(result.links)
@@ -117,29 +119,38 @@ pub fn of(qualification: Qualification, book: Logbook) -> Chain {
 
   claim result.needs_weld
     == (result.standing.is_alive
-      or (result.standing is :lapsed and book.today <= result.hoped_last_day))
+      or (result.standing is :lapsed and book.today <= result.last_day_with_waiting))
   claim (result.rescue is not none)
     == (result.standing is :lapsed
-      and result.hoped_last_day < book.today <= continuity.best_last_day(qualification, book.jobs))
+      and result.last_day_with_waiting
+        < book.today
+        <= continuity.last_day(qualification, book.jobs, basis: :with_waiting_and_rejected))
   claim if result.rescue is some(rescue) { is_rescue_of(rescue, qualification, book.jobs) }
 
   last_day = continuity.last_day(qualification, book.jobs)
-  hoped_last_day = continuity.hoped_last_day(qualification, book.jobs)
+  last_day_with_waiting = continuity.last_day(qualification, book.jobs, basis: :with_waiting)
+  proof continuity.waiting_only_helps_in_time(qualification, book.jobs)
   eligible = eligible_jobs(qualification, book.jobs)
   on_paper = continuity.paper_dates(qualification).sorted()
+  prove every day: Date {
+    on_paper.has(day) == continuity.is_on_paper(day, qualification)
+  }
+
   standing = standing_of(qualification, last_day, book)
   Chain {
     qualification,
     standing,
     last_day,
     links: eligible.filter(job => job.status is :confirmed(_) and job.work.done_on <= last_day),
-    waiting: eligible.filter(job => job.status is :waiting and job.work.done_on <= hoped_last_day),
-    hoped_last_day,
+    waiting: eligible.filter(
+      job => job.status is :waiting and job.work.done_on <= last_day_with_waiting
+    ),
+    last_day_with_waiting,
     too_late: eligible.filter(job => job.status is :confirmed(_) and job.work.done_on > last_day),
     paper_links: on_paper.filter(day => day <= last_day),
     paper_too_late: on_paper.filter(day => day > last_day),
-    needs_weld: standing is not :replaced | :withdrawn and book.today <= hoped_last_day,
-    rescue: if standing is :lapsed and hoped_last_day < book.today {
+    needs_weld: standing is not :replaced | :withdrawn and book.today <= last_day_with_waiting,
+    rescue: if standing is :lapsed and last_day_with_waiting < book.today {
       rescue_of(qualification, book, eligible)
     } else {
       none
@@ -148,13 +159,14 @@ pub fn of(qualification: Qualification, book: Logbook) -> Chain {
 }
 
 spec fn is_rescue_of(rescue: Rescue, qualification: Qualification, jobs: [Job]) -> Bool {
-  rescue.last_day == continuity.best_last_day(qualification, jobs) and every job: Job {
-    rescue.jobs.has(job)
-      == (jobs.has(job)
-        and job.status is :waiting | :rejected(_)
-        and continuity.could_count(job, qualification)
-        and job.work.done_on <= rescue.last_day)
-  }
+  rescue.last_day == continuity.last_day(qualification, jobs, basis: :with_waiting_and_rejected)
+    and every job: Job {
+      rescue.jobs.has(job)
+        == (jobs.has(job)
+          and job.status is :waiting | :rejected(_)
+          and continuity.counts(job, qualification, :with_waiting_and_rejected)
+          and job.work.done_on <= rescue.last_day)
+    }
 }
 
 fn rescue_of(qualification: Qualification, book: Logbook, eligible: [Job]) -> Rescue? {
@@ -162,10 +174,12 @@ fn rescue_of(qualification: Qualification, book: Logbook, eligible: [Job]) -> Re
     eligible.has(job) == (book.jobs.has(job) and continuity.is_eligible(job.work, qualification))
   }
 
-  claim (result is not none) == (book.today <= continuity.best_last_day(qualification, book.jobs))
+  claim (result is not none)
+    == (book.today
+      <= continuity.last_day(qualification, book.jobs, basis: :with_waiting_and_rejected))
   claim if result is some(rescue) { is_rescue_of(rescue, qualification, book.jobs) }
 
-  last_day = continuity.best_last_day(qualification, book.jobs)
+  last_day = continuity.last_day(qualification, book.jobs, basis: :with_waiting_and_rejected)
   if last_day < book.today { return none }
   jobs = eligible.filter(job => job.status is not :confirmed(_) and job.work.done_on <= last_day)
   Rescue { last_day, jobs }
@@ -211,7 +225,7 @@ pub fn Chain.is_past(self) -> Bool { @standing is :replaced | :withdrawn }
 // The day to weld by, if it needs a weld. One that's alive doesn't rely on work that's waiting,
 // which may yet be rejected.
 pub fn Chain.deadline(self) -> Date {
-  if @standing.is_alive { @last_day } else { @hoped_last_day }
+  if @standing.is_alive { @last_day } else { @last_day_with_waiting }
 }
 
 // Whether it has lapsed for good, with no later test to replace it.
@@ -253,15 +267,15 @@ pub proof fn late_days_are_true(qualification: Qualification, book: Logbook) {
 
 // "Once confirmed, it runs to …" is a promise. It's kept once the jobs that the chain shows as
 // waiting are confirmed, whatever becomes of any others that were waiting.
-pub proof fn hope_comes_true(qualification: Qualification, book: Logbook, later: [Job]) {
+pub proof fn waiting_day_comes_true(qualification: Qualification, book: Logbook, later: [Job]) {
   require every job in book.jobs {
     if job.status is :confirmed(_) { later.has(job) }
   }
 
   require every job in of(qualification, book).waiting { continuity.has_confirmed(later, job.work) }
-  claim continuity.last_day(qualification, later) >= of(qualification, book).hoped_last_day
+  claim continuity.last_day(qualification, later) >= of(qualification, book).last_day_with_waiting
 
-  continuity.confirming_reaches_hope(qualification, book.jobs, later)
+  continuity.confirming_reaches_it(qualification, book.jobs, :with_waiting, later)
 }
 
 // Nobody is told that they need a new test if any of their jobs, as now written, could still save
@@ -274,7 +288,7 @@ pub proof fn no_needless_test(qualification: Qualification, book: Logbook, later
 
   claim continuity.last_day(qualification, later) < book.today
 
-  continuity.best_is_the_most(qualification, book.jobs, later)
+  continuity.only_new_work_goes_further(qualification, book.jobs, later)
 }
 
 // "It can still be saved, and would run to …" is a promise too. It's kept, to the day, once the
@@ -297,8 +311,8 @@ pub proof fn rescue_comes_true(
 
   claim book.today <= continuity.last_day(qualification, later) == rescue.last_day
 
-  continuity.confirming_reaches_best(qualification, book.jobs, later)
-  continuity.best_is_the_most(qualification, book.jobs, later)
+  continuity.confirming_reaches_it(qualification, book.jobs, :with_waiting_and_rejected, later)
+  continuity.only_new_work_goes_further(qualification, book.jobs, later)
 }
 
 // Waiting or rejected work never changes a qualification's standing or its last day.

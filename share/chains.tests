@@ -39,7 +39,8 @@ test "a waiting job that bridges a gap would bring the later ones with it" {
   jobs = [waiting("2027-06-01"), confirmed("2026-11-01"), waiting("2026-06-01")]
   chain = of(tig, book("2027-06-01", [tig], jobs))
   expect chain.last_day == day("2026-07-15") and chain.links.is_empty()
-  expect chain.hoped_last_day == day("2027-05-01") and chain.waiting == [waiting("2026-06-01")]
+  expect chain.last_day_with_waiting == day("2027-05-01")
+    and chain.waiting == [waiting("2026-06-01")]
 }
 
 test "a rejected job gives no hope of a later last day" {
@@ -47,7 +48,7 @@ test "a rejected job gives no hope of a later last day" {
   remark = logbook.Remark { signed: signature("2026-06-02"), reason: "No" }
   chain =
     of(tig, book("2026-06-02", [tig], [Job { ..waiting("2026-06-01"), status: :rejected(remark) }]))
-  expect chain.hoped_last_day == day("2026-07-15") and chain.waiting.is_empty()
+  expect chain.last_day_with_waiting == day("2026-07-15") and chain.waiting.is_empty()
 }
 
 test "of two lapsed qualifications for the same work, the later still asks for attention" {
@@ -58,10 +59,10 @@ test "of two lapsed qualifications for the same work, the later still asks for a
 test "a waiting job raises hopes if it was done on the last day, and not on the day after" {
   tig = qualification("2026-01-15")
   in_time = of(tig, book("2026-08-01", [tig], [waiting("2026-07-15")]))
-  expect in_time.hoped_last_day == day("2027-01-15") and in_time.waiting.size == 1
+  expect in_time.last_day_with_waiting == day("2027-01-15") and in_time.waiting.size == 1
 
   late = of(tig, book("2026-08-01", [tig], [waiting("2026-07-16")]))
-  expect late.hoped_last_day == day("2026-07-15") and late.waiting.is_empty()
+  expect late.last_day_with_waiting == day("2026-07-15") and late.waiting.is_empty()
 }
 
 fn rescue_on(today: Str, jobs: [Job]) -> Rescue? {

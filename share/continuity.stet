@@ -1,6 +1,6 @@
 // The six-month rule: which jobs count towards a qualification, and when it lapses.
 import time { Date }
-import ./logbook { Job, Qualification }
+import ./logbook { Job, Qualification, Status }
 import ./welds { Scope, Thickness, Work }
 
 part confirming
@@ -16,10 +16,6 @@ pub fn six_months_after(day: Date) -> Date {
   }
 
   day.plus_months(6) else end_of_time
-}
-
-spec fn is_in_range(thickness: Thickness, scope: Scope) -> Bool {
-  scope.thinnest <= thickness and if scope.thickest is some(limit) { thickness <= limit }
 }
 
 // Whether all of the work is inside the scope.
@@ -43,22 +39,6 @@ pub fn is_eligible(work: Work, qualification: Qualification) -> Bool {
     and work.done_on <= (qualification.withdrawal?.signed.on else end_of_time)
 }
 
-// The claims' own account of which jobs count, which is kept apart from the code's.
-pub spec fn counts(job: Job, qualification: Qualification) -> Bool {
-  job.status is :confirmed(_)
-    and fits(job.work, qualification.scope)
-    and qualification.tested_on <= job.work.done_on
-    and if qualification.withdrawal is some(remark) { job.work.done_on <= remark.signed.on }
-}
-
-// Whether the job counts already, or is waiting and would count if it were confirmed.
-pub spec fn may_count(job: Job, qualification: Qualification) -> Bool {
-  job.status is :confirmed(_) | :waiting
-    and fits(job.work, qualification.scope)
-    and qualification.tested_on <= job.work.done_on
-    and if qualification.withdrawal is some(remark) { job.work.done_on <= remark.signed.on }
-}
-
 // The dates of its paper record, unless that's struck out.
 pub fn paper_dates(qualification: Qualification) -> List<Date> {
   claim every day: Date { result.has(day) == is_on_paper(day, qualification) }
@@ -66,33 +46,23 @@ pub fn paper_dates(qualification: Qualification) -> List<Date> {
   qualification.paper?.dates else []
 }
 
-// The claims' own account of which paper dates count.
-pub spec fn is_on_paper(day: Date, qualification: Qualification) -> Bool {
-  qualification.paper is some(paper) and paper.dates.has(day)
-}
+// Which jobs a last day is worked out from. Only the first gives the real one, and the others say
+// what it would be if more jobs were confirmed as they're now written.
+pub type Basis = confirmed_only | with_waiting | with_waiting_and_rejected
 
-// Whether neither the test nor any paper date up to `day` carries the qualification past it.
-spec fn paper_runs_out_by(day: Date, qualification: Qualification) -> Bool {
-  six_months_after(qualification.tested_on) <= day and every done: Date {
-    if is_on_paper(done, qualification) and done <= day { six_months_after(done) <= day }
-  }
-}
-
-// Whether no job that was done by `day` carries it past that either.
-spec fn runs_out_by(day: Date, qualification: Qualification, jobs: [Job]) -> Bool {
-  paper_runs_out_by(day, qualification) and every job in jobs {
-    if counts(job, qualification) and job.work.done_on <= day {
-      six_months_after(job.work.done_on) <= day
-    }
-  }
+table Basis.takes(self, status: Status) -> Bool {
+  _                          | :confirmed(_) => true
+  :with_waiting              | :waiting      => true
+  :with_waiting_and_rejected | _             => true
+  _                          | _             => false
 }
 
 // The last day on which the qualification is current. It has lapsed on the next.
-pub fn last_day(qualification: Qualification, jobs: [Job]) -> Date {
+pub fn last_day(qualification: Qualification, jobs: [Job], basis: Basis = :confirmed_only) -> Date {
   // It's the first day that nothing carries the qualification past.
-  claim runs_out_by(result, qualification, jobs)
+  claim runs_out_by(result, qualification, jobs, basis)
   claim every day: Date {
-    if runs_out_by(day, qualification, jobs) { result <= day }
+    if runs_out_by(day, qualification, jobs, basis) { result <= day }
   }
 
   // Nobody is ever shown as qualified who had gone six months without a test, a paper date or a job
@@ -100,90 +70,16 @@ pub fn last_day(qualification: Qualification, jobs: [Job]) -> Date {
   claim every day: Date {
     if six_months_after(qualification.tested_on) < day <= result {
       has_paper_before(day, qualification) or any job in jobs {
-        counts(job, qualification) and job.work.done_on < day <= six_months_after(job.work.done_on)
+        counts(job, qualification, basis)
+          and job.work.done_on < day <= six_months_after(job.work.done_on)
       }
     }
   }
 
-  carried_with_paper(qualification, days_worked(qualification, jobs))
-}
-
-spec fn has_paper_before(day: Date, qualification: Qualification) -> Bool {
-  any done: Date {
-    is_on_paper(done, qualification) and done < day <= six_months_after(done)
-  }
-}
-
-fn days_worked(qualification: Qualification, jobs: [Job]) -> List<Date> {
-  jobs
-    .filter(job => job.status is :confirmed(_) and is_eligible(job.work, qualification))
+  worked = jobs
+    .filter(job => basis.takes(job.status) and is_eligible(job.work, qualification))
     .map(job => job.work.done_on)
-}
-
-// Like `runs_out_by`, if every job that's waiting were confirmed.
-spec fn hope_runs_out_by(day: Date, qualification: Qualification, jobs: [Job]) -> Bool {
-  paper_runs_out_by(day, qualification) and every job in jobs {
-    if may_count(job, qualification) and job.work.done_on <= day {
-      six_months_after(job.work.done_on) <= day
-    }
-  }
-}
-
-// What the last day would be if every job that's waiting were confirmed.
-pub fn hoped_last_day(qualification: Qualification, jobs: [Job]) -> Date {
-  claim hope_runs_out_by(result, qualification, jobs)
-  claim every day: Date {
-    if hope_runs_out_by(day, qualification, jobs) { result <= day }
-  }
-
-  claim result >= last_day(qualification, jobs)
-
-  // No hope is raised unless an inspector has a job to confirm that was done before the lapse.
-  claim if result > last_day(qualification, jobs) {
-    any job in jobs {
-      job.status is :waiting
-        and may_count(job, qualification)
-        and job.work.done_on <= last_day(qualification, jobs)
-    }
-  }
-
-  days = jobs
-    .filter(job => job.status is not :rejected(_) and is_eligible(job.work, qualification))
-    .map(job => job.work.done_on)
-  carried_with_paper(qualification, days)
-}
-
-// Whether the job would count if it were confirmed as it's now written, whatever its status.
-pub spec fn could_count(job: Job, qualification: Qualification) -> Bool {
-  fits(job.work, qualification.scope)
-    and qualification.tested_on <= job.work.done_on
-    and if qualification.withdrawal is some(remark) { job.work.done_on <= remark.signed.on }
-}
-
-// Like `runs_out_by`, if every job were confirmed.
-spec fn best_runs_out_by(day: Date, qualification: Qualification, jobs: [Job]) -> Bool {
-  paper_runs_out_by(day, qualification) and every job in jobs {
-    if could_count(job, qualification) and job.work.done_on <= day {
-      six_months_after(job.work.done_on) <= day
-    }
-  }
-}
-
-// What the last day would be if every job were confirmed, even those that were rejected.
-pub fn best_last_day(qualification: Qualification, jobs: [Job]) -> Date {
-  claim best_runs_out_by(result, qualification, jobs)
-  claim every day: Date {
-    if best_runs_out_by(day, qualification, jobs) { result <= day }
-  }
-
-  days = jobs.filter(job => is_eligible(job.work, qualification)).map(job => job.work.done_on)
-  carried_with_paper(qualification, days)
-}
-
-spec fn work_runs_out_by(day: Date, worked: [Date]) -> Bool {
-  every done in worked {
-    if done <= day { six_months_after(done) <= day }
-  }
+  carried_with_paper(qualification, worked)
 }
 
 // Paper dates and jobs make one chain, so either can close a gap in the other.
@@ -236,6 +132,59 @@ pub fn carried_to(start: Date, worked: [Date]) -> Date {
   last
 }
 
+// ## The claims' own definitions
+
+spec fn is_in_range(thickness: Thickness, scope: Scope) -> Bool {
+  scope.thinnest <= thickness and if scope.thickest is some(limit) { thickness <= limit }
+}
+
+pub spec fn counts(job: Job, qualification: Qualification, basis: Basis) -> Bool {
+  is_taken = match basis {
+    :confirmed_only => job.status is :confirmed(_)
+    :with_waiting => job.status is :confirmed(_) | :waiting
+    :with_waiting_and_rejected => true
+  }
+
+  is_taken
+    and fits(job.work, qualification.scope)
+    and qualification.tested_on <= job.work.done_on
+    and if qualification.withdrawal is some(remark) { job.work.done_on <= remark.signed.on }
+}
+
+pub spec fn is_on_paper(day: Date, qualification: Qualification) -> Bool {
+  qualification.paper is some(paper) and paper.dates.has(day)
+}
+
+spec fn has_paper_before(day: Date, qualification: Qualification) -> Bool {
+  any done: Date {
+    is_on_paper(done, qualification) and done < day <= six_months_after(done)
+  }
+}
+
+// Whether neither the test nor any paper date up to `day` carries the qualification past it.
+spec fn paper_runs_out_by(day: Date, qualification: Qualification) -> Bool {
+  six_months_after(qualification.tested_on) <= day and every done: Date {
+    if is_on_paper(done, qualification) and done <= day { six_months_after(done) <= day }
+  }
+}
+
+// Whether no job that was done by `day` carries it past that either.
+spec fn runs_out_by(day: Date, qualification: Qualification, jobs: [Job], basis: Basis) -> Bool {
+  paper_runs_out_by(day, qualification) and every job in jobs {
+    if counts(job, qualification, basis) and job.work.done_on <= day {
+      six_months_after(job.work.done_on) <= day
+    }
+  }
+}
+
+spec fn work_runs_out_by(day: Date, worked: [Date]) -> Bool {
+  every done in worked {
+    if done <= day { six_months_after(done) <= day }
+  }
+}
+
+// ## What follows from the rule
+
 // Work that's done after a lapse never revives a qualification, however much of it there is.
 pub proof fn late_work_never_revives(qualification: Qualification, jobs: [Job], with_late: [Job]) {
   require every job in with_late {
@@ -261,8 +210,9 @@ pub proof fn stops_without_later_work(qualification: Qualification, jobs: [Job],
     if is_on_paper(done, qualification) { done <= day }
   }
 
-  claim last_day(qualification, jobs) <= six_months_after(day)
-    or any job in jobs { counts(job, qualification) and job.work.done_on > day }
+  claim last_day(qualification, jobs) <= six_months_after(day) or any job in jobs {
+    counts(job, qualification, :confirmed_only) and job.work.done_on > day
+  }
 
   prove every done: Date {
     if done <= day { six_months_after(done) <= six_months_after(day) }

@@ -18,9 +18,10 @@ pub type Effect =
 
 pub fn Effect.counts(self) -> Bool { self is :carried(_) | :extends(_, _) | :adds_nothing(_) }
 
-pub fn Effect.may_count(self) -> Bool { @counts() or self is :needs_earlier_job }
+// Whether it counts, or would once the earlier jobs that are waiting were confirmed.
+pub fn Effect.counts_with_waiting(self) -> Bool { @counts() or self is :needs_earlier_job }
 
-// `hoped_last_day` is how far all of the jobs that are waiting would carry that qualification.
+// `hoped_last_day` is its chain's `last_day_with_waiting`, as the queue's answer names it.
 pub data Impact { key qualification_id: Text, scope: Scope, effect: Effect, hoped_last_day: Date }
 
 // Returns none for a qualification in another process or metal, since that needs no explaining.
@@ -31,7 +32,7 @@ pub fn on_chain(work: Work, is_confirmed: Bool, chain: Chain) -> Effect? {
   // Work is only called too late if no job that's waiting could change that.
   claim (result is some(:too_late(_)))
     == (continuity.is_eligible(work, chain.qualification)
-      and work.done_on > max(chain.last_day, chain.hoped_last_day))
+      and work.done_on > max(chain.last_day, chain.last_day_with_waiting))
   claim (result is some(:carried(_)))
     == (is_confirmed and result is some(effect) and effect.counts())
   claim if result is some(:carried(until)) { until == six_months_after(work.done_on) }
@@ -49,7 +50,7 @@ pub fn on_chain(work: Work, is_confirmed: Bool, chain: Chain) -> Effect? {
     return if work.done_on < qualification.tested_on { :before_test } else { :after_withdrawal }
   }
 
-  if work.done_on > chain.hoped_last_day and work.done_on > chain.last_day {
+  if work.done_on > chain.last_day_with_waiting and work.done_on > chain.last_day {
     return :too_late(chain.last_day)
   }
 
@@ -69,7 +70,7 @@ fn if_confirmed(work: Work, chain: Chain) -> Effect {
 spec fn is_about(impact: Impact, work: Work, is_confirmed: Bool, chain: Chain) -> Bool {
   impact.qualification_id == chain.qualification.id
     and impact.scope == chain.qualification.scope
-    and impact.hoped_last_day == chain.hoped_last_day
+    and impact.hoped_last_day == chain.last_day_with_waiting
     and on_chain(work, is_confirmed, chain) == impact.effect
 }
 
@@ -101,8 +102,8 @@ spec fn names_all_that_count(
   }
 }
 
-// This leaves out a qualification that's withdrawn, and one that's replaced unless the work may
-// count towards it.
+// This leaves out a qualification that's withdrawn, and one that's replaced unless the work counts
+// towards it, or would with the jobs that are waiting.
 pub fn of_work(work: Work, is_confirmed: Bool, all: [Chain]) -> List<Impact> {
   claim names_only_effects(result, work, is_confirmed, all)
   claim names_all_that_count(result, work, is_confirmed, all)
@@ -111,9 +112,9 @@ pub fn of_work(work: Work, is_confirmed: Bool, all: [Chain]) -> List<Impact> {
   claim every chain in all {
     if chain.standing is not :withdrawn
         and continuity.is_eligible(work, chain.qualification)
-        and work.done_on <= chain.hoped_last_day {
+        and work.done_on <= chain.last_day_with_waiting {
       any impact in result {
-        impact.qualification_id == chain.qualification.id and impact.effect.may_count()
+        impact.qualification_id == chain.qualification.id and impact.effect.counts_with_waiting()
       }
     }
   }
@@ -123,7 +124,8 @@ pub fn of_work(work: Work, is_confirmed: Bool, all: [Chain]) -> List<Impact> {
     invariant names_only_effects(impacts, work, is_confirmed, all)
 
     effect = on_chain(work, is_confirmed, chain) else continue
-    if chain.standing is :withdrawn or (chain.standing is :replaced and not effect.may_count()) {
+    if chain.standing is :withdrawn
+        or (chain.standing is :replaced and not effect.counts_with_waiting()) {
       continue
     }
 
@@ -131,7 +133,7 @@ pub fn of_work(work: Work, is_confirmed: Bool, all: [Chain]) -> List<Impact> {
       qualification_id: chain.qualification.id,
       scope: chain.qualification.scope,
       effect,
-      hoped_last_day: chain.hoped_last_day,
+      hoped_last_day: chain.last_day_with_waiting,
     })
   }
 
@@ -163,7 +165,7 @@ pub proof fn preview_comes_true(
   claim continuity.last_day(qualification, later)
     == promised_last_day(on_chain(job.work, false, chain), chain)
 
-  if continuity.counts(job, qualification) and job.work.done_on <= chain.last_day {
+  if continuity.counts(job, qualification, :confirmed_only) and job.work.done_on <= chain.last_day {
     chains.late_days_are_true(qualification, book)
     continuity.one_more_in_time(qualification, book.jobs, job, later, chain.days_too_late())
   } else {

@@ -119,7 +119,7 @@ pub proof fn none_is_lost_by_waiting(book: Logbook, qualification: Qualification
   require book.today <= continuity.last_day(qualification, later)
   claim is_planned(chains.of(qualification, book), welds_for(chains.of_logbook(book)))
 
-  continuity.hope_is_the_most(qualification, book.jobs, later)
+  continuity.no_decision_goes_further(qualification, book.jobs, later)
 }
 
 // One that's alive is never left to rely on a job that may be rejected, and one that has lapsed is
@@ -133,7 +133,7 @@ pub proof fn deadlines_are_true(book: Logbook, chain: Chain) {
       == if book.today <= last_day {
         last_day
       } else {
-        continuity.hoped_last_day(chain.qualification, book.jobs)
+        continuity.last_day(chain.qualification, book.jobs, basis: :with_waiting)
       }
   }
 }
@@ -166,7 +166,7 @@ pub proof fn plan_works(book: Logbook, weld: Weld, chain: Chain, job: Job, with_
   if chain.standing.is_alive {
     continuity.more_work_never_hurts(chain.qualification, book.jobs, with_job)
   } else {
-    chains.hope_comes_true(chain.qualification, book, with_job)
+    chains.waiting_day_comes_true(chain.qualification, book, with_job)
   }
 
   advice_works(weld, chain, job, with_job)

@@ -181,6 +181,10 @@ pub proof fn no_saved_job_is_overlooked(
   require continuity.fits(saved.work, shown.scope)
   require shown.tested_on <= saved.work.done_on <= chains.of(shown, book).last_day
   claim chains.of(shown, book).last_day >= six_months_after(saved.work.done_on)
+
+  prove any logged in book.jobs {
+    logged.work == saved.work and continuity.counts(logged, shown, :confirmed_only)
+  }
 }
 
 // Nor is a paper date.
@@ -202,7 +206,7 @@ pub proof fn paper_stops_at_the_entry(book: Logbook, db: State, shown: Qualifica
   require is_logbook_of(book, db, book.welder_id, book.today) and book.qualifications.has(shown)
   claim chains.of(shown, book).last_day <= six_months_after(shown.entered.on)
     or any job in book.jobs {
-      continuity.counts(job, shown) and job.work.done_on > shown.entered.on
+      continuity.counts(job, shown, :confirmed_only) and job.work.done_on > shown.entered.on
     }
 
   // Both of these come from the `where` on a saved qualification.

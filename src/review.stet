@@ -202,7 +202,7 @@ fn waiting_in(book: Logbook) -> List<Waiting> {
 fn entry_for(job: logbook.Job, book: Logbook, all: [Chain]) -> Waiting {
   proved require job.status is :waiting
   proved require every chain in all {
-    if chain.standing.is_alive { book.today <= chain.hoped_last_day }
+    if chain.standing.is_alive { book.today <= chain.last_day_with_waiting }
   }
 
   claim is_truly_urgent(rank(result).1, job, all, book.today)
@@ -367,7 +367,7 @@ spec fn is_truly_urgent(by: Date, job: logbook.Job, all: [Chain], today: Date) -
 
 spec fn helps_to_keep(job: logbook.Job, chain: Chain, today: Date) -> Bool {
   chain.standing is not :withdrawn
-    and (chain.standing.is_alive or today <= chain.hoped_last_day)
+    and (chain.standing.is_alive or today <= chain.last_day_with_waiting)
     and effects.on_chain(job.work, false, chain) is some(:extends(_, _))
 }
 

@@ -106,7 +106,7 @@ fn watched(chain: Chain, book: Logbook) -> Watched {
     title: chain.qualification.scope.title(),
     standing: chain.standing,
     last_day: chain.last_day,
-    has_waiting_job: chain.hoped_last_day > chain.last_day,
+    has_waiting_job: chain.last_day_with_waiting > chain.last_day,
   }
 }
 
@@ -129,7 +129,7 @@ spec fn shows(row: Watched, chain: Chain, book: Logbook) -> Bool {
     and row.welder == book.welder
     and row.standing == chain.standing
     and row.last_day == chain.last_day
-    and row.has_waiting_job == (chain.hoped_last_day > chain.last_day)
+    and row.has_waiting_job == (chain.last_day_with_waiting > chain.last_day)
 }
 
 spec fn is_from(book: Logbook, row: Watched) -> Bool {

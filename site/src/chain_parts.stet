@@ -38,7 +38,7 @@ pub fn test_text(chain: Chain) -> Text {
 pub view Advice(chain: Chain) {
   live scope = chain.qualification.scope
   live deadline = locale.date(chain.deadline())
-  live is_hopeful = chain.needs_weld and chain.hoped_last_day > chain.last_day
+  live is_hopeful = chain.needs_weld and chain.last_day_with_waiting > chain.last_day
 
   <ul class="advice">
     if chain.needs_weld {
@@ -63,7 +63,7 @@ pub view Advice(chain: Chain) {
       <li>
         <Icon name={icons.hourglass}/>
         <span>
-          "Work that was done in time is waiting for an inspector. Once confirmed, it runs to {locale.date(chain.hoped_last_day)}."
+          "Work that was done in time is waiting for an inspector. Once confirmed, it runs to {locale.date(chain.last_day_with_waiting)}."
         </span>
       </li>
     }

@@ -5,7 +5,7 @@ import time { Date }
 import ../../share/effects { Effect, Impact }
 
 pub fn counts_towards_none(impacts: [Impact]) -> Bool {
-  not impacts.any(impact => impact.effect.may_count())
+  not impacts.any(impact => impact.effect.counts_with_waiting())
 }
 
 pub view Impacts(impacts: List<Impact>, today: Date) {

@@ -55,7 +55,7 @@ view FirstWeld(weld: Weld, book: Logbook) {
       </p>
     }
     if proviso(weld) is some(text) { <p class="tip">{text}</p> }
-    if urgent.standing.is_alive and urgent.hoped_last_day > urgent.last_day {
+    if urgent.standing.is_alive and urgent.last_day_with_waiting > urgent.last_day {
       <p class="tip">"A job like this is already waiting for an inspector."</p>
     }
     if book.is_own {
