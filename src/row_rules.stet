@@ -1,8 +1,9 @@
-// The tests behind `State.rules`. Each judges one row of a change, where `was` is none for a row
-// that's being added, and `now` is none for one that's being deleted.
+// The tests behind rules.stet. `was` is a row before the change, or none if it's being added. `now`
+// is that row after the change, or none if it's being deleted.
 import time { Date }
 import server/private_rows { Private }
-import ./state { Job, Paper, Qualification, Signature, StruckPaper }
+import ./names { first_admin, has_name, is_taken }
+import ./state { Job, Paper, Qualification, Signature, State, StruckPaper }
 
 // The rules have to judge every row, and they show none. main.stet stops any other use of this.
 fn inside<T>(stored: Private<T>) -> read T {
@@ -11,14 +12,51 @@ fn inside<T>(stored: Private<T>) -> read T {
   stored.read(private_rows.read_as(stored.owner)) else panic("its owner can read it")
 }
 
+// ## Names
+
+// `id` is the account whose name has changed, and `user_id` is whoever changed it.
+pub fn is_no_new_namesake(before: State, after: State, id: Str, user_id: Str) -> Bool {
+  name = after.names.get(id) else return true
+  is_from_settings = not before.names.has(id) and id == user_id and name == first_admin
+  has_name(before, id, name) or is_from_settings or not is_taken(after, id, name)
+}
+
+pub fn leaves_own_name_alone(before: State, after: State, id: Str, user_id: Str) -> Bool {
+  id != user_id
+    or not is_renamed(before, after, id)
+    or (has_name(before, id, first_admin) and not has_name(after, id, first_admin))
+}
+
+pub fn leaves_holder_alone(before: State, after: State, id: Str) -> Bool {
+  not is_renamed(before, after, id) or after.qualifications.count_by(it => it.welder, id) == 0
+}
+
+// Losing a name counts, but being given a first one doesn't.
+fn is_renamed(before: State, after: State, id: Str) -> Bool {
+  before.names.get(id) is some(was) and after.names.get(id) != was
+}
+
+// A change could break this by adding a row or by removing a name.
+pub fn are_logbooks_named(before: State, after: State) -> Bool {
+  State { names, jobs, qualifications } = after
+  jobs.all_new_values(before.jobs, row => row.owner, id => names.has(id))
+    and qualifications.all_new_values(before.qualifications, row => row.owner, id => names.has(id))
+    and names.all_changes(before.names, (id, _, now) => {
+      now is not none
+        or jobs.count_by(it => it.welder, id) + qualifications.count_by(it => it.welder, id) == 0
+    })
+}
+
 // ## Jobs
 
-pub fn is_welders_own_change(was: Private<Job>?, now: Private<Job>?, user_id: Str) -> Bool {
-  (was?.owner else user_id) == user_id and (now?.owner else user_id) == user_id
+// Anyone else can do no more than decide on it.
+pub fn is_left_to_its_welder(was: Private<Job>?, now: Private<Job>?, user_id: Str) -> Bool {
+  is_own = (was?.owner else user_id) == user_id and (now?.owner else user_id) == user_id
+  is_own or is_only_decided(was, now)
 }
 
 // Whether all that happened is that a waiting job was decided on.
-pub fn is_only_decided(was: Private<Job>?, now: Private<Job>?) -> Bool {
+fn is_only_decided(was: Private<Job>?, now: Private<Job>?) -> Bool {
   (some(earlier), some(later)) = (was, now) else return false
   earlier.owner == later.owner and inside(earlier) == Job { ..inside(later), status: :waiting }
 }
@@ -58,32 +96,45 @@ pub fn is_job_dated(was: Private<Job>?, now: Private<Job>?, at: Moment) -> Bool 
 
 // ## Qualifications
 
-pub fn is_fairly_signed(now: Private<Qualification>?, user_id: Str, is_inspector: Bool) -> Bool {
-  qualification = now else return true
-  is_inspector and is_by_another(latest_signature(qualification), user_id, qualification.owner)
-}
-
-pub fn is_entered_or_withdrawn(was: Private<Qualification>?, now: Private<Qualification>?) -> Bool {
+// It's added without a withdrawal, and then only its paper changes, or it's withdrawn.
+pub fn stays_as_entered(was: Private<Qualification>?, now: Private<Qualification>?) -> Bool {
   later = now else return false
   earlier = was else return inside(later).withdrawal is none
-  earlier.owner == later.owner
-    and inside(earlier) == Qualification { ..inside(later), withdrawal: none }
+  is_only_paper(was, now)
+    or (earlier.owner == later.owner
+      and inside(earlier) == Qualification { ..inside(later), withdrawal: none })
 }
 
-pub fn is_qualification_dated(now: Private<Qualification>?, at: Moment) -> Bool {
-  qualification = now else return true
-  is_today_somewhere(latest_signature(qualification).on, at)
+pub fn is_fairly_signed(
+  was: Private<Qualification>?,
+  now: Private<Qualification>?,
+  user_id: Str,
+  is_inspector: Bool,
+) -> Bool {
+  (some(signed), some(later)) = (qualification_signature(was, now), now) else return true
+  is_inspector and is_by_another(signed, user_id, later.owner)
 }
 
-fn latest_signature(qualification: Private<Qualification>) -> Signature {
-  inside(qualification).withdrawal?.signed else inside(qualification).entered
+pub fn is_qualification_dated(
+  was: Private<Qualification>?,
+  now: Private<Qualification>?,
+  at: Moment,
+) -> Bool {
+  qualification_signature(was, now) is not some(signed) or is_today_somewhere(signed.on, at)
 }
 
-// ## Paper records
+// The signature on the entry or the withdrawal that the change makes. It's none for a change to
+// just the paper, which has a signature of its own.
+fn qualification_signature(
+  was: Private<Qualification>?,
+  now: Private<Qualification>?,
+) -> Signature? {
+  later = try now
+  if is_only_paper(was, now) { return none }
+  inside(later).withdrawal?.signed else inside(later).entered
+}
 
-// Whether the change leaves all but a qualification's paper as it was. The tests below judge it
-// then.
-pub fn is_only_paper(was: Private<Qualification>?, now: Private<Qualification>?) -> Bool {
+fn is_only_paper(was: Private<Qualification>?, now: Private<Qualification>?) -> Bool {
   (some(earlier), some(later)) = (was, now) else return false
   earlier.owner == later.owner and without_paper(inside(earlier)) == without_paper(inside(later))
 }
@@ -91,6 +142,8 @@ pub fn is_only_paper(was: Private<Qualification>?, now: Private<Qualification>?)
 fn without_paper(qualification: Qualification) -> Qualification {
   Qualification { ..qualification, paper: none, struck_papers: [] }
 }
+
+// ## Paper records
 
 data Papers { standing: Paper? = none, struck: List<StruckPaper> = [] }
 
