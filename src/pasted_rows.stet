@@ -5,6 +5,7 @@ import time { Date }
 import unicode
 import ../share/paper
 import ../share/welds { Certificate, Day, Metal, Millimeters, Process, Scope, Thickness }
+import ./qualifications { WeldTest }
 
 const most_rows = 200
 
@@ -17,6 +18,10 @@ pub data Row {
   tested_on: Day,
   certificate: Certificate,
   dates: List<Date>,
+}
+
+pub fn Row.weld_test(self) -> WeldTest {
+  WeldTest { scope: @scope, tested_on: @tested_on, certificate: @certificate }
 }
 
 // Leaves out the lines that are blank.

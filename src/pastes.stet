@@ -1,7 +1,6 @@
 // Enters a whole shop's qualifications and their paper at once, from pasted rows.
 import calls
 import time { Date }
-import unicode
 import server/backend { Now, ServerZone, Tx, User }
 import server/private_rows { Private }
 import ../share/chains { Standing }
@@ -14,7 +13,7 @@ import ./calendar
 import ./logbooks
 import ./names
 import ./pasted_rows { Row }
-import ./qualifications
+import ./qualifications { WeldTest, are_same_test, test_of }
 import ./roles { Role }
 import ./state { Paper, Qualification, Signature, State }
 
@@ -181,12 +180,11 @@ fn check_line(
   row = pasted_rows.read(line.text)
   welder_id = names.only_one_called(db, row.name)
   access.check_may_qualify(db, caller, welder_id)
-  qualifications.check_is_new(
-    db, caller, welder_id, row.scope, row.tested_on, row.certificate, today,
-  )
-  if earlier.first_where(entry => entry.is_same_as(welder_id, row)) is some(first) {
-    fail calls.invalid("It repeats line {first.line}.")
-  }
+  taken = row.weld_test()
+  qualifications.check_is_new(db, caller, welder_id, taken, today)
+  repeated =
+    earlier.first_where(it => it.welder_id == welder_id and taken.is_same_as(it.row.weld_test()))
+  if repeated is some(first) { fail calls.invalid("It repeats line {first.line}.") }
 
   dates = if row.dates.is_empty() {
     none
@@ -195,13 +193,6 @@ fn check_line(
   }
 
   Entry { line: line.number, welder_id, row, dates }
-}
-
-fn Entry.is_same_as(self, welder_id: Str, other: Row) -> Bool {
-  @welder_id == welder_id
-    and @row.scope == other.scope
-    and @row.tested_on == other.tested_on
-    and unicode.name_key(@row.certificate) == unicode.name_key(other.certificate)
 }
 
 fn Entry.to_saved(self, source: Source, signed: Signature) -> Qualification {
@@ -238,12 +229,16 @@ spec fn are_read_from(lines: [pasted_rows.Line], entries: [Entry]) -> Bool {
   entries.size == lines.size and every i in 0..lines.size { is_read_from(lines[i], entries[i]) }
 }
 
+spec fn test_in(row: Row) -> WeldTest {
+  WeldTest { scope: row.scope, tested_on: row.tested_on, certificate: row.certificate }
+}
+
 // Whether the row names just this welder, and this inspector could enter it for them by hand.
 spec fn may_enter(row: Row, welder_id: Str, db: State, inspector_id: Str, today: Date) -> Bool {
   (every id: Text { names.is_called(db, id, row.name) == (id == welder_id) })
     and welder_id != inspector_id
     and row.tested_on <= today
-    and not qualifications.is_entered(db, welder_id, row.scope, row.tested_on, row.certificate)
+    and not qualifications.is_entered(db, welder_id, test_in(row))
     and (row.dates.is_empty() or paper.are_fair(row.dates, row.tested_on, today))
 }
 
@@ -257,9 +252,7 @@ spec fn is_fair(entry: Entry, db: State, inspector_id: Str, today: Date) -> Bool
 }
 
 spec fn repeats(entry: Entry, other: Entry) -> Bool {
-  (entry.welder_id, entry.row.scope, entry.row.tested_on)
-      == (other.welder_id, other.row.scope, other.row.tested_on)
-    and unicode.name_key(entry.row.certificate) == unicode.name_key(other.row.certificate)
+  entry.welder_id == other.welder_id and are_same_test(test_in(entry.row), test_in(other.row))
 }
 
 spec fn has_no_repeats(entries: [Entry]) -> Bool {
@@ -272,8 +265,7 @@ spec fn are_twins(db: State, id: Str, other_id: Str) -> Bool {
   db.qualifications.row(id) is some(stored)
     and as_saved.qualification(db, stored.owner, id) is some(saved)
     and as_saved.qualification(db, stored.owner, other_id) is some(other)
-    and (saved.scope, saved.tested_on) == (other.scope, other.tested_on)
-    and unicode.name_key(saved.certificate) == unicode.name_key(other.certificate)
+    and are_same_test(test_of(saved), test_of(other))
 }
 
 // Whether these ids are new, and every other qualification is as it was.

@@ -4,6 +4,7 @@ import time { Date }
 import unicode
 import server/backend { ServerZone, Tx }
 import server/private_rows { Private }
+import ../share/logbook
 import ../share/welds { Certificate, Day, Reason, Scope }
 import ./access { Caller }
 import ./as_saved
@@ -27,7 +28,7 @@ export mutation enter(
       and (old db).names.row(welder_id) is not none
       and calendar.is_real(zone, tx.now)
       and tested_on <= zone.to_local(tx.now).date
-      and not is_entered(old db, welder_id, scope, tested_on, certificate))
+      and not is_entered(old db, welder_id, WeldTest { scope, tested_on, certificate }))
 
   claim if succeeds {
     as_saved.qualification(db, welder_id, result)
@@ -37,7 +38,7 @@ export mutation enter(
   caller = access.writer(tx)
   access.check_may_qualify(db, caller, welder_id)
   entered = calendar.signature(tx, zone)
-  check_is_new(db, caller, welder_id, scope, tested_on, certificate, entered.on)
+  check_is_new(db, caller, welder_id, WeldTest { scope, tested_on, certificate }, entered.on)
 
   id = tx.new_id()
   db.qualifications.insert(id, Private(welder_id, Qualification {
@@ -50,28 +51,26 @@ export mutation enter(
   id
 }
 
-// Refuses a test that's still to come, or that has been entered already.
-pub fn check_is_new(
-  db: State,
-  caller: Caller,
-  welder_id: Str,
-  scope: Scope,
-  tested_on: Day,
-  certificate: Certificate,
-  today: Date,
-) {
-  proved require caller.is_inspector
-  claim succeeds
-    == (tested_on <= today and not is_entered(db, welder_id, scope, tested_on, certificate))
+// What tells one of a welder's qualifications from another.
+pub data WeldTest { scope: Scope, tested_on: Date, certificate: Str }
 
-  calendar.check_has_come(tested_on, today, "tested_on")
+pub fn WeldTest.is_same_as(self, other: WeldTest) -> Bool {
+  @scope == other.scope
+    and @tested_on == other.tested_on
+    and unicode.name_key(@certificate) == unicode.name_key(other.certificate)
+}
+
+// Refuses a test that's still to come, or that has been entered already.
+pub fn check_is_new(db: State, caller: Caller, welder_id: Str, taken: WeldTest, today: Date) {
+  proved require caller.is_inspector
+  claim succeeds == (taken.tested_on <= today and not is_entered(db, welder_id, taken))
+
+  calendar.check_has_come(taken.tested_on, today, "tested_on")
 
   // Two inspectors may be typing in the same certificate.
   is_repeat = logbooks.qualifications_of(db, caller, welder_id).any(earlier => {
-    earlier.withdrawal is none
-      and earlier.scope == scope
-      and earlier.tested_on == tested_on
-      and unicode.name_key(earlier.certificate) == unicode.name_key(certificate)
+    logbook.Qualification { scope, tested_on, certificate, withdrawal, .. } = earlier
+    withdrawal is none and taken.is_same_as(WeldTest { scope, tested_on, certificate })
   })
 
   if is_repeat {
@@ -101,18 +100,21 @@ export mutation withdraw(edit db: State, edit tx: Tx, zone: ServerZone, id: Text
   db.qualifications.put(id, Private(entry.welder_id, Qualification { ..entry.row, withdrawal }))
 }
 
-// The claims' own account of a repeat.
-pub spec fn is_entered(
-  db: State,
-  welder_id: Str,
-  scope: Scope,
-  tested_on: Day,
-  certificate: Str,
-) -> Bool {
+// ## The claims' own definitions
+
+pub spec fn are_same_test(one: WeldTest, other: WeldTest) -> Bool {
+  (one.scope, one.tested_on) == (other.scope, other.tested_on)
+    and unicode.name_key(one.certificate) == unicode.name_key(other.certificate)
+}
+
+pub spec fn test_of(saved: Qualification) -> WeldTest {
+  WeldTest { scope: saved.scope, tested_on: saved.tested_on, certificate: saved.certificate }
+}
+
+pub spec fn is_entered(db: State, welder_id: Str, taken: WeldTest) -> Bool {
   any other: Text {
     as_saved.qualification(db, welder_id, other) is some(earlier)
       and earlier.withdrawal is none
-      and (earlier.scope, earlier.tested_on) == (scope, tested_on)
-      and unicode.name_key(earlier.certificate) == unicode.name_key(certificate)
+      and are_same_test(test_of(earlier), taken)
   }
 }
