@@ -4,11 +4,11 @@ import locale
 import time { Date }
 import extra/data_table
 import ../../share/chains { Chain }
-import ../../share/continuity
 import ../../share/effects
 import ../../share/logbook { Job }
 import ./impacts
 import ./job_parts
+import ./steps
 
 data LinkRow {
   id: Text,
@@ -23,24 +23,18 @@ data LinkRow {
 LinkRow is fields.Fields
 
 fn link_rows(chain: Chain) -> List<LinkRow> {
-  var rows = List<LinkRow>(), previous = chain.qualification.tested_on
-  for link in chain.links {
-    done_on = link.work.done_on
-    if chain.paper_links.last_where(day => day <= done_on) is some(day) {
-      previous = max(previous, day)
-    }
-
+  var rows = List<LinkRow>()
+  for step in steps.of_chain(chain) {
+    link = chain.links[step.link else continue]
     rows.push(LinkRow {
       id: link.id,
       job: link.work.description,
-      done_on,
+      done_on: step.day,
       range: link.work.range(),
-      gap: time.days_between(previous, done_on),
-      until: min(continuity.six_months_after(done_on), chain.end()),
+      gap: step.gap,
+      until: step.until,
       confirmed: if link.status is :confirmed(signed) { job_parts.signed_text(signed) } else { "" },
     })
-
-    previous = done_on
   }
 
   rows.reversed()

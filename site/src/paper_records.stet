@@ -4,10 +4,10 @@ import locale
 import time { Date }
 import extra/data_table
 import ../../share/chains { Chain }
-import ../../share/continuity
 import ../../share/logbook { Logbook, Paper, StruckPaper }
 import ./job_parts { signed_text }
 import ./paper_forms { StrikeButton }
+import ./steps
 
 pub view PaperRecords(chain: Chain, book: Logbook) {
   live number = chain.qualification.struck_papers.size
@@ -55,13 +55,9 @@ data DateRow { day: Date, gap: Int? = none, until: Date? = none }
 DateRow is fields.Fields
 
 fn date_rows(chain: Chain) -> List<DateRow> {
-  worked = chain.days_worked()
-  in_time = chain.paper_links.map(day => DateRow {
-    day,
-    gap: time.days_between(worked.filter(other => other < day).max() else day, day),
-    until: min(continuity.six_months_after(day), chain.end()),
-  })
-
+  in_time = steps.of_chain(chain)
+    .filter(step => step.link is none)
+    .map(step => DateRow { day: step.day, gap: step.gap, until: step.until })
   (in_time + chain.paper_too_late.map(day => DateRow { day })).reversed()
 }
 
