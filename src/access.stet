@@ -80,20 +80,20 @@ pub fn check_may_read_logbook(db: State, caller: Caller, welder_id: Str) {
 }
 
 // A saved row, and whose logbook it's in.
-pub data Entry<T> { welder_id: Text, row: T }
+pub data Opened<T> { welder_id: Text, row: T }
 
 // Someone else's job looks just like one that doesn't exist.
-pub fn job(db: State, caller: Caller, id: Str) -> Entry<Job> {
+pub fn job(db: State, caller: Caller, id: Str) -> Opened<Job> {
   if db.jobs.get(id) is some(stored) and open(caller, stored) is some(row) {
-    return Entry { welder_id: stored.owner, row }
+    return Opened { welder_id: stored.owner, row }
   }
 
   fail calls.not_found("There's no such job. Its welder may have deleted it.")
 }
 
-pub fn qualification(db: State, caller: Caller, id: Str) -> Entry<Qualification> {
+pub fn qualification(db: State, caller: Caller, id: Str) -> Opened<Qualification> {
   if db.qualifications.get(id) is some(stored) and open(caller, stored) is some(row) {
-    return Entry { welder_id: stored.owner, row }
+    return Opened { welder_id: stored.owner, row }
   }
 
   fail calls.not_found("There's no such qualification.")
@@ -104,16 +104,16 @@ pub fn qualification(db: State, caller: Caller, id: Str) -> Entry<Qualification>
 pub fn Caller.owns(self, welder_id: Str) -> Bool { @id == welder_id }
 
 pub fn job_to_change(db: State, caller: Caller, id: Str) -> Job {
-  entry = job(db, caller, id)
-  if not caller.owns(entry.welder_id) {
+  opened = job(db, caller, id)
+  if not caller.owns(opened.welder_id) {
     fail calls.forbidden("Only the welder who logged a job can change it.")
   }
 
-  if entry.row.status is :confirmed(_) {
+  if opened.row.status is :confirmed(_) {
     fail calls.forbidden("That job has been confirmed, so it can't be changed.")
   }
 
-  entry.row
+  opened.row
 }
 
 // ## Signing
@@ -135,34 +135,34 @@ pub fn check_may_qualify(db: State, caller: Caller, welder_id: Str) {
   check_may_read_logbook(db, caller, welder_id)
 }
 
-pub fn qualification_to_withdraw(db: State, caller: Caller, id: Str) -> Entry<Qualification> {
+pub fn qualification_to_withdraw(db: State, caller: Caller, id: Str) -> Opened<Qualification> {
   caller.check_is_inspector()
-  entry = qualification(db, caller, id)
-  caller.check_may_sign_for(entry.welder_id)
-  if entry.row.withdrawal is not none {
+  opened = qualification(db, caller, id)
+  caller.check_may_sign_for(opened.welder_id)
+  if opened.row.withdrawal is not none {
     fail calls.invalid("That qualification has already been withdrawn.")
   }
 
-  entry
+  opened
 }
 
 // To add a paper record to it, or to strike one out.
-pub fn qualification_for_paper(db: State, caller: Caller, id: Str) -> Entry<Qualification> {
-  entry = qualification(db, caller, id)
-  caller.check_may_sign_for(entry.welder_id)
-  if entry.row.withdrawal is not none {
+pub fn qualification_for_paper(db: State, caller: Caller, id: Str) -> Opened<Qualification> {
+  opened = qualification(db, caller, id)
+  caller.check_may_sign_for(opened.welder_id)
+  if opened.row.withdrawal is not none {
     fail calls.invalid("That qualification has been withdrawn.")
   }
 
-  entry
+  opened
 }
 
-pub fn job_to_decide(db: State, caller: Caller, id: Str) -> Entry<Job> {
+pub fn job_to_decide(db: State, caller: Caller, id: Str) -> Opened<Job> {
   caller.check_is_inspector()
-  entry = job(db, caller, id)
-  caller.check_may_sign_for(entry.welder_id)
-  match entry.row.status {
-    :waiting => entry
+  opened = job(db, caller, id)
+  caller.check_may_sign_for(opened.welder_id)
+  match opened.row.status {
+    :waiting => opened
     :confirmed(_) => fail calls.invalid("That job has already been confirmed.")
     :rejected(_) => fail calls.invalid("That job has already been rejected.")
   }

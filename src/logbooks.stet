@@ -34,10 +34,10 @@ export query with_job(user: User, db: State, now: Now, zone: ServerZone, id: Tex
   }
 
   caller = access.reader(user)
-  entry = access.job(db, caller, id)
+  opened = access.job(db, caller, id)
   JobInBook {
-    job: shown_job(db, id, entry.row),
-    book: logbook_of(db, caller, entry.welder_id, calendar.date_at(now, zone)),
+    job: shown_job(db, id, opened.row),
+    book: logbook_of(db, caller, opened.welder_id, calendar.date_at(now, zone)),
   }
 }
 
@@ -58,10 +58,10 @@ export query with_qualification(
   }
 
   caller = access.reader(user)
-  entry = access.qualification(db, caller, id)
+  opened = access.qualification(db, caller, id)
   QualificationInBook {
-    qualification: shown_qualification(db, id, entry.row),
-    book: logbook_of(db, caller, entry.welder_id, calendar.date_at(now, zone)),
+    qualification: shown_qualification(db, id, opened.row),
+    book: logbook_of(db, caller, opened.welder_id, calendar.date_at(now, zone)),
   }
 }
 

@@ -39,16 +39,16 @@ export mutation add(
 
   claim if succeeds { changes_just(id, old db, db) }
 
-  entry = access.qualification_for_paper(db, access.writer(tx), id)
-  if entry.row.paper is not none {
+  opened = access.qualification_for_paper(db, access.writer(tx), id)
+  if opened.row.paper is not none {
     fail calls.invalid("That qualification already has a paper record. Strike that out first.")
   }
 
-  checked = paper.checked_dates(dates, entry.row.tested_on, entry.row.entered.on)
+  checked = paper.checked_dates(dates, opened.row.tested_on, opened.row.entered.on)
   added = Paper { source, dates: checked, signed: calendar.signature(tx, zone) }
-  row = Qualification { ..entry.row, paper: added }
+  row = Qualification { ..opened.row, paper: added }
   spec saved = row
-  db.qualifications.put(id, Private(entry.welder_id, row))
+  db.qualifications.put(id, Private(opened.welder_id, row))
   prove identical(open_to(tx, db, id), some(saved))
 }
 
@@ -81,8 +81,8 @@ export mutation strike(
 
   claim if succeeds { changes_just(id, old db, db) }
 
-  entry = access.qualification_for_paper(db, access.writer(tx), id)
-  var row = entry.row
+  opened = access.qualification_for_paper(db, access.writer(tx), id)
+  var row = opened.row
   if 0 <= number < row.struck_papers.size {
     fail calls.invalid("That paper record has already been struck out.")
   }
@@ -91,7 +91,7 @@ export mutation strike(
     else fail calls.not_found("There's no such paper record.")
   remark = Remark { signed: calendar.signature(tx, zone), reason }
   row.struck_papers.push(StruckPaper { paper: standing, strike: remark })
-  db.qualifications.put(id, Private(entry.welder_id, row))
+  db.qualifications.put(id, Private(opened.welder_id, row))
 }
 
 // The saved qualification, if it's someone else's, isn't withdrawn, and the caller is an inspector.

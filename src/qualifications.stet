@@ -95,9 +95,9 @@ export mutation withdraw(edit db: State, edit tx: Tx, zone: ServerZone, id: Text
       }
   }
 
-  entry = access.qualification_to_withdraw(db, access.writer(tx), id)
+  opened = access.qualification_to_withdraw(db, access.writer(tx), id)
   withdrawal = Remark { signed: calendar.signature(tx, zone), reason }
-  db.qualifications.put(id, Private(entry.welder_id, Qualification { ..entry.row, withdrawal }))
+  db.qualifications.put(id, Private(opened.welder_id, Qualification { ..opened.row, withdrawal }))
 }
 
 // ## The claims' own definitions

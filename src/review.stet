@@ -35,9 +35,9 @@ fn decide(edit db: State, tx: Tx, seen: Seen<logbook.Job>, status: Status) {
   claim if fails { identical(db, old db) }
 
   id = seen.value.id
-  entry = access.job_to_decide(db, access.writer(tx), id)
-  seen.check_unchanged(logbooks.shown_job(db, id, entry.row))
-  db.jobs.put(id, Private(entry.welder_id, Job { ..entry.row, status }))
+  opened = access.job_to_decide(db, access.writer(tx), id)
+  seen.check_unchanged(logbooks.shown_job(db, id, opened.row))
+  db.jobs.put(id, Private(opened.welder_id, Job { ..opened.row, status }))
 }
 
 export mutation confirm(edit db: State, edit tx: Tx, zone: ServerZone, seen: Seen<logbook.Job>) {

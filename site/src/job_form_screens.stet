@@ -5,7 +5,7 @@ import widgets/toasts
 import ../../share/welds { Day, Metal, Process, Work }
 import ../../src/jobs
 import ../../src/logbooks
-import ./job_parts { Outcome }
+import ./job_parts { JobRemarks }
 import ./job_preview { JobPreview }
 import ./layout { Shell }
 import ./work_fields { WorkFields }
@@ -51,7 +51,7 @@ view CorrectJob(id: Text) at "/jobs/{id}/edit" in Shell {
 
   <title>"Correct a job"</title>
   <h1>"Correct a job"</h1>
-  <Outcome job={@job}/>
+  <JobRemarks job={@job}/>
   if not @found.book.is_own {
     <p class="alert">"Only the welder who logged a job can change it."</p>
   } else if @job.status is not :confirmed(_) {

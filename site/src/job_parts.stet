@@ -41,7 +41,7 @@ pub fn signed_text(signed: Signature) -> Text {
 }
 
 // What the inspectors have said about a job.
-pub view Outcome(job: Job) {
+pub view JobRemarks(job: Job) {
   match job.status {
     :confirmed(signed) => <p class="alert success">
       "Confirmed by {signed_text(signed)}. It can't be changed."

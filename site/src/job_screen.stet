@@ -11,7 +11,7 @@ import ../../src/jobs
 import ../../src/logbooks
 import ./decision { Decision }
 import ./impacts { Impacts }
-import ./job_parts { JobFacts, Outcome, StatusBadge }
+import ./job_parts { JobFacts, JobRemarks, StatusBadge }
 import ./layout { Shell }
 import ./reading { reading }
 
@@ -38,7 +38,7 @@ view JobScreen(id: Text) at "/jobs/{id}" in Shell {
   </header>
   <div class="card stack">
     <JobFacts job={@job}/>
-    <Outcome job={@job}/>
+    <JobRemarks job={@job}/>
   </div>
   <section>
     <h2>"What it counts towards"</h2>

@@ -5,7 +5,7 @@ import ../../src/review { Waiting }
 import ./confirm_all { ConfirmAll }
 import ./decision { Decision }
 import ./impacts { Impacts }
-import ./job_parts { JobFacts, Outcome }
+import ./job_parts { JobFacts, JobRemarks }
 import ./layout { Shell }
 import ./reading { reading }
 
@@ -54,7 +54,7 @@ view WaitingCard(waiting: Waiting, today: Date, screen: reading) {
       }
     </header>
     <JobFacts job={waiting.job}/>
-    <Outcome job={waiting.job}/>
+    <JobRemarks job={waiting.job}/>
     <Impacts impacts={waiting.impacts} today={today}/>
   </article>
 }
