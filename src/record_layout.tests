@@ -157,6 +157,10 @@ test "every link of a long record can be scrolled to, and is printed" {
     (table, last) =
       (tab.bounding_box(css(".links")), tab.bounding_box(css("tr", showing: "Sep 10, 2026")))
     expect table.y <= last.y and last.y + last.height <= table.y + table.height + 1.0
+
+    // Print styles move a table that's scrolled, and it then draws just the rows in view again. A
+    // real printout is made before the table hears of that, but `set_printing` leaves time for it.
+    tab.reload()
     tab.set_printing(true)
     expect tab.count(css(".links td", text: "ivy on Mar 1, 2027")) == 100
   })
