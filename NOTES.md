@@ -47,7 +47,7 @@ Accounts:
 - A name is saved just as it was typed, and a second invitation may spell it another way.
 - An admin who may still give their name is asked to on their first screen. Their earlier signatures then show it too. "Admin" in another case is refused.
 - "Forgot your password?" sends nothing to someone who hasn't accepted their invitation, since that would let anyone resend it. Its reply is the same as for any other address.
-- Disabling someone takes them off the workshop's list, and keeps their logbook. Their waiting jobs stay in the review queue and in "Confirm all", since a leaver's last jobs may be real.
+- An invitation can't be deleted once that person has a qualification, but they can be disabled. Disabling someone takes them off the workshop's list, and keeps their logbook. Their waiting jobs stay in the review queue and in "Confirm all", since a leaver's last jobs may be real.
 
 What's typed:
 - A date before 1950 is refused as a slip of the keyboard. If the server's time zone is more than 14 hours from UTC, which no real zone is, any change that needs a date is refused.
