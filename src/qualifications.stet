@@ -41,13 +41,10 @@ export mutation enter(
   check_is_new(db, caller, welder_id, WeldTest { scope, tested_on, certificate }, entered.on)
 
   id = tx.new_id()
-  db.qualifications.insert(id, Private(welder_id, Qualification {
-    scope,
-    tested_on,
-    certificate,
-    entered,
-  }))
-
+  row = Qualification { scope, tested_on, certificate, entered }
+  spec saved = row
+  db.qualifications.insert(id, Private(welder_id, row))
+  prove identical(as_saved.qualification(db, welder_id, id), some(saved))
   id
 }
 
